@@ -1,0 +1,19 @@
+# Notes
+
+## Open questions about the spec
+- **Is the idle limit on one wait, or on all of a dancer's waits added up?** It's taken to be on one
+  unbroken wait, which may run over several figures and phrases. A card shows both numbers.
+- **Does a wait carry over when the dance is repeated?** The spec speaks only of an opening and a
+  finish, so a dance is one time through the music. Someone who stands at its end, and again as the
+  next time through begins, has two waits.
+- **May a figure run over the end of a phrase?** "The beats fill each phrase exactly" is taken to
+  mean that it may not. For a figure of 32 beats, give the music a phrase of 32.
+
+## Rules that must always hold
+1. Every figure starts from a formation it allows.
+2. The beats fill each musical phrase exactly.
+3. Replaying a card dancer by dancer gives the requested finishing places.
+4. No offered dance leaves someone idle longer than the caller's limit.
+5. Nobody is sent to a spot where someone else is standing.
+6. A card's diagrams, meetings and waits are what would happen on the floor.
+7. If a dance fits, I'm offered one, or else I'm told that the search was cut short.
