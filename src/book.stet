@@ -1,4 +1,4 @@
-// What the caller asks for: her dancers, her music, and where the dance has to end.
+// What the caller asks for: her dancers, her music, her figures, and where the dance has to end.
 import ./floor { Facing, Floor, Spot, Stance, max_dancers }
 
 // This is about nine hours of music.
@@ -22,10 +22,23 @@ pub data Place { spot: Spot, dancers: List<DancerId>, facings: List<Facing> }
 // It has a place for each dancer, in reading order.
 pub data Formation { name: Text, places: List<Place> }
 
+// What one dancer does in a figure. One who isn't turned keeps the facing that they had.
+pub data Part { from: Spot, to: Spot, turns_to: Facing? }
+
+// A dancer who has no part stands idle for the whole figure.
+pub data Figure {
+  name: Text,
+  beats: Beats,
+  formations: List<Formation>,  // It may start from any of these. They all have the same spots.
+  parts: List<Part>,
+  meetings: List<List<Spot>>,  // Each is a group who all meet, by the spots that they start on.
+}
+
 pub data Book {
   floor: Floor,
   dancers: List<Dancer>,  // These are in reading order too.
   finish: Formation,      // Each place names one dancer.
   phrases: List<Beats>,
   idle_limit: IdleLimit?,
+  figures: List<Frozen<Figure>>,
 } where 1 <= dancers.size <= max_dancers

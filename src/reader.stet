@@ -1,16 +1,18 @@
 // Reads the caller's file, whose format is in README.md. An entry begins with a keyword in the
 // first column, and has the indented lines below it.
-import ./book { Beats, Book, Dancer, DancerId, Formation, IdleLimit, Place }
+part reader_figures
+
+import ./book { Beats, Book, Dancer, DancerId, Figure, Formation, IdleLimit, Part, Place }
 import ./drawing { Line, Mark, Mistake }
-import ./floor { Facing, Floor, Stance, max_dancers }
+import ./floor { Facing, Floor, Spot, Stance, max_dancers }
 
 const digits = ascii_set("0123456789")
 const capitals = ascii_set_where(c => c is 'A'..='Z')
 
-type Keyword = music | idle | opening | finish
+type Keyword = music | idle | opening | finish | formation | figure
 
 // The value is the rest of the heading, after the keyword.
-type Entry { keyword: Keyword, heading: Line, value: Str, body: List<Line> }
+type Entry { keyword: Keyword, heading: Line, value: Text, body: List<Line> }
 
 // What the opening settles, and every other drawing has to agree with.
 type Company { floor: Floor, dancers: List<Dancer> } where 1 <= dancers.size <= max_dancers
@@ -24,6 +26,7 @@ pub fn read(text: Str) -> Book {
     finish: company.read_finish(required(entries, :finish)),
     phrases: read_music(required(entries, :music)),
     idle_limit: if optional(entries, :idle) is some(entry) { read_idle_limit(entry) } else { none },
+    figures: company.read_figures(entries, company.read_formations(entries)),
   }
 }
 
@@ -47,7 +50,7 @@ fn split_entries(text: Str) -> List<Entry> {
         fail line.mistake("`{word}` isn't one of {known}; should this line be indented?")
       }
 
-      entries.push(Entry { keyword, heading: line, value, body: [] })
+      entries.push(Entry { keyword, heading: line, value: single_spaced(value), body: [] })
     }
   }
 
@@ -59,6 +62,9 @@ fn split_word(text: Str) -> (Str, Str) {
   end = text.find_in(ascii_set(" \t")) else text.size
   (text[..end], text[end..].trim())
 }
+
+// How the words of a name are spaced doesn't matter.
+fn single_spaced(text: Str) -> Text { text.words().list().join(" ") }
 
 fn optional(entries: [Entry], keyword: Keyword) -> Entry? {
   found = entries.filter(entry => entry.keyword == keyword)

@@ -9,6 +9,20 @@ const sample = """
   finish
     2Mv  .  1M
     2W^  .  1W<>
+
+  formation proper lines
+    Mv . Mv
+    W^ . W^
+  formation ones at the top
+    1   . *<>
+    1W^ . *
+
+  figure Men change places
+    beats 8
+    from proper lines, ones at the top
+    A  . Bv<  =>  B> A .
+    -^ . -    =>  -  . -
+    meet A B
   """
 
 // Returns what's wrong with the sample after an edit, as "LINE: MESSAGE".
@@ -76,5 +90,103 @@ test "a set has one to sixteen dancers" {
     expect read(text).dancers.size == size
   } else {
     expect read(text) fails Mistake { line: 2, .. }
+  }
+}
+
+test "a figure has a part for each dancer who isn't idle" {
+  [figure] = read(sample).figures else panic("the sample has one figure")
+  expect figure.name == "Men change places" and figure.beats == 8
+  expect figure.parts
+    == [Part { from: 2, to: 0, turns_to: :right }, Part { from: 0, to: 1, turns_to: none }]
+  expect figure.meetings == [[0, 2]]
+}
+
+test "a formation picks dancers by role, couple or name, and a figure's arrows narrow it" {
+  [proper, ones] = read(sample).figures[0].formations else panic("the figure has two formations")
+  expect proper.places.map(place => place.dancers) == [[0, 1], [0, 1], [2, 3], [2, 3]]
+  expect ones.places == [
+    Place { spot: 0, dancers: [0, 2], facings: [:up, :right, :down, :left] },
+    Place { spot: 2, dancers: [0, 1, 2, 3], facings: [:left] },
+    Place { spot: 3, dancers: [2], facings: [:up] },
+    Place { spot: 5, dancers: [0, 1, 2, 3], facings: [:up, :right, :down, :left] },
+  ]
+}
+
+test "a figure with no `from` takes anyone who stands as it's drawn" {
+  text = sample.replace("from proper lines, ones at the top", "")
+  [only] = read(text).figures[0].formations else panic("the figure has one formation")
+  expect only.places[1] == Place { spot: 2, dancers: [0, 1, 2, 3], facings: [:down, :left] }
+}
+
+test "couple 1 isn't couple 11" {
+  parsed = read("""
+    music 8
+    opening
+      1M^ 11M^
+    finish
+      1M 11M
+    formation f
+      1 *
+    figure Clap
+      beats 8
+      from f
+      A B => A B
+    """)
+  expect parsed.figures[0].formations[0].places[0].dancers == [0]
+}
+
+test "mistakes in a formation" {
+  name = each("3", "X", "m", "1X")
+  expect mistake_after("*<>", name) == "16: `{name}` isn't a dancer, a couple, a role or *"
+  expect mistake_after("formation proper lines", "formation") == "12: give this formation a name"
+  expect mistake_after("formation proper lines", "formation a, b")
+    == "12: a formation's name can't have a comma"
+  expect mistake_after("formation ones at the top", "formation proper lines")
+    == "15: there's already a formation called `proper lines`"
+}
+
+test "mistakes in a figure's lines" {
+  expect mistake_after("beats 8", "") == "19: this figure needs a line such as `beats 8`"
+  expect mistake_after("meet A B", "beats 4") == "24: `beats` is given twice"
+  expect mistake_after("meet A B", "meat A B").starts_with("24: expected beats, from, meet or ")
+  expect mistake_after("from proper", "from improper")
+    == "21: no formation is called `improper lines`"
+  expect mistake_after("meet A B", each("meet A", "meet A A", "meet A B,", "meet"))
+    == "24: a meeting needs two or more different dancers"
+  expect mistake_after("meet A B", "meet A -") == "24: `-` has no part in this figure"
+  expect mistake_after("  meet A B", "figure Men change places")
+    == "24: there's already a figure called `Men change places`"
+}
+
+test "a figure can't lose a dancer, or have one twice" {
+  expect mistake_after("B> A .", "B> . .") == "19: this shows 3 dancers, and the opening has 4"
+  expect mistake_after("B> A .", "B> B .") == "22: B is drawn twice"
+  expect mistake_after("A  . Bv<", "A . A") == "22: A is drawn twice"
+  expect mistake_after("B> A .", "B> C .") == "22: `C` has no part in this figure"
+  expect mistake_after("B> A .", "B<> A .") == "22: B can end facing only one way"
+  expect mistake_after("A  . Bv<", "a . B").starts_with("22: `a` should be capitals or digits")
+}
+
+test "an idle dancer neither moves nor turns" {
+  message = "an idle dancer is drawn as - on both sides, and can't move or turn"
+  expect mistake_after("=>  -  . -", each("=> . - -", "=> -^ . -")) == "23: {message}"
+  expect mistake_after("B> A .", "- A .") == "22: {message}"
+}
+
+test "a figure has to agree with its formations" {
+  expect mistake_after("A  . Bv<", "A Bv< .")
+    == "21: `proper lines` has dancers on other spots than this figure"
+  expect mistake_after("Bv<", "B<")
+    == "21: `proper lines` has dancers facing other ways than this figure"
+}
+
+// Every failure that `read` can have is a Mistake, so this only looks for a panic.
+test "a damaged file is read or refused" (position: u16, new_byte: u8?) {
+  var bytes = copy sample.bytes
+  index = Int(position) % bytes.size
+  if new_byte is some(byte) { bytes[index] = byte } else { bytes.truncate(index) }
+  _ = read(bytes.utf8_lossy()) catch e {
+    expect not e.message.is_empty()
+    return
   }
 }
