@@ -1,0 +1,151 @@
+// A card is a dance that has been replayed dancer by dancer, and found to keep the rules. Only a
+// card can be printed, and the replay shares no code with the search, so a slip there can't reach
+// the caller as a bad dance.
+import ./book { Book, DancerId, Figure, Formation }
+import ./floor { Stance }
+import ./rules
+
+// One dancer's way through a dance. Item n of each list is how things are after n figures.
+pub data Track { stances: List<Stance>, waits: List<Int> }
+
+pub type Card {
+  pub readonly book: Frozen<Book>,
+  pub readonly dance: List<Frozen<Figure>>,
+  pub readonly tracks: List<Track>,
+}
+  claim are_tracks(@tracks, @book.value, @dance)
+  claim rules.starts_each_figure_as_allowed(@book.value, @dance)
+  claim rules.fills_each_phrase(@book.value, @dance)
+  claim rules.ends_in(@book.value, @dance, @book.finish)
+  claim rules.keeps_idle_limit(@book.value, @dance)
+  claim rules.keeps_dancers_apart(@book.value, @dance)
+
+pub type BrokenRule = phrasing | formation | finish | idle_limit | collision
+
+spec fn is_track(track: Track, opening: Stance, dance: [Frozen<Figure>]) -> Bool {
+  track.stances.size == dance.size + 1
+    and track.waits.size == dance.size + 1
+    and every n in 0..dance.size + 1 {
+      track.stances[n] == rules.stance_after(opening, dance[..n])
+        and track.waits[n] == rules.wait_after(opening, dance[..n])
+    }
+}
+
+spec fn are_tracks(tracks: [Track], book: Book, dance: [Frozen<Figure>]) -> Bool {
+  tracks.size == book.dancers.size
+    and every id in 0..tracks.size { is_track(tracks[id], book.dancers[id].opening, dance) }
+}
+
+pub fn Card.replay(book: Frozen<Book>, dance: [Frozen<Figure>]) -> Card {
+  claim if succeeds { result.book == book and result.dance == dance }
+
+  // A dance is refused only if it breaks a rule.
+  claim if fails {
+    not (rules.starts_each_figure_as_allowed(book.value, dance)
+      and rules.fills_each_phrase(book.value, dance)
+      and rules.ends_in(book.value, dance, book.finish)
+      and rules.keeps_idle_limit(book.value, dance)
+      and rules.keeps_dancers_apart(book.value, dance))
+  }
+
+  if not fits_music(book.value, dance) { fail BrokenRule.phrasing }
+  tracks = book.dancers.map(dancer => follow(dancer.opening, dance))
+  for n, figure in dance {
+    if not figure.formations.any(formation => stand_in(tracks, n, formation)) {
+      fail BrokenRule.formation
+    }
+  }
+
+  if not stand_in(tracks, dance.size, book.finish) { fail BrokenRule.finish }
+  if book.idle_limit is some(limit) and tracks.any(track => track.waits.any(wait => wait > limit)) {
+    fail BrokenRule.idle_limit
+  }
+
+  if have_collision(tracks, dance.size) { fail BrokenRule.collision }
+  Card { book, dance, tracks }
+}
+
+// Returns the first of its formations that the dancers are in as figure n begins.
+pub fn Card.formation_before(self, n: Size) -> read Formation {
+  @dance[n].formations.first_where(formation => stand_in(@tracks, n, formation))
+    else panic("a card's figures start from formations that they allow")
+}
+
+fn follow(opening: Stance, dance: [Frozen<Figure>]) -> Track {
+  claim is_track(result, opening, dance)
+
+  var stances: List<Stance> = [opening], waits: List<Int> = [0]
+  for n, figure in dance {
+    stance = stances[n]
+    if figure.parts.first_where(part => part.from == stance.spot) is some(part) {
+      stances.push(Stance { spot: part.to, facing: part.turns_to else stance.facing })
+      waits.push(0)
+    } else {
+      stances.push(stance)
+      waits.push(waits[n] + figure.beats)
+    }
+  }
+
+  Track { stances, waits }
+}
+
+fn fits_music(book: Book, dance: [Frozen<Figure>]) -> Bool {
+  claim result == rules.fills_each_phrase(book, dance)
+
+  var danced = 0, played = 0, n = 0
+  for p, phrase in book.phrases {
+    invariant 0 <= n <= dance.size and danced == rules.beats_of(dance[..n])
+    invariant played == book.phrases[..p].sum() and danced == played
+    invariant every q in 0..p {
+      any m in 0..dance.size + 1 { rules.beats_of(dance[..m]) == book.phrases[..q].sum() }
+    }
+
+    played += phrase
+    while danced < played and n < dance.size {
+      invariant 0 <= n <= dance.size and danced == rules.beats_of(dance[..n])
+      invariant every m in 0..n { rules.beats_of(dance[..m]) < played }
+
+      danced += dance[n].beats
+      n += 1
+    }
+
+    if danced != played { return false }
+  }
+
+  n == dance.size
+}
+
+// Returns whether the dancers are in this formation after n figures.
+fn stand_in(tracks: [Track], n: Size, formation: Formation) -> Bool {
+  for id, track in tracks {
+    stance = track.stances[n]
+    has_place = formation.places.any(place => {
+      place.spot == stance.spot
+        and place.facings.has(stance.facing)
+        and place.dancers.any(allowed => allowed == id)
+    })
+
+    if not has_place { return false }
+  }
+
+  true
+}
+
+fn have_collision(tracks: [Track], figure_count: Size) -> Bool {
+  require every track in tracks { track.stances.size == figure_count + 1 }
+  claim result != every n in 0..figure_count + 1 {
+    every a in 0..tracks.size {
+      every b in 0..a { tracks[a].stances[n].spot != tracks[b].stances[n].spot }
+    }
+  }
+
+  for n in 0..figure_count + 1 {
+    for a in 0..tracks.size {
+      for b in 0..a {
+        if tracks[a].stances[n].spot == tracks[b].stances[n].spot { return true }
+      }
+    }
+  }
+
+  false
+}

@@ -1,0 +1,62 @@
+// A small book that several modules' tests share.
+import ./book { Book, Figure }
+import ./reader
+
+pub const two_couples = """
+  music 8 8
+  idle 4
+  opening
+    1Mv . 2Mv
+    1W^ . 2W^
+  finish
+    2Mv . 1Mv
+    2W^ . 1W^
+  formation proper
+    M . M
+    W . W
+  formation improper
+    W . W
+    M . M
+  figure Set
+    beats 4
+    from proper, improper
+    A . B => A . B
+    C . D => C . D
+  figure Cross
+    beats 4
+    Av . Bv => Cv . Dv
+    C^ . D^ => A^ . B^
+    meet A C, B D
+  figure Men change
+    beats 4
+    from proper
+    A . B => B . A
+    - . - => - . -
+    meet A B
+  figure Women change
+    beats 4
+    from proper
+    - . - => - . -
+    C . D => D . C
+    meet C D
+  figure Step in
+    beats 4
+    A . - => . A> -
+    C . - => . C> -
+  figure Change and fall back
+    beats 8
+    . A> B => Bv . Av
+    . C> D => D^ . C^
+    meet A B C D
+  """
+
+pub fn book_of(text: Str) -> Frozen<Book> {
+  Frozen.of(reader.read(text) catch e { panic("line {e.line else 0}: {e.message}") })
+}
+
+// Takes the figures' names, with commas between them.
+pub fn dance_of(book: Frozen<Book>, names: Str) -> List<Frozen<Figure>> {
+  names.split(',').map(name => {
+    book.figures.first_where(figure => figure.name == name.trim()) else panic("no figure {name}")
+  })
+}
