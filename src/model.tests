@@ -1,0 +1,116 @@
+// The plain version of the search, written from the rules with no vectors, and random books to
+// compare the two on.
+import random { Rng }
+import ./book { Book, Dancer, DancerId, Figure, Formation, Part, Place }
+import ./floor { Facing, Floor, Spot, Stance }
+
+// Each list has an item for each dancer.
+pub data Scene { stances: List<Stance>, waits: List<Int> }
+
+pub fn Scene.opening(book: Book) -> Scene {
+  Scene { stances: book.dancers.map(dancer => dancer.opening), waits: book.dancers.map(_ => 0) }
+}
+
+pub fn Scene.is_in(self, formation: Formation) -> Bool {
+  formation.places.all(place => {
+    place.dancers.any(
+      id => @stances[id].spot == place.spot and place.facings.has(@stances[id].facing)
+    )
+  })
+}
+
+pub fn Scene.after(self, figure: Figure, idle_limit: Int?) -> Scene? {
+  if not figure.formations.any(formation => @is_in(formation)) { return none }
+  var next = Scene { stances: @stances, waits: @waits.map(wait => wait + figure.beats) }
+  for part in figure.parts {
+    id = @stances.find_where(stance => stance.spot == part.from) else panic("nobody has this part")
+    next.stances[id] = Stance { spot: part.to, facing: part.turns_to else @stances[id].facing }
+    next.waits[id] = 0
+  }
+
+  if idle_limit is some(limit) and next.waits.any(wait => wait > limit) { return none }
+  next
+}
+
+// The book has a few figures of 1 to 3 beats, between one or two shapes. Its finish is where a
+// random walk ends up, so that there's often a dance.
+pub fn random_book(seed: Int) -> Book {
+  var rng = random.new(seed)
+  size = [1, 2, 3, 4, 4, 6, 9, 15, 16, 16][rng.below(10)]
+  floor = Floor { rows: 2, columns: size / 2 + 2 }
+  spots = List.filled_by(floor.rows * floor.columns, spot => Spot(spot))
+  shapes = List.filled_by(1 + rng.below(2), _ => rng.sample(spots, size).sorted())
+  dancers = List.filled_by(size, id => Dancer {
+    name: "{id / 2 + 1}{["M", "W"][id % 2]}",
+    opening: Stance { spot: shapes[0][id], facing: random_facing(edit rng) },
+  })
+
+  var made = Book {
+    floor,
+    dancers,
+    finish: Formation { name: "finish", places: [] },
+    phrases: List.filled_by(1 + rng.below(3), _ => 1 + rng.below(3)),
+    idle_limit: if rng.chance(0.6) { rng.below(5) } else { none },
+    figures: List.filled_by(2 + rng.below(5), n => Frozen.of(random_figure(edit rng, n, shapes))),
+  }
+
+  made.finish = random_finish(edit rng, made)
+  made
+}
+
+fn random_facing(edit rng: Rng) -> Facing { Facing.all[rng.below(4)] }
+
+fn random_figure(edit rng: Rng, number: Int, shapes: [List<Spot>]) -> Figure {
+  before = shapes[rng.below(shapes.size)]
+  after = shapes[rng.below(shapes.size)]
+  idle_chance = [0.0, 0.2, 0.6][rng.below(3)]
+  standing = before.filter(spot => after.has(spot) and rng.chance(idle_chance))
+  movers = before.filter(spot => not standing.has(spot))
+  var targets = after.filter(spot => not standing.has(spot))
+  if rng.chance(0.6) { rng.shuffle(edit targets) }
+  Figure {
+    name: "Figure {number}",
+    beats: [1, 1, 1, 2, 2, 3][rng.below(6)],
+    formations: List.filled_by(1 + rng.below(3), _ => random_formation(edit rng, before)),
+    parts: List.filled_by(movers.size, i => Part {
+      from: movers[i],
+      to: targets[i],
+      turns_to: if rng.chance(0.5) { random_facing(edit rng) } else { none },
+    }),
+    meetings: List.filled_by(if movers.size < 3 { 0 } else { rng.below(3) }, _ => {
+      rng.sample(movers, 2 + rng.below(2))
+    }),
+  }
+}
+
+// One place is choosy about its dancer and one about its facing, so that it fits about a third of
+// the time.
+fn random_formation(edit rng: Rng, spots: [Spot]) -> Formation {
+  everyone = List.filled_by(spots.size, id => DancerId(id))
+  var places = spots.map(spot => Place { spot, dancers: everyone, facings: copy Facing.all })
+  places[rng.below(spots.size)].dancers = rng.sample(everyone, (2 * spots.size).ceil_div(3))
+  places[rng.below(spots.size)].facings = rng.sample(Facing.all, 1 + rng.below(4))
+  Formation { name: "", places }
+}
+
+fn random_finish(edit rng: Rng, book: Book) -> Formation {
+  var scene = Scene.opening(book)
+  for phrase in book.phrases {
+    var left: Int = phrase
+    for _ in 0..20 {
+      figure = book.figures[rng.below(book.figures.size)]
+      if figure.beats <= left and scene.after(figure.value, book.idle_limit) is some(next) {
+        scene = next
+        left -= figure.beats
+      }
+    }
+  }
+
+  places = List.filled_by(scene.stances.size, id => Place {
+    spot: scene.stances[id].spot,
+    dancers: [id],
+    facings: if rng.chance(0.3) { [scene.stances[id].facing] } else { copy Facing.all },
+  })
+
+  Formation { name: "finish", places: places.sorted_by(place => place.spot) }
+}

@@ -1,0 +1,62 @@
+// A figure as a byte shuffle, with the tests that say whether it may be danced. Everything here is
+// inlined into the search's vector loops, and has no branch for any one dancer.
+import ./book { Beats }
+import ./position { Position, Row, ShapeId, is_zero, lane_count, shuffled }
+
+// Shuffling these by a row of dancers gives each one's bit in a 16-bit set, as two bytes.
+const low_bit: Row = [1, 2, 4, 8, 16, 32, 64, 128, 0, 0, 0, 0, 0, 0, 0, 0]
+const high_bit: Row = [0, 0, 0, 0, 0, 0, 0, 0, 1, 2, 4, 8, 16, 32, 64, 128]
+
+// A formation, as what it bans from each lane: dancers 0 to 7, dancers 8 to 15, and facings.
+pub data Gate { low_dancers: Row, high_dancers: Row, facings: Row }
+
+// The rows are in the order of the lanes after the figure.
+pub data Shuffle {
+  figure: Size,  // its position in the book
+  beats: Beats,
+  from_shape: ShapeId,
+  to_shape: ShapeId,
+  gates: List<Gate>,
+  source: Row,  // the lane that each dancer comes from
+  kept: Row,    // the bits that a lane keeps: all of them, or just the dancer if they're turned
+  turn: Row,    // the new facing, or 0
+  idle: Row,    // all ones where a dancer's wait goes on
+  added_wait: Row,
+  patience: Row,  // the longest wait that a dancer may already have had
+}
+
+// Returns a row that's nonzero wherever the wrong dancer stands.
+inline fn Gate.misplaced(self, lanes: Row) -> Row {
+  low = shuffled(low_bit, lanes)
+  high = shuffled(high_bit, lanes)
+  var faults: Row = [0; lane_count]
+  for k in 0..lane_count {
+    faults[k] = (low[k] & @low_dancers[k]) | (high[k] & @high_dancers[k])
+  }
+
+  faults
+}
+
+inline fn Gate.admits(self, lanes: Row) -> Bool {
+  var faults = @misplaced(lanes)
+  for k in 0..lane_count { faults[k] |= lanes[k] & @facings[k] }
+  is_zero(faults)
+}
+
+// Returns the position after the figure, or none if it can't start from here or would keep someone
+// waiting too long.
+pub inline fn Shuffle.after(self, before: Position) -> Position? {
+  if before.shape != @from_shape { return none }
+
+  var waits = shuffled(before.waits, @source), overdue: Row = [0; lane_count]
+  for k in 0..lane_count { overdue[k] = waits[k].saturating_sub(@patience[k]) }
+  if not is_zero(overdue) or not @gates.any(gate => gate.admits(before.lanes)) { return none }
+
+  var lanes = shuffled(before.lanes, @source)
+  for k in 0..lane_count { lanes[k] = (lanes[k] & @kept[k]) | @turn[k] }
+
+  // A lane's patience and its added wait come to at most 255, so this never wraps.
+  for k in 0..lane_count { waits[k] = (waits[k] & @idle[k]) +% @added_wait[k] }
+
+  Position { lanes, waits, shape: @to_shape }
+}
