@@ -1,8 +1,11 @@
 // The plain version of the search, written from the rules with no vectors, and random books to
 // compare the two on.
 import random { Rng }
-import ./book { Book, Dancer, DancerId, Figure, Formation, Part, Place }
+import ./book { Beats, Book, Dancer, DancerId, Figure, Formation, Part, Place }
 import ./floor { Facing, Floor, Spot, Stance }
+
+// These are short enough for every sequence of figures to be tried.
+const musics: List<List<Beats>> = [[1], [3], [4], [5], [2, 2], [3, 3], [4, 2], [1, 3, 2], [2, 2, 2]]
 
 // Each list has an item for each dancer.
 pub data Scene { stances: List<Stance>, waits: List<Int> }
@@ -49,9 +52,9 @@ pub fn random_book(seed: Int) -> Book {
     floor,
     dancers,
     finish: Formation { name: "finish", places: [] },
-    phrases: List.filled_by(1 + rng.below(3), _ => 1 + rng.below(3)),
+    phrases: musics[rng.below(musics.size)],
     idle_limit: if rng.chance(0.6) { rng.below(5) } else { none },
-    figures: List.filled_by(2 + rng.below(5), n => Frozen.of(random_figure(edit rng, n, shapes))),
+    figures: List.filled_by(3 + rng.below(4), n => Frozen.of(random_figure(edit rng, n, shapes))),
   }
 
   made.finish = random_finish(edit rng, made)
@@ -83,13 +86,18 @@ fn random_figure(edit rng: Rng, number: Int, shapes: [List<Spot>]) -> Figure {
   }
 }
 
-// One place is choosy about its dancer and one about its facing, so that it fits about a third of
-// the time.
+// At most one place is choosy about its dancer, and one about its facing, so that it often fits.
 fn random_formation(edit rng: Rng, spots: [Spot]) -> Formation {
   everyone = List.filled_by(spots.size, id => DancerId(id))
   var places = spots.map(spot => Place { spot, dancers: everyone, facings: copy Facing.all })
-  places[rng.below(spots.size)].dancers = rng.sample(everyone, (2 * spots.size).ceil_div(3))
-  places[rng.below(spots.size)].facings = rng.sample(Facing.all, 1 + rng.below(4))
+  if rng.chance(0.7) {
+    places[rng.below(spots.size)].dancers = rng.sample(everyone, (2 * spots.size).ceil_div(3))
+  }
+
+  if rng.chance(0.7) {
+    places[rng.below(spots.size)].facings = rng.sample(Facing.all, 1 + rng.below(4))
+  }
+
   Formation { name: "", places }
 }
 
@@ -113,4 +121,23 @@ fn random_finish(edit rng: Rng, book: Book) -> Formation {
   })
 
   Formation { name: "finish", places: places.sorted_by(place => place.spot) }
+}
+
+// Tries every sequence of figures, and returns those that fit, as positions in the book.
+pub fn all_dances(book: Book) -> List<List<Size>> { endings(book, Scene.opening(book), 0) }
+
+fn endings(book: Book, scene: Scene, beat: Int) -> List<List<Size>> {
+  phrase_ends = List.filled_by(book.phrases.size, p => book.phrases[..p + 1].sum())
+  phrase_end = phrase_ends.first_where(end => end > beat) else {
+    return if scene.is_in(book.finish) { [[]] } else { [] }
+  }
+
+  var found = List<List<Size>>()
+  for index, figure in book.figures {
+    if beat + figure.beats > phrase_end { continue }
+    next = scene.after(figure.value, book.idle_limit) else continue
+    for rest in endings(book, next, beat + figure.beats) { found.push([Size(index)] + rest) }
+  }
+
+  found
 }

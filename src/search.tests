@@ -1,0 +1,31 @@
+import ./model { all_dances, random_book }
+import ./samples { book_of, two_couples }
+
+fn count_for(sample: Book) -> u64 {
+  Search.run(sample).dance_count() catch _ { 0 }
+}
+
+test "it counts the dances that trying every sequence finds" (seed: Int) {
+  sample = random_book(seed)
+  expect count_for(sample) == all_dances(sample).size
+}
+
+// Without this, the test above could pass on books that have no dance at all.
+test "many of the random books have several dances, and some have none" {
+  counts = List.filled_by(100, seed => count_for(random_book(seed)))
+  expect counts.count(count => count > 1) >= 25
+  expect counts.count(count => count == 0) >= 10
+}
+
+test "a phrase that can't be filled is named" {
+  expect Search.run(
+    book_of(two_couples.replace("music 8 8", "music 8 6")).value
+  ) fails schedule.UnfillablePhrase { number: 2, .. }
+}
+
+test "a count is exact until it's too large, and then doesn't wrap" {
+  figures = "figure Clap\n  beats 1\n  A => A\nfigure Stamp\n  beats 1\n  A => A"
+  solo = "opening\n  1W^\nfinish\n  1W\n{figures}\nmusic "
+  expect count_for(book_of(solo + "63").value) == u64(1) << 63
+  expect count_for(book_of(solo + each("64", "200")).value) == too_many
+}
