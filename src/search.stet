@@ -16,7 +16,7 @@ pub const too_many = u64.max_value()
 
 pub data Node { position: Position, ways: u64 }
 
-Node is Entry {
+pub Node is Entry {
   fn key_hash(self) -> u64 {
     Position { lanes, waits, shape } = @position
     mix(

@@ -1,0 +1,119 @@
+// Draws different dances at random from all those that a search counted. The search doesn't keep
+// how it reached each position, as that would take most of its memory. So the drawn dances walk
+// back from the finish together, and each stop's figures are tried once more to find the ways in.
+import parallel
+import random { Rng }
+import ./position { Position }
+import ./search { Block, Node, Search }
+import ./table { Table }
+
+// Some of the dances being drawn, which have the same figures from this position on. There are
+// never more of them than ways to reach it.
+type Trail { position: Position, first: Size, count: Size }
+
+// A figure that leads to a wanted position, from a node at an earlier stop.
+type Step { target: Size, figure: Size, stop: Size, node: Size }
+
+// Returns `wanted` different dances, or all of them if there are fewer. Each is a list of positions
+// in the book's figures.
+pub fn dances(found: Search, wanted: Size, edit rng: Rng) -> List<List<Size>> {
+  count = Size(min(found.dance_count(), u64(wanted)))
+  last = found.stops.size - 1
+  var drawn = List.filled(count, List<Size>()), trails = List.filled(last + 1, List<Trail>())
+
+  var first: Size = 0
+  endings = found.layers[last]
+  for index, share in Lottery.of(endings.map(node => node.ways)).shares(count, edit rng) {
+    trails[last].push(Trail { position: endings[index].position, first, count: share })
+    first += share
+  }
+
+  for stop in reverse 1..last + 1 {
+    here = replace(edit trails[stop], [])
+    if here.is_empty() { continue }
+
+    var targets = Table<Node>.new()
+    targets.add_all(here.map(trail => key_of(trail.position)))
+    steps = steps_into(found, stop, targets)
+    lotteries = steps.map(ways_in => {
+      Lottery.of(ways_in.map(step => found.layers[step.stop][step.node].ways))
+    })
+
+    for trail in here {
+      target = targets.find(key_of(trail.position)) else panic("each trail's position was added")
+      first = trail.first
+      for index, share in lotteries[target].shares(trail.count, edit rng) {
+        step = steps[target][index]
+        for edit dance in drawn[first..first + share] { dance.push(step.figure) }
+        position = found.layers[step.stop][step.node].position
+        trails[step.stop].push(Trail { position, first, count: share })
+        first += share
+      }
+    }
+  }
+
+  for edit dance in drawn { dance.reverse() }
+  drawn
+}
+
+inline fn key_of(position: Position) -> Node { Node { position, ways: 0 } }
+
+// Returns the steps that lead to each target.
+fn steps_into(found: Search, stop: Size, targets: Table<Node>) -> List<List<Step>> {
+  var by_target = List.filled(targets.entries.size, List<Step>())
+  for steps in parallel.map(found.blocks_before(stop), block => steps_from(found, block, targets)) {
+    for step in steps { by_target[step.target].push(step) }
+  }
+
+  by_target
+}
+
+simd fn steps_from(found: Search, block: Block, targets: Table<Node>) -> List<Step> {
+  var steps = List<Step>()
+  stop = block.link.stop
+  for made in found.shuffles[block.link.beats] {
+    for i, node in found.layers[stop][block.start..block.end] {
+      if made.after(node.position) is some(after) and targets.find(key_of(after)) is some(target) {
+        steps.push(Step { target, figure: made.figure, stop, node: block.start + i })
+      }
+    }
+  }
+
+  steps
+}
+
+// Each choice has some tickets. `totals` adds them up as it goes, so a draw is a binary search.
+type Lottery { tickets: List<u64>, totals: List<F64> }
+
+fn Lottery.of(take tickets: List<u64>) -> Lottery {
+  var totals = List<F64>(), total = 0.0
+  for held in tickets {
+    total += F64(held)
+    totals.push(total)
+  }
+
+  Lottery { tickets, totals }
+}
+
+// Draws tickets without putting them back, and returns how many of each choice's came up.
+fn Lottery.shares(self, count: Size, edit rng: Rng) -> Map<Size, Size> {
+  var shares = Map<Size, Size>(), left = count
+  while left > 0 {
+    total = @totals[@totals.size - 1]
+    if total < F64(count) {
+      panic("a position has at least as many ways in as were counted")
+    }
+
+    point = rng.float() * total
+    choice = @totals[..@totals.size - 1].partition_point(sum => sum <= point)
+    taken = shares.get(choice) else 0
+
+    // If it's a ticket that has already come up, draw again.
+    if rng.float() * F64(@tickets[choice]) >= F64(taken) {
+      shares[choice] = taken + 1
+      left -= 1
+    }
+  }
+
+  shares
+}
