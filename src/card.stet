@@ -2,7 +2,7 @@
 // card can be printed, and the replay shares no code with the search, so a slip there can't reach
 // the caller as a bad dance.
 import ./book { Book, DancerId, Figure, Formation }
-import ./floor { Stance }
+import ./floor { Spot, Stance }
 import ./rules
 
 // One dancer's way through a dance. Item n of each list is how things are after n figures.
@@ -69,6 +69,62 @@ pub fn Card.replay(book: Frozen<Book>, dance: [Frozen<Figure>]) -> Card {
 pub fn Card.formation_before(self, n: Size) -> read Formation {
   @dance[n].formations.first_where(formation => stand_in(@tracks, n, formation))
     else panic("a card's figures start from formations that they allow")
+}
+
+// Returns the groups of dancers who meet in figure n.
+pub fn Card.meetings(self, n: Size) -> List<List<DancerId>> {
+  @dance[n].meetings.map(spots => {
+    spots.map(
+      spot => @dancer_on(n, spot) else panic("a figure starts with someone on each of its spots")
+    )
+  })
+}
+
+// Returns who is on this spot after n figures.
+pub fn Card.dancer_on(self, n: Size, spot: Spot) -> DancerId? {
+  DancerId(try @tracks.find_where(track => track.stances[n].spot == spot))
+}
+
+// Returns the dancers whom each one meets, in the order that they first do.
+pub fn Card.acquaintances(self) -> List<List<DancerId>> {
+  var met = @tracks.map(_ => List<DancerId>())
+  for n in 0..@dance.size {
+    for group in @meetings(n) {
+      for id in group {
+        for other in group {
+          if other != id { met[id].push_unique(other) }
+        }
+      }
+    }
+  }
+
+  met
+}
+
+pub fn Card.longest_wait(self, id: DancerId) -> Int {
+  require id < @tracks.size
+  claim every n in 0..@dance.size + 1 {
+    rules.wait_after(@book.dancers[id].opening, @dance[..n]) <= result
+  }
+
+  claim any n in 0..@dance.size + 1 {
+    rules.wait_after(@book.dancers[id].opening, @dance[..n]) == result
+  }
+
+  // The wait that's printed is never over the limit either.
+  claim if @book.idle_limit is some(limit) { result <= limit }
+
+  @tracks[id].waits.max() else panic("a track begins at the opening")
+}
+
+// Adds up all of a dancer's waits.
+pub fn Card.idle_beats(self, id: DancerId) -> Int {
+  var total = 0
+  for n, figure in @dance {
+    if @tracks[id].waits[n + 1] > 0 { total += figure.beats }
+  }
+
+  total
 }
 
 fn follow(opening: Stance, dance: [Frozen<Figure>]) -> Track {
