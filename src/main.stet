@@ -1,22 +1,47 @@
-// setdance FILE
+// setdance FILE [-n COUNT] [--seed N]
 //
-// Reads the caller's file, and reports any mistake in it.
+// Reads the caller's file, and prints calling cards for dances that fit it.
 import cli
 import io
 import system
+import ./composer { Offer, Request }
+import ./printing
 import ./reader
+import ./search
+
+type Count = Size where it >= 1
 
 // Composes set dances from the figures in FILE.
-data Options { file: cli.FileOrDash }
+data Options {
+  file: cli.FileOrDash,
+  count: Count = 3,  // how many cards to print
+  seed: Int = 1,     // another seed draws other dances
+}
 
-Options is cli.Cli { file as "FILE" }
+Options is cli.Cli { file as "FILE", count as "-n --count" }
 
-table Exit  | code: u8 {
-  bad_input | 2
+table Exit    | code: u8 {
+  no_dance    | 1
+  bad_input   | 2
+  output_lost | 3
 }
 
 fn stop(exit: Exit, message: Str) -> u8 {
   io.report(exit.code, "setdance: {system.unquoted_line(message)}")
+}
+
+fn headline(offer: Offer) -> Text {
+  if offer.found == search.too_many { return "Found more dances than can be counted." }
+  "Found {"{offer.found}".with_commas()} {if offer.found == 1 { "dance" } else { "dances" }}."
+}
+
+fn print_offer(offer: Offer) {
+  io.with_stdout(add => {
+    add("{headline(offer)}\n")
+    for index, card in offer.cards {
+      add("\n=== Dance {index + 1} ===\n{printing.card_text(card)}")
+    }
+  })
 }
 
 fn main() -> u8 {
@@ -26,10 +51,21 @@ fn main() -> u8 {
   }
 
   text = bytes.utf8() else return stop(:bad_input, "{options.file.text()}: this isn't UTF-8 text")
-  _ = reader.read(text) catch mistake {
+  book = reader.read(text) catch mistake {
     line = if mistake.line is some(number) { ":{number}" } else { "" }
     return stop(:bad_input, "{options.file.text()}{line}: {mistake.message}")
   }
 
+  request = Request { count: options.count, seed: options.seed }
+  offer = composer.compose(Frozen.of(book), request) catch phrase {
+    beats = phrase.beats.with_noun("beat", "beats")
+    return stop(
+      :no_dance,
+      "no dance fits: no usable figures add up to the {beats} of phrase {phrase.number}",
+    )
+  }
+
+  if offer.cards.is_empty() { return stop(:no_dance, "no dance fits") }
+  print_offer(offer) catch e { return stop(:output_lost, "the output is incomplete: {e}") }
   0
 }

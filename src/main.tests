@@ -1,5 +1,5 @@
 // These tests run the real main on a simulated machine.
-import server/scenarios { CommandResult, run_command, write_file }
+import server/scenarios { CommandResult, run_command, start_command, write_file }
 import ./samples { two_couples }
 
 fn with_tool(scene: fn()) {
@@ -21,5 +21,44 @@ test "a file that can't be used is refused, with the reason" with scenarios {
     write_file("bad", [u8(0xff)])
     expect run_command("bad") == refusal("bad: this isn't UTF-8 text")
     expect run_command("--help").stdout.contains("usage")
+  })
+}
+
+// The men and the women each change once: in 12 orders with two sets, and in 6 with a cross and a
+// cross back. The last dance sets, steps in, and changes and falls back.
+test "it prints cards for the dances that fit" with scenarios {
+  with_tool(() => {
+    three = run_command("two.dance")
+    expect three.exit_code == 0 and three.stderr == ""
+    expect three.stdout.starts_with("Found 19 dances.\n\n=== Dance 1 ===\nPhrase 1\n")
+    expect three.stdout.count("=== Dance") == 3
+    expect run_command("-", input: two_couples) == three
+    expect run_command("two.dance -n 99").stdout.count("=== Dance") == 19
+    expect run_command("two.dance -n 0").exit_code == 2
+  })
+}
+
+test "a seed chooses among the dances" with scenarios {
+  with_tool(() => {
+    write_file("long", two_couples.replace("music 8 8", "music 16 16 16"))
+    first = run_command("long --seed 1")
+    expect run_command("long --seed 1") == first and run_command("long --seed 2") != first
+  })
+}
+
+test "it says so when no dance fits" with scenarios {
+  with_tool(() => {
+    expect run_command("-", input: two_couples.replace(". 1W^", ". 1W<"))
+      == CommandResult { exit_code: 1, stderr: "setdance: no dance fits\n" }
+    expect run_command("-", input: two_couples.replace("music 8 8", "music 8 6")).stderr
+      == "setdance: no dance fits: no usable figures add up to the 6 beats of phrase 2\n"
+  })
+}
+
+test "a reader that goes away ends the tool with 141" with scenarios {
+  with_tool(() => {
+    process = start_command("two.dance")
+    process.close_output()
+    expect process.wait_for_exit(1m) == 141
   })
 }

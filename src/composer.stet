@@ -1,0 +1,46 @@
+// Searches, draws a pool of the dances that were found, and offers the liveliest of those.
+import parallel
+import random
+import ./book { Book }
+import ./card { Card }
+import ./draw
+import ./search { Search }
+
+const pool_size = 1000
+
+pub data Request { count: Size, seed: Int }
+
+// `found` is how many dances the search counted.
+pub data Offer { cards: List<Card>, found: u64 }
+
+pub fn compose(book: Frozen<Book>, request: Request) -> Offer {
+  // So each card keeps the caller's own rules, and not some other book's.
+  claim if succeeds {
+    every card in result.cards { card.book == book }
+  }
+
+  var rng = random.new(request.seed)
+  found = Search.run(book.value)
+  pool = draw.dances(found, max(request.count, pool_size), edit rng)
+  scores = parallel.map(pool, dance => dullness(card_of(book, dance)))
+  order = List.filled_by(pool.size, i => i).sorted_by(i => scores[i])
+  cards = order.first_items(request.count).map(i => card_of(book, pool[i]))
+  Offer { cards, found: found.dance_count() }
+}
+
+fn card_of(book: Frozen<Book>, dance: [Size]) -> Card {
+  claim result.book == book
+
+  Card.replay(book, dance.map(index => book.figures[index])) catch rule {
+    panic("the search found a dance that breaks a rule: {rule}")
+  }
+}
+
+// A dance is better if it repeats fewer figures, then if more people meet, and then if there's less
+// standing about.
+fn dullness(card: Card) -> (Int, Int, Int) {
+  repeats = card.dance.size - Set.of(card.dance.map(figure => figure.name)).size
+  var idle_beats = 0
+  for id in 0..card.tracks.size { idle_beats += card.idle_beats(id) }
+  (repeats, -card.acquaintances().sum(met => met.size), idle_beats)
+}
