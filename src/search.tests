@@ -1,6 +1,9 @@
 import ./model { all_dances, random_book }
 import ./samples { book_of, two_couples }
 
+const three_couples: Str = embed "../examples/three-couples.dance"
+const eight_couples: Str = embed "../examples/eight-couples.dance"
+
 fn count_for(sample: Book) -> u64 {
   Search.run(sample).dance_count() catch _ { 0 }
 }
@@ -28,4 +31,11 @@ test "a count is exact until it's too large, and then doesn't wrap" {
   solo = "opening\n  1W^\nfinish\n  1W\n{figures}\nmusic "
   expect count_for(book_of(solo + "63").value) == u64(1) << 63
   expect count_for(book_of(solo + each("64", "200")).value) == too_many
+}
+
+test "the examples have as many dances as trying every sequence finds" {
+  shortened = eight_couples.replace("music 16 16 16 16", "music 16 8")
+  sample = book_of(each(three_couples, shortened)).value
+  expected = all_dances(sample).size
+  expect expected > 0 and count_for(sample) == expected
 }
