@@ -17,10 +17,6 @@ pub type ShapeId = u32
 // How things stand between two figures. Each lane has exactly one facing.
 pub data Position { lanes: Row, waits: Row, shape: ShapeId }
 
-// A set of positions that all have the same dancers on the same spots. A lane has each facing that
-// will do, and its patience is the longest wait that its dancer may already have had.
-pub data Goal { lanes: Row, patience: Row, shape: ShapeId }
-
 pub fn facing_bit(facing: Facing) -> u8 { u8(0x10) << Int(facing) }
 
 // Lane k of the result is the lane of `row` that the low half of `control[k]` names. In a `simd fn`
@@ -32,14 +28,3 @@ pub inline fn shuffled(row: Row, control: Row) -> Row {
 }
 
 pub inline fn is_zero(row: Row) -> Bool { row.load_le64(0) | row.load_le64(8) == 0 }
-
-pub inline fn Goal.has(self, position: Position) -> Bool {
-  var faults: Row = [0; lane_count]
-  for k in 0..lane_count {
-    faults[k] = ((position.lanes[k] ^ @lanes[k]) & dancer_bits)
-      | (position.lanes[k] & ~@lanes[k])
-      | position.waits[k].saturating_sub(@patience[k])
-  }
-
-  is_zero(faults) and position.shape == @shape
-}

@@ -1,7 +1,8 @@
 // Turns a book into the vectors that the search works on.
 import ./book { Book, Figure, Formation, IdleLimit }
 import ./floor { Facing, Spot, Stance }
-import ./position { Goal, Position, Row, ShapeId, dancer_bits, facing_bit, facing_bits, lane_count }
+import ./goals { Goal }
+import ./position { Position, Row, ShapeId, dancer_bits, facing_bit, facing_bits, lane_count }
 import ./shuffle { Gate, Shuffle }
 
 const in_order: Row = [0, 1, 2, 3, 4, 5, 6, 7, 8, 9, 10, 11, 12, 13, 14, 15]
@@ -94,6 +95,7 @@ fn Shapes.shuffle_of(edit self, index: Size, figure: Figure, idle_limit: IdleLim
     to_shape: @id_of(after),
     gates: figure.formations.map(formation => gate_of(formation)),
     source: in_order,
+    target: in_order,
     kept: ones,
     turn: zeros,
     idle: zeros,
@@ -122,5 +124,6 @@ fn Shapes.shuffle_of(edit self, index: Size, figure: Figure, idle_limit: IdleLim
     }
   }
 
+  for k in 0..lane_count { made.target[made.source[k]] = u8(k) }
   made
 }

@@ -55,3 +55,39 @@ test "a figure that's longer than the limit is left out, unless everybody dances
   kept = Repertoire.of(book_of(two_couples.replace("idle 4", "idle 3")).value).shuffles
   expect kept.map(made => made.figure) == [0, 1, 5]
 }
+
+// This is what lets the search drop a position that's in no goal.
+test "going back from a goal loses no position that leads to it" (seed: Int, choices: List<u8>) {
+  Repertoire { opening, shuffles, .. } = Repertoire.of(random_book(seed))
+  var positions: List<Position> = [opening], path = List<Shuffle>()
+  for choice in choices {
+    made = shuffles.get(Int(choice) % 6) else continue
+    positions.push(made.after(positions[path.size]) else continue)
+    path.push(made)
+  }
+
+  end = positions[path.size]
+  var goal = Goal { lanes: end.lanes, patience: end.waits, shape: end.shape }
+  for n, made in reverse path {
+    goal = made.before(goal) else panic("the way back is blocked")
+    expect goal.has(positions[n])
+  }
+}
+
+test "going back rules out the wrong facings, the wrong dancers and too long a wait" {
+  Repertoire { opening, finish, shuffles } = Repertoire.of(book_of(two_couples).value)
+  [_, cross, men_change, _, step_in, _] = shuffles else panic("the sample has six figures")
+  expect step_in.before(finish) is none
+
+  crossed = cross.before(finish) else panic("a dance can end with a cross")
+  expect men_change.before(crossed) is none
+
+  changed = men_change.before(finish) else panic("a dance can end with the men changing")
+  expect changed.patience[..4] == [255, 255, 0, 0]
+  expect men_change.before(changed) is none
+
+  var turned = copy finish
+  turned.lanes[0] ^= facing_bit(:down) | facing_bit(:left)
+  expect cross.before(turned) is none
+  expect not changed.has(opening)
+}

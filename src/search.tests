@@ -39,3 +39,10 @@ test "the examples have as many dances as trying every sequence finds" {
   expected = all_dances(sample).size
   expect expected > 0 and count_for(sample) == expected
 }
+
+// The count is from an earlier version, which searched from the opening alone.
+test "searching from both ends keeps far fewer positions" {
+  found = Search.run(book_of(eight_couples.replace("music 16 16 16 16", "music 16 16 8")).value)
+  expect found.dance_count() == 3606
+  expect found.layers.sum(layer => layer.size) < 10_000
+}

@@ -1,6 +1,7 @@
 // A figure as a byte shuffle, with the tests that say whether it may be danced. Everything here is
 // inlined into the search's vector loops, and has no branch for any one dancer.
 import ./book { Beats }
+import ./goals { Goal }
 import ./position { Position, Row, ShapeId, is_zero, lane_count, shuffled }
 
 // Shuffling these by a row of dancers gives each one's bit in a 16-bit set, as two bytes.
@@ -10,7 +11,8 @@ const high_bit: Row = [0, 0, 0, 0, 0, 0, 0, 0, 1, 2, 4, 8, 16, 32, 64, 128]
 // A formation, as what it bans from each lane: dancers 0 to 7, dancers 8 to 15, and facings.
 pub data Gate { low_dancers: Row, high_dancers: Row, facings: Row }
 
-// The rows are in the order of the lanes after the figure.
+// The gates and `target` are in the order of the lanes before the figure, and the other rows in
+// their order after it.
 pub data Shuffle {
   figure: Size,  // its position in the book
   beats: Beats,
@@ -18,6 +20,7 @@ pub data Shuffle {
   to_shape: ShapeId,
   gates: List<Gate>,
   source: Row,  // the lane that each dancer comes from
+  target: Row,  // the lane that each dancer goes to
   kept: Row,    // the bits that a lane keeps: all of them, or just the dancer if they're turned
   turn: Row,    // the new facing, or 0
   idle: Row,    // all ones where a dancer's wait goes on
@@ -59,4 +62,40 @@ pub inline fn Shuffle.after(self, before: Position) -> Position? {
   for k in 0..lane_count { waits[k] = (waits[k] & @idle[k]) +% @added_wait[k] }
 
   Position { lanes, waits, shape: @to_shape }
+}
+
+// Returns a goal that has every position from which the figure leads into this one, or none if
+// there are no such positions. If several gates apply their facings are merged, so it may have
+// others too.
+pub inline fn Shuffle.before(self, after: Goal) -> Goal? {
+  if after.shape != @to_shape { return none }
+
+  var faults: Row = [0; lane_count], lanes = after.lanes, patience = after.patience
+  for k in 0..lane_count {
+    faults[k] = (@turn[k] & ~lanes[k]) | @added_wait[k].saturating_sub(patience[k])
+  }
+
+  if not is_zero(faults) { return none }
+
+  // A dancer who's turned may have faced any way, and one who has a part may have had any wait.
+  for k in 0..lane_count { lanes[k] |= ~@kept[k] }
+  for k in 0..lane_count {
+    patience[k] = min(@patience[k], (patience[k] -% @added_wait[k]) | ~@idle[k])
+  }
+
+  lanes = shuffled(lanes, @target)
+  var merged: Row = [0; lane_count]
+  for gate in @gates {
+    var allowed = copy lanes, gate_faults = gate.misplaced(lanes)
+    for k in 0..lane_count { allowed[k] &= ~gate.facings[k] }
+
+    // A lane is below 0x10 if it has no facing left.
+    for k in 0..lane_count { gate_faults[k] |= u8(0x10).saturating_sub(allowed[k]) }
+    if is_zero(gate_faults) {
+      for k in 0..lane_count { merged[k] |= allowed[k] }
+    }
+  }
+
+  if is_zero(merged) { return none }
+  Goal { lanes: merged, patience: shuffled(patience, @target), shape: @from_shape }
 }

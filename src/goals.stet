@@ -1,0 +1,50 @@
+// The search's backward half. At each late stop it keeps goals, which between them have every
+// position from which the finish can be reached. Goals with the same dancers on the same spots are
+// merged, so one lookup tests a position. That lets in some positions that lead nowhere, which only
+// costs time, as the forward half goes on to the finish and drops them.
+import ./position { Position, Row, ShapeId, dancer_bits, is_zero, lane_count }
+import ./table { Entry, Table, mix }
+
+// This is `dancer_bits` in eight lanes.
+const eight_dancers: u64 = 0x0f0f_0f0f_0f0f_0f0f
+
+// A set of positions that all have the same dancers on the same spots. A lane has each facing that
+// will do, and its patience is the longest wait that its dancer may already have had.
+pub data Goal { lanes: Row, patience: Row, shape: ShapeId }
+
+pub inline fn Goal.has(self, position: Position) -> Bool {
+  var faults: Row = [0; lane_count]
+  for k in 0..lane_count {
+    faults[k] = ((position.lanes[k] ^ @lanes[k]) & dancer_bits)
+      | (position.lanes[k] & ~@lanes[k])
+      | position.waits[k].saturating_sub(@patience[k])
+  }
+
+  is_zero(faults) and position.shape == @shape
+}
+
+pub Goal is Entry {
+  fn key_hash(self) -> u64 { mix(dancers_of(self), u64(@shape)) }
+
+  fn has_same_key(self, other: Goal) -> Bool {
+    dancers_of(self) == dancers_of(other) and @shape == other.shape
+  }
+
+  fn merge(edit self, other: Goal) {
+    for k in 0..lane_count { @lanes[k] |= other.lanes[k] }
+    for k in 0..lane_count { @patience[k] = max(@patience[k], other.patience[k]) }
+  }
+}
+
+// Packs all sixteen dancers into one word.
+inline fn dancers_of(goal: Goal) -> u64 {
+  (goal.lanes.load_le64(0) & eight_dancers) | ((goal.lanes.load_le64(8) & eight_dancers) << 4)
+}
+
+pub inline fn key_of(position: Position) -> Goal {
+  Goal { lanes: position.lanes, patience: position.waits, shape: position.shape }
+}
+
+pub inline fn includes(goals: Table<Goal>, position: Position) -> Bool {
+  goals.find(key_of(position)) is some(index) and goals.entries[index].has(position)
+}
