@@ -8,10 +8,10 @@ import ./search { Search }
 
 const pool_size = 1000
 
-pub data Request { count: Size, seed: Int }
+pub data Request { count: Size, seed: Int, room: u32 }
 
 // `found` is how many dances the search counted.
-pub data Offer { cards: List<Card>, found: u64 }
+pub data Offer { cards: List<Card>, found: u64, is_cut_short: Bool }
 
 pub fn compose(book: Frozen<Book>, request: Request) -> Offer {
   // So each card keeps the caller's own rules, and not some other book's.
@@ -20,12 +20,12 @@ pub fn compose(book: Frozen<Book>, request: Request) -> Offer {
   }
 
   var rng = random.new(request.seed)
-  found = Search.run(book.value)
+  found = Search.run(book.value, request.room, request.seed)
   pool = draw.dances(found, max(request.count, pool_size), edit rng)
   scores = parallel.map(pool, dance => dullness(card_of(book, dance)))
   order = List.filled_by(pool.size, i => i).sorted_by(i => scores[i])
   cards = order.first_items(request.count).map(i => card_of(book, pool[i]))
-  Offer { cards, found: found.dance_count() }
+  Offer { cards, found: found.dance_count(), is_cut_short: found.is_cut_short }
 }
 
 fn card_of(book: Frozen<Book>, dance: [Size]) -> Card {

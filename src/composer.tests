@@ -18,12 +18,13 @@ test "the offer has as many cards as were asked for or fit, the liveliest first"
 ) {
   sample = Frozen.of(random_book(seed))
   fitting = all_dances(sample.value)
-  offer = compose(sample, Request { count, seed }) catch _ {
+  offer = compose(sample, Request { count, seed, room: search.default_room }) catch _ {
     expect fitting.is_empty()
     return
   }
 
   expect offer.found == fitting.size and offer.cards.size == min(Int(count), fitting.size)
+  expect not offer.is_cut_short
   scores = offer.cards.map(card => dullness(card))
   expect scores.is_sorted()
   if fitting.size <= pool_size {

@@ -32,7 +32,7 @@ pub fn dances(found: Search, wanted: Size, edit rng: Rng) -> List<List<Size>> {
     here = replace(edit trails[stop], [])
     if here.is_empty() { continue }
 
-    var targets = Table<Node>.new()
+    var targets = Table<Node>.new(u32(here.size))
     targets.add_all(here.map(trail => key_of(trail.position)))
     steps = steps_into(found, stop, targets)
     lotteries = steps.map(ways_in => {

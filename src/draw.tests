@@ -36,3 +36,17 @@ test "dances still vary at both ends when there are too many to count" {
   beat = each(0, 199)
   expect 30 <= drawn.count(dance => dance[beat] == 0) <= 70
 }
+
+test "with little room it draws only dances that fit, and says if it may have missed some" (
+  seed: Int,
+  room: u8,
+) {
+  sample = random_book(seed)
+  found = Search.run(sample, room, seed) catch _ { return }
+  expected = Set.of(all_dances(sample))
+  var rng = random.new(seed)
+  drawn = dances(found, expected.size + 1, edit rng)
+  expect Set.of(drawn).size == drawn.size and drawn.size == found.dance_count()
+  expect expected.has_all(Set.of(drawn))
+  expect found.is_cut_short or drawn.size == expected.size
+}

@@ -1,4 +1,4 @@
-// setdance FILE [-n COUNT] [--seed N]
+// setdance FILE [-n COUNT] [--seed N] [--positions N]
 //
 // Reads the caller's file, and prints calling cards for dances that fit it.
 import cli
@@ -10,12 +10,14 @@ import ./reader
 import ./search
 
 type Count = Size where it >= 1
+type Room = u32 where it >= 1
 
 // Composes set dances from the figures in FILE.
 data Options {
   file: cli.FileOrDash,
-  count: Count = 3,  // how many cards to print
-  seed: Int = 1,     // another seed draws other dances
+  count: Count = 3,                       // how many cards to print
+  seed: Int = 1,                          // another seed draws other dances
+  positions: Room = search.default_room,  // the most that the search keeps in memory
 }
 
 Options is cli.Cli { file as "FILE", count as "-n --count" }
@@ -23,7 +25,8 @@ Options is cli.Cli { file as "FILE", count as "-n --count" }
 table Exit    | code: u8 {
   no_dance    | 1
   bad_input   | 2
-  output_lost | 3
+  cut_short   | 3
+  output_lost | 4
 }
 
 fn stop(exit: Exit, message: Str) -> u8 {
@@ -38,6 +41,7 @@ fn headline(offer: Offer) -> Text {
 fn print_offer(offer: Offer) {
   io.with_stdout(add => {
     add("{headline(offer)}\n")
+    if offer.is_cut_short { add("The search ran out of room, so there may be others.\n") }
     for index, card in offer.cards {
       add("\n=== Dance {index + 1} ===\n{printing.card_text(card)}")
     }
@@ -56,12 +60,19 @@ fn main() -> u8 {
     return stop(:bad_input, "{options.file.text()}{line}: {mistake.message}")
   }
 
-  request = Request { count: options.count, seed: options.seed }
+  request = Request { count: options.count, seed: options.seed, room: options.positions }
   offer = composer.compose(Frozen.of(book), request) catch phrase {
     beats = phrase.beats.with_noun("beat", "beats")
     return stop(
       :no_dance,
       "no dance fits: no usable figures add up to the {beats} of phrase {phrase.number}",
+    )
+  }
+
+  if offer.cards.is_empty() and offer.is_cut_short {
+    return stop(
+      :cut_short,
+      "the search ran out of room before it found a dance; try more --positions or another --seed",
     )
   }
 

@@ -1,6 +1,6 @@
 // These tests run the real main on a simulated machine.
 import server/scenarios { CommandResult, run_command, start_command, write_file }
-import ./samples { two_couples }
+import ./samples { eight_couples, two_couples }
 
 fn with_tool(scene: fn()) {
   scenarios.run(main, autostart: false, files: [("two.dance", two_couples)], scene)
@@ -52,6 +52,21 @@ test "it says so when no dance fits" with scenarios {
       == CommandResult { exit_code: 1, stderr: "setdance: no dance fits\n" }
     expect run_command("-", input: two_couples.replace("music 8 8", "music 8 6")).stderr
       == "setdance: no dance fits: no usable figures add up to the 6 beats of phrase 2\n"
+  })
+}
+
+test "a search that ran out of room doesn't say that no dance fits" with scenarios {
+  with_tool(() => {
+    write_file("eight", eight_couples)
+    some_room = run_command("eight --positions 20000")
+    expect some_room.exit_code == 0
+    expect some_room.stdout.lines()[1] == "The search ran out of room, so there may be others."
+
+    no_room = run_command("eight --positions 1")
+    expect no_room.exit_code == 3 and no_room.stdout == ""
+    expect no_room.stderr.starts_with(
+      "setdance: the search ran out of room before it found a dance"
+    )
   })
 }
 

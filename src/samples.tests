@@ -1,6 +1,9 @@
-// A small book that several modules' tests share.
+// Books that several modules' tests share.
 import ./book { Book, Figure }
 import ./reader
+
+pub const three_couples: Str = embed "../examples/three-couples.dance"
+pub const eight_couples: Str = embed "../examples/eight-couples.dance"
 
 pub const two_couples = """
   music 8 8

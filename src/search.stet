@@ -5,6 +5,9 @@
 // Layers grow with each figure, so the search works from both ends. It adds a layer after the
 // opening or goals before the finish, whichever is less work, until the two meet. The layers from
 // there on keep only the positions that are in their stop's goals.
+//
+// If there are more positions than it has room for, it goes on with a random part of them.
+import random { Rng }
 import ./book { Beats, Book }
 import ./goals { Goal }
 import ./position { Position }
@@ -15,6 +18,9 @@ import ./table { Entry, Table, mix }
 
 // A block's successors stay in the cache while they're sorted out.
 const block_size = 512
+
+// At 48 to 64 bytes for each position or goal, this is about a gigabyte.
+pub const default_room: u32 = 16_000_000
 
 const prefetch_distance = 16
 
@@ -43,32 +49,45 @@ pub type Search {
   pub readonly shuffles: Map<Beats, List<Shuffle>>,
   pub readonly stops: List<Stop>,
   pub readonly layers: List<List<Node>>,  // The last has only positions that are at the finish.
+  pub readonly is_cut_short: Bool,        // If so, there may be more dances than were counted.
+  room: Int,                              // how many more positions and goals it may keep
+  rng: Rng,
 }
 
-pub fn Search.run(book: Book) -> Search {
+pub fn Search.run(book: Book, room: u32 = default_room, seed: Int = 1) -> Search {
   Repertoire { opening, finish, shuffles } = Repertoire.of(book)
   by_length = shuffles.group_by(made => made.beats)
   var search = Search {
     stops: schedule.stops(book.phrases, by_length.keys()),
     shuffles: by_length,
     layers: [[Node { position: opening, ways: 1 }]],
+    is_cut_short: false,
+    room,
+    rng: random.new(seed),
   }
 
+  // Layers that are kept within goals tend to be small, but they need some room saved for them.
+  saved = Int(room) / 4
+  search.room -= saved
+
   // The last of these is for the earliest stop that has any.
-  var goal_sets: List<Table<Goal>> = [Table.new()]
+  var goal_sets: List<Table<Goal>> = [Table.new(1)]
   goal_sets[0].add_all([finish])
-  while search.layers.size + goal_sets.size < search.stops.size {
+  for gap in reverse 1..search.stops.size - 1 {
     forward = search.blocks_before(search.layers.size)
     backward = search.blocks_after(goal_sets)
     if search.work_in(forward) <= search.work_in(backward) {
-      search.advance(forward, none)
+      search.advance(forward, none, search.share_of_room(gap))
     } else {
-      goal_sets.push(search.retreat(backward, goal_sets))
+      goal_sets.push(search.retreat(backward, goal_sets, search.share_of_room(gap)))
     }
   }
 
+  search.room += saved
   while goal_sets.pop() is some(guide) {
-    search.advance(search.blocks_before(search.layers.size), guide)
+    share = search.share_of_room(goal_sets.size + 1)
+    search.advance(search.blocks_before(search.layers.size), guide, share)
+    search.room += guide.entries.size
   }
 
   search
@@ -104,31 +123,59 @@ fn Search.work_in(self, blocks: [Block]) -> Int {
   blocks.sum(block => (block.end - block.start) * @shuffles[block.link.beats].size)
 }
 
+// What a small layer doesn't use is left for the larger ones after it. Every layer gets some room.
+fn Search.share_of_room(self, layers_left: Size) -> u32 { u32(max(@room / layers_left, 1)) }
+
 // Adds the next stop's layer.
-fn Search.advance(edit self, blocks: [Block], guide: Table<Goal>?) {
-  var layer = Table<Node>.new(), found = List<Node>()
-  for block in blocks {
-    found.clear()
+fn Search.advance(edit self, take blocks: List<Block>, guide: Table<Goal>?, room: u32) {
+  @rng.shuffle(edit blocks)
+  layer = gather<Node>(blocks, room, (block, edit found) => {
     nodes = @layers[block.link.stop][block.start..block.end]
     add_successors(nodes, @shuffles[block.link.beats], edit found)
     if guide is some(wanted) { keep_within(wanted, edit found) }
-    layer.add_all(found)
-  }
+  })
 
+  @account_for(layer)
   @layers.push(layer.entries)
 }
 
 // Returns the goals for one stop further from the finish.
-fn Search.retreat(self, blocks: [Block], goal_sets: [Table<Goal>]) -> Table<Goal> {
-  var earlier = Table<Goal>.new(), found = List<Goal>()
-  for block in blocks {
-    found.clear()
+fn Search.retreat(
+  edit self,
+  take blocks: List<Block>,
+  goal_sets: [Table<Goal>],
+  room: u32,
+) -> Table<Goal> {
+  @rng.shuffle(edit blocks)
+  earlier = gather<Goal>(blocks, room, (block, edit found) => {
     later = goal_sets[@stops.size - 1 - block.link.stop].entries[block.start..block.end]
     add_predecessors(later, @shuffles[block.link.beats], edit found)
-    earlier.add_all(found)
+  })
+
+  @account_for(earlier)
+  earlier
+}
+
+fn Search.account_for<T: Entry + Plain>(edit self, kept: Table<T>) {
+  @room -= kept.entries.size
+  if kept.has_overflowed { @is_cut_short = true }
+}
+
+// Merges what `expand` finds in each block, until there's no room for more.
+fn gather<T: Entry + Plain>(
+  blocks: [Block],
+  room: u32,
+  expand: fn(Block, edit List<T>),
+) -> Table<T> {
+  var gathered = Table<T>.new(room), found = List<T>()
+  for block in blocks {
+    found.clear()
+    expand(block, edit found)
+    gathered.add_all(found)
+    if gathered.has_overflowed { break }
   }
 
-  earlier
+  gathered
 }
 
 simd fn keep_within(guide: Table<Goal>, edit found: List<Node>) {

@@ -1,8 +1,5 @@
 import ./model { all_dances, random_book }
-import ./samples { book_of, two_couples }
-
-const three_couples: Str = embed "../examples/three-couples.dance"
-const eight_couples: Str = embed "../examples/eight-couples.dance"
+import ./samples { book_of, eight_couples, three_couples, two_couples }
 
 fn count_for(sample: Book) -> u64 {
   Search.run(sample).dance_count() catch _ { 0 }
@@ -45,4 +42,10 @@ test "searching from both ends keeps far fewer positions" {
   found = Search.run(book_of(eight_couples.replace("music 16 16 16 16", "music 16 16 8")).value)
   expect found.dance_count() == 3606
   expect found.layers.sum(layer => layer.size) < 10_000
+}
+
+test "a search that's short of room stays within it, and still finds dances" {
+  found = Search.run(book_of(eight_couples).value, room: 20_000)
+  expect found.is_cut_short and found.dance_count() > 0
+  expect found.layers.sum(layer => layer.size) <= 20_000
 }

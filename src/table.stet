@@ -13,10 +13,15 @@ pub trait Entry {
 
 // A slot's high half is the low half of the hash, and its low half is the entry's index plus 1. The
 // number of slots is a power of two, and at least half of them are empty.
-pub type Table<T: Entry + Plain> { slots: List<u64>, pub readonly entries: List<T> }
+pub type Table<T: Entry + Plain> {
+  slots: List<u64>,
+  room: u32,  // the most entries that it may have
+  pub readonly entries: List<T>,
+  pub readonly has_overflowed: Bool,  // whether a new key was turned away
+}
 
-pub fn Table.new<T: Entry + Plain>() -> Table<T> {
-  Table { slots: List.filled(initial_slots, empty), entries: [] }
+pub fn Table.new<T: Entry + Plain>(room: u32) -> Table<T> {
+  Table { slots: List.filled(initial_slots, empty), room, entries: [], has_overflowed: false }
 }
 
 // Mixes two words so that each of their bits affects both ends of the result.
@@ -35,6 +40,8 @@ pub fn Table.add_all(edit self, batch: [T]) {
     at = @slot_for(entry, tag)
     if @slots[at] != empty {
       @entries[index_in(@slots[at])].merge(entry)
+    } else if @entries.size == @room {
+      @has_overflowed = true
     } else {
       @entries.push(entry)
       @slots[at] = tag | u64(u32(@entries.size))

@@ -16,7 +16,7 @@ Tally is Entry {
 }
 
 fn expect_same_as_map(batches: [List<u8>], hashing: Hashing) {
-  var tallies = Table<Tally>.new(), model = Map<u8, Int>()
+  var tallies = Table<Tally>.new(256), model = Map<u8, Int>()
   for batch in batches {
     tallies.add_all(batch.map(key => Tally { key, count: 1, hashing }))
     for key in batch { model.increment(key) }
@@ -35,4 +35,13 @@ test "it counts as the built-in Map does" (batches: List<List<u8>>, hashing: Has
 
 test "it keeps every entry as it grows" {
   expect_same_as_map([List.filled_by(500, i => u8(i * 7 % 200))], each(Hashing.all))
+}
+
+test "a full table turns away new keys, and still merges the ones that it has" {
+  var tallies = Table<Tally>.new(2)
+  tallies.add_all([u8(1), 2, 1].map(key => Tally { key, count: 1, hashing: :good }))
+  expect not tallies.has_overflowed
+
+  tallies.add_all([u8(3), 2].map(key => Tally { key, count: 1, hashing: :good }))
+  expect tallies.has_overflowed and tallies.entries.map(tally => tally.count) == [2, 2]
 }
