@@ -12,7 +12,7 @@ import ./table { Table }
 type Trail { position: Position, first: Size, count: Size }
 
 // A figure that leads to a wanted position, from a node at an earlier stop.
-type Step { target: Size, figure: Size, stop: Size, node: Size }
+type Step { target: Size, figure: Size, stop: Size, node: Node }
 
 // Returns `wanted` different dances, or all of them if there are fewer. Each is a list of positions
 // in the book's figures.
@@ -22,7 +22,7 @@ pub fn dances(found: Search, wanted: Size, edit rng: Rng) -> List<List<Size>> {
   var drawn = List.filled(count, List<Size>()), trails = List.filled(last + 1, List<Trail>())
 
   var first: Size = 0
-  endings = found.layers[last]
+  endings = found.endings()
   for index, share in Lottery.of(endings.map(node => node.ways)).shares(count, edit rng) {
     trails[last].push(Trail { position: endings[index].position, first, count: share })
     first += share
@@ -35,9 +35,7 @@ pub fn dances(found: Search, wanted: Size, edit rng: Rng) -> List<List<Size>> {
     var targets = Table<Node>.new(u32(here.size))
     targets.add_all(here.map(trail => key_of(trail.position)))
     steps = steps_into(found, stop, targets)
-    lotteries = steps.map(ways_in => {
-      Lottery.of(ways_in.map(step => found.layers[step.stop][step.node].ways))
-    })
+    lotteries = steps.map(ways_in => Lottery.of(ways_in.map(step => step.node.ways)))
 
     for trail in here {
       target = targets.find(key_of(trail.position)) else panic("each trail's position was added")
@@ -45,8 +43,7 @@ pub fn dances(found: Search, wanted: Size, edit rng: Rng) -> List<List<Size>> {
       for index, share in lotteries[target].shares(trail.count, edit rng) {
         step = steps[target][index]
         for edit dance in drawn[first..first + share] { dance.push(step.figure) }
-        position = found.layers[step.stop][step.node].position
-        trails[step.stop].push(Trail { position, first, count: share })
+        trails[step.stop].push(Trail { position: step.node.position, first, count: share })
         first += share
       }
     }
@@ -70,11 +67,10 @@ fn steps_into(found: Search, stop: Size, targets: Table<Node>) -> List<List<Step
 
 simd fn steps_from(found: Search, block: Block, targets: Table<Node>) -> List<Step> {
   var steps = List<Step>()
-  stop = block.link.stop
   for made in found.shuffles[block.link.beats] {
-    for i, node in found.layers[stop][block.start..block.end] {
+    for node in found.nodes_in(block) {
       if made.after(node.position) is some(after) and targets.find(key_of(after)) is some(target) {
-        steps.push(Step { target, figure: made.figure, stop, node: block.start + i })
+        steps.push(Step { target, figure: made.figure, stop: block.link.stop, node })
       }
     }
   }

@@ -3,7 +3,8 @@
 // merged, so one lookup tests a position. That lets in some positions that lead nowhere, which only
 // costs time, as the forward half goes on to the finish and drops them.
 import ./position { Position, Row, ShapeId, dancer_bits, is_zero, lane_count }
-import ./table { Entry, Table, mix }
+import ./shards { Shards }
+import ./table { Entry, mix }
 
 // This is `dancer_bits` in eight lanes.
 const eight_dancers: u64 = 0x0f0f_0f0f_0f0f_0f0f
@@ -45,6 +46,8 @@ pub inline fn key_of(position: Position) -> Goal {
   Goal { lanes: position.lanes, patience: position.waits, shape: position.shape }
 }
 
-pub inline fn includes(goals: Table<Goal>, position: Position) -> Bool {
-  goals.find(key_of(position)) is some(index) and goals.entries[index].has(position)
+pub inline fn includes(goals: Shards<Goal>, position: Position) -> Bool {
+  key = key_of(position)
+  own = goals.table_for(key)
+  own.find(key) is some(index) and own.entries[index].has(position)
 }

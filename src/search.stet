@@ -13,16 +13,15 @@ import ./goals { Goal }
 import ./position { Position }
 import ./repertoire { Repertoire }
 import ./schedule { Link, Stop }
+import ./shards { Shards }
 import ./shuffle { Shuffle }
-import ./table { Entry, Table, mix }
+import ./table { Entry, mix, prefetch_distance }
 
-// A block's successors stay in the cache while they're sorted out.
-const block_size = 512
+// A block tries this many shuffles, so that what it finds stays in the cache.
+const block_work = 8192
 
 // At 48 to 64 bytes for each position or goal, this is about a gigabyte.
 pub const default_room: u32 = 16_000_000
-
-const prefetch_distance = 16
 
 // A count stops here, and then means "at least this many".
 pub const too_many = u64.max_value()
@@ -42,15 +41,18 @@ pub Node is Entry {
   fn merge(edit self, other: Node) { @ways = @ways.saturating_add(other.ways) }
 }
 
-// A run of one layer's entries, and the length of the figures to try on them.
-pub data Block { link: Link, start: Size, end: Size }
+// A layer has a list of nodes for each of its shards.
+pub type Layer = List<List<Node>>
+
+// A run of one shard's entries, and the length of the figures to try on them.
+pub data Block { link: Link, shard: Size, start: Size, end: Size }
 
 pub type Search {
   pub readonly shuffles: Map<Beats, List<Shuffle>>,
   pub readonly stops: List<Stop>,
-  pub readonly layers: List<List<Node>>,  // The last has only positions that are at the finish.
-  pub readonly is_cut_short: Bool,        // If so, there may be more dances than were counted.
-  room: Int,                              // how many more positions and goals it may keep
+  pub readonly layers: List<Layer>,  // The last has only positions that are at the finish.
+  pub readonly is_cut_short: Bool,   // If so, there may be more dances than were counted.
+  room: Int,                         // how many more positions and goals it may keep
   rng: Rng,
 }
 
@@ -60,7 +62,7 @@ pub fn Search.run(book: Book, room: u32 = default_room, seed: Int = 1) -> Search
   var search = Search {
     stops: schedule.stops(book.phrases, by_length.keys()),
     shuffles: by_length,
-    layers: [[Node { position: opening, ways: 1 }]],
+    layers: [[[Node { position: opening, ways: 1 }]]],
     is_cut_short: false,
     room,
     rng: random.new(seed),
@@ -71,8 +73,9 @@ pub fn Search.run(book: Book, room: u32 = default_room, seed: Int = 1) -> Search
   search.room -= saved
 
   // The last of these is for the earliest stop that has any.
-  var goal_sets: List<Table<Goal>> = [Table.new(1)]
-  goal_sets[0].add_all([finish])
+  var goal_sets: List<Shards<Goal>> = [
+    shards.gather<Goal, Goal>([finish], 1, (goal, edit found) => found.push(goal)),
+  ]
   for gap in reverse 1..search.stops.size - 1 {
     forward = search.blocks_before(search.layers.size)
     backward = search.blocks_after(goal_sets)
@@ -87,35 +90,49 @@ pub fn Search.run(book: Book, room: u32 = default_room, seed: Int = 1) -> Search
   while goal_sets.pop() is some(guide) {
     share = search.share_of_room(goal_sets.size + 1)
     search.advance(search.blocks_before(search.layers.size), guide, share)
-    search.room += guide.entries.size
+    search.room += guide.size()
   }
 
   search
 }
 
+pub fn Search.endings(self) -> List<Node> { @layers[@layers.size - 1].flat_map(nodes => nodes) }
+
+pub inline fn Search.nodes_in(self, block: Block) -> [Node] {
+  @layers[block.link.stop][block.shard][block.start..block.end]
+}
+
 pub fn Search.dance_count(self) -> u64 {
   var total: u64 = 0
-  for node in @layers[@layers.size - 1] { total = total.saturating_add(node.ways) }
+  for node in @endings() { total = total.saturating_add(node.ways) }
   total
 }
 
 // Divides up the positions from which one figure leads to this stop.
 pub fn Search.blocks_before(self, stop: Size) -> List<Block> {
-  @stops[stop].earlier.flat_map(link => blocks_of(link, @layers[link.stop].size))
+  @stops[stop].earlier.flat_map(
+    link => @blocks_of(link, @layers[link.stop].map(nodes => nodes.size))
+  )
 }
 
 // Divides up the goals that are one figure on from the latest stop that has none yet.
-fn Search.blocks_after(self, goal_sets: [Table<Goal>]) -> List<Block> {
+fn Search.blocks_after(self, goal_sets: [Shards<Goal>]) -> List<Block> {
   last = @stops.size - 1
   @stops[last - goal_sets.size].later.flat_map(link => {
-    blocks_of(link, goal_sets[last - link.stop].entries.size)
+    @blocks_of(link, goal_sets[last - link.stop].tables.map(own => own.entries.size))
   })
 }
 
-fn blocks_of(link: Link, size: Size) -> List<Block> {
-  List.filled_by(size.ceil_div(block_size), i => {
-    Block { link, start: i * block_size, end: min((i + 1) * block_size, size) }
-  })
+fn Search.blocks_of(self, link: Link, shard_sizes: [Int]) -> List<Block> {
+  step = block_work.ceil_div(@shuffles[link.beats].size)
+  var blocks = List<Block>()
+  for shard, size in shard_sizes {
+    for start in 0..size by step {
+      blocks.push(Block { link, shard, start, end: min(start + step, size) })
+    }
+  }
+
+  blocks
 }
 
 // Returns how many shuffles these blocks will try.
@@ -127,62 +144,50 @@ fn Search.work_in(self, blocks: [Block]) -> Int {
 fn Search.share_of_room(self, layers_left: Size) -> u32 { u32(max(@room / layers_left, 1)) }
 
 // Adds the next stop's layer.
-fn Search.advance(edit self, take blocks: List<Block>, guide: Table<Goal>?, room: u32) {
+fn Search.advance(edit self, take blocks: List<Block>, guide: Shards<Goal>?, room: u32) {
   @rng.shuffle(edit blocks)
-  layer = gather<Node>(blocks, room, (block, edit found) => {
-    nodes = @layers[block.link.stop][block.start..block.end]
-    add_successors(nodes, @shuffles[block.link.beats], edit found)
+  layer = shards.gather<Node, Block>(blocks, room, (block, edit found) => {
+    add_successors(@nodes_in(block), @shuffles[block.link.beats], edit found)
     if guide is some(wanted) { keep_within(wanted, edit found) }
   })
 
   @account_for(layer)
-  @layers.push(layer.entries)
+  @layers.push(layer.into_entries())
 }
 
 // Returns the goals for one stop further from the finish.
 fn Search.retreat(
   edit self,
   take blocks: List<Block>,
-  goal_sets: [Table<Goal>],
+  goal_sets: [Shards<Goal>],
   room: u32,
-) -> Table<Goal> {
+) -> Shards<Goal> {
   @rng.shuffle(edit blocks)
-  earlier = gather<Goal>(blocks, room, (block, edit found) => {
-    later = goal_sets[@stops.size - 1 - block.link.stop].entries[block.start..block.end]
-    add_predecessors(later, @shuffles[block.link.beats], edit found)
+  earlier = shards.gather<Goal, Block>(blocks, room, (block, edit found) => {
+    later = goal_sets[@stops.size - 1 - block.link.stop].tables[block.shard].entries
+    add_predecessors(later[block.start..block.end], @shuffles[block.link.beats], edit found)
   })
 
   @account_for(earlier)
   earlier
 }
 
-fn Search.account_for<T: Entry + Plain>(edit self, kept: Table<T>) {
-  @room -= kept.entries.size
-  if kept.has_overflowed { @is_cut_short = true }
+fn Search.account_for<T: Entry + Plain>(edit self, kept: Shards<T>) {
+  @room -= kept.size()
+  if kept.has_overflowed() { @is_cut_short = true }
 }
 
-// Merges what `expand` finds in each block, until there's no room for more.
-fn gather<T: Entry + Plain>(
-  blocks: [Block],
-  room: u32,
-  expand: fn(Block, edit List<T>),
-) -> Table<T> {
-  var gathered = Table<T>.new(room), found = List<T>()
-  for block in blocks {
-    found.clear()
-    expand(block, edit found)
-    gathered.add_all(found)
-    if gathered.has_overflowed { break }
-  }
-
-  gathered
-}
-
-simd fn keep_within(guide: Table<Goal>, edit found: List<Node>) {
+simd fn keep_within(guide: Shards<Goal>, edit found: List<Node>) {
   var kept = 0
   for i in 0..found.size {
-    if found.get(i + prefetch_distance) is some(later) {
-      guide.prefetch(goals.key_of(later.position))
+    if found.get(i + 2 * prefetch_distance) is some(later) {
+      key = goals.key_of(later.position)
+      guide.table_for(key).prefetch_slot(key)
+    }
+
+    if found.get(i + prefetch_distance) is some(sooner) {
+      key = goals.key_of(sooner.position)
+      guide.table_for(key).prefetch_entry(key)
     }
 
     if goals.includes(guide, found[i].position) {

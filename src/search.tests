@@ -1,6 +1,8 @@
 import ./model { all_dances, random_book }
 import ./samples { book_of, eight_couples, three_couples, two_couples }
 
+fn positions_in(found: Search) -> Int { found.layers.sum(layer => layer.sum(nodes => nodes.size)) }
+
 fn count_for(sample: Book) -> u64 {
   Search.run(sample).dance_count() catch _ { 0 }
 }
@@ -41,11 +43,11 @@ test "the examples have as many dances as trying every sequence finds" {
 test "searching from both ends keeps far fewer positions" {
   found = Search.run(book_of(eight_couples.replace("music 16 16 16 16", "music 16 16 8")).value)
   expect found.dance_count() == 3606
-  expect found.layers.sum(layer => layer.size) < 10_000
+  expect positions_in(found) < 10_000
 }
 
 test "a search that's short of room stays within it, and still finds dances" {
   found = Search.run(book_of(eight_couples).value, room: 20_000)
   expect found.is_cut_short and found.dance_count() > 0
-  expect found.layers.sum(layer => layer.size) <= 20_000
+  expect positions_in(found) <= 20_000
 }

@@ -3,7 +3,9 @@
 
 const empty: u64 = 0
 const initial_slots = 16
-const prefetch_distance = 16
+
+// A slot is fetched twice this many keys ahead of its turn, and its entry this many.
+pub const prefetch_distance = 12
 
 pub trait Entry {
   key_hash(self) -> u64
@@ -33,8 +35,9 @@ pub inline fn mix(a: u64, b: u64) -> u64 {
 
 pub fn Table.add_all(edit self, batch: [T]) {
   for i, entry in batch {
-    // A large table isn't in the cache, so start fetching a later entry's slot now.
-    if batch.get(i + prefetch_distance) is some(later) { @prefetch(later) }
+    // A large table isn't in the cache, so start fetching for later entries now.
+    if batch.get(i + 2 * prefetch_distance) is some(later) { @prefetch_slot(later) }
+    if batch.get(i + prefetch_distance) is some(sooner) { @prefetch_entry(sooner) }
 
     tag = tag_of(entry)
     at = @slot_for(entry, tag)
@@ -56,7 +59,15 @@ pub inline fn Table.find(self, key: T) -> Size? {
   if slot == empty { none } else { index_in(slot) }
 }
 
-pub inline fn Table.prefetch(self, key: T) { @slots.prefetch(home(tag_of(key), @slots.size)) }
+pub inline fn Table.prefetch_slot(self, key: T) { @slots.prefetch(home(tag_of(key), @slots.size)) }
+
+// Most entries are in the first slot that's tried, so this looks no further.
+pub inline fn Table.prefetch_entry(self, key: T) {
+  slot = @slots[home(tag_of(key), @slots.size)]
+  if slot != empty { @entries.prefetch(index_in(slot)) }
+}
+
+pub fn Table.into_entries(take self) -> List<T> { take @entries }
 
 inline fn tag_of<T: Entry>(entry: T) -> u64 { entry.key_hash() <<% 32 }
 

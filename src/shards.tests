@@ -1,0 +1,35 @@
+data Tally { key: u32, count: Int }
+
+Tally is Entry {
+  fn key_hash(self) -> u64 { table.mix(@key, 0) }
+  fn has_same_key(self, other: Tally) -> Bool { @key == other.key }
+  fn merge(edit self, other: Tally) { @count += other.count }
+}
+
+// Job n finds the 1,000 keys from 500 * n on, so most keys are found by two jobs at once.
+fn overlapping(job_count: Size, room: u32) -> Shards<Tally> {
+  gather<Tally, Int>(List.filled_by(job_count, n => n), room, (n, edit found) => {
+    for key in 500 * n..500 * n + 1000 { found.push(Tally { key: u32(key), count: 1 }) }
+  })
+}
+
+test "what the jobs find is merged, in one shard or in many" {
+  job_count = each(1, 15, 16, 35)
+  gathered = overlapping(job_count, 100_000)
+  key_count = 500 * job_count + 500
+  expect gathered.tables.size == if job_count < 16 { 1 } else { 16 }
+  expect gathered.size() == key_count and not gathered.has_overflowed()
+  for key in 0..key_count {
+    wanted = Tally { key: u32(key), count: if 500 <= key < key_count - 500 { 2 } else { 1 } }
+    own = gathered.table_for(wanted)
+    expect own.find(wanted) is some(index) and own.entries[index] == wanted
+  }
+}
+
+test "it nearly fills its room, and says that there was more" {
+  room = each(u32(1), 5000, 20_000)
+  gathered = overlapping(50, room)
+  expect gathered.has_overflowed() and Int(room) * 9 / 10 <= gathered.size() <= room
+}
+
+test "no jobs find nothing" { expect overlapping(0, 10).into_entries() == [[]] }
