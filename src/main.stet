@@ -9,15 +9,14 @@ import ./printing
 import ./reader
 import ./search
 
-type Count = Size where it >= 1
-type Room = u32 where it >= 1
+type Positive = u32 where it >= 1
 
 // Composes set dances from the figures in FILE.
 data Options {
   file: cli.FileOrDash,
-  count: Count = 3,                       // how many cards to print
-  seed: Int = 1,                          // another seed draws other dances
-  positions: Room = search.default_room,  // the most that the search keeps in memory
+  count: Positive = 3,                        // how many cards to print
+  seed: Int = 1,                              // another seed draws other dances
+  positions: Positive = search.default_room,  // the most that the search keeps in memory
 }
 
 Options is cli.Cli { file as "FILE", count as "-n --count" }
