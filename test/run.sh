@@ -18,6 +18,20 @@ expect_text() {
   grep -qF -- "$2" "$1" || { echo "expected '$2' in $1, but got: $(cat "$1")"; exit 1; }
 }
 
+printf 'music 8\nopening\n  1M^ 1W^\nfinish\n  1W 1M\n' > swap.dance
+printf 'figure Change places\n  beats 8\n  A B => B A\n' >> swap.dance
+expect_exit 0 "$PROGRAM" swap.dance
+expect_text out '1M^ 1W^  =>  1W^ 1M^'
+
+sed 's/music 8/music 16/' swap.dance > twice.dance
+expect_exit 1 "$PROGRAM" twice.dance
+expect_text err 'no dance fits'
+
+if [ -w /dev/full ]; then
+  expect_exit 4 sh -c '"$PROGRAM" swap.dance > /dev/full'
+  expect_text err 'the output is incomplete'
+fi
+
 echo 'music 8' > short.dance
 expect_exit 2 "$PROGRAM" short.dance
 expect_text err 'short.dance: `opening` is missing'

@@ -1,0 +1,161 @@
+#!/usr/bin/env python3
+"""Runs the built program, and dances each card that it prints, dancer by dancer.
+
+This reads the caller's file and the printed text for itself, so it also covers the reader and the
+printing, which the proofs don't. The last cases are the largest set, room and music.
+"""
+import itertools
+import os
+import pathlib
+import random
+import re
+import subprocess
+
+EXAMPLES = pathlib.Path(__file__).resolve().parent.parent / "examples"
+
+
+def marks(rows):
+    """Maps each occupied (row, column) to its name and arrows."""
+    return {
+        (r, c): re.fullmatch(r"([^v^<>]+)(.*)", word).groups()
+        for r, row in enumerate(rows)
+        for c, word in enumerate(row.split())
+        if word != "."
+    }
+
+
+def both_sides(lines):
+    rows = [line.split("=>") for line in lines if "=>" in line]
+    return marks(row[0] for row in rows), marks(row[1] for row in rows)
+
+
+def items(lines, key):
+    """Returns the items, between commas, of the lines that begin with this word."""
+    return [
+        item.strip()
+        for line in lines
+        if line.startswith(key + " ")
+        for item in line[len(key):].split(",")
+    ]
+
+
+def entries(text):
+    """Maps each heading to the lines below it."""
+    found = {}
+    for line in (whole.split("#")[0].rstrip() for whole in text.splitlines()):
+        if line.startswith(" "):
+            body.append(line.strip())
+        elif line:
+            body = found[line] = []
+    return found
+
+
+def is_in(floor, formation):
+    return floor.keys() == formation.keys() and all(
+        who in ("*", floor[spot][0], *re.findall(r"\d+|[A-Z]+", floor[spot][0]))
+        and (not arrows or floor[spot][1] in arrows)
+        for spot, (who, arrows) in formation.items()
+    )
+
+
+def check_card(book, card):
+    *steps, table = card.strip().split("\n\n")
+    phrase_ends = list(itertools.accumulate(map(int, items(book, "music")[0].split())))
+    opening = floor = marks(book["opening"])
+    waits = {name: [0] for name, _ in floor.values()}
+    idle_beats = dict.fromkeys(waits, 0)
+    met = {name: set() for name in waits}
+    beat = phrase = 0
+    for step in steps:
+        lines = [line.strip() for line in step.splitlines()]
+        if beat == 0 or beat == phrase_ends[phrase - 1]:
+            phrase += 1
+            assert lines.pop(0) == f"Phrase {phrase}", step
+
+        heading = re.fullmatch(r"Beats (\d+)-(\d+): (.*?)(?: \(from (.*)\))?", lines[0])
+        first, last, name, formation = heading.groups()
+        figure = book["figure " + name]
+        beats = int(items(figure, "beats")[0])
+        assert (int(first), int(last)) == (beat + 1, beat + beats), step
+        beat += beats
+        assert beat <= phrase_ends[phrase - 1], step
+
+        before, after = both_sides(figure)
+        assert is_in(floor, {spot: ("*", arrows) for spot, (_, arrows) in before.items()}), step
+        assert formation in (items(figure, "from") or [None]), step
+        assert not formation or is_in(floor, marks(book["formation " + formation])), step
+
+        cast = {label: floor[spot] for spot, (label, _) in before.items()}
+        moved = {
+            spot: floor[spot] if label == "-" else (cast[label][0], arrow or cast[label][1])
+            for spot, (label, arrow) in after.items()
+        }
+        assert both_sides(lines) == (floor, moved), step
+        floor = moved
+
+        groups = [[cast[label][0] for label in group.split()] for group in items(figure, "meet")]
+        assert items(lines, "Meet:") == [" & ".join(group) for group in groups], step
+        for group in groups:
+            for one, other in itertools.permutations(group, 2):
+                met[one].add(other)
+
+        idle = {floor[spot][0] for spot, (label, _) in after.items() if label == "-"}
+        for dancer, history in waits.items():
+            history.append(history[-1] + beats if dancer in idle else 0)
+            idle_beats[dancer] += beats * (dancer in idle)
+        shown = re.findall(r"Idle: ([^,\n]*)(?:, making (\d+))?", step)
+        assert {dancer: int(wait or beats) for names, wait in shown for dancer in names.split()} == {
+            dancer: waits[dancer][-1] for dancer in idle
+        }, step
+
+    assert beat == phrase_ends[-1] and is_in(floor, marks(book["finish"])), card
+    for limit in items(book, "idle"):
+        assert max(map(max, waits.values())) <= int(limit), card
+
+    rows = {row[0]: row[1:] for row in (re.split("  +", line) for line in table.splitlines()[1:])}
+    assert rows.keys() == waits.keys(), table
+    for spot, (dancer, _) in floor.items():
+        place, longest, total, names = rows[dancer]
+        owner = opening[spot][0]
+        assert place == ("own place" if owner == dancer else f"{owner}'s place"), table
+        assert (int(longest), int(total)) == (max(waits[dancer]), idle_beats[dancer]), table
+        assert sorted(names.split()) == (sorted(met[dancer]) or ["nobody"]), table
+
+
+def check(text, count):
+    """Checks that the program offers this many different cards, and returns its opening lines."""
+    command = [os.environ["PROGRAM"], "-", "--count", str(count)]
+    output = subprocess.run(command, input=text, stdout=subprocess.PIPE, text=True, check=True)
+    headline, *cards = re.split(r"\n=== Dance \d+ ===\n", output.stdout)
+    assert len(cards) == len(set(cards)) == count, headline
+    for card in cards:
+        check_card(entries(text), card)
+    return headline
+
+
+def needle_in_a_haystack():
+    """Sixteen dancers and 40 random figures. Of 40 ** 8 sequences, one is known to fit."""
+    rng = random.Random(1)
+    names = [f"{couple}{role}" for role in "MW" for couple in range(1, 9)]
+    orders = [rng.sample(range(16), 16) for _ in range(40)]
+    finish = names
+    for order in rng.choices(orders, k=8):
+        finish = [finish[source] for source in order]
+
+    text = f"music 16 16 16 16\nopening\n  {'^ '.join(names)}^\nfinish\n  {' '.join(finish)}\n"
+    for number, order in enumerate(orders):
+        before, after = (" ".join(map(str, labels)) for labels in (range(16), order))
+        text += f"figure Number {number}\n  beats 8\n  {before} => {after}\n"
+    return text
+
+
+three = (EXAMPLES / "three-couples.dance").read_text()
+eight = (EXAMPLES / "eight-couples.dance").read_text()
+assert check(three, 824) == "Found 824 dances.\n"
+
+# A version that searched from the opening alone, on one core, gave this count too.
+assert check(eight.replace("music 16", "music"), 100) == "Found 88,364 dances.\n"
+check(eight, 100)
+assert "ran out of room" not in check(needle_in_a_haystack(), 1)
+assert "ran out of room" in check(eight.replace("music", "music" + " 16" * 4), 100)
+check(eight.replace("music", "music" + " 16" * 4091), 1)
