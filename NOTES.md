@@ -17,3 +17,16 @@
 5. Nobody is sent to a spot where someone else is standing.
 6. A card's diagrams, meetings and waits are what would happen on the floor.
 7. If a dance fits, I'm offered one, or else I'm told that the search was cut short.
+
+## Other rules
+- A dancer is idle only where a figure draws them as `-`, and then for all of its beats. One who has
+  a label is dancing, even if they end where they began. For a figure that someone joins halfway,
+  write two figures.
+- A figure may be used any number of times, even twice running. Repeats only rank a dance lower.
+- Two dances differ if their figures do, even if everyone moves the same way. So no two figures may
+  have the same name.
+- If the set is in several of a figure's formations at once, the card names the first that's listed.
+- A figure that by itself leaves someone idle for longer than the limit is never used.
+- If the search ran out of room, its count is only of the dances that it found, and the draw is from
+  those. It may run out before it has used all of `--positions`, since each beat gets a share.
+- The first mistake that's found in a file is reported, with its line, and nothing is searched.
