@@ -1,5 +1,7 @@
 import ./model { all_dances, random_book }
-import ./samples { book_of, two_couples }
+import ./book { Book }
+import ./plain { PlainSearch }
+import ./samples { book_of, eight_couples, three_couples, two_couples }
 
 test "it draws different dances that fit, and all of them if it's asked for enough" (
   seed: Int,
@@ -49,4 +51,70 @@ test "with little room it draws only dances that fit, and says if it may have mi
   expect Set.of(drawn).size == drawn.size and drawn.size == found.dance_count()
   expect expected.has_all(Set.of(drawn))
   expect found.is_cut_short or drawn.size == expected.size
+}
+
+// The plain version of the draw tries every figure from every position again, to find the ways in.
+fn plain_dances(found: PlainSearch, wanted: Size, edit rng: Rng) -> List<List<Size>> {
+  last = found.stops.size - 1
+  endings = found.nodes_at(last)
+  var total: u64 = 0
+  for (_, ways) in endings { total = total.saturating_add(ways) }
+
+  count = Size(min(total, u64(wanted)))
+  var drawn = List.filled(count, List<Size>()), trails = List.filled(last + 1, List<Trail>())
+  var first: Size = 0
+  for index, share in Lottery.of(endings.map(ending => ending.1)).shares(count, edit rng) {
+    trails[last].push(Trail { position: endings[index].0, first, count: share })
+    first += share
+  }
+
+  for stop in reverse 1..last + 1 {
+    here = replace(edit trails[stop], [])
+    var ways_in = Map.of(here, trail => (trail.position, List<(Size, Position, Size, u64)>()))
+    for block in found.blocks_before(stop) {
+      for (before, figure, after, ways) in found.steps_from(block) {
+        if edit ways_in.get(after) is some(steps) {
+          steps.push((block.link.stop, before, figure, ways))
+        }
+      }
+    }
+
+    for trail in here {
+      steps = ways_in[trail.position]
+      first = trail.first
+      for index, share in Lottery.of(steps.map(step => step.3)).shares(trail.count, edit rng) {
+        (earlier, position, figure, _) = steps[index]
+        for edit dance in drawn[first..first + share] { dance.insert(0, figure) }
+        trails[earlier].push(Trail { position, first, count: share })
+        first += share
+      }
+    }
+  }
+
+  drawn
+}
+
+fn expect_same_as_plain(sample: Book, room: u32, seed: Int) {
+  expected = PlainSearch.run(sample, room, seed) catch _ { return }
+  found = Search.run(sample, room, seed)
+  expect found.is_cut_short == expected.is_cut_short
+  for stop, layer in found.layers {
+    expect layer.flatten().map(node => (node.position, node.ways)) == expected.nodes_at(stop)
+  }
+
+  var rng = random.new(seed), plain_rng = random.new(seed)
+  expect dances(found, 50, edit rng) == plain_dances(expected, 50, edit plain_rng)
+}
+
+test "random books give the plain version's layers and dances" (seed: Int, room: u8?) {
+  expect_same_as_plain(random_book(seed), room else search.default_room, seed)
+}
+
+test "the examples give the plain version's layers and dances" {
+  expect_same_as_plain(book_of(each(three_couples, eight_couples)).value, each(u32(300), 5000), 1)
+}
+
+test "so do layers that are large enough to have several shards" {
+  set_time_limit(120s)
+  expect_same_as_plain(book_of(eight_couples).value, each(u32(150_000), search.default_room), 2)
 }
