@@ -42,12 +42,12 @@ inline fn dancers_of(goal: Goal) -> u64 {
   (goal.lanes.load_le64(0) & eight_dancers) | ((goal.lanes.load_le64(8) & eight_dancers) << 4)
 }
 
-pub inline fn key_of(position: Position) -> Goal {
+inline fn key_of(position: Position) -> Goal {
   Goal { lanes: position.lanes, patience: position.waits, shape: position.shape }
 }
 
 pub inline fn includes(goals: Shards<Goal>, position: Position) -> Bool {
   key = key_of(position)
-  own = goals.table_for(key)
+  own = goals.table_for(key.key_hash())
   own.find(key) is some(index) and own.entries[index].has(position)
 }

@@ -13,9 +13,9 @@ import ./goals { Goal }
 import ./position { Position }
 import ./repertoire { Repertoire }
 import ./schedule { Link, Stop }
-import ./shards { Shards }
+import ./shards { Outbox, Shards }
 import ./shuffle { Shuffle }
-import ./table { Entry, mix, prefetch_distance }
+import ./table { Entry, mix }
 
 // A block tries this many shuffles, so that what it finds stays in the cache.
 const block_work = 8192
@@ -74,7 +74,7 @@ pub fn Search.run(book: Book, room: u32 = default_room, seed: Int = 1) -> Search
 
   // The last of these is for the earliest stop that has any.
   var goal_sets: List<Shards<Goal>> = [
-    shards.gather<Goal, Goal>([finish], 1, (goal, edit found) => found.push(goal)),
+    shards.gather<Goal, Goal>([finish], 1, (_, edit outbox) => outbox.add(0, finish)),
   ]
   for gap in reverse 1..search.stops.size - 1 {
     forward = search.blocks_before(search.layers.size)
@@ -146,9 +146,10 @@ fn Search.share_of_room(self, layers_left: Size) -> u32 { u32(max(@room / layers
 // Adds the next stop's layer.
 fn Search.advance(edit self, take blocks: List<Block>, guide: Shards<Goal>?, room: u32) {
   @rng.shuffle(edit blocks)
-  layer = shards.gather<Node, Block>(blocks, room, (block, edit found) => {
-    add_successors(@nodes_in(block), @shuffles[block.link.beats], edit found)
-    if guide is some(wanted) { keep_within(wanted, edit found) }
+  layer = shards.gather<Node, Block>(blocks, room, (jobs, edit outbox) => {
+    for block in jobs {
+      add_successors(@nodes_in(block), @shuffles[block.link.beats], guide, edit outbox)
+    }
   })
 
   @account_for(layer)
@@ -163,9 +164,11 @@ fn Search.retreat(
   room: u32,
 ) -> Shards<Goal> {
   @rng.shuffle(edit blocks)
-  earlier = shards.gather<Goal, Block>(blocks, room, (block, edit found) => {
-    later = goal_sets[@stops.size - 1 - block.link.stop].tables[block.shard].entries
-    add_predecessors(later[block.start..block.end], @shuffles[block.link.beats], edit found)
+  earlier = shards.gather<Goal, Block>(blocks, room, (jobs, edit outbox) => {
+    for block in jobs {
+      later = goal_sets[@stops.size - 1 - block.link.stop].tables[block.shard].entries
+      add_predecessors(later[block.start..block.end], @shuffles[block.link.beats], edit outbox)
+    }
   })
 
   @account_for(earlier)
@@ -177,42 +180,26 @@ fn Search.account_for<T: Entry + Plain>(edit self, kept: Shards<T>) {
   if kept.has_overflowed() { @is_cut_short = true }
 }
 
-simd fn keep_within(guide: Shards<Goal>, edit found: List<Node>) {
-  var kept = 0
-  for i in 0..found.size {
-    if found.get(i + 2 * prefetch_distance) is some(later) {
-      key = goals.key_of(later.position)
-      guide.table_for(key).prefetch_slot(key)
-    }
-
-    if found.get(i + prefetch_distance) is some(sooner) {
-      key = goals.key_of(sooner.position)
-      guide.table_for(key).prefetch_entry(key)
-    }
-
-    if goals.includes(guide, found[i].position) {
-      found[kept] = found[i]
-      kept += 1
-    }
-  }
-
-  found.truncate(kept)
-}
-
-simd fn add_successors(nodes: [Node], shuffles: [Shuffle], edit found: List<Node>) {
+simd fn add_successors(
+  nodes: [Node],
+  shuffles: [Shuffle],
+  guide: Shards<Goal>?,
+  edit outbox: Outbox<Node>,
+) {
   for made in shuffles {
     for node in nodes {
-      if made.after(node.position) is some(position) {
-        found.push(Node { position, ways: node.ways })
-      }
+      position = made.after(node.position) else continue
+      if guide is some(wanted) and not goals.includes(wanted, position) { continue }
+      found = Node { position, ways: node.ways }
+      outbox.add(found.key_hash(), found)
     }
   }
 }
 
-simd fn add_predecessors(later: [Goal], shuffles: [Shuffle], edit found: List<Goal>) {
+simd fn add_predecessors(later: [Goal], shuffles: [Shuffle], edit outbox: Outbox<Goal>) {
   for made in shuffles {
     for goal in later {
-      if made.before(goal) is some(earlier) { found.push(earlier) }
+      if made.before(goal) is some(earlier) { outbox.add(earlier.key_hash(), earlier) }
     }
   }
 }

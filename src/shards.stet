@@ -1,56 +1,89 @@
-// A large table in several shards, so that all cores can fill it without a lock. Each round has two
-// phases. First some jobs each sort what they find by the shard that it belongs to, and then each
-// shard takes in what's meant for it. The result is the same on any number of cores.
+// A large table in several shards, so that all cores can fill it without a lock. It's filled in two
+// phases that take turns. First a batch of jobs sort what they find by the shard that it belongs
+// to, and then each shard takes in what's meant for it, in the jobs' order.
+//
+// The result is as if the jobs ran one after another, up to the end of the round in which a shard
+// first overflows. So it's the same on any number of cores, and for any size of batch.
 import ./table { Entry, Table }
 
+// These three decide what's kept and in what order, and so which cards a seed gives.
 const shard_count = 16
 const jobs_per_round = 16
 
 // With less room than this, one shard could fill up long before the others.
 const min_sharded_room = 1024 * shard_count
 
+// A batch should find about this many entries, and be shared out among this many outboxes.
+const batch_entries = 400_000
+const batch_outboxes = 32
+
 // The number of tables is a power of two.
 pub type Shards<T: Entry + Plain> { pub readonly tables: List<Table<T>> }
 
-type Outbox<T> { found: List<T>, by_shard: List<List<T>> }
+// What some jobs in a row have found. They're all in one round.
+pub type Outbox<T> { by_shard: [List<T>; shard_count], last_shard: Int }
 
 // Merges the entries that `run` adds for each job, until there's no room for more.
 pub fn gather<T: Entry + Plain, J>(
   jobs: [J],
   room: u32,
-  run: pure fn(J, edit List<T>),
+  run: pure fn([J], edit Outbox<T>),
 ) -> Shards<T> {
   count = if jobs.size >= jobs_per_round and room >= min_sharded_room { shard_count } else { 1 }
-  var tables = List.filled_by(count, _ => Table<T>.new(room / u32(count)))
-  var outboxes = List.filled_by(min(jobs.size, jobs_per_round), _ => {
-    Outbox<T> { found: [], by_shard: List.filled(count, List<T>()) }
-  })
-
-  for round in jobs.chunks(jobs_per_round) {
-    outboxes.truncate(round.size)
-    outboxes.parallel_each((i, edit outbox) => {
-      outbox.found.clear()
-      run(round[i], edit outbox.found)
-      outbox.sort_out()
+  var shards = Shards { tables: List.filled_by(count, _ => Table<T>.new(room / u32(count))) }
+  var outboxes = List<Outbox<T>>(), done = 0, rounds = 1, expected = 0
+  while done < jobs.size and not shards.has_overflowed() {
+    batch = jobs[done..].first_items(rounds * jobs_per_round)
+    per_outbox = min(1 << (batch.size / (2 * batch_outboxes)).bit_width(), jobs_per_round)
+    used = batch.size.ceil_div(per_outbox)
+    outboxes.grow_to(used, Outbox<T> { by_shard: [List<T>(); shard_count], last_shard: count - 1 })
+    outboxes[..used].parallel_each((i, edit outbox) => {
+      for edit found in outbox.by_shard { found.clear() }
+      run(batch.chunk_up_to(i, per_outbox), edit outbox)
     })
 
-    tables.parallel_each((shard, edit own) => {
-      for outbox in outboxes { own.add_all(outbox.by_shard[shard]) }
-    })
+    before = shards.size()
+    shards.take_in(outboxes[..used], jobs_per_round / per_outbox, expected)
+    done += batch.size
 
-    if tables.any(own => own.has_overflowed) { break }
+    // Size the next batch and the tables by how this one went. New keys only get rarer.
+    found = outboxes[..used].sum(outbox => outbox.by_shard.sum(entries => entries.size))
+    added = shards.size() - before
+    until_full = (Int(room) - shards.size()) * rounds / (added + 1) + 1
+    expected = (shards.size() + added * (jobs.size - done) / batch.size) / count
+    rounds = max(min(min(batch_entries * rounds / (found + 1), until_full), 4 * rounds), 1)
   }
 
-  Shards { tables }
+  shards
+}
+
+// It takes as many rounds at once as it can, if only the last of them could overflow a shard.
+fn Shards.take_in(edit self, outboxes: [Outbox<T>], per_round: Size, expected: Int) {
+  var start = 0
+  while start < outboxes.size and not @has_overflowed() {
+    var end = copy start, left = @tables.map(own => own.room_left())
+    while end < outboxes.size and left.all(room => room >= 0) {
+      for outbox in outboxes[end..].first_items(per_round) {
+        for shard, edit room in left { room -= outbox.by_shard[shard].size }
+        end += 1
+      }
+    }
+
+    @tables.parallel_each((shard, edit own) => {
+      for outbox in outboxes[start..end] { own.add_all(outbox.by_shard[shard], expected) }
+    })
+
+    start = end
+  }
 }
 
 pub fn Shards.size(self) -> Int { @tables.sum(own => own.entries.size) }
 
 pub fn Shards.has_overflowed(self) -> Bool { @tables.any(own => own.has_overflowed) }
 
-// Returns the table that has this key, if any does.
-pub inline fn Shards.table_for(self, key: T) -> read Table<T> {
-  @tables[shard_of(key, @tables.size)]
+// Returns the table that has the key with this hash, if any does.
+pub inline fn Shards.table_for(self, hash: u64) -> read Table<T> {
+  @tables[shard_of(hash, @tables.size - 1)]
 }
 
 // Returns each shard's entries, and frees the slots.
@@ -60,10 +93,10 @@ pub fn Shards.into_entries(take self) -> List<List<T>> {
   lists
 }
 
-fn Outbox.sort_out<T: Entry + Plain>(edit self) {
-  for edit sorted in @by_shard { sorted.clear() }
-  for entry in @found { @by_shard[shard_of(entry, @by_shard.size)].push(entry) }
+// The hash chooses the shard, so it has to be the same for entries that have the same key.
+pub inline fn Outbox.add(edit self, hash: u64, take entry: T) {
+  @by_shard[shard_of(hash, @last_shard) % shard_count].push(entry)
 }
 
-// It takes the hash's high half, because the tables use the low one.
-inline fn shard_of<T: Entry>(key: T, count: Size) -> Int { Int(key.key_hash() >> 32) & (count - 1) }
+// It takes bits from the middle of the hash, because the tables use both ends.
+inline fn shard_of(hash: u64, last_shard: Int) -> Int { Int(hash >> 32) & last_shard }

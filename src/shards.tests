@@ -8,8 +8,13 @@ Tally is Entry {
 
 // Job n finds the 1,000 keys from 500 * n on, so most keys are found by two jobs at once.
 fn overlapping(job_count: Size, room: u32) -> Shards<Tally> {
-  gather<Tally, Int>(List.filled_by(job_count, n => n), room, (n, edit found) => {
-    for key in 500 * n..500 * n + 1000 { found.push(Tally { key: u32(key), count: 1 }) }
+  gather<Tally, Int>(List.filled_by(job_count, n => n), room, (jobs, edit outbox) => {
+    for n in jobs {
+      for key in 500 * n..500 * n + 1000 {
+        found = Tally { key: u32(key), count: 1 }
+        outbox.add(found.key_hash(), found)
+      }
+    }
   })
 }
 
@@ -21,7 +26,7 @@ test "what the jobs find is merged, in one shard or in many" {
   expect gathered.size() == key_count and not gathered.has_overflowed()
   for key in 0..key_count {
     wanted = Tally { key: u32(key), count: if 500 <= key < key_count - 500 { 2 } else { 1 } }
-    own = gathered.table_for(wanted)
+    own = gathered.table_for(wanted.key_hash())
     expect own.find(wanted) is some(index) and own.entries[index] == wanted
   }
 }
@@ -33,3 +38,16 @@ test "it nearly fills its room, and says that there was more" {
 }
 
 test "no jobs find nothing" { expect overlapping(0, 10).into_entries() == [[]] }
+
+test "it stops with the round in which a shard overflows, however long the batch" {
+  room = each(u32(300), 2000, 2001)
+  gathered = gather<Tally, Int>(List.filled_by(5000, n => n), room, (jobs, edit outbox) => {
+    for n in jobs {
+      for key in [0, max(n - 999, 0)] { outbox.add(0, Tally { key: u32(key), count: 1 }) }
+    }
+  })
+
+  // Every job finds key 0, and the first 1,000 find it twice.
+  jobs_run = (Int(room) + 1000).round_up(jobs_per_round)
+  expect gathered.size() == room and gathered.tables[0].entries[0].count == jobs_run + 1000
+}

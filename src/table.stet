@@ -1,11 +1,23 @@
 // A hash table that merges entries with the same key. The entries are packed in the order that they
-// came, and each slot has part of its entry's hash, so a miss seldom reads an entry at all.
+// came. A key's slot is in a bucket that's searched with one vector compare, and has part of the
+// key's hash, so a miss seldom reads an entry at all.
+//
+// A large table isn't in the cache, so it works on many keys at once. Each pass over them starts
+// fetching what the next pass will read, and has no branch that's hard to predict.
 
-const empty: u64 = 0
-const initial_slots = 16
+import hint
 
-// A slot is fetched twice this many keys ahead of its turn, and its entry this many.
-pub const prefetch_distance = 12
+const bucket_size = 8
+const empty: u32 = 0
+
+// A bucket is fetched this many keys ahead of its turn.
+const prefetch_distance = 24
+
+// The passes take this many keys at a time, so that what they fetch stays in the nearest cache.
+const pass_size = 256
+
+// Slots fill from the first. Each has its entry's index plus 1, and above that a tag from the hash.
+type Bucket = [u32; bucket_size]
 
 pub trait Entry {
   key_hash(self) -> u64
@@ -13,17 +25,24 @@ pub trait Entry {
   merge(edit self, other: Self)
 }
 
-// A slot's high half is the low half of the hash, and its low half is the entry's index plus 1. The
-// number of slots is a power of two, and at least half of them are empty.
 pub type Table<T: Entry + Plain> {
-  slots: List<u64>,
-  room: u32,  // the most entries that it may have
+  buckets: List<Bucket>,
+  tag_bits: u32,
+  capacity: Int,  // how many entries the buckets are for
+  room: u32,      // the most entries that it may have
   pub readonly entries: List<T>,
   pub readonly has_overflowed: Bool,  // whether a new key was turned away
 }
 
 pub fn Table.new<T: Entry + Plain>(room: u32) -> Table<T> {
-  Table { slots: List.filled(initial_slots, empty), room, entries: [], has_overflowed: false }
+  Table {
+    buckets: [[empty; bucket_size]],
+    tag_bits: u32.max_value(),
+    capacity: 0,
+    room,
+    entries: [],
+    has_overflowed: false,
+  }
 }
 
 // Mixes two words so that each of their bits affects both ends of the result.
@@ -33,68 +52,149 @@ pub inline fn mix(a: u64, b: u64) -> u64 {
   (x *% y) ^ x.mul_high(y)
 }
 
-pub fn Table.add_all(edit self, batch: [T]) {
-  for i, entry in batch {
-    // A large table isn't in the cache, so start fetching for later entries now.
-    if batch.get(i + 2 * prefetch_distance) is some(later) { @prefetch_slot(later) }
-    if batch.get(i + prefetch_distance) is some(sooner) { @prefetch_entry(sooner) }
+pub fn Table.room_left(self) -> Int { Int(@room) - @entries.size }
 
-    tag = tag_of(entry)
-    at = @slot_for(entry, tag)
-    if @slots[at] != empty {
-      @entries[index_in(@slots[at])].merge(entry)
-    } else if @entries.size == @room {
-      @has_overflowed = true
-    } else {
-      @entries.push(entry)
-      @slots[at] = tag | u64(u32(@entries.size))
-      if @entries.size > @slots.size / 2 { @grow() }
+// If it has to grow, it grows to `expected` entries at once.
+pub simd fn Table.add_all(edit self, batch: [T], expected: Int = 0) {
+  var hashes = [u64(0); pass_size + prefetch_distance]
+  var hits = [(u8(0), u32(0)); pass_size], misses = [u8(0); pass_size]
+  for start in 0..batch.size by pass_size {
+    ahead = batch[start..].first_items(hashes.size)
+    keys = ahead.first_items(pass_size)
+    for i, key in ahead { hashes[i] = key.key_hash() }
+    if start == 0 {
+      for hash in hashes[..prefetch_distance] { @prefetch(hash) }
     }
+
+    var hit_count = 0, miss_count = 0
+    for i in 0..keys.size {
+      @prefetch(hashes[i + prefetch_distance])
+      guess = @guess(hashes[i])
+      @entries.prefetch(guess - 1)
+      hits[hit_count] = (u8(i), u32(guess))
+      misses[miss_count] = u8(i)
+      hit_count += Int(guess != 0)
+      miss_count += Int(guess == 0)
+    }
+
+    for (i, guess) in hits[..hit_count] {
+      edit entry = @entries[Int(guess) - 1]
+      if entry.has_same_key(keys[i]) {
+        entry.merge(keys[i])
+      } else {
+        hint.cold_path()
+        misses[miss_count] = i
+        miss_count += 1
+        misses[..miss_count].sort()
+      }
+    }
+
+    needed = min(@entries.size + miss_count, Int(@room))
+    if needed > @capacity { @resize(min(max(expected, needed * 3 / 2), Int(@room))) }
+    for i in misses[..miss_count] { @add(keys[i], hashes[i]) }
   }
 }
 
 // Returns the index of the entry that has the same key.
 pub inline fn Table.find(self, key: T) -> Size? {
-  slot = @slots[@slot_for(key, tag_of(key))]
-  if slot == empty { none } else { index_in(slot) }
+  hash = key.key_hash()
+  var at = @home(hash)
+  loop {
+    if @find_in(@buckets[at], key, hash) is some(index) { return index }
+    if @buckets[at][bucket_size - 1] == empty { return none }
+    at = @next(at)
+  }
 }
 
-pub inline fn Table.prefetch_slot(self, key: T) { @slots.prefetch(home(tag_of(key), @slots.size)) }
+pub inline fn Table.prefetch(self, hash: u64) { @buckets.prefetch(@home(hash)) }
 
-// Most entries are in the first slot that's tried, so this looks no further.
-pub inline fn Table.prefetch_entry(self, key: T) {
-  slot = @slots[home(tag_of(key), @slots.size)]
-  if slot != empty { @entries.prefetch(index_in(slot)) }
+// Returns 1 more than the index of the entry that probably has this hash, or 0. It looks in only
+// one bucket and at only one tag, so either answer may be wrong.
+pub inline fn Table.guess(self, hash: u64) -> Int {
+  bucket = @buckets[@home(hash)]
+  matches = @matches(bucket, hash)
+  Int(bucket[matches.trailing_zeros() % bucket_size] & ~@tag_bits) * Int(matches != 0)
 }
 
 pub fn Table.into_entries(take self) -> List<T> { take @entries }
 
-inline fn tag_of<T: Entry>(entry: T) -> u64 { entry.key_hash() <<% 32 }
+// It goes by the hash's top bits, and the tag is from its low half.
+inline fn Table.home(self, hash: u64) -> Int { Int(hash.mul_high(u64(@buckets.size))) }
 
-inline fn index_in(slot: u64) -> Size { Int(slot & 0xffff_ffff) - 1 }
+inline fn Table.next(self, at: Int) -> Int {
+  if at + 1 == @buckets.size { 0 } else { at + 1 }
+}
 
-// It goes by the top bits, so growing a table reads and writes its slots nearly in order.
-inline fn home(tag: u64, slot_count: Size) -> Int { Int(tag.mul_high(u64(slot_count))) }
+// No tag is 0, so none matches an empty slot.
+inline fn Table.tag_of(self, hash: u64) -> u32 { (u32.wrap(hash) | 0x8000_0000) & @tag_bits }
 
-// Returns the slot that has this key, or else the empty one where it belongs.
-inline fn Table.slot_for(self, key: T, tag: u64) -> Int {
-  var at = home(tag, @slots.size)
+// Returns a bit for each slot that has this hash's tag.
+inline fn Table.matches(self, bucket: Bucket, hash: u64) -> u32 {
+  tag = @tag_of(hash)
+  var found: u32 = 0
+  for k in 0..bucket_size {
+    found |= if bucket[k] & @tag_bits == tag { u32(1) << k } else { 0 }
+  }
+
+  found
+}
+
+inline fn first_empty(bucket: Bucket) -> Int {
+  var found: u32 = 0
+  for k in 0..bucket_size {
+    found |= if bucket[k] == empty { u32(1) << k } else { 0 }
+  }
+
+  found.trailing_zeros()
+}
+
+inline fn Table.find_in(self, bucket: Bucket, key: T, hash: u64) -> Size? {
+  var matches = @matches(bucket, hash)
+  while matches != 0 {
+    index = Int(bucket[matches.trailing_zeros()] & ~@tag_bits) - 1
+    if @entries[index].has_same_key(key) { return index }
+    matches &= matches - 1
+  }
+
+  none
+}
+
+inline fn Table.add(edit self, entry: T, hash: u64) {
+  var at = @home(hash)
   loop {
-    slot = @slots[at]
-    if slot == empty { return at }
-    if (slot ^ tag) >> 32 == 0 and @entries[index_in(slot)].has_same_key(key) { return at }
-    at = (at + 1) & (@slots.size - 1)
+    if @find_in(@buckets[at], entry, hash) is some(index) {
+      @entries[index].merge(entry)
+      return
+    }
+
+    k = first_empty(@buckets[at])
+    if k < bucket_size {
+      if @entries.size == @room {
+        @has_overflowed = true
+      } else {
+        @entries.push(entry)
+        @buckets[at][k] = @tag_of(hash) | u32(@entries.size)
+      }
+
+      return
+    }
+
+    at = @next(at)
   }
 }
 
-fn Table.grow(edit self) {
-  var larger = List.filled(2 * @slots.size, empty)
-  for slot in @slots {
-    if slot == empty { continue }
-    var at = home(slot & 0xffff_ffff_0000_0000, larger.size)
-    while larger[at] != empty { at = (at + 1) & (larger.size - 1) }
-    larger[at] = slot
+// At least half of the slots stay empty.
+simd fn Table.resize(edit self, capacity: Int) {
+  @capacity = capacity
+  @entries.reserve_exact(capacity - @entries.size)
+  @tag_bits = u32.max_value() <<% capacity.bit_width()
+  @buckets = List.filled(2 * capacity / bucket_size + 1, [empty; bucket_size])
+  for index, entry in @entries {
+    if @entries.get(index + prefetch_distance) is some(later) { @prefetch(later.key_hash()) }
+    hash = entry.key_hash()
+    var at = @home(hash)
+    while @buckets[at][bucket_size - 1] != empty { at = @next(at) }
+    k = first_empty(@buckets[at])
+    @buckets[at][k] = @tag_of(hash) | u32(index + 1)
   }
-
-  @slots = larger
 }
