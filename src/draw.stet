@@ -5,6 +5,7 @@ import parallel
 import random { Rng }
 import ./position { Position }
 import ./search { Block, Node, Search }
+import ./steps { Stepper }
 import ./table { Table }
 
 // Some of the dances being drawn, which have the same figures from this position on. There are
@@ -34,14 +35,14 @@ pub fn dances(found: Search, wanted: Size, edit rng: Rng) -> List<List<Size>> {
 
     var targets = Table<Node>.new(u32(here.size))
     targets.add_all(here.map(trail => key_of(trail.position)))
-    steps = steps_into(found, stop, targets)
-    lotteries = steps.map(ways_in => Lottery.of(ways_in.map(step => step.node.ways)))
+    ways_in = steps_into(found, stop, targets)
+    lotteries = ways_in.map(own => Lottery.of(own.map(step => step.node.ways)))
 
     for trail in here {
       target = targets.find(key_of(trail.position)) else panic("each trail's position was added")
       first = trail.first
       for index, share in lotteries[target].shares(trail.count, edit rng) {
-        step = steps[target][index]
+        step = ways_in[target][index]
         for edit dance in drawn[first..first + share] { dance.push(step.figure) }
         trails[step.stop].push(Trail { position: step.node.position, first, count: share })
         first += share
@@ -58,24 +59,30 @@ inline fn key_of(position: Position) -> Node { Node { position, ways: 0 } }
 // Returns the steps that lead to each target.
 fn steps_into(found: Search, stop: Size, targets: Table<Node>) -> List<List<Step>> {
   var by_target = List.filled(targets.entries.size, List<Step>())
-  for steps in parallel.map(found.blocks_before(stop), block => steps_from(found, block, targets)) {
-    for step in steps { by_target[step.target].push(step) }
+  for ways_in in parallel.map(
+    found.blocks_before(stop),
+    block => steps_from(found, block, targets),
+  ) {
+    for step in ways_in { by_target[step.target].push(step) }
   }
 
   by_target
 }
 
 simd fn steps_from(found: Search, block: Block, targets: Table<Node>) -> List<Step> {
-  var steps = List<Step>()
-  for made in found.shuffles[block.link.beats] {
-    for node in found.nodes_in(block) {
-      if made.after(node.position) is some(after) and targets.find(key_of(after)) is some(target) {
-        steps.push(Step { target, figure: made.figure, stop: block.link.stop, node })
+  var ways_in = List<Step>()
+  var stepper = Stepper.new()
+  nodes = found.nodes_in(block)
+  stepper.each_move(nodes, found.families[block.link.beats], (move, chosen) => {
+    for i in chosen {
+      target = targets.find(key_of(move.shuffle.apply(nodes[i].position))) else continue
+      for figure in move.figures {
+        ways_in.push(Step { target, figure, stop: block.link.stop, node: nodes[i] })
       }
     }
-  }
+  })
 
-  steps
+  ways_in.sorted_by(step => step.figure)
 }
 
 // Each choice has some tickets. `totals` adds them up as it goes, so a draw is a binary search.

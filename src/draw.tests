@@ -1,5 +1,5 @@
-import ./model { all_dances, random_book }
-import ./book { Book }
+import ./model { all_dances, random_book, random_figure }
+import ./book { Book, Figure }
 import ./plain { PlainSearch }
 import ./samples { book_of, eight_couples, three_couples, two_couples }
 
@@ -117,4 +117,17 @@ test "the examples give the plain version's layers and dances" {
 test "so do layers that are large enough to have several shards" {
   set_time_limit(120s)
   expect_same_as_plain(book_of(eight_couples).value, each(u32(150_000), search.default_room), 2)
+}
+
+// Each length has over 32 moves, and many of them stand for several figures.
+test "so does a book with many figures" (seed: Int) {
+  var sample = random_book(seed), rng = random.new(seed)
+  shapes = sample.figures.map(figure => figure.formations[0].places.map(place => place.spot))
+  different = List.filled_by(80, n => Frozen.of(Figure {
+    ..random_figure(edit rng, n, shapes),
+    beats: 1 + n % 2,
+  }))
+
+  sample.figures = List.filled_by(200, _ => different[rng.below(different.size)]) + sample.figures
+  expect_same_as_plain(sample, 200, seed)
 }

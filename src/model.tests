@@ -63,7 +63,7 @@ pub fn random_book(seed: Int) -> Book {
 
 fn random_facing(edit rng: Rng) -> Facing { Facing.all[rng.below(4)] }
 
-fn random_figure(edit rng: Rng, number: Int, shapes: [List<Spot>]) -> Figure {
+pub fn random_figure(edit rng: Rng, number: Int, shapes: [List<Spot>]) -> Figure {
   before = shapes[rng.below(shapes.size)]
   after = shapes[rng.below(shapes.size)]
   idle_chance = [0.0, 0.2, 0.6][rng.below(3)]

@@ -10,11 +10,12 @@
 import random { Rng }
 import ./book { Beats, Book }
 import ./goals { Goal }
+import ./moves { Family }
 import ./position { Position }
 import ./repertoire { Repertoire }
 import ./schedule { Link, Stop }
 import ./shards { Outbox, Shards }
-import ./shuffle { Shuffle }
+import ./steps { Stepper }
 import ./table { Entry, mix }
 
 // A block tries this many shuffles, so that what it finds stays in the cache.
@@ -48,7 +49,7 @@ pub type Layer = List<List<Node>>
 pub data Block { link: Link, shard: Size, start: Size, end: Size }
 
 pub type Search {
-  pub readonly shuffles: Map<Beats, List<Shuffle>>,
+  pub readonly families: Map<Beats, Family>,
   pub readonly stops: List<Stop>,
   pub readonly layers: List<Layer>,  // The last has only positions that are at the finish.
   pub readonly is_cut_short: Bool,   // If so, there may be more dances than were counted.
@@ -58,10 +59,10 @@ pub type Search {
 
 pub fn Search.run(book: Book, room: u32 = default_room, seed: Int = 1) -> Search {
   Repertoire { opening, finish, shuffles } = Repertoire.of(book)
-  by_length = shuffles.group_by(made => made.beats)
+  families = moves.families(shuffles)
   var search = Search {
-    stops: schedule.stops(book.phrases, by_length.keys()),
-    shuffles: by_length,
+    stops: schedule.stops(book.phrases, families.keys()),
+    families,
     layers: [[[Node { position: opening, ways: 1 }]]],
     is_cut_short: false,
     room,
@@ -124,7 +125,7 @@ fn Search.blocks_after(self, goal_sets: [Shards<Goal>]) -> List<Block> {
 }
 
 fn Search.blocks_of(self, link: Link, shard_sizes: [Int]) -> List<Block> {
-  step = block_work.ceil_div(@shuffles[link.beats].size)
+  step = block_work.ceil_div(@families[link.beats].figure_count)
   var blocks = List<Block>()
   for shard, size in shard_sizes {
     for start in 0..size by step {
@@ -137,7 +138,7 @@ fn Search.blocks_of(self, link: Link, shard_sizes: [Int]) -> List<Block> {
 
 // Returns how many shuffles these blocks will try.
 fn Search.work_in(self, blocks: [Block]) -> Int {
-  blocks.sum(block => (block.end - block.start) * @shuffles[block.link.beats].size)
+  blocks.sum(block => (block.end - block.start) * @families[block.link.beats].figure_count)
 }
 
 // What a small layer doesn't use is left for the larger ones after it. Every layer gets some room.
@@ -147,8 +148,15 @@ fn Search.share_of_room(self, layers_left: Size) -> u32 { u32(max(@room / layers
 fn Search.advance(edit self, take blocks: List<Block>, guide: Shards<Goal>?, room: u32) {
   @rng.shuffle(edit blocks)
   layer = shards.gather<Node, Block>(blocks, room, (jobs, edit outbox) => {
+    var stepper = Stepper.new()
     for block in jobs {
-      add_successors(@nodes_in(block), @shuffles[block.link.beats], guide, edit outbox)
+      add_successors(
+        edit stepper,
+        @nodes_in(block),
+        @families[block.link.beats],
+        guide,
+        edit outbox,
+      )
     }
   })
 
@@ -167,7 +175,7 @@ fn Search.retreat(
   earlier = shards.gather<Goal, Block>(blocks, room, (jobs, edit outbox) => {
     for block in jobs {
       later = goal_sets[@stops.size - 1 - block.link.stop].tables[block.shard].entries
-      add_predecessors(later[block.start..block.end], @shuffles[block.link.beats], edit outbox)
+      add_predecessors(later[block.start..block.end], @families[block.link.beats], edit outbox)
     }
   })
 
@@ -181,25 +189,28 @@ fn Search.account_for<T: Entry + Plain>(edit self, kept: Shards<T>) {
 }
 
 simd fn add_successors(
+  edit stepper: Stepper,
   nodes: [Node],
-  shuffles: [Shuffle],
+  family: Family,
   guide: Shards<Goal>?,
   edit outbox: Outbox<Node>,
 ) {
-  for made in shuffles {
-    for node in nodes {
-      position = made.after(node.position) else continue
+  stepper.each_move(nodes, family, (move, chosen) => {
+    for i in chosen {
+      position = move.shuffle.apply(nodes[i].position)
       if guide is some(wanted) and not goals.includes(wanted, position) { continue }
-      found = Node { position, ways: node.ways }
+      found = Node { position, ways: nodes[i].ways.saturating_mul(u64(move.figures.size)) }
       outbox.add(found.key_hash(), found)
     }
-  }
+  })
 }
 
-simd fn add_predecessors(later: [Goal], shuffles: [Shuffle], edit outbox: Outbox<Goal>) {
-  for made in shuffles {
-    for goal in later {
-      if made.before(goal) is some(earlier) { outbox.add(earlier.key_hash(), earlier) }
+simd fn add_predecessors(later: [Goal], family: Family, edit outbox: Outbox<Goal>) {
+  for group in family.groups {
+    for move in group.moves {
+      for goal in later {
+        if move.shuffle.before(goal) is some(earlier) { outbox.add(earlier.key_hash(), earlier) }
+      }
     }
   }
 }

@@ -40,28 +40,47 @@ inline fn Gate.misplaced(self, lanes: Row) -> Row {
   faults
 }
 
-inline fn Gate.admits(self, lanes: Row) -> Bool {
+pub inline fn Gate.admits(self, lanes: Row) -> Bool {
   var faults = @misplaced(lanes)
   for k in 0..lane_count { faults[k] |= lanes[k] & @facings[k] }
   is_zero(faults)
 }
 
+// Returns whether the figure could start from this shape, with these facings and waits, if the
+// right dancers stood in each lane.
+pub inline fn Shuffle.suits(self, before: Position) -> Bool {
+  waits = shuffled(before.waits, @source)
+  var overdue: Row = [0; lane_count], is_facing_right = false
+  for k in 0..lane_count { overdue[k] = waits[k].saturating_sub(@patience[k]) }
+  for gate in @gates {
+    var faults: Row = [0; lane_count]
+    for k in 0..lane_count { faults[k] = before.lanes[k] & gate.facings[k] }
+    is_facing_right |= is_zero(faults)
+  }
+
+  is_facing_right & is_zero(overdue) & (before.shape == @from_shape)
+}
+
+pub inline fn Shuffle.lanes_after(self, before: Row) -> Row {
+  var lanes = shuffled(before, @source)
+  for k in 0..lane_count { lanes[k] = (lanes[k] & @kept[k]) | @turn[k] }
+  lanes
+}
+
+// Returns the position after the figure, which has to suit the one before it.
+pub inline fn Shuffle.apply(self, before: Position) -> Position {
+  // A lane's patience and its added wait come to at most 255, so this never wraps.
+  var waits = shuffled(before.waits, @source)
+  for k in 0..lane_count { waits[k] = (waits[k] & @idle[k]) +% @added_wait[k] }
+
+  Position { lanes: @lanes_after(before.lanes), waits, shape: @to_shape }
+}
+
 // Returns the position after the figure, or none if it can't start from here or would keep someone
 // waiting too long.
 pub inline fn Shuffle.after(self, before: Position) -> Position? {
-  if before.shape != @from_shape { return none }
-
-  var waits = shuffled(before.waits, @source), overdue: Row = [0; lane_count]
-  for k in 0..lane_count { overdue[k] = waits[k].saturating_sub(@patience[k]) }
-  if not is_zero(overdue) or not @gates.any(gate => gate.admits(before.lanes)) { return none }
-
-  var lanes = shuffled(before.lanes, @source)
-  for k in 0..lane_count { lanes[k] = (lanes[k] & @kept[k]) | @turn[k] }
-
-  // A lane's patience and its added wait come to at most 255, so this never wraps.
-  for k in 0..lane_count { waits[k] = (waits[k] & @idle[k]) +% @added_wait[k] }
-
-  Position { lanes, waits, shape: @to_shape }
+  if not @suits(before) or not @gates.any(gate => gate.admits(before.lanes)) { return none }
+  @apply(before)
 }
 
 // Returns a goal that has every position from which the figure leads into this one, or none if

@@ -1,0 +1,58 @@
+// Sorts a book's figures by their length. Many figures leave everyone just where another would, as
+// half a star and half a circle do, so the search tries those once and counts them several times.
+import ./book { Beats }
+import ./position { Row, is_zero }
+import ./shuffle { Gate, Shuffle }
+
+// A set of one group's moves, with a bit for each.
+pub type MoveSet = u32
+pub const group_size = 32
+
+// Figures that are the same to the search, by their positions in the book.
+pub data Move { shuffle: Shuffle, figures: List<Size> }
+
+// Some moves that have the same gates, which care who stands where.
+data Choosy { gates: List<Gate>, moves: MoveSet }
+
+pub type Group { pub readonly moves: List<Move>, choosy: List<Choosy> }
+
+// The moves of one length, in the order of their first figures.
+pub data Family { figure_count: Size, groups: List<Group> }
+
+pub fn families(shuffles: [Shuffle]) -> Map<Beats, Family> {
+  var found = Map<Beats, Family>()
+  for beats, own in shuffles.group_by(made => made.beats) {
+    moves = own
+      .group_by(made => Shuffle { ..made, figure: 0 })
+      .map((_, same) => Move { shuffle: same[0], figures: same.map(made => made.figure) })
+    groups = moves.chunks(group_size).map(part => Group.of(part))
+    found[beats] = Family { figure_count: own.size, groups }
+  }
+
+  found
+}
+
+fn Group.of(moves: [Move]) -> Group {
+  var choosy = Map<List<Gate>, MoveSet>()
+  for bit, move in moves {
+    gates = move.shuffle.gates
+    if gates.any(gate => not is_zero(gate.low_dancers) or not is_zero(gate.high_dancers)) {
+      choosy.get_or_insert(gates, 0) |= MoveSet(1) << bit
+    }
+  }
+
+  Group { moves, choosy: choosy.map((gates, own) => Choosy { gates, moves: own }) }
+}
+
+// Takes the moves that suit the set's shape, facings and waits, and returns those that also allow
+// these dancers in these lanes.
+pub inline fn Group.allowed(self, suited: MoveSet, lanes: Row) -> MoveSet {
+  var allowed = copy suited
+  for choosy in @choosy {
+    var is_admitted = false
+    for gate in choosy.gates { is_admitted |= gate.admits(lanes) }
+    allowed &= if is_admitted { MoveSet.max_value() } else { ~choosy.moves }
+  }
+
+  allowed
+}

@@ -1,0 +1,75 @@
+// Finds which moves can be danced from which of a block's nodes. It works out a set of moves for
+// each node, and then turns those into a list of nodes for each move. So the loops that apply the
+// shuffles only see those that are allowed, and have no branch to mispredict.
+import ./moves { Family, Move, MoveSet }
+import ./search { Node }
+
+// Nodes are tested this many at a time.
+const stride = 8
+
+// Item n has the positions of n's set bits.
+const set_bits: List<[u16; stride]> = List.filled_by(1 << stride, n => {
+  var positions = [u16(0); stride], count = 0
+  for k in 0..stride {
+    if (n >> k) & 1 == 1 {
+      positions[count] = u16(k)
+      count += 1
+    }
+  }
+
+  positions
+})
+
+// Scratch space, which can be used for one block after another.
+pub type Stepper { allowed: List<MoveSet> = [], chosen: List<u16> = [] }
+
+pub fn Stepper.new() -> Stepper { Stepper {} }
+
+// Calls `visit` for each move in order, with the indexes of the nodes that it can start from.
+pub inline fn Stepper.each_move(edit self, nodes: [Node], family: Family, visit: fn(Move, [u16])) {
+  require nodes.size <= u16.max_value()
+
+  padded = nodes.size.round_up(stride)
+  @allowed.grow_to(padded, 0)
+  @chosen.grow_to(padded, 0)
+  @allowed[nodes.size..padded].fill(0)
+  for group in family.groups {
+    var wanted: MoveSet = 0
+    for i, node in nodes {
+      var suited: MoveSet = 0
+      for bit, move in group.moves {
+        suited |= MoveSet(Int(move.shuffle.suits(node.position))) << bit
+      }
+
+      @allowed[i] = group.allowed(suited, node.position.lanes)
+      wanted |= @allowed[i]
+    }
+
+    while wanted != 0 {
+      bit = wanted.trailing_zeros()
+      wanted &= wanted - 1
+      count = choose(@allowed[..padded], MoveSet(1) << bit, edit @chosen)
+      visit(group.moves[bit], @chosen[..count])
+    }
+  }
+}
+
+// Lists the indexes of the sets that have this move, and returns how many there are.
+inline fn choose(sets: [MoveSet], move: MoveSet, edit chosen: [u16]) -> Size {
+  var count: Size = 0, first = [u16(0); stride]
+  for at in 0..sets.size by stride {
+    some_sets = sets[at..at + stride]
+    var found: u32 = 0
+    for k in 0..stride {
+      found |= if some_sets[k] & move == move { u32(1) << k } else { 0 }
+    }
+
+    var indexes = copy set_bits[found]
+    for k in 0..stride { indexes[k] +%= first[k] }
+    for k in 0..stride { first[k] +%= stride }
+    chosen[count..count + stride].copy_from(indexes)
+    count += found.count_ones()
+  }
+
+  count
+}
