@@ -1,12 +1,16 @@
 // Draws different dances at random from all those that a search counted. The search doesn't keep
 // how it reached each position, as that would take most of its memory. So the drawn dances walk
-// back from the finish together, and each stop's figures are tried once more to find the ways in.
+// back from the finish together, and each stop's layer is sifted for the ways in.
 import parallel
 import random { Rng }
+import ./moves { Family, MoveSet }
 import ./position { Position }
 import ./search { Block, Node, Search }
+import ./sieve { Sieve }
 import ./steps { Stepper }
 import ./table { Table }
+
+const blocks_per_job = 64
 
 // Some of the dances being drawn, which have the same figures from this position on. There are
 // never more of them than ways to reach it.
@@ -56,33 +60,59 @@ pub fn dances(found: Search, wanted: Size, edit rng: Rng) -> List<List<Size>> {
 
 inline fn key_of(position: Position) -> Node { Node { position, ways: 0 } }
 
-// Returns the steps that lead to each target.
+// Returns the steps that lead to each target, in the order of their blocks, then of their figures,
+// and then of their nodes.
 fn steps_into(found: Search, stop: Size, targets: Table<Node>) -> List<List<Step>> {
   var by_target = List.filled(targets.entries.size, List<Step>())
-  for ways_in in parallel.map(
-    found.blocks_before(stop),
-    block => steps_from(found, block, targets),
-  ) {
-    for step in ways_in { by_target[step.target].push(step) }
+  for link in found.stops[stop].earlier {
+    sieve = sieve_for(targets.entries, found.families[link.beats])
+    jobs = found.blocks_from(link).chunks(blocks_per_job).list()
+    for ways_in in parallel.map(jobs, blocks => steps_from(found, blocks, sieve, targets)) {
+      for step in ways_in { by_target[step.target].push(step) }
+    }
   }
 
   by_target
 }
 
-simd fn steps_from(found: Search, block: Block, targets: Table<Node>) -> List<Step> {
-  var ways_in = List<Step>()
-  var stepper = Stepper.new()
-  nodes = found.nodes_in(block)
-  stepper.each_move(nodes, found.families[block.link.beats], (move, chosen) => {
-    for i in chosen {
-      target = targets.find(key_of(move.shuffle.apply(nodes[i].position))) else continue
-      for figure in move.figures {
-        ways_in.push(Step { target, figure, stop: block.link.stop, node: nodes[i] })
+simd fn sieve_for(targets: [Node], family: Family) -> Sieve {
+  var sieve = Sieve.new(4 * targets.size * family.figure_count)
+  for group in family.groups {
+    for bit, move in group.moves {
+      for target in targets {
+        lineup = move.shuffle.lineup_before(target.position) else continue
+        sieve.add(lineup, MoveSet(1) << bit)
       }
     }
-  })
+  }
 
-  ways_in.sorted_by(step => step.figure)
+  sieve
+}
+
+simd fn steps_from(
+  found: Search,
+  blocks: [Block],
+  sieve: Sieve,
+  targets: Table<Node>,
+) -> List<Step> {
+  var ways_in = List<Step>(), stepper = Stepper.new()
+  for block in blocks {
+    first = ways_in.size
+    family = found.families[block.link.beats]
+    stepper.each_move(found.nodes_in(block), family, sieve, (move, starts, chosen) => {
+      for i in chosen {
+        node = starts[i].node
+        target = targets.find(key_of(move.shuffle.apply(node.position))) else continue
+        for figure in move.figures {
+          ways_in.push(Step { target, figure, stop: block.link.stop, node })
+        }
+      }
+    })
+
+    ways_in[first..].sort_by(step => step.figure)
+  }
+
+  ways_in
 }
 
 // Each choice has some tickets. `totals` adds them up as it goes, so a draw is a binary search.

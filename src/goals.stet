@@ -2,12 +2,9 @@
 // position from which the finish can be reached. Goals with the same dancers on the same spots are
 // merged, so one lookup tests a position. That lets in some positions that lead nowhere, which only
 // costs time, as the forward half goes on to the finish and drops them.
-import ./position { Position, Row, ShapeId, dancer_bits, is_zero, lane_count }
+import ./position { Position, Row, ShapeId, dancer_bits, is_zero, lane_count, lineup_of }
 import ./shards { Shards }
 import ./table { Entry, mix }
-
-// This is `dancer_bits` in eight lanes.
-const eight_dancers: u64 = 0x0f0f_0f0f_0f0f_0f0f
 
 // A set of positions that all have the same dancers on the same spots. A lane has each facing that
 // will do, and its patience is the longest wait that its dancer may already have had.
@@ -25,21 +22,16 @@ pub inline fn Goal.has(self, position: Position) -> Bool {
 }
 
 pub Goal is Entry {
-  fn key_hash(self) -> u64 { mix(dancers_of(self), u64(@shape)) }
+  fn key_hash(self) -> u64 { mix(lineup_of(@lanes), u64(@shape)) }
 
   fn has_same_key(self, other: Goal) -> Bool {
-    dancers_of(self) == dancers_of(other) and @shape == other.shape
+    lineup_of(@lanes) == lineup_of(other.lanes) and @shape == other.shape
   }
 
   fn merge(edit self, other: Goal) {
     for k in 0..lane_count { @lanes[k] |= other.lanes[k] }
     for k in 0..lane_count { @patience[k] = max(@patience[k], other.patience[k]) }
   }
-}
-
-// Packs all sixteen dancers into one word.
-inline fn dancers_of(goal: Goal) -> u64 {
-  (goal.lanes.load_le64(0) & eight_dancers) | ((goal.lanes.load_le64(8) & eight_dancers) << 4)
 }
 
 inline fn key_of(position: Position) -> Goal {

@@ -17,6 +17,16 @@ pub type ShapeId = u32
 // How things stand between two figures. Each lane has exactly one facing.
 pub data Position { lanes: Row, waits: Row, shape: ShapeId }
 
+// Who stands in each lane, packed into one word: lanes 0 to 7 are the low halves of its bytes.
+pub type Lineup = u64
+
+// This is `dancer_bits` in eight lanes.
+const eight_dancers: u64 = 0x0f0f_0f0f_0f0f_0f0f
+
+pub inline fn lineup_of(lanes: Row) -> Lineup {
+  (lanes.load_le64(0) & eight_dancers) | ((lanes.load_le64(8) & eight_dancers) << 4)
+}
+
 pub fn facing_bit(facing: Facing) -> u8 { u8(0x10) << Int(facing) }
 
 // Lane k of the result is the lane of `row` that the low half of `control[k]` names. In a `simd fn`

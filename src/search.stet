@@ -110,10 +110,12 @@ pub fn Search.dance_count(self) -> u64 {
 }
 
 // Divides up the positions from which one figure leads to this stop.
-pub fn Search.blocks_before(self, stop: Size) -> List<Block> {
-  @stops[stop].earlier.flat_map(
-    link => @blocks_of(link, @layers[link.stop].map(nodes => nodes.size))
-  )
+fn Search.blocks_before(self, stop: Size) -> List<Block> {
+  @stops[stop].earlier.flat_map(link => @blocks_from(link))
+}
+
+pub fn Search.blocks_from(self, link: Link) -> List<Block> {
+  @blocks_of(link, @layers[link.stop].map(nodes => nodes.size))
 }
 
 // Divides up the goals that are one figure on from the latest stop that has none yet.
@@ -195,11 +197,11 @@ simd fn add_successors(
   guide: Shards<Goal>?,
   edit outbox: Outbox<Node>,
 ) {
-  stepper.each_move(nodes, family, (move, chosen) => {
+  stepper.each_move(nodes, family, none, (move, starts, chosen) => {
     for i in chosen {
-      position = move.shuffle.apply(nodes[i].position)
+      position = move.shuffle.apply(starts[i].node.position)
       if guide is some(wanted) and not goals.includes(wanted, position) { continue }
-      found = Node { position, ways: nodes[i].ways.saturating_mul(u64(move.figures.size)) }
+      found = Node { position, ways: starts[i].node.ways.saturating_mul(u64(move.figures.size)) }
       outbox.add(found.key_hash(), found)
     }
   })

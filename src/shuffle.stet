@@ -2,7 +2,7 @@
 // inlined into the search's vector loops, and has no branch for any one dancer.
 import ./book { Beats }
 import ./goals { Goal }
-import ./position { Position, Row, ShapeId, is_zero, lane_count, shuffled }
+import ./position { Lineup, Position, Row, ShapeId, is_zero, lane_count, lineup_of, shuffled }
 
 // Shuffling these by a row of dancers gives each one's bit in a 16-bit set, as two bytes.
 const low_bit: Row = [1, 2, 4, 8, 16, 32, 64, 128, 0, 0, 0, 0, 0, 0, 0, 0]
@@ -81,6 +81,17 @@ pub inline fn Shuffle.apply(self, before: Position) -> Position {
 pub inline fn Shuffle.after(self, before: Position) -> Position? {
   if not @suits(before) or not @gates.any(gate => gate.admits(before.lanes)) { return none }
   @apply(before)
+}
+
+// Returns who stood in each lane before the figure, or none if it can't have left them with these
+// facings and waits.
+pub inline fn Shuffle.lineup_before(self, after: Position) -> Lineup? {
+  var faults: Row = [0; lane_count]
+  for k in 0..lane_count { faults[k] = after.waits[k] & ~@idle[k] }
+  if not is_zero(faults) { return none }
+
+  goal = try @before(Goal { lanes: after.lanes, patience: after.waits, shape: after.shape })
+  lineup_of(goal.lanes)
 }
 
 // Returns a goal that has every position from which the figure leads into this one, or none if

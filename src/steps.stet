@@ -2,7 +2,9 @@
 // each node, and then turns those into a list of nodes for each move. So the loops that apply the
 // shuffles only see those that are allowed, and have no branch to mispredict.
 import ./moves { Family, Move, MoveSet }
+import ./position { lineup_of }
 import ./search { Node }
+import ./sieve { Sieve }
 
 // Nodes are tested this many at a time.
 const stride = 8
@@ -20,28 +22,55 @@ const set_bits: List<[u16; stride]> = List.filled_by(1 << stride, n => {
   positions
 })
 
+// A node that got through the sieve, with the moves that it offered.
+pub data Start { node: Node, offered: MoveSet }
+
 // Scratch space, which can be used for one block after another.
-pub type Stepper { allowed: List<MoveSet> = [], chosen: List<u16> = [] }
+pub type Stepper { starts: List<Start> = [], allowed: List<MoveSet> = [], chosen: List<u16> = [] }
 
 pub fn Stepper.new() -> Stepper { Stepper {} }
 
-// Calls `visit` for each move in order, with the indexes of the nodes that it can start from.
-pub inline fn Stepper.each_move(edit self, nodes: [Node], family: Family, visit: fn(Move, [u16])) {
+// Calls `visit` for each move in order, with some of the nodes and the indexes among those of the
+// ones that it can start from. With a sieve, it leaves out the steps that the sieve doesn't offer.
+pub inline fn Stepper.each_move(
+  edit self,
+  nodes: [Node],
+  family: Family,
+  sieve: read Sieve?,
+  visit: fn(Move, [Start], [u16]),
+) {
   require nodes.size <= u16.max_value()
 
-  padded = nodes.size.round_up(stride)
-  @allowed.grow_to(padded, 0)
-  @chosen.grow_to(padded, 0)
-  @allowed[nodes.size..padded].fill(0)
+  @chosen.grow_to(nodes.size + stride, 0)
+  @allowed.grow_to(nodes.size + stride, 0)
+  @starts.clear()
+  if sieve is some(own) {
+    var count = 0
+    for i, node in nodes {
+      offered = own.moves_from(lineup_of(node.position.lanes))
+      @chosen[count] = u16(i)
+      @allowed[count] = offered
+      count += Int(offered != 0)
+    }
+
+    for k in 0..count {
+      @starts.push(Start { node: nodes[@chosen[k]], offered: @allowed[k] })
+    }
+  } else {
+    for node in nodes { @starts.push(Start { node, offered: MoveSet.max_value() }) }
+  }
+
+  padded = @starts.size.round_up(stride)
+  @allowed[@starts.size..padded].fill(0)
   for group in family.groups {
     var wanted: MoveSet = 0
-    for i, node in nodes {
+    for i, start in @starts {
       var suited: MoveSet = 0
       for bit, move in group.moves {
-        suited |= MoveSet(Int(move.shuffle.suits(node.position))) << bit
+        suited |= MoveSet(Int(move.shuffle.suits(start.node.position))) << bit
       }
 
-      @allowed[i] = group.allowed(suited, node.position.lanes)
+      @allowed[i] = group.allowed(suited & start.offered, start.node.position.lanes)
       wanted |= @allowed[i]
     }
 
@@ -49,7 +78,7 @@ pub inline fn Stepper.each_move(edit self, nodes: [Node], family: Family, visit:
       bit = wanted.trailing_zeros()
       wanted &= wanted - 1
       count = choose(@allowed[..padded], MoveSet(1) << bit, edit @chosen)
-      visit(group.moves[bit], @chosen[..count])
+      visit(group.moves[bit], @starts, @chosen[..count])
     }
   }
 }
