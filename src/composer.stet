@@ -3,8 +3,11 @@ import parallel
 import random
 import ./book { Book }
 import ./card { Card }
+import ./coding { Coding }
 import ./draw
+import ./plan { Plan }
 import ./search { Search }
+import ./wide { Wide }
 
 const pool_size = 1000
 
@@ -13,19 +16,31 @@ pub data Request { count: Size, seed: Int, room: u32 }
 // `found` is how many dances the search counted.
 pub data Offer { cards: List<Card>, found: u64, is_cut_short: Bool }
 
+// Some of the dances that were found, each as its figures' positions in the book.
+type Pool { dances: List<List<Size>>, found: u64, is_cut_short: Bool }
+
 pub fn compose(book: Frozen<Book>, request: Request) -> Offer {
   // So each card keeps the caller's own rules, and not some other book's.
   claim if succeeds {
     every card in result.cards { card.book == book }
   }
 
-  var rng = random.new(request.seed)
-  found = Search.run(book.value, request.room, request.seed)
-  pool = draw.dances(found, max(request.count, pool_size), edit rng)
+  plan = Plan.of(book.value)
+  Pool { dances: pool, found, is_cut_short } = Pool.draw(plan, Wide.of(plan), request)
   scores = parallel.map(pool, dance => dullness(card_of(book, dance)))
   order = List.filled_by(pool.size, i => i).sorted_by(i => scores[i])
   cards = order.first_items(request.count).map(i => card_of(book, pool[i]))
-  Offer { cards, found: found.dance_count(), is_cut_short: found.is_cut_short }
+  Offer { cards, found, is_cut_short }
+}
+
+fn Pool.draw<C: Coding>(plan: Plan, take coding: C, request: Request) -> Pool {
+  var rng = random.new(request.seed)
+  found = Search.run(plan, coding, request.room, request.seed)
+  Pool {
+    dances: draw.dances(found, max(request.count, pool_size), edit rng),
+    found: found.dance_count(),
+    is_cut_short: found.is_cut_short,
+  }
 }
 
 fn card_of(book: Frozen<Book>, dance: [Size]) -> Card {

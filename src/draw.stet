@@ -3,9 +3,10 @@
 // back from the finish together, and each stop's layer is sifted for the ways in.
 import parallel
 import random { Rng }
+import ./coding { Coding, Counted }
 import ./moves { Family, MoveSet }
 import ./position { Position }
-import ./search { Block, Node, Search }
+import ./search { Block, Search }
 import ./sieve { Sieve }
 import ./steps { Stepper }
 import ./table { Table }
@@ -14,22 +15,23 @@ const blocks_per_job = 64
 
 // Some of the dances being drawn, which have the same figures from this position on. There are
 // never more of them than ways to reach it.
-type Trail { position: Position, first: Size, count: Size }
+type Trail<N> { node: N, first: Size, count: Size }
 
 // A figure that leads to a wanted position, from a node at an earlier stop.
-type Step { target: Size, figure: Size, stop: Size, node: Node }
+type Step<N> { target: Size, figure: Size, stop: Size, node: N }
 
 // Returns `wanted` different dances, or all of them if there are fewer. Each is a list of positions
 // in the book's figures.
-pub fn dances(found: Search, wanted: Size, edit rng: Rng) -> List<List<Size>> {
+pub fn dances<C: Coding>(found: Search<C>, wanted: Size, edit rng: Rng) -> List<List<Size>> {
   count = Size(min(found.dance_count(), u64(wanted)))
-  last = found.stops.size - 1
-  var drawn = List.filled(count, List<Size>()), trails = List.filled(last + 1, List<Trail>())
+  last = found.plan.stops.size - 1
+  var drawn = List.filled(count, List<Size>())
+  var trails = List.filled(last + 1, List<Trail<C.Node>>())
 
   var first: Size = 0
   endings = found.endings()
-  for index, share in Lottery.of(endings.map(node => node.ways)).shares(count, edit rng) {
-    trails[last].push(Trail { position: endings[index].position, first, count: share })
+  for index, share in Lottery.of(endings.map(node => node.ways())).shares(count, edit rng) {
+    trails[last].push(Trail { node: endings[index], first, count: share })
     first += share
   }
 
@@ -37,18 +39,18 @@ pub fn dances(found: Search, wanted: Size, edit rng: Rng) -> List<List<Size>> {
     here = replace(edit trails[stop], [])
     if here.is_empty() { continue }
 
-    var targets = Table<Node>.new(u32(here.size))
-    targets.add_all(here.map(trail => key_of(trail.position)))
+    var targets = Table<C.Node>.new(u32(here.size))
+    targets.add_all(here.map(trail => trail.node))
     ways_in = steps_into(found, stop, targets)
-    lotteries = ways_in.map(own => Lottery.of(own.map(step => step.node.ways)))
+    lotteries = ways_in.map(own => Lottery.of(own.map(step => step.node.ways())))
 
     for trail in here {
-      target = targets.find(key_of(trail.position)) else panic("each trail's position was added")
+      target = targets.find(trail.node) else panic("each trail's position was added")
       first = trail.first
       for index, share in lotteries[target].shares(trail.count, edit rng) {
         step = ways_in[target][index]
         for edit dance in drawn[first..first + share] { dance.push(step.figure) }
-        trails[step.stop].push(Trail { position: step.node.position, first, count: share })
+        trails[step.stop].push(Trail { node: step.node, first, count: share })
         first += share
       }
     }
@@ -58,14 +60,17 @@ pub fn dances(found: Search, wanted: Size, edit rng: Rng) -> List<List<Size>> {
   drawn
 }
 
-inline fn key_of(position: Position) -> Node { Node { position, ways: 0 } }
-
 // Returns the steps that lead to each target, in the order of their blocks, then of their figures,
 // and then of their nodes.
-fn steps_into(found: Search, stop: Size, targets: Table<Node>) -> List<List<Step>> {
-  var by_target = List.filled(targets.entries.size, List<Step>())
-  for link in found.stops[stop].earlier {
-    sieve = sieve_for(targets.entries, found.families[link.beats])
+fn steps_into<C: Coding>(
+  found: Search<C>,
+  stop: Size,
+  targets: Table<C.Node>,
+) -> List<List<Step<C.Node>>> {
+  var by_target = List.filled(targets.entries.size, List<Step<C.Node>>())
+  positions = targets.entries.map(node => found.coding.position(node))
+  for link in found.plan.stops[stop].earlier {
+    sieve = sieve_for(positions, found.plan.families[link.beats])
     jobs = found.blocks_from(link).chunks(blocks_per_job).list()
     for ways_in in parallel.map(jobs, blocks => steps_from(found, blocks, sieve, targets)) {
       for step in ways_in { by_target[step.target].push(step) }
@@ -75,12 +80,12 @@ fn steps_into(found: Search, stop: Size, targets: Table<Node>) -> List<List<Step
   by_target
 }
 
-simd fn sieve_for(targets: [Node], family: Family) -> Sieve {
+simd fn sieve_for(targets: [Position], family: Family) -> Sieve {
   var sieve = Sieve.new(4 * targets.size * family.figure_count)
   for group in family.groups {
     for bit, move in group.moves {
       for target in targets {
-        lineup = move.shuffle.lineup_before(target.position) else continue
+        lineup = move.shuffle.lineup_before(target) else continue
         sieve.add(lineup, MoveSet(1) << bit)
       }
     }
@@ -89,25 +94,32 @@ simd fn sieve_for(targets: [Node], family: Family) -> Sieve {
   sieve
 }
 
-simd fn steps_from(
-  found: Search,
+simd fn steps_from<C: Coding>(
+  found: Search<C>,
   blocks: [Block],
   sieve: Sieve,
-  targets: Table<Node>,
-) -> List<Step> {
-  var ways_in = List<Step>(), stepper = Stepper.new()
+  targets: Table<C.Node>,
+) -> List<Step<C.Node>> {
+  var ways_in = List<Step<C.Node>>(), stepper = Stepper<C>.new()
   for block in blocks {
     first = ways_in.size
-    family = found.families[block.link.beats]
-    stepper.each_move(found.nodes_in(block), family, sieve, (move, starts, chosen) => {
-      for i in chosen {
-        node = starts[i].node
-        target = targets.find(key_of(move.shuffle.apply(node.position))) else continue
-        for figure in move.figures {
-          ways_in.push(Step { target, figure, stop: block.link.stop, node })
+    family = found.plan.families[block.link.beats]
+    stepper.each_move(
+      found.coding,
+      found.nodes_in(block),
+      family,
+      sieve,
+      (move, starts, chosen) => {
+        for i in chosen {
+          node = starts[i].node
+          (after, _) = found.coding.after(node, starts[i].lanes, move)
+          target = targets.find(after) else continue
+          for figure in move.figures {
+            ways_in.push(Step { target, figure, stop: block.link.stop, node })
+          }
         }
-      }
-    })
+      },
+    )
 
     ways_in[first..].sort_by(step => step.figure)
   }

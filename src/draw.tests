@@ -1,14 +1,14 @@
 import ./model { all_dances, random_book, random_figure }
 import ./book { Book, Figure }
 import ./plain { PlainSearch }
-import ./samples { book_of, eight_couples, three_couples, two_couples }
+import ./samples { book_of, eight_couples, search_of, three_couples, two_couples }
 
 test "it draws different dances that fit, and all of them if it's asked for enough" (
   seed: Int,
   few: u8?,
 ) {
   sample = random_book(seed)
-  found = Search.run(sample) catch _ { return }
+  found = search_of(sample) catch _ { return }
   expected = Set.of(all_dances(sample))
   wanted = if few is some(n) { Size(n % 8) } else { expected.size + 1 }
   var rng = random.new(seed)
@@ -19,7 +19,7 @@ test "it draws different dances that fit, and all of them if it's asked for enou
 }
 
 test "each dance is about as likely as any other" {
-  found = Search.run(book_of(two_couples).value)
+  found = search_of(book_of(two_couples).value)
   total = Int(found.dance_count())
   var rng = random.new(1), times = Map<List<Size>, Int>()
   for _ in 0..100 * total {
@@ -32,7 +32,7 @@ test "each dance is about as likely as any other" {
 
 test "dances still vary at both ends when there are too many to count" {
   figures = "figure Clap\n  beats 1\n  A => A\nfigure Stamp\n  beats 1\n  A => A"
-  found = Search.run(book_of("music 200\nopening\n  1W^\nfinish\n  1W\n{figures}").value)
+  found = search_of(book_of("music 200\nopening\n  1W^\nfinish\n  1W\n{figures}").value)
   var rng = random.new(1)
   drawn = dances(found, 100, edit rng)
   beat = each(0, 199)
@@ -44,7 +44,7 @@ test "with little room it draws only dances that fit, and says if it may have mi
   room: u8,
 ) {
   sample = random_book(seed)
-  found = Search.run(sample, room, seed) catch _ { return }
+  found = search_of(sample, room, seed) catch _ { return }
   expected = Set.of(all_dances(sample))
   var rng = random.new(seed)
   drawn = dances(found, expected.size + 1, edit rng)
@@ -61,16 +61,17 @@ fn plain_dances(found: PlainSearch, wanted: Size, edit rng: Rng) -> List<List<Si
   for (_, ways) in endings { total = total.saturating_add(ways) }
 
   count = Size(min(total, u64(wanted)))
-  var drawn = List.filled(count, List<Size>()), trails = List.filled(last + 1, List<Trail>())
+  var drawn = List.filled(count, List<Size>())
+  var trails = List.filled(last + 1, List<Trail<Position>>())
   var first: Size = 0
   for index, share in Lottery.of(endings.map(ending => ending.1)).shares(count, edit rng) {
-    trails[last].push(Trail { position: endings[index].0, first, count: share })
+    trails[last].push(Trail { node: endings[index].0, first, count: share })
     first += share
   }
 
   for stop in reverse 1..last + 1 {
     here = replace(edit trails[stop], [])
-    var ways_in = Map.of(here, trail => (trail.position, List<(Size, Position, Size, u64)>()))
+    var ways_in = Map.of(here, trail => (trail.node, List<(Size, Position, Size, u64)>()))
     for block in found.blocks_before(stop) {
       for (before, figure, after, ways) in found.steps_from(block) {
         if edit ways_in.get(after) is some(steps) {
@@ -80,12 +81,12 @@ fn plain_dances(found: PlainSearch, wanted: Size, edit rng: Rng) -> List<List<Si
     }
 
     for trail in here {
-      steps = ways_in[trail.position]
+      steps = ways_in[trail.node]
       first = trail.first
       for index, share in Lottery.of(steps.map(step => step.3)).shares(trail.count, edit rng) {
         (earlier, position, figure, _) = steps[index]
         for edit dance in drawn[first..first + share] { dance.insert(0, figure) }
-        trails[earlier].push(Trail { position, first, count: share })
+        trails[earlier].push(Trail { node: position, first, count: share })
         first += share
       }
     }
@@ -96,10 +97,11 @@ fn plain_dances(found: PlainSearch, wanted: Size, edit rng: Rng) -> List<List<Si
 
 fn expect_same_as_plain(sample: Book, room: u32, seed: Int) {
   expected = PlainSearch.run(sample, room, seed) catch _ { return }
-  found = Search.run(sample, room, seed)
+  found = search_of(sample, room, seed)
   expect found.is_cut_short == expected.is_cut_short
   for stop, layer in found.layers {
-    expect layer.flatten().map(node => (node.position, node.ways)) == expected.nodes_at(stop)
+    expect layer.flatten().map(node => (found.coding.position(node), node.ways()))
+      == expected.nodes_at(stop)
   }
 
   var rng = random.new(seed), plain_rng = random.new(seed)

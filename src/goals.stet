@@ -2,9 +2,10 @@
 // position from which the finish can be reached. Goals with the same dancers on the same spots are
 // merged, so one lookup tests a position. That lets in some positions that lead nowhere, which only
 // costs time, as the forward half goes on to the finish and drops them.
-import ./position { Position, Row, ShapeId, dancer_bits, is_zero, lane_count, lineup_of }
-import ./shards { Shards }
-import ./table { Entry, mix }
+import ./position {
+  Position, Row, ShapeId, dancer_bits, is_zero, lane_count, lineup_hash, lineup_of,
+}
+import ./table { Entry }
 
 // A set of positions that all have the same dancers on the same spots. A lane has each facing that
 // will do, and its patience is the longest wait that its dancer may already have had.
@@ -22,7 +23,7 @@ pub inline fn Goal.has(self, position: Position) -> Bool {
 }
 
 pub Goal is Entry {
-  fn key_hash(self) -> u64 { mix(lineup_of(@lanes), u64(@shape)) }
+  fn key_hash(self) -> u64 { lineup_hash(lineup_of(@lanes), @shape) }
 
   fn has_same_key(self, other: Goal) -> Bool {
     lineup_of(@lanes) == lineup_of(other.lanes) and @shape == other.shape
@@ -34,12 +35,7 @@ pub Goal is Entry {
   }
 }
 
-inline fn key_of(position: Position) -> Goal {
+// Returns the smallest goal that has this position.
+pub inline fn only(position: Position) -> Goal {
   Goal { lanes: position.lanes, patience: position.waits, shape: position.shape }
-}
-
-pub inline fn includes(goals: Shards<Goal>, position: Position) -> Bool {
-  key = key_of(position)
-  own = goals.table_for(key.key_hash())
-  own.find(key) is some(index) and own.entries[index].has(position)
 }

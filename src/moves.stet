@@ -1,7 +1,7 @@
 // Sorts a book's figures by their length. Many figures leave everyone just where another would, as
 // half a star and half a circle do, so the search tries those once and counts them several times.
 import ./book { Beats }
-import ./position { Row, is_zero }
+import ./position { Position, Row, is_zero }
 import ./shuffle { Gate, Shuffle }
 
 // A set of one group's moves, with a bit for each.
@@ -42,6 +42,16 @@ fn Group.of(moves: [Move]) -> Group {
   }
 
   Group { moves, choosy: choosy.map((gates, own) => Choosy { gates, moves: own }) }
+}
+
+// Takes the ways to reach where it starts.
+pub inline fn Move.ways_after(self, ways: u64) -> u64 { ways.saturating_mul(u64(@figures.size)) }
+
+// Returns the moves that suit this position's shape, facings and waits.
+pub inline fn Group.suited(self, position: Position) -> MoveSet {
+  var suited: MoveSet = 0
+  for bit, move in @moves { suited |= MoveSet(Int(move.shuffle.suits(position))) << bit }
+  suited
 }
 
 // Takes the moves that suit the set's shape, facings and waits, and returns those that also allow

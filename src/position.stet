@@ -2,6 +2,7 @@
 // of them in reading order. A set of fewer than sixteen is padded with dancers who never do
 // anything.
 import ./floor { Facing, max_dancers }
+import ./table { mix }
 
 pub const lane_count = max_dancers
 
@@ -26,6 +27,17 @@ const eight_dancers: u64 = 0x0f0f_0f0f_0f0f_0f0f
 pub inline fn lineup_of(lanes: Row) -> Lineup {
   (lanes.load_le64(0) & eight_dancers) | ((lanes.load_le64(8) & eight_dancers) << 4)
 }
+
+// These hashes choose the shard for a position or a goal, and so which cards a seed gives.
+pub inline fn Position.hash(self) -> u64 { position_hash(@lanes, @shape, row_hash(@waits)) }
+
+pub inline fn position_hash(lanes: Row, shape: ShapeId, waits_hash: u64) -> u64 {
+  mix(row_hash(lanes) ^ u64(shape), waits_hash)
+}
+
+pub inline fn row_hash(row: Row) -> u64 { mix(row.load_le64(0), row.load_le64(8)) }
+
+pub inline fn lineup_hash(lineup: Lineup, shape: ShapeId) -> u64 { mix(lineup, u64(shape)) }
 
 pub fn facing_bit(facing: Facing) -> u8 { u8(0x10) << Int(facing) }
 

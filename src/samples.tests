@@ -1,6 +1,9 @@
 // Books that several modules' tests share.
 import ./book { Book, Figure }
+import ./plan { Plan }
 import ./reader
+import ./search { Search }
+import ./wide { Wide }
 
 pub const three_couples: Str = embed "../examples/three-couples.dance"
 pub const eight_couples: Str = embed "../examples/eight-couples.dance"
@@ -62,4 +65,9 @@ pub fn dance_of(book: Frozen<Book>, names: Str) -> List<Frozen<Figure>> {
   names.split(',').map(name => {
     book.figures.first_where(figure => figure.name == name.trim()) else panic("no figure {name}")
   })
+}
+
+pub fn search_of(book: Book, room: u32 = search.default_room, seed: Int = 1) -> Search<Wide> {
+  plan = Plan.of(book)
+  Search.run(plan, Wide.of(plan), room, seed)
 }

@@ -8,15 +8,13 @@
 //
 // If there are more positions than it has room for, it goes on with a random part of them.
 import random { Rng }
-import ./book { Beats, Book }
-import ./goals { Goal }
+import ./coding { Coding, Counted }
 import ./moves { Family }
-import ./position { Position }
-import ./repertoire { Repertoire }
-import ./schedule { Link, Stop }
+import ./plan { Plan }
+import ./schedule { Link }
 import ./shards { Outbox, Shards }
 import ./steps { Stepper }
-import ./table { Entry, mix }
+import ./table { Entry }
 
 // A block tries this many shuffles, so that what it finds stays in the cache.
 const block_work = 8192
@@ -27,43 +25,26 @@ pub const default_room: u32 = 16_000_000
 // A count stops here, and then means "at least this many".
 pub const too_many = u64.max_value()
 
-pub data Node { position: Position, ways: u64 }
-
-pub Node is Entry {
-  fn key_hash(self) -> u64 {
-    Position { lanes, waits, shape } = @position
-    mix(
-      mix(lanes.load_le64(0), lanes.load_le64(8)) ^ u64(shape),
-      mix(waits.load_le64(0), waits.load_le64(8)),
-    )
-  }
-
-  fn has_same_key(self, other: Node) -> Bool { @position == other.position }
-  fn merge(edit self, other: Node) { @ways = @ways.saturating_add(other.ways) }
-}
-
-// A layer has a list of nodes for each of its shards.
-pub type Layer = List<List<Node>>
-
 // A run of one shard's entries, and the length of the figures to try on them.
 pub data Block { link: Link, shard: Size, start: Size, end: Size }
 
-pub type Search {
-  pub readonly families: Map<Beats, Family>,
-  pub readonly stops: List<Stop>,
-  pub readonly layers: List<Layer>,  // The last has only positions that are at the finish.
-  pub readonly is_cut_short: Bool,   // If so, there may be more dances than were counted.
-  room: Int,                         // how many more positions and goals it may keep
+pub type Search<C: Coding> {
+  pub readonly plan: Plan,
+  pub readonly coding: C,
+
+  // A layer has a list of nodes for each of its shards. The last has only those at the finish.
+  pub readonly layers: List<List<List<C.Node>>>,
+  pub readonly is_cut_short: Bool,  // If so, there may be more dances than were counted.
+  room: Int,                        // how many more positions and goals it may keep
   rng: Rng,
 }
 
-pub fn Search.run(book: Book, room: u32 = default_room, seed: Int = 1) -> Search {
-  Repertoire { opening, finish, shuffles } = Repertoire.of(book)
-  families = moves.families(shuffles)
-  var search = Search {
-    stops: schedule.stops(book.phrases, families.keys()),
-    families,
-    layers: [[[Node { position: opening, ways: 1 }]]],
+pub fn Search.run<C: Coding>(take plan: Plan, take coding: C, room: u32, seed: Int) -> Search<C> {
+  finish = coding.finish()
+  var search = Search<C> {
+    plan,
+    layers: [[[coding.opening()]]],
+    coding,
     is_cut_short: false,
     room,
     rng: random.new(seed),
@@ -74,10 +55,10 @@ pub fn Search.run(book: Book, room: u32 = default_room, seed: Int = 1) -> Search
   search.room -= saved
 
   // The last of these is for the earliest stop that has any.
-  var goal_sets: List<Shards<Goal>> = [
-    shards.gather<Goal, Goal>([finish], 1, (_, edit outbox) => outbox.add(0, finish)),
+  var goal_sets: List<Shards<C.Goal>> = [
+    shards.gather<C.Goal, C.Goal>([finish], 1, (_, edit outbox) => outbox.add(0, finish)),
   ]
-  for gap in reverse 1..search.stops.size - 1 {
+  for gap in reverse 1..search.plan.stops.size - 1 {
     forward = search.blocks_before(search.layers.size)
     backward = search.blocks_after(goal_sets)
     if search.work_in(forward) <= search.work_in(backward) {
@@ -97,21 +78,21 @@ pub fn Search.run(book: Book, room: u32 = default_room, seed: Int = 1) -> Search
   search
 }
 
-pub fn Search.endings(self) -> List<Node> { @layers[@layers.size - 1].flat_map(nodes => nodes) }
+pub fn Search.endings(self) -> List<C.Node> { @layers[@layers.size - 1].flat_map(nodes => nodes) }
 
-pub inline fn Search.nodes_in(self, block: Block) -> [Node] {
+pub inline fn Search.nodes_in(self, block: Block) -> [C.Node] {
   @layers[block.link.stop][block.shard][block.start..block.end]
 }
 
 pub fn Search.dance_count(self) -> u64 {
   var total: u64 = 0
-  for node in @endings() { total = total.saturating_add(node.ways) }
+  for node in @endings() { total = total.saturating_add(node.ways()) }
   total
 }
 
 // Divides up the positions from which one figure leads to this stop.
 fn Search.blocks_before(self, stop: Size) -> List<Block> {
-  @stops[stop].earlier.flat_map(link => @blocks_from(link))
+  @plan.stops[stop].earlier.flat_map(link => @blocks_from(link))
 }
 
 pub fn Search.blocks_from(self, link: Link) -> List<Block> {
@@ -119,15 +100,15 @@ pub fn Search.blocks_from(self, link: Link) -> List<Block> {
 }
 
 // Divides up the goals that are one figure on from the latest stop that has none yet.
-fn Search.blocks_after(self, goal_sets: [Shards<Goal>]) -> List<Block> {
-  last = @stops.size - 1
-  @stops[last - goal_sets.size].later.flat_map(link => {
+fn Search.blocks_after(self, goal_sets: [Shards<C.Goal>]) -> List<Block> {
+  last = @plan.stops.size - 1
+  @plan.stops[last - goal_sets.size].later.flat_map(link => {
     @blocks_of(link, goal_sets[last - link.stop].tables.map(own => own.entries.size))
   })
 }
 
 fn Search.blocks_of(self, link: Link, shard_sizes: [Int]) -> List<Block> {
-  step = block_work.ceil_div(@families[link.beats].figure_count)
+  step = block_work.ceil_div(@plan.families[link.beats].figure_count)
   var blocks = List<Block>()
   for shard, size in shard_sizes {
     for start in 0..size by step {
@@ -140,22 +121,23 @@ fn Search.blocks_of(self, link: Link, shard_sizes: [Int]) -> List<Block> {
 
 // Returns how many shuffles these blocks will try.
 fn Search.work_in(self, blocks: [Block]) -> Int {
-  blocks.sum(block => (block.end - block.start) * @families[block.link.beats].figure_count)
+  blocks.sum(block => (block.end - block.start) * @plan.families[block.link.beats].figure_count)
 }
 
 // What a small layer doesn't use is left for the larger ones after it. Every layer gets some room.
 fn Search.share_of_room(self, layers_left: Size) -> u32 { u32(max(@room / layers_left, 1)) }
 
 // Adds the next stop's layer.
-fn Search.advance(edit self, take blocks: List<Block>, guide: Shards<Goal>?, room: u32) {
+fn Search.advance(edit self, take blocks: List<Block>, guide: Shards<C.Goal>?, room: u32) {
   @rng.shuffle(edit blocks)
-  layer = shards.gather<Node, Block>(blocks, room, (jobs, edit outbox) => {
-    var stepper = Stepper.new()
+  layer = shards.gather<C.Node, Block>(blocks, room, (jobs, edit outbox) => {
+    var stepper = Stepper<C>.new()
     for block in jobs {
       add_successors(
+        @coding,
         edit stepper,
         @nodes_in(block),
-        @families[block.link.beats],
+        @plan.families[block.link.beats],
         guide,
         edit outbox,
       )
@@ -170,14 +152,19 @@ fn Search.advance(edit self, take blocks: List<Block>, guide: Shards<Goal>?, roo
 fn Search.retreat(
   edit self,
   take blocks: List<Block>,
-  goal_sets: [Shards<Goal>],
+  goal_sets: [Shards<C.Goal>],
   room: u32,
-) -> Shards<Goal> {
+) -> Shards<C.Goal> {
   @rng.shuffle(edit blocks)
-  earlier = shards.gather<Goal, Block>(blocks, room, (jobs, edit outbox) => {
+  earlier = shards.gather<C.Goal, Block>(blocks, room, (jobs, edit outbox) => {
     for block in jobs {
-      later = goal_sets[@stops.size - 1 - block.link.stop].tables[block.shard].entries
-      add_predecessors(later[block.start..block.end], @families[block.link.beats], edit outbox)
+      later = goal_sets[@plan.stops.size - 1 - block.link.stop].tables[block.shard].entries
+      add_predecessors(
+        @coding,
+        later[block.start..block.end],
+        @plan.families[block.link.beats],
+        edit outbox,
+      )
     }
   })
 
@@ -185,33 +172,44 @@ fn Search.retreat(
   earlier
 }
 
-fn Search.account_for<T: Entry + Plain>(edit self, kept: Shards<T>) {
+fn Search.account_for<C: Coding, T: Entry + Plain>(edit self, kept: Shards<T>) {
   @room -= kept.size()
   if kept.has_overflowed() { @is_cut_short = true }
 }
 
-simd fn add_successors(
-  edit stepper: Stepper,
-  nodes: [Node],
+simd fn add_successors<C: Coding>(
+  coding: C,
+  edit stepper: Stepper<C>,
+  nodes: [C.Node],
   family: Family,
-  guide: Shards<Goal>?,
-  edit outbox: Outbox<Node>,
+  guide: Shards<C.Goal>?,
+  edit outbox: Outbox<C.Node>,
 ) {
-  stepper.each_move(nodes, family, none, (move, starts, chosen) => {
+  stepper.each_move(coding, nodes, family, none, (move, starts, chosen) => {
     for i in chosen {
-      position = move.shuffle.apply(starts[i].node.position)
-      if guide is some(wanted) and not goals.includes(wanted, position) { continue }
-      found = Node { position, ways: starts[i].node.ways.saturating_mul(u64(move.figures.size)) }
-      outbox.add(found.key_hash(), found)
+      (node, hash) = coding.after(starts[i].node, starts[i].lanes, move)
+      if guide is some(wanted) {
+        key = coding.key_of(node)
+        own = wanted.table_for(key.key_hash())
+        if not (own.find(key) is some(index) and coding.has(own.entries[index], node)) { continue }
+      }
+
+      outbox.add(hash, node)
     }
   })
 }
 
-simd fn add_predecessors(later: [Goal], family: Family, edit outbox: Outbox<Goal>) {
+simd fn add_predecessors<C: Coding>(
+  coding: C,
+  later: [C.Goal],
+  family: Family,
+  edit outbox: Outbox<C.Goal>,
+) {
   for group in family.groups {
     for move in group.moves {
       for goal in later {
-        if move.shuffle.before(goal) is some(earlier) { outbox.add(earlier.key_hash(), earlier) }
+        (leads_there, earlier) = coding.before(goal, move)
+        if leads_there { outbox.add(earlier.key_hash(), earlier) }
       }
     }
   }

@@ -1,10 +1,13 @@
+import ./book { Book }
 import ./model { all_dances, random_book }
-import ./samples { book_of, eight_couples, three_couples, two_couples }
+import ./samples { book_of, eight_couples, search_of, three_couples, two_couples }
 
-fn positions_in(found: Search) -> Int { found.layers.sum(layer => layer.sum(nodes => nodes.size)) }
+fn positions_in<C: Coding>(found: Search<C>) -> Int {
+  found.layers.sum(layer => layer.sum(nodes => nodes.size))
+}
 
 fn count_for(sample: Book) -> u64 {
-  Search.run(sample).dance_count() catch _ { 0 }
+  search_of(sample).dance_count() catch _ { 0 }
 }
 
 test "it counts the dances that trying every sequence finds" (seed: Int) {
@@ -20,7 +23,7 @@ test "many of the random books have several dances, and some have none" {
 }
 
 test "a phrase that can't be filled is named" {
-  expect Search.run(
+  expect search_of(
     book_of(two_couples.replace("music 8 8", "music 8 6")).value
   ) fails schedule.UnfillablePhrase { number: 2, .. }
 }
@@ -41,13 +44,13 @@ test "the examples have as many dances as trying every sequence finds" {
 
 // The count is from an earlier version, which searched from the opening alone.
 test "searching from both ends keeps far fewer positions" {
-  found = Search.run(book_of(eight_couples.replace("music 16 16 16 16", "music 16 16 8")).value)
+  found = search_of(book_of(eight_couples.replace("music 16 16 16 16", "music 16 16 8")).value)
   expect found.dance_count() == 3606
   expect positions_in(found) < 10_000
 }
 
 test "a search that's short of room stays within it, and still finds dances" {
-  found = Search.run(book_of(eight_couples).value, room: 20_000)
+  found = search_of(book_of(eight_couples).value, room: 20_000)
   expect found.is_cut_short and found.dance_count() > 0
   expect positions_in(found) <= 20_000
 }

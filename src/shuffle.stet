@@ -90,7 +90,7 @@ pub inline fn Shuffle.lineup_before(self, after: Position) -> Lineup? {
   for k in 0..lane_count { faults[k] = after.waits[k] & ~@idle[k] }
   if not is_zero(faults) { return none }
 
-  goal = try @before(Goal { lanes: after.lanes, patience: after.waits, shape: after.shape })
+  goal = try @before(goals.only(after))
   lineup_of(goal.lanes)
 }
 

@@ -1,9 +1,9 @@
 // Finds which moves can be danced from which of a block's nodes. It works out a set of moves for
 // each node, and then turns those into a list of nodes for each move. So the loops that apply the
 // shuffles only see those that are allowed, and have no branch to mispredict.
+import ./coding { Coding, Counted }
 import ./moves { Family, Move, MoveSet }
-import ./position { lineup_of }
-import ./search { Node }
+import ./position { Row }
 import ./sieve { Sieve }
 
 // Nodes are tested this many at a time.
@@ -23,21 +23,26 @@ const set_bits: List<[u16; stride]> = List.filled_by(1 << stride, n => {
 })
 
 // A node that got through the sieve, with the moves that it offered.
-pub data Start { node: Node, offered: MoveSet }
+pub data Start<N> { lanes: Row, node: N, offered: MoveSet }
 
 // Scratch space, which can be used for one block after another.
-pub type Stepper { starts: List<Start> = [], allowed: List<MoveSet> = [], chosen: List<u16> = [] }
+pub type Stepper<C: Coding> {
+  starts: List<Start<C.Node>>,
+  allowed: List<MoveSet>,
+  chosen: List<u16>,
+}
 
-pub fn Stepper.new() -> Stepper { Stepper {} }
+pub fn Stepper.new<C: Coding>() -> Stepper<C> { Stepper { starts: [], allowed: [], chosen: [] } }
 
 // Calls `visit` for each move in order, with some of the nodes and the indexes among those of the
 // ones that it can start from. With a sieve, it leaves out the steps that the sieve doesn't offer.
 pub inline fn Stepper.each_move(
   edit self,
-  nodes: [Node],
+  coding: C,
+  nodes: [C.Node],
   family: Family,
   sieve: read Sieve?,
-  visit: fn(Move, [Start], [u16]),
+  visit: fn(Move, [Start<C.Node>], [u16]),
 ) {
   require nodes.size <= u16.max_value()
 
@@ -47,17 +52,20 @@ pub inline fn Stepper.each_move(
   if sieve is some(own) {
     var count = 0
     for i, node in nodes {
-      offered = own.moves_from(lineup_of(node.position.lanes))
+      offered = own.moves_from(node.lineup())
       @chosen[count] = u16(i)
       @allowed[count] = offered
       count += Int(offered != 0)
     }
 
     for k in 0..count {
-      @starts.push(Start { node: nodes[@chosen[k]], offered: @allowed[k] })
+      node = nodes[@chosen[k]]
+      @starts.push(Start { lanes: coding.lanes(node), node, offered: @allowed[k] })
     }
   } else {
-    for node in nodes { @starts.push(Start { node, offered: MoveSet.max_value() }) }
+    for node in nodes {
+      @starts.push(Start { lanes: coding.lanes(node), node, offered: MoveSet.max_value() })
+    }
   }
 
   padded = @starts.size.round_up(stride)
@@ -65,12 +73,7 @@ pub inline fn Stepper.each_move(
   for group in family.groups {
     var wanted: MoveSet = 0
     for i, start in @starts {
-      var suited: MoveSet = 0
-      for bit, move in group.moves {
-        suited |= MoveSet(Int(move.shuffle.suits(start.node.position))) << bit
-      }
-
-      @allowed[i] = group.allowed(suited & start.offered, start.node.position.lanes)
+      @allowed[i] = group.allowed(coding.suited(start.node, group) & start.offered, start.lanes)
       wanted |= @allowed[i]
     }
 

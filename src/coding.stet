@@ -1,0 +1,36 @@
+// How the search stores its positions and goals. Every coding gives the same dances.
+import ./moves { Group, Move, MoveSet }
+import ./position { Lineup, Position, Row }
+import ./table { Entry }
+
+// A position, and the number of ways to reach it. Merging two nodes adds their ways.
+pub trait Counted {
+  lineup(self) -> Lineup
+  ways(self) -> u64
+}
+
+pub trait Coding {
+  type Node: Counted + Entry + Plain
+
+  // Its hash is `position.lineup_hash`.
+  type Goal: Entry + Plain
+
+  opening(self) -> Self.Node
+  finish(self) -> Self.Goal
+  position(self, node: Self.Node) -> Position
+  lanes(self, node: Self.Node) -> Row
+
+  // Returns the group's moves that suit the node's shape, facings and waits.
+  suited(self, node: Self.Node, group: Group) -> MoveSet
+
+  // Takes a node, its lanes and a move that suits it. Returns where that leads, with the ways by
+  // all of the move's figures, and the hash of that position.
+  after(self, node: Self.Node, lanes: Row, move: Move) -> (Self.Node, u64)
+
+  // Returns whether the move can lead into this goal, and if so the goal before it.
+  before(self, goal: Self.Goal, move: Move) -> (Bool, Self.Goal)
+
+  // Returns a goal that has the node's lineup and shape, to look up the one that might have it.
+  key_of(self, node: Self.Node) -> Self.Goal
+  has(self, goal: Self.Goal, node: Self.Node) -> Bool
+}

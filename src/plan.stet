@@ -1,0 +1,15 @@
+// All that the search needs from a book.
+import ./book { Beats, Book }
+import ./goals { Goal }
+import ./moves { Family }
+import ./position { Position }
+import ./repertoire { Repertoire }
+import ./schedule { Stop }
+
+pub data Plan { opening: Position, finish: Goal, families: Map<Beats, Family>, stops: List<Stop> }
+
+pub fn Plan.of(book: Book) -> Plan {
+  Repertoire { opening, finish, shuffles } = Repertoire.of(book)
+  families = moves.families(shuffles)
+  Plan { opening, finish, stops: schedule.stops(book.phrases, families.keys()), families }
+}

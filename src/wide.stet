@@ -1,0 +1,44 @@
+// The coding that suits any book. It keeps each position and goal whole.
+import ./coding { Coding, Counted }
+import ./goals
+import ./moves { Group, Move, MoveSet }
+import ./plan { Plan }
+import ./position { Lineup, Position, Row, lineup_of }
+import ./table { Entry }
+
+pub data WideNode { position: Position, count: u64 }
+
+pub WideNode is Counted {
+  fn lineup(self) -> Lineup { lineup_of(@position.lanes) }
+  fn ways(self) -> u64 { @count }
+}
+
+pub WideNode is Entry {
+  fn key_hash(self) -> u64 { @position.hash() }
+  fn has_same_key(self, other: WideNode) -> Bool { @position == other.position }
+  fn merge(edit self, other: WideNode) { @count = @count.saturating_add(other.count) }
+}
+
+pub type Wide { first: Position, last: goals.Goal }
+
+pub fn Wide.of(plan: Plan) -> Wide { Wide { first: plan.opening, last: plan.finish } }
+
+pub Wide is Coding {
+  fn opening(self) -> WideNode { WideNode { position: @first, count: 1 } }
+  fn finish(self) -> goals.Goal { @last }
+  fn position(self, node: WideNode) -> Position { node.position }
+  fn lanes(self, node: WideNode) -> Row { node.position.lanes }
+  inline fn suited(self, node: WideNode, group: Group) -> MoveSet { group.suited(node.position) }
+
+  inline fn after(self, node: WideNode, _lanes: Row, move: Move) -> (WideNode, u64) {
+    position = move.shuffle.apply(node.position)
+    (WideNode { position, count: move.ways_after(node.count) }, position.hash())
+  }
+
+  inline fn before(self, goal: goals.Goal, move: Move) -> (Bool, goals.Goal) {
+    if move.shuffle.before(goal) is some(earlier) { (true, earlier) } else { (false, goal) }
+  }
+
+  fn key_of(self, node: WideNode) -> goals.Goal { goals.only(node.position) }
+  inline fn has(self, goal: goals.Goal, node: WideNode) -> Bool { goal.has(node.position) }
+}
