@@ -4,6 +4,7 @@ import random
 import ./book { Book }
 import ./card { Card }
 import ./coding { Coding }
+import ./compact { Compact }
 import ./draw
 import ./plan { Plan }
 import ./search { Search }
@@ -26,7 +27,11 @@ pub fn compose(book: Frozen<Book>, request: Request) -> Offer {
   }
 
   plan = Plan.of(book.value)
-  Pool { dances: pool, found, is_cut_short } = Pool.draw(plan, Wide.of(plan), request)
+  Pool { dances: pool, found, is_cut_short } = match Compact.of(plan) {
+    some(compact) => Pool.draw(plan, compact, request)
+    none => Pool.draw(plan, Wide.of(plan), request)
+  }
+
   scores = parallel.map(pool, dance => dullness(card_of(book, dance)))
   order = List.filled_by(pool.size, i => i).sorted_by(i => scores[i])
   cards = order.first_items(request.count).map(i => card_of(book, pool[i]))

@@ -1,5 +1,8 @@
 import ./model { all_dances, random_book, random_figure }
 import ./book { Book, Figure }
+import ./compact { Compact }
+import ./plan { Plan }
+import ./wide { Wide }
 import ./plain { PlainSearch }
 import ./samples { book_of, eight_couples, search_of, three_couples, two_couples }
 
@@ -97,7 +100,14 @@ fn plain_dances(found: PlainSearch, wanted: Size, edit rng: Rng) -> List<List<Si
 
 fn expect_same_as_plain(sample: Book, room: u32, seed: Int) {
   expected = PlainSearch.run(sample, room, seed) catch _ { return }
-  found = search_of(sample, room, seed)
+  plan = Plan.of(sample)
+  expect_same(Search.run(plan, Wide.of(plan), room, seed), expected, seed)
+  if Compact.of(plan) is some(compact) {
+    expect_same(Search.run(plan, compact, room, seed), expected, seed)
+  }
+}
+
+fn expect_same<C: Coding>(found: Search<C>, expected: PlainSearch, seed: Int) {
   expect found.is_cut_short == expected.is_cut_short
   for stop, layer in found.layers {
     expect layer.flatten().map(node => (found.coding.position(node), node.ways()))

@@ -9,30 +9,43 @@ pub type MoveSet = u32
 pub const group_size = 32
 
 // Figures that are the same to the search, by their positions in the book.
-pub data Move { shuffle: Shuffle, figures: List<Size> }
+pub data Move { id: u32, shuffle: Shuffle, figures: List<Size> }
 
 // Some moves that have the same gates, which care who stands where.
 data Choosy { gates: List<Gate>, moves: MoveSet }
 
-pub type Group { pub readonly moves: List<Move>, choosy: List<Choosy> }
+pub type Group { pub readonly id: u32, pub readonly moves: List<Move>, choosy: List<Choosy> }
 
 // The moves of one length, in the order of their first figures.
 pub data Family { figure_count: Size, groups: List<Group> }
 
+// Moves and groups are each numbered from 0, through one family after another.
 pub fn families(shuffles: [Shuffle]) -> Map<Beats, Family> {
-  var found = Map<Beats, Family>()
+  var found = Map<Beats, Family>(), move_count = 0, group_count = 0
   for beats, own in shuffles.group_by(made => made.beats) {
-    moves = own
-      .group_by(made => Shuffle { ..made, figure: 0 })
-      .map((_, same) => Move { shuffle: same[0], figures: same.map(made => made.figure) })
-    groups = moves.chunks(group_size).map(part => Group.of(part))
+    var moves = List<Move>(), groups = List<Group>()
+    for _, same in own.group_by(made => Shuffle { ..made, figure: 0 }) {
+      moves.push(Move {
+        id: u32(move_count),
+        shuffle: same[0],
+        figures: same.map(made => made.figure),
+      })
+
+      move_count += 1
+    }
+
+    for part in moves.chunks(group_size) {
+      groups.push(Group.of(u32(group_count), part))
+      group_count += 1
+    }
+
     found[beats] = Family { figure_count: own.size, groups }
   }
 
   found
 }
 
-fn Group.of(moves: [Move]) -> Group {
+fn Group.of(id: u32, moves: [Move]) -> Group {
   var choosy = Map<List<Gate>, MoveSet>()
   for bit, move in moves {
     gates = move.shuffle.gates
@@ -41,7 +54,7 @@ fn Group.of(moves: [Move]) -> Group {
     }
   }
 
-  Group { moves, choosy: choosy.map((gates, own) => Choosy { gates, moves: own }) }
+  Group { id, moves, choosy: choosy.map((gates, own) => Choosy { gates, moves: own }) }
 }
 
 // Takes the ways to reach where it starts.

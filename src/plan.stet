@@ -1,15 +1,27 @@
 // All that the search needs from a book.
-import ./book { Beats, Book }
+import ./book { Beats, Book, IdleLimit }
 import ./goals { Goal }
 import ./moves { Family }
 import ./position { Position }
 import ./repertoire { Repertoire }
 import ./schedule { Stop }
 
-pub data Plan { opening: Position, finish: Goal, families: Map<Beats, Family>, stops: List<Stop> }
+pub data Plan {
+  opening: Position,
+  finish: Goal,
+  families: Map<Beats, Family>,
+  stops: List<Stop>,
+  idle_limit: IdleLimit?,
+}
 
 pub fn Plan.of(book: Book) -> Plan {
   Repertoire { opening, finish, shuffles } = Repertoire.of(book)
   families = moves.families(shuffles)
-  Plan { opening, finish, stops: schedule.stops(book.phrases, families.keys()), families }
+  Plan {
+    opening,
+    finish,
+    stops: schedule.stops(book.phrases, families.keys()),
+    families,
+    idle_limit: book.idle_limit,
+  }
 }

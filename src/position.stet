@@ -28,6 +28,15 @@ pub inline fn lineup_of(lanes: Row) -> Lineup {
   (lanes.load_le64(0) & eight_dancers) | ((lanes.load_le64(8) & eight_dancers) << 4)
 }
 
+// Returns lanes that have just their dancers.
+pub inline fn lanes_of(lineup: Lineup) -> Row {
+  var lanes: Row = [0; lane_count]
+  lanes.store_le64(0, lineup)
+  lanes.store_le64(8, lineup >> 4)
+  for k in 0..lane_count { lanes[k] &= dancer_bits }
+  lanes
+}
+
 // These hashes choose the shard for a position or a goal, and so which cards a seed gives.
 pub inline fn Position.hash(self) -> u64 { position_hash(@lanes, @shape, row_hash(@waits)) }
 

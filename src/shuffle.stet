@@ -114,18 +114,25 @@ pub inline fn Shuffle.before(self, after: Goal) -> Goal? {
   }
 
   lanes = shuffled(lanes, @target)
+  merged = @admitted(lanes, lanes)
+  if is_zero(merged) { return none }
+  Goal { lanes: merged, patience: shuffled(patience, @target), shape: @from_shape }
+}
+
+// Takes a row of dancers, and one with some facings in the high half of each lane. Returns that row
+// with only the facings that the figure can start from, or zeros if it can't start at all.
+pub inline fn Shuffle.admitted(self, dancers: Row, lanes: Row) -> Row {
   var merged: Row = [0; lane_count]
   for gate in @gates {
-    var allowed = copy lanes, gate_faults = gate.misplaced(lanes)
+    var allowed = copy lanes, faults = gate.misplaced(dancers)
     for k in 0..lane_count { allowed[k] &= ~gate.facings[k] }
 
     // A lane is below 0x10 if it has no facing left.
-    for k in 0..lane_count { gate_faults[k] |= u8(0x10).saturating_sub(allowed[k]) }
-    if is_zero(gate_faults) {
+    for k in 0..lane_count { faults[k] |= u8(0x10).saturating_sub(allowed[k]) }
+    if is_zero(faults) {
       for k in 0..lane_count { merged[k] |= allowed[k] }
     }
   }
 
-  if is_zero(merged) { return none }
-  Goal { lanes: merged, patience: shuffled(patience, @target), shape: @from_shape }
+  merged
 }

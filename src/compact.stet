@@ -1,0 +1,254 @@
+// The coding for most books. A pose is a position without its dancers: the set's shape, facings and
+// waits. Real figures turn and rest whole groups, so millions of positions have a few thousand
+// poses between them. Each has a number, and tables say which moves suit it and where they lead.
+//
+// Waits are counted in ticks, which are the most beats that every wait is a multiple of. A lane's
+// facings and its ticks then fit in one byte, laid out like a lane of a position.
+import arrays
+import ./coding { Coding, Counted }
+import ./moves { Group, Move, MoveSet }
+import ./plan { Plan }
+import ./position {
+  Lineup, Position, Row, facing_bits, is_zero, lane_count, lanes_of, lineup_hash, lineup_of,
+  position_hash, row_hash, shuffled,
+}
+import ./shuffle { Shuffle }
+import ./table { Entry, Table, mix }
+import ./wide { WideNode }
+
+const tick_bits: u8 = 0x0f
+
+// A book that needs a larger table of poses and moves gets the wide coding.
+const max_transitions = 1 << 22
+
+type PoseId = u16
+
+// A u64 that's kept as bytes, so that records with one need no padding.
+type Word = [u8; 8]
+
+pub data CompactNode { dancers: Word, count: Word, pose: PoseId }
+
+// A lane of `limits` has each facing that will do, and the longest wait.
+pub data CompactGoal { dancers: Word, limits: Row, shape: u8 }
+
+type Pose { marks: Row, waits_hash: u64, shape: u8 }
+
+// What going back through a move does to a goal's limits, in the order of the lanes after it. It
+// takes off the ticks that idle dancers waited, and then opens what the move makes irrelevant.
+type Undo { waited: Row, kept: Row, opened: Row }
+
+pub type Compact {
+  tick: u8,
+  first: CompactNode,
+  last: CompactGoal,
+  poses: List<Pose>,
+  undos: List<Undo>,  // by move
+  group_count: Size,
+  suited_moves: List<MoveSet>,  // by pose, and then by group
+  next_poses: List<PoseId>,     // by pose, and then by move
+}
+
+pub CompactNode is Counted {
+  fn lineup(self) -> Lineup { @dancers.load_le64(0) }
+  fn ways(self) -> u64 { @count.load_le64(0) }
+}
+
+pub CompactNode is Entry {
+  fn key_hash(self) -> u64 { mix(@lineup(), @pose) }
+
+  fn has_same_key(self, other: CompactNode) -> Bool {
+    @lineup() == other.lineup() and @pose == other.pose
+  }
+
+  fn merge(edit self, other: CompactNode) {
+    @count.store_le64(0, @ways().saturating_add(other.ways()))
+  }
+}
+
+pub CompactGoal is Entry {
+  fn key_hash(self) -> u64 { lineup_hash(@dancers.load_le64(0), @shape) }
+
+  fn has_same_key(self, other: CompactGoal) -> Bool {
+    @dancers.load_le64(0) == other.dancers.load_le64(0) and @shape == other.shape
+  }
+
+  inline fn merge(edit self, other: CompactGoal) {
+    for k in 0..lane_count {
+      @limits[k] = ((@limits[k] | other.limits[k]) & facing_bits)
+        | max(@limits[k] & tick_bits, other.limits[k] & tick_bits)
+    }
+  }
+}
+
+// Returns none if the book has too many shapes, ticks or poses.
+pub fn Compact.of(plan: Plan) -> Compact? {
+  groups = plan.families.values().flat_map(family => family.groups)
+  shuffles = groups.flat_map(group => group.moves.map(move => move.shuffle))
+  (tick, most_ticks) = ticks_of(shuffles, plan.idle_limit else 0)
+  if most_ticks > tick_bits { return none }
+
+  var opening = copy plan.opening
+  for edit lane in opening.lanes { lane &= facing_bits }
+  var poses = Table<WideNode>.new(PoseId.max_value())
+  poses.add_all([WideNode { position: opening, count: 0 }])
+
+  // Each pass finds the poses that are one more figure from the opening.
+  var suited_moves = List<MoveSet>(), next_poses = List<PoseId>(), done = 0
+  for _ in 1..plan.stops.size {
+    end = poses.entries.size
+    if end * shuffles.size > max_transitions { return none }
+    for id in done..end {
+      add_transitions(id, groups, edit poses, edit suited_moves, edit next_poses)
+      if poses.has_overflowed { return none }
+    }
+
+    done = end
+  }
+
+  var limits = copy plan.finish.lanes, listed = List<Pose>()
+  for edit lane in limits { lane = (lane & facing_bits) | most_ticks }
+  for entry in poses.entries { listed.push(try Pose.of(entry.position, tick)) }
+  if shuffles.any(made => made.from_shape > u8.max_value()) { return none }
+  Compact {
+    tick,
+    first: CompactNode {
+      dancers: lineup_of(plan.opening.lanes).le_bytes(),
+      count: u64(1).le_bytes(),
+      pose: 0,
+    },
+    last: CompactGoal {
+      dancers: lineup_of(plan.finish.lanes).le_bytes(),
+      limits,
+      shape: u8(plan.finish.shape),
+    },
+    poses: listed,
+    undos: shuffles.map(made => Undo.of(made, tick, most_ticks)),
+    group_count: groups.size,
+    suited_moves,
+    next_poses,
+  }
+}
+
+// Returns the beats in a tick, and the most ticks that anyone may wait.
+fn ticks_of(shuffles: [Shuffle], idle_limit: Int) -> (u8, u8) {
+  var tick = 0
+  for made in shuffles {
+    if not is_zero(made.added_wait) { tick = tick.gcd(made.beats) }
+  }
+
+  if tick == 0 { (1, 0) } else { (u8(tick), u8(idle_limit / tick)) }
+}
+
+// Adds one pose's row to both tables, and numbers the new poses that it leads to.
+simd fn add_transitions(
+  id: Size,
+  groups: [Group],
+  edit poses: Table<WideNode>,
+  edit suited_moves: List<MoveSet>,
+  edit next_poses: List<PoseId>,
+) {
+  pose = copy poses.entries[id].position
+  for group in groups {
+    suited = group.suited(pose)
+    suited_moves.push(suited)
+    for bit, move in group.moves {
+      var next = 0  // A move that doesn't suit is never looked up.
+      if (suited >> bit) & 1 == 1 {
+        after = WideNode { position: move.shuffle.apply(pose), count: 0 }
+        next = poses.find(after) else poses.entries.size
+        if next == poses.entries.size { poses.add_all([after]) }
+      }
+
+      next_poses.push(PoseId(next))
+    }
+  }
+}
+
+fn Pose.of(pose: Position, tick: u8) -> Pose? {
+  var marks = copy pose.lanes
+  for k in 0..lane_count { marks[k] |= pose.waits[k] / tick }
+  Pose { marks, waits_hash: row_hash(pose.waits), shape: try u8.of(pose.shape) }
+}
+
+fn Undo.of(made: Shuffle, tick: u8, most_ticks: u8) -> Undo {
+  var undo = Undo { waited: made.added_wait, kept: made.idle, opened: made.kept }
+  for k in 0..lane_count {
+    undo.waited[k] = made.added_wait[k] / tick
+    undo.kept[k] = made.idle[k] | facing_bits
+    undo.opened[k] = ~made.kept[k] | (~made.idle[k] & most_ticks)
+  }
+
+  undo
+}
+
+pub Compact is Coding {
+  fn opening(self) -> CompactNode { @first }
+  fn finish(self) -> CompactGoal { @last }
+
+  fn position(self, node: CompactNode) -> Position {
+    pose = @poses[node.pose]
+    waits = arrays.map(pose.marks, mark => (mark & tick_bits) * @tick)
+    Position { lanes: @lanes(node), waits, shape: pose.shape }
+  }
+
+  inline fn lanes(self, node: CompactNode) -> Row {
+    var lanes = lanes_of(node.lineup())
+    marks = @poses[node.pose].marks
+    for k in 0..lane_count { lanes[k] |= marks[k] & facing_bits }
+    lanes
+  }
+
+  inline fn suited(self, node: CompactNode, group: Group) -> MoveSet {
+    @suited_moves[Int(node.pose) * @group_count + group.id]
+  }
+
+  inline fn after(self, node: CompactNode, lanes: Row, move: Move) -> (CompactNode, u64) {
+    moved = move.shuffle.lanes_after(lanes)
+    pose = @next_poses[Int(node.pose) * @undos.size + move.id]
+    (
+      CompactNode {
+        dancers: lineup_of(moved).le_bytes(),
+        count: move.ways_after(node.ways()).le_bytes(),
+        pose,
+      },
+      position_hash(moved, move.shuffle.to_shape, @poses[pose].waits_hash),
+    )
+  }
+
+  inline fn before(self, goal: CompactGoal, move: Move) -> (Bool, CompactGoal) {
+    made = move.shuffle
+    undo = @undos[move.id]
+    var faults: Row = [0; lane_count], limits = goal.limits
+    for k in 0..lane_count {
+      faults[k] = (made.turn[k] & ~limits[k]) | undo.waited[k].saturating_sub(limits[k] & tick_bits)
+    }
+
+    // This only wraps in a lane that has a fault.
+    for k in 0..lane_count {
+      limits[k] = ((limits[k] -% undo.waited[k]) & undo.kept[k]) | undo.opened[k]
+    }
+
+    dancers = shuffled(lanes_of(goal.dancers.load_le64(0)), made.target)
+    limits = made.admitted(dancers, shuffled(limits, made.target))
+    (
+      is_zero(faults) & (not is_zero(limits)) & (made.to_shape == goal.shape),
+      CompactGoal { dancers: lineup_of(dancers).le_bytes(), limits, shape: u8(made.from_shape) },
+    )
+  }
+
+  inline fn key_of(self, node: CompactNode) -> CompactGoal {
+    pose = @poses[node.pose]
+    CompactGoal { dancers: node.dancers, limits: pose.marks, shape: pose.shape }
+  }
+
+  inline fn has(self, goal: CompactGoal, node: CompactNode) -> Bool {
+    key = @key_of(node)
+    var faults: Row = [0; lane_count]
+    for k in 0..lane_count {
+      faults[k] = (key.limits[k] & ~goal.limits[k] & facing_bits)
+        | (key.limits[k] & tick_bits).saturating_sub(goal.limits[k] & tick_bits)
+    }
+
+    goal.has_same_key(key) and is_zero(faults)
+  }
+}
