@@ -3,17 +3,16 @@ import ./moves { Group, Move, MoveSet }
 import ./position { Lineup, Position, Row }
 import ./table { Entry }
 
-// A position, and the number of ways to reach it. Merging two nodes adds their ways.
-pub trait Counted {
-  lineup(self) -> Lineup
-  ways(self) -> u64
-}
+pub trait Placed { lineup(self) -> Lineup }
+
+// A node is a position, and the number of ways to reach it. Merging two nodes adds their ways.
+pub trait Counted { ways(self) -> u64 }
 
 pub trait Coding {
-  type Node: Counted + Entry + Plain
+  type Node: Placed + Counted + Entry + Plain
 
   // Its hash is `position.lineup_hash`.
-  type Goal: Entry + Plain
+  type Goal: Placed + Entry + Plain
 
   opening(self) -> Self.Node
   finish(self) -> Self.Goal
@@ -32,5 +31,7 @@ pub trait Coding {
 
   // Returns a goal that has the node's lineup and shape, to look up the one that might have it.
   key_of(self, node: Self.Node) -> Self.Goal
+
+  // Takes a goal that has the node's key.
   has(self, goal: Self.Goal, node: Self.Node) -> Bool
 }

@@ -5,7 +5,7 @@
 // Waits are counted in ticks, which are the most beats that every wait is a multiple of. A lane's
 // facings and its ticks then fit in one byte, laid out like a lane of a position.
 import arrays
-import ./coding { Coding, Counted }
+import ./coding { Coding, Counted, Placed }
 import ./moves { Group, Move, MoveSet }
 import ./plan { Plan }
 import ./position {
@@ -48,8 +48,11 @@ pub type Compact {
   next_poses: List<PoseId>,     // by pose, and then by move
 }
 
-pub CompactNode is Counted {
+pub CompactNode is Placed {
   fn lineup(self) -> Lineup { @dancers.load_le64(0) }
+}
+
+pub CompactNode is Counted {
   fn ways(self) -> u64 { @count.load_le64(0) }
 }
 
@@ -65,11 +68,15 @@ pub CompactNode is Entry {
   }
 }
 
+pub CompactGoal is Placed {
+  fn lineup(self) -> Lineup { @dancers.load_le64(0) }
+}
+
 pub CompactGoal is Entry {
-  fn key_hash(self) -> u64 { lineup_hash(@dancers.load_le64(0), @shape) }
+  fn key_hash(self) -> u64 { lineup_hash(@lineup(), @shape) }
 
   fn has_same_key(self, other: CompactGoal) -> Bool {
-    @dancers.load_le64(0) == other.dancers.load_le64(0) and @shape == other.shape
+    @lineup() == other.lineup() and @shape == other.shape
   }
 
   inline fn merge(edit self, other: CompactGoal) {
@@ -228,7 +235,7 @@ pub Compact is Coding {
       limits[k] = ((limits[k] -% undo.waited[k]) & undo.kept[k]) | undo.opened[k]
     }
 
-    dancers = shuffled(lanes_of(goal.dancers.load_le64(0)), made.target)
+    dancers = shuffled(lanes_of(goal.lineup()), made.target)
     limits = made.admitted(dancers, shuffled(limits, made.target))
     (
       is_zero(faults) & (not is_zero(limits)) & (made.to_shape == goal.shape),
@@ -249,6 +256,6 @@ pub Compact is Coding {
         | (key.limits[k] & tick_bits).saturating_sub(goal.limits[k] & tick_bits)
     }
 
-    goal.has_same_key(key) and is_zero(faults)
+    is_zero(faults)
   }
 }

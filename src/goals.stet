@@ -2,8 +2,9 @@
 // position from which the finish can be reached. Goals with the same dancers on the same spots are
 // merged, so one lookup tests a position. That lets in some positions that lead nowhere, which only
 // costs time, as the forward half goes on to the finish and drops them.
+import ./coding { Placed }
 import ./position {
-  Position, Row, ShapeId, dancer_bits, is_zero, lane_count, lineup_hash, lineup_of,
+  Lineup, Position, Row, ShapeId, dancer_bits, is_zero, lane_count, lineup_hash, lineup_of,
 }
 import ./table { Entry }
 
@@ -20,6 +21,10 @@ pub inline fn Goal.has(self, position: Position) -> Bool {
   }
 
   is_zero(faults) and position.shape == @shape
+}
+
+pub Goal is Placed {
+  fn lineup(self) -> Lineup { lineup_of(@lanes) }
 }
 
 pub Goal is Entry {

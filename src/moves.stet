@@ -57,6 +57,11 @@ fn Group.of(id: u32, moves: [Move]) -> Group {
   Group { id, moves, choosy: choosy.map((gates, own) => Choosy { gates, moves: own }) }
 }
 
+pub inline fn Family.move(self, id: u32) -> read Move {
+  index = id - @groups[0].moves[0].id
+  @groups[index / group_size].moves[index % group_size]
+}
+
 // Takes the ways to reach where it starts.
 pub inline fn Move.ways_after(self, ways: u64) -> u64 { ways.saturating_mul(u64(@figures.size)) }
 

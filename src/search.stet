@@ -9,6 +9,7 @@
 // If there are more positions than it has room for, it goes on with a random part of them.
 import random { Rng }
 import ./coding { Coding, Counted }
+import ./guide { Approach, Guide, Shortlist }
 import ./moves { Family }
 import ./plan { Plan }
 import ./schedule { Link }
@@ -69,10 +70,12 @@ pub fn Search.run<C: Coding>(take plan: Plan, take coding: C, room: u32, seed: I
   }
 
   search.room += saved
-  while goal_sets.pop() is some(guide) {
+  while goal_sets.pop() is some(goals) {
     share = search.share_of_room(goal_sets.size + 1)
+    freed = goals.size()
+    guide = search.guide_to(goals)
     search.advance(search.blocks_before(search.layers.size), guide, share)
-    search.room += guide.size()
+    search.room += freed
   }
 
   search
@@ -127,20 +130,38 @@ fn Search.work_in(self, blocks: [Block]) -> Int {
 // What a small layer doesn't use is left for the larger ones after it. Every layer gets some room.
 fn Search.share_of_room(self, layers_left: Size) -> u32 { u32(max(@room / layers_left, 1)) }
 
+// Takes the next stop's goals.
+fn Search.guide_to(self, take goals: Shards<C.Goal>) -> Guide<C> {
+  approaches = @plan.stops[@layers.size].earlier.map(link => Approach {
+    beats: link.beats,
+    family: @plan.families[link.beats],
+    nodes: @layers[link.stop].sum(nodes => nodes.size),
+  })
+
+  Guide.new(@coding, goals, approaches)
+}
+
 // Adds the next stop's layer.
-fn Search.advance(edit self, take blocks: List<Block>, guide: Shards<C.Goal>?, room: u32) {
+fn Search.advance(edit self, take blocks: List<Block>, guide: Guide<C>?, room: u32) {
   @rng.shuffle(edit blocks)
   layer = shards.gather<C.Node, Block>(blocks, room, (jobs, edit outbox) => {
-    var stepper = Stepper<C>.new()
+    var stepper = Stepper<C>.new(), shortlist = Shortlist.new()
     for block in jobs {
-      add_successors(
-        @coding,
-        edit stepper,
-        @nodes_in(block),
-        @plan.families[block.link.beats],
-        guide,
-        edit outbox,
-      )
+      nodes = @nodes_in(block)
+      family = @plan.families[block.link.beats]
+      if guide is some(own) {
+        own.add_successors(
+          @coding,
+          nodes,
+          block.link.beats,
+          family,
+          edit stepper,
+          edit shortlist,
+          edit outbox,
+        )
+      } else {
+        add_successors(@coding, nodes, family, edit stepper, edit outbox)
+      }
     }
   })
 
@@ -179,21 +200,14 @@ fn Search.account_for<C: Coding, T: Entry + Plain>(edit self, kept: Shards<T>) {
 
 simd fn add_successors<C: Coding>(
   coding: C,
-  edit stepper: Stepper<C>,
   nodes: [C.Node],
   family: Family,
-  guide: Shards<C.Goal>?,
+  edit stepper: Stepper<C>,
   edit outbox: Outbox<C.Node>,
 ) {
   stepper.each_move(coding, nodes, family, none, (move, starts, chosen) => {
     for i in chosen {
       (node, hash) = coding.after(starts[i].node, starts[i].lanes, move)
-      if guide is some(wanted) {
-        key = coding.key_of(node)
-        own = wanted.table_for(key.key_hash())
-        if not (own.find(key) is some(index) and coding.has(own.entries[index], node)) { continue }
-      }
-
       outbox.add(hash, node)
     }
   })

@@ -98,5 +98,8 @@ pub inline fn Outbox.add(edit self, hash: u64, take entry: T) {
   @by_shard[shard_of(hash, @last_shard) % shard_count].push(entry)
 }
 
+// Rearranges a hash so that all of one shard's are in a range, if there are several shards.
+pub inline fn by_shard_first(hash: u64) -> u64 { hash.rotate_left(28) }
+
 // It takes bits from the middle of the hash, because the tables use both ends.
 inline fn shard_of(hash: u64, last_shard: Int) -> Int { Int(hash >> 32) & last_shard }

@@ -1,7 +1,7 @@
 // Finds which moves can be danced from which of a block's nodes. It works out a set of moves for
 // each node, and then turns those into a list of nodes for each move. So the loops that apply the
 // shuffles only see those that are allowed, and have no branch to mispredict.
-import ./coding { Coding, Counted }
+import ./coding { Coding, Placed }
 import ./moves { Family, Move, MoveSet }
 import ./position { Row }
 import ./sieve { Sieve }
@@ -27,7 +27,7 @@ pub data Start<N> { lanes: Row, node: N, offered: MoveSet }
 
 // Scratch space, which can be used for one block after another.
 pub type Stepper<C: Coding> {
-  starts: List<Start<C.Node>>,
+  pub readonly starts: List<Start<C.Node>>,
   allowed: List<MoveSet>,
   chosen: List<u16>,
 }

@@ -11,7 +11,7 @@ const bucket_size = 8
 const empty: u32 = 0
 
 // A bucket is fetched this many keys ahead of its turn.
-const prefetch_distance = 24
+pub const prefetch_distance = 24
 
 // The passes take this many keys at a time, so that what they fetch stays in the nearest cache.
 const pass_size = 256
@@ -104,6 +104,12 @@ pub inline fn Table.find(self, key: T) -> Size? {
     if @buckets[at][bucket_size - 1] == empty { return none }
     at = @next(at)
   }
+}
+
+// Like `find`, but it tries a guess first.
+pub inline fn Table.find_from(self, guess: Int, key: T) -> Size? {
+  if @entries.get(guess - 1) is some(entry) and entry.has_same_key(key) { return guess - 1 }
+  @find(key)
 }
 
 pub inline fn Table.prefetch(self, hash: u64) { @buckets.prefetch(@home(hash)) }

@@ -1,5 +1,5 @@
 // The coding that suits any book. It keeps each position and goal whole.
-import ./coding { Coding, Counted }
+import ./coding { Coding, Counted, Placed }
 import ./goals
 import ./moves { Group, Move, MoveSet }
 import ./plan { Plan }
@@ -8,8 +8,11 @@ import ./table { Entry }
 
 pub data WideNode { position: Position, count: u64 }
 
-pub WideNode is Counted {
+pub WideNode is Placed {
   fn lineup(self) -> Lineup { lineup_of(@position.lanes) }
+}
+
+pub WideNode is Counted {
   fn ways(self) -> u64 { @count }
 }
 
