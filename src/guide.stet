@@ -130,8 +130,8 @@ pub simd fn Guide.add_successors(
     @goals.table_for(later).prefetch(later)
     own = @goals.table_for(candidates[i].hash)
     guess = own.guess(candidates[i].hash)
-    own.entries.prefetch(guess - 1)
-    shortlist.guesses[i] = u32(guess)
+    own.prefetch_entry(guess)
+    shortlist.guesses[i] = guess
   }
 
   for i, candidate in candidates[..count] {
@@ -139,7 +139,7 @@ pub simd fn Guide.add_successors(
     (node, hash) = coding.after(start.node, start.lanes, family.move(candidate.move))
     key = coding.key_of(node)
     own = @goals.table_for(candidate.hash)
-    index = own.find_from(Int(shortlist.guesses[i]), key) else continue
+    index = own.find_from(shortlist.guesses[i], key) else continue
     if coding.has(own.entries[index], node) { outbox.add(hash, node) }
   }
 }

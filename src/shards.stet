@@ -4,7 +4,7 @@
 //
 // The result is as if the jobs ran one after another, up to the end of the round in which a shard
 // first overflows. So it's the same on any number of cores, and for any size of batch.
-import ./table { Entry, Table }
+import ./table { Entry, Spacer, Table, spacer_size }
 
 // These three decide what's kept and in what order, and so which cards a seed gives.
 const shard_count = 16
@@ -21,7 +21,11 @@ const batch_outboxes = 32
 pub type Shards<T: Entry + Plain> { pub readonly tables: List<Table<T>> }
 
 // What some jobs in a row have found. They're all in one round.
-pub type Outbox<T> { by_shard: [List<T>; shard_count], last_shard: Int }
+pub type Outbox<T> {
+  by_shard: [List<T>; shard_count],
+  last_shard: Int,
+  spacer: Spacer = [0; spacer_size],
+}
 
 // Merges the entries that `run` adds for each job, until there's no room for more.
 pub fn gather<T: Entry + Plain, J>(

@@ -5,7 +5,7 @@
 // A large table isn't in the cache, so it works on many keys at once. Each pass over them starts
 // fetching what the next pass will read, and has no branch that's hard to predict.
 
-import hint
+import masks
 
 const bucket_size = 8
 const empty: u32 = 0
@@ -13,11 +13,16 @@ const empty: u32 = 0
 // A bucket is fetched this many keys ahead of its turn.
 pub const prefetch_distance = 24
 
-// The passes take this many keys at a time, so that what they fetch stays in the nearest cache.
-const pass_size = 256
+// The passes take this many keys at a time, so that a u64 has a bit for each.
+const pass_size = 64
 
 // Slots fill from the first. Each has its entry's index plus 1, and above that a tag from the hash.
 type Bucket = [u32; bucket_size]
+
+// Cores slow each other down if they write within two cache lines of each other. This keeps the
+// items of a list that far apart.
+pub const spacer_size = 128
+pub type Spacer = [u8; spacer_size]
 
 pub trait Entry {
   key_hash(self) -> u64
@@ -32,6 +37,7 @@ pub type Table<T: Entry + Plain> {
   room: u32,      // the most entries that it may have
   pub readonly entries: List<T>,
   pub readonly has_overflowed: Bool,  // whether a new key was turned away
+  spacer: Spacer = [0; spacer_size],
 }
 
 pub fn Table.new<T: Entry + Plain>(room: u32) -> Table<T> {
@@ -56,42 +62,42 @@ pub fn Table.room_left(self) -> Int { Int(@room) - @entries.size }
 
 // If it has to grow, it grows to `expected` entries at once.
 pub simd fn Table.add_all(edit self, batch: [T], expected: Int = 0) {
-  var hashes = [u64(0); pass_size + prefetch_distance]
-  var hits = [(u8(0), u32(0)); pass_size], misses = [u8(0); pass_size]
+  var hashes = [u64(0); 2 * pass_size], guesses = [u32(0); pass_size]
+  for i, key in batch.first_items(pass_size) {
+    hashes[i] = key.key_hash()
+    @prefetch(hashes[i])
+  }
+
   for start in 0..batch.size by pass_size {
-    ahead = batch[start..].first_items(hashes.size)
-    keys = ahead.first_items(pass_size)
-    for i, key in ahead { hashes[i] = key.key_hash() }
-    if start == 0 {
-      for hash in hashes[..prefetch_distance] { @prefetch(hash) }
-    }
-
-    var hit_count = 0, miss_count = 0
+    keys = batch[start..].first_items(pass_size)
+    now = start & pass_size
     for i in 0..keys.size {
-      @prefetch(hashes[i + prefetch_distance])
-      guess = @guess(hashes[i])
-      @entries.prefetch(guess - 1)
-      hits[hit_count] = (u8(i), u32(guess))
-      misses[miss_count] = u8(i)
-      hit_count += Int(guess != 0)
-      miss_count += Int(guess == 0)
+      guesses[i] = @guess(hashes[now + i])
+      @prefetch_entry(guesses[i])
     }
 
-    for (i, guess) in hits[..hit_count] {
-      edit entry = @entries[Int(guess) - 1]
-      if entry.has_same_key(keys[i]) {
-        entry.merge(keys[i])
-      } else {
-        hint.cold_path()
-        misses[miss_count] = i
-        miss_count += 1
-        misses[..miss_count].sort()
-      }
+    for i, key in batch[start + keys.size..].first_items(pass_size) {
+      hash = key.key_hash()
+      hashes[pass_size - now + i] = hash
+      @prefetch(hash)
     }
 
-    needed = min(@entries.size + miss_count, Int(@room))
+    all = u64.max_value() >> (pass_size - keys.size)
+    var misses = masks.bitmask_x64(i => guesses[i] == 0) & all, hits = all & ~misses
+    while hits != 0 {
+      i = hits.trailing_zeros()
+      hits &= hits - 1
+      edit entry = @entries[guesses[i] - 1]
+      if entry.has_same_key(keys[i]) { entry.merge(keys[i]) } else { misses |= u64(1) << i }
+    }
+
+    needed = min(@entries.size + misses.count_ones(), Int(@room))
     if needed > @capacity { @resize(min(max(expected, needed * 3 / 2), Int(@room))) }
-    for i in misses[..miss_count] { @add(keys[i], hashes[i]) }
+    while misses != 0 {
+      i = misses.trailing_zeros()
+      misses &= misses - 1
+      @add(keys[i], hashes[now + i])
+    }
   }
 }
 
@@ -107,19 +113,22 @@ pub inline fn Table.find(self, key: T) -> Size? {
 }
 
 // Like `find`, but it tries a guess first.
-pub inline fn Table.find_from(self, guess: Int, key: T) -> Size? {
-  if @entries.get(guess - 1) is some(entry) and entry.has_same_key(key) { return guess - 1 }
+pub inline fn Table.find_from(self, guess: u32, key: T) -> Size? {
+  if @entries.get(Int(guess) - 1) is some(entry) and entry.has_same_key(key) { return guess - 1 }
   @find(key)
 }
 
 pub inline fn Table.prefetch(self, hash: u64) { @buckets.prefetch(@home(hash)) }
 
-// Returns 1 more than the index of the entry that probably has this hash, or 0. It looks in only
-// one bucket and at only one tag, so either answer may be wrong.
-pub inline fn Table.guess(self, hash: u64) -> Int {
+pub inline fn Table.prefetch_entry(self, guess: u32) { @entries.prefetch(Int(guess) - 1) }
+
+// Returns 0 only if no key has this hash. Otherwise it returns 1 more than the index of an entry,
+// which is probably the one that has it.
+pub inline fn Table.guess(self, hash: u64) -> u32 {
+  // With no match it takes the last slot, which is empty unless keys may have spilled from here.
   bucket = @buckets[@home(hash)]
-  matches = @matches(bucket, hash)
-  Int(bucket[matches.trailing_zeros() % bucket_size] & ~@tag_bits) * Int(matches != 0)
+  bucket[(@matches(bucket, hash) | (1 << (bucket_size - 1))).trailing_zeros() % bucket_size]
+    & ~@tag_bits
 }
 
 pub fn Table.into_entries(take self) -> List<T> { take @entries }
