@@ -17,21 +17,23 @@ pub trait Coding {
   opening(self) -> Self.Node
   finish(self) -> Self.Goal
   position(self, node: Self.Node) -> Position
-  lanes(self, node: Self.Node) -> Row
 
   // Returns the group's moves that suit the node's shape, facings and waits.
   suited(self, node: Self.Node, group: Group) -> MoveSet
 
-  // Takes a node, its lanes and a move that suits it. Returns where that leads, with the ways by
-  // all of the move's figures, and the hash of that position.
-  after(self, node: Self.Node, lanes: Row, move: Move) -> (Self.Node, u64)
+  // Takes a node, its unpacked dancers and a move that suits it. Returns where that leads, with the
+  // ways by all of the move's figures, and the hash of that position.
+  after(self, node: Self.Node, dancers: Row, move: Move) -> (Self.Node, u64)
 
   // Returns whether the move can lead into this goal, and if so the goal before it.
   before(self, goal: Self.Goal, move: Move) -> (Bool, Self.Goal)
 
-  // Returns a goal that has the node's lineup and shape, to look up the one that might have it.
+  // Returns the smallest goal that has the node's position.
   key_of(self, node: Self.Node) -> Self.Goal
 
-  // Takes a goal that has the node's key.
-  has(self, goal: Self.Goal, node: Self.Node) -> Bool
+  // Returns a goal with every facing and wait that the move can leave. Its key means nothing.
+  widest_after(self, move: Move) -> Self.Goal
+
+  // Returns whether the first goal allows each facing and wait that the second does.
+  covers(self, goal: Self.Goal, other: Self.Goal) -> Bool
 }

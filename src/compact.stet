@@ -4,12 +4,11 @@
 //
 // Waits are counted in ticks, which are the most beats that every wait is a multiple of. A lane's
 // facings and its ticks then fit in one byte, laid out like a lane of a position.
-import arrays
 import ./coding { Coding, Counted, Placed }
 import ./moves { Group, Move, MoveSet }
 import ./plan { Plan }
 import ./position {
-  Lineup, Position, Row, facing_bits, is_zero, lane_count, lanes_of, lineup_hash, lineup_of,
+  Lineup, Position, Row, facing_bits, is_zero, lane_count, unpacked, lineup_hash, lineup_of, packed,
   position_hash, row_hash, shuffled,
 }
 import ./shuffle { Shuffle }
@@ -31,7 +30,8 @@ pub data CompactNode { dancers: Word, count: Word, pose: PoseId }
 // A lane of `limits` has each facing that will do, and the longest wait.
 pub data CompactGoal { dancers: Word, limits: Row, shape: u8 }
 
-type Pose { marks: Row, waits_hash: u64, shape: u8 }
+// `marks` has each lane's facing and ticks, and `facings` has just the first, in two words.
+type Pose { facings: [u64; 2], waits_hash: u64, marks: Row, shape: u8 }
 
 // What going back through a move does to a goal's limits, in the order of the lanes after it. It
 // takes off the ticks that idle dancers waited, and then opens what the move makes irrelevant.
@@ -43,6 +43,7 @@ pub type Compact {
   last: CompactGoal,
   poses: List<Pose>,
   undos: List<Undo>,  // by move
+  widest: List<Row>,  // by move: the limits that allow every pose that it leads to
   group_count: Size,
   suited_moves: List<MoveSet>,  // by pose, and then by group
   next_poses: List<PoseId>,     // by pose, and then by move
@@ -79,12 +80,18 @@ pub CompactGoal is Entry {
     @lineup() == other.lineup() and @shape == other.shape
   }
 
-  inline fn merge(edit self, other: CompactGoal) {
-    for k in 0..lane_count {
-      @limits[k] = ((@limits[k] | other.limits[k]) & facing_bits)
-        | max(@limits[k] & tick_bits, other.limits[k] & tick_bits)
-    }
+  inline fn merge(edit self, other: CompactGoal) { @limits = either(@limits, other.limits) }
+}
+
+// Returns the limits that allow whatever either of these does.
+inline fn either(limits: Row, others: Row) -> Row {
+  var merged: Row = [0; lane_count]
+  for k in 0..lane_count {
+    merged[k] =
+      ((limits[k] | others[k]) & facing_bits) | max(limits[k] & tick_bits, others[k] & tick_bits)
   }
+
+  merged
 }
 
 // Returns none if the book has too many shapes, ticks or poses.
@@ -128,6 +135,7 @@ pub fn Compact.of(plan: Plan) -> Compact? {
       limits,
       shape: u8(plan.finish.shape),
     },
+    widest: widest_limits(groups, listed, suited_moves, next_poses),
     poses: listed,
     undos: shuffles.map(made => Undo.of(made, tick, most_ticks)),
     group_count: groups.size,
@@ -171,10 +179,36 @@ simd fn add_transitions(
   }
 }
 
+simd fn widest_limits(
+  groups: [Group],
+  poses: [Pose],
+  suited_moves: [MoveSet],
+  next_poses: [PoseId],
+) -> List<Row> {
+  var widest = List<Row>.filled(groups.sum(group => group.moves.size), [0; lane_count])
+  for row in 0..suited_moves.size / groups.size {
+    for group in groups {
+      for bit, move in group.moves {
+        if (suited_moves[row * groups.size + group.id] >> bit) & 1 == 1 {
+          widest[move.id] =
+            either(widest[move.id], poses[next_poses[row * widest.size + move.id]].marks)
+        }
+      }
+    }
+  }
+
+  widest
+}
+
 fn Pose.of(pose: Position, tick: u8) -> Pose? {
   var marks = copy pose.lanes
   for k in 0..lane_count { marks[k] |= pose.waits[k] / tick }
-  Pose { marks, waits_hash: row_hash(pose.waits), shape: try u8.of(pose.shape) }
+  Pose {
+    facings: [pose.lanes.load_le64(0), pose.lanes.load_le64(8)],
+    marks,
+    waits_hash: row_hash(pose.waits),
+    shape: try u8.of(pose.shape),
+  }
 }
 
 fn Undo.of(made: Shuffle, tick: u8, most_ticks: u8) -> Undo {
@@ -192,33 +226,29 @@ pub Compact is Coding {
   fn opening(self) -> CompactNode { @first }
   fn finish(self) -> CompactGoal { @last }
 
-  fn position(self, node: CompactNode) -> Position {
+  inline fn position(self, node: CompactNode) -> Position {
     pose = @poses[node.pose]
-    waits = arrays.map(pose.marks, mark => (mark & tick_bits) * @tick)
-    Position { lanes: @lanes(node), waits, shape: pose.shape }
-  }
+    var lanes = unpacked(node.lineup()), waits: Row = [0; lane_count]
+    for k in 0..lane_count { lanes[k] |= pose.marks[k] & facing_bits }
 
-  inline fn lanes(self, node: CompactNode) -> Row {
-    var lanes = lanes_of(node.lineup())
-    marks = @poses[node.pose].marks
-    for k in 0..lane_count { lanes[k] |= marks[k] & facing_bits }
-    lanes
+    // No wait is over the idle limit, so this never wraps.
+    for k in 0..lane_count { waits[k] = (pose.marks[k] & tick_bits) *% @tick }
+    Position { lanes, waits, shape: pose.shape }
   }
 
   inline fn suited(self, node: CompactNode, group: Group) -> MoveSet {
     @suited_moves[Int(node.pose) * @group_count + group.id]
   }
 
-  inline fn after(self, node: CompactNode, lanes: Row, move: Move) -> (CompactNode, u64) {
-    moved = move.shuffle.lanes_after(lanes)
-    pose = @next_poses[Int(node.pose) * @undos.size + move.id]
+  inline fn after(self, node: CompactNode, dancers: Row, move: Move) -> (CompactNode, u64) {
+    moved = shuffled(dancers, move.shuffle.source)
+    id = @next_poses[Int(node.pose) * @undos.size + move.id]
+    pose = @poses[id]
+    lanes_hash = mix(moved.load_le64(0) | pose.facings[0], moved.load_le64(8) | pose.facings[1])
+    count = move.ways_after(node.ways()).le_bytes()
     (
-      CompactNode {
-        dancers: lineup_of(moved).le_bytes(),
-        count: move.ways_after(node.ways()).le_bytes(),
-        pose,
-      },
-      position_hash(moved, move.shuffle.to_shape, @poses[pose].waits_hash),
+      CompactNode { dancers: packed(moved).le_bytes(), count, pose: id },
+      position_hash(lanes_hash, move.shuffle.to_shape, pose.waits_hash),
     )
   }
 
@@ -235,11 +265,11 @@ pub Compact is Coding {
       limits[k] = ((limits[k] -% undo.waited[k]) & undo.kept[k]) | undo.opened[k]
     }
 
-    dancers = shuffled(lanes_of(goal.lineup()), made.target)
+    dancers = shuffled(unpacked(goal.lineup()), made.target)
     limits = made.admitted(dancers, shuffled(limits, made.target))
     (
       is_zero(faults) & (not is_zero(limits)) & (made.to_shape == goal.shape),
-      CompactGoal { dancers: lineup_of(dancers).le_bytes(), limits, shape: u8(made.from_shape) },
+      CompactGoal { dancers: packed(dancers).le_bytes(), limits, shape: u8(made.from_shape) },
     )
   }
 
@@ -248,12 +278,15 @@ pub Compact is Coding {
     CompactGoal { dancers: node.dancers, limits: pose.marks, shape: pose.shape }
   }
 
-  inline fn has(self, goal: CompactGoal, node: CompactNode) -> Bool {
-    key = @key_of(node)
+  fn widest_after(self, move: Move) -> CompactGoal {
+    CompactGoal { ..@last, limits: @widest[move.id] }
+  }
+
+  inline fn covers(self, goal: CompactGoal, other: CompactGoal) -> Bool {
     var faults: Row = [0; lane_count]
     for k in 0..lane_count {
-      faults[k] = (key.limits[k] & ~goal.limits[k] & facing_bits)
-        | (key.limits[k] & tick_bits).saturating_sub(goal.limits[k] & tick_bits)
+      faults[k] = (other.limits[k] & ~goal.limits[k] & facing_bits)
+        | (other.limits[k] & tick_bits).saturating_sub(goal.limits[k] & tick_bits)
     }
 
     is_zero(faults)

@@ -8,7 +8,7 @@ import ./moves { Family, MoveSet }
 import ./position { Position }
 import ./search { Block, Search }
 import ./sieve { Sieve }
-import ./steps { Stepper }
+import ./steps { Selection }
 import ./table { Table }
 
 const blocks_per_job = 64
@@ -100,26 +100,22 @@ simd fn steps_from<C: Coding>(
   sieve: Sieve,
   targets: Table<C.Node>,
 ) -> List<Step<C.Node>> {
-  var ways_in = List<Step<C.Node>>(), stepper = Stepper<C>.new()
+  var ways_in = List<Step<C.Node>>(), selection = Selection<C>.new()
   for block in blocks {
     first = ways_in.size
-    family = found.plan.families[block.link.beats]
-    stepper.each_move(
-      found.coding,
-      found.nodes_in(block),
-      family,
-      sieve,
-      (move, starts, chosen) => {
+    for group in found.plan.families[block.link.beats].groups {
+      selection.sift(found.coding, found.nodes_in(block), group, sieve)
+      selection.each_move(group, (move, starts, chosen) => {
         for i in chosen {
           node = starts[i].node
-          (after, _) = found.coding.after(node, starts[i].lanes, move)
+          (after, _) = found.coding.after(node, starts[i].dancers, move)
           target = targets.find(after) else continue
           for figure in move.figures {
             ways_in.push(Step { target, figure, stop: block.link.stop, node })
           }
         }
-      },
-    )
+      })
+    }
 
     ways_in[first..].sort_by(step => step.figure)
   }

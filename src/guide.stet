@@ -1,145 +1,202 @@
-// Keeps a late layer within its stop's goals. Most steps lead to no goal, so each has to get past a
-// quick test before its goal is looked up. That's a sieve if there are few goals, and otherwise a
-// Bloom filter.
-import parallel
-import ./book { Beats }
+// Keeps a late layer within its stop's goals, and looks up as few of them as it can.
+//
+// If there are few goals, it goes back from each once, and notes the routes into them. Most goals
+// take whatever facings and waits a move can leave, so a node's route settles most of its moves. A
+// move that isn't settled has to get past a Bloom filter before its goal is looked up.
 import ./coding { Coding, Placed }
-import ./moves { Family, MoveSet }
-import ./position { lineup_hash, lineup_of, shuffled }
+import ./filter { Filter }
+import ./moves { Group, Move, MoveSet }
+import ./position { Lineup, lineup_hash, packed, shuffled }
 import ./shards { Outbox, Shards }
-import ./sieve { Sieve }
-import ./steps { Stepper }
-import ./table { Entry, prefetch_distance }
+import ./steps { Selection, Start }
+import ./table { Entry, mix }
 
-// A sieve is worth making if the layer before has this many nodes for each goal.
-const nodes_per_sifted_goal = 12
+// Routes are worth finding if they'll be tried from this many nodes for each goal.
+const nodes_per_routed_goal = 12
 
-const filter_bits_per_goal = 8
+// A job goes back from this many goals.
+const goals_per_job = 256
 
-pub type Guide<C: Coding> { goals: Shards<C.Goal>, sieves: Map<Beats, Sieve>, filter: List<u64> }
+// The moves of one group that lead from this lineup to a goal's. Those that are `sure` lead into
+// the goal from any node that they suit.
+data Route { lineup: Lineup, possible: MoveSet, sure: MoveSet }
 
-// The figures of one length, and how many nodes they'll be tried from.
-pub data Approach { beats: Beats, family: read Family, nodes: Int }
+Route is Entry {
+  fn key_hash(self) -> u64 { mix(@lineup, 0) }
+  fn has_same_key(self, other: Route) -> Bool { @lineup == other.lineup }
 
-// A step that got past the quick test, with the hash of the goal that it needs.
-type Candidate { hash: u64, start: u16, move: u32 }
+  fn merge(edit self, other: Route) {
+    @possible |= other.possible
+    @sure |= other.sure
+  }
+}
+
+pub type Guide<C: Coding> {
+  goals: Shards<C.Goal>,
+  filter: Filter,
+  routes: Map<u32, Shards<Route>>,  // by group
+}
+
+// A step that needs its goal looked up.
+type Doubt { start: u16, bit: u8 }
 
 // Scratch space, which can be used for one block after another.
-pub type Shortlist { candidates: List<Candidate>, guesses: List<u32> }
-
-pub fn Shortlist.new() -> Shortlist { Shortlist { candidates: [], guesses: [] } }
-
-pub fn Guide.new<C: Coding>(
-  coding: C,
-  take goals: Shards<C.Goal>,
-  approaches: [Approach],
-) -> Guide<C> {
-  sifted = approaches.filter(approach => approach.nodes >= nodes_per_sifted_goal * goals.size())
-  made =
-    parallel.map(sifted, approach => (approach.beats, sieve_for(coding, goals, approach.family)))
-  var sieves = Map<Beats, Sieve>()
-  for (beats, sieve) in take made { sieves[beats] = sieve }
-  Guide { filter: filter_for(goals), goals, sieves }
+pub type Checklist {
+  unsure: List<MoveSet>,
+  chosen: List<u16>,
+  hashes: List<u64>,
+  doubts: List<Doubt>,
 }
 
-simd fn sieve_for<C: Coding>(coding: C, goals: Shards<C.Goal>, family: Family) -> Sieve {
-  var sieve = Sieve.new(goals.size() * family.figure_count / 2)
-  for own in goals.tables {
-    for group in family.groups {
-      for bit, move in group.moves {
-        for goal in own.entries {
-          (leads_there, earlier) = coding.before(goal, move)
-          sieve.add(earlier.lineup(), MoveSet(Int(leads_there)) << bit)
-        }
-      }
-    }
+pub fn Checklist.new() -> Checklist { Checklist { unsure: [], chosen: [], hashes: [], doubts: [] } }
+
+pub fn Guide.new<C: Coding>(take goals: Shards<C.Goal>) -> Guide<C> {
+  Guide { filter: Filter.of(goals), goals, routes: Map() }
+}
+
+// Says how many nodes this group's moves will be tried from.
+pub fn Guide.prepare(edit self, coding: C, group: Group, node_count: Int) {
+  if node_count < nodes_per_routed_goal * @goals.size() { return }
+
+  var jobs = List<[C.Goal]>()
+  for own in @goals.tables {
+    for part in own.entries.chunks(goals_per_job) { jobs.push(part) }
   }
 
-  sieve
-}
-
-// Each shard has its own part of the filter, so they can be filled side by side.
-fn filter_for<T: Entry + Plain>(goals: Shards<T>) -> List<u64> {
-  per_shard = goals.size() * filter_bits_per_goal / (64 * goals.tables.size) + 1
-  size = per_shard * goals.tables.size
-  var filter = List.filled(size, u64(0))
-  filter.parallel_chunks(per_shard, (first, edit words) => {
-    for goal in goals.tables[first / per_shard].entries {
-      hash = goal.key_hash()
-      words[word_for(hash, size) - first] |= bits_for(hash)
-    }
+  found = shards.gather<Route, [C.Goal]>(jobs, u32.max_value(), (parts, edit outbox) => {
+    for goals in parts { add_routes(coding, goals, group, edit outbox) }
   })
 
-  filter
+  if not found.has_overflowed() { @routes[group.id] = found }
 }
 
-inline fn word_for(hash: u64, size: Size) -> Int {
-  Int(shards.by_shard_first(hash).mul_high(u64(size)))
+simd fn add_routes<C: Coding>(
+  coding: C,
+  goals: [C.Goal],
+  group: Group,
+  edit outbox: Outbox<Route>,
+) {
+  for bit, move in group.moves {
+    widest = coding.widest_after(move)
+    for goal in goals {
+      (leads_there, earlier) = coding.before(goal, move)
+      if not leads_there { continue }
+      sure = MoveSet(Int(coding.covers(goal, widest))) << bit
+      route = Route { lineup: earlier.lineup(), possible: MoveSet(1) << bit, sure }
+      outbox.add(route.key_hash(), route)
+    }
+  }
 }
 
-inline fn bits_for(hash: u64) -> u64 {
-  (u64(1) << Int(hash & 63)) | (u64(1) << Int((hash >> 40) & 63)) | (u64(1) << Int(hash >> 58))
-}
-
-// Adds each position that one of the family's moves leads to from these nodes, if it's in a goal.
-pub simd fn Guide.add_successors(
+// Selects the steps by this group's moves that lead from these nodes into a goal.
+pub simd fn Guide.select(
   self,
   coding: C,
   nodes: [C.Node],
-  beats: Beats,
-  family: Family,
-  edit stepper: Stepper<C>,
-  edit shortlist: Shortlist,
-  edit outbox: Outbox<C.Node>,
+  group: Group,
+  edit selection: Selection<C>,
+  edit checklist: Checklist,
 ) {
-  edit candidates = shortlist.candidates
-  sieve = @sieves.get(beats)
-  var count = 0
-  stepper.each_move(coding, nodes, family, sieve, (move, starts, chosen) => {
-    candidates.grow_to(count + chosen.size + prefetch_distance, Candidate {
-      hash: 0,
-      start: 0,
-      move: 0,
-    })
+  edit unsure = checklist.unsure
+  unsure.clear()
+  if @routes.get(group.id) is some(routes) {
+    edit hashes = checklist.hashes
+    hashes.grow_to(nodes.size, 0)
+    for i, node in nodes { hashes[i] = key_for(node.lineup()).key_hash() }
 
-    source = copy move.shuffle.source
-    shape = move.shuffle.to_shape
-    id = move.id
-    if sieve is none {
-      for start in chosen {
-        hash = lineup_hash(lineup_of(shuffled(starts[start].lanes, source)), shape)
-        candidates[count] = Candidate { hash, start, move: id }
-        count += Int(bits_for(hash) & ~@filter[word_for(hash, @filter.size)] == 0)
-      }
-    } else {
-      for start in chosen {
-        hash = lineup_hash(lineup_of(shuffled(starts[start].lanes, source)), shape)
-        candidates[count] = Candidate { hash, start, move: id }
-        count += 1
-      }
-    }
+    selection.clear()
+    routes.each_found(
+      hashes[..nodes.size],
+      i => key_for(nodes[i].lineup()),
+      (i, _, route) => {
+        selection.add(coding, nodes[i], group, route.possible)
+        unsure.push(~route.sure)
+      },
+    )
+
+    selection.apply_gates(coding, group)
+  } else {
+    selection.select_all(coding, nodes, group)
+    unsure.grow_to(nodes.size, MoveSet.max_value())
+  }
+
+  for i, edit moves in selection.moves {
+    unsure[i] &= moves
+    moves ^= unsure[i]
+  }
+
+  @settle(coding, group, edit selection, edit checklist)
+}
+
+inline fn key_for(lineup: Lineup) -> Route { Route { lineup, possible: 0, sure: 0 } }
+
+// Puts back in the selection each unsure move that does lead into a goal.
+simd fn Guide.settle(
+  self,
+  coding: C,
+  group: Group,
+  edit selection: Selection<C>,
+  edit checklist: Checklist,
+) {
+  edit hashes = checklist.hashes
+  edit doubts = checklist.doubts
+  starts = selection.starts
+  var count: Size = 0
+  steps.each_bit(edit checklist.unsure, edit checklist.chosen, (bit, chosen) => {
+    end = count + chosen.size
+    hashes.grow_to(end, 0)
+    doubts.grow_to(end, Doubt { start: 0, bit: 0 })
+    hash_lineups(@filter, starts, chosen, group.moves[bit], edit hashes[count..end])
+    count += shortlist(@filter, chosen, u8(bit), edit hashes[count..end], edit doubts[count..end])
   })
 
-  for candidate in candidates[..min(count, prefetch_distance)] {
-    @goals.table_for(candidate.hash).prefetch(candidate.hash)
+  @goals.each_found(
+    hashes[..count],
+    i => {
+      start = starts[doubts[i].start]
+      (after, _) = coding.after(start.node, start.dancers, group.moves[doubts[i].bit])
+      coding.key_of(after)
+    },
+    (i, key, goal) => {
+      selection.moves[doubts[i].start] |= MoveSet(Int(coding.covers(goal, key))) << doubts[i].bit
+    },
+  )
+}
+
+// Works out the hash of the goal that each of these steps needs, and starts fetching its bits.
+simd fn hash_lineups<N>(
+  filter: Filter,
+  starts: [Start<N>],
+  chosen: [u16],
+  move: Move,
+  edit hashes: [u64],
+) {
+  require hashes.size == chosen.size
+
+  for i, start in chosen {
+    lineup = packed(shuffled(starts[start].dancers, move.shuffle.source))
+    hashes[i] = lineup_hash(lineup, move.shuffle.to_shape)
+    filter.prefetch(hashes[i])
+  }
+}
+
+// Moves the hashes that get past the filter to the front, and returns how many there are.
+simd fn shortlist(
+  filter: Filter,
+  chosen: [u16],
+  bit: u8,
+  edit hashes: [u64],
+  edit doubts: [Doubt],
+) -> Size {
+  require hashes.size == chosen.size, doubts.size == chosen.size
+
+  var count: Size = 0
+  for i, start in chosen {
+    hash = hashes[i]
+    hashes[count] = hash
+    doubts[count] = Doubt { start, bit }
+    count += Int(filter.may_have(hash))
   }
 
-  shortlist.guesses.grow_to(count, 0)
-  for i in 0..count {
-    later = candidates[i + prefetch_distance].hash
-    @goals.table_for(later).prefetch(later)
-    own = @goals.table_for(candidates[i].hash)
-    guess = own.guess(candidates[i].hash)
-    own.prefetch_entry(guess)
-    shortlist.guesses[i] = guess
-  }
-
-  for i, candidate in candidates[..count] {
-    start = stepper.starts[candidate.start]
-    (node, hash) = coding.after(start.node, start.lanes, family.move(candidate.move))
-    key = coding.key_of(node)
-    own = @goals.table_for(candidate.hash)
-    index = own.find_from(shortlist.guesses[i], key) else continue
-    if coding.has(own.entries[index], node) { outbox.add(hash, node) }
-  }
+  count
 }

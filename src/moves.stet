@@ -1,7 +1,7 @@
 // Sorts a book's figures by their length. Many figures leave everyone just where another would, as
 // half a star and half a circle do, so the search tries those once and counts them several times.
 import ./book { Beats }
-import ./position { Position, Row, is_zero }
+import ./position { Position, is_zero }
 import ./shuffle { Gate, Shuffle }
 
 // A set of one group's moves, with a bit for each.
@@ -12,9 +12,9 @@ pub const group_size = 32
 pub data Move { id: u32, shuffle: Shuffle, figures: List<Size> }
 
 // Some moves that have the same gates, which care who stands where.
-data Choosy { gates: List<Gate>, moves: MoveSet }
+pub data Choosy { gates: List<Gate>, moves: MoveSet }
 
-pub type Group { pub readonly id: u32, pub readonly moves: List<Move>, choosy: List<Choosy> }
+pub data Group { id: u32, moves: List<Move>, choosy: List<Choosy> }
 
 // The moves of one length, in the order of their first figures.
 pub data Family { figure_count: Size, groups: List<Group> }
@@ -57,11 +57,6 @@ fn Group.of(id: u32, moves: [Move]) -> Group {
   Group { id, moves, choosy: choosy.map((gates, own) => Choosy { gates, moves: own }) }
 }
 
-pub inline fn Family.move(self, id: u32) -> read Move {
-  index = id - @groups[0].moves[0].id
-  @groups[index / group_size].moves[index % group_size]
-}
-
 // Takes the ways to reach where it starts.
 pub inline fn Move.ways_after(self, ways: u64) -> u64 { ways.saturating_mul(u64(@figures.size)) }
 
@@ -70,17 +65,4 @@ pub inline fn Group.suited(self, position: Position) -> MoveSet {
   var suited: MoveSet = 0
   for bit, move in @moves { suited |= MoveSet(Int(move.shuffle.suits(position))) << bit }
   suited
-}
-
-// Takes the moves that suit the set's shape, facings and waits, and returns those that also allow
-// these dancers in these lanes.
-pub inline fn Group.allowed(self, suited: MoveSet, lanes: Row) -> MoveSet {
-  var allowed = copy suited
-  for choosy in @choosy {
-    var is_admitted = false
-    for gate in choosy.gates { is_admitted |= gate.admits(lanes) }
-    allowed &= if is_admitted { MoveSet.max_value() } else { ~choosy.moves }
-  }
-
-  allowed
 }

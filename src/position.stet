@@ -28,8 +28,11 @@ pub inline fn lineup_of(lanes: Row) -> Lineup {
   (lanes.load_le64(0) & eight_dancers) | ((lanes.load_le64(8) & eight_dancers) << 4)
 }
 
+// This is quicker for lanes that have just their dancers.
+pub inline fn packed(dancers: Row) -> Lineup { dancers.load_le64(0) | (dancers.load_le64(8) <<% 4) }
+
 // Returns lanes that have just their dancers.
-pub inline fn lanes_of(lineup: Lineup) -> Row {
+pub inline fn unpacked(lineup: Lineup) -> Row {
   var lanes: Row = [0; lane_count]
   lanes.store_le64(0, lineup)
   lanes.store_le64(8, lineup >> 4)
@@ -38,10 +41,12 @@ pub inline fn lanes_of(lineup: Lineup) -> Row {
 }
 
 // These hashes choose the shard for a position or a goal, and so which cards a seed gives.
-pub inline fn Position.hash(self) -> u64 { position_hash(@lanes, @shape, row_hash(@waits)) }
+pub inline fn Position.hash(self) -> u64 {
+  position_hash(row_hash(@lanes), @shape, row_hash(@waits))
+}
 
-pub inline fn position_hash(lanes: Row, shape: ShapeId, waits_hash: u64) -> u64 {
-  mix(row_hash(lanes) ^ u64(shape), waits_hash)
+pub inline fn position_hash(lanes_hash: u64, shape: ShapeId, waits_hash: u64) -> u64 {
+  mix(lanes_hash ^ u64(shape), waits_hash)
 }
 
 pub inline fn row_hash(row: Row) -> u64 { mix(row.load_le64(0), row.load_le64(8)) }

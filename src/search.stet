@@ -9,12 +9,12 @@
 // If there are more positions than it has room for, it goes on with a random part of them.
 import random { Rng }
 import ./coding { Coding, Counted }
-import ./guide { Approach, Guide, Shortlist }
-import ./moves { Family }
+import ./guide { Checklist, Guide }
+import ./moves { Family, Move }
 import ./plan { Plan }
 import ./schedule { Link }
 import ./shards { Outbox, Shards }
-import ./steps { Stepper }
+import ./steps { Selection, Start }
 import ./table { Entry }
 
 // A block tries this many shuffles, so that what it finds stays in the cache.
@@ -132,35 +132,33 @@ fn Search.share_of_room(self, layers_left: Size) -> u32 { u32(max(@room / layers
 
 // Takes the next stop's goals.
 fn Search.guide_to(self, take goals: Shards<C.Goal>) -> Guide<C> {
-  approaches = @plan.stops[@layers.size].earlier.map(link => Approach {
-    beats: link.beats,
-    family: @plan.families[link.beats],
-    nodes: @layers[link.stop].sum(nodes => nodes.size),
-  })
+  var guide = Guide<C>.new(goals)
+  for link in @plan.stops[@layers.size].earlier {
+    for group in @plan.families[link.beats].groups {
+      guide.prepare(@coding, group, @layers[link.stop].sum(nodes => nodes.size))
+    }
+  }
 
-  Guide.new(@coding, goals, approaches)
+  guide
 }
 
 // Adds the next stop's layer.
 fn Search.advance(edit self, take blocks: List<Block>, guide: Guide<C>?, room: u32) {
   @rng.shuffle(edit blocks)
   layer = shards.gather<C.Node, Block>(blocks, room, (jobs, edit outbox) => {
-    var stepper = Stepper<C>.new(), shortlist = Shortlist.new()
+    var selection = Selection<C>.new(), checklist = Checklist.new()
     for block in jobs {
-      nodes = @nodes_in(block)
-      family = @plan.families[block.link.beats]
-      if guide is some(own) {
-        own.add_successors(
-          @coding,
-          nodes,
-          block.link.beats,
-          family,
-          edit stepper,
-          edit shortlist,
-          edit outbox,
+      for group in @plan.families[block.link.beats].groups {
+        if guide is some(own) {
+          own.select(@coding, @nodes_in(block), group, edit selection, edit checklist)
+        } else {
+          selection.select_all(@coding, @nodes_in(block), group)
+        }
+
+        selection.each_move(
+          group,
+          (move, starts, chosen) => add_successors(@coding, starts, chosen, move, edit outbox),
         )
-      } else {
-        add_successors(@coding, nodes, family, edit stepper, edit outbox)
       }
     }
   })
@@ -200,17 +198,15 @@ fn Search.account_for<C: Coding, T: Entry + Plain>(edit self, kept: Shards<T>) {
 
 simd fn add_successors<C: Coding>(
   coding: C,
-  nodes: [C.Node],
-  family: Family,
-  edit stepper: Stepper<C>,
+  starts: [Start<C.Node>],
+  chosen: [u16],
+  move: Move,
   edit outbox: Outbox<C.Node>,
 ) {
-  stepper.each_move(coding, nodes, family, none, (move, starts, chosen) => {
-    for i in chosen {
-      (node, hash) = coding.after(starts[i].node, starts[i].lanes, move)
-      outbox.add(hash, node)
-    }
-  })
+  for i in chosen {
+    (node, hash) = coding.after(starts[i].node, starts[i].dancers, move)
+    outbox.add(hash, node)
+  }
 }
 
 simd fn add_predecessors<C: Coding>(

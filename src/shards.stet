@@ -4,7 +4,7 @@
 //
 // The result is as if the jobs ran one after another, up to the end of the round in which a shard
 // first overflows. So it's the same on any number of cores, and for any size of batch.
-import ./table { Entry, Spacer, Table, spacer_size }
+import ./table { Entry, Spacer, Table, pass_size, spacer_size }
 
 // These three decide what's kept and in what order, and so which cards a seed gives.
 const shard_count = 16
@@ -84,6 +84,34 @@ fn Shards.take_in(edit self, outboxes: [Outbox<T>], per_round: Size, expected: I
 pub fn Shards.size(self) -> Int { @tables.sum(own => own.entries.size) }
 
 pub fn Shards.has_overflowed(self) -> Bool { @tables.any(own => own.has_overflowed) }
+
+// Looks up many keys at once, a pass at a time as a table does. For each that's found, in order, it
+// calls `visit` with its index in `hashes`, the key and the entry.
+pub inline fn Shards.each_found(self, hashes: [u64], key_at: fn(Int) -> T, visit: fn(Int, T, T)) {
+  var guesses = [u32(0); pass_size]
+  for hash in hashes.first_items(pass_size) { @table_for(hash).prefetch(hash) }
+  for start in 0..hashes.size by pass_size {
+    now = hashes[start..].first_items(pass_size)
+    for i, hash in now {
+      own = @table_for(hash)
+      guesses[i] = own.guess(hash)
+      own.prefetch_entry(guesses[i])
+    }
+
+    for hash in hashes[start + now.size..].first_items(pass_size) {
+      @table_for(hash).prefetch(hash)
+    }
+
+    var hits = table.hits_in(guesses, now.size)
+    while hits != 0 {
+      i = hits.trailing_zeros()
+      hits &= hits - 1
+      own = @table_for(now[i])
+      key = key_at(start + i)
+      if own.find_from(guesses[i], key) is some(index) { visit(start + i, key, own.entries[index]) }
+    }
+  }
+}
 
 // Returns the table that has the key with this hash, if any does.
 pub inline fn Shards.table_for(self, hash: u64) -> read Table<T> {

@@ -29,7 +29,7 @@ pub data Shuffle {
 }
 
 // Returns a row that's nonzero wherever the wrong dancer stands.
-inline fn Gate.misplaced(self, lanes: Row) -> Row {
+pub inline fn Gate.misplaced(self, lanes: Row) -> Row {
   low = shuffled(low_bit, lanes)
   high = shuffled(high_bit, lanes)
   var faults: Row = [0; lane_count]
@@ -61,19 +61,15 @@ pub inline fn Shuffle.suits(self, before: Position) -> Bool {
   is_facing_right & is_zero(overdue) & (before.shape == @from_shape)
 }
 
-pub inline fn Shuffle.lanes_after(self, before: Row) -> Row {
-  var lanes = shuffled(before, @source)
-  for k in 0..lane_count { lanes[k] = (lanes[k] & @kept[k]) | @turn[k] }
-  lanes
-}
-
 // Returns the position after the figure, which has to suit the one before it.
 pub inline fn Shuffle.apply(self, before: Position) -> Position {
   // A lane's patience and its added wait come to at most 255, so this never wraps.
   var waits = shuffled(before.waits, @source)
   for k in 0..lane_count { waits[k] = (waits[k] & @idle[k]) +% @added_wait[k] }
 
-  Position { lanes: @lanes_after(before.lanes), waits, shape: @to_shape }
+  var lanes = shuffled(before.lanes, @source)
+  for k in 0..lane_count { lanes[k] = (lanes[k] & @kept[k]) | @turn[k] }
+  Position { lanes, waits, shape: @to_shape }
 }
 
 // Returns the position after the figure, or none if it can't start from here or would keep someone

@@ -2,8 +2,8 @@
 // each node, and then turns those into a list of nodes for each move. So the loops that apply the
 // shuffles only see those that are allowed, and have no branch to mispredict.
 import ./coding { Coding, Placed }
-import ./moves { Family, Move, MoveSet }
-import ./position { Row }
+import ./moves { Group, Move, MoveSet }
+import ./position { Row, is_zero, unpacked }
 import ./sieve { Sieve }
 
 // Nodes are tested this many at a time.
@@ -22,72 +22,113 @@ const set_bits: List<[u16; stride]> = List.filled_by(1 << stride, n => {
   positions
 })
 
-// A node that got through the sieve, with the moves that it offered.
-pub data Start<N> { lanes: Row, node: N, offered: MoveSet }
+// A node, with its dancers unpacked so that they can be shuffled.
+pub data Start<N> { dancers: Row, node: N }
 
-// Scratch space, which can be used for one block after another.
-pub type Stepper<C: Coding> {
+// Some of a block's nodes, in order, and which of one group's moves to dance from each. It can be
+// used for one block after another.
+pub type Selection<C: Coding> {
   pub readonly starts: List<Start<C.Node>>,
-  allowed: List<MoveSet>,
+  pub moves: List<MoveSet>,
   chosen: List<u16>,
 }
 
-pub fn Stepper.new<C: Coding>() -> Stepper<C> { Stepper { starts: [], allowed: [], chosen: [] } }
+pub fn Selection.new<C: Coding>() -> Selection<C> {
+  Selection { starts: [], moves: [], chosen: [] }
+}
 
-// Calls `visit` for each move in order, with some of the nodes and the indexes among those of the
-// ones that it can start from. With a sieve, it leaves out the steps that the sieve doesn't offer.
-pub inline fn Stepper.each_move(
-  edit self,
-  coding: C,
-  nodes: [C.Node],
-  family: Family,
-  sieve: read Sieve?,
-  visit: fn(Move, [Start<C.Node>], [u16]),
-) {
-  require nodes.size <= u16.max_value()
-
-  @chosen.grow_to(nodes.size + stride, 0)
-  @allowed.grow_to(nodes.size + stride, 0)
+pub inline fn Selection.clear(edit self) {
   @starts.clear()
-  if sieve is some(own) {
-    var count = 0
-    for i, node in nodes {
-      offered = own.moves_from(node.lineup())
-      @chosen[count] = u16(i)
-      @allowed[count] = offered
-      count += Int(offered != 0)
-    }
+  @moves.clear()
+}
 
-    for k in 0..count {
-      node = nodes[@chosen[k]]
-      @starts.push(Start { lanes: coding.lanes(node), node, offered: @allowed[k] })
-    }
-  } else {
-    for node in nodes {
-      @starts.push(Start { lanes: coding.lanes(node), node, offered: MoveSet.max_value() })
-    }
-  }
+// Adds a node, with the offered moves that suit it. After the last node, call `apply_gates`.
+pub inline fn Selection.add(edit self, coding: C, node: C.Node, group: Group, offered: MoveSet) {
+  @starts.push(Start { dancers: unpacked(node.lineup()), node })
+  @moves.push(coding.suited(node, group) & offered)
+}
 
-  padded = @starts.size.round_up(stride)
-  @allowed[@starts.size..padded].fill(0)
-  for group in family.groups {
-    var wanted: MoveSet = 0
-    for i, start in @starts {
-      @allowed[i] = group.allowed(coding.suited(start.node, group) & start.offered, start.lanes)
-      wanted |= @allowed[i]
-    }
-
-    while wanted != 0 {
-      bit = wanted.trailing_zeros()
-      wanted &= wanted - 1
-      count = choose(@allowed[..padded], MoveSet(1) << bit, edit @chosen)
-      visit(group.moves[bit], @starts, @chosen[..count])
+// Leaves out the moves that don't allow a node's dancers where they stand.
+pub simd fn Selection.apply_gates(edit self, coding: C, group: Group) {
+  starts = @starts
+  edit moves = @moves[..starts.size]
+  for choosy in group.choosy {
+    // A move that suits a node already has the facings for its only gate.
+    if choosy.gates is [gate] {
+      for i, start in starts {
+        moves[i] &= if is_zero(gate.misplaced(start.dancers)) {
+          MoveSet.max_value()
+        } else {
+          ~choosy.moves
+        }
+      }
+    } else {
+      for i, start in starts {
+        lanes = coding.position(start.node).lanes
+        var is_admitted = false
+        for gate in choosy.gates { is_admitted |= gate.admits(lanes) }
+        moves[i] &= if is_admitted { MoveSet.max_value() } else { ~choosy.moves }
+      }
     }
   }
 }
 
+pub simd fn Selection.select_all(edit self, coding: C, nodes: [C.Node], group: Group) {
+  @clear()
+  for node in nodes { @add(coding, node, group, MoveSet.max_value()) }
+  @apply_gates(coding, group)
+}
+
+// Selects only the steps that the sieve offers.
+pub simd fn Selection.sift(edit self, coding: C, nodes: [C.Node], group: Group, sieve: Sieve) {
+  @clear()
+  for start in 0..nodes.size by 64 {
+    own = nodes[start..].first_items(64)
+    var offered: u64 = 0
+    for node in reverse own {
+      offered = offered +% offered +% u64(Int(sieve.moves_from(node.lineup()) != 0))
+    }
+
+    while offered != 0 {
+      node = own[offered.trailing_zeros()]
+      offered &= offered - 1
+      @add(coding, node, group, sieve.moves_from(node.lineup()))
+    }
+  }
+
+  @apply_gates(coding, group)
+}
+
+// Calls `visit` for each of the group's moves in order, with the indexes of its starts.
+pub inline fn Selection.each_move(
+  edit self,
+  group: Group,
+  visit: fn(Move, [Start<C.Node>], [u16]),
+) {
+  each_bit(edit @moves, edit @chosen, (bit, chosen) => visit(group.moves[bit], @starts, chosen))
+}
+
+// Calls `visit` for each bit that any of the sets has, with the indexes of those that have it.
+pub inline fn each_bit(edit sets: List<MoveSet>, edit scratch: List<u16>, visit: fn(Int, [u16])) {
+  require sets.size <= u16.max_value()
+
+  size = sets.size
+  sets.grow_to(size.round_up(stride), 0)
+  scratch.grow_to(sets.size, 0)
+  var wanted: MoveSet = 0
+  for set in sets { wanted |= set }
+  while wanted != 0 {
+    bit = wanted.trailing_zeros()
+    wanted &= wanted - 1
+    count = choose(sets, MoveSet(1) << bit, edit scratch)
+    visit(bit, scratch[..count])
+  }
+
+  sets.truncate(size)
+}
+
 // Lists the indexes of the sets that have this move, and returns how many there are.
-inline fn choose(sets: [MoveSet], move: MoveSet, edit chosen: [u16]) -> Size {
+simd fn choose(sets: [MoveSet], move: MoveSet, edit chosen: [u16]) -> Size {
   var count: Size = 0, first = [u16(0); stride]
   for at in 0..sets.size by stride {
     some_sets = sets[at..at + stride]

@@ -11,10 +11,10 @@ const bucket_size = 8
 const empty: u32 = 0
 
 // A bucket is fetched this many keys ahead of its turn.
-pub const prefetch_distance = 24
+const prefetch_distance = 24
 
 // The passes take this many keys at a time, so that a u64 has a bit for each.
-const pass_size = 64
+pub const pass_size = 64
 
 // Slots fill from the first. Each has its entry's index plus 1, and above that a tag from the hash.
 type Bucket = [u32; bucket_size]
@@ -82,8 +82,7 @@ pub simd fn Table.add_all(edit self, batch: [T], expected: Int = 0) {
       @prefetch(hash)
     }
 
-    all = u64.max_value() >> (pass_size - keys.size)
-    var misses = masks.bitmask_x64(i => guesses[i] == 0) & all, hits = all & ~misses
+    var hits = hits_in(guesses, keys.size), misses = hits ^ first_bits(keys.size)
     while hits != 0 {
       i = hits.trailing_zeros()
       hits &= hits - 1
@@ -130,6 +129,13 @@ pub inline fn Table.guess(self, hash: u64) -> u32 {
   bucket[(@matches(bucket, hash) | (1 << (bucket_size - 1))).trailing_zeros() % bucket_size]
     & ~@tag_bits
 }
+
+// Returns a bit for each of the first `count` guesses that names an entry.
+pub inline fn hits_in(guesses: [u32; pass_size], count: Int) -> u64 {
+  masks.bitmask_x64(i => guesses[i] != 0) & first_bits(count)
+}
+
+inline fn first_bits(count: Int) -> u64 { u64.max_value() >> (pass_size - count) }
 
 pub fn Table.into_entries(take self) -> List<T> { take @entries }
 

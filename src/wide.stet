@@ -3,7 +3,7 @@ import ./coding { Coding, Counted, Placed }
 import ./goals
 import ./moves { Group, Move, MoveSet }
 import ./plan { Plan }
-import ./position { Lineup, Position, Row, lineup_of }
+import ./position { Lineup, Position, Row, facing_bits, is_zero, lane_count, lineup_of }
 import ./table { Entry }
 
 pub data WideNode { position: Position, count: u64 }
@@ -30,10 +30,9 @@ pub Wide is Coding {
   fn opening(self) -> WideNode { WideNode { position: @first, count: 1 } }
   fn finish(self) -> goals.Goal { @last }
   fn position(self, node: WideNode) -> Position { node.position }
-  fn lanes(self, node: WideNode) -> Row { node.position.lanes }
   inline fn suited(self, node: WideNode, group: Group) -> MoveSet { group.suited(node.position) }
 
-  inline fn after(self, node: WideNode, _lanes: Row, move: Move) -> (WideNode, u64) {
+  inline fn after(self, node: WideNode, _dancers: Row, move: Move) -> (WideNode, u64) {
     position = move.shuffle.apply(node.position)
     (WideNode { position, count: move.ways_after(node.count) }, position.hash())
   }
@@ -43,5 +42,25 @@ pub Wide is Coding {
   }
 
   fn key_of(self, node: WideNode) -> goals.Goal { goals.only(node.position) }
-  inline fn has(self, goal: goals.Goal, node: WideNode) -> Bool { goal.has(node.position) }
+
+  fn widest_after(self, move: Move) -> goals.Goal {
+    made = move.shuffle
+    var widest = goals.Goal { lanes: made.kept, patience: made.patience, shape: made.to_shape }
+    for k in 0..lane_count {
+      widest.lanes[k] |= made.turn[k]
+      widest.patience[k] = (made.patience[k] & made.idle[k]) + made.added_wait[k]
+    }
+
+    widest
+  }
+
+  inline fn covers(self, goal: goals.Goal, other: goals.Goal) -> Bool {
+    var faults: Row = [0; lane_count]
+    for k in 0..lane_count {
+      faults[k] = (other.lanes[k] & ~goal.lanes[k] & facing_bits)
+        | other.patience[k].saturating_sub(goal.patience[k])
+    }
+
+    is_zero(faults)
+  }
 }

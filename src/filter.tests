@@ -1,0 +1,23 @@
+data Key { number: Int }
+
+Key is Entry {
+  fn key_hash(self) -> u64 { table.mix(u64(@number), 0) }
+  fn has_same_key(self, other: Key) -> Bool { @number == other.number }
+  fn merge(edit self, _other: Key) {}
+}
+
+test "it has every key, and few others, from one shard or from many" {
+  job_count = each(0, 1, 20)
+  jobs = List.filled_by(job_count, n => n)
+  keys = shards.gather<Key, Int>(jobs, 100_000, (own, edit outbox) => {
+    for n in own {
+      for number in 100 * n..100 * n + 100 { outbox.add(Key { number }.key_hash(), Key { number }) }
+    }
+  })
+
+  filter = Filter.of(keys)
+  found =
+    List.filled_by(100 * job_count + 1000, number => filter.may_have(Key { number }.key_hash()))
+  expect found[..100 * job_count].all(is_found => is_found)
+  expect found[100 * job_count..].count(is_found => is_found) < 100
+}
