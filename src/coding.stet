@@ -25,8 +25,11 @@ pub trait Coding {
   // ways by all of the move's figures, and the hash of that position.
   after(self, node: Self.Node, dancers: Row, move: Move) -> (Self.Node, u64)
 
-  // Returns whether the move can lead into this goal, and if so the goal before it.
-  before(self, goal: Self.Goal, move: Move) -> (Bool, Self.Goal)
+  // A quick test, which is false only if the move can't lead into this goal.
+  may_follow(self, goal: Self.Goal, move: Move) -> Bool
+
+  // Takes a goal that may follow the move. Returns the goal before it, if there is one.
+  before(self, goal: Self.Goal, move: Move) -> Self.Goal?
 
   // Returns the smallest goal that has the node's position.
   key_of(self, node: Self.Node) -> Self.Goal

@@ -33,9 +33,16 @@ pub data CompactGoal { dancers: Word, limits: Row, shape: u8 }
 // `marks` has each lane's facing and ticks, and `facings` has just the first, in two words.
 type Pose { facings: [u64; 2], waits_hash: u64, marks: Row, shape: u8 }
 
-// What going back through a move does to a goal's limits, in the order of the lanes after it. It
-// takes off the ticks that idle dancers waited, and then opens what the move makes irrelevant.
-type Undo { waited: Row, kept: Row, opened: Row }
+// What going back through a move does to a goal's limits. A goal can follow the move only if each
+// lane has one of the `facings`, and has `waited` ticks to take off. Then the limits that the move
+// makes irrelevant are opened. These rows are in the order of the lanes after the move.
+type Undo {
+  facings: Row,
+  waited: Row,
+  kept: Row,
+  opened: Row,
+  is_exact: Bool,  // whether that's all that its gates ask for
+}
 
 pub type Compact {
   tick: u8,
@@ -212,11 +219,25 @@ fn Pose.of(pose: Position, tick: u8) -> Pose? {
 }
 
 fn Undo.of(made: Shuffle, tick: u8, most_ticks: u8) -> Undo {
-  var undo = Undo { waited: made.added_wait, kept: made.idle, opened: made.kept }
+  var allowed: Row = [0; lane_count]
+  for gate in made.gates {
+    for k in 0..lane_count { allowed[k] |= ~gate.facings[made.source[k]] & facing_bits }
+  }
+
+  is_exact = made.gates is [gate] and not gate.is_choosy()
+  var undo = Undo {
+    facings: allowed,
+    waited: made.added_wait,
+    kept: allowed,
+    opened: allowed,
+    is_exact,
+  }
+
   for k in 0..lane_count {
-    undo.waited[k] = made.added_wait[k] / tick
-    undo.kept[k] = made.idle[k] | facing_bits
-    undo.opened[k] = ~made.kept[k] | (~made.idle[k] & most_ticks)
+    undo.facings[k] = (allowed[k] & made.kept[k]) | made.turn[k]
+    undo.waited[k] /= tick
+    undo.kept[k] |= made.idle[k] & tick_bits
+    undo.opened[k] = (allowed[k] & ~made.kept[k]) | (~made.idle[k] & most_ticks)
   }
 
   undo
@@ -252,25 +273,35 @@ pub Compact is Coding {
     )
   }
 
-  inline fn before(self, goal: CompactGoal, move: Move) -> (Bool, CompactGoal) {
-    made = move.shuffle
+  inline fn may_follow(self, goal: CompactGoal, move: Move) -> Bool {
     undo = @undos[move.id]
-    var faults: Row = [0; lane_count], limits = goal.limits
+    var faults: Row = [0; lane_count]
     for k in 0..lane_count {
-      faults[k] = (made.turn[k] & ~limits[k]) | undo.waited[k].saturating_sub(limits[k] & tick_bits)
+      faults[k] = u8(1).saturating_sub(goal.limits[k] & undo.facings[k])
+        | undo.waited[k].saturating_sub(goal.limits[k] & tick_bits)
     }
 
-    // This only wraps in a lane that has a fault.
+    is_zero(faults) & (move.shuffle.to_shape == goal.shape)
+  }
+
+  inline fn before(self, goal: CompactGoal, move: Move) -> CompactGoal? {
+    made = move.shuffle
+    undo = @undos[move.id]
+
+    // The goal may follow the move, so this never wraps.
+    var limits = goal.limits
     for k in 0..lane_count {
       limits[k] = ((limits[k] -% undo.waited[k]) & undo.kept[k]) | undo.opened[k]
     }
 
     dancers = shuffled(unpacked(goal.lineup()), made.target)
-    limits = made.admitted(dancers, shuffled(limits, made.target))
-    (
-      is_zero(faults) & (not is_zero(limits)) & (made.to_shape == goal.shape),
-      CompactGoal { dancers: packed(dancers).le_bytes(), limits, shape: u8(made.from_shape) },
-    )
+    limits = shuffled(limits, made.target)
+    if not undo.is_exact {
+      limits = made.admitted(dancers, limits)
+      if is_zero(limits) { return none }
+    }
+
+    CompactGoal { dancers: packed(dancers).le_bytes(), limits, shape: u8(made.from_shape) }
   }
 
   inline fn key_of(self, node: CompactNode) -> CompactGoal {

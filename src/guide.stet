@@ -78,13 +78,11 @@ simd fn add_routes<C: Coding>(
 ) {
   for bit, move in group.moves {
     widest = coding.widest_after(move)
-    for goal in goals {
-      (leads_there, earlier) = coding.before(goal, move)
-      if not leads_there { continue }
+    steps.each_predecessor(coding, goals, move, (goal, earlier) => {
       sure = MoveSet(Int(coding.covers(goal, widest))) << bit
       route = Route { lineup: earlier.lineup(), possible: MoveSet(1) << bit, sure }
       outbox.add(route.key_hash(), route)
-    }
+    })
   }
 }
 

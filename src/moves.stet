@@ -1,7 +1,7 @@
 // Sorts a book's figures by their length. Many figures leave everyone just where another would, as
 // half a star and half a circle do, so the search tries those once and counts them several times.
 import ./book { Beats }
-import ./position { Position, is_zero }
+import ./position { Position }
 import ./shuffle { Gate, Shuffle }
 
 // A set of one group's moves, with a bit for each.
@@ -49,9 +49,7 @@ fn Group.of(id: u32, moves: [Move]) -> Group {
   var choosy = Map<List<Gate>, MoveSet>()
   for bit, move in moves {
     gates = move.shuffle.gates
-    if gates.any(gate => not is_zero(gate.low_dancers) or not is_zero(gate.high_dancers)) {
-      choosy.get_or_insert(gates, 0) |= MoveSet(1) << bit
-    }
+    if gates.any(gate => gate.is_choosy()) { choosy.get_or_insert(gates, 0) |= MoveSet(1) << bit }
   }
 
   Group { id, moves, choosy: choosy.map((gates, own) => Choosy { gates, moves: own }) }

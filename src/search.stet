@@ -217,10 +217,12 @@ simd fn add_predecessors<C: Coding>(
 ) {
   for group in family.groups {
     for move in group.moves {
-      for goal in later {
-        (leads_there, earlier) = coding.before(goal, move)
-        if leads_there { outbox.add(earlier.key_hash(), earlier) }
-      }
+      steps.each_predecessor(
+        coding,
+        later,
+        move,
+        (_, earlier) => outbox.add(earlier.key_hash(), earlier),
+      )
     }
   }
 }

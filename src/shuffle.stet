@@ -28,6 +28,8 @@ pub data Shuffle {
   patience: Row,  // the longest wait that a dancer may already have had
 }
 
+pub fn Gate.is_choosy(self) -> Bool { not is_zero(@low_dancers) or not is_zero(@high_dancers) }
+
 // Returns a row that's nonzero wherever the wrong dancer stands.
 pub inline fn Gate.misplaced(self, lanes: Row) -> Row {
   low = shuffled(low_bit, lanes)

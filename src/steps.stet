@@ -9,6 +9,9 @@ import ./sieve { Sieve }
 // Nodes are tested this many at a time.
 const stride = 8
 
+// A long run of nodes is fetched this many ahead.
+const prefetch_distance = 200
+
 // Item n has the positions of n's set bits.
 const set_bits: List<[u16; stride]> = List.filled_by(1 << stride, n => {
   var positions = [u16(0); stride], count = 0
@@ -82,19 +85,14 @@ pub simd fn Selection.select_all(edit self, coding: C, nodes: [C.Node], group: G
 // Selects only the steps that the sieve offers.
 pub simd fn Selection.sift(edit self, coding: C, nodes: [C.Node], group: Group, sieve: Sieve) {
   @clear()
-  for start in 0..nodes.size by 64 {
-    own = nodes[start..].first_items(64)
-    var offered: u64 = 0
-    for node in reverse own {
-      offered = offered +% offered +% u64(Int(sieve.moves_from(node.lineup()) != 0))
-    }
-
-    while offered != 0 {
-      node = own[offered.trailing_zeros()]
-      offered &= offered - 1
-      @add(coding, node, group, sieve.moves_from(node.lineup()))
-    }
-  }
+  each_where(
+    nodes.size,
+    i => {
+      nodes.prefetch(i + prefetch_distance)
+      sieve.moves_from(nodes[i].lineup()) != 0
+    },
+    i => @add(coding, nodes[i], group, sieve.moves_from(nodes[i].lineup())),
+  )
 
   @apply_gates(coding, group)
 }
@@ -106,6 +104,35 @@ pub inline fn Selection.each_move(
   visit: fn(Move, [Start<C.Node>], [u16]),
 ) {
   each_bit(edit @moves, edit @chosen, (bit, chosen) => visit(group.moves[bit], @starts, chosen))
+}
+
+// Calls `visit` in order with each of these goals that the move leads into, and the goal before it.
+pub inline fn each_predecessor<C: Coding>(
+  coding: C,
+  goals: [C.Goal],
+  move: Move,
+  visit: fn(C.Goal, C.Goal),
+) {
+  each_where(
+    goals.size,
+    i => coding.may_follow(goals[i], move),
+    i => {
+      if coding.before(goals[i], move) is some(earlier) { visit(goals[i], earlier) }
+    },
+  )
+}
+
+// Calls `visit` in order for each index that passes the test. It makes 64 tests before it acts on
+// any, so a test's answer needn't be predicted.
+inline fn each_where(count: Size, test: fn(Int) -> Bool, visit: fn(Int)) {
+  for start in 0..count by 64 {
+    var passed: u64 = 0
+    for i in start..min(start + 64, count) { passed |= u64(Int(test(i))) << (i - start) }
+    while passed != 0 {
+      visit(start + passed.trailing_zeros())
+      passed &= passed - 1
+    }
+  }
 }
 
 // Calls `visit` for each bit that any of the sets has, with the indexes of those that have it.

@@ -37,10 +37,8 @@ pub Wide is Coding {
     (WideNode { position, count: move.ways_after(node.count) }, position.hash())
   }
 
-  inline fn before(self, goal: goals.Goal, move: Move) -> (Bool, goals.Goal) {
-    if move.shuffle.before(goal) is some(earlier) { (true, earlier) } else { (false, goal) }
-  }
-
+  fn may_follow(self, goal: goals.Goal, move: Move) -> Bool { goal.shape == move.shuffle.to_shape }
+  inline fn before(self, goal: goals.Goal, move: Move) -> goals.Goal? { move.shuffle.before(goal) }
   fn key_of(self, node: WideNode) -> goals.Goal { goals.only(node.position) }
 
   fn widest_after(self, move: Move) -> goals.Goal {
