@@ -5,20 +5,28 @@ import parallel
 import random { Rng }
 import ./coding { Coding, Counted }
 import ./moves { Family, MoveSet }
-import ./position { Position }
+import ./position { Lineup, Position }
 import ./search { Block, Search }
 import ./sieve { Sieve }
-import ./steps { Selection }
+import ./steps { Selection, Start }
 import ./table { Table }
 
-const blocks_per_job = 64
+// A job sifts about this many nodes.
+const job_size = 16_384
+
+// The targets are dealt into this many piles, so that all cores can sort out their steps.
+const pile_count = 16
 
 // Some of the dances being drawn, which have the same figures from this position on. There are
 // never more of them than ways to reach it.
 type Trail<N> { node: N, first: Size, count: Size }
 
-// A figure that leads to a wanted position, from a node at an earlier stop.
-type Step<N> { target: Size, figure: Size, stop: Size, node: N }
+// A figure that leads to a wanted position, from a node at an earlier stop. `block` only orders the
+// steps that one job finds.
+type Step<N> { target: u32, figure: u32, stop: u16, block: u16, node: N }
+
+// The steps that lead to one target, each with a ticket for each way to reach its node.
+type WaysIn<N> { steps: List<Step<N>>, lottery: Lottery }
 
 // Returns `wanted` different dances, or all of them if there are fewer. Each is a list of positions
 // in the book's figures.
@@ -41,14 +49,13 @@ pub fn dances<C: Coding>(found: Search<C>, wanted: Size, edit rng: Rng) -> List<
 
     var targets = Table<C.Node>.new(u32(here.size))
     targets.add_all(here.map(trail => trail.node))
-    ways_in = steps_into(found, stop, targets)
-    lotteries = ways_in.map(own => Lottery.of(own.map(step => step.node.ways())))
-
+    piles = ways_into(found, stop, targets)
     for trail in here {
       target = targets.find(trail.node) else panic("each trail's position was added")
+      ways_in = piles[target % pile_count][target / pile_count]
       first = trail.first
-      for index, share in lotteries[target].shares(trail.count, edit rng) {
-        step = ways_in[target][index]
+      for index, share in ways_in.lottery.shares(trail.count, edit rng) {
+        step = ways_in.steps[index]
         for edit dance in drawn[first..first + share] { dance.push(step.figure) }
         trails[step.stop].push(Trail { node: step.node, first, count: share })
         first += share
@@ -60,67 +67,88 @@ pub fn dances<C: Coding>(found: Search<C>, wanted: Size, edit rng: Rng) -> List<
   drawn
 }
 
-// Returns the steps that lead to each target, in the order of their blocks, then of their figures,
-// and then of their nodes.
-fn steps_into<C: Coding>(
+// Returns the ways into each target, dealt into piles. The steps are in the order of their blocks,
+// then of their figures, and then of their nodes, which decides the cards that a seed gives.
+fn ways_into<C: Coding>(
   found: Search<C>,
   stop: Size,
   targets: Table<C.Node>,
-) -> List<List<Step<C.Node>>> {
-  var by_target = List.filled(targets.entries.size, List<Step<C.Node>>())
+) -> List<List<WaysIn<C.Node>>> {
   positions = targets.entries.map(node => found.coding.position(node))
-  for link in found.plan.stops[stop].earlier {
-    sieve = sieve_for(positions, found.plan.families[link.beats])
-    jobs = found.blocks_from(link).chunks(blocks_per_job).list()
-    for ways_in in parallel.map(jobs, blocks => steps_from(found, blocks, sieve, targets)) {
-      for step in ways_in { by_target[step.target].push(step) }
+  links = found.plan.stops[stop].earlier
+  sieves = parallel.map(links, link => sieve_for(positions, found.plan.families[link.beats]))
+  var jobs = List<(Block, Size)>()
+  for n, link in links {
+    for run in found.runs_from(link, job_size.round_up(found.block_size(link))) {
+      jobs.push((run, n))
     }
   }
 
-  by_target
+  by_job = parallel.map(jobs, ((run, n)) => steps_from(found, run, sieves[n], targets))
+  parallel.filled_by(min(pile_count, positions.size), pile => {
+    var by_target = List.filled((positions.size - pile).ceil_div(pile_count), List<Step<C.Node>>())
+    for piles in by_job {
+      for step in piles[pile] { by_target[step.target / pile_count].push(step) }
+    }
+
+    var ways_in = List<WaysIn<C.Node>>()
+    for own in take by_target {
+      ways_in.push(WaysIn { lottery: Lottery.of(own.map(step => step.node.ways())), steps: own })
+    }
+
+    ways_in
+  })
 }
 
 simd fn sieve_for(targets: [Position], family: Family) -> Sieve {
-  var sieve = Sieve.new(4 * targets.size * family.figure_count)
+  var routes = List<(Lineup, MoveSet)>()
   for group in family.groups {
     for bit, move in group.moves {
       for target in targets {
         lineup = move.shuffle.lineup_before(target) else continue
-        sieve.add(lineup, MoveSet(1) << bit)
+        routes.push((lineup, MoveSet(1) << bit))
       }
     }
   }
 
-  sieve
+  Sieve.of(routes)
 }
 
+// Takes a run of whole blocks, and returns its steps for each pile.
 simd fn steps_from<C: Coding>(
   found: Search<C>,
-  blocks: [Block],
+  run: Block,
   sieve: Sieve,
   targets: Table<C.Node>,
-) -> List<Step<C.Node>> {
-  var ways_in = List<Step<C.Node>>(), selection = Selection<C>.new()
-  for block in blocks {
-    first = ways_in.size
-    for group in found.plan.families[block.link.beats].groups {
-      selection.sift(found.coding, found.nodes_in(block), group, sieve)
-      selection.each_move(group, (move, starts, chosen) => {
-        for i in chosen {
-          node = starts[i].node
-          (after, _) = found.coding.after(node, starts[i].dancers, move)
-          target = targets.find(after) else continue
-          for figure in move.figures {
-            ways_in.push(Step { target, figure, stop: block.link.stop, node })
-          }
+) -> [List<Step<C.Node>>; pile_count] {
+  var piles = [List<Step<C.Node>>(); pile_count], selection = Selection<C>.new()
+  stop = u16(run.link.stop)
+  block_size = u16(found.block_size(run.link))
+  for group in found.plan.families[run.link.beats].groups {
+    selection.sift(found.coding, found.nodes_in(run), group, sieve)
+    selection.each_move(group, (move, starts, chosen) => {
+      for i in chosen {
+        Start { dancers, node, index } = starts[i]
+        (after, _) = found.coding.after(node, dancers, move)
+        target = u32(targets.find(after) else continue)
+        for figure in move.figures {
+          piles[target % pile_count].push(Step {
+            target,
+            figure: u32(figure),
+            stop,
+            block: index / block_size,
+            node,
+          })
         }
-      })
-    }
-
-    ways_in[first..].sort_by(step => step.figure)
+      }
+    })
   }
 
-  ways_in
+  for edit pile in piles {
+    pile.sort_by_int(step => (Int(step.block) << 32) + step.figure)
+  }
+
+  piles
 }
 
 // Each choice has some tickets. `totals` adds them up as it goes, so a draw is a binary search.

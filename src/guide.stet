@@ -107,7 +107,7 @@ pub simd fn Guide.select(
       hashes[..nodes.size],
       i => key_for(nodes[i].lineup()),
       (i, _, route) => {
-        selection.add(coding, nodes[i], group, route.possible)
+        selection.add(coding, nodes, i, group, route.possible)
         unsure.push(~route.sure)
       },
     )

@@ -17,7 +17,8 @@ import ./shards { Outbox, Shards }
 import ./steps { Selection, Start }
 import ./table { Entry }
 
-// A block tries this many shuffles, so that what it finds stays in the cache.
+// A block has about this many pairs of an entry and a figure. Blocks are taken in a random order,
+// so this decides which cards a seed gives.
 const block_work = 8192
 
 // At 48 to 64 bytes for each position or goal, this is about a gigabyte.
@@ -95,23 +96,31 @@ pub fn Search.dance_count(self) -> u64 {
 
 // Divides up the positions from which one figure leads to this stop.
 fn Search.blocks_before(self, stop: Size) -> List<Block> {
-  @plan.stops[stop].earlier.flat_map(link => @blocks_from(link))
+  @plan.stops[stop].earlier.flat_map(link => @runs_from(link, @block_size(link)))
 }
 
-pub fn Search.blocks_from(self, link: Link) -> List<Block> {
-  @blocks_of(link, @layers[link.stop].map(nodes => nodes.size))
+// Divides the layer that a link comes from into runs of this size.
+pub fn Search.runs_from(self, link: Link, size: Size) -> List<Block> {
+  runs_of(link, @layers[link.stop].map(nodes => nodes.size), size)
 }
 
 // Divides up the goals that are one figure on from the latest stop that has none yet.
 fn Search.blocks_after(self, goal_sets: [Shards<C.Goal>]) -> List<Block> {
   last = @plan.stops.size - 1
   @plan.stops[last - goal_sets.size].later.flat_map(link => {
-    @blocks_of(link, goal_sets[last - link.stop].tables.map(own => own.entries.size))
+    runs_of(
+      link,
+      goal_sets[last - link.stop].tables.map(own => own.entries.size),
+      @block_size(link),
+    )
   })
 }
 
-fn Search.blocks_of(self, link: Link, shard_sizes: [Int]) -> List<Block> {
-  step = block_work.ceil_div(@plan.families[link.beats].figure_count)
+pub fn Search.block_size(self, link: Link) -> Size {
+  block_work.ceil_div(@plan.families[link.beats].figure_count)
+}
+
+fn runs_of(link: Link, shard_sizes: [Int], step: Size) -> List<Block> {
   var blocks = List<Block>()
   for shard, size in shard_sizes {
     for start in 0..size by step {

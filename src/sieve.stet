@@ -5,25 +5,35 @@
 // nowhere, but it never leaves out one that was added.
 import ./moves { MoveSet }
 import ./position { Lineup }
+import ./table { mix }
 
-// Past this, a larger sieve would cost more in cache misses than it saved.
-const max_bits = 20
+// Most lineups have no moves, and are turned away by a mark, of which there are this many for each
+// set. The marks are small enough to stay in the nearest cache.
+const marks_per_set = 16
 
-// The number of sets is a power of two, and a lineup's hash is shifted down to choose one.
-pub type Sieve { sets: List<MoveSet>, shift: Shift }
-type Shift = Int where 0 <= it < 64
+// A lineup's hash chooses a mark, and the set that the mark belongs to.
+pub type Sieve { marks: List<u16>, sets: List<MoveSet> }
 
-pub fn Sieve.new(lineups: Size) -> Sieve {
-  bits = lineups.bit_width().clamp(1, max_bits)
-  Sieve { sets: List.filled(1 << bits, MoveSet(0)), shift: 64 - bits }
+pub fn Sieve.of(routes: [(Lineup, MoveSet)]) -> Sieve {
+  size = 2 * routes.size + 1
+  var sieve = Sieve { marks: List.filled(size, u16(0)), sets: List.filled(size, MoveSet(0)) }
+  for (lineup, moves) in routes {
+    (index, mark) = sieve.place_of(lineup)
+    sieve.marks[index] |= u16(1) << mark
+    sieve.sets[index] |= moves
+  }
+
+  sieve
 }
 
-pub inline fn Sieve.add(edit self, lineup: Lineup, moves: MoveSet) {
-  @sets[@index_of(lineup)] |= moves
+pub inline fn Sieve.may_have(self, lineup: Lineup) -> Bool {
+  (index, mark) = @place_of(lineup)
+  (@marks[index] >> mark) & 1 == 1
 }
 
-pub inline fn Sieve.moves_from(self, lineup: Lineup) -> MoveSet { @sets[@index_of(lineup)] }
+pub inline fn Sieve.moves_from(self, lineup: Lineup) -> MoveSet { @sets[@place_of(lineup).0] }
 
-inline fn Sieve.index_of(self, lineup: Lineup) -> Int {
-  Int((lineup *% 0x9e37_79b9_7f4a_7c15) >> @shift)
+inline fn Sieve.place_of(self, lineup: Lineup) -> (Int, Int) {
+  hash = mix(lineup, 0)
+  (Int(hash.mul_high(u64(@marks.size))), Int(hash % marks_per_set))
 }

@@ -1,14 +1,11 @@
-test "it offers every move that was added, however small it is" (
-  added: List<(u64, u32)>,
-  size: u8,
-) {
-  var sieve = Sieve.new(size)
-  for (lineup, moves) in added { sieve.add(lineup, moves) }
-  for (lineup, moves) in added { expect sieve.moves_from(lineup) & moves == moves }
+test "it offers every move that it was given" (routes: List<(u64, u32)>) {
+  sieve = Sieve.of(routes)
+  for (lineup, moves) in routes {
+    expect sieve.may_have(lineup) and sieve.moves_from(lineup) & moves == moves
+  }
 }
 
-test "it offers nothing from most other lineups" {
-  var sieve = Sieve.new(1000)
-  for lineup in 0..100 { sieve.add(u64(lineup), 1) }
-  expect List.filled_by(1000, n => sieve.moves_from(u64(100 + n))).count(moves => moves != 0) < 200
+test "it turns away most other lineups" {
+  sieve = Sieve.of(List.filled_by(100, n => (Lineup(n), MoveSet(1))))
+  expect List.filled_by(1000, n => Lineup(100 + n)).count(lineup => sieve.may_have(lineup)) < 100
 }

@@ -25,8 +25,8 @@ const set_bits: List<[u16; stride]> = List.filled_by(1 << stride, n => {
   positions
 })
 
-// A node, with its dancers unpacked so that they can be shuffled.
-pub data Start<N> { dancers: Row, node: N }
+// A node, with its dancers unpacked so that they can be shuffled, and its index in the block.
+pub data Start<N> { dancers: Row, node: N, index: u16 }
 
 // Some of a block's nodes, in order, and which of one group's moves to dance from each. It can be
 // used for one block after another.
@@ -46,8 +46,16 @@ pub inline fn Selection.clear(edit self) {
 }
 
 // Adds a node, with the offered moves that suit it. After the last node, call `apply_gates`.
-pub inline fn Selection.add(edit self, coding: C, node: C.Node, group: Group, offered: MoveSet) {
-  @starts.push(Start { dancers: unpacked(node.lineup()), node })
+pub inline fn Selection.add(
+  edit self,
+  coding: C,
+  nodes: [C.Node],
+  index: Size,
+  group: Group,
+  offered: MoveSet,
+) {
+  node = nodes[index]
+  @starts.push(Start { dancers: unpacked(node.lineup()), node, index: u16(index) })
   @moves.push(coding.suited(node, group) & offered)
 }
 
@@ -78,7 +86,7 @@ pub simd fn Selection.apply_gates(edit self, coding: C, group: Group) {
 
 pub simd fn Selection.select_all(edit self, coding: C, nodes: [C.Node], group: Group) {
   @clear()
-  for node in nodes { @add(coding, node, group, MoveSet.max_value()) }
+  for i in 0..nodes.size { @add(coding, nodes, i, group, MoveSet.max_value()) }
   @apply_gates(coding, group)
 }
 
@@ -89,9 +97,9 @@ pub simd fn Selection.sift(edit self, coding: C, nodes: [C.Node], group: Group, 
     nodes.size,
     i => {
       nodes.prefetch(i + prefetch_distance)
-      sieve.moves_from(nodes[i].lineup()) != 0
+      sieve.may_have(nodes[i].lineup())
     },
-    i => @add(coding, nodes[i], group, sieve.moves_from(nodes[i].lineup())),
+    i => @add(coding, nodes, i, group, sieve.moves_from(nodes[i].lineup())),
   )
 
   @apply_gates(coding, group)
