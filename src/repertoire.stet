@@ -70,8 +70,11 @@ fn Shapes.goal_of(edit self, finish: Formation) -> Goal {
 
 fn gate_of(formation: Formation) -> Gate {
   var gate = Gate { low_dancers: zeros, high_dancers: zeros, facings: zeros }
+
+  // The padding never leaves its lanes, so a place that takes anyone needn't ban it.
+  everyone = u16((1 << formation.places.size) - 1)
   for k, place in formation.places {
-    var banned: u16 = 0xffff
+    var banned = copy everyone
     for id in place.dancers { banned &= ~(u16(1) << id) }
     [low, high] = banned.le_bytes()
     gate.low_dancers[k] = low
