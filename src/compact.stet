@@ -51,7 +51,8 @@ pub type Compact {
   poses: List<Pose>,
   undos: List<Undo>,  // by move
   widest: List<Row>,  // by move: the limits that allow every pose that it leads to
-  group_count: Size,
+  move_count: u32,
+  group_count: u32,
   suited_moves: List<MoveSet>,  // by pose, and then by group
   next_poses: List<PoseId>,     // by pose, and then by move
 }
@@ -145,7 +146,8 @@ pub fn Compact.of(plan: Plan) -> Compact? {
     widest: widest_limits(groups, listed, suited_moves, next_poses),
     poses: listed,
     undos: shuffles.map(made => Undo.of(made, tick, most_ticks)),
-    group_count: groups.size,
+    move_count: u32(shuffles.size),
+    group_count: u32(groups.size),
     suited_moves,
     next_poses,
   }
@@ -263,7 +265,7 @@ pub Compact is Coding {
 
   inline fn after(self, node: CompactNode, dancers: Row, move: Move) -> (CompactNode, u64) {
     moved = shuffled(dancers, move.shuffle.source)
-    id = @next_poses[Int(node.pose) * @undos.size + move.id]
+    id = @next_poses[Int(node.pose) * @move_count + move.id]
     pose = @poses[id]
     lanes_hash = mix(moved.load_le64(0) | pose.facings[0], moved.load_le64(8) | pose.facings[1])
     count = move.ways_after(node.ways()).le_bytes()

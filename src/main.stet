@@ -2,6 +2,7 @@
 //
 // Reads the caller's file, and prints calling cards for dances that fit it.
 import cli
+import cores
 import io
 import system
 import ./composer { Offer, Request }
@@ -48,6 +49,7 @@ fn print_offer(offer: Offer) {
 }
 
 fn main() -> u8 {
+  cores.use_huge_pages()
   options = cli.read<Options>("setdance") catch e { return cli.report(e) }
   bytes = io.reader_or_stdin(options.file.path()).read_all() catch e {
     return stop(:bad_input, "{e}")

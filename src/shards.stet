@@ -17,13 +17,15 @@ const min_sharded_room = 1024 * shard_count
 const batch_entries = 400_000
 const batch_outboxes = 32
 
+type Shard = Int where 0 <= it < shard_count
+
 // The number of tables is a power of two.
 pub type Shards<T: Entry + Plain> { pub readonly tables: List<Table<T>> }
 
 // What some jobs in a row have found. They're all in one round.
 pub type Outbox<T> {
   by_shard: [List<T>; shard_count],
-  last_shard: Int,
+  last_shard: Shard,
   spacer: Spacer = [0; spacer_size],
 }
 
@@ -58,6 +60,7 @@ pub fn gather<T: Entry + Plain, J>(
     rounds = max(min(min(batch_entries * rounds / (found + 1), until_full), 4 * rounds), 1)
   }
 
+  shards.tables.parallel_each((_, edit own) => own.trim())
   shards
 }
 
@@ -127,11 +130,11 @@ pub fn Shards.into_entries(take self) -> List<List<T>> {
 
 // The hash chooses the shard, so it has to be the same for entries that have the same key.
 pub inline fn Outbox.add(edit self, hash: u64, take entry: T) {
-  @by_shard[shard_of(hash, @last_shard) % shard_count].push(entry)
+  @by_shard[shard_of(hash, @last_shard)].push(entry)
 }
 
 // Rearranges a hash so that all of one shard's are in a range, if there are several shards.
 pub inline fn by_shard_first(hash: u64) -> u64 { hash.rotate_left(28) }
 
 // It takes bits from the middle of the hash, because the tables use both ends.
-inline fn shard_of(hash: u64, last_shard: Int) -> Int { Int(hash >> 32) & last_shard }
+inline fn shard_of(hash: u64, last_shard: Shard) -> Shard { Int(hash >> 32) & last_shard }

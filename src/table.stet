@@ -137,6 +137,9 @@ pub inline fn hits_in(guesses: [u32; pass_size], count: Int) -> u64 {
 
 inline fn first_bits(count: Int) -> u64 { u64.max_value() >> (pass_size - count) }
 
+// Gives back the room that was set aside for entries that never came.
+pub fn Table.trim(edit self) { @entries.shrink_to_fit() }
+
 pub fn Table.into_entries(take self) -> List<T> { take @entries }
 
 // It goes by the hash's top bits, and the tag is from its low half.
@@ -204,12 +207,12 @@ inline fn Table.add(edit self, entry: T, hash: u64) {
   }
 }
 
-// At least half of the slots stay empty.
+// At least a third of the slots stay empty.
 simd fn Table.resize(edit self, capacity: Int) {
   @capacity = capacity
   @entries.reserve_exact(capacity - @entries.size)
   @tag_bits = u32.max_value() <<% capacity.bit_width()
-  @buckets = List.filled(2 * capacity / bucket_size + 1, [empty; bucket_size])
+  @buckets = List.filled(3 * capacity / (2 * bucket_size) + 1, [empty; bucket_size])
   for index, entry in @entries {
     if @entries.get(index + prefetch_distance) is some(later) { @prefetch(later.key_hash()) }
     hash = entry.key_hash()
