@@ -7,33 +7,34 @@ import ./moves { MoveSet }
 import ./position { Lineup }
 import ./table { mix }
 
-// Most lineups have no moves, and are turned away by a mark, of which there are this many for each
-// set. The marks are small enough to stay in the nearest cache.
-const marks_per_set = 16
+// Most lineups have no moves, and are turned away by a table of marks that fits the nearest cache.
+const mark_bits = 18
+const mark_words = (1 << mark_bits) / 64
 
-// A lineup's hash chooses a mark, and the set that the mark belongs to.
-pub type Sieve { marks: List<u16>, sets: List<MoveSet> }
+pub type Sieve { marks: Box<[u64; mark_words]>, sets: List<MoveSet> }
 
 pub fn Sieve.of(routes: [(Lineup, MoveSet)]) -> Sieve {
-  size = 2 * routes.size + 1
-  var sieve = Sieve { marks: List.filled(size, u16(0)), sets: List.filled(size, MoveSet(0)) }
+  var marks = Box.of([u64(0); mark_words]), sets = List.filled(2 * routes.size + 1, MoveSet(0))
   for (lineup, moves) in routes {
-    (index, mark) = sieve.place_of(lineup)
-    sieve.marks[index] |= u16(1) << mark
-    sieve.sets[index] |= moves
+    mark = mark_of(lineup)
+    marks.value[mark / 64] |= u64(1) << (mark % 64)
+    sets[index_of(lineup, sets.size)] |= moves
   }
 
-  sieve
+  Sieve { marks, sets }
 }
 
 pub inline fn Sieve.may_have(self, lineup: Lineup) -> Bool {
-  (index, mark) = @place_of(lineup)
-  (@marks[index] >> mark) & 1 == 1
+  mark = mark_of(lineup)
+  (@marks.value[mark / 64] >> (mark % 64)) & 1 == 1
 }
 
-pub inline fn Sieve.moves_from(self, lineup: Lineup) -> MoveSet { @sets[@place_of(lineup).0] }
-
-inline fn Sieve.place_of(self, lineup: Lineup) -> (Int, Int) {
-  hash = mix(lineup, 0)
-  (Int(hash.mul_high(u64(@marks.size))), Int(hash % marks_per_set))
+pub inline fn Sieve.moves_from(self, lineup: Lineup) -> MoveSet {
+  @sets[index_of(lineup, @sets.size)]
 }
+
+inline fn mark_of(lineup: Lineup) -> Size {
+  Size((lineup *% 0x9e37_79b9_7f4a_7c15) >> (64 - mark_bits))
+}
+
+inline fn index_of(lineup: Lineup, size: Size) -> Int { Int(mix(lineup, 0).mul_high(u64(size))) }

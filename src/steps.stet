@@ -9,9 +9,6 @@ import ./sieve { Sieve }
 // Nodes are tested this many at a time.
 const stride = 8
 
-// A long run of nodes is fetched this many ahead.
-const prefetch_distance = 200
-
 // Item n has the positions of n's set bits.
 const set_bits: List<[u16; stride]> = List.filled_by(1 << stride, n => {
   var positions = [u16(0); stride], count = 0
@@ -95,10 +92,7 @@ pub simd fn Selection.sift(edit self, coding: C, nodes: [C.Node], group: Group, 
   @clear()
   each_where(
     nodes.size,
-    i => {
-      nodes.prefetch(i + prefetch_distance)
-      sieve.may_have(nodes[i].lineup())
-    },
+    i => sieve.may_have(nodes[i].lineup()),
     i => @add(coding, nodes, i, group, sieve.moves_from(nodes[i].lineup())),
   )
 
