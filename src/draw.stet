@@ -4,7 +4,7 @@
 import parallel
 import random { Rng }
 import ./coding { Coding, Counted }
-import ./moves { Family, MoveSet }
+import ./moves { Family, Move, MoveSet }
 import ./position { Lineup, Position }
 import ./search { Block, Search }
 import ./sieve { Sieve }
@@ -115,30 +115,25 @@ simd fn sieve_for(targets: [Position], family: Family) -> Sieve {
 }
 
 // Takes a run of whole blocks, and returns its steps for each pile.
-simd fn steps_from<C: Coding>(
+fn steps_from<C: Coding>(
   found: Search<C>,
   run: Block,
   sieve: Sieve,
   targets: Table<C.Node>,
-) -> [List<Step<C.Node>>; pile_count] {
-  var piles = [List<Step<C.Node>>(); pile_count], selection = Selection<C>.new()
+) -> List<List<Step<C.Node>>> {
+  var piles = List.filled(pile_count, List<Step<C.Node>>())
+  var selection = Selection<C>.new(), arrivals = List<(u16, u32)>()
   stop = u16(run.link.stop)
   block_size = u16(found.block_size(run.link))
   for group in found.plan.families[run.link.beats].groups {
     selection.sift(found.coding, found.nodes_in(run), group, sieve)
     selection.each_move(group, (move, starts, chosen) => {
-      for i in chosen {
-        Start { dancers, node, index } = starts[i]
-        (after, _) = found.coding.after(node, dancers, move)
-        target = u32(targets.find(after) else continue)
+      find_arrivals(found.coding, starts, chosen, move, targets, edit arrivals)
+      for (i, target) in arrivals {
+        Start { node, index, .. } = starts[i]
         for figure in move.figures {
-          piles[target % pile_count].push(Step {
-            target,
-            figure: u32(figure),
-            stop,
-            block: index / block_size,
-            node,
-          })
+          step = Step { target, figure: u32(figure), stop, block: index / block_size, node }
+          piles[target % pile_count].push(step)
         }
       }
     })
@@ -149,6 +144,22 @@ simd fn steps_from<C: Coding>(
   }
 
   piles
+}
+
+// Lists the chosen starts from which the move leads to a target, each with that target.
+simd fn find_arrivals<C: Coding>(
+  coding: C,
+  starts: [Start<C.Node>],
+  chosen: [u16],
+  move: Move,
+  targets: Table<C.Node>,
+  edit arrivals: List<(u16, u32)>,
+) {
+  arrivals.clear()
+  for i in chosen {
+    (after, _) = coding.after(starts[i].node, starts[i].dancers, move)
+    if targets.find(after) is some(target) { arrivals.push((i, u32(target))) }
+  }
 }
 
 // Each choice has some tickets. `totals` adds them up as it goes, so a draw is a binary search.

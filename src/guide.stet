@@ -38,7 +38,7 @@ pub type Guide<C: Coding> {
 }
 
 // A step that needs its goal looked up.
-type Doubt { start: u16, bit: u8 }
+type Doubt { start: u16, twins: u16 }
 
 // Scratch space, which can be used for one block after another.
 pub type Checklist {
@@ -140,25 +140,47 @@ simd fn Guide.settle(
   edit doubts = checklist.doubts
   starts = selection.starts
   var count: Size = 0
-  steps.each_bit(edit checklist.unsure, edit checklist.chosen, (bit, chosen) => {
+  steps.each_choice(group.twins, edit checklist.unsure, edit checklist.chosen, (twins, chosen) => {
     end = count + chosen.size
     hashes.grow_to(end, 0)
-    doubts.grow_to(end, Doubt { start: 0, bit: 0 })
-    hash_lineups(@filter, starts, chosen, group.moves[bit], edit hashes[count..end])
-    count += shortlist(@filter, chosen, u8(bit), edit hashes[count..end], edit doubts[count..end])
+    doubts.grow_to(end, Doubt { start: 0, twins: 0 })
+    move = group.moves[group.twins[twins].trailing_zeros()]
+    hash_lineups(@filter, starts, chosen, move, edit hashes[count..end])
+    count += shortlist(
+      @filter,
+      chosen,
+      u16(twins),
+      edit hashes[count..end],
+      edit doubts[count..end],
+    )
   })
 
+  unsure = checklist.unsure
   @goals.each_found(
     hashes[..count],
     i => {
-      start = starts[doubts[i].start]
-      (after, _) = coding.after(start.node, start.dancers, group.moves[doubts[i].bit])
-      coding.key_of(after)
+      Doubt { start, twins } = doubts[i]
+      key_after(
+        coding,
+        starts[start],
+        group.moves[(unsure[start] & group.twins[twins]).trailing_zeros()],
+      )
     },
     (i, key, goal) => {
-      selection.moves[doubts[i].start] |= MoveSet(Int(coding.covers(goal, key))) << doubts[i].bit
+      Doubt { start, twins } = doubts[i]
+      var left = unsure[start] & group.twins[twins], wanted = copy key
+      loop {
+        selection.moves[start] |= MoveSet(Int(coding.covers(goal, wanted))) << left.trailing_zeros()
+        left &= left - 1
+        if left == 0 { break }
+        wanted = key_after(coding, starts[start], group.moves[left.trailing_zeros()])
+      }
     },
   )
+}
+
+inline fn key_after<C: Coding>(coding: C, start: Start<C.Node>, move: Move) -> C.Goal {
+  coding.key_of(coding.after(start.node, start.dancers, move).0)
 }
 
 // Works out the hash of the goal that each of these steps needs, and starts fetching its bits.
@@ -182,7 +204,7 @@ simd fn hash_lineups<N>(
 simd fn shortlist(
   filter: Filter,
   chosen: [u16],
-  bit: u8,
+  twins: u16,
   edit hashes: [u64],
   edit doubts: [Doubt],
 ) -> Size {
@@ -192,7 +214,7 @@ simd fn shortlist(
   for i, start in chosen {
     hash = hashes[i]
     hashes[count] = hash
-    doubts[count] = Doubt { start, bit }
+    doubts[count] = Doubt { start, twins }
     count += Int(filter.may_have(hash))
   }
 

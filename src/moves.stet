@@ -1,7 +1,7 @@
 // Sorts a book's figures by their length. Many figures leave everyone just where another would, as
 // half a star and half a circle do, so the search tries those once and counts them several times.
 import ./book { Beats }
-import ./position { Position }
+import ./position { Position, Row, ShapeId }
 import ./shuffle { Gate, Shuffle }
 
 // A set of one group's moves, with a bit for each.
@@ -14,7 +14,12 @@ pub data Move { id: u32, shuffle: Shuffle, figures: List<Size> }
 // Some moves that have the same gates, which care who stands where.
 pub data Choosy { gates: List<Gate>, moves: MoveSet }
 
-pub data Group { id: u32, moves: List<Move>, choosy: List<Choosy> }
+pub data Group {
+  id: u32,
+  moves: List<Move>,
+  choosy: List<Choosy>,
+  twins: List<MoveSet>,  // Each has the moves that take a lineup to the same lineup and shape.
+}
 
 // The moves of one length, in the order of their first figures.
 pub data Family { figure_count: Size, groups: List<Group> }
@@ -46,13 +51,19 @@ pub fn families(shuffles: [Shuffle]) -> Map<Beats, Family> {
 }
 
 fn Group.of(id: u32, moves: [Move]) -> Group {
-  var choosy = Map<List<Gate>, MoveSet>()
+  var choosy = Map<List<Gate>, MoveSet>(), twins = Map<(Row, ShapeId), MoveSet>()
   for bit, move in moves {
+    twins.get_or_insert((move.shuffle.source, move.shuffle.to_shape), 0) |= MoveSet(1) << bit
     gates = move.shuffle.gates
     if gates.any(gate => gate.is_choosy()) { choosy.get_or_insert(gates, 0) |= MoveSet(1) << bit }
   }
 
-  Group { id, moves, choosy: choosy.map((gates, own) => Choosy { gates, moves: own }) }
+  Group {
+    id,
+    moves,
+    choosy: choosy.map((gates, own) => Choosy { gates, moves: own }),
+    twins: twins.values(),
+  }
 }
 
 // Takes the ways to reach where it starts.

@@ -2,12 +2,14 @@
 // each node, and then turns those into a list of nodes for each move. So the loops that apply the
 // shuffles only see those that are allowed, and have no branch to mispredict.
 import ./coding { Coding, Placed }
-import ./moves { Group, Move, MoveSet }
+import ./moves { Group, Move, MoveSet, group_size }
 import ./position { Row, is_zero, unpacked }
 import ./sieve { Sieve }
 
 // Nodes are tested this many at a time.
 const stride = 8
+
+const single_moves: List<MoveSet> = List.filled_by(group_size, bit => MoveSet(1) << bit)
 
 // Item n has the positions of n's set bits.
 const set_bits: List<[u16; stride]> = List.filled_by(1 << stride, n => {
@@ -105,7 +107,12 @@ pub inline fn Selection.each_move(
   group: Group,
   visit: fn(Move, [Start<C.Node>], [u16]),
 ) {
-  each_bit(edit @moves, edit @chosen, (bit, chosen) => visit(group.moves[bit], @starts, chosen))
+  each_choice(
+    single_moves[..group.moves.size],
+    edit @moves,
+    edit @chosen,
+    (bit, chosen) => visit(group.moves[bit], @starts, chosen),
+  )
 }
 
 // Calls `visit` in order with each of these goals that the move leads into, and the goal before it.
@@ -137,8 +144,14 @@ inline fn each_where(count: Size, test: fn(Int) -> Bool, visit: fn(Int)) {
   }
 }
 
-// Calls `visit` for each bit that any of the sets has, with the indexes of those that have it.
-pub inline fn each_bit(edit sets: List<MoveSet>, edit scratch: List<u16>, visit: fn(Int, [u16])) {
+// Calls `visit` for each of the choices that any set has a move of. It passes the choice's index,
+// and the indexes of those sets.
+pub inline fn each_choice(
+  choices: [MoveSet],
+  edit sets: List<MoveSet>,
+  edit scratch: List<u16>,
+  visit: fn(Int, [u16]),
+) {
   require sets.size <= u16.max_value()
 
   size = sets.size
@@ -146,24 +159,23 @@ pub inline fn each_bit(edit sets: List<MoveSet>, edit scratch: List<u16>, visit:
   scratch.grow_to(sets.size, 0)
   var wanted: MoveSet = 0
   for set in sets { wanted |= set }
-  while wanted != 0 {
-    bit = wanted.trailing_zeros()
-    wanted &= wanted - 1
-    count = choose(sets, MoveSet(1) << bit, edit scratch)
-    visit(bit, scratch[..count])
+  for n, moves in choices {
+    if wanted & moves == 0 { continue }
+    count = choose(sets, moves, edit scratch)
+    visit(n, scratch[..count])
   }
 
   sets.truncate(size)
 }
 
-// Lists the indexes of the sets that have this move, and returns how many there are.
-simd fn choose(sets: [MoveSet], move: MoveSet, edit chosen: [u16]) -> Size {
+// Lists the indexes of the sets that have any of these moves, and returns how many there are.
+simd fn choose(sets: [MoveSet], moves: MoveSet, edit chosen: [u16]) -> Size {
   var count: Size = 0, first = [u16(0); stride]
   for at in 0..sets.size by stride {
     some_sets = sets[at..at + stride]
     var found: u32 = 0
     for k in 0..stride {
-      found |= if some_sets[k] & move == move { u32(1) << k } else { 0 }
+      found |= if some_sets[k] & moves != 0 { u32(1) << k } else { 0 }
     }
 
     var indexes = copy set_bits[found]

@@ -137,8 +137,10 @@ pub inline fn hits_in(guesses: [u32; pass_size], count: Int) -> u64 {
 
 inline fn first_bits(count: Int) -> u64 { u64.max_value() >> (pass_size - count) }
 
-// Gives back the room that was set aside for entries that never came.
-pub fn Table.trim(edit self) { @entries.shrink_to_fit() }
+// Gives back the room that was set aside for entries that never came, if it's worth a copy.
+pub fn Table.trim(edit self) {
+  if @entries.size < @capacity * 3 / 4 { @entries.shrink_to_fit() }
+}
 
 pub fn Table.into_entries(take self) -> List<T> { take @entries }
 
