@@ -5,7 +5,7 @@
 // move that isn't settled has to get past a Bloom filter before its goal is looked up.
 import ./coding { Coding, Placed }
 import ./filter { Filter }
-import ./moves { Group, Move, MoveSet }
+import ./moves { Family, Group, Move, MoveSet }
 import ./position { Lineup, lineup_hash, packed, shuffled }
 import ./shards { Outbox, Shards }
 import ./steps { Selection, Start }
@@ -37,7 +37,7 @@ pub type Guide<C: Coding> {
   routes: Map<u32, Shards<Route>>,  // by group
 }
 
-// A step that needs its goal looked up.
+// A start whose goal has to be looked up, for one of a group's sets of twins.
 type Doubt { start: u16, twins: u16 }
 
 // Scratch space, which can be used for one block after another.
@@ -54,8 +54,9 @@ pub fn Guide.new<C: Coding>(take goals: Shards<C.Goal>) -> Guide<C> {
   Guide { filter: Filter.of(goals), goals, routes: Map() }
 }
 
-// Says how many nodes this group's moves will be tried from.
-pub fn Guide.prepare(edit self, coding: C, group: Group, node_count: Int) {
+// Says how many nodes this family's moves will be tried from. It keeps no more routes than that, so
+// that a book with many figures still fits in about the search's room.
+pub fn Guide.prepare(edit self, coding: C, family: Family, node_count: Int) {
   if node_count < nodes_per_routed_goal * @goals.size() { return }
 
   var jobs = List<[C.Goal]>()
@@ -63,11 +64,15 @@ pub fn Guide.prepare(edit self, coding: C, group: Group, node_count: Int) {
     for part in own.entries.chunks(goals_per_job) { jobs.push(part) }
   }
 
-  found = shards.gather<Route, [C.Goal]>(jobs, u32.max_value(), (parts, edit outbox) => {
-    for goals in parts { add_routes(coding, goals, group, edit outbox) }
-  })
+  room = u32(node_count / family.groups.size)
+  for group in family.groups {
+    found = shards.gather<Route, [C.Goal]>(jobs, room, (parts, edit outbox) => {
+      for goals in parts { add_routes(coding, goals, group, edit outbox) }
+    })
 
-  if not found.has_overflowed() { @routes[group.id] = found }
+    if found.has_overflowed() { return }
+    @routes[group.id] = found
+  }
 }
 
 simd fn add_routes<C: Coding>(

@@ -42,7 +42,6 @@ pub type Search<C: Coding> {
 }
 
 pub fn Search.run<C: Coding>(take plan: Plan, take coding: C, room: u32, seed: Int) -> Search<C> {
-  finish = coding.finish()
   var search = Search<C> {
     plan,
     layers: [[[coding.opening()]]],
@@ -57,9 +56,7 @@ pub fn Search.run<C: Coding>(take plan: Plan, take coding: C, room: u32, seed: I
   search.room -= saved
 
   // The last of these is for the earliest stop that has any.
-  var goal_sets: List<Shards<C.Goal>> = [
-    shards.gather<C.Goal, C.Goal>([finish], 1, (_, edit outbox) => outbox.add(0, finish)),
-  ]
+  var goal_sets: List<Shards<C.Goal>> = [shards.only(search.coding.finish())]
   for gap in reverse 1..search.plan.stops.size - 1 {
     forward = search.blocks_before(search.layers.size)
     backward = search.blocks_after(goal_sets)
@@ -143,9 +140,8 @@ fn Search.share_of_room(self, layers_left: Size) -> u32 { u32(max(@room / layers
 fn Search.guide_to(self, take goals: Shards<C.Goal>) -> Guide<C> {
   var guide = Guide<C>.new(goals)
   for link in @plan.stops[@layers.size].earlier {
-    for group in @plan.families[link.beats].groups {
-      guide.prepare(@coding, group, @layers[link.stop].sum(nodes => nodes.size))
-    }
+    node_count = @layers[link.stop].sum(nodes => nodes.size)
+    guide.prepare(@coding, @plan.families[link.beats], node_count)
   }
 
   guide

@@ -64,6 +64,12 @@ pub fn gather<T: Entry + Plain, J>(
   shards
 }
 
+pub fn only<T: Entry + Plain>(entry: T) -> Shards<T> {
+  var own = Table<T>.new(1)
+  own.add_all([entry])
+  Shards { tables: [own] }
+}
+
 // It takes as many rounds at once as it can, if only the last of them could overflow a shard.
 fn Shards.take_in(edit self, outboxes: [Outbox<T>], per_round: Size, expected: Int) {
   var start = 0
