@@ -3,6 +3,7 @@ import ./moves { Group, Move, MoveSet }
 import ./position { Lineup, Position, Row }
 import ./table { Entry }
 
+// A node or a goal, each of which has one lineup.
 pub trait Placed { lineup(self) -> Lineup }
 
 // A node is a position, and the number of ways to reach it. Merging two nodes adds their ways.

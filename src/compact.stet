@@ -8,8 +8,8 @@ import ./coding { Coding, Counted, Placed }
 import ./moves { Group, Move, MoveSet }
 import ./plan { Plan }
 import ./position {
-  Lineup, Position, Row, facing_bits, is_zero, lane_count, unpacked, lineup_hash, lineup_of, packed,
-  position_hash, row_hash, shuffled,
+  Lineup, Position, Row, facing_bits, is_zero, lane_count, lineup_hash, lineup_of, position_hash,
+  row_hash, shuffled, unpacked,
 }
 import ./shuffle { Shuffle }
 import ./table { Entry, Table, mix }
@@ -253,9 +253,7 @@ pub Compact is Coding {
     pose = @poses[node.pose]
     var lanes = unpacked(node.lineup()), waits: Row = [0; lane_count]
     for k in 0..lane_count { lanes[k] |= pose.marks[k] & facing_bits }
-
-    // No wait is over the idle limit, so this never wraps.
-    for k in 0..lane_count { waits[k] = (pose.marks[k] & tick_bits) *% @tick }
+    for k in 0..lane_count { waits[k] = (pose.marks[k] & tick_bits) * @tick }
     Position { lanes, waits, shape: pose.shape }
   }
 
@@ -270,7 +268,7 @@ pub Compact is Coding {
     lanes_hash = mix(moved.load_le64(0) | pose.facings[0], moved.load_le64(8) | pose.facings[1])
     count = move.ways_after(node.ways()).le_bytes()
     (
-      CompactNode { dancers: packed(moved).le_bytes(), count, pose: id },
+      CompactNode { dancers: lineup_of(moved).le_bytes(), count, pose: id },
       position_hash(lanes_hash, move.shuffle.to_shape, pose.waits_hash),
     )
   }
@@ -289,11 +287,9 @@ pub Compact is Coding {
   inline fn before(self, goal: CompactGoal, move: Move) -> CompactGoal? {
     made = move.shuffle
     undo = @undos[move.id]
-
-    // The goal may follow the move, so this never wraps.
     var limits = goal.limits
     for k in 0..lane_count {
-      limits[k] = ((limits[k] -% undo.waited[k]) & undo.kept[k]) | undo.opened[k]
+      limits[k] = ((limits[k] - undo.waited[k]) & undo.kept[k]) | undo.opened[k]
     }
 
     dancers = shuffled(unpacked(goal.lineup()), made.target)
@@ -303,7 +299,7 @@ pub Compact is Coding {
       if is_zero(limits) { return none }
     }
 
-    CompactGoal { dancers: packed(dancers).le_bytes(), limits, shape: u8(made.from_shape) }
+    CompactGoal { dancers: lineup_of(dancers).le_bytes(), limits, shape: u8(made.from_shape) }
   }
 
   inline fn key_of(self, node: CompactNode) -> CompactGoal {

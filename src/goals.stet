@@ -3,25 +3,12 @@
 // merged, so one lookup tests a position. That lets in some positions that lead nowhere, which only
 // costs time, as the forward half goes on to the finish and drops them.
 import ./coding { Placed }
-import ./position {
-  Lineup, Position, Row, ShapeId, dancer_bits, is_zero, lane_count, lineup_hash, lineup_of,
-}
+import ./position { Lineup, Position, Row, ShapeId, lane_count, lineup_hash, lineup_of }
 import ./table { Entry }
 
 // A set of positions that all have the same dancers on the same spots. A lane has each facing that
 // will do, and its patience is the longest wait that its dancer may already have had.
 pub data Goal { lanes: Row, patience: Row, shape: ShapeId }
-
-pub inline fn Goal.has(self, position: Position) -> Bool {
-  var faults: Row = [0; lane_count]
-  for k in 0..lane_count {
-    faults[k] = ((position.lanes[k] ^ @lanes[k]) & dancer_bits)
-      | (position.lanes[k] & ~@lanes[k])
-      | position.waits[k].saturating_sub(@patience[k])
-  }
-
-  is_zero(faults) and position.shape == @shape
-}
 
 pub Goal is Placed {
   fn lineup(self) -> Lineup { lineup_of(@lanes) }

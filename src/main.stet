@@ -49,7 +49,7 @@ fn print_offer(offer: Offer) {
 }
 
 fn main() -> u8 {
-  cores.use_huge_pages()
+  cores.use_huge_pages()  // The search's tables are read at random.
   options = cli.read<Options>("setdance") catch e { return cli.report(e) }
   bytes = io.reader_or_stdin(options.file.path()).read_all() catch e {
     return stop(:bad_input, "{e}")

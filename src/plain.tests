@@ -98,7 +98,9 @@ pub fn PlainSearch.steps_from(self, block: PlainBlock) -> List<(Position, Size, 
   for made in @shuffles[block.link.beats] {
     for i in block.start..block.end {
       before = own.key_at(i)
-      if made.after(before) is some(after) { steps.push((before, made.figure, after, own[before])) }
+      if position_after(made, before) is some(after) {
+        steps.push((before, made.figure, after, own[before]))
+      }
     }
   }
 
@@ -159,9 +161,24 @@ fn PlainSearch.retreat(edit self, stop: Int, take blocks: List<PlainBlock>, room
   @goal_sets[stop] = found
 }
 
+// Returns none if the figure can't start from here, or would keep someone waiting too long.
+pub fn position_after(made: Shuffle, before: Position) -> Position? {
+  if not made.suits(before) or not made.gates.any(gate => gate.admits(before.lanes)) { return none }
+  made.apply(before)
+}
+
+pub fn is_within(position: Position, goal: Goal) -> Bool {
+  for k, lane in position.lanes {
+    has_facing = lane & ~goal.lanes[k] == 0
+    if not has_facing or position.waits[k] > goal.patience[k] { return false }
+  }
+
+  lineup(position.lanes, position.shape) == lineup(goal.lanes, goal.shape)
+}
+
 fn includes(guide: Goals, position: Position) -> Bool {
   key = lineup(position.lanes, position.shape)
-  guide[shard_of(lineup_hash(key), guide.size)].get(key) is some(goal) and goal.has(position)
+  guide[shard_of(lineup_hash(key), guide.size)].get(key) is some(goal) and is_within(position, goal)
 }
 
 fn lineup(lanes: Row, shape: ShapeId) -> (Row, ShapeId) {

@@ -1,4 +1,5 @@
 import ./model { Scene, random_book }
+import ./plain { is_within, position_after }
 import ./samples { book_of, two_couples }
 
 fn Shapes.position_in(edit self, scene: Scene, counts_waits: Bool) -> Position {
@@ -21,10 +22,10 @@ test "a shuffle does what its figure does, dancer by dancer" (seed: Int, choices
   for choice in choices {
     figure = sample.figures[Int(choice) % sample.figures.size].value
     before = shapes.position_in(scene, counts_waits)
-    expect finish.has(before) == scene.is_in(sample.finish)
+    expect is_within(before, finish) == scene.is_in(sample.finish)
 
     after = if shapes.shuffle_of(0, figure, sample.idle_limit) is some(made) {
-      made.after(before)
+      position_after(made, before)
     } else {
       none
     }
@@ -44,11 +45,11 @@ test "a wait can reach the largest limit, and doesn't wrap past it" {
   men_change = shuffles[2]
   var now = opening
   for _ in 0..3 {
-    now = men_change.after(now) else panic("255 beats are allowed")
+    now = position_after(men_change, now) else panic("255 beats are allowed")
   }
 
   expect now.waits[..4] == [0, 0, 255, 255]
-  expect men_change.after(now) is none
+  expect position_after(men_change, now) is none
 }
 
 test "a figure that's longer than the limit is left out, unless everybody dances it" {
@@ -62,7 +63,7 @@ test "going back from a goal loses no position that leads to it" (seed: Int, cho
   var positions: List<Position> = [opening], path = List<Shuffle>()
   for choice in choices {
     made = shuffles.get(Int(choice) % 6) else continue
-    positions.push(made.after(positions[path.size]) else continue)
+    positions.push(position_after(made, positions[path.size]) else continue)
     path.push(made)
   }
 
@@ -70,7 +71,7 @@ test "going back from a goal loses no position that leads to it" (seed: Int, cho
   var goal = Goal { lanes: end.lanes, patience: end.waits, shape: end.shape }
   for n, made in reverse path {
     goal = made.before(goal) else panic("the way back is blocked")
-    expect goal.has(positions[n])
+    expect is_within(positions[n], goal)
   }
 }
 
@@ -89,5 +90,5 @@ test "going back rules out the wrong facings, the wrong dancers and too long a w
   var turned = copy finish
   turned.lanes[0] ^= facing_bit(:down) | facing_bit(:left)
   expect cross.before(turned) is none
-  expect not changed.has(opening)
+  expect not is_within(opening, changed)
 }

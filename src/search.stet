@@ -21,7 +21,8 @@ import ./table { Entry }
 // so this decides which cards a seed gives.
 const block_work = 8192
 
-// At 48 to 64 bytes for each position or goal, this is about a gigabyte.
+// At 18 to 31 bytes for each position or goal, this is about 400 MB. The wide coding takes twice
+// that.
 pub const default_room: u32 = 16_000_000
 
 // A count stops here, and then means "at least this many".
@@ -128,7 +129,7 @@ fn runs_of(link: Link, shard_sizes: [Int], step: Size) -> List<Block> {
   blocks
 }
 
-// Returns how many shuffles these blocks will try.
+// Returns how many pairs of an entry and a figure these blocks have.
 fn Search.work_in(self, blocks: [Block]) -> Int {
   blocks.sum(block => (block.end - block.start) * @plan.families[block.link.beats].figure_count)
 }

@@ -74,13 +74,6 @@ pub inline fn Shuffle.apply(self, before: Position) -> Position {
   Position { lanes, waits, shape: @to_shape }
 }
 
-// Returns the position after the figure, or none if it can't start from here or would keep someone
-// waiting too long.
-pub inline fn Shuffle.after(self, before: Position) -> Position? {
-  if not @suits(before) or not @gates.any(gate => gate.admits(before.lanes)) { return none }
-  @apply(before)
-}
-
 // Returns who stood in each lane before the figure, or none if it can't have left them with these
 // facings and waits.
 pub inline fn Shuffle.lineup_before(self, after: Position) -> Lineup? {

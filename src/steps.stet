@@ -1,6 +1,6 @@
-// Finds which moves can be danced from which of a block's nodes. It works out a set of moves for
-// each node, and then turns those into a list of nodes for each move. So the loops that apply the
-// shuffles only see those that are allowed, and have no branch to mispredict.
+// Finds which moves can be danced from which of a block's nodes, or into its goals. It works out a
+// set of moves for each node, and then turns those into a list of nodes for each move. So the loops
+// that apply the shuffles only see those that are allowed, and have no branch to mispredict.
 import ./coding { Coding, Placed }
 import ./moves { Group, Move, MoveSet, group_size }
 import ./position { Row, is_zero, unpacked }
@@ -170,7 +170,9 @@ pub inline fn each_choice(
 
 // Lists the indexes of the sets that have any of these moves, and returns how many there are.
 simd fn choose(sets: [MoveSet], moves: MoveSet, edit chosen: [u16]) -> Size {
-  var count: Size = 0, first = [u16(0); stride]
+  require sets.size <= 1 << 16
+
+  var count: Size = 0
   for at in 0..sets.size by stride {
     some_sets = sets[at..at + stride]
     var found: u32 = 0
@@ -179,8 +181,7 @@ simd fn choose(sets: [MoveSet], moves: MoveSet, edit chosen: [u16]) -> Size {
     }
 
     var indexes = copy set_bits[found]
-    for k in 0..stride { indexes[k] +%= first[k] }
-    for k in 0..stride { first[k] +%= stride }
+    for k in 0..stride { indexes[k] |= u16(at) }
     chosen[count..count + stride].copy_from(indexes)
     count += found.count_ones()
   }

@@ -4,13 +4,12 @@
 //
 // A large table isn't in the cache, so it works on many keys at once. Each pass over them starts
 // fetching what the next pass will read, and has no branch that's hard to predict.
-
 import masks
 
 const bucket_size = 8
 const empty: u32 = 0
 
-// A bucket is fetched this many keys ahead of its turn.
+// While the table grows, a bucket is fetched this many keys ahead of its turn.
 const prefetch_distance = 24
 
 // The passes take this many keys at a time, so that a u64 has a bit for each.
@@ -51,7 +50,8 @@ pub fn Table.new<T: Entry + Plain>(room: u32) -> Table<T> {
   }
 }
 
-// Mixes two words so that each of their bits affects both ends of the result.
+// Mixes two words so that each of their bits affects both ends of the result. It chooses shards
+// too, so a change here would change which cards a seed gives.
 pub inline fn mix(a: u64, b: u64) -> u64 {
   x = a ^ 0x9e37_79b9_7f4a_7c15
   y = b ^ 0xd6e8_feb8_6659_fd93
@@ -62,6 +62,7 @@ pub fn Table.room_left(self) -> Int { Int(@room) - @entries.size }
 
 // If it has to grow, it grows to `expected` entries at once.
 pub simd fn Table.add_all(edit self, batch: [T], expected: Int = 0) {
+  // Half of `hashes` is for this pass and half for the next, and they swap each time.
   var hashes = [u64(0); 2 * pass_size], guesses = [u32(0); pass_size]
   for i, key in batch.first_items(pass_size) {
     hashes[i] = key.key_hash()
@@ -82,6 +83,7 @@ pub simd fn Table.add_all(edit self, batch: [T], expected: Int = 0) {
       @prefetch(hash)
     }
 
+    // Merges can come in any order, but new keys have to be added in theirs.
     var hits = hits_in(guesses, keys.size), misses = hits ^ first_bits(keys.size)
     while hits != 0 {
       i = hits.trailing_zeros()
