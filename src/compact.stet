@@ -8,8 +8,8 @@ import ./coding { Coding, Counted, Placed }
 import ./moves { Group, Move, MoveSet }
 import ./plan { Plan }
 import ./position {
-  Lineup, Position, Row, facing_bits, is_zero, lane_count, lineup_hash, lineup_of, position_hash,
-  row_hash, shuffled, unpacked,
+  Lineup, Position, Row, facing_bits, is_zero, lane_count, lineup_hash, lineup_of, packed,
+  position_hash, row_hash, shuffled, unpacked,
 }
 import ./shuffle { Shuffle }
 import ./table { Entry, Table, mix }
@@ -268,7 +268,7 @@ pub Compact is Coding {
     lanes_hash = mix(moved.load_le64(0) | pose.facings[0], moved.load_le64(8) | pose.facings[1])
     count = move.ways_after(node.ways()).le_bytes()
     (
-      CompactNode { dancers: lineup_of(moved).le_bytes(), count, pose: id },
+      CompactNode { dancers: packed(moved).le_bytes(), count, pose: id },
       position_hash(lanes_hash, move.shuffle.to_shape, pose.waits_hash),
     )
   }
@@ -299,7 +299,7 @@ pub Compact is Coding {
       if is_zero(limits) { return none }
     }
 
-    CompactGoal { dancers: lineup_of(dancers).le_bytes(), limits, shape: u8(made.from_shape) }
+    CompactGoal { dancers: packed(dancers).le_bytes(), limits, shape: u8(made.from_shape) }
   }
 
   inline fn key_of(self, node: CompactNode) -> CompactGoal {

@@ -6,7 +6,7 @@
 import ./coding { Coding, Placed }
 import ./filter { Filter }
 import ./moves { Family, Group, Move, MoveSet }
-import ./position { Lineup, lineup_hash, lineup_of, shuffled }
+import ./position { Lineup, lineup_hash, packed, shuffled }
 import ./shards { Outbox, Shards }
 import ./steps { Selection, Start }
 import ./table { Entry, mix }
@@ -199,7 +199,7 @@ simd fn hash_lineups<N>(
   require hashes.size == chosen.size
 
   for i, start in chosen {
-    lineup = lineup_of(shuffled(starts[start].dancers, move.shuffle.source))
+    lineup = packed(shuffled(starts[start].dancers, move.shuffle.source))
     hashes[i] = lineup_hash(lineup, move.shuffle.to_shape)
     filter.prefetch(hashes[i])
   }

@@ -28,6 +28,11 @@ pub inline fn lineup_of(lanes: Row) -> Lineup {
   (lanes.load_le64(0) & eight_dancers) | ((lanes.load_le64(8) & eight_dancers) << 4)
 }
 
+// This gives the same with no masks, for lanes that have just their dancers.
+pub inline fn packed(dancers: Row) -> Lineup {
+  dancers.load_le64(0) | dancers.load_le64(8).rotate_left(4)
+}
+
 // Returns lanes that have just their dancers.
 pub inline fn unpacked(lineup: Lineup) -> Row {
   var lanes: Row = [0; lane_count]
