@@ -24,6 +24,13 @@ test "a figure may start from any formation that it allows, and no other" {
   expect replay("Change and fall back, Set, Set") fails :formation
 }
 
+test "if the set is in several of a figure's formations, the card names the first listed" {
+  (first, second) = each(("proper", "anyhow"), ("anyhow", "proper"))
+  text = two_couples.replace("from proper, improper", "from improper, {first}, {second}")
+    + "\nformation anyhow\n  * . *\n  * . *"
+  expect replay("Set, Set, Men change, Women change", text).formation_before(0).name == first
+}
+
 test "the figures have to fill each phrase" {
   dance = "Step in, Change and fall back, Set"
   expect replay(dance) fails :phrasing

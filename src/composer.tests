@@ -1,4 +1,4 @@
-import ./model { all_dances, random_book }
+import ./model { all_dances, random_book, random_wide_book, slowed }
 import ./printing
 import ./samples { book_of, dance_of, two_couples }
 
@@ -12,11 +12,7 @@ test "a dance is scored by its repeats, its meetings and its standing" {
   expect score("Set, Step in, Change and fall back") == (0, -12, 8)
 }
 
-test "the offer has as many cards as were asked for or fit, the liveliest first" (
-  seed: Int,
-  count: u8,
-) {
-  sample = Frozen.of(random_book(seed))
+fn expect_best_of_all(sample: Frozen<Book>, count: u8, seed: Int) {
   fitting = all_dances(sample.value)
   offer = compose(sample, Request { count, seed, room: search.default_room }) catch _ {
     expect fitting.is_empty()
@@ -35,4 +31,40 @@ test "the offer has as many cards as were asked for or fit, the liveliest first"
   for card in offer.cards.first_items(2) {
     expect printing.card_text(card).starts_with("Phrase 1\n")
   }
+}
+
+test "the offer has as many cards as were asked for or fit, the liveliest first" (
+  seed: Int,
+  count: u8,
+) {
+  expect_best_of_all(Frozen.of(random_book(seed)), count, seed)
+}
+
+test "so it has in slower music, where waits go up by several beats" (seed: Int, times: u8) {
+  expect_best_of_all(Frozen.of(slowed(random_book(seed), 2 + times % 50)), 3, seed)
+}
+
+test "so it has for a book that needs the wide coding" (seed: Int, count: u8) {
+  expect_best_of_all(Frozen.of(random_wide_book(seed)), count, seed)
+}
+
+// Without this, the test above could pass on books that are compact, or have no dance.
+test "the random wide books aren't compact, and many of them have several dances" {
+  samples = List.filled_by(40, seed => random_wide_book(seed))
+  for sample in samples {
+    plan = Plan.of(sample) catch _ { continue }
+    expect Compact.of(plan) is none
+  }
+
+  expect samples.count(sample => all_dances(sample).size > 1) >= 10
+}
+
+// Two one-beat figures fill 11 beats in 2,048 ways.
+test "there are as many different cards as were asked for, even if that's more than the pool" {
+  figures = "figure Clap\n  beats 1\n  A => A\nfigure Stamp\n  beats 1\n  A => A"
+  sample = book_of("music 11\nopening\n  1W^\nfinish\n  1W\n{figures}")
+  count = each(1000, 1001, 2048, 2049)
+  cards = compose(sample, Request { count, seed: 1, room: search.default_room }).cards
+  expect cards.size == min(count, 2048)
+  expect Set.of(cards.map(card => card.dance.map(figure => figure.name))).size == cards.size
 }

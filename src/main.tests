@@ -38,6 +38,20 @@ test "it prints cards for the dances that fit" with scenarios {
   })
 }
 
+test "the count is given for one dance, for a wide book, and for too many to count" with scenarios {
+  figures = "figure Rest\n  beats 3\n  - => -\nfigure Clap\n  beats 2\n  A => A"
+  solo = "opening\n  1W^\nfinish\n  1W\n{figures}\n"
+  (music, found) = each(
+    ("music 2", "1 dance"),
+    ("music 48\nidle 48", "299,426 dances"),
+    ("music 200", "more dances than can be counted"),
+  )
+
+  with_tool(() => {
+    expect run_command("-", input: solo + music).stdout.starts_with("Found {found}.\n\n=== Dance 1")
+  })
+}
+
 test "a seed chooses among the dances" with scenarios {
   with_tool(() => {
     write_file("long", two_couples.replace("music 8 8", "music 16 16 16"))

@@ -1,7 +1,7 @@
 // The plain version of the search, written from the rules with no vectors, and random books to
 // compare the two on.
 import random { Rng }
-import ./book { Beats, Book, Dancer, DancerId, Figure, Formation, Part, Place }
+import ./book { Beats, Book, Dancer, DancerId, Figure, Formation, IdleLimit, Part, Place }
 import ./floor { Facing, Floor, Spot, Stance }
 
 // These are short enough for every sequence of figures to be tried.
@@ -121,6 +121,31 @@ fn random_finish(edit rng: Rng, book: Book) -> Formation {
   })
 
   Formation { name: "finish", places: places.sorted_by(place => place.spot) }
+}
+
+// Returns the book in slower music, where each beat has become several. The same dances fit.
+pub fn slowed(book: Book, times: Beats) -> Book {
+  Book {
+    ..book,
+    phrases: book.phrases.map(phrase => Beats(phrase * times)),
+    idle_limit: book.idle_limit.map(limit => IdleLimit(limit * times + times - 1)),
+    figures: book.figures.map(figure => {
+      Frozen.of(Figure { ..figure.value, beats: figure.beats * times })
+    }),
+  }
+}
+
+// Returns a random book that needs the wide coding. Its rests of 15 and 16 beats are too few to
+// fill a phrase, but they make each beat a tick, and its idle limit is at least 16 of those.
+pub fn random_wide_book(seed: Int) -> Book {
+  var made = slowed(random_book(seed), 17)
+  made.idle_limit = made.idle_limit else book.max_idle_limit
+  for beats in 15..17 {
+    rest = Figure { ..made.figures[0].value, name: "Rest {beats}", beats, parts: [], meetings: [] }
+    made.figures.push(Frozen.of(rest))
+  }
+
+  made
 }
 
 // Tries every sequence of figures, and returns those that fit, as positions in the book.
