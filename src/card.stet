@@ -67,12 +67,28 @@ pub fn Card.replay(book: Frozen<Book>, dance: [Frozen<Figure>]) -> Card {
 
 // Returns the first of its formations that the dancers are in as figure n begins.
 pub fn Card.formation_before(self, n: Size) -> read Formation {
+  require n < @dance.size
+  claim any i, formation in @dance[n].formations {
+    result == formation
+      and rules.ends_in(@book.value, @dance[..n], formation)
+      and every earlier in @dance[n].formations[..i] {
+        not rules.ends_in(@book.value, @dance[..n], earlier)
+      }
+  }
+
   @dance[n].formations.first_where(formation => stand_in(@tracks, n, formation))
     else panic("a card's figures start from formations that they allow")
 }
 
 // Returns the groups of dancers who meet in figure n.
 pub fn Card.meetings(self, n: Size) -> List<List<DancerId>> {
+  require n < @dance.size
+  claim result.size == @dance[n].meetings.size and every i, spots in @dance[n].meetings {
+    result[i].size == spots.size and every k, spot in spots {
+      rules.stands_on(@book.value, @dance[..n], result[i][k], spot)
+    }
+  }
+
   @dance[n].meetings.map(spots => {
     spots.map(
       spot => @dancer_on(n, spot) else panic("a figure starts with someone on each of its spots")
@@ -82,23 +98,134 @@ pub fn Card.meetings(self, n: Size) -> List<List<DancerId>> {
 
 // Returns who is on this spot after n figures.
 pub fn Card.dancer_on(self, n: Size, spot: Spot) -> DancerId? {
+  require n <= @dance.size
+  claim every id in 0..@book.dancers.size {
+    (result is some(found) and found == id) == rules.stands_on(@book.value, @dance[..n], id, spot)
+  }
+
+  claim if result is some(id) { id < @book.dancers.size }
+
   DancerId(try @tracks.find_where(track => track.stances[n].spot == spot))
 }
 
 // Returns the dancers whom each one meets, in the order that they first do.
 pub fn Card.acquaintances(self) -> List<List<DancerId>> {
-  var met = @tracks.map(_ => List<DancerId>())
-  for n in 0..@dance.size {
-    for group in @meetings(n) {
-      for id in group {
-        for other in group {
-          if other != id { met[id].push_unique(other) }
-        }
-      }
+  claim result.size == @book.dancers.size
+  claim every id, met in result {
+    every other: DancerId {
+      met.has(other) == any n in 0..@dance.size { rules.meet_in(@book.value, @dance, n, id, other) }
     }
   }
 
+  // Nobody is listed twice, which would also count twice when the cards are ranked.
+  claim every met in result { has_no_repeats(met) }
+
+  var met = @tracks.map(_ => List<DancerId>())
+  for n in 0..@dance.size {
+    invariant met.size == @tracks.size and every own in met { has_no_repeats(own) }
+    invariant every id in 0..met.size {
+      every other: DancerId {
+        met[id].has(other) == any m in 0..n { rules.meet_in(@book.value, @dance, m, id, other) }
+      }
+    }
+
+    groups = @meetings(n)
+    prove every id in 0..met.size {
+      every other: DancerId {
+        are_together(groups, id, other) == rules.meet_in(@book.value, @dance, n, id, other)
+      }
+    } by {
+      together_is_meeting(self, n, groups, id, other)
+    }
+
+    introduce(edit met, groups)
+  }
+
   met
+}
+
+spec fn has_no_repeats(ids: [DancerId]) -> Bool {
+  every j in 0..ids.size {
+    every i in 0..j { ids[i] != ids[j] }
+  }
+}
+
+spec fn are_together(groups: [List<DancerId>], a: Int, b: Int) -> Bool {
+  a != b and any group in groups { group.any(id => id == a) and group.any(id => id == b) }
+}
+
+proof fn together_is_meeting(card: Card, n: Size, groups: [List<DancerId>], a: Int, b: Int) {
+  require n < card.dance.size
+  require groups.size == card.dance[n].meetings.size and every i, spots in card.dance[n].meetings {
+    groups[i].size == spots.size and every k, spot in spots {
+      rules.stands_on(card.book.value, card.dance[..n], groups[i][k], spot)
+    }
+  }
+
+  claim are_together(groups, a, b) == rules.meet_in(card.book.value, card.dance, n, a, b)
+
+  prove every i, spots in card.dance[n].meetings {
+    every id in 0..card.book.dancers.size {
+      groups[i].any(own => own == id)
+        == spots.any(spot => rules.stands_on(card.book.value, card.dance[..n], id, spot))
+    }
+  }
+}
+
+// Adds to each dancer's list the others who are in a group with them.
+fn introduce(edit met: List<List<DancerId>>, groups: [List<DancerId>]) {
+  claim met.size == (old met).size
+  claim every id in 0..met.size {
+    every other: DancerId {
+      met[id].has(other) == ((old met)[id].has(other) or are_together(groups, id, other))
+    }
+  }
+
+  claim every id in 0..met.size {
+    if has_no_repeats((old met)[id]) { has_no_repeats(met[id]) }
+  }
+
+  for i, group in groups {
+    invariant met.size == (old met).size
+    invariant every a in 0..met.size {
+      if has_no_repeats((old met)[a]) { has_no_repeats(met[a]) }
+    }
+
+    invariant every a in 0..met.size {
+      every b: DancerId {
+        met[a].has(b) == ((old met)[a].has(b) or are_together(groups[..i], a, b))
+      }
+    }
+
+    spec before = met
+    for k, id in group {
+      invariant met.size == before.size
+      invariant every a in 0..met.size {
+        if has_no_repeats(before[a]) { has_no_repeats(met[a]) }
+      }
+
+      invariant every a in 0..met.size {
+        every b: DancerId {
+          met[a].has(b)
+            == (before[a].has(b) or (a != b and group[..k].any(own => own == a) and group.has(b)))
+        }
+      }
+
+      add_others(edit met[id], id, group)
+    }
+  }
+}
+
+fn add_others(edit met: List<DancerId>, id: DancerId, group: [DancerId]) {
+  claim every other: DancerId {
+    met.has(other) == ((old met).has(other) or (other != id and group.has(other)))
+  }
+
+  claim if has_no_repeats(old met) { has_no_repeats(met) }
+
+  for other in group {
+    if other != id { met.push_unique(other) }
+  }
 }
 
 pub fn Card.longest_wait(self, id: DancerId) -> Int {
@@ -119,8 +246,15 @@ pub fn Card.longest_wait(self, id: DancerId) -> Int {
 
 // Adds up all of a dancer's waits.
 pub fn Card.idle_beats(self, id: DancerId) -> Int {
+  require id < @tracks.size
+  claim result == rules.idle_beats_after(@book.dancers[id].opening, @dance)
+
   var total = 0
   for n, figure in @dance {
+    invariant total == rules.idle_beats_after(@book.dancers[id].opening, @dance[..n])
+
+    prove @dance[..n + 1][..n] == @dance[..n]
+    prove @tracks[id].waits[n + 1] == rules.wait_after(@book.dancers[id].opening, @dance[..n + 1])
     if @tracks[id].waits[n + 1] > 0 { total += figure.beats }
   }
 

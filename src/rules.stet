@@ -1,7 +1,7 @@
 // The rules that a dance has to keep, as plainly as they can be put. Only claims use these. A dance
 // is a list of figures, and `dance[..n]` is how far it has got after n of them.
 import ./book { Book, Figure, Formation }
-import ./floor { Stance }
+import ./floor { Spot, Stance }
 
 // Where a dancer who opened at `opening` stands once these figures have been danced.
 pub spec fn stance_after(opening: Stance, dance: [Frozen<Figure>]) -> Stance {
@@ -13,10 +13,33 @@ pub spec fn stance_after(opening: Stance, dance: [Frozen<Figure>]) -> Stance {
 
 // How many beats it has then been since that dancer last had a part.
 pub spec fn wait_after(opening: Stance, dance: [Frozen<Figure>]) -> Int {
+  claim result >= 0
+
   figure = dance.last() else return 0
   earlier = dance[..dance.size - 1]
   if figure.parts.any(part => part.from == stance_after(opening, earlier).spot) { return 0 }
   wait_after(opening, earlier) + figure.beats
+}
+
+// How many beats that dancer has then spent without a part, in all.
+pub spec fn idle_beats_after(opening: Stance, dance: [Frozen<Figure>]) -> Int {
+  figure = dance.last() else return 0
+  earlier = dance[..dance.size - 1]
+  has_part = figure.parts.any(part => part.from == stance_after(opening, earlier).spot)
+  idle_beats_after(opening, earlier) + if has_part { 0 } else { figure.beats }
+}
+
+// That spot is where this dancer then stands.
+pub spec fn stands_on(book: Book, dance: [Frozen<Figure>], id: Int, spot: Spot) -> Bool {
+  0 <= id < book.dancers.size and stance_after(book.dancers[id].opening, dance).spot == spot
+}
+
+// As figure n begins, these two stand on spots of one of its meetings.
+pub spec fn meet_in(book: Book, dance: [Frozen<Figure>], n: Int, a: Int, b: Int) -> Bool {
+  0 <= n < dance.size and a != b and any spots in dance[n].meetings {
+    spots.any(spot => stands_on(book, dance[..n], a, spot))
+      and spots.any(spot => stands_on(book, dance[..n], b, spot))
+  }
 }
 
 // Everybody then stands on a spot of the formation that's open to them, facing a way it allows.
