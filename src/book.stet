@@ -42,3 +42,62 @@ pub data Book {
   idle_limit: IdleLimit?,
   figures: List<Frozen<Figure>>,
 } where 1 <= dancers.size <= max_dancers
+
+// The reader only returns such books, and the search relies on that.
+pub spec fn Book.is_well_formed(self) -> Bool {
+  are_rising(@dancers.map(dancer => dancer.opening.spot))
+    and @dancers.all_distinct(dancer => dancer.name)
+    and @finish.is_finish_for(@dancers.size)
+    and @phrases.size > 0
+    and @figures.all_distinct(figure => figure.name)
+    and every figure in @figures { figure.is_for(@dancers.size) }
+}
+
+// These are different spots, in reading order.
+pub spec fn are_rising(spots: [Spot]) -> Bool {
+  every j in 0..spots.size {
+    every i in 0..j { spots[i] < spots[j] }
+  }
+}
+
+pub spec fn Formation.spots(self) -> [Spot] { @places.map(place => place.spot) }
+
+// Each of that many dancers has one place, and nobody shares it.
+pub spec fn Formation.is_finish_for(self, size: Int) -> Bool {
+  @places.size == size
+    and are_rising(@spots())
+    and (every place in @places { place.dancers.size == 1 and place.dancers[0] < size })
+    and @places.all_distinct(place => place.dancers)
+}
+
+pub spec fn Figure.spots(self) -> [Spot] {
+  if @formations.first() is some(formation) { formation.spots() } else { [] }
+}
+
+// It starts from that many spots, and only those who have a part in it meet.
+pub spec fn Figure.is_for(self, size: Int) -> Bool {
+  @spots().size == size
+    and are_rising(@spots())
+    and (every formation in @formations { formation.spots() == @spots() })
+    and keep_apart(@parts, @spots())
+    and every spots in @meetings { is_meeting(spots, @parts) }
+}
+
+// Each part starts on its own one of the spots, and ends where nobody else ends or stands idle.
+pub spec fn keep_apart(parts: [Part], spots: [Spot]) -> Bool {
+  parts.all_distinct(part => part.from)
+    and parts.all_distinct(part => part.to)
+    and every part in parts {
+      spots.has(part.from) and (not spots.has(part.to) or has_part(parts, part.to))
+    }
+}
+
+pub spec fn has_part(parts: [Part], spot: Spot) -> Bool {
+  any part in parts { part.from == spot }
+}
+
+pub spec fn is_meeting(spots: [Spot], parts: [Part]) -> Bool {
+  spots.size >= 2
+    and spots.all_distinct(spot => spot)
+    and every spot in spots { has_part(parts, spot) }
+}

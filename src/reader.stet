@@ -2,8 +2,10 @@
 // first column, and has the indented lines below it.
 part reader_figures
 
-import ./book { Beats, Book, Dancer, DancerId, Figure, Formation, IdleLimit, Part, Place }
-import ./drawing { Line, Mark, Mistake }
+import ./book {
+  Beats, Book, Dancer, DancerId, Figure, Formation, IdleLimit, Part, Place, are_rising,
+}
+import ./drawing { Line, Mark, Mistake, spots_of }
 import ./floor { Facing, Floor, Spot, Stance, max_dancers }
 
 const digits = ascii_set("0123456789")
@@ -18,6 +20,8 @@ type Entry { keyword: Keyword, heading: Line, value: Text, body: List<Line> }
 type Company { floor: Floor, dancers: List<Dancer> } where 1 <= dancers.size <= max_dancers
 
 pub fn read(text: Str) -> Book {
+  claim if succeeds { result.is_well_formed() }
+
   entries = split_entries(text.trim_prefix("\u{feff}"))
   company = read_opening(required(entries, :opening))
   Book {
@@ -93,11 +97,19 @@ fn Entry.only_rows(self) -> [Line] {
 }
 
 fn read_beats(line: Line, word: Str) -> Beats {
+  claim if succeeds { word.to_int() == result }
+
   if word.to_int() is some(number) and Beats.of(number) is some(beats) { return beats }
   fail line.mistake("`{word}` should be a number of beats, from 1 to {book.max_beats}")
 }
 
 fn read_music(entry: Entry) -> List<Beats> {
+  claim if succeeds {
+    result.size > 0
+      and result.size == entry.value.word_list().size
+      and every i, word in entry.value.word_list() { parsed_int(word) == result[i] }
+  }
+
   phrases = entry.only_value().words().map(word => read_beats(entry.heading, word))
   if phrases.is_empty() {
     fail entry.heading.mistake("give the beats of each phrase, as in `music 16 16`")
@@ -111,6 +123,8 @@ fn read_music(entry: Entry) -> List<Beats> {
 }
 
 fn read_idle_limit(entry: Entry) -> IdleLimit {
+  claim if succeeds { entry.value.to_int() == result }
+
   if entry.only_value().to_int() is some(number) and IdleLimit.of(number) is some(limit) {
     return limit
   }
@@ -123,12 +137,31 @@ fn read_idle_limit(entry: Entry) -> IdleLimit {
 // Splits a name such as 12M into its couple and its role, either of which may be empty. Returns
 // none if it isn't some digits and then some capitals.
 fn split_name(name: Str) -> (Str, Str)? {
+  claim if result is some((couple, role)) {
+    name.bytes == couple.bytes + role.bytes
+      and couple.bytes.all(byte => byte is '0'..='9')
+      and role.bytes.all(byte => byte is 'A'..='Z')
+  }
+
   role_at = name.bytes.skip(0, digits)
   if name.bytes.skip(role_at, capitals) != name.size { return none }
   (name[..role_at], name[role_at..])
 }
 
 fn read_opening(entry: Entry) -> Company {
+  claim if succeeds {
+    are_rising(result.dancers.map(dancer => dancer.opening.spot))
+  }
+
+  claim if succeeds { result.dancers.all_distinct(dancer => dancer.name) }
+
+  // The dancers are those who are drawn.
+  claim if succeeds {
+    drawing.read(entry.heading, entry.body, result.floor) returns marks
+      and marks.size == result.dancers.size
+      and every id, dancer in result.dancers { is_drawn_as(dancer, marks[id]) }
+  }
+
   rows = entry.only_rows()
   floor = drawing.measure(rows)
   var dancers = List<Dancer>()
@@ -153,8 +186,19 @@ fn read_opening(entry: Entry) -> Company {
   Company { floor, dancers }
 }
 
+spec fn is_drawn_as(dancer: Dancer, mark: Mark) -> Bool {
+  mark.name == dancer.name
+    and mark.spot == dancer.opening.spot
+    and mark.facings == [dancer.opening.facing]
+}
+
 // Reads a drawing that has to show everybody.
 fn Company.read_marks(self, heading: Line, rows: [Line]) -> List<Mark> {
+  claim if succeeds { result == drawing.read(heading, rows, @floor) }
+  claim if succeeds {
+    result.size == @dancers.size and are_rising(spots_of(result))
+  }
+
   marks = drawing.read(heading, rows, @floor)
   if marks.size != @dancers.size {
     fail heading.mistake(
@@ -170,7 +214,28 @@ fn allowed_facings(mark: Mark) -> List<Facing> {
   if mark.facings.is_empty() { copy Facing.all } else { mark.facings }
 }
 
+spec fn allows(mark: Mark, facing: Facing) -> Bool {
+  mark.facings.is_empty() or mark.facings.has(facing)
+}
+
+// The place is where the mark is, and takes the facings that it does.
+spec fn is_placed_as(place: Place, mark: Mark) -> Bool {
+  place.spot == mark.spot
+    and every facing: Facing { place.facings.has(facing) == allows(mark, facing) }
+}
+
 fn Company.read_finish(self, entry: Entry) -> Formation {
+  claim if succeeds { result.is_finish_for(@dancers.size) }
+
+  // Each place is for the dancer who's drawn there.
+  claim if succeeds {
+    drawing.read(entry.heading, entry.body, @floor) returns marks
+      and marks.size == result.places.size
+      and every i, place in result.places {
+        is_placed_as(place, marks[i]) and @dancers[place.dancers[0]].name == marks[i].name
+      }
+  }
+
   var places = List<Place>()
   for mark in @read_marks(entry.heading, entry.only_rows()) {
     id: DancerId = @dancers.find_where(dancer => dancer.name == mark.name)
