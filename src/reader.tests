@@ -1,3 +1,6 @@
+import random { Rng }
+import ./model { random_book }
+
 const sample = """
   # Two couples change places.
   music 8 16
@@ -189,4 +192,93 @@ test "a damaged file is read or refused" (position: u16, new_byte: u8?) {
     expect not e.message.is_empty()
     return
   }
+}
+
+fn arrows_of(facings: [Facing]) -> Text { facings.map(facing => facing.arrow).join("") }
+
+// Returns a drawing's rows. It takes the word for each spot that isn't empty.
+fn rows_of(floor: Floor, words: Map<Spot, Text>) -> List<Text> {
+  List.filled_by(floor.rows, row => {
+    List
+      .filled_by(floor.columns, column => copy words.get(row * floor.columns + column) else ".")
+      .join(" ")
+  })
+}
+
+fn entry_text(heading: Str, lines: [Text]) -> Text {
+  "{heading}\n{lines.map(line => "  {line}\n").join("")}"
+}
+
+// A file can't name just any set of dancers, so this gives each place a set that it can.
+fn write_formation(edit formation: Formation, floor: Floor, edit rng: Rng) -> Text {
+  everyone = List.filled_by(formation.places.size, id => DancerId(id))
+  var words = Map<Spot, Text>()
+  for edit place in formation.places {
+    one = rng.below(everyone.size)
+    (couple, role) = ("{one / 2 + 1}", ["M", "W"][one % 2])
+    (name, dancers) = match rng.below(4) {
+      0 => ("{couple}{role}", everyone.filter(id => id == one))
+      1 => (couple, everyone.filter(id => id / 2 == one / 2))
+      2 => ("{role}", everyone.filter(id => id % 2 == one % 2))
+      else => ("*", everyone)
+    }
+
+    place.dancers = dancers
+    place.facings = Facing.all.filter(facing => place.facings.has(facing))
+    words[place.spot] = name + arrows_of(place.facings)
+  }
+
+  entry_text("formation {formation.name}", rows_of(floor, words))
+}
+
+// Returns the entries for a figure and its formations. Each label is the spot that it starts on.
+fn write_figure(edit figure: Figure, floor: Floor, edit rng: Rng) -> List<Text> {
+  var entries = List<Text>()
+  for i, edit formation in figure.formations {
+    formation.name = "Start {i} of {figure.name}"
+    entries.push(write_formation(edit formation, floor, edit rng))
+  }
+
+  var before: Map<Spot, Text> = Map.of(figure.formations[0].places, place => (place.spot, "-"))
+  var after = copy before
+  after.retain((spot, _) => figure.parts.all(part => part.from != spot))
+  figure.parts.sort_by(part => part.to)
+  for part in figure.parts {
+    before[part.from] = "{part.from}"
+    after[part.to] = "{part.from}{part.turns_to?.arrow else ""}"
+  }
+
+  (left, right) = (rows_of(floor, before), rows_of(floor, after))
+  lines = ["beats {figure.beats}"].list()
+    + figure.formations.map(formation => "from {formation.name}")
+    + List.filled_by(floor.rows, row => "{left[row]} => {right[row]}")
+    + figure.meetings.map(spots => "meet {spots.map(spot => "{spot}").join(" ")}")
+  entries + [entry_text("figure {figure.name}", lines)]
+}
+
+test "a random book that's written out reads back the same" (seed: Int) {
+  var expected = random_book(seed), rng = random.new(seed)
+  Book { floor, dancers, finish, phrases, idle_limit, .. } = copy expected
+  opening =
+    Map.of(dancers, dancer => (dancer.opening.spot, dancer.name + dancer.opening.facing.arrow))
+  ending = Map.of(
+    finish.places,
+    place => (place.spot, dancers[place.dancers[0]].name + arrows_of(place.facings)),
+  )
+  var entries = List<Text>()
+  for edit figure in expected.figures {
+    figure.edit_value(own => entries.append(write_figure(edit own, floor, edit rng)))
+  }
+
+  // These may come anywhere among the figures.
+  for entry in [
+    "music {phrases.map(beats => "{beats}").join(" ")}\n",
+    if idle_limit is some(limit) { "idle {limit}\n" } else { "" },
+    entry_text("opening", rows_of(floor, opening)),
+    entry_text("finish", rows_of(floor, ending)),
+  ] {
+    entries.insert(rng.below(entries.size + 1), entry)
+  }
+
+  expect read(entries.join("")) == expected
 }
