@@ -3,12 +3,22 @@
 // merged, so one lookup tests a position. That lets in some positions that lead nowhere, which only
 // costs time, as the forward half goes on to the finish and drops them.
 import ./coding { Placed }
-import ./position { Lineup, Position, Row, ShapeId, lane_count, lineup_hash, lineup_of }
+import ./position {
+  Lineup, Position, Row, ShapeId, have_same_dancers, lane_count, lineup_hash, lineup_of,
+}
 import ./table { Entry }
 
 // A set of positions that all have the same dancers on the same spots. A lane has each facing that
 // will do, and its patience is the longest wait that its dancer may already have had.
 pub data Goal { lanes: Row, patience: Row, shape: ShapeId }
+
+pub spec fn Goal.has(self, position: Position) -> Bool {
+  @shape == position.shape
+    and have_same_dancers(@lanes, position.lanes)
+    and every k in 0..lane_count {
+      position.lanes[k] & ~@lanes[k] == 0 and position.waits[k] <= @patience[k]
+    }
+}
 
 pub Goal is Placed {
   fn lineup(self) -> Lineup { lineup_of(@lanes) }
@@ -29,5 +39,7 @@ pub Goal is Entry {
 
 // Returns the smallest goal that has this position.
 pub inline fn only(position: Position) -> Goal {
+  claim result.has(position)
+
   Goal { lanes: position.lanes, patience: position.waits, shape: position.shape }
 }

@@ -18,6 +18,18 @@ pub type ShapeId = u32
 // How things stand between two figures. Each lane has exactly one facing.
 pub data Position { lanes: Row, waits: Row, shape: ShapeId }
 
+pub spec fn Position.has_facings(self) -> Bool {
+  every k in 0..lane_count { @lanes[k] & facing_bits != 0 }
+}
+
+pub spec fn have_same_dancers(a: Row, b: Row) -> Bool {
+  every k in 0..lane_count { a[k] & dancer_bits == b[k] & dancer_bits }
+}
+
+pub spec fn has_only_dancers(row: Row) -> Bool {
+  every k in 0..lane_count { row[k] <= dancer_bits }
+}
+
 // Who stands in each lane, packed into one word: lanes 0 to 7 are the low halves of its bytes.
 pub type Lineup = u64
 
@@ -28,13 +40,22 @@ pub inline fn lineup_of(lanes: Row) -> Lineup {
   (lanes.load_le64(0) & eight_dancers) | ((lanes.load_le64(8) & eight_dancers) << 4)
 }
 
+// Packing loses no dancer, and keeps nothing else.
+pub proof fn lineups_match(a: Row, b: Row) {
+  claim (lineup_of(a) == lineup_of(b)) == have_same_dancers(a, b)
+}
+
 // This gives the same with no masks, for lanes that have just their dancers.
 pub inline fn packed(dancers: Row) -> Lineup {
+  claim if has_only_dancers(dancers) { result == lineup_of(dancers) }
+
   dancers.load_le64(0) | dancers.load_le64(8).rotate_left(4)
 }
 
 // Returns lanes that have just their dancers.
 pub inline fn unpacked(lineup: Lineup) -> Row {
+  claim has_only_dancers(result) and lineup_of(result) == lineup
+
   var lanes: Row = [0; lane_count]
   lanes.store_le64(0, lineup)
   lanes.store_le64(8, lineup >> 4)
@@ -60,9 +81,15 @@ pub fn facing_bit(facing: Facing) -> u8 { u8(0x10) << Int(facing) }
 // Lane k of the result is the lane of `row` that the low half of `control[k]` names. In a `simd fn`
 // this is one byte shuffle: pshufb on x86-64.
 pub inline fn shuffled(row: Row, control: Row) -> Row {
+  claim every k in 0..lane_count { result[k] == row[control[k] & 15] }
+
   var out: Row = [0; lane_count]
   for k in 0..lane_count { out[k] = row[Int(control[k] & 15)] }
   out
 }
 
-pub inline fn is_zero(row: Row) -> Bool { row.load_le64(0) | row.load_le64(8) == 0 }
+pub inline fn is_zero(row: Row) -> Bool {
+  claim result == every k in 0..lane_count { row[k] == 0 }
+
+  row.load_le64(0) | row.load_le64(8) == 0
+}
