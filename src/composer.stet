@@ -21,6 +21,8 @@ pub data Offer { cards: List<Card>, found: u64, is_cut_short: Bool }
 type Pool { dances: List<List<Size>>, found: u64, is_cut_short: Bool }
 
 pub fn compose(book: Frozen<Book>, request: Request) -> Offer {
+  proved require book.is_well_formed()
+
   // So each card keeps the caller's own rules, and not some other book's.
   claim if succeeds {
     every card in result.cards { card.book == book }

@@ -15,6 +15,8 @@ pub data Plan {
 }
 
 pub fn Plan.of(book: Book) -> Plan {
+  proved require book.is_well_formed()
+
   Repertoire { opening, finish, shuffles } = Repertoire.of(book)
   families = moves.families(shuffles)
   Plan {

@@ -86,3 +86,12 @@ pub spec fn keeps_dancers_apart(book: Book, dance: [Frozen<Figure>]) -> Bool {
     }
   }
 }
+
+// This is a dance that the caller could be offered.
+pub spec fn fits(book: Book, dance: [Frozen<Figure>]) -> Bool {
+  (every figure in dance { book.figures.has(figure) })
+    and starts_each_figure_as_allowed(book, dance)
+    and fills_each_phrase(book, dance)
+    and ends_in(book, dance, book.finish)
+    and keeps_idle_limit(book, dance)
+}

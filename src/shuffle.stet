@@ -98,6 +98,11 @@ pub spec fn Shuffle.is_well_formed(self) -> Bool {
     }
 }
 
+// Whoever stands idle may wait until the limit, and no longer.
+pub spec fn Shuffle.has_limit(self, limit: Int) -> Bool {
+  every k in 0..lane_count { @idle[k] == 0 or @patience[k] + @beats == limit }
+}
+
 pub fn Gate.is_choosy(self) -> Bool { not is_zero(@low_dancers) or not is_zero(@high_dancers) }
 
 // Returns a row that's nonzero wherever the wrong dancer stands.
