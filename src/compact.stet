@@ -66,6 +66,11 @@ pub CompactNode is Counted {
 }
 
 pub CompactNode is Entry {
+  Key = (Lineup, PoseId)
+  spec fn key(self) -> (Lineup, PoseId) { (@lineup(), @pose) }
+  spec fn hash_of(key: (Lineup, PoseId)) -> u64 { mix(key.0, key.1) }
+  spec fn includes(self, other: CompactNode) -> Bool { @ways() >= other.ways() }
+
   fn key_hash(self) -> u64 { mix(@lineup(), @pose) }
 
   fn has_same_key(self, other: CompactNode) -> Bool {
@@ -82,6 +87,11 @@ pub CompactGoal is Placed {
 }
 
 pub CompactGoal is Entry {
+  Key = (Lineup, u8)
+  spec fn key(self) -> (Lineup, u8) { (@lineup(), @shape) }
+  spec fn hash_of(key: (Lineup, u8)) -> u64 { lineup_hash(key.0, key.1) }
+  spec fn includes(self, other: CompactGoal) -> Bool { allows_all(@limits, other.limits) }
+
   fn key_hash(self) -> u64 { lineup_hash(@lineup(), @shape) }
 
   fn has_same_key(self, other: CompactGoal) -> Bool {
@@ -91,8 +101,19 @@ pub CompactGoal is Entry {
   inline fn merge(edit self, other: CompactGoal) { @limits = either(@limits, other.limits) }
 }
 
+spec fn allows_all(limits: Row, others: Row) -> Bool {
+  every k in 0..lane_count {
+    others[k] & ~limits[k] & facing_bits == 0 and others[k] & tick_bits <= limits[k] & tick_bits
+  }
+}
+
 // Returns the limits that allow whatever either of these does.
 inline fn either(limits: Row, others: Row) -> Row {
+  claim allows_all(result, limits) and allows_all(result, others)
+  claim every part: Row {
+    if allows_all(limits, part) or allows_all(others, part) { allows_all(result, part) }
+  }
+
   var merged: Row = [0; lane_count]
   for k in 0..lane_count {
     merged[k] =

@@ -1,6 +1,11 @@
 data Key { number: Int }
 
 Key is Entry {
+  Key = Int
+  spec fn key(self) -> Int { @number }
+  spec fn hash_of(key: Int) -> u64 { table.mix(u64(key), 0) }
+  spec fn includes(self, _other: Key) -> Bool { true }
+
   fn key_hash(self) -> u64 { table.mix(u64(@number), 0) }
   fn has_same_key(self, other: Key) -> Bool { @number == other.number }
   fn merge(edit self, _other: Key) {}

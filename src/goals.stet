@@ -25,6 +25,16 @@ pub Goal is Placed {
 }
 
 pub Goal is Entry {
+  Key = (Lineup, ShapeId)
+  spec fn key(self) -> (Lineup, ShapeId) { (lineup_of(@lanes), @shape) }
+  spec fn hash_of(key: (Lineup, ShapeId)) -> u64 { lineup_hash(key.0, key.1) }
+
+  spec fn includes(self, other: Goal) -> Bool {
+    every k in 0..lane_count {
+      other.lanes[k] & ~@lanes[k] == 0 and other.patience[k] <= @patience[k]
+    }
+  }
+
   fn key_hash(self) -> u64 { lineup_hash(lineup_of(@lanes), @shape) }
 
   fn has_same_key(self, other: Goal) -> Bool {

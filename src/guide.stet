@@ -22,6 +22,11 @@ const goals_per_job = 256
 data Route { lineup: Lineup, possible: MoveSet, sure: MoveSet }
 
 Route is Entry {
+  Key = Lineup
+  spec fn key(self) -> Lineup { @lineup }
+  spec fn hash_of(key: Lineup) -> u64 { mix(key, 0) }
+  spec fn includes(self, other: Route) -> Bool { other.possible & ~@possible == 0 }
+
   fn key_hash(self) -> u64 { mix(@lineup, 0) }
   fn has_same_key(self, other: Route) -> Bool { @lineup == other.lineup }
 

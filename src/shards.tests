@@ -1,6 +1,11 @@
 data Tally { key: u32, count: Int }
 
 Tally is Entry {
+  Key = u32
+  spec fn key(self) -> u32 { @key }
+  spec fn hash_of(key: u32) -> u64 { table.mix(key, 0) }
+  spec fn includes(self, _other: Tally) -> Bool { true }
+
   fn key_hash(self) -> u64 { table.mix(@key, 0) }
   fn has_same_key(self, other: Tally) -> Bool { @key == other.key }
   fn merge(edit self, other: Tally) { @count += other.count }

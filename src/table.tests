@@ -2,16 +2,22 @@
 type Hashing = good | few | largest
 data Tally { key: u8, count: Int, hashing: Hashing }
 
-Tally is Entry {
-  fn key_hash(self) -> u64 {
-    match @hashing {
-      :good => mix(@key, 0)
-      :few => mix(@key % 3, 0)
-      :largest => u64.max_value()
-    }
+fn hash_by(hashing: Hashing, key: u8) -> u64 {
+  match hashing {
+    :good => mix(key, 0)
+    :few => mix(key % 3, 0)
+    :largest => u64.max_value()
   }
+}
 
-  fn has_same_key(self, other: Tally) -> Bool { @key == other.key }
+Tally is Entry {
+  Key = (Hashing, u8)
+  spec fn key(self) -> (Hashing, u8) { (@hashing, @key) }
+  spec fn hash_of(key: (Hashing, u8)) -> u64 { hash_by(key.0, key.1) }
+  spec fn includes(self, _other: Tally) -> Bool { true }
+
+  fn key_hash(self) -> u64 { hash_by(@hashing, @key) }
+  fn has_same_key(self, other: Tally) -> Bool { @key == other.key and @hashing == other.hashing }
   fn merge(edit self, other: Tally) { @count += other.count }
 }
 

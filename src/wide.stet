@@ -17,6 +17,11 @@ pub WideNode is Counted {
 }
 
 pub WideNode is Entry {
+  Key = Position
+  spec fn key(self) -> Position { @position }
+  spec fn hash_of(key: Position) -> u64 { key.hash() }
+  spec fn includes(self, other: WideNode) -> Bool { @count >= other.count }
+
   fn key_hash(self) -> u64 { @position.hash() }
   fn has_same_key(self, other: WideNode) -> Bool { @position == other.position }
   fn merge(edit self, other: WideNode) { @count = @count.saturating_add(other.count) }
