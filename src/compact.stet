@@ -4,15 +4,19 @@
 //
 // Waits are counted in ticks, which are the most beats that every wait is a multiple of. A lane's
 // facings and its ticks then fit in one byte, laid out like a lane of a position.
-import ./coding { Coding, Counted, Placed }
-import ./moves { Group, Move, MoveSet }
+part proofs/compact
+
+import ./coding {
+  Coding, Counted, Placed, Step, are_dancers_of, dancers_follow, is_coding_for, is_lawful,
+}
+import ./moves { Group, Move, MoveSet, moves_in }
 import ./plan { Plan }
 import ./position {
-  Lineup, Position, Row, facing_bits, is_zero, lane_count, lineup_hash, lineup_of, packed,
-  position_hash, row_hash, shuffled, unpacked,
+  Lineup, Position, Row, dancer_bits, facing_bits, is_zero, lane_count, lineup_hash, lineup_of,
+  packed, position_hash, row_hash, shuffled, unpacked,
 }
 import ./shuffle { Shuffle }
-import ./table { Entry, Table, mix }
+import ./table { Entry, Table, holds, mix }
 import ./wide { WideNode }
 
 const tick_bits: u8 = 0x0f
@@ -55,6 +59,8 @@ pub type Compact {
   group_count: u32,
   suited_moves: List<MoveSet>,  // by pose, and then by group
   next_poses: List<PoseId>,     // by pose, and then by move
+  most_ticks: ProofOnly<u8>,
+  wholes: ProofOnly<List<Position>>,  // each pose, as a position whose lanes have no dancers
 }
 
 pub CompactNode is Placed {
@@ -125,22 +131,36 @@ inline fn either(limits: Row, others: Row) -> Row {
 
 // Returns none if the book has too many shapes, ticks or poses.
 pub fn Compact.of(plan: Plan) -> Compact? {
+  proved require plan.is_well_formed()
+  claim if result is some(coding) { is_coding_for(coding, plan) }
+
   groups = plan.families.values().flat_map(family => family.groups)
   shuffles = groups.flat_map(group => group.moves.map(move => move.shuffle))
   (tick, most_ticks) = ticks_of(shuffles, plan.idle_limit else 0)
   if most_ticks > tick_bits { return none }
 
+  proof shuffles_are_in_order(groups, shuffles)
+  prove are_in_ticks(groups, tick, most_ticks)
   var opening = copy plan.opening
   for edit lane in opening.lanes { lane &= facing_bits }
   var poses = Table<WideNode>.new(PoseId.max_value())
-  poses.add_all([WideNode { position: opening, count: 0 }])
+  _ = number_of(opening, edit poses)
 
   // Each pass finds the poses that are one more figure from the opening.
   var suited_moves = List<MoveSet>(), next_poses = List<PoseId>(), done = 0
   for _ in 1..plan.stops.size {
+    invariant has_rows(wholes_in(poses), suited_moves, next_poses, groups, done)
+      and not poses.has_overflowed
+    invariant are_poses(wholes_in(poses), tick, most_ticks) and wholes_in(poses).first() == opening
+
     end = poses.entries.size
     if end * shuffles.size > max_transitions { return none }
     for id in done..end {
+      invariant has_rows(wholes_in(poses), suited_moves, next_poses, groups, id)
+        and not poses.has_overflowed
+      invariant are_poses(wholes_in(poses), tick, most_ticks)
+        and wholes_in(poses).first() == opening
+
       add_transitions(id, groups, edit poses, edit suited_moves, edit next_poses)
       if poses.has_overflowed { return none }
     }
@@ -150,9 +170,15 @@ pub fn Compact.of(plan: Plan) -> Compact? {
 
   var limits = copy plan.finish.lanes, listed = List<Pose>()
   for edit lane in limits { lane = (lane & facing_bits) | most_ticks }
-  for entry in poses.entries { listed.push(try Pose.of(entry.position, tick)) }
+  for id, entry in poses.entries {
+    invariant listed.size == id
+      and every i, pose in listed { pose.is_for(poses.entries[i].position, tick) }
+
+    listed.push(try Pose.of(entry.position, tick))
+  }
+
   if shuffles.any(made => made.from_shape > u8.max_value()) { return none }
-  Compact {
+  coding = Compact {
     tick,
     first: CompactNode {
       dancers: lineup_of(plan.opening.lanes).le_bytes(),
@@ -171,13 +197,29 @@ pub fn Compact.of(plan: Plan) -> Compact? {
     group_count: u32(groups.size),
     suited_moves,
     next_poses,
+    most_ticks: proof_only(most_ticks),
+    wholes: proof_only(wholes_in(poses)),
   }
+
+  proof is_made_for(coding, plan, done)
+  coding
 }
 
 // Returns the beats in a tick, and the most ticks that anyone may wait.
 fn ticks_of(shuffles: [Shuffle], idle_limit: Int) -> (u8, u8) {
+  claim result.0 > 0
+  claim every made in shuffles {
+    if made.is_well_formed() and made.has_limit(idle_limit) {
+      is_in_ticks(made, result.0, result.1)
+    }
+  }
+
   var tick = 0
-  for made in shuffles {
+  for done, made in shuffles {
+    invariant tick >= 0 and every earlier in shuffles[..done] {
+      tick > 0 or every k in 0..lane_count { earlier.added_wait[k] == 0 }
+    }
+
     if not is_zero(made.added_wait) { tick = tick.gcd(made.beats) }
   }
 
@@ -192,21 +234,104 @@ simd fn add_transitions(
   edit suited_moves: List<MoveSet>,
   edit next_poses: List<PoseId>,
 ) {
+  spec earlier = wholes_in(old poses)
+  proved require moves.are_numbered(groups)
+  claim poses.has_overflowed
+    or (earlier.is_prefix_of(wholes_in(poses)) and not (old poses).has_overflowed)
+  claim if has_rows(earlier, old suited_moves, old next_poses, groups, id)
+      and not poses.has_overflowed {
+    has_rows(wholes_in(poses), suited_moves, next_poses, groups, id + 1)
+  }
+
+  claim every tick: u8 {
+    every most: u8 {
+      if are_in_ticks(groups, tick, most) and are_poses(earlier, tick, most) {
+        are_poses(wholes_in(poses), tick, most)
+      }
+    }
+  }
+
   pose = copy poses.entries[id].position
-  for group in groups {
+  for g, group in groups {
+    invariant earlier.is_prefix_of(wholes_in(poses))
+      and (poses.has_overflowed or not (old poses).has_overflowed)
+    invariant follow_from(pose, groups, wholes_in(poses), earlier.size)
+    invariant (old suited_moves).is_prefix_of(suited_moves)
+      and suited_moves.size == (old suited_moves).size + g
+    invariant (old next_poses).is_prefix_of(next_poses)
+      and next_poses.size == (old next_poses).size + moves_in(groups[..g])
+    invariant every own in groups[..g] {
+      has_suited(suited_moves, (old suited_moves).size, pose, own)
+    }
+
+    invariant poses.has_overflowed or every own in groups[..g] {
+      every move in own.moves {
+        has_next(wholes_in(poses), next_poses, (old next_poses).size, pose, move)
+      }
+    }
+
     suited = group.suited(pose)
     suited_moves.push(suited)
     for bit, move in group.moves {
-      var next = 0  // A move that doesn't suit is never looked up.
-      if (suited >> bit) & 1 == 1 {
-        after = WideNode { position: move.shuffle.apply(pose), count: 0 }
-        next = poses.find(after) else poses.entries.size
-        if next == poses.entries.size { poses.add_all([after]) }
+      invariant earlier.is_prefix_of(wholes_in(poses))
+        and (poses.has_overflowed or not (old poses).has_overflowed)
+      invariant follow_from(pose, groups, wholes_in(poses), earlier.size)
+      invariant (old next_poses).is_prefix_of(next_poses)
+        and next_poses.size == (old next_poses).size + moves_in(groups[..g]) + bit
+      invariant poses.has_overflowed or every own in groups[..g] {
+        every other in own.moves {
+          has_next(wholes_in(poses), next_poses, (old next_poses).size, pose, other)
+        }
+      }
+
+      invariant poses.has_overflowed or every other in group.moves[..bit] {
+        has_next(wholes_in(poses), next_poses, (old next_poses).size, pose, other)
+      }
+
+      // A move that doesn't suit is never looked up.
+      next = if (suited >> bit) & 1 == 1 {
+        number_of(move.shuffle.apply(pose), edit poses)
+      } else {
+        0
       }
 
       next_poses.push(PoseId(next))
     }
   }
+
+  proof poses_stay_poses(pose, groups, earlier, wholes_in(poses))
+  proof if not poses.has_overflowed {
+    one_more_row(
+      earlier,
+      old suited_moves,
+      old next_poses,
+      wholes_in(poses),
+      suited_moves,
+      next_poses,
+      groups,
+      id,
+    )
+  }
+}
+
+// A pose that's new gets the next number.
+inline fn number_of(pose: Position, edit poses: Table<WideNode>) -> Size {
+  spec earlier = wholes_in(old poses)
+  claim earlier.is_prefix_of(wholes_in(poses))
+    and every i in earlier.size..poses.entries.size { wholes_in(poses)[i] == pose }
+  claim if earlier.is_empty() and (old poses).room > 1 {
+    poses.has_overflowed == (old poses).has_overflowed
+  }
+
+  claim poses.has_overflowed
+    or (wholes_in(poses).get(result) == pose and not (old poses).has_overflowed)
+
+  node = WideNode { position: pose, count: 0 }
+  if poses.find(node) is some(id) { return id }
+  next = poses.entries.size
+  poses.add_all([node])
+  prove table.any_holds([node], node)
+  next
 }
 
 simd fn widest_limits(
@@ -231,6 +356,8 @@ simd fn widest_limits(
 }
 
 fn Pose.of(pose: Position, tick: u8) -> Pose? {
+  claim if result is some(made) { made.is_for(pose, tick) }
+
   var marks = copy pose.lanes
   for k in 0..lane_count { marks[k] |= pose.waits[k] / tick }
   Pose {
@@ -242,9 +369,16 @@ fn Pose.of(pose: Position, tick: u8) -> Pose? {
 }
 
 fn Undo.of(made: Shuffle, tick: u8, most_ticks: u8) -> Undo {
+  proved require tick > 0
+  claim result.is_for(made, tick, most_ticks)
+
   var allowed: Row = [0; lane_count]
-  for gate in made.gates {
+  for done, gate in made.gates {
+    invariant are_allowed(allowed, made, made.gates[..done])
+
+    spec earlier = allowed
     for k in 0..lane_count { allowed[k] |= ~gate.facings[made.source[k]] & facing_bits }
+    proof one_more_gate(earlier, allowed, made, done)
   }
 
   is_exact = made.gates is [gate] and not gate.is_choosy()
@@ -267,6 +401,34 @@ fn Undo.of(made: Shuffle, tick: u8, most_ticks: u8) -> Undo {
 }
 
 pub Compact is Coding {
+  spec fn is_at(self, node: CompactNode, position: Position) -> Bool {
+    @is_well_formed()
+      and node.ways() > 0
+      and node.lineup() == lineup_of(position.lanes)
+      and @wholes.get(node.pose) is some(whole)
+      and is_pose_of(whole, position)
+  }
+
+  spec fn has(self, goal: CompactGoal, position: Position) -> Bool {
+    goal.lineup() == lineup_of(position.lanes)
+      and goal.shape == position.shape
+      and @are_within(goal.limits, position)
+  }
+
+  spec fn knows_group(self, group: Group) -> Bool {
+    every id, whole in @wholes {
+      id * @group_count + group.id >= @suited_moves.size
+        or has_suited(@suited_moves, id * @group_count, whole, group)
+    }
+  }
+
+  spec fn knows_move(self, move: Move) -> Bool {
+    move.figures.size > 0 and @can_undo(move) and every id, whole in @wholes {
+      id * @move_count + move.id >= @next_poses.size
+        or has_next(@wholes, @next_poses, id * @move_count, whole, move)
+    }
+  }
+
   fn opening(self) -> CompactNode { @first }
   fn finish(self) -> CompactGoal { @last }
 
@@ -275,10 +437,12 @@ pub Compact is Coding {
     var lanes = unpacked(node.lineup()), waits: Row = [0; lane_count]
     for k in 0..lane_count { lanes[k] |= pose.marks[k] & facing_bits }
     for k in 0..lane_count { waits[k] = (pose.marks[k] & tick_bits) * @tick }
+    proof lanes_match(self, node, unpacked(node.lineup()), lanes)
     Position { lanes, waits, shape: pose.shape }
   }
 
   inline fn suited(self, node: CompactNode, group: Group) -> MoveSet {
+    proof pose_suits(self, node, group)
     @suited_moves[Int(node.pose) * @group_count + group.id]
   }
 
@@ -288,6 +452,7 @@ pub Compact is Coding {
     pose = @poses[id]
     lanes_hash = mix(moved.load_le64(0) | pose.facings[0], moved.load_le64(8) | pose.facings[1])
     count = move.ways_after(node.ways()).le_bytes()
+    proof pose_follows(self, node, move, dancers, moved, id)
     (
       CompactNode { dancers: packed(moved).le_bytes(), count, pose: id },
       position_hash(lanes_hash, move.shuffle.to_shape, pose.waits_hash),
@@ -302,6 +467,7 @@ pub Compact is Coding {
         | undo.waited[k].saturating_sub(goal.limits[k] & tick_bits)
     }
 
+    proof has_no_faults(self, goal, move, faults)
     is_zero(faults) & (move.shuffle.to_shape == goal.shape)
   }
 
@@ -314,8 +480,18 @@ pub Compact is Coding {
     }
 
     dancers = shuffled(unpacked(goal.lineup()), made.target)
+    proof goes_back(
+      self,
+      goal,
+      move,
+      limits,
+      unpacked(goal.lineup()),
+      dancers,
+      shuffled(limits, made.target),
+    )
     limits = shuffled(limits, made.target)
     if not undo.is_exact {
+      proof narrowing_keeps(self, made, dancers, limits, made.admitted(dancers, limits))
       limits = made.admitted(dancers, limits)
       if is_zero(limits) { return none }
     }
@@ -325,6 +501,7 @@ pub Compact is Coding {
 
   inline fn key_of(self, node: CompactNode) -> CompactGoal {
     pose = @poses[node.pose]
+    proof marks_are_least(self, node)
     CompactGoal { dancers: node.dancers, limits: pose.marks, shape: pose.shape }
   }
 

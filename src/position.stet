@@ -42,6 +42,7 @@ pub inline fn lineup_of(lanes: Row) -> Lineup {
 
 // Packing loses no dancer, and keeps nothing else.
 pub proof fn lineups_match(a: Row, b: Row) {
+  about have_same_dancers(a, b)
   claim (lineup_of(a) == lineup_of(b)) == have_same_dancers(a, b)
 }
 

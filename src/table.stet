@@ -70,8 +70,8 @@ pub spec fn keys_differ<T: Entry>(entries: [T]) -> Bool {
 pub type Table<T: Entry + Plain> {
   buckets: List<Bucket>,
   tag_bits: u32,
-  capacity: Int,  // how many entries the buckets are for
-  room: u32,      // the most entries that it may have
+  capacity: Int,           // how many entries the buckets are for
+  pub readonly room: u32,  // the most entries that it may have
   pub readonly entries: List<T>,
   pub readonly has_overflowed: Bool,  // whether a new key was turned away
   spacer: Spacer = [0; spacer_size],
@@ -82,7 +82,16 @@ pub type Table<T: Entry + Plain> {
 
 // It's the earlier table with these entries merged in, unless it has overflowed.
 pub spec fn Table.has_taken(self, earlier: Table<T>, batch: [T]) -> Bool {
-  @entries.size >= earlier.entries.size
+  @grows_from(earlier, batch)
+    and (@has_overflowed or every part: T {
+      if any_holds(earlier.entries, part) or any_holds(batch, part) { any_holds(@entries, part) }
+    })
+}
+
+// Keys keep their places, any new ones are from the batch, and it only overflows when it's full.
+pub spec fn Table.grows_from(self, earlier: Table<T>, batch: [T]) -> Bool {
+  @room == earlier.room
+    and @entries.size >= earlier.entries.size
     and (every i, entry in @entries {
       if i < earlier.entries.size {
         identical(entry.key(), earlier.entries[i].key())
@@ -90,14 +99,11 @@ pub spec fn Table.has_taken(self, earlier: Table<T>, batch: [T]) -> Bool {
         has_key(batch, entry)
       }
     })
-    and (@has_overflowed or not earlier.has_overflowed)
-    and (@has_overflowed or every part: T {
-      if any_holds(earlier.entries, part) or any_holds(batch, part) { any_holds(@entries, part) }
-    })
+    and (@has_overflowed == earlier.has_overflowed or (@has_overflowed and @entries.size == @room))
 }
 
 pub fn Table.new<T: Entry + Plain>(room: u32) -> Table<T> {
-  claim result.entries.is_empty() and not result.has_overflowed
+  claim result.entries.is_empty() and result.room == room and not result.has_overflowed
 
   Table {
     buckets: [[empty; bucket_size]],

@@ -1,5 +1,5 @@
 // The coding that suits any book. It keeps each position and goal whole.
-import ./coding { Coding, Counted, Placed }
+import ./coding { Coding, Counted, Placed, is_coding_for }
 import ./goals
 import ./moves { Group, Move, MoveSet }
 import ./plan { Plan }
@@ -29,9 +29,24 @@ pub WideNode is Entry {
 
 pub type Wide { first: Position, last: goals.Goal }
 
-pub fn Wide.of(plan: Plan) -> Wide { Wide { first: plan.opening, last: plan.finish } }
+pub fn Wide.of(plan: Plan) -> Wide {
+  claim if plan.is_well_formed() { is_coding_for(result, plan) }
+
+  Wide { first: plan.opening, last: plan.finish }
+}
 
 pub Wide is Coding {
+  spec fn is_at(self, node: WideNode, position: Position) -> Bool {
+    node.position == position and node.count > 0
+  }
+
+  spec fn has(self, goal: goals.Goal, position: Position) -> Bool { goal.has(position) }
+  spec fn knows_group(self, _group: Group) -> Bool { true }
+
+  spec fn knows_move(self, move: Move) -> Bool {
+    move.figures.size > 0 and move.shuffle.is_well_formed()
+  }
+
   fn opening(self) -> WideNode { WideNode { position: @first, count: 1 } }
   fn finish(self) -> goals.Goal { @last }
   fn position(self, node: WideNode) -> Position { node.position }

@@ -204,6 +204,7 @@ spec fn fills_slot(
 // It's the earlier table with these keys merged in, apart from those that have a bit in `left`.
 spec fn Table.has_merged(self, earlier: Table<T>, keys: [T], left: u64) -> Bool {
   @entries.size == earlier.entries.size
+    and @room == earlier.room
     and @has_overflowed == earlier.has_overflowed
     and (every i, entry in @entries { identical(entry.key(), earlier.entries[i].key()) })
     and (every part: T {
@@ -218,15 +219,7 @@ spec fn Table.has_merged(self, earlier: Table<T>, keys: [T], left: u64) -> Bool 
 
 // It has taken the keys that have a bit in `misses` and none in `left`.
 spec fn Table.has_added(self, earlier: Table<T>, keys: [T], misses: u64, left: u64) -> Bool {
-  @entries.size >= earlier.entries.size
-    and (every i, entry in @entries {
-      if i < earlier.entries.size {
-        identical(entry.key(), earlier.entries[i].key())
-      } else {
-        has_key(keys, entry)
-      }
-    })
-    and (@has_overflowed or not earlier.has_overflowed)
+  @grows_from(earlier, keys)
     and (@has_overflowed or every part: T {
       if any_holds(earlier.entries, part) { any_holds(@entries, part) }
     })
