@@ -1,7 +1,9 @@
 // How the search stores its positions and goals. Every coding gives the same dances.
 import ./moves { Group, Move, MoveSet }
 import ./plan { Plan }
-import ./position { Lineup, Position, Row, has_only_dancers, lane_count, lineup_hash, lineup_of }
+import ./position {
+  Lineup, Position, Row, has_only_dancers, have_same_dancers, lane_count, lineup_hash, lineup_of,
+}
 import ./shuffle { Shuffle }
 import ./table { Entry, holds }
 
@@ -93,7 +95,7 @@ pub spec data Step { before: Position, after: Position }
 pub spec fn Step.is_by(self, move: Move) -> Bool { move.shuffle.leads(@before, @after) }
 
 pub spec fn are_dancers_of(dancers: Row, position: Position) -> Bool {
-  has_only_dancers(dancers) and lineup_of(dancers) == lineup_of(position.lanes)
+  has_only_dancers(dancers) and have_same_dancers(dancers, position.lanes)
 }
 
 // A node or a goal has the lineup of what it stands for, and still stands for that after a merge.

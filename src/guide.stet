@@ -88,10 +88,9 @@ simd fn add_routes<C: Coding>(
 ) {
   for bit, move in group.moves {
     widest = coding.widest_after(move)
-    steps.each_predecessor(coding, goals, move, (goal, earlier) => {
+    steps.add_predecessors(coding, goals, move, edit outbox, (goal, earlier) => {
       sure = MoveSet(Int(coding.covers(goal, widest))) << bit
-      route = Route { lineup: earlier.lineup(), possible: MoveSet(1) << bit, sure }
-      outbox.add(route.key_hash(), route)
+      Route { lineup: earlier.lineup(), possible: MoveSet(1) << bit, sure }
     })
   }
 }

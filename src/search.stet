@@ -10,11 +10,11 @@
 import random { Rng }
 import ./coding { Coding, Counted }
 import ./guide { Checklist, Guide }
-import ./moves { Family, Move }
+import ./moves { Family }
 import ./plan { Plan }
 import ./schedule { Link }
 import ./shards { Outbox, Shards }
-import ./steps { Selection, Start }
+import ./steps { Selection }
 import ./table { Entry }
 
 // A block has about this many pairs of an entry and a figure. Blocks are taken in a random order,
@@ -161,10 +161,7 @@ fn Search.advance(edit self, take blocks: List<Block>, guide: Guide<C>?, room: u
           selection.select_all(@coding, @nodes_in(block), group)
         }
 
-        selection.each_move(
-          group,
-          (move, starts, chosen) => add_successors(@coding, starts, chosen, move, edit outbox),
-        )
+        selection.add_successors(@coding, group, edit outbox)
       }
     }
   })
@@ -202,19 +199,6 @@ fn Search.account_for<C: Coding, T: Entry + Plain>(edit self, kept: Shards<T>) {
   if kept.has_overflowed() { @is_cut_short = true }
 }
 
-simd fn add_successors<C: Coding>(
-  coding: C,
-  starts: [Start<C.Node>],
-  chosen: [u16],
-  move: Move,
-  edit outbox: Outbox<C.Node>,
-) {
-  for i in chosen {
-    (node, hash) = coding.after(starts[i].node, starts[i].dancers, move)
-    outbox.add(hash, node)
-  }
-}
-
 simd fn add_predecessors<C: Coding>(
   coding: C,
   later: [C.Goal],
@@ -223,12 +207,7 @@ simd fn add_predecessors<C: Coding>(
 ) {
   for group in family.groups {
     for move in group.moves {
-      steps.each_predecessor(
-        coding,
-        later,
-        move,
-        (_, earlier) => outbox.add(earlier.key_hash(), earlier),
-      )
+      steps.add_predecessors(coding, later, move, edit outbox, (_, earlier) => earlier)
     }
   }
 }

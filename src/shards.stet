@@ -4,7 +4,7 @@
 //
 // The result is as if the jobs ran one after another, up to the end of the round in which a shard
 // first overflows. So it's the same on any number of cores, and for any size of batch.
-import ./table { Entry, Spacer, Table, pass_size, spacer_size }
+import ./table { Entry, Spacer, Table, any_holds, pass_size, spacer_size }
 
 // These three decide what's kept and in what order, and so which cards a seed gives.
 const shard_count = 16
@@ -27,6 +27,21 @@ pub type Outbox<T> {
   by_shard: [List<T>; shard_count],
   last_shard: Shard,
   spacer: Spacer = [0; spacer_size],
+}
+
+// An entry that was added with this hash holds the part.
+pub spec fn Outbox.has<T: Entry>(self, hash: u64, part: T) -> Bool {
+  any_holds(@by_shard[shard_of(hash, @last_shard)], part)
+}
+
+pub spec fn Outbox.has_by_key<T: Entry>(self, part: T) -> Bool { @has(T.hash_of(part.key()), part) }
+
+pub spec fn Outbox.extends<T: Entry>(self, earlier: Outbox<T>) -> Bool {
+  @last_shard == earlier.last_shard and every hash: u64 {
+    every part: T {
+      if earlier.has(hash, part) { @has(hash, part) }
+    }
+  }
 }
 
 // Merges the entries that `run` adds for each job, until there's no room for more.
@@ -135,7 +150,9 @@ pub fn Shards.into_entries(take self) -> List<List<T>> {
 }
 
 // The hash chooses the shard, so it has to be the same for entries that have the same key.
-pub inline fn Outbox.add(edit self, hash: u64, take entry: T) {
+pub inline fn Outbox.add<T: Entry>(edit self, hash: u64, take entry: T) {
+  claim @extends(old self) and @has(hash, entry)
+
   @by_shard[shard_of(hash, @last_shard)].push(entry)
 }
 
