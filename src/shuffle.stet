@@ -160,6 +160,10 @@ pub inline fn Shuffle.apply(self, before: Position) -> Position {
 // Returns who stood in each lane before the figure, or none if it can't have left them with these
 // facings and waits.
 pub inline fn Shuffle.lineup_before(self, after: Position) -> Lineup? {
+  claim every from: Position {
+    if @is_well_formed() and @leads(from, after) { result == lineup_of(from.lanes) }
+  }
+
   var faults: Row = [0; lane_count]
   for k in 0..lane_count { faults[k] = after.waits[k] & ~@idle[k] }
   if not is_zero(faults) { return none }

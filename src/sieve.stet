@@ -14,6 +14,10 @@ const mark_words = (1 << mark_bits) / 64
 pub type Sieve { marks: Box<[u64; mark_words]>, sets: List<MoveSet> }
 
 pub fn Sieve.of(routes: [(Lineup, MoveSet)]) -> Sieve {
+  claim every (lineup, moves) in routes {
+    result.may_have(lineup) and result.moves_from(lineup) & moves == moves
+  }
+
   var marks = Box.of([u64(0); mark_words]), sets = List.filled(2 * routes.size + 1, MoveSet(0))
   for (lineup, moves) in routes {
     mark = mark_of(lineup)
