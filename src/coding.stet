@@ -2,7 +2,8 @@
 import ./moves { Group, Move, MoveSet }
 import ./plan { Plan }
 import ./position {
-  Lineup, Position, Row, has_only_dancers, have_same_dancers, lane_count, lineup_hash, lineup_of,
+  Lineup, Position, Row, ShapeId, has_only_dancers, have_same_dancers, lane_count, lineup_hash,
+  lineup_of,
 }
 import ./shuffle { Shuffle }
 import ./table { Entry, holds }
@@ -71,13 +72,21 @@ pub trait Coding {
       }
     }
 
-  // Returns the smallest goal that has the node's position.
-  key_of(self, node: Self.Node) -> Self.Goal
+  // Returns a key for looking up the goal that has these dancers, in this shape.
+  key_for(self, dancers: Row, shape: ShapeId) -> Self.Goal
     claim every own: Position {
       every goal: Self.Goal {
-        if @is_at(node, own) and @has(goal, own) {
-          identical(goal.key(), result.key()) and goal.includes(result)
+        if are_dancers_of(dancers, own) and own.shape == shape and @has(goal, own) {
+          identical(goal.key(), result.key())
         }
+      }
+    }
+
+  // Returns the smallest goal that has the node's position.
+  goal_at(self, node: Self.Node) -> Self.Goal
+    claim every own: Position {
+      every goal: Self.Goal {
+        if @is_at(node, own) and @has(goal, own) { goal.includes(result) }
       }
     }
 
@@ -129,7 +138,7 @@ pub spec fn goal_hash(position: Position) -> u64 {
 pub spec fn knows<C: Coding>(coding: C, group: Group) -> Bool {
   group.is_well_formed()
     and coding.knows_group(group)
-    and every move in group.moves { coding.knows_move(move) }
+    and every move in group.moves { coding.knows_move(move) and move.shuffle.is_well_formed() }
 }
 
 // This is all that the search needs of its coding.

@@ -12,8 +12,8 @@ import ./coding {
 import ./moves { Group, Move, MoveSet, moves_in }
 import ./plan { Plan }
 import ./position {
-  Lineup, Position, Row, dancer_bits, facing_bits, is_zero, lane_count, lineup_hash, lineup_of,
-  packed, position_hash, row_hash, shuffled, unpacked,
+  Lineup, Position, Row, ShapeId, dancer_bits, facing_bits, is_zero, lane_count, lineup_hash,
+  lineup_of, packed, position_hash, row_hash, shuffled, unpacked,
 }
 import ./shuffle { Shuffle }
 import ./table { Entry, Table, holds, mix }
@@ -499,7 +499,11 @@ pub Compact is Coding {
     CompactGoal { dancers: packed(dancers).le_bytes(), limits, shape: u8(made.from_shape) }
   }
 
-  inline fn key_of(self, node: CompactNode) -> CompactGoal {
+  inline fn key_for(self, dancers: Row, shape: ShapeId) -> CompactGoal {
+    CompactGoal { ..@last, dancers: packed(dancers).le_bytes(), shape: u8(shape) }
+  }
+
+  inline fn goal_at(self, node: CompactNode) -> CompactGoal {
     pose = @poses[node.pose]
     proof marks_are_least(self, node)
     CompactGoal { dancers: node.dancers, limits: pose.marks, shape: pose.shape }

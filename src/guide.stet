@@ -3,12 +3,17 @@
 // If there are few goals, it goes back from each once, and notes the routes into them. Most goals
 // take whatever facings and waits a move can leave, so a node's route settles most of its moves. A
 // move that isn't settled has to get past a Bloom filter before its goal is looked up.
-import ./coding { Coding, Placed }
+part proofs/guide
+
+import ./bit_sets { drops_lowest32 }
+import ./coding {
+  Coding, Placed, Step, are_dancers_of, dancers_follow, goal_hash, is_lawful, knows,
+}
 import ./filter { Filter }
 import ./moves { Family, Group, Move, MoveSet }
-import ./position { Lineup, lineup_hash, packed, shuffled }
+import ./position { Lineup, Position, lineup_hash, lineup_of, packed, shuffled }
 import ./shards { Outbox, Shards }
-import ./steps { Selection, Start }
+import ./steps { Selection, Start, has_goal, has_node, starts_at }
 import ./table { Entry, mix }
 
 // Routes are worth finding if they'll be tried from this many nodes for each goal.
@@ -37,9 +42,51 @@ Route is Entry {
 }
 
 pub type Guide<C: Coding> {
-  goals: Shards<C.Goal>,
+  pub readonly goals: Shards<C.Goal>,
   filter: Filter,
   routes: Map<u32, Shards<Route>>,  // by group
+}
+  claim every own in @goals.tables {
+    every goal in own.entries { @filter.has(C.Goal.hash_of(goal.key())) }
+  }
+
+// A lookup of this position would find a goal that has it.
+pub spec fn is_wanted<C: Coding>(coding: C, goals: Shards<C.Goal>, position: Position) -> Bool {
+  has_goal(coding, goals.entries_for(goal_hash(position)), position)
+}
+
+// If it has routes for this group, they have each of its steps into a goal.
+pub spec fn Guide.is_ready_for(self, coding: C, group: Group) -> Bool {
+  routes = @routes.get(group.id) else return true
+  every step: Step {
+    every bit, move in group.moves {
+      if step.is_by(move) and is_wanted(coding, @goals, step.after) {
+        has_route(routes, lineup_of(step.before.lanes), bit)
+      }
+    }
+  }
+}
+
+// The selection has each of the group's steps from one of these nodes into a goal.
+pub spec fn Guide.is_selected(
+  self,
+  coding: C,
+  nodes: [C.Node],
+  group: Group,
+  selection: Selection<C>,
+) -> Bool {
+  every step: Step {
+    every bit, move in group.moves {
+      if is_lawful(coding)
+          and knows(coding, group)
+          and @is_ready_for(coding, group)
+          and has_node(coding, nodes, step.before)
+          and step.is_by(move)
+          and is_wanted(coding, @goals, step.after) {
+        selection.has(coding, step.before, bit)
+      }
+    }
+  }
 }
 
 // A start whose goal has to be looked up, for one of a group's sets of twins.
@@ -104,38 +151,75 @@ pub simd fn Guide.select(
   edit selection: Selection<C>,
   edit checklist: Checklist,
 ) {
+  claim @is_selected(coding, nodes, group, selection)
+
   edit unsure = checklist.unsure
   unsure.clear()
   if @routes.get(group.id) is some(routes) {
-    edit hashes = checklist.hashes
-    hashes.grow_to(nodes.size, 0)
-    for i, node in nodes { hashes[i] = key_for(node.lineup()).key_hash() }
-
-    selection.clear()
-    routes.each_found(
-      hashes[..nodes.size],
-      i => key_for(nodes[i].lineup()),
-      (i, _, route) => {
-        selection.add(coding, nodes, i, group, route.possible)
-        unsure.push(~route.sure)
-      },
-    )
-
+    follow_routes(routes, coding, nodes, group, edit selection, edit unsure, edit checklist.hashes)
+    spec routed = selection
     selection.apply_gates(coding, group)
+    proof routes_select(self, coding, nodes, group, routed, selection)
   } else {
     selection.select_all(coding, nodes, group)
     unsure.grow_to(nodes.size, MoveSet.max_value())
   }
 
-  for i, edit moves in selection.moves {
+  prove @is_selected(coding, nodes, group, selection)
+  spec whole = selection
+  set_aside(edit selection.moves, edit unsure)
+  spec (sure, aside) = (selection.moves, unsure)
+  @settle(coding, group, edit selection, edit checklist)
+  proof settling_selects(self, coding, nodes, group, whole, sure, aside, selection)
+}
+
+// Selects the moves that the nodes' routes have, and notes which of those aren't sure.
+inline fn follow_routes<C: Coding>(
+  routes: Shards<Route>,
+  coding: C,
+  nodes: [C.Node],
+  group: Group,
+  edit selection: Selection<C>,
+  edit unsure: List<MoveSet>,
+  edit hashes: List<u64>,
+) {
+  claim selection.moves.size == selection.starts.size
+  claim every node in nodes { is_routed(routes, coding, node, group, selection) }
+
+  hashes.grow_to(nodes.size, 0)
+  for i, node in nodes {
+    invariant hashes.size >= nodes.size
+      and every j in 0..i { hashes[j] == mix(nodes[j].lineup(), 0) }
+
+    hashes[i] = route_from(node.lineup()).key_hash()
+  }
+
+  selection.clear()
+  var lookups = routes.look_up(hashes[..nodes.size])
+  while lookups.next() is some(i) {
+    invariant lookups.is_for(routes, hashes[..nodes.size])
+      and selection.moves.size == selection.starts.size
+    invariant every j, node in nodes {
+      lookups.is_pending(j) or is_routed(routes, coding, node, group, selection)
+    }
+
+    route = lookups.find(i, route_from(nodes[i].lineup())) else continue
+    selection.add(coding, nodes, i, group, route.possible)
+    unsure.push(~route.sure)
+  }
+}
+
+inline fn route_from(lineup: Lineup) -> Route { Route { lineup, possible: 0, sure: 0 } }
+
+// Moves each unsure move from the first list's sets to the second's.
+inline fn set_aside(edit sets: [MoveSet], edit unsure: [MoveSet]) {
+  claim sets.size <= unsure.size and every i, set in old sets { sets[i] | unsure[i] == set }
+
+  for i, edit moves in sets {
     unsure[i] &= moves
     moves ^= unsure[i]
   }
-
-  @settle(coding, group, edit selection, edit checklist)
 }
-
-inline fn key_for(lineup: Lineup) -> Route { Route { lineup, possible: 0, sure: 0 } }
 
 // Puts back in the selection each unsure move that does lead into a goal.
 simd fn Guide.settle(
@@ -145,51 +229,173 @@ simd fn Guide.settle(
   edit selection: Selection<C>,
   edit checklist: Checklist,
 ) {
-  edit hashes = checklist.hashes
-  edit doubts = checklist.doubts
-  starts = selection.starts
-  var count: Size = 0
-  steps.each_choice(group.twins, edit checklist.unsure, edit checklist.chosen, (twins, chosen) => {
-    end = count + chosen.size
-    hashes.grow_to(end, 0)
-    doubts.grow_to(end, Doubt { start: 0, twins: 0 })
-    move = group.moves[group.twins[twins].trailing_zeros()]
-    hash_lineups(@filter, starts, chosen, move, edit hashes[count..end])
-    count += shortlist(
-      @filter,
-      chosen,
-      u16(twins),
-      edit hashes[count..end],
-      edit doubts[count..end],
-    )
-  })
+  claim (old checklist).unsure.size <= u16.max_value()
+  claim identical(selection.starts, (old selection).starts)
+    and only_grow((old selection).moves, selection.moves)
+  claim every need: Need {
+    if @needs(coding, group, selection.starts, (old checklist).unsure, need) {
+      is_met(need, selection.moves)
+    }
+  }
 
-  unsure = checklist.unsure
-  @goals.each_found(
-    hashes[..count],
-    i => {
-      Doubt { start, twins } = doubts[i]
-      key_after(
-        coding,
-        starts[start],
-        group.moves[(unsure[start] & group.twins[twins]).trailing_zeros()],
-      )
-    },
-    (i, key, goal) => {
-      Doubt { start, twins } = doubts[i]
-      var left = unsure[start] & group.twins[twins], wanted = copy key
-      loop {
-        selection.moves[start] |= MoveSet(Int(coding.covers(goal, wanted))) << left.trailing_zeros()
-        left &= left - 1
-        if left == 0 { break }
-        wanted = key_after(coding, starts[start], group.moves[left.trailing_zeros()])
+  starts = selection.starts
+  count = @list_doubts(coding, group, starts, edit checklist)
+  Checklist { unsure, hashes, doubts, .. } = checklist
+  proof goals_have_hashes(self, coding, group, starts)
+  var lookups = @goals.look_up(hashes[..count])
+  while lookups.next() is some(i) {
+    invariant lookups.is_for(@goals, hashes[..count])
+      and only_grow((old selection).moves, selection.moves)
+    invariant every need: Need {
+      every j in 0..count {
+        if @needs(coding, group, starts, unsure, need)
+            and is_doubt_for(doubts[j], hashes[j], group, need) {
+          lookups.is_pending(j) or is_met(need, selection.moves)
+        }
       }
-    },
-  )
+    }
+
+    Doubt { start, twins } = doubts[i]
+    made = first_twin(group, twins).shuffle
+    dancers = shuffled(starts[start].dancers, made.source)
+    proof twins_agree(coding, group, starts[start], twins, dancers)
+    found = lookups.find(i, coding.key_for(dancers, made.to_shape))
+    prove has_goals_for(self, coding, group, starts, doubts[i], hashes[i], found)
+    goal = found else continue
+    spec earlier = selection.moves
+    selection.moves[start] |= moves_into(
+      coding,
+      goal,
+      starts[start],
+      group,
+      unsure[start] & group.twins[twins],
+    )
+    prove only_grow(earlier, selection.moves)
+    prove every need: Need {
+      if @needs(coding, group, starts, unsure, need)
+          and is_doubt_for(doubts[i], hashes[i], group, need) {
+        is_met(need, selection.moves)
+      }
+    }
+  }
 }
 
-inline fn key_after<C: Coding>(coding: C, start: Start<C.Node>, move: Move) -> C.Goal {
-  coding.key_of(coding.after(start.node, start.dancers, move).0)
+// Lists each start and set of twins that has an unsure move, and whose goal gets past the filter.
+// Returns how many there are.
+inline fn Guide.list_doubts(
+  self,
+  coding: C,
+  group: Group,
+  starts: [Start<C.Node>],
+  edit checklist: Checklist,
+) -> Size {
+  spec unsure = (old checklist).unsure
+  claim unsure.size <= u16.max_value()
+  claim checklist.unsure == unsure
+    and result <= checklist.hashes.size
+    and result <= checklist.doubts.size
+  claim every need: Need {
+    if @needs(coding, group, starts, unsure, need) {
+      is_listed(need, group, checklist.doubts, checklist.hashes, result)
+    }
+  }
+
+  edit hashes = checklist.hashes
+  edit doubts = checklist.doubts
+  var count: Size = 0
+  steps.each_choice(group.twins, edit checklist.unsure, edit checklist.chosen, (twins, chosen) => {
+    invariant count <= hashes.size and count <= doubts.size
+    invariant every need: Need {
+      every earlier, set in group.twins {
+        if earlier < twins
+            and has_bit32(set, need.bit)
+            and @needs(coding, group, starts, unsure, need) {
+          is_listed(need, group, doubts, hashes, count)
+        }
+      }
+    }
+
+    count = @add_doubts(coding, group, starts, chosen, u16(twins), count, edit hashes, edit doubts)
+  })
+
+  count
+}
+
+// Adds to the first `count` hashes and doubts, and returns how many there then are.
+inline fn Guide.add_doubts(
+  self,
+  coding: C,
+  group: Group,
+  starts: [Start<C.Node>],
+  chosen: [u16],
+  twins: u16,
+  count: Size,
+  edit hashes: List<u64>,
+  edit doubts: List<Doubt>,
+) -> Size {
+  require count <= hashes.size, count <= doubts.size
+  claim count <= result <= hashes.size and result <= doubts.size and twins < group.twins.size
+  claim every i in 0..count {
+    hashes[i] == (old hashes)[i] and doubts[i] == (old doubts)[i]
+  }
+
+  claim every need: Need {
+    if @is_step(coding, group, starts, need)
+        and has_bit32(group.twins[twins], need.bit)
+        and chosen.has(need.start) {
+      is_listed(need, group, doubts, hashes, result)
+    }
+  }
+
+  end = count + chosen.size
+  hashes.grow_to(end, 0)
+  doubts.grow_to(end, Doubt { start: 0, twins: 0 })
+  hash_lineups(@filter, starts, chosen, first_twin(group, twins), edit hashes[count..end])
+  spec all = hashes[count..end]
+  proof hashes_get_past(self, coding, group, starts, chosen, twins, all)
+  added = shortlist(@filter, chosen, twins, edit hashes[count..end], edit doubts[count..end])
+  proof doubts_are_listed(
+    self, coding, group, starts, chosen, twins, all, doubts, hashes, count, added,
+  )
+  count + added
+}
+
+inline fn first_twin(group: Group, twins: u16) -> read Move {
+  group.moves[group.twins[twins].trailing_zeros()]
+}
+
+// Returns those of the moves that lead from the start into the goal.
+inline fn moves_into<C: Coding>(
+  coding: C,
+  goal: C.Goal,
+  start: Start<C.Node>,
+  group: Group,
+  moves: MoveSet,
+) -> MoveSet {
+  claim every bit in 0..32 {
+    if has_bit32(moves, bit) and leads_into(coding, goal, start, group, bit) {
+      has_bit32(result, bit)
+    }
+  }
+
+  var left = moves, found: MoveSet = 0
+  while left != 0 {
+    invariant every bit in 0..32 {
+      if has_bit32(moves, bit) and leads_into(coding, goal, start, group, bit) {
+        has_bit32(found, bit) or has_bit32(left, bit)
+      }
+    }
+
+    bit = left.trailing_zeros()
+    proof drops_lowest32(left)
+    left &= left - 1
+    (node, _) = coding.after(start.node, start.dancers, group.moves[bit])
+    is_within = coding.covers(goal, coding.goal_at(node))
+    prove is_within or not leads_into(coding, goal, start, group, bit)
+    found |= MoveSet(Int(is_within)) << bit
+  }
+
+  found
 }
 
 // Works out the hash of the goal that each of these steps needs, and starts fetching its bits.
@@ -201,8 +407,11 @@ simd fn hash_lineups<N>(
   edit hashes: [u64],
 ) {
   require hashes.size == chosen.size
+  claim are_hashed(hashes, starts, chosen, move)
 
   for i, start in chosen {
+    invariant are_hashed(hashes, starts, chosen[..i], move)
+
     lineup = packed(shuffled(starts[start].dancers, move.shuffle.source))
     hashes[i] = lineup_hash(lineup, move.shuffle.to_shape)
     filter.prefetch(hashes[i])
@@ -218,9 +427,21 @@ simd fn shortlist(
   edit doubts: [Doubt],
 ) -> Size {
   require hashes.size == chosen.size, doubts.size == chosen.size
+  claim result <= chosen.size
+    and are_shortlisted(filter, chosen, twins, old hashes, hashes[..result], doubts[..result])
 
   var count: Size = 0
   for i, start in chosen {
+    invariant count <= i and every j in i..chosen.size { hashes[j] == (old hashes)[j] }
+    invariant are_shortlisted(
+      filter,
+      chosen[..i],
+      twins,
+      old hashes,
+      hashes[..count],
+      doubts[..count],
+    )
+
     hash = hashes[i]
     hashes[count] = hash
     doubts[count] = Doubt { start, twins }

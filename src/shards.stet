@@ -4,6 +4,7 @@
 //
 // The result is as if the jobs ran one after another, up to the end of the round in which a shard
 // first overflows. So it's the same on any number of cores, and for any size of batch.
+import ./bit_sets { drops_lowest }
 import ./table { Entry, Spacer, Table, any_holds, pass_size, spacer_size }
 
 // These three decide what's kept and in what order, and so which cards a seed gives.
@@ -21,6 +22,16 @@ type Shard = Int where 0 <= it < shard_count
 
 // The number of tables is a power of two.
 pub type Shards<T: Entry + Plain> { pub readonly tables: List<Table<T>> }
+  claim 1 <= @tables.size <= shard_count
+
+// These are the entries that a key with this hash is looked for among.
+pub spec fn Shards.entries_for(self, hash: u64) -> [T] {
+  @tables[shard_of(hash, @tables.size - 1)].entries
+}
+
+pub spec fn Shards.has_hash(self, hash: u64) -> Bool {
+  any entry in @entries_for(hash) { T.hash_of(entry.key()) == hash }
+}
 
 // What some jobs in a row have found. They're all in one round.
 pub type Outbox<T> {
@@ -109,32 +120,83 @@ pub fn Shards.size(self) -> Int { @tables.sum(own => own.entries.size) }
 
 pub fn Shards.has_overflowed(self) -> Bool { @tables.any(own => own.has_overflowed) }
 
-// Looks up many keys at once, a pass at a time as a table does. For each that's found, in order, it
-// calls `visit` with its index in `hashes`, the key and the entry.
-pub inline fn Shards.each_found(self, hashes: [u64], key_at: fn(Int) -> T, visit: fn(Int, T, T)) {
-  var guesses = [u32(0); pass_size]
+// Looks up many keys at once, a pass at a time as a table does. `hits` has a bit for each of this
+// pass's hashes that's still to be tried.
+pub type Lookups<T: Entry + Plain> {
+  pub readonly shards: read Shards<T>,
+  pub readonly hashes: [u64],
+  start: Int = -pass_size,
+  hits: u64 = 0,
+  guesses: [u32; pass_size] = [0; pass_size],
+}
+
+pub spec fn Lookups.is_pending(self, i: Int) -> Bool {
+  i >= @start + pass_size or has_bit(@hits, i - @start)
+}
+
+pub spec fn Lookups.is_for(self, shards: Shards<T>, hashes: [u64]) -> Bool {
+  identical(@shards, shards) and @hashes == hashes
+}
+
+pub inline fn Shards.look_up(self, hashes: [u64]) -> Lookups<T> {
+  claim result.is_for(self, hashes) and every i in 0..hashes.size { result.is_pending(i) }
+
   for hash in hashes.first_items(pass_size) { @table_for(hash).prefetch(hash) }
-  for start in 0..hashes.size by pass_size {
-    now = hashes[start..].first_items(pass_size)
-    for i, hash in now {
-      own = @table_for(hash)
-      guesses[i] = own.guess(hash)
-      own.prefetch_entry(guesses[i])
-    }
+  Lookups { shards: self, hashes }
+}
 
-    for hash in hashes[start + now.size..].first_items(pass_size) {
-      @table_for(hash).prefetch(hash)
-    }
-
-    var hits = table.hits_in(guesses, now.size)
-    while hits != 0 {
-      i = hits.trailing_zeros()
-      hits &= hits - 1
-      own = @table_for(now[i])
-      key = key_at(start + i)
-      if own.find_from(guesses[i], key) is some(index) { visit(start + i, key, own.entries[index]) }
+// Returns the index of the next hash that may have an entry.
+pub inline fn Lookups.next(edit self) -> Int? {
+  claim @is_for(old @shards, old @hashes)
+  claim every i, hash in @hashes {
+    if (old self).is_pending(i) and @shards.has_hash(hash) {
+      result is some(found) and (found == i or @is_pending(i))
     }
   }
+
+  while @hits == 0 {
+    invariant every i, hash in @hashes {
+      if (old self).is_pending(i) and @shards.has_hash(hash) { @is_pending(i) }
+    }
+
+    @start += pass_size
+    if @start >= @hashes.size { return none }
+    @hits = @shards.guess_pass(@hashes[@start..], edit @guesses)
+  }
+
+  i = @hits.trailing_zeros()
+  proof drops_lowest(@hits)
+  @hits &= @hits - 1
+  @start + i
+}
+
+// Takes the index that `next` just returned and its key, and returns the entry for that key.
+pub inline fn Lookups.find(self, i: Int, key: T) -> read T? {
+  claim 0 <= i < @hashes.size and every entry in @shards.entries_for(@hashes[i]) {
+    if identical(entry.key(), key.key()) { result is some(found) and identical(found, entry) }
+  }
+
+  own = @shards.table_for(@hashes[i])
+  own.entries[try own.find_from(@guesses[i & (pass_size - 1)], key)]
+}
+
+// Guesses at the first pass of these hashes, and starts fetching the buckets for the second.
+inline fn Shards.guess_pass(self, hashes: [u64], edit guesses: [u32; pass_size]) -> u64 {
+  claim every i, hash in hashes {
+    if i < pass_size and @has_hash(hash) { has_bit(result, i) }
+  }
+
+  now = hashes.first_items(pass_size)
+  for i, hash in now {
+    invariant every j in 0..i { guesses[j] != 0 or not @has_hash(now[j]) }
+
+    own = @table_for(hash)
+    guesses[i] = own.guess(hash)
+    own.prefetch_entry(guesses[i])
+  }
+
+  for hash in hashes[now.size..].first_items(pass_size) { @table_for(hash).prefetch(hash) }
+  table.hits_in(guesses, now.size)
 }
 
 // Returns the table that has the key with this hash, if any does.

@@ -3,7 +3,7 @@ import ./coding { Coding, Counted, Placed, is_coding_for }
 import ./goals
 import ./moves { Group, Move, MoveSet }
 import ./plan { Plan }
-import ./position { Lineup, Position, Row, facing_bits, is_zero, lane_count, lineup_of }
+import ./position { Lineup, Position, Row, ShapeId, facing_bits, is_zero, lane_count, lineup_of }
 import ./table { Entry }
 
 pub data WideNode { position: Position, count: u64 }
@@ -59,7 +59,12 @@ pub Wide is Coding {
 
   fn may_follow(self, goal: goals.Goal, move: Move) -> Bool { goal.shape == move.shuffle.to_shape }
   inline fn before(self, goal: goals.Goal, move: Move) -> goals.Goal? { move.shuffle.before(goal) }
-  fn key_of(self, node: WideNode) -> goals.Goal { goals.only(node.position) }
+
+  fn key_for(self, dancers: Row, shape: ShapeId) -> goals.Goal {
+    goals.Goal { ..@last, lanes: dancers, shape }
+  }
+
+  fn goal_at(self, node: WideNode) -> goals.Goal { goals.only(node.position) }
 
   fn widest_after(self, move: Move) -> goals.Goal {
     made = move.shuffle
