@@ -12,7 +12,7 @@ import ./coding {
 import ./filter { Filter }
 import ./moves { Family, Group, Move, MoveSet }
 import ./position { Lineup, Position, lineup_hash, lineup_of, packed, shuffled }
-import ./shards { Outbox, Shards }
+import ./shards { Finder, Outbox, Shards }
 import ./steps { Selection, Start, has_goal, has_node, starts_at }
 import ./table { Entry, mix }
 
@@ -103,27 +103,82 @@ pub type Checklist {
 pub fn Checklist.new() -> Checklist { Checklist { unsure: [], chosen: [], hashes: [], doubts: [] } }
 
 pub fn Guide.new<C: Coding>(take goals: Shards<C.Goal>) -> Guide<C> {
+  claim identical(result.goals, goals) and every coding: C {
+    every group: Group { result.is_ready_for(coding, group) }
+  }
+
   Guide { filter: Filter.of(goals), goals, routes: Map() }
 }
 
 // Says how many nodes this family's moves will be tried from. It keeps no more routes than that, so
 // that a book with many figures still fits in about the search's room.
 pub fn Guide.prepare(edit self, coding: C, family: Family, node_count: Int) {
+  claim identical(@goals, old @goals) and @stays_ready(old self, coding, family.groups)
+
   if node_count < nodes_per_routed_goal * @goals.size() { return }
 
-  var jobs = List<[C.Goal]>()
-  for own in @goals.tables {
-    for part in own.entries.chunks(goals_per_job) { jobs.push(part) }
-  }
-
+  jobs = runs_in(@goals)
   room = u32(node_count / family.groups.size)
   for group in family.groups {
-    found = shards.gather<Route, [C.Goal]>(jobs, room, (parts, edit outbox) => {
-      for goals in parts { add_routes(coding, goals, group, edit outbox) }
-    })
+    invariant @stays_ready(old self, coding, family.groups)
 
+    finder = Routing<C> { coding, goals: @goals, group }
+    found = shards.gather(finder, jobs, room)
     if found.has_overflowed() { return }
+    proof routes_are_found(finder, jobs, found)
     @routes[group.id] = found
+  }
+}
+
+// A run of one shard's goals.
+data Run { shard: Size, start: Size }
+
+fn runs_in<T: Entry + Plain>(goals: Shards<T>) -> List<Run> {
+  claim every shard, own in goals.tables { are_covered(result, shard, own.entries.size) }
+
+  var runs = List<Run>()
+  for shard, own in goals.tables {
+    invariant every earlier in 0..shard {
+      are_covered(runs, earlier, goals.tables[earlier].entries.size)
+    }
+
+    for start in 0..own.entries.size by goals_per_job {
+      invariant every earlier in 0..shard {
+        are_covered(runs, earlier, goals.tables[earlier].entries.size)
+      }
+
+      invariant are_covered(runs, shard, min(start, own.entries.size))
+
+      runs.push(Run { shard, start })
+    }
+  }
+
+  runs
+}
+
+// Finds the routes by one group's moves.
+type Routing<C: Coding> { coding: read C, goals: read Shards<C.Goal>, group: read Group }
+
+Routing<C: Coding> is Finder {
+  Job = Run
+  Found = Route
+  Item = (Lineup, u8)
+
+  spec fn is_for(self, hash: u64, route: Route, item: (Lineup, u8)) -> Bool {
+    hash == mix(item.0, 0) and route.lineup == item.0 and has_bit32(route.possible, item.1)
+  }
+
+  spec fn is_due(self, run: Run, item: (Lineup, u8)) -> Bool {
+    is_route_into(@coding, goals_in(@goals, run), @group, item.0, item.1)
+  }
+
+  fn find(self, runs: [Run], edit outbox: Outbox<Route>) {
+    for done, run in runs {
+      invariant outbox.extends(old outbox) and shards.are_done(self, runs[..done], outbox)
+
+      goals = @goals.tables[run.shard].entries[run.start..].first_items(goals_per_job)
+      add_routes(@coding, goals, @group, edit outbox)
+    }
   }
 }
 
@@ -133,7 +188,11 @@ simd fn add_routes<C: Coding>(
   group: Group,
   edit outbox: Outbox<Route>,
 ) {
+  claim outbox.extends(old outbox) and has_routes(coding, goals, group, group.moves.size, outbox)
+
   for bit, move in group.moves {
+    invariant outbox.extends(old outbox) and has_routes(coding, goals, group, bit, outbox)
+
     widest = coding.widest_after(move)
     steps.add_predecessors(coding, goals, move, edit outbox, (goal, earlier) => {
       sure = MoveSet(Int(coding.covers(goal, widest))) << bit

@@ -7,14 +7,17 @@
 // there on keep only the positions that are in their stop's goals.
 //
 // If there are more positions than it has room for, it goes on with a random part of them.
+part proofs/search
+
 import random { Rng }
-import ./coding { Coding, Counted }
-import ./guide { Checklist, Guide }
-import ./moves { Family }
+import ./coding { Coding, Counted, Step, is_lawful, knows }
+import ./guide { Checklist, Guide, is_wanted }
+import ./moves { Family, Group, Move }
 import ./plan { Plan }
+import ./position { Position }
 import ./schedule { Link }
-import ./shards { Outbox, Shards }
-import ./steps { Selection }
+import ./shards { Finder, Outbox, Shards }
+import ./steps { Selection, has_goal, has_node, has_sent }
 import ./table { Entry }
 
 // A block has about this many pairs of an entry and a figure. Blocks are taken in a random order,
@@ -150,24 +153,76 @@ fn Search.guide_to(self, take goals: Shards<C.Goal>) -> Guide<C> {
 
 // Adds the next stop's layer.
 fn Search.advance(edit self, take blocks: List<Block>, guide: Guide<C>?, room: u32) {
-  @rng.shuffle(edit blocks)
-  layer = shards.gather<C.Node, Block>(blocks, room, (jobs, edit outbox) => {
-    var selection = Selection<C>.new(), checklist = Checklist.new()
-    for block in jobs {
-      for group in @plan.families[block.link.beats].groups {
-        if guide is some(own) {
-          own.select(@coding, @nodes_in(block), group, edit selection, edit checklist)
-        } else {
-          selection.select_all(@coding, @nodes_in(block), group)
-        }
-
-        selection.add_successors(@coding, group, edit outbox)
-      }
+  claim @has_same_plan(old self)
+    and @layers.size == (old @layers).size + 1
+    and identical(@layers[..@layers.size - 1], old @layers)
+  claim @is_cut_short or every block in blocks {
+    every position: Position {
+      if (old self).leads_from(block, guide, position) { @has_position(@layers.size - 1, position) }
     }
-  })
+  }
 
+  @rng.shuffle(edit blocks)
+  finder = Advance<C> { search: self, guide }
+  layer = shards.gather(finder, blocks, room)
+  proof nodes_are_kept(finder, blocks, layer)
   @account_for(layer)
   @layers.push(layer.into_entries())
+}
+
+// Finds the nodes that one figure leads to from each block. With a guide, those have to be in
+// goals.
+type Advance<C: Coding> { search: read Search<C>, guide: read Guide<C>? }
+
+Advance<C: Coding> is Finder {
+  Job = Block
+  Found = C.Node
+  Item = Position
+
+  spec fn is_for(self, _hash: u64, node: C.Node, position: Position) -> Bool {
+    @search.coding.is_at(node, position)
+  }
+
+  spec fn is_due(self, block: Block, position: Position) -> Bool {
+    @search.leads_from(block, @guide, position)
+  }
+
+  fn find(self, blocks: [Block], edit outbox: Outbox<C.Node>) {
+    var selection = Selection<C>.new(), checklist = Checklist.new()
+    for done, block in blocks {
+      invariant outbox.extends(old outbox) and shards.are_done(self, blocks[..done], outbox)
+
+      nodes = @search.nodes_in(block)
+      family = @search.plan.families[block.link.beats]
+      @add_successors(nodes, family, edit selection, edit checklist, edit outbox)
+    }
+  }
+}
+
+inline fn Advance.add_successors(
+  self,
+  nodes: [C.Node],
+  family: Family,
+  edit selection: Selection<C>,
+  edit checklist: Checklist,
+  edit outbox: Outbox<C.Node>,
+) {
+  claim outbox.extends(old outbox)
+    and has_successors(@search.coding, nodes, family.groups, @guide, outbox)
+
+  coding = @search.coding
+  for done, group in family.groups {
+    invariant outbox.extends(old outbox)
+      and has_successors(coding, nodes, family.groups[..done], @guide, outbox)
+
+    if @guide is some(guide) {
+      guide.select(coding, nodes, group, edit selection, edit checklist)
+    } else {
+      selection.select_all(coding, nodes, group)
+    }
+
+    selection.add_successors(coding, group, edit outbox)
+  }
 }
 
 // Returns the goals for one stop further from the finish.
@@ -177,10 +232,44 @@ fn Search.retreat(
   goal_sets: [Shards<C.Goal>],
   room: u32,
 ) -> Shards<C.Goal> {
+  claim @has_same_plan(old self) and identical(@layers, old @layers)
+  claim @is_cut_short or every block in blocks {
+    every position: Position {
+      if leads_into(@plan, @coding, goal_sets, block, position) {
+        is_wanted(@coding, result, position)
+      }
+    }
+  }
+
   @rng.shuffle(edit blocks)
-  earlier = shards.gather<C.Goal, Block>(blocks, room, (jobs, edit outbox) => {
-    for block in jobs {
-      later = goal_sets[@plan.stops.size - 1 - block.link.stop].tables[block.shard].entries
+  finder = Retreat<C> { plan: @plan, coding: @coding, goal_sets }
+  earlier = shards.gather(finder, blocks, room)
+  proof goals_are_kept(finder, blocks, earlier)
+  @account_for(earlier)
+  earlier
+}
+
+// Finds the goals from which one figure leads into each block's.
+type Retreat<C: Coding> { plan: read Plan, coding: read C, goal_sets: [Shards<C.Goal>] }
+
+Retreat<C: Coding> is Finder {
+  Job = Block
+  Found = C.Goal
+  Item = Position
+
+  spec fn is_for(self, hash: u64, goal: C.Goal, position: Position) -> Bool {
+    hash == C.Goal.hash_of(goal.key()) and @coding.has(goal, position)
+  }
+
+  spec fn is_due(self, block: Block, position: Position) -> Bool {
+    leads_into(@plan, @coding, @goal_sets, block, position)
+  }
+
+  fn find(self, blocks: [Block], edit outbox: Outbox<C.Goal>) {
+    for done, block in blocks {
+      invariant outbox.extends(old outbox) and shards.are_done(self, blocks[..done], outbox)
+
+      later = @goal_sets[@plan.stops.size - 1 - block.link.stop].tables[block.shard].entries
       add_predecessors(
         @coding,
         later[block.start..block.end],
@@ -188,13 +277,14 @@ fn Search.retreat(
         edit outbox,
       )
     }
-  })
-
-  @account_for(earlier)
-  earlier
+  }
 }
 
 fn Search.account_for<C: Coding, T: Entry + Plain>(edit self, kept: Shards<T>) {
+  claim @has_same_plan(old self)
+    and identical(@layers, old @layers)
+    and (@is_cut_short or not kept.has_overflowed())
+
   @room -= kept.size()
   if kept.has_overflowed() { @is_cut_short = true }
 }
@@ -205,8 +295,18 @@ simd fn add_predecessors<C: Coding>(
   family: Family,
   edit outbox: Outbox<C.Goal>,
 ) {
-  for group in family.groups {
-    for move in group.moves {
+  claim outbox.extends(old outbox)
+    and every group in family.groups { has_predecessors(coding, later, group.moves, outbox) }
+
+  for done, group in family.groups {
+    invariant outbox.extends(old outbox)
+      and every own in family.groups[..done] { has_predecessors(coding, later, own.moves, outbox) }
+
+    spec earlier_outbox = outbox
+    for bit, move in group.moves {
+      invariant outbox.extends(earlier_outbox)
+        and has_predecessors(coding, later, group.moves[..bit], outbox)
+
       steps.add_predecessors(coding, later, move, edit outbox, (_, earlier) => earlier)
     }
   }

@@ -4,6 +4,8 @@
 //
 // The result is as if the jobs ran one after another, up to the end of the round in which a shard
 // first overflows. So it's the same on any number of cores, and for any size of batch.
+part proofs/shards
+
 import ./bit_sets { drops_lowest }
 import ./table { Entry, Spacer, Table, any_holds, pass_size, spacer_size }
 
@@ -55,27 +57,77 @@ pub spec fn Outbox.extends<T: Entry>(self, earlier: Outbox<T>) -> Bool {
   }
 }
 
-// Merges the entries that `run` adds for each job, until there's no room for more.
-pub fn gather<T: Entry + Plain, J>(
-  jobs: [J],
-  room: u32,
-  run: pure fn([J], edit Outbox<T>),
-) -> Shards<T> {
+// Work that's split into jobs, each of which finds some entries.
+pub trait Finder {
+  type Job
+  type Found: Entry + Plain
+
+  // What the entries stand for, and which of those each job has to find.
+  type Item
+  spec is_for(self, hash: u64, entry: Self.Found, item: Self.Item) -> Bool
+  spec is_due(self, job: Self.Job, item: Self.Item) -> Bool
+
+  find(self, jobs: [Self.Job], edit outbox: Outbox<Self.Found>)
+    claim outbox.extends(old outbox) and are_done(self, jobs, outbox)
+}
+
+pub spec fn is_sent<F: Finder>(finder: F, outbox: Outbox<F.Found>, item: F.Item) -> Bool {
+  any hash: u64 {
+    any entry: F.Found { finder.is_for(hash, entry, item) and outbox.has(hash, entry) }
+  }
+}
+
+pub spec fn are_done<F: Finder>(finder: F, jobs: [F.Job], outbox: Outbox<F.Found>) -> Bool {
+  every job in jobs {
+    every item: F.Item {
+      if finder.is_due(job, item) { is_sent(finder, outbox, item) }
+    }
+  }
+}
+
+pub spec fn is_kept<F: Finder>(finder: F, shards: Shards<F.Found>, item: F.Item) -> Bool {
+  any hash: u64 {
+    any entry: F.Found {
+      finder.is_for(hash, entry, item) and any_holds(shards.entries_for(hash), entry)
+    }
+  }
+}
+
+pub spec fn are_gathered<F: Finder>(finder: F, jobs: [F.Job], shards: Shards<F.Found>) -> Bool {
+  every job in jobs {
+    every item: F.Item {
+      if finder.is_due(job, item) { is_kept(finder, shards, item) }
+    }
+  }
+}
+
+// Merges the entries that are found for each job, until there's no room for more.
+pub fn gather<F: Finder>(finder: F, jobs: [F.Job], room: u32) -> Shards<F.Found> {
+  claim result.has_overflowed() or are_gathered(finder, jobs, result)
+
   count = if jobs.size >= jobs_per_round and room >= min_sharded_room { shard_count } else { 1 }
-  var shards = Shards { tables: List.filled_by(count, _ => Table<T>.new(room / u32(count))) }
-  var outboxes = List<Outbox<T>>(), done = 0, rounds = 1, expected = 0
+  var shards = Shards { tables: List.filled_by(count, _ => Table<F.Found>.new(room / u32(count))) }
+  var outboxes = List<Outbox<F.Found>>(), done = 0, rounds = 1, expected = 0
   while done < jobs.size and not shards.has_overflowed() {
+    invariant shards.tables.size == count
+      and every outbox in outboxes { outbox.last_shard == count - 1 }
+    invariant 0 <= done <= jobs.size
+      and (shards.has_overflowed() or are_gathered(finder, jobs[..done], shards))
+
     batch = jobs[done..].first_items(rounds * jobs_per_round)
     per_outbox = min(1 << (batch.size / (2 * batch_outboxes)).bit_width(), jobs_per_round)
     used = batch.size.ceil_div(per_outbox)
-    outboxes.grow_to(used, Outbox<T> { by_shard: [List<T>(); shard_count], last_shard: count - 1 })
-    outboxes[..used].parallel_each((i, edit outbox) => {
-      for edit found in outbox.by_shard { found.clear() }
-      run(batch.chunk_up_to(i, per_outbox), edit outbox)
+    outboxes.grow_to(used, Outbox<F.Found> {
+      by_shard: [List<F.Found>(); shard_count],
+      last_shard: count - 1,
     })
 
+    share_out(finder, batch, per_outbox, edit outboxes[..used])
+
     before = shards.size()
+    spec earlier = shards
     shards.take_in(outboxes[..used], jobs_per_round / per_outbox, expected)
+    proof one_more_batch(finder, jobs, done, batch, outboxes[..used], earlier, shards)
     done += batch.size
 
     // Size the next batch and the tables by how this one went. New keys only get rarer.
@@ -86,33 +138,106 @@ pub fn gather<T: Entry + Plain, J>(
     rounds = max(min(min(batch_entries * rounds / (found + 1), until_full), 4 * rounds), 1)
   }
 
-  shards.tables.parallel_each((_, edit own) => own.trim())
+  shards.trim()
   shards
 }
 
+// Empties each outbox, and fills it with what its share of the jobs find.
+fn share_out<F: Finder>(
+  finder: F,
+  jobs: [F.Job],
+  per_outbox: Size,
+  edit outboxes: [Outbox<F.Found>],
+) {
+  proved require jobs.size <= outboxes.size * per_outbox
+  claim every i, outbox in outboxes { outbox.last_shard == (old outboxes)[i].last_shard }
+  claim every job in jobs {
+    any outbox in outboxes { are_done(finder, [job], outbox) }
+  }
+
+  outboxes.parallel_each((i, edit outbox) => {
+    invariant every k, own in outboxes { own.last_shard == (old outboxes)[k].last_shard }
+    invariant every j, job in jobs {
+      j >= i * per_outbox or any k in 0..i { are_done(finder, [job], outboxes[k]) }
+    }
+
+    for edit found in outbox.by_shard { found.clear() }
+    finder.find(jobs.chunk_up_to(i, per_outbox), edit outbox)
+  })
+}
+
+fn Shards.trim(edit self) {
+  claim identical(self, old self)
+
+  @tables.parallel_each((_, edit own) => own.trim())
+}
+
 pub fn only<T: Entry + Plain>(entry: T) -> Shards<T> {
-  var own = Table<T>.new(1)
+  claim any_holds(result.entries_for(T.hash_of(entry.key())), entry)
+
+  var own = Table<T>.new(2)  // A table that's never full can't overflow.
   own.add_all([entry])
+  prove any_holds([entry], entry)
   Shards { tables: [own] }
 }
 
 // It takes as many rounds at once as it can, if only the last of them could overflow a shard.
 fn Shards.take_in(edit self, outboxes: [Outbox<T>], per_round: Size, expected: Int) {
+  claim @has_taken(old self, outboxes)
+
   var start = 0
   while start < outboxes.size and not @has_overflowed() {
-    var end = copy start, left = @tables.map(own => own.room_left())
-    while end < outboxes.size and left.all(room => room >= 0) {
-      for outbox in outboxes[end..].first_items(per_round) {
-        for shard, edit room in left { room -= outbox.by_shard[shard].size }
-        end += 1
+    invariant 0 <= start <= outboxes.size and @has_taken(old self, outboxes[..start])
+
+    end = start + @safe_count(outboxes[start..], per_round)
+    spec earlier = self
+    @add_all(outboxes[start..end], expected)
+    proof takes_more(old self, earlier, self, outboxes, start, end)
+    start = end
+  }
+}
+
+// Returns how many of the outboxes are in the rounds up to the first that could overflow a shard.
+fn Shards.safe_count(self, outboxes: [Outbox<T>], per_round: Size) -> Size {
+  var count: Size = 0, left = @tables.map(own => own.room_left())
+  while count < outboxes.size and left.all(room => room >= 0) {
+    for outbox in outboxes[count..].first_items(per_round) {
+      for shard, edit room in left { room -= outbox.by_shard[shard].size }
+      count += 1
+    }
+  }
+
+  count
+}
+
+fn Shards.add_all(edit self, outboxes: [Outbox<T>], expected: Int) {
+  claim @has_taken(old self, outboxes)
+
+  @tables.parallel_each((shard, edit own) => {
+    invariant every k, now in @tables {
+      if k < shard {
+        has_share(now, (old @tables)[k], outboxes, k)
+      } else {
+        identical(now, (old @tables)[k])
       }
     }
 
-    @tables.parallel_each((shard, edit own) => {
-      for outbox in outboxes[start..end] { own.add_all(outbox.by_shard[shard], expected) }
-    })
+    add_share(edit own, outboxes, shard, expected)
+  })
+}
 
-    start = end
+fn add_share<T: Entry + Plain>(
+  edit own: Table<T>,
+  outboxes: [Outbox<T>],
+  shard: Shard,
+  expected: Int,
+) {
+  claim has_share(own, old own, outboxes, shard)
+
+  for done, outbox in outboxes {
+    invariant has_share(own, old own, outboxes[..done], shard)
+
+    own.add_all(outbox.by_shard[shard], expected)
   }
 }
 
@@ -206,6 +331,9 @@ pub inline fn Shards.table_for(self, hash: u64) -> read Table<T> {
 
 // Returns each shard's entries, and frees the slots.
 pub fn Shards.into_entries(take self) -> List<List<T>> {
+  claim result.size == @tables.size
+    and every i, own in @tables { identical(result[i], own.entries) }
+
   var lists = List<List<T>>()
   for own in take @tables { lists.push(own.into_entries()) }
   lists

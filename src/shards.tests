@@ -11,16 +11,30 @@ Tally is Entry {
   fn merge(edit self, other: Tally) { @count += other.count }
 }
 
-// Job n finds the 1,000 keys from 500 * n on, so most keys are found by two jobs at once.
-fn overlapping(job_count: Size, room: u32) -> Shards<Tally> {
-  gather<Tally, Int>(List.filled_by(job_count, n => n), room, (jobs, edit outbox) => {
-    for n in jobs {
-      for key in 500 * n..500 * n + 1000 {
+// Each job is the keys that it finds.
+data Tallying {}
+
+Tallying is Finder {
+  Job = List<Int>
+  Found = Tally
+  Item = u32
+
+  spec fn is_for(self, _hash: u64, tally: Tally, key: u32) -> Bool { tally.key == key }
+  spec fn is_due(self, job: List<Int>, key: u32) -> Bool { job.has(key) }
+
+  fn find(self, jobs: [List<Int>], edit outbox: Outbox<Tally>) {
+    for keys in jobs {
+      for key in keys {
         found = Tally { key: u32(key), count: 1 }
         outbox.add(found.key_hash(), found)
       }
     }
-  })
+  }
+}
+
+// Job n finds the 1,000 keys from 500 * n on, so most keys are found by two jobs at once.
+fn overlapping(job_count: Size, room: u32) -> Shards<Tally> {
+  gather(Tallying {}, List.filled_by(job_count, n => List.filled_by(1000, i => 500 * n + i)), room)
 }
 
 test "what the jobs find is merged, in one shard or in many" {
@@ -46,11 +60,7 @@ test "no jobs find nothing" { expect overlapping(0, 10).into_entries() == [[]] }
 
 test "it stops with the round in which a shard overflows, however long the batch" {
   room = each(u32(300), 2000, 2001)
-  gathered = gather<Tally, Int>(List.filled_by(5000, n => n), room, (jobs, edit outbox) => {
-    for n in jobs {
-      for key in [0, max(n - 999, 0)] { outbox.add(0, Tally { key: u32(key), count: 1 }) }
-    }
-  })
+  gathered = gather(Tallying {}, List.filled_by(5000, n => [0, max(n - 999, 0)].list()), room)
 
   // Every job finds key 0, and the first 1,000 find it twice.
   jobs_run = (Int(room) + 1000).round_up(jobs_per_round)

@@ -348,3 +348,118 @@ proof fn goals_have_hashes<C: Coding>(
     }
   }
 }
+
+// It's still ready for any group that it was, unless another of these has that group's number.
+pub spec fn Guide.stays_ready(self, earlier: Guide<C>, coding: C, groups: [Group]) -> Bool {
+  every group: Group {
+    if is_lawful(coding)
+        and knows(coding, group)
+        and earlier.is_ready_for(coding, group)
+        and every other in groups { other.id != group.id or other == group } {
+      @is_ready_for(coding, group)
+    }
+  }
+}
+
+spec fn are_covered(runs: [Run], shard: Int, count: Int) -> Bool {
+  every i in 0..count {
+    any run in runs {
+      run.shard == shard and run.start <= i < run.start + goals_per_job
+    }
+  }
+}
+
+spec fn goals_in<T: Entry + Plain>(goals: Shards<T>, run: Run) -> [T] {
+  own = goals.tables.get(run.shard) else return []
+  if run.start > own.entries.size {
+    []
+  } else {
+    own.entries[run.start..].first_items(goals_per_job)
+  }
+}
+
+// This move of the group leads from the lineup into one of the goals.
+spec fn is_route_into<C: Coding>(
+  coding: C,
+  goals: [C.Goal],
+  group: Group,
+  lineup: Lineup,
+  bit: Int,
+) -> Bool {
+  is_lawful(coding)
+    and knows(coding, group)
+    and group.moves.get(bit) is some(move)
+    and any step: Step {
+      step.is_by(move)
+        and lineup_of(step.before.lanes) == lineup
+        and has_goal(coding, goals, step.after)
+    }
+}
+
+// The outbox has the routes by the group's first few moves.
+spec fn has_routes<C: Coding>(
+  coding: C,
+  goals: [C.Goal],
+  group: Group,
+  count: Int,
+  outbox: Outbox<Route>,
+) -> Bool {
+  every lineup: Lineup {
+    every bit in 0..count {
+      if is_route_into(coding, goals, group, lineup, bit) {
+        any route: Route {
+          route.lineup == lineup and has_bit32(route.possible, bit) and outbox.has_by_key(route)
+        }
+      }
+    }
+  }
+}
+
+proof fn routes_are_found<C: Coding>(finder: Routing<C>, runs: [Run], found: Shards<Route>) {
+  spec (coding, goals, group) = (finder.coding, finder.goals, finder.group)
+
+  require every shard, own in goals.tables { are_covered(runs, shard, own.entries.size) }
+  require shards.are_gathered(finder, runs, found)
+
+  claim every step: Step {
+    every bit, move in group.moves {
+      if is_lawful(coding)
+          and knows(coding, group)
+          and step.is_by(move)
+          and is_wanted(coding, goals, step.after) {
+        has_route(found, lineup_of(step.before.lanes), bit)
+      }
+    }
+  } by {
+    item = (lineup_of(step.before.lanes), u8(bit))
+    goal_has_run(coding, goals, runs, step.after)
+    prove any run in runs { finder.is_due(run, item) }
+    prove shards.is_kept(finder, found, item)
+  }
+}
+
+proof fn goal_has_run<C: Coding>(
+  coding: C,
+  goals: Shards<C.Goal>,
+  runs: [Run],
+  position: Position,
+) {
+  require every shard, own in goals.tables { are_covered(runs, shard, own.entries.size) }
+  require is_wanted(coding, goals, position)
+  claim any run in runs { has_goal(coding, goals_in(goals, run), position) }
+
+  prove any own in goals.tables { has_goal(coding, own.entries, position) }
+  prove every shard, own in goals.tables {
+    every i, goal in own.entries {
+      every run in runs {
+        if coding.has(goal, position)
+            and run.shard == shard
+            and run.start <= i < run.start + goals_per_job {
+          has_goal(coding, goals_in(goals, run), position)
+        }
+      }
+    }
+  } by {
+    prove identical(goals_in(goals, run)[i - run.start], goal)
+  }
+}
