@@ -1,12 +1,13 @@
 // Searches, draws a pool of the dances that were found, and offers the liveliest of those.
 import parallel
 import random
-import ./book { Book }
+import ./book { Book, Figure }
 import ./card { Card }
-import ./coding { Coding }
+import ./coding { Coding, is_coding_for }
 import ./compact { Compact }
 import ./draw
 import ./plan { Plan }
+import ./rules
 import ./search { Search }
 import ./wide { Wide }
 
@@ -28,6 +29,19 @@ pub fn compose(book: Frozen<Book>, request: Request) -> Offer {
     every card in result.cards { card.book == book }
   }
 
+  // If a dance fits, some were counted, or else the caller is told that the search was cut short.
+  claim every dance: List<Frozen<Figure>> {
+    if rules.fits(book.value, dance) { succeeds and (result.found > 0 or result.is_cut_short) }
+  }
+
+  // She gets as many cards as she asked for, or all that were counted.
+  claim if succeeds { result.cards.size == min(request.count, result.found) }
+
+  // Each card is a dance that fits, made of her own figures.
+  claim if succeeds {
+    every card in result.cards { rules.fits(book.value, card.dance) }
+  }
+
   plan = Plan.of(book.value)
   Pool { dances: pool, found, is_cut_short } = match Compact.of(plan) {
     some(compact) => Pool.draw(plan, compact, request)
@@ -41,6 +55,10 @@ pub fn compose(book: Frozen<Book>, request: Request) -> Offer {
 }
 
 fn Pool.draw<C: Coding>(plan: Plan, take coding: C, request: Request) -> Pool {
+  proved require plan.is_well_formed() and is_coding_for(coding, plan)
+  claim if plan.has_dance() { result.found > 0 or result.is_cut_short }
+  claim result.dances.size == min(max(request.count, pool_size), result.found)
+
   var rng = random.new(request.seed)
   found = Search.run(plan, coding, request.room, request.seed)
   Pool {
@@ -51,7 +69,7 @@ fn Pool.draw<C: Coding>(plan: Plan, take coding: C, request: Request) -> Pool {
 }
 
 fn card_of(book: Frozen<Book>, dance: [Size]) -> Card {
-  claim result.book == book
+  claim result.book == book and rules.fits(book.value, result.dance)
 
   Card.replay(book, dance.map(index => book.figures[index])) catch rule {
     panic("the search found a dance that breaks a rule: {rule}")

@@ -31,6 +31,8 @@ type WaysIn<N> { steps: List<Step<N>>, lottery: Lottery }
 // Returns `wanted` different dances, or all of them if there are fewer. Each is a list of positions
 // in the book's figures.
 pub fn dances<C: Coding>(found: Search<C>, wanted: Size, edit rng: Rng) -> List<List<Size>> {
+  claim result.size == min(wanted, found.dance_count())
+
   count = Size(min(found.dance_count(), u64(wanted)))
   last = found.plan.stops.size - 1
   var drawn = List.filled(count, List<Size>())

@@ -10,7 +10,7 @@
 part proofs/search
 
 import random { Rng }
-import ./coding { Coding, Counted, Step, is_lawful, knows }
+import ./coding { Coding, Counted, Step, is_coding_for, is_lawful, knows }
 import ./guide { Checklist, Guide, is_wanted }
 import ./moves { Family, Group, Move }
 import ./plan { Plan }
@@ -46,6 +46,10 @@ pub type Search<C: Coding> {
 }
 
 pub fn Search.run<C: Coding>(take plan: Plan, take coding: C, room: u32, seed: Int) -> Search<C> {
+  proved require plan.is_well_formed() and is_coding_for(coding, plan)
+  claim if plan.has_dance() { result.is_cut_short or result.has_ending() }
+
+  spec (given_plan, given_coding) = (plan, coding)
   var search = Search<C> {
     plan,
     layers: [[[coding.opening()]]],
@@ -61,26 +65,54 @@ pub fn Search.run<C: Coding>(take plan: Plan, take coding: C, room: u32, seed: I
 
   // The last of these is for the earliest stop that has any.
   var goal_sets: List<Shards<C.Goal>> = [shards.only(search.coding.finish())]
+  proof starts_whole(search, goal_sets)
   for gap in reverse 1..search.plan.stops.size - 1 {
+    invariant identical(search.plan, given_plan) and identical(search.coding, given_coding)
+    invariant search.layers.size >= 1
+      and goal_sets.size >= 1
+      and search.layers.size + goal_sets.size + gap == given_plan.stops.size + 1
+    invariant search.is_cut_short
+      or (search.has_all_layers() and are_all_goals(given_plan, given_coding, goal_sets))
+
     forward = search.blocks_before(search.layers.size)
     backward = search.blocks_after(goal_sets)
+    spec (earlier, earlier_sets, blocks) = (search, goal_sets, (forward, backward))
     if search.work_in(forward) <= search.work_in(backward) {
       search.advance(forward, none, search.share_of_room(gap))
+      proof one_more_layer(earlier, search, blocks.0, none)
     } else {
       goal_sets.push(search.retreat(backward, goal_sets, search.share_of_room(gap)))
+      proof one_more_goal_set(earlier, search, blocks.1, earlier_sets, goal_sets)
     }
   }
 
   search.room += saved
   while goal_sets.pop() is some(goals) {
+    invariant identical(search.plan, given_plan) and identical(search.coding, given_coding)
+    invariant search.layers.size >= 1
+      and search.layers.size + goal_sets.size == given_plan.stops.size
+    invariant search.is_cut_short
+      or (search.has_all_layers() and are_all_goals(given_plan, given_coding, goal_sets))
+
     share = search.share_of_room(goal_sets.size + 1)
     freed = goals.size()
     guide = search.guide_to(goals)
-    search.advance(search.blocks_before(search.layers.size), guide, share)
+    blocks = search.blocks_before(search.layers.size)
+    spec (earlier, given) = (search, (blocks, guide))
+    search.advance(blocks, guide, share)
+    proof one_more_layer(earlier, search, given.0, given.1)
     search.room += freed
   }
 
+  proof has_an_ending(search)
   search
+}
+
+// Some dance was counted.
+pub spec fn Search.has_ending(self) -> Bool {
+  @layers.last() is some(layer) and any nodes in layer {
+    any node in nodes { node.ways() > 0 }
+  }
 }
 
 pub fn Search.endings(self) -> List<C.Node> { @layers[@layers.size - 1].flat_map(nodes => nodes) }
@@ -90,23 +122,38 @@ pub inline fn Search.nodes_in(self, block: Block) -> [C.Node] {
 }
 
 pub fn Search.dance_count(self) -> u64 {
+  claim if @has_ending() { result > 0 }
+
   var total: u64 = 0
-  for node in @endings() { total = total.saturating_add(node.ways()) }
+  endings = @endings()
+  for done, node in endings {
+    invariant total > 0 or every earlier in endings[..done] { earlier.ways() == 0 }
+
+    total = total.saturating_add(node.ways())
+  }
+
   total
 }
 
 // Divides up the positions from which one figure leads to this stop.
 fn Search.blocks_before(self, stop: Size) -> List<Block> {
+  claim @are_blocks_before(result, stop)
+
   @plan.stops[stop].earlier.flat_map(link => @runs_from(link, @block_size(link)))
 }
 
 // Divides the layer that a link comes from into runs of this size.
 pub fn Search.runs_from(self, link: Link, size: Size) -> List<Block> {
+  claim @layers.get(link.stop) is some(layer)
+    and every shard, nodes in layer { are_covered(result, link, shard, nodes.size, nodes.size) }
+
   runs_of(link, @layers[link.stop].map(nodes => nodes.size), size)
 }
 
 // Divides up the goals that are one figure on from the latest stop that has none yet.
 fn Search.blocks_after(self, goal_sets: [Shards<C.Goal>]) -> List<Block> {
+  claim are_blocks_after(@plan, result, goal_sets)
+
   last = @plan.stops.size - 1
   @plan.stops[last - goal_sets.size].later.flat_map(link => {
     runs_of(
@@ -122,9 +169,16 @@ pub fn Search.block_size(self, link: Link) -> Size {
 }
 
 fn runs_of(link: Link, shard_sizes: [Int], step: Size) -> List<Block> {
+  claim every shard, size in shard_sizes { are_covered(result, link, shard, size, size) }
+
   var blocks = List<Block>()
   for shard, size in shard_sizes {
+    invariant every i in 0..shard { are_covered(blocks, link, i, shard_sizes[i], shard_sizes[i]) }
+
     for start in 0..size by step {
+      invariant every i in 0..shard { are_covered(blocks, link, i, shard_sizes[i], shard_sizes[i]) }
+      invariant are_covered(blocks, link, shard, min(start, size), size)
+
       blocks.push(Block { link, shard, start, end: min(start + step, size) })
     }
   }
@@ -142,8 +196,17 @@ fn Search.share_of_room(self, layers_left: Size) -> u32 { u32(max(@room / layers
 
 // Takes the next stop's goals.
 fn Search.guide_to(self, take goals: Shards<C.Goal>) -> Guide<C> {
+  proved require @plan.is_well_formed() and is_coding_for(@coding, @plan)
+  claim identical(result.goals, goals)
+    and every group in @plan.groups() { result.is_ready_for(@coding, group) }
+
+  spec given = goals
   var guide = Guide<C>.new(goals)
   for link in @plan.stops[@layers.size].earlier {
+    invariant identical(guide.goals, given)
+      and every group in @plan.groups() { guide.is_ready_for(@coding, group) }
+
+    proof groups_are_planned(@plan)
     node_count = @layers[link.stop].sum(nodes => nodes.size)
     guide.prepare(@coding, @plan.families[link.beats], node_count)
   }
