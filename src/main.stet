@@ -5,9 +5,11 @@ import cli
 import cores
 import io
 import system
+import ./book { Book, Figure }
 import ./composer { Offer, Request }
 import ./printing
 import ./reader
+import ./rules
 import ./search
 
 type Positive = u32 where it >= 1
@@ -48,7 +50,25 @@ fn print_offer(offer: Offer) {
   })
 }
 
+spec fn has_no_dance(book: Book) -> Bool {
+  every dance: List<Frozen<Figure>> { not rules.fits(book, dance) }
+}
+
 fn main() -> u8 {
+  // The caller is only told that no dance fits if none does.
+  claim before stop(exit, _) {
+    exit is not :no_dance or any reader.read(_) returned book { has_no_dance(book) }
+  }
+
+  claim if result == Exit.no_dance.code {
+    any reader.read(_) returned book { has_no_dance(book) }
+  }
+
+  // Each card that's printed is a dance that fits the book that was read.
+  claim before printing.card_text(card) {
+    any reader.read(_) returned book { card.book.value == book and rules.fits(book, card.dance) }
+  }
+
   cores.use_huge_pages()  // The search's tables are read at random.
   options = cli.read<Options>("setdance") catch e { return cli.report(e) }
   bytes = io.reader_or_stdin(options.file.path()).read_all() catch e {
