@@ -148,6 +148,40 @@ pub fn random_wide_book(seed: Int) -> Book {
   made
 }
 
+// Returns a random book for a small set, whose music is too long to try every sequence.
+pub fn random_long_book(seed: Int) -> Book {
+  var rng = random.new(seed), made = random_book(seed)
+  while made.dancers.size > 4 { made = random_book(rng.below(1 << 32)) }
+  made.phrases = made.phrases + made.phrases + made.phrases
+  made.finish = random_finish(edit rng, made)
+  made
+}
+
+// Counts the dances that fit, by the ways to reach each scene at each beat.
+pub fn count_dances(book: Book) -> Int {
+  var ways = List.filled(book.phrases.sum() + 1, Map<Scene, Int>()), phrase_start = 0
+  ways[0][Scene.opening(book)] = 1
+  for phrase in book.phrases {
+    phrase_end = phrase_start + phrase
+    for beat in phrase_start..phrase_end {
+      for scene, count in replace(edit ways[beat], Map()) {
+        for figure in book.figures {
+          if beat + figure.beats > phrase_end { continue }
+          var next = scene.after(figure.value, book.idle_limit) else continue
+          if book.idle_limit is none { next.waits.fill(0) }
+          ways[beat + figure.beats].get_or_insert(next, 0) += count
+        }
+      }
+    }
+
+    phrase_start = phrase_end
+  }
+
+  ways[phrase_start]
+    .filter_map((scene, count) => if scene.is_in(book.finish) { count } else { none })
+    .sum()
+}
+
 // Tries every sequence of figures, and returns those that fit, as positions in the book.
 pub fn all_dances(book: Book) -> List<List<Size>> { endings(book, Scene.opening(book), 0) }
 

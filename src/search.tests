@@ -1,5 +1,6 @@
 import ./book { Book }
-import ./model { all_dances, random_book }
+import ./compact { Compact }
+import ./model { all_dances, count_dances, random_book, random_long_book }
 import ./samples { book_of, eight_couples, search_of, three_couples, two_couples }
 
 fn positions_in<C: Coding>(found: Search<C>) -> Int {
@@ -20,6 +21,30 @@ test "many of the random books have several dances, and some have none" {
   counts = List.filled_by(100, seed => count_for(random_book(seed)))
   expect counts.count(count => count > 1) >= 25
   expect counts.count(count => count == 0) >= 10
+}
+
+test "both codings count the dances in music that's too long to try every sequence" (seed: Int) {
+  set_time_limit(120s)
+  sample = random_long_book(seed)
+  expected = count_dances(sample)
+  expect count_for(sample) == expected
+
+  plan = Plan.of(sample) catch _ { return }
+  compact = Compact.of(plan) else panic("a small set's book should be compact")
+  expect Search.run(plan, compact, default_room, seed).dance_count() == expected
+}
+
+test "many of the long random books have thousands of dances" {
+  expect List.filled_by(40, seed => count_for(random_long_book(seed))).count(count => count > 1000)
+    >= 10
+}
+
+// Half of the dances end facing up, and half facing down.
+test "a count doesn't wrap when the endings are added up" {
+  figures = "figure Up\n  beats 1\n  A => A^\nfigure Down\n  beats 1\n  A => Av"
+  solo = "opening\n  1W^\nfinish\n  1W\n{figures}\nmusic "
+  expect count_for(book_of(solo + "63").value) == u64(1) << 63
+  expect count_for(book_of(solo + "64").value) == too_many
 }
 
 test "a phrase that can't be filled is named" {
