@@ -1,6 +1,6 @@
 import ./model { all_dances, random_book, random_wide_book, slowed }
 import ./printing
-import ./samples { book_of, dance_of, two_couples }
+import ./samples { book_of, dance_of, eight_couples, two_couples }
 
 fn score(figures: Str) -> (Int, Int, Int) {
   sample = book_of(two_couples.replace("idle 4", ""))
@@ -67,4 +67,11 @@ test "there are as many different cards as were asked for, even if that's more t
   cards = compose(sample, Request { count, seed: 1, room: search.default_room }).cards
   expect cards.size == min(count, 2048)
   expect Set.of(cards.map(card => card.dance.map(figure => figure.name))).size == cards.size
+}
+
+// The caller is told to try another seed if the search runs out of room.
+test "another seed keeps other positions when there isn't room for them all" {
+  sample = book_of(eight_couples)
+  counts = [1, 2].map(seed => compose(sample, Request { count: 1, seed, room: 20_000 }).found)
+  expect counts[0] != counts[1]
 }

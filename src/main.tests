@@ -64,8 +64,9 @@ test "it says so when no dance fits" with scenarios {
   with_tool(() => {
     expect run_command("-", input: two_couples.replace(". 1W^", ". 1W<"))
       == CommandResult { exit_code: 1, stderr: "setdance: no dance fits\n" }
-    expect run_command("-", input: two_couples.replace("music 8 8", "music 8 6")).stderr
-      == "setdance: no dance fits: no usable figures add up to the 6 beats of phrase 2\n"
+    reason = "no usable figures add up to the 6 beats of phrase 2"
+    expect run_command("-", input: two_couples.replace("music 8 8", "music 8 6"))
+      == CommandResult { exit_code: 1, stderr: "setdance: no dance fits: {reason}\n" }
   })
 }
 
@@ -81,6 +82,27 @@ test "a search that ran out of room doesn't say that no dance fits" with scenari
     expect no_room.stderr.starts_with(
       "setdance: the search ran out of room before it found a dance"
     )
+  })
+}
+
+test "however little room there is, a count that's too low says so" with scenarios {
+  room = each(1..40)
+  with_tool(() => {
+    run = run_command("two.dance --positions {room}")
+    if run.exit_code == 0 {
+      lines = run.stdout.lines()
+      expect lines[0] == "Found 19 dances." or lines[1].starts_with("The search ran out of room")
+    } else {
+      expect run.exit_code == 3 and run.stdout == ""
+    }
+  })
+}
+
+test "cards are numbered from 1" with scenarios {
+  with_tool(() => {
+    write_file("long", two_couples.replace("music 8 8", "music 16 8"))
+    headings = run_command("long -n 120").stdout.lines().filter(line => line.starts_with("==="))
+    expect headings.map(line => "{line}") == List.filled_by(120, i => "=== Dance {i + 1} ===")
   })
 }
 

@@ -51,6 +51,10 @@ test "it reads the music, the opening and the finish" {
 
 test "the idle limit is optional" { expect read(sample.replace("idle 4", "")).idle_limit is none }
 
+test "a comment begins at its line's first #" {
+  expect read(sample.replace("beats 8", "beats 8  # as in figure #2")) == read(sample)
+}
+
 test "a file from another editor reads the same" {
   expect read("\u{feff}" + sample.replace("\n", "\r\n").replace(" ", "\t")) == read(sample)
 }
