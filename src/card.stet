@@ -122,7 +122,6 @@ pub fn Card.acquaintances(self) -> List<List<DancerId>> {
 
   var met = @tracks.map(_ => List<DancerId>())
   for n in 0..@dance.size {
-    invariant met.size == @tracks.size and every own in met { has_no_repeats(own) }
     invariant every id in 0..met.size {
       every other: DancerId {
         met[id].has(other) == any m in 0..n { rules.meet_in(@book.value, @dance, m, id, other) }
@@ -163,13 +162,6 @@ proof fn together_is_meeting(card: Card, n: Size, groups: [List<DancerId>], a: I
   }
 
   claim are_together(groups, a, b) == rules.meet_in(card.book.value, card.dance, n, a, b)
-
-  prove every i, spots in card.dance[n].meetings {
-    every id in 0..card.book.dancers.size {
-      groups[i].any(own => own == id)
-        == spots.any(spot => rules.stands_on(card.book.value, card.dance[..n], id, spot))
-    }
-  }
 }
 
 // Adds to each dancer's list the others who are in a group with them.
@@ -186,11 +178,6 @@ fn introduce(edit met: List<List<DancerId>>, groups: [List<DancerId>]) {
   }
 
   for i, group in groups {
-    invariant met.size == (old met).size
-    invariant every a in 0..met.size {
-      if has_no_repeats((old met)[a]) { has_no_repeats(met[a]) }
-    }
-
     invariant every a in 0..met.size {
       every b: DancerId {
         met[a].has(b) == ((old met)[a].has(b) or are_together(groups[..i], a, b))
@@ -199,11 +186,6 @@ fn introduce(edit met: List<List<DancerId>>, groups: [List<DancerId>]) {
 
     spec before = met
     for k, id in group {
-      invariant met.size == before.size
-      invariant every a in 0..met.size {
-        if has_no_repeats(before[a]) { has_no_repeats(met[a]) }
-      }
-
       invariant every a in 0..met.size {
         every b: DancerId {
           met[a].has(b)
@@ -251,10 +233,6 @@ pub fn Card.idle_beats(self, id: DancerId) -> Int {
 
   var total = 0
   for n, figure in @dance {
-    invariant total == rules.idle_beats_after(@book.dancers[id].opening, @dance[..n])
-
-    prove @dance[..n + 1][..n] == @dance[..n]
-    prove @tracks[id].waits[n + 1] == rules.wait_after(@book.dancers[id].opening, @dance[..n + 1])
     if @tracks[id].waits[n + 1] > 0 { total += figure.beats }
   }
 

@@ -159,8 +159,6 @@ pub proof fn dancers_follow(made: Shuffle, step: Step, dancers: Row, moved: Row)
   require every k in 0..lane_count { moved[k] == dancers[made.source[k] & 15] }
   claim are_dancers_of(moved, step.after)
 
-  position.lineups_match(dancers, step.before.lanes)
-  position.lineups_match(moved, step.after.lanes)
   prove every k in 0..lane_count {
     step.after.lanes[k] & 15 == step.before.lanes[made.source[k] & 15] & 15
   }

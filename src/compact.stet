@@ -253,9 +253,6 @@ simd fn add_transitions(
 
   pose = copy poses.entries[id].position
   for g, group in groups {
-    invariant earlier.is_prefix_of(wholes_in(poses))
-      and (poses.has_overflowed or not (old poses).has_overflowed)
-    invariant follow_from(pose, groups, wholes_in(poses), earlier.size)
     invariant (old suited_moves).is_prefix_of(suited_moves)
       and suited_moves.size == (old suited_moves).size + g
     invariant (old next_poses).is_prefix_of(next_poses)
@@ -376,9 +373,7 @@ fn Undo.of(made: Shuffle, tick: u8, most_ticks: u8) -> Undo {
   for done, gate in made.gates {
     invariant are_allowed(allowed, made, made.gates[..done])
 
-    spec earlier = allowed
     for k in 0..lane_count { allowed[k] |= ~gate.facings[made.source[k]] & facing_bits }
-    proof one_more_gate(earlier, allowed, made, done)
   }
 
   is_exact = made.gates is [gate] and not gate.is_choosy()

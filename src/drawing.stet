@@ -65,9 +65,6 @@ pub fn read(heading: Line, rows: [Line], floor: Floor) -> List<Mark> {
 
   var marks = List<Mark>()
   for row, line in rows {
-    invariant are_rising(spots_of(marks))
-      and every mark in marks { mark.spot < row * floor.columns }
-
     words = line.text.words().list()
     if words.size != floor.columns {
       fail line.mistake(

@@ -120,8 +120,6 @@ pub fn Guide.prepare(edit self, coding: C, family: Family, node_count: Int) {
   jobs = runs_in(@goals)
   room = u32(node_count / family.groups.size)
   for group in family.groups {
-    invariant @stays_ready(old self, coding, family.groups)
-
     finder = Routing<C> { coding, goals: @goals, group }
     found = shards.gather(finder, jobs, room)
     if found.has_overflowed() { return }
@@ -138,10 +136,6 @@ fn runs_in<T: Entry + Plain>(goals: Shards<T>) -> List<Run> {
 
   var runs = List<Run>()
   for shard, own in goals.tables {
-    invariant every earlier in 0..shard {
-      are_covered(runs, earlier, goals.tables[earlier].entries.size)
-    }
-
     for start in 0..own.entries.size by goals_per_job {
       invariant every earlier in 0..shard {
         are_covered(runs, earlier, goals.tables[earlier].entries.size)
@@ -224,7 +218,6 @@ pub simd fn Guide.select(
     unsure.grow_to(nodes.size, MoveSet.max_value())
   }
 
-  prove @is_selected(coding, nodes, group, selection)
   spec whole = selection
   set_aside(edit selection.moves, edit unsure)
   spec (sure, aside) = (selection.moves, unsure)
@@ -321,7 +314,6 @@ simd fn Guide.settle(
     found = lookups.find(i, coding.key_for(dancers, made.to_shape))
     prove has_goals_for(self, coding, group, starts, doubts[i], hashes[i], found)
     goal = found else continue
-    spec earlier = selection.moves
     selection.moves[start] |= moves_into(
       coding,
       goal,
@@ -329,13 +321,6 @@ simd fn Guide.settle(
       group,
       unsure[start] & group.twins[twins],
     )
-    prove only_grow(earlier, selection.moves)
-    prove every need: Need {
-      if @needs(coding, group, starts, unsure, need)
-          and is_doubt_for(doubts[i], hashes[i], group, need) {
-        is_met(need, selection.moves)
-      }
-    }
   }
 }
 
@@ -492,14 +477,6 @@ simd fn shortlist(
   var count: Size = 0
   for i, start in chosen {
     invariant count <= i and every j in i..chosen.size { hashes[j] == (old hashes)[j] }
-    invariant are_shortlisted(
-      filter,
-      chosen[..i],
-      twins,
-      old hashes,
-      hashes[..count],
-      doubts[..count],
-    )
 
     hash = hashes[i]
     hashes[count] = hash

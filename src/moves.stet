@@ -135,11 +135,6 @@ fn distinct_moves(shuffles: [Shuffle], first_id: Int) -> List<Move> {
   claim every made in shuffles { has_move_for(result, made) }
 
   sets = shuffles.group_by(made => Shuffle { ..made, figure: 0 }).values()
-  prove every made in shuffles {
-    any same in sets {
-      Shuffle { ..same[0], figure: 0 } == Shuffle { ..made, figure: 0 }
-    }
-  }
 
   List.filled_by(sets.size, i => Move {
     id: u32(first_id + i),
@@ -158,16 +153,9 @@ fn in_groups(moves: [Move], first_id: Int) -> List<Group> {
   var groups = List<Group>(), done: Size = 0
   while done < moves.size {
     invariant done <= moves.size and done == moves_in(groups) and are_cut_from(groups, moves)
-    invariant every i, group in groups { group.id == first_id + i and group.is_well_formed() }
-    invariant every i in 0..done {
-      any group in groups { group.moves.has(moves[i]) }
-    }
 
     part = moves[done..].first_items(group_size)
-    spec earlier = groups
     groups.push(Group.of(u32(first_id + groups.size), part))
-    prove every i in 0..earlier.size + 1 { groups[..i] == earlier[..i] }
-    prove every i in done..done + part.size { groups[earlier.size].moves[i - done] == moves[i] }
     done += part.size
   }
 

@@ -112,8 +112,6 @@ fn Company.read_figure(self, entry: Entry, formations: [Formation]) -> Figure {
     invariant every formation in allowed { formation.spots() == spots_of(before) }
 
     for name in line.text.split(',') {
-      invariant every formation in allowed { formation.spots() == spots_of(before) }
-
       allowed.push(narrowed(line, single_spaced(name), formations, before))
     }
   }
@@ -123,11 +121,7 @@ fn Company.read_figure(self, entry: Entry, formations: [Formation]) -> Figure {
   for line in lines.meet {
     invariant every spots in meetings { book.is_meeting(spots, parts) }
 
-    for group in line.text.split(',') {
-      invariant every spots in meetings { book.is_meeting(spots, parts) }
-
-      meetings.push(read_meeting(line, group, before))
-    }
+    for group in line.text.split(',') { meetings.push(read_meeting(line, group, before)) }
   }
 
   Figure { name: entry.value, beats, formations: allowed, parts, meetings }
@@ -228,13 +222,6 @@ proof fn nobody_is_lost(before: [Mark], after: [Mark]) {
     any to in after { is_same_dancer(from, to) }
   }
 
-  prove every j in 0..after.size {
-    every i in 0..j {
-      spots_of(after)[i] < spots_of(after)[j]
-        and origin_of(after[i], before) != origin_of(after[j], before)
-    }
-  }
-
   pigeonhole_in_range(after, to => origin_of(to, before), 0, before.size)
 }
 
@@ -315,8 +302,6 @@ fn narrowed(line: Line, name: Str, formations: [Formation], before: [Mark]) -> F
     else fail line.mistake("no formation is called `{name}`")
   spec named = formation
   for i, mark in before {
-    invariant formation.name == name and formation.places.size == before.size
-    invariant every k in i..before.size { formation.places[k] == named.places[k] }
     invariant every k in 0..i { is_narrowed(formation.places[k], named.places[k], before[k]) }
 
     edit place = formation.places[i]

@@ -46,9 +46,6 @@ pub fn Repertoire.of(book: Book) -> Repertoire {
   spec first_shapes = shapes
   for index, figure in book.figures {
     invariant shapes.extends(first_shapes)
-    invariant every made in shuffles {
-      made.is_well_formed() and made.has_limit(book.idle_limit else 0)
-    }
 
     invariant every i in 0..index {
       has_shuffle(shuffles, shapes, book.figures[i].value, book.idle_limit)
@@ -139,10 +136,6 @@ fn gate_of(formation: Formation) -> Gate {
   for k, place in formation.places {
     invariant every lane in 0..k {
       is_gate_lane_for(gate, lane, formation.places[lane], formation.places.size)
-    }
-
-    invariant every lane in k..lane_count {
-      gate.low_dancers[lane] == 0 and gate.high_dancers[lane] == 0 and gate.facings[lane] == 0
     }
 
     banned = banned_from(place, formation.places.size)
@@ -243,11 +236,7 @@ fn inverse(order: Row) -> Row {
   claim every k in 0..lane_count { result[k] < lane_count and order[result[k]] == k }
 
   var undone = in_order
-  for k in 0..lane_count {
-    invariant every i in 0..k { undone[order[i]] == i }
-
-    undone[order[k]] = u8(k)
-  }
+  for k in 0..lane_count { undone[order[k]] = u8(k) }
 
   proof pigeonhole_in_range(order, lane => Int(lane), 0, lane_count)
   undone

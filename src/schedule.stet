@@ -72,12 +72,6 @@ pub fn stops(phrases: [Beats], lengths: [Beats]) -> List<Stop> {
   can_fill = fillable(phrases.max() else 0, lengths)
   var found: List<Stop> = [Stop { beat: 0 }]
   for index, phrase in phrases {
-    invariant run_up_to(found, phrases[..index].sum())
-    invariant every p in 0..index {
-      add_up_to(lengths, phrases[p])
-        and has_every_slot(found, phrases[..p].sum(), phrases[p], lengths)
-    }
-
     if not can_fill[phrase] { fail UnfillablePhrase { number: index + 1, beats: phrase } }
     start = found[found.size - 1].beat
     add_phrase(edit found, start, phrase, lengths, can_fill)
@@ -105,7 +99,6 @@ fn add_phrase(
     invariant found.size > 0
       and run_up_to(found, found[found.size - 1].beat)
       and found[found.size - 1].beat < start + offset
-    invariant offset <= phrase or found[found.size - 1].beat == start + phrase
     invariant every at in 0..offset {
       if add_up_to(lengths, at) and add_up_to(lengths, phrase - at) { stop_at[at] is not none }
     }
@@ -126,21 +119,13 @@ fn add_phrase(
       }
     }
 
-    prove every beats in lengths {
-      if add_up_to(lengths, offset - beats) { add_up_to(lengths, offset) }
-    }
-
     if not can_fill[offset] or not can_fill[phrase - offset] { continue }
-    prove every beats in lengths { add_up_to(lengths, phrase - offset + beats) }
     here = found.size
     stop_at[offset] = here
-    spec before = found
     found.push(Stop { beat: start + offset })
-    proof slots_stay(before, found)
     spec pushed = found
     for done, beats in lengths {
       invariant found.size == pushed.size and keeps_slots(pushed, found)
-      invariant every i in 0..found.size { found[i].beat == pushed[i].beat }
       invariant every own in lengths[..done] {
         if own <= offset and stop_at[offset - own] is not none {
           has_slot(found, start + offset - own, own)
@@ -162,7 +147,6 @@ fn link(edit stops: List<Stop>, from: Size, to: Size, beats: Beats) {
 
   stops[to].earlier.push(Link { stop: from, beats })
   stops[from].later.push(Link { stop: to, beats })
-  proof slots_stay(old stops, stops)
 }
 
 spec fn keeps_slots(before: [Stop], after: [Stop]) -> Bool {
@@ -173,25 +157,12 @@ spec fn keeps_slots(before: [Stop], after: [Stop]) -> Bool {
   }
 }
 
-proof fn slots_stay(before: [Stop], after: [Stop]) {
-  require before.size <= after.size and every i, stop in before {
-    stop.beat == after[i].beat
-      and stop.earlier.is_prefix_of(after[i].earlier)
-      and stop.later.is_prefix_of(after[i].later)
-  }
-
-  claim keeps_slots(before, after)
-}
-
 // Item n says whether some figures add up to n beats.
 fn fillable(longest: Size, lengths: [Beats]) -> List<Bool> {
   claim every total, answer in result { answer == add_up_to(lengths, total) }
 
   var can_fill: List<Bool> = [true]
   for total in 1..longest + 1 {
-    invariant can_fill.size == total
-      and every n, answer in can_fill { answer == add_up_to(lengths, n) }
-
     can_fill.push(lengths.any(beats => beats <= total and can_fill[total - beats]))
   }
 

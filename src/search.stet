@@ -67,10 +67,11 @@ pub fn Search.run<C: Coding>(take plan: Plan, take coding: C, room: u32, seed: I
   var goal_sets: List<Shards<C.Goal>> = [shards.only(search.coding.finish())]
   proof starts_whole(search, goal_sets)
   for gap in reverse 1..search.plan.stops.size - 1 {
-    invariant identical(search.plan, given_plan) and identical(search.coding, given_coding)
     invariant search.layers.size >= 1
       and goal_sets.size >= 1
       and search.layers.size + goal_sets.size + gap == given_plan.stops.size + 1
+
+    // Until room runs out, the layers and the goals have every position that a dance goes through.
     invariant search.is_cut_short
       or (search.has_all_layers() and are_all_goals(given_plan, given_coding, goal_sets))
 
@@ -88,7 +89,6 @@ pub fn Search.run<C: Coding>(take plan: Plan, take coding: C, room: u32, seed: I
 
   search.room += saved
   while goal_sets.pop() is some(goals) {
-    invariant identical(search.plan, given_plan) and identical(search.coding, given_coding)
     invariant search.layers.size >= 1
       and search.layers.size + goal_sets.size == given_plan.stops.size
     invariant search.is_cut_short
@@ -173,12 +173,7 @@ fn runs_of(link: Link, shard_sizes: [Int], step: Size) -> List<Block> {
 
   var blocks = List<Block>()
   for shard, size in shard_sizes {
-    invariant every i in 0..shard { are_covered(blocks, link, i, shard_sizes[i], shard_sizes[i]) }
-
     for start in 0..size by step {
-      invariant every i in 0..shard { are_covered(blocks, link, i, shard_sizes[i], shard_sizes[i]) }
-      invariant are_covered(blocks, link, shard, min(start, size), size)
-
       blocks.push(Block { link, shard, start, end: min(start + step, size) })
     }
   }
@@ -361,10 +356,7 @@ simd fn add_predecessors<C: Coding>(
   claim outbox.extends(old outbox)
     and every group in family.groups { has_predecessors(coding, later, group.moves, outbox) }
 
-  for done, group in family.groups {
-    invariant outbox.extends(old outbox)
-      and every own in family.groups[..done] { has_predecessors(coding, later, own.moves, outbox) }
-
+  for group in family.groups {
     spec earlier_outbox = outbox
     for bit, move in group.moves {
       invariant outbox.extends(earlier_outbox)

@@ -156,7 +156,6 @@ fn share_out<F: Finder>(
   }
 
   outboxes.parallel_each((i, edit outbox) => {
-    invariant every k, own in outboxes { own.last_shard == (old outboxes)[k].last_shard }
     invariant every j, job in jobs {
       j >= i * per_outbox or any k in 0..i { are_done(finder, [job], outboxes[k]) }
     }
@@ -187,12 +186,8 @@ fn Shards.take_in(edit self, outboxes: [Outbox<T>], per_round: Size, expected: I
 
   var start = 0
   while start < outboxes.size and not @has_overflowed() {
-    invariant 0 <= start <= outboxes.size and @has_taken(old self, outboxes[..start])
-
     end = start + @safe_count(outboxes[start..], per_round)
-    spec earlier = self
     @add_all(outboxes[start..end], expected)
-    proof takes_more(old self, earlier, self, outboxes, start, end)
     start = end
   }
 }
@@ -213,17 +208,7 @@ fn Shards.safe_count(self, outboxes: [Outbox<T>], per_round: Size) -> Size {
 fn Shards.add_all(edit self, outboxes: [Outbox<T>], expected: Int) {
   claim @has_taken(old self, outboxes)
 
-  @tables.parallel_each((shard, edit own) => {
-    invariant every k, now in @tables {
-      if k < shard {
-        has_share(now, (old @tables)[k], outboxes, k)
-      } else {
-        identical(now, (old @tables)[k])
-      }
-    }
-
-    add_share(edit own, outboxes, shard, expected)
-  })
+  @tables.parallel_each((shard, edit own) => add_share(edit own, outboxes, shard, expected))
 }
 
 fn add_share<T: Entry + Plain>(
@@ -234,11 +219,7 @@ fn add_share<T: Entry + Plain>(
 ) {
   claim has_share(own, old own, outboxes, shard)
 
-  for done, outbox in outboxes {
-    invariant has_share(own, old own, outboxes[..done], shard)
-
-    own.add_all(outbox.by_shard[shard], expected)
-  }
+  for outbox in outboxes { own.add_all(outbox.by_shard[shard], expected) }
 }
 
 pub fn Shards.size(self) -> Int { @tables.sum(own => own.entries.size) }

@@ -152,13 +152,9 @@ pub simd fn Selection.apply_gates(edit self, coding: C, group: Group) {
   starts = @starts
   edit moves = @moves[..starts.size]
   for choosy in group.choosy {
-    invariant all_keep_steps(coding, starts, group, old @moves, moves)
-
     // A move that suits a node already has the facings for its only gate.
     if choosy.gates is [gate] {
       for i, start in starts {
-        invariant all_keep_steps(coding, starts, group, old @moves, moves)
-
         is_admitted = is_zero(gate.misplaced(start.dancers))
         proof gates_keep_steps(coding, start, group, choosy, is_admitted, moves[i])
         moves[i] &= if is_admitted { MoveSet.max_value() } else { ~choosy.moves }
@@ -224,8 +220,6 @@ pub simd fn Selection.sift(edit self, coding: C, nodes: [C.Node], group: Group, 
 
     var passed = passing(nodes[start..].first_items(64), node => sieve.may_have(node.lineup()))
     while passed != 0 {
-      invariant @moves.size == @starts.size
-
       i = start + passed.trailing_zeros()
       passed &= passed - 1
       @add(coding, nodes, i, group, sieve.moves_from(nodes[i].lineup()))
@@ -410,8 +404,6 @@ simd fn choose(sets: [MoveSet], moves: MoveSet, edit chosen: [u16]) -> Size {
 
   var count: Size = 0
   for at in 0..sets.size by stride {
-    invariant count <= chosen.size and lists_each(chosen[..count], sets.first_items(at), moves)
-
     some_sets = sets[at..at + stride]
     var found: u32 = 0
     for k in 0..stride {

@@ -7,7 +7,7 @@
 part proofs/table
 
 import masks
-import ./bit_sets { drops_lowest, drops_lowest32 }
+import ./bit_sets { drops_lowest }
 
 const bucket_size = 8
 const empty: u32 = 0
@@ -132,13 +132,12 @@ pub simd fn Table.add_all(edit self, batch: [T], expected: Int = 0) {
   // Half of `hashes` is for this pass and half for the next, and they swap each time.
   var hashes = [u64(0); 2 * pass_size], guesses = [u32(0); pass_size]
   for i, key in batch.first_items(pass_size) {
-    invariant are_hashes(hashes, 0, batch[..i])
-
     hashes[i] = key.key_hash()
     @prefetch(hashes[i])
   }
 
   for start in 0..batch.size by pass_size {
+    // The earlier passes' keys are all in, and this pass's hashes are ready.
     invariant @has_taken(old self, batch.first_items(start))
     invariant start >= batch.size
       or are_hashes(hashes, start & pass_size, batch[start..].first_items(pass_size))
@@ -151,9 +150,6 @@ pub simd fn Table.add_all(edit self, batch: [T], expected: Int = 0) {
     }
 
     for i, key in batch[start + keys.size..].first_items(pass_size) {
-      invariant are_hashes(hashes, now, keys)
-        and are_hashes(hashes, pass_size - now, batch[start + keys.size..][..i])
-
       hash = key.key_hash()
       hashes[pass_size - now + i] = hash
       @prefetch(hash)
@@ -181,7 +177,6 @@ inline fn Table.merge_hits(edit self, keys: [T], guesses: [u32; pass_size]) -> u
 
     i = hits.trailing_zeros()
     spec (earlier, left) = (self, hits | misses)
-    proof drops_lowest(hits)
     hits &= hits - 1
     edit entry = @entries[guesses[i] - 1]
     if entry.has_same_key(keys[i]) { entry.merge(keys[i]) } else { misses |= u64(1) << i }
@@ -342,7 +337,6 @@ inline fn Table.find_in(self, bucket: Bucket, key: T, hash: u64) -> Size? {
       has_bit32(matches, k) or not @is_slot_of(bucket[k], key, hash)
     }
 
-    proof drops_lowest32(matches)
     index = Int(bucket[matches.trailing_zeros()] & ~@tag_bits) - 1
     if @entries[index].has_same_key(key) { return index }
     matches &= matches - 1
@@ -414,6 +408,5 @@ simd fn Table.resize(edit self, capacity: Int) {
     spec earlier = @buckets
     @buckets[at][k] = tag_of(hash, @tag_bits) | u32(index + 1)
     proof one_more_slot(earlier, @buckets, @tag_bits, hashes_of(@entries)[..index], hash, at, k)
-    prove hashes_of(@entries)[..index + 1] == hashes_of(@entries)[..index] + [hash]
   }
 }

@@ -122,23 +122,6 @@ spec fn follow_from(pose: Position, groups: [Group], wholes: [Position], start: 
   }
 }
 
-proof fn pose_stays_pose(made: Shuffle, pose: Position, next: Position, tick: u8, most: u8) {
-  require is_in_ticks(made, tick, most),
-    is_pose(pose, tick, most),
-    made.takes_pose(pose),
-    made.gives(pose, next)
-  claim is_pose(next, tick, most)
-
-  prove every k in 0..lane_count { next.lanes[k] & dancer_bits == 0 }
-  prove every k in 0..lane_count {
-    if made.idle[k] == 0 {
-      next.waits[k] == 0
-    } else {
-      next.waits[k] <= made.patience[k] + made.beats
-    }
-  }
-}
-
 proof fn poses_stay_poses(
   pose: Position,
   groups: [Group],
@@ -153,18 +136,6 @@ proof fn poses_stay_poses(
       if are_in_ticks(groups, tick, most) and are_poses(earlier, tick, most) {
         are_poses(wholes, tick, most)
       }
-    }
-  } by {
-    prove every whole in wholes {
-      every group in groups {
-        every move in group.moves {
-          if move.shuffle.takes_pose(pose) and move.shuffle.gives(pose, whole) {
-            is_pose(whole, tick, most)
-          }
-        }
-      }
-    } by {
-      pose_stays_pose(move.shuffle, pose, whole, tick, most)
     }
   }
 }
@@ -190,12 +161,6 @@ proof fn one_more_row(
 
   claim if has_rows(old_wholes, old_suited, old_next, groups, id) {
     has_rows(wholes, suited_moves, next_poses, groups, id + 1)
-  } by {
-    prove has_row(wholes, suited_moves, next_poses, groups, id)
-    prove every i in 0..id {
-      has_row(old_wholes, old_suited, old_next, groups, i)
-        and has_row(wholes, suited_moves, next_poses, groups, i)
-    }
   }
 }
 
@@ -215,9 +180,6 @@ proof fn shuffles_are_in_order(groups: [Group], shuffles: [Shuffle]) {
   if groups.last() is some(last) {
     earlier = groups[..groups.size - 1]
     shuffles_are_in_order(earlier, shuffles_in(earlier))
-    prove groups == earlier + [last]
-    prove shuffles == shuffles_in(earlier) + last.moves.map(move => move.shuffle)
-    prove every i in 0..groups.size { groups[..i] == earlier[..i] }
   }
 }
 
@@ -230,18 +192,7 @@ proof fn laws_hold(coding: Compact) {
         if allows_all(a, b) and coding.are_within(b, own) { coding.are_within(a, own) }
       }
     }
-  } by {
-    prove every k in 0..lane_count { coding.is_within(a[k], own.lanes[k], own.waits[k]) } by {
-      wider_limit(coding, a[k], b[k], own.lanes[k], own.waits[k])
-    }
   }
-}
-
-proof fn wider_limit(coding: Compact, wide: u8, limit: u8, lane: u8, wait: u8) {
-  require coding.is_within(limit, lane, wait),
-    limit & ~wide & facing_bits == 0,
-    limit & tick_bits <= wide & tick_bits
-  claim coding.is_within(wide, lane, wait)
 }
 
 proof fn is_made_for(coding: Compact, plan: Plan, rows: Int) {
@@ -267,22 +218,10 @@ proof fn is_made_for(coding: Compact, plan: Plan, rows: Int) {
   prove every end: Position {
     if plan.finish.has(end) { coding.has(coding.last, end) }
   } by {
-    position.lineups_match(plan.finish.lanes, end.lanes)
     prove every k in 0..lane_count {
       coding.last.limits[k] & tick_bits == coding.most_ticks
         and end.lanes[k] & facing_bits & ~coding.last.limits[k] == 0
     }
-  }
-
-  prove every id in 0..coding.wholes.size {
-    has_row(coding.wholes, coding.suited_moves, coding.next_poses, groups, id)
-      or (id * coding.group_count >= coding.suited_moves.size
-        and id * coding.move_count >= coding.next_poses.size)
-  }
-
-  prove every group in groups { coding.knows_group(group) }
-  prove every group in groups {
-    every move in group.moves { coding.knows_move(move) }
   }
 }
 
@@ -299,7 +238,6 @@ proof fn marks_split(coding: Compact, id: Int) {
   }
 
   prove is_pose(whole, coding.tick, coding.most_ticks)
-  prove every k in 0..lane_count { whole.waits[k] / coding.tick <= coding.most_ticks }
 }
 
 proof fn lanes_match(coding: Compact, node: CompactNode, dancers: Row, lanes: Row) {
@@ -322,10 +260,6 @@ proof fn lanes_match(coding: Compact, node: CompactNode, dancers: Row, lanes: Ro
 proof fn takes_whole(made: Shuffle, whole: Position, own: Position) {
   require is_pose_of(whole, own), made.takes_pose(own)
   claim made.takes_pose(whole)
-
-  prove every gate in made.gates {
-    if gate.takes_facings(own.lanes) { gate.takes_facings(whole.lanes) }
-  }
 }
 
 proof fn pose_suits(coding: Compact, node: CompactNode, group: Group) {
@@ -362,8 +296,6 @@ proof fn pose_follows(
   } by {
     takes_whole(move.shuffle, coding.wholes[node.pose], step.before)
     dancers_follow(move.shuffle, step, dancers, moved)
-    prove id < coding.wholes.size
-      and move.shuffle.gives(coding.wholes[node.pose], coding.wholes[id])
     wholes_follow(move.shuffle, step, coding.wholes[node.pose], coding.wholes[id])
   }
 }
@@ -374,8 +306,6 @@ proof fn wholes_follow(made: Shuffle, step: Step, whole: Position, next: Positio
     made.gives(whole, next),
     is_pose_of(whole, step.before)
   claim is_pose_of(next, step.after)
-
-  prove every k in 0..lane_count { next.waits[k] == step.after.waits[k] }
 }
 
 proof fn marks_are_least(coding: Compact, node: CompactNode) {
@@ -407,15 +337,6 @@ spec fn are_allowed(allowed: Row, made: Shuffle, gates: [shuffle.Gate]) -> Bool 
       ~gate.facings[made.source[k] & 15] & facing_bits & ~allowed[k] == 0
     }
   }
-}
-
-proof fn one_more_gate(earlier: Row, allowed: Row, made: Shuffle, done: Size) {
-  require done < made.gates.size, are_allowed(earlier, made, made.gates[..done])
-  require every k in 0..lane_count {
-    allowed[k] == earlier[k] | (~made.gates[done].facings[made.source[k] & 15] & facing_bits)
-  }
-
-  claim are_allowed(allowed, made, made.gates[..done + 1])
 }
 
 spec fn Undo.is_for(self, made: Shuffle, tick: u8, most_ticks: u8) -> Bool {
@@ -456,11 +377,6 @@ spec fn Compact.undoes_lane(self, undo: Undo, k: Int, limit: u8, lane: u8, wait:
     and @is_within(((limit -% undo.waited[k]) & undo.kept[k]) | undo.opened[k], lane, wait)
 }
 
-proof fn wait_goes_back(wait: u8, added: u8, ticks: u8, tick: u8) {
-  require tick > 0, is_up_to(wait + added, ticks, tick)
-  claim added / tick <= ticks and is_up_to(wait, ticks - added / tick, tick)
-}
-
 proof fn lane_goes_back(
   coding: Compact,
   undo: Undo,
@@ -484,15 +400,6 @@ proof fn lane_goes_back(
     (wait & made.idle[k]) +% made.added_wait[k],
   )
   claim coding.undoes_lane(undo, k, limit, lane, wait)
-
-  ticks = limit & tick_bits
-  if made.idle[k] == 0 {
-    prove undo.waited[k] == 0
-  } else {
-    prove (wait & made.idle[k]) +% made.added_wait[k] == wait + made.added_wait[k]
-    prove is_up_to(wait + made.added_wait[k], ticks, coding.tick)
-    wait_goes_back(wait, made.added_wait[k], ticks, coding.tick)
-  }
 
   bits_go_back(
     lane,
@@ -526,9 +433,6 @@ proof fn bits_go_back(
 
   claim limit & ((allowed & kept) | turn) != 0 and lane & facing_bits & ~earlier == 0
   claim earlier & tick_bits == if idle == 0 { most_ticks } else { (limit & tick_bits) - waited }
-
-  prove (limit -% waited) & facing_bits == limit & facing_bits
-  prove (limit -% waited) & tick_bits == (limit & tick_bits) - waited
 }
 
 proof fn lanes_go_back(coding: Compact, goal: CompactGoal, move: Move, step: Step) {
@@ -561,12 +465,6 @@ proof fn lanes_go_back(coding: Compact, goal: CompactGoal, move: Move, step: Ste
       }
     }
   } by {
-    prove every gate in made.gates {
-      if gate.takes_facings(step.before.lanes) {
-        step.before.lanes[source[k] & 15] & facing_bits & ~allowed[k] == 0
-      }
-    }
-
     lane_goes_back(
       coding,
       undo,
@@ -607,8 +505,6 @@ proof fn dancers_go_back(made: Shuffle, step: Step, moved: Row, dancers: Row) {
   require every k in 0..lane_count { dancers[k] == moved[made.target[k] & 15] }
   claim are_dancers_of(dancers, step.before)
 
-  position.lineups_match(moved, step.after.lanes)
-  position.lineups_match(dancers, step.before.lanes)
   prove every k in 0..lane_count {
     step.after.lanes[k] & dancer_bits == step.before.lanes[made.source[k]] & dancer_bits
   }
@@ -664,7 +560,6 @@ proof fn narrowing_keeps(coding: Compact, made: Shuffle, dancers: Row, limits: R
       merged[0] != 0 and coding.are_within(merged, step.before)
     }
   } by {
-    position.lineups_match(dancers, step.before.lanes)
     prove every gate in made.gates {
       if gate.takes_facings(step.before.lanes) and gate.takes_dancers(step.before.lanes) {
         shuffle.fits(step.before.lanes, gate, dancers, limits)

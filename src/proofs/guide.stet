@@ -270,11 +270,6 @@ proof fn routes_select<C: Coding>(
   } by {
     prove has_route(guide.routes[group.id], lineup_of(step.before.lanes), bit)
     prove routed.has(coding, step.before, bit)
-    prove every i, start in routed.starts {
-      if starts_at(coding, start, step.before) and has_bit32(routed.moves[i], bit) {
-        has_bit32(selection.moves[i], bit)
-      }
-    }
   }
 }
 
@@ -449,17 +444,4 @@ proof fn goal_has_run<C: Coding>(
   claim any run in runs { has_goal(coding, goals_in(goals, run), position) }
 
   prove any own in goals.tables { has_goal(coding, own.entries, position) }
-  prove every shard, own in goals.tables {
-    every i, goal in own.entries {
-      every run in runs {
-        if coding.has(goal, position)
-            and run.shard == shard
-            and run.start <= i < run.start + goals_per_job {
-          has_goal(coding, goals_in(goals, run), position)
-        }
-      }
-    }
-  } by {
-    prove identical(goals_in(goals, run)[i - run.start], goal)
-  }
 }

@@ -12,11 +12,6 @@ proof fn numbers_go_on(earlier: [Group], added: [Group], moves: [Move]) {
   require every i, group in added { group.id == earlier.size + i }
   require every i, move in moves { move.id == moves_in(earlier) + i }
   claim are_numbered(earlier + added)
-
-  prove every i in 0..earlier.size { (earlier + added)[..i] == earlier[..i] }
-  prove every i in earlier.size..earlier.size + added.size {
-    moves_in((earlier + added)[..i]) == moves_in(earlier) + moves_in(added[..i - earlier.size])
-  }
 }
 
 proof fn one_more_family(
@@ -27,6 +22,4 @@ proof fn one_more_family(
 ) {
   require now.entry_list() == earlier.entry_list() + [MapEntry { key: beats, value: family }]
   claim groups_in(now) == groups_in(earlier) + family.groups
-
-  prove now.values() == earlier.values() + [family]
 }

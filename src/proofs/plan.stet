@@ -33,18 +33,6 @@ proof fn lengths_are_known(
   }
 }
 
-proof fn run_adds_up(dance: [Frozen<Figure>], lengths: [Beats], from: Int, to: Int) {
-  require has_lengths(dance, lengths), 0 <= from <= to <= dance.size
-  claim add_up_to(lengths, beats_of(dance[..to]) - beats_of(dance[..from]))
-  claim beats_of(dance[..to]) - beats_of(dance[..from]) >= to - from
-  decreases to
-
-  if from < to {
-    run_adds_up(dance, lengths, from, to - 1)
-    prove beats_of(dance[..to]) == beats_of(dance[..to - 1]) + dance[to - 1].beats
-  }
-}
-
 // A figure ends wherever a phrase begins or ends.
 proof fn phrase_has_ends(book: Book, dance: [Frozen<Figure>], p: Int) {
   require rules.fills_each_phrase(book, dance), 0 <= p < book.phrases.size
@@ -54,7 +42,6 @@ proof fn phrase_has_ends(book: Book, dance: [Frozen<Figure>], p: Int) {
   }
 
   prove book.phrases[..p + 1].sum() == book.phrases[..p].sum() + book.phrases[p]
-  prove dance[..dance.size] == dance
 }
 
 proof fn runs_add_up(dance: [Frozen<Figure>], lengths: [Beats]) {
@@ -64,8 +51,6 @@ proof fn runs_add_up(dance: [Frozen<Figure>], lengths: [Beats]) {
       add_up_to(lengths, beats_of(dance[..to]) - beats_of(dance[..from]))
         and beats_of(dance[..to]) - beats_of(dance[..from]) >= to - from
     }
-  } by {
-    run_adds_up(dance, lengths, from, to)
   }
 }
 
@@ -117,8 +102,6 @@ proof fn figure_has_slot(book: Book, plan: Plan, dance: [Frozen<Figure>], n: Int
   claim schedule.has_slot(plan.stops, beats_of(dance[..n]), dance[n].beats)
 
   runs_add_up(dance, plan.families.keys())
-  prove dance[..dance.size] == dance
-  prove beats_of(dance[..n + 1]) == beats_of(dance[..n]) + dance[n].beats
   beat_has_phrase(book.phrases, beats_of(dance[..n]), book.phrases.size)
   prove every p, phrase in book.phrases {
     if 0 <= beats_of(dance[..n]) - book.phrases[..p].sum() < phrase {
@@ -126,9 +109,6 @@ proof fn figure_has_slot(book: Book, plan: Plan, dance: [Frozen<Figure>], n: Int
     }
   } by {
     phrase_has_ends(book, dance, p)
-    offset = beats_of(dance[..n]) - book.phrases[..p].sum()
-    prove add_up_to(plan.families.keys(), offset)
-    prove add_up_to(plan.families.keys(), phrase - offset - dance[n].beats)
   }
 }
 
@@ -151,24 +131,7 @@ proof fn one_more_step(
     schedule.has_slot(plan.stops, beat, own.beats)
   claim reaches_beat(plan, beat + own.beats, after)
 
-  prove every group in plan.families[own.beats].groups {
-    every move in group.moves {
-      if Shuffle { ..move.shuffle, figure: 0 } == Shuffle { ..own, figure: 0 } {
-        move.shuffle.leads(before, after)
-      }
-    }
-  }
-
   prove plan.families[own.beats].leads(before, after)
-  prove every start in 0..plan.stops.size {
-    every end in 0..plan.stops.size {
-      if plan.stops[start].beat == beat and schedule.are_linked(plan.stops, start, end, own.beats) {
-        plan.reaches(start, before)
-          and plan.has_step(start, before, end, after)
-          and plan.reaches(end, after)
-      }
-    }
-  }
 }
 
 proof fn start_has_steps(
@@ -185,12 +148,8 @@ proof fn start_has_steps(
   claim reaches_beat(plan, beats_of(dance[..n]), position)
   decreases n
 
-  if n == 0 {
-    prove plan.reaches(0, position)
-  } else {
+  if n == 0 {} else {
     figure_has_slot(book, plan, dance, n - 1)
-    prove dance[..n][..n - 1] == dance[..n - 1]
-    prove beats_of(dance[..n]) == beats_of(dance[..n - 1]) + dance[n - 1].beats
     prove every before: Position {
       every own in made.shuffles {
         if made.reaches(dance[..n - 1], before)
@@ -216,7 +175,6 @@ proof fn every_dance_has_steps(book: Book, made: Repertoire, plan: Plan) {
     }
   } by {
     lengths_are_known(made, plan.families, dance, end)
-    prove dance[..dance.size] == dance
     start_has_steps(book, made, plan, dance, dance.size, end)
   }
 }

@@ -184,10 +184,6 @@ proof fn ends_match(parts: [Part], before: [Spot], standing: [Spot]) {
   claim after.size == before.size and are_rising(after)
   claim every spot in after { is_end(parts, before, spot) }
 
-  prove every spot in ends { is_end(parts, before, spot) }
-  prove standing.all_distinct(spot => spot)
-  prove ends.all_distinct(spot => spot)
-  prove every spot in before { ends.has(end_of(parts, spot)) }
   pigeonhole(before, spot => end_of(parts, spot), ends)
   pigeonhole(ends, spot => start_of(parts, spot), before)
 }
@@ -195,10 +191,6 @@ proof fn ends_match(parts: [Part], before: [Spot], standing: [Spot]) {
 proof fn sources_differ(made: Shuffle, figure: Figure, after: [Spot], idle_limit: IdleLimit?) {
   require figure.is_for(after.size), has_lanes_for(made, figure, after, idle_limit)
   claim is_order(made.source)
-
-  prove every k, spot in after {
-    made.source[k] < after.size and spot == end_of(figure.parts, figure.spots()[made.source[k]])
-  }
 }
 
 proof fn is_made(
@@ -256,12 +248,6 @@ proof fn stands_in(
   require formation.places.size == spots.size, are_rising(formation.spots())
   claim spots == formation.spots()
   claim every k, place in formation.places { takes(place, position.lanes[k]) }
-
-  prove every k, spot in spots {
-    any place in formation.places { place.spot == spot and takes(place, position.lanes[k]) }
-  }
-
-  prove every spot in spots { formation.spots().has(spot) }
 
   pigeonhole(spots, spot => spot, formation.spots())
   same_members_sorted(spots, formation.spots(), (a, b) => a < b)
@@ -340,7 +326,6 @@ proof fn shuffle_follows(
     and every k in 0..lane_count { from.waits[made.source[k] & 15] <= made.patience[k] }
   claim shows(to, after, book, dance)
 
-  prove every k in 0..after.size { made.source[k] < after.size }
   prove every k, spot in after {
     from.waits[made.source[k] & 15] <= made.patience[k]
       and shows_dancer(to.lanes[k], to.waits[k], spot, book, dance)
@@ -402,7 +387,6 @@ proof fn one_more_figure(
 
   stands_in(from, spots, book, earlier, formation)
   prove spots == figure.spots()
-  prove not is_too_long(figure, book.idle_limit)
   prove every own in made.shuffles {
     every after: List<Spot> {
       if is_shuffle_for(own, shapes, figure, book.idle_limit)
@@ -423,7 +407,6 @@ proof fn one_more_figure(
     }
 
     prove own.leads(from, to)
-    prove made.reaches(dance, to)
   }
 }
 
@@ -440,10 +423,8 @@ proof fn start_is_shown(
 
   if n == 0 {
     prove shows(made.opening, book.dancers.map(dancer => dancer.opening.spot), book, dance[..0])
-    prove made.reaches(dance[..0], made.opening)
   } else {
     start_is_shown(made, shapes, book, dance, n - 1)
-    prove dance[..n][..n - 1] == dance[..n - 1]
     prove every from: Position {
       every spots: List<Spot> {
         every formation in dance[n - 1].formations {

@@ -240,22 +240,6 @@ proof fn node_has_block<C: Coding>(
   claim any block in blocks {
     block.link == link and has_node(search.coding, search.nodes_of(block), position)
   }
-
-  prove every shard, nodes in search.layers[link.stop] {
-    every i, node in nodes {
-      every block in blocks {
-        if search.coding.is_at(node, position)
-            and block.link == link
-            and block.shard == shard
-            and block.start <= i < block.end
-            and block.end <= nodes.size {
-          has_node(search.coding, search.nodes_of(block), position)
-        }
-      }
-    }
-  } by {
-    prove identical(search.nodes_of(block)[i - block.start], node)
-  }
 }
 
 proof fn step_has_block<C: Coding>(
@@ -345,12 +329,6 @@ proof fn one_more_layer<C: Coding>(
       prove completes(plan, start, before)
       step_has_block(earlier, blocks, guide, start, Step { before, after })
     }
-
-    prove every stop in 0..here {
-      every position: Position {
-        if earlier.has_position(stop, position) { search.has_position(stop, position) }
-      }
-    }
   }
 }
 
@@ -388,8 +366,6 @@ proof fn goal_has_block<C: Coding>(
         }
       }
     }
-  } by {
-    prove identical(goals_of(plan, goal_sets, block)[i - block.start], goal)
   }
 }
 
@@ -412,7 +388,6 @@ proof fn step_back_has_block<C: Coding>(
   claim any block in blocks { leads_into(plan, coding, goal_sets, block, step.before) }
 
   groups_are_planned(plan)
-  prove is_wanted(coding, goal_sets[plan.stops.size - 1 - end], step.after)
   prove every link in plan.stops[here].later {
     if link.stop == end
         and plan.families.get(link.beats) is some(family)
@@ -475,8 +450,6 @@ proof fn one_more_goal_set<C: Coding>(
     } by {
       step_back_has_block(plan, coding, earlier_sets, blocks, end, Step { before, after })
     }
-
-    prove has_all_goals(plan, coding, goal_sets[count], here)
   }
 }
 

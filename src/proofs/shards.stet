@@ -24,21 +24,6 @@ spec fn Shards.has_taken(self, earlier: Shards<T>, outboxes: [Outbox<T>]) -> Boo
       or every shard, own in @tables { has_share(own, earlier.tables[shard], outboxes, shard) })
 }
 
-proof fn takes_more<T: Entry + Plain>(
-  first: Shards<T>,
-  second: Shards<T>,
-  third: Shards<T>,
-  outboxes: [Outbox<T>],
-  start: Int,
-  end: Int,
-) {
-  require 0 <= start <= end <= outboxes.size, not second.has_overflowed()
-  require second.has_taken(first, outboxes[..start]), third.has_taken(second, outboxes[start..end])
-  claim third.has_taken(first, outboxes[..end])
-
-  prove identical(outboxes[..end], outboxes[..start] + outboxes[start..end])
-}
-
 proof fn one_more_batch<F: Finder>(
   finder: F,
   jobs: [F.Job],
@@ -73,8 +58,5 @@ proof fn one_more_batch<F: Finder>(
         is_kept(finder, shards, item)
       }
     }
-
-    prove are_gathered(finder, batch, shards)
-    prove identical(jobs[..done + batch.size], jobs[..done] + batch)
   }
 }

@@ -10,12 +10,6 @@ proof fn gate_keeps(own: Row, gate: Gate, dancers: Row, lanes: Row, allowed: Row
   }
 }
 
-proof fn merging_keeps(own: Row, lanes: Row, a: Row, b: Row, merged: Row) {
-  require keeps(a, own, lanes) or keeps(b, own, lanes)
-  require every k in 0..lane_count { merged[k] == a[k] | b[k] }
-  claim keeps(merged, own, lanes)
-}
-
 proof fn can_end_in(made: Shuffle, from: Position, to: Position, goal: Goal) {
   require made.is_well_formed(), made.leads(from, to), goal.has(to)
   claim every k in 0..lane_count {
@@ -152,15 +146,8 @@ proof fn one_more_gate(
   claim is_merge_of(merged, gates[..done + 1], dancers, lanes)
 
   prove every own: Row {
-    if keeps(earlier, own, lanes) { keeps(merged, own, lanes) }
-  } by {
-    if merged != earlier { merging_keeps(own, lanes, earlier, allowed, merged) }
-  }
-
-  prove every own: Row {
     if fits(own, gates[done], dancers, lanes) { keeps(merged, own, lanes) }
   } by {
     gate_keeps(own, gates[done], dancers, lanes, allowed)
-    merging_keeps(own, lanes, earlier, allowed, merged)
   }
 }

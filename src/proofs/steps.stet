@@ -85,9 +85,6 @@ proof fn one_more_stride(
   } by {
     has_rank(found, i - at)
     prove u16(i - at) | u16(at) == i
-    prove every rank in 0..found.count_ones() {
-      if set_bits[found][rank] == i - at { chosen[earlier.size + rank] == i }
-    }
   }
 }
 

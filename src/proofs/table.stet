@@ -78,7 +78,6 @@ proof fn probe<T: Entry + Plain>(table: Table<T>, key: T, at: Int) {
     is_tidy(table.buckets[at], table.tag_bits) and table.entries.size <= table.room
   }
 
-  prove table.buckets.size == 0 or 0 <= home_for(hash, table.buckets.size) < table.buckets.size
   prove every index, entry in table.entries {
     hashes_of(table.entries)[index] == T.hash_of(entry.key())
   }
@@ -247,20 +246,4 @@ proof fn one_more_pass<T: Entry + Plain>(
     merged.has_merged(earlier, keys, misses),
     table.has_added(merged, keys, misses, 0)
   claim table.has_taken(first, batch.first_items(start + pass_size))
-
-  prove identical(batch.first_items(start + pass_size), batch.first_items(start) + keys)
-  prove table.has_taken(earlier, keys)
-
-  takes_both(first, earlier, table, batch.first_items(start), keys)
-}
-
-pub proof fn takes_both<T: Entry + Plain>(
-  first: Table<T>,
-  second: Table<T>,
-  third: Table<T>,
-  a: [T],
-  b: [T],
-) {
-  require second.has_taken(first, a), third.has_taken(second, b)
-  claim third.has_taken(first, a + b)
 }
