@@ -281,7 +281,7 @@ simd fn Guide.settle(
   edit selection: Selection<C>,
   edit checklist: Checklist,
 ) {
-  claim (old checklist).unsure.size <= u16.max_value()
+  claim (old checklist).unsure.size <= u16.max_value()  // So a doubt can name any start.
   claim identical(selection.starts, (old selection).starts)
     and only_grow((old selection).moves, selection.moves)
   claim every need: Need {
