@@ -1,8 +1,8 @@
 #!/usr/bin/env python3
 """Runs the built program, and dances each card that it prints, dancer by dancer.
 
-This reads the caller's file and the printed text for itself, so it also covers the reader and the
-printing, which the proofs don't. The last cases are the largest set, room and music.
+This reads the caller's file and the printed text for itself, so it also covers the printing, and the
+parts of the reader that aren't proved. The last cases are the largest set, room and music.
 """
 import itertools
 import os
