@@ -1,3 +1,4 @@
+import tasks
 import ./model { all_dances, random_book, random_wide_book, slowed }
 import ./printing
 import ./samples { book_of, dance_of, eight_couples, two_couples }
@@ -74,4 +75,30 @@ test "another seed keeps other positions when there isn't room for them all" {
   sample = book_of(eight_couples)
   counts = [1, 2].map(seed => compose(sample, Request { count: 1, seed, room: 20_000 }).found)
   expect counts[0] != counts[1]
+}
+
+// Fails the test if composing takes far more memory than a search of this room should.
+fn offer_within_memory(text: Str, room: u32) -> Offer {
+  limits = tasks.Limits { memory: (192 << 20) + 64 * Int(room) }
+  tasks.isolated(limits: limits, () => compose(book_of(text), Request { count: 3, seed: 1, room }))
+}
+
+// Seven dancers can face in 4^7 ways, and each honor leads from all of those to the finish.
+test "a book doesn't fill the memory when every way of facing leads to one position" {
+  set_time_limit(120s)
+  everyone = "A B C D E F G"
+  var text = "music 14 9\nopening\n  1W^ 2W^ 3W^ 4W^ 5W^ 6W^ 7W^\nfinish\n  1W 2W 3W 4W 5W 6W 7W\n"
+  for label in everyone.words() {
+    for arrow in "^ > v <".words() {
+      text.add("figure Turn {label}{arrow}\n  beats 2\n")
+      text.add("  {everyone} => {everyone.replace(label, label + arrow)}\n")
+    }
+  }
+
+  for n in 0..500 {
+    text.add("figure Honor {n}\n  beats 9\n  {everyone} => A^ B^ C^ D^ E^ F^ G^\n")
+  }
+
+  offer = offer_within_memory(text, 1_000_000)
+  expect offer.found == 28.pow(7) * 500 and offer.cards.size == 3 and not offer.is_cut_short
 }
