@@ -102,3 +102,39 @@ test "a book doesn't fill the memory when every way of facing leads to one posit
   offer = offer_within_memory(text, 1_000_000)
   expect offer.found == 28.pow(7) * 500 and offer.cards.size == 3 and not offer.is_cut_short
 }
+
+// Returns a book whose first phrase scatters seven dancers over thousands of positions, by turning
+// them or by leaving them waiting. Hundreds of figures then gather all of those into one, and they
+// may be the same move or different ones. The dance may go on after that.
+fn gathering_book(is_by_waits: Bool, are_alike: Bool, goes_on: Bool) -> Text {
+  var rng = random.new(1)
+  labels = ["A", "B", "C", "D", "E", "F", "G"]
+  var text =
+    "music 14 9{if goes_on { " 2" } else { "" }}\n{if is_by_waits { "idle 14" } else { "" }}\n"
+  text.add("opening\n  1W^ 2W^ 3W^ 4W^ 5W^ 6W^ 7W^\nfinish\n  1W 2W 3W 4W 5W 6W 7W\n")
+  for label in labels {
+    others = labels.map(other => if is_by_waits and other != label { "-" } else { other }).join(" ")
+    for arrow in if is_by_waits { ["^"].list() } else { ["^", ">", "v", "<"].list() } {
+      text.add("figure Turn {label}{arrow}\n  beats 2\n")
+      text.add("  {others} => {others.replace(label, label + arrow)}\n")
+    }
+  }
+
+  for n in 0..400 {
+    before = labels.map(label => {
+      if are_alike or rng.chance(0.8) { return "{label}" }
+      "{label}^{rng.sample([">", "v", "<"], 2).join("")}"
+    })
+
+    text.add("figure Honor {n}\n  beats 9\n  {before.join(" ")} => {labels.join("^ ")}^\n")
+  }
+
+  text
+}
+
+test "memory is limited by the search's room, however the positions lead to each other" {
+  set_time_limit(120s)
+  text = gathering_book(each(false, true), each(false, true), each(false, true))
+  offer = offer_within_memory(text, 1_000_000)
+  expect offer.cards.size == 3 and not offer.is_cut_short
+}
