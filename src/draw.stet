@@ -1,18 +1,30 @@
 // Draws different dances at random from all those that a search counted. The search doesn't keep
 // how it reached each position, as that would take most of its memory. So the drawn dances walk
 // back from the finish together, and each stop's layer is sifted for the ways in.
+//
+// Every figure may lead from every position of a layer into one position, so the ways in can far
+// outnumber the search's room. They're never all held at once.
 import parallel
 import random { Rng }
 import ./coding { Coding, Counted }
 import ./moves { Family, Move, MoveSet }
 import ./position { Lineup, Position }
+import ./raffle { Lottery, Raffle, Winner }
 import ./search { Block, Search }
 import ./sieve { Sieve }
 import ./steps { Selection, Start }
 import ./table { Table }
 
-// A job sifts about this many nodes.
+// A job sifts about this many nodes, or this many blocks if that's fewer.
 const job_size = 16_384
+const blocks_per_job = 16
+
+// This many jobs run side by side, so they find at most about two million steps between them.
+const jobs_per_batch = 16
+
+// Steps and endings are raffled once about this many have been found. If there are more, this and
+// the size of a job decide the cards that a seed gives.
+const default_portion = 1 << 20
 
 // The targets are dealt into this many piles, so that all cores can sort out their steps.
 const pile_count = 16
@@ -21,16 +33,23 @@ const pile_count = 16
 // never more of them than ways to reach it.
 type Trail<N> { node: N, first: Size, count: Size }
 
-// A figure that leads to a wanted position, from a node at an earlier stop. `block` only orders the
-// steps that one job finds.
-type Step<N> { target: u32, figure: u32, stop: u16, block: u16, node: N }
+// A figure that leads to a wanted position, from the node at this place in an earlier stop's layer.
+type Step { target: u32, figure: u32, stop: u16, shard: u16, index: u32 }
 
-// The steps that lead to one target, each with a ticket for each way to reach its node.
-type WaysIn<N> { steps: List<Step<N>>, lottery: Lottery }
+// One job's steps, by their targets' piles.
+type Piles = List<List<Step>>
+
+// Some steps that lead to one target, each with a ticket for each way to reach its node.
+type WaysIn { steps: List<Step>, lottery: Lottery }
 
 // Returns `wanted` different dances, or all of them if there are fewer. Each is a list of positions
 // in the book's figures.
-pub fn dances<C: Coding>(found: Search<C>, wanted: Size, edit rng: Rng) -> List<List<Size>> {
+pub fn dances<C: Coding>(
+  found: Search<C>,
+  wanted: Size,
+  edit rng: Rng,
+  portion_size: Size = default_portion,
+) -> List<List<Size>> {
   claim result.size == min(wanted, found.dance_count())
 
   count = Size(min(found.dance_count(), u64(wanted)))
@@ -39,27 +58,21 @@ pub fn dances<C: Coding>(found: Search<C>, wanted: Size, edit rng: Rng) -> List<
   var trails = List.filled(last + 1, List<Trail<C.Node>>())
 
   var first: Size = 0
-  endings = found.endings()
-  for index, share in Lottery.of(endings.map(node => node.ways())).shares(count, edit rng) {
-    trails[last].push(Trail { node: endings[index], first, count: share })
-    first += share
+  for ending in draw_endings(found, count, portion_size, edit rng).result() {
+    trails[last].push(Trail { node: ending.choice, first, count: ending.share })
+    first += ending.share
   }
 
   for stop in reverse 1..last + 1 {
     here = replace(edit trails[stop], [])
     if here.is_empty() { continue }
 
-    var targets = Table<C.Node>.new(u32(here.size))
-    targets.add_all(here.map(trail => trail.node))
-    piles = ways_into(found, stop, targets)
-    for trail in here {
-      target = targets.find(trail.node) else panic("each trail's position was added")
-      ways_in = piles[target % pile_count][target / pile_count]
-      first = trail.first
-      for index, share in ways_in.lottery.shares(trail.count, edit rng) {
-        step = ways_in.steps[index]
+    for i, own in draw_steps(found, stop, here, portion_size, edit rng) {
+      first = here[i].first
+      for winner in own.result() {
+        Winner { choice: step, share } = winner
         for edit dance in drawn[first..first + share] { dance.push(step.figure) }
-        trails[step.stop].push(Trail { node: step.node, first, count: share })
+        trails[step.stop].push(Trail { node: start_of(found, step), first, count: share })
         first += share
       }
     }
@@ -69,33 +82,111 @@ pub fn dances<C: Coding>(found: Search<C>, wanted: Size, edit rng: Rng) -> List<
   drawn
 }
 
-// Returns the ways into each target, dealt into piles. The steps are in the order of their blocks,
-// then of their figures, and then of their nodes, which decides the cards that a seed gives.
-fn ways_into<C: Coding>(
+fn start_of<C: Coding>(found: Search<C>, step: Step) -> C.Node {
+  found.layers[step.stop][step.shard][step.index]
+}
+
+// Draws the positions that the dances end in.
+fn draw_endings<C: Coding>(
+  found: Search<C>,
+  count: Size,
+  portion_size: Size,
+  edit rng: Rng,
+) -> Raffle<C.Node> {
+  endings = found.endings()
+  var drawn = Raffle<C.Node>.new(count), portion = List<C.Node>()
+  var left = endings.sum(nodes => nodes.size)
+  for nodes in endings {
+    for node in nodes {
+      portion.push(node)
+      left -= 1
+      if portion.size == portion_size or left == 0 {
+        drawn.enter(portion, Lottery.of(portion.map(own => F64(own.ways()))), edit rng)
+        portion.clear()
+      }
+    }
+  }
+
+  drawn
+}
+
+// Draws the steps by which each trail's dances come to this stop.
+fn draw_steps<C: Coding>(
+  found: Search<C>,
+  stop: Size,
+  trails: [Trail<C.Node>],
+  portion_size: Size,
+  edit rng: Rng,
+) -> List<Raffle<Step>> {
+  var targets = Table<C.Node>.new(u32(trails.size))
+  targets.add_all(trails.map(trail => trail.node))
+  var drawn = trails.map(trail => Raffle<Step>.new(trail.count))
+  each_portion(found, stop, targets, portion_size, portion => {
+    piles = ways_into(found, portion, targets.entries.size)
+    for i, trail in trails {
+      target = targets.find(trail.node) else panic("each trail's position was added")
+      ways_in = piles[target % pile_count][target / pile_count]
+      drawn[i].enter(ways_in.steps, ways_in.lottery, edit rng)
+    }
+  })
+
+  drawn
+}
+
+// Finds the steps into the targets, and passes them to `visit` a portion at a time. They're in the
+// order of their blocks, then of their figures, and then of their nodes, which decides the cards
+// that a seed gives.
+fn each_portion<C: Coding>(
   found: Search<C>,
   stop: Size,
   targets: Table<C.Node>,
-) -> List<List<WaysIn<C.Node>>> {
+  portion_size: Size,
+  visit: fn([Piles]),
+) {
   positions = targets.entries.map(node => found.coding.position(node))
   links = found.plan.stops[stop].earlier
   sieves = parallel.map(links, link => sieve_for(positions, found.plan.families[link.beats]))
   var jobs = List<(Block, Size)>()
   for n, link in links {
-    for run in found.runs_from(link, job_size.round_up(found.block_size(link))) {
-      jobs.push((run, n))
+    block_size = found.block_size(link)
+    size = min(job_size.round_up(block_size), blocks_per_job * block_size)
+    for run in found.runs_from(link, size) { jobs.push((run, n)) }
+  }
+
+  var portion = List<Piles>(), held = 0
+  for batch in jobs.chunks(jobs_per_batch) {
+    by_job = parallel.map(batch, ((run, n)) => steps_from(found, run, sieves[n], targets))
+    for piles in take by_job {
+      if held >= portion_size {
+        visit(portion)
+        portion.clear()
+        held = 0
+      }
+
+      held += piles.sum(pile => pile.size)
+      portion.push(piles)
     }
   }
 
-  by_job = parallel.map(jobs, ((run, n)) => steps_from(found, run, sieves[n], targets))
-  parallel.filled_by(min(pile_count, positions.size), pile => {
-    var by_target = List.filled((positions.size - pile).ceil_div(pile_count), List<Step<C.Node>>())
+  visit(portion)
+}
+
+// Returns the ways into each target that these jobs found, dealt into piles.
+fn ways_into<C: Coding>(
+  found: Search<C>,
+  by_job: [Piles],
+  target_count: Size,
+) -> List<List<WaysIn>> {
+  parallel.filled_by(min(pile_count, target_count), pile => {
+    var by_target = List.filled((target_count - pile).ceil_div(pile_count), List<Step>())
     for piles in by_job {
       for step in piles[pile] { by_target[step.target / pile_count].push(step) }
     }
 
-    var ways_in = List<WaysIn<C.Node>>()
+    var ways_in = List<WaysIn>()
     for own in take by_target {
-      ways_in.push(WaysIn { lottery: Lottery.of(own.map(step => step.node.ways())), steps: own })
+      lottery = Lottery.of(own.map(step => F64(start_of(found, step).ways())))
+      ways_in.push(WaysIn { lottery, steps: own })
     }
 
     ways_in
@@ -122,27 +213,27 @@ fn steps_from<C: Coding>(
   run: Block,
   sieve: Sieve,
   targets: Table<C.Node>,
-) -> List<List<Step<C.Node>>> {
-  var piles = List.filled(pile_count, List<Step<C.Node>>())
+) -> Piles {
+  var piles = List.filled(pile_count, List<Step>())
   var selection = Selection<C>.new(), arrivals = List<(u16, u32)>()
-  stop = u16(run.link.stop)
-  block_size = u16(found.block_size(run.link))
+  (stop, shard) = (u16(run.link.stop), u16(run.shard))
   for group in found.plan.families[run.link.beats].groups {
     selection.sift(found.coding, found.nodes_in(run), group, sieve)
     selection.each_move(group, (move, starts, chosen) => {
       find_arrivals(found.coding, starts, chosen, move, targets, edit arrivals)
       for (i, target) in arrivals {
-        Start { node, index, .. } = starts[i]
+        index = u32(run.start + starts[i].index)
         for figure in move.figures {
-          step = Step { target, figure: u32(figure), stop, block: index / block_size, node }
+          step = Step { target, figure: u32(figure), stop, shard, index }
           piles[target % pile_count].push(step)
         }
       }
     })
   }
 
+  block_size = found.block_size(run.link)
   for edit pile in piles {
-    pile.sort_by_int(step => (Int(step.block) << 32) + step.figure)
+    pile.sort_by_int(step => (((step.index - run.start) / block_size) << 32) + step.figure)
   }
 
   piles
@@ -162,40 +253,4 @@ simd fn find_arrivals<C: Coding>(
     (after, _) = coding.after(starts[i].node, starts[i].dancers, move)
     if targets.find(after) is some(target) { arrivals.push((i, u32(target))) }
   }
-}
-
-// Each choice has some tickets. `totals` adds them up as it goes, so a draw is a binary search.
-type Lottery { tickets: List<u64>, totals: List<F64> }
-
-fn Lottery.of(take tickets: List<u64>) -> Lottery {
-  var totals = List<F64>(), total = 0.0
-  for held in tickets {
-    total += F64(held)
-    totals.push(total)
-  }
-
-  Lottery { tickets, totals }
-}
-
-// Draws tickets without putting them back, and returns how many of each choice's came up.
-fn Lottery.shares(self, count: Size, edit rng: Rng) -> Map<Size, Size> {
-  var shares = Map<Size, Size>(), left = count
-  while left > 0 {
-    total = @totals[@totals.size - 1]
-    if total < F64(count) {
-      panic("a position has at least as many ways in as were counted")
-    }
-
-    point = rng.float() * total
-    choice = @totals[..@totals.size - 1].partition_point(sum => sum <= point)
-    taken = shares.get(choice) else 0
-
-    // If it's a ticket that has already come up, draw again.
-    if rng.float() * F64(@tickets[choice]) >= F64(taken) {
-      shares[choice] = taken + 1
-      left -= 1
-    }
-  }
-
-  shares
 }

@@ -21,12 +21,23 @@ test "it draws different dances that fit, and all of them if it's asked for enou
   expect expected.has_all(Set.of(drawn))
 }
 
+test "so it does if it can only hold a few ways in at once" (seed: Int, room: u8?, size: u8) {
+  sample = random_book(seed)
+  found = search_of(sample, room else search.default_room, seed) catch _ { return }
+  expected = Set.of(all_dances(sample))
+  var rng = random.new(seed)
+  drawn = dances(found, expected.size + 1, edit rng, 1 + size % 4)
+  expect Set.of(drawn).size == drawn.size and drawn.size == found.dance_count()
+  expect expected.has_all(Set.of(drawn))
+}
+
 test "each dance is about as likely as any other" {
   found = search_of(book_of(two_couples).value)
+  portion_size = each<Size>(default_portion, 1)
   total = Int(found.dance_count())
   var rng = random.new(1), times = Map<List<Size>, Int>()
   for _ in 0..100 * total {
-    for dance in dances(found, 2, edit rng) { times.increment(dance) }
+    for dance in dances(found, 2, edit rng, portion_size) { times.increment(dance) }
   }
 
   expect total > 10 and times.size == total
@@ -67,7 +78,7 @@ fn plain_dances(found: PlainSearch, wanted: Size, edit rng: Rng) -> List<List<Si
   var drawn = List.filled(count, List<Size>())
   var trails = List.filled(last + 1, List<Trail<Position>>())
   var first: Size = 0
-  for index, share in Lottery.of(endings.map(ending => ending.1)).shares(count, edit rng) {
+  for index, share in Lottery.of(endings.map(ending => F64(ending.1))).shares(count, edit rng) {
     trails[last].push(Trail { node: endings[index].0, first, count: share })
     first += share
   }
@@ -86,7 +97,7 @@ fn plain_dances(found: PlainSearch, wanted: Size, edit rng: Rng) -> List<List<Si
     for trail in here {
       steps = ways_in[trail.node]
       first = trail.first
-      for index, share in Lottery.of(steps.map(step => step.3)).shares(trail.count, edit rng) {
+      for index, share in Lottery.of(steps.map(step => F64(step.3))).shares(trail.count, edit rng) {
         (earlier, position, figure, _) = steps[index]
         for edit dance in drawn[first..first + share] { dance.insert(0, figure) }
         trails[earlier].push(Trail { node: position, first, count: share })

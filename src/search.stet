@@ -115,7 +115,8 @@ pub spec fn Search.has_ending(self) -> Bool {
   }
 }
 
-pub fn Search.endings(self) -> List<C.Node> { @layers[@layers.size - 1].flat_map(nodes => nodes) }
+// Returns each shard's nodes at the finish.
+pub fn Search.endings(self) -> [List<C.Node>] { @layers[@layers.size - 1] }
 
 pub inline fn Search.nodes_in(self, block: Block) -> [C.Node] {
   @layers[block.link.stop][block.shard][block.start..block.end]
@@ -125,11 +126,8 @@ pub fn Search.dance_count(self) -> u64 {
   claim if @has_ending() { result > 0 }
 
   var total: u64 = 0
-  endings = @endings()
-  for done, node in endings {
-    invariant total > 0 or every earlier in endings[..done] { earlier.ways() == 0 }
-
-    total = total.saturating_add(node.ways())
+  for nodes in @endings() {
+    for node in nodes { total = total.saturating_add(node.ways()) }
   }
 
   total
