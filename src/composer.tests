@@ -78,9 +78,9 @@ test "another seed keeps other positions when there isn't room for them all" {
 }
 
 // Fails the test if composing takes far more memory than a search of this room should.
-fn offer_within_memory(text: Str, room: u32) -> Offer {
+fn offer_within_memory(text: Str, room: u32, count: Size = 3) -> Offer {
   limits = tasks.Limits { memory: (192 << 20) + 64 * Int(room) }
-  tasks.isolated(limits: limits, () => compose(book_of(text), Request { count: 3, seed: 1, room }))
+  tasks.isolated(limits: limits, () => compose(book_of(text), Request { count, seed: 1, room }))
 }
 
 // Seven dancers can face in 4^7 ways, and each honor leads from all of those to the finish.
@@ -137,4 +137,19 @@ test "memory is limited by the search's room, however the positions lead to each
   text = gathering_book(each(false, true), each(false, true), each(false, true))
   offer = offer_within_memory(text, 1_000_000)
   expect offer.cards.size == 3 and not offer.is_cut_short
+}
+
+// Any of these figures can follow any other, so each drawn position has thousands of routes in.
+test "memory doesn't grow with the number of cards times the number of figures" {
+  set_time_limit(120s)
+  var rng = random.new(1)
+  labels = ["A", "B", "C", "D", "E", "F", "G", "H"]
+  names = labels.map(label => "1{label}^").join(" ")
+  var text = "music 8 8 8\nopening\n  {names}\nfinish\n  {names}\n"
+  for n in 0..4000 {
+    after = rng.sample(labels, labels.size)
+    text.add("figure Number {n}\n  beats 8\n  {labels.join(" ")} => {after.join(" ")}\n")
+  }
+
+  expect offer_within_memory(text, 100_000, 10_000).cards.size == 10_000
 }
