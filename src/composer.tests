@@ -151,5 +151,6 @@ test "memory doesn't grow with the number of cards times the number of figures" 
     text.add("figure Number {n}\n  beats 8\n  {labels.join(" ")} => {after.join(" ")}\n")
   }
 
-  expect offer_within_memory(text, 100_000, 10_000).cards.size == 10_000
+  cards = offer_within_memory(text, 100_000, 10_000).cards
+  expect Set.of(cards.map(card => card.dance.map(figure => figure.name))).size == 10_000
 }

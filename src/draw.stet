@@ -26,6 +26,9 @@ const jobs_per_batch = 16
 // the size of a job decide the cards that a seed gives.
 const default_portion = 1 << 20
 
+// A sieve with more routes than this would take too much memory, so every move is tried instead.
+const max_routes = 1 << 21
+
 // The targets are dealt into this many piles, so that all cores can sort out their steps.
 const pile_count = 16
 
@@ -197,6 +200,7 @@ simd fn sieve_for(targets: [Position], family: Family) -> Sieve {
   var routes = List<(Lineup, MoveSet)>()
   for group in family.groups {
     for bit, move in group.moves {
+      if routes.size > max_routes { return Sieve.open() }
       for target in targets {
         lineup = move.shuffle.lineup_before(target) else continue
         routes.push((lineup, MoveSet(1) << bit))

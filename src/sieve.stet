@@ -28,6 +28,15 @@ pub fn Sieve.of(routes: [(Lineup, MoveSet)]) -> Sieve {
   Sieve { marks, sets }
 }
 
+// Returns a sieve that turns nothing away, for when too many positions are wanted.
+pub fn Sieve.open() -> Sieve {
+  claim every lineup: Lineup {
+    result.may_have(lineup) and result.moves_from(lineup) == MoveSet.max_value()
+  }
+
+  Sieve { marks: Box.of([u64.max_value(); mark_words]), sets: [MoveSet.max_value()] }
+}
+
 pub inline fn Sieve.may_have(self, lineup: Lineup) -> Bool {
   mark = mark_of(lineup)
   (@marks.value[mark / 64] >> (mark % 64)) & 1 == 1
