@@ -41,6 +41,8 @@ fn headline(offer: Offer) -> Text {
 }
 
 fn print_offer(offer: Offer) {
+  claim if succeeds { printing.card_text.calls.size == offer.cards.size }
+
   io.with_stdout(add => {
     add("{headline(offer)}\n")
     if offer.is_cut_short { add("The search ran out of room, so there may be others.\n") }
@@ -68,6 +70,22 @@ fn main() -> u8 {
   claim before printing.card_text(card) {
     any reader.read(_) returned book { card.book.value == book and rules.fits(book, card.dance) }
   }
+
+  // The search is asked for what she asked for.
+  claim before composer.compose(_, request) {
+    any cli.read<Options>(_) returned options {
+      request == Request { count: options.count, seed: options.seed, room: options.positions }
+    }
+  }
+
+  // If there are cards, the whole offer is printed, or else she's told that output was lost.
+  claim before print_offer(printed) {
+    any composer.compose(_, _) returned offer { printed == offer }
+  }
+
+  claim (result == 0 and print_offer returned _)
+    or (result == Exit.output_lost.code and print_offer failed _)
+    or every composer.compose(_, _) returned offer { offer.cards.is_empty() and result != 0 }
 
   cores.use_huge_pages()  // The search's tables are read at random.
   options = cli.read<Options>("setdance") catch e { return cli.report(e) }
