@@ -16,8 +16,9 @@
   alternative is to try first with no shares, which is slower for a book that doesn't fit, and
   changes the cards that a seed gives for one that does.
 - **Does a large set need long music?** With eight couples, a whole book and 256 beats or more, the
-  two halves of the search often fail to meet, and it exits with 3. More room or another seed
-  seldom helps. The alternative is a second search that looks for a few dances without counting.
+  two halves of the search often fail to meet, and it exits with 3. 100 million positions were
+  enough at 256 beats, but not at 512. The alternative is a second search that looks for a few
+  dances without counting.
 
 ## Rules that must always hold
 1. Every figure starts from a formation it allows.
