@@ -7,6 +7,8 @@ pub const max_beats = 65_535
 // The search counts each dancer's wait in one byte.
 pub const max_idle_limit = 255
 
+pub const max_wishes = 64
+
 pub type Beats = Int where 1 <= it <= max_beats
 pub type IdleLimit = Int where 0 <= it <= max_idle_limit
 
@@ -34,6 +36,17 @@ pub data Figure {
   meetings: List<List<Spot>>,  // Each is a group who all meet, by the spots that they start on.
 }
 
+// Figures are given by name, and beats are numbered from 1.
+pub type Wish =
+  | include(Text)
+  | omit(Text)
+  | at(Beats, Text)
+  | meet(DancerId, DancerId)
+  | no_repeats
+
+// A wish, and the line of the caller's file that first gives it.
+pub data Wished { wish: Wish, line: Int }
+
 pub data Book {
   floor: Floor,
   dancers: List<Dancer>,  // These are in reading order too.
@@ -41,7 +54,8 @@ pub data Book {
   phrases: List<Beats>,
   idle_limit: IdleLimit?,
   figures: List<Frozen<Figure>>,
-} where 1 <= dancers.size <= max_dancers
+  wishes: List<Wished> = [],
+} where 1 <= dancers.size <= max_dancers and wishes.size <= max_wishes
 
 // The reader only returns such books, and the search relies on that.
 pub spec fn Book.is_well_formed(self) -> Bool {

@@ -1,9 +1,10 @@
 // Reads the caller's file, whose format is in README.md. An entry begins with a keyword in the
 // first column, and has the indented lines below it.
-part reader_figures
+part reader_figures, reader_wishes
 
 import ./book {
-  Beats, Book, Dancer, DancerId, Figure, Formation, IdleLimit, Part, Place, are_rising,
+  Beats, Book, Dancer, DancerId, Figure, Formation, IdleLimit, Part, Place, Wish, Wished,
+  are_rising,
 }
 import ./drawing { Line, Mark, Mistake, spots_of }
 import ./floor { Facing, Floor, Spot, Stance, max_dancers }
@@ -11,7 +12,7 @@ import ./floor { Facing, Floor, Spot, Stance, max_dancers }
 const digits = ascii_set("0123456789")
 const capitals = ascii_set_where(c => c is 'A'..='Z')
 
-type Keyword = music | idle | opening | finish | formation | figure
+type Keyword = music | idle | opening | finish | formation | figure | wishes
 
 // The value is the rest of the heading, after the keyword.
 type Entry { keyword: Keyword, heading: Line, value: Text, body: List<Line> }
@@ -24,7 +25,7 @@ pub fn read(text: Str) -> Book {
 
   entries = split_entries(text.trim_prefix("\u{feff}"))
   company = read_opening(required(entries, :opening))
-  Book {
+  bare = Book {
     floor: company.floor,
     dancers: company.dancers,
     finish: company.read_finish(required(entries, :finish)),
@@ -32,6 +33,10 @@ pub fn read(text: Str) -> Book {
     idle_limit: if optional(entries, :idle) is some(entry) { read_idle_limit(entry) } else { none },
     figures: company.read_figures(entries, company.read_formations(entries)),
   }
+
+  entry = optional(entries, :wishes) else return bare
+  wishes = read_wishes(entry, bare)
+  Book { ..bare, wishes }
 }
 
 fn split_entries(text: Str) -> List<Entry> {

@@ -187,9 +187,68 @@ test "a figure has to agree with its formations" {
     == "21: `proper lines` has dancers facing other ways than this figure"
 }
 
+const wishing = """
+  wishes
+    include Men change places
+    omit  Men   change places  # a contradiction isn't a mistake
+    at 24 Men change places
+    meet 2W 1M
+    no  repeats
+
+  """
+
+// Returns what's wrong with a wish on line 26.
+fn mistake_in(wish: Str) -> Text { mistake_after("meet A B", "meet A B\nwishes\n  {wish}") }
+
+test "wishes are read with their lines, wherever the entry is" {
+  name = "Men change places"
+  expect read(wishing + sample).wishes == [
+    Wished { wish: :include(name), line: 2 },
+    Wished { wish: :omit(name), line: 3 },
+    Wished { wish: :at(24, name), line: 4 },
+    Wished { wish: :meet(0, 3), line: 5 },
+    Wished { wish: :no_repeats, line: 6 },
+  ]
+
+  expect read("{sample}\n{wishing}").wishes.map(own => own.line) == [26, 27, 28, 29, 30]
+}
+
+test "an empty entry, or a wish that's given again, changes nothing" {
+  expect read("wishes\n" + sample) == read(sample)
+  again = each("meet 1M 2W", "no repeats", "include Men  change places")
+  expect read("{wishing}  {again}\n{sample}") == read(wishing + sample)
+}
+
+test "mistakes in a wish" {
+  expect mistake_in(each("prefer Men change places", "no", "no repeats please", "No repeats"))
+    == "26: expected include, omit, at, meet or `no repeats`"
+  kind = each("include", "omit", "at 1")
+  expect mistake_in(kind) == "26: this wish needs a figure's name"
+  expect mistake_in("{kind} men change places") == "26: no figure is called `men change places`"
+}
+
+test "a placed figure begins on a beat of the music" {
+  expect mistake_in(each("at", "at {each("0", "-1", "25", "65536", "one", "")} Men change places"))
+    == "26: `at` takes a beat from 1 to 24, and then a figure's name"
+}
+
+test "a wish to meet names two different dancers" {
+  expect mistake_in(each("meet", "meet 1M", "meet 1M 2M 2W")) == "26: `meet` takes two dancers"
+  name = each("3M", "M", "1", "1Wv")
+  expect mistake_in("meet 1M {name}") == "26: `{name}` isn't a dancer in the opening"
+  expect mistake_in("meet 2W 2W") == "26: 2W can only meet someone else"
+}
+
+test "there's one entry, of up to 64 wishes" {
+  expect mistake_in("no repeats\n  ".repeat(64)) == "no mistake"
+  expect mistake_in("no repeats\n  ".repeat(65)) == "90: there can be at most 64 wishes"
+  expect mistake_in("no repeats\nwishes") == "27: `wishes` is given twice"
+  expect mistake_after("idle 4", "wishes no repeats") == "3: begin the wishes on the next line"
+}
+
 // Every failure that `read` can have is a Mistake, so this only looks for a panic.
 test "a damaged file is read or refused" (position: u16, new_byte: u8?) {
-  var bytes = copy sample.bytes
+  var bytes = concat([each("", wishing), sample])
   index = Int(position) % bytes.size
   if new_byte is some(byte) { bytes[index] = byte } else { bytes.truncate(index) }
   _ = read(bytes.utf8_lossy()) catch e {
