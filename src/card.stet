@@ -1,7 +1,7 @@
 // A card is a dance that has been replayed dancer by dancer, and found to keep the rules. Only a
 // card can be printed, and the replay shares no code with the search, so a slip there can't reach
 // the caller as a bad dance.
-import ./book { Book, DancerId, Figure, Formation }
+import ./book { Book, DancerId, Figure, Formation, Wish }
 import ./floor { Spot, Stance }
 import ./rules
 
@@ -63,6 +63,45 @@ pub fn Card.replay(book: Frozen<Book>, dance: [Frozen<Figure>]) -> Card {
 
   if have_collision(tracks, dance.size) { fail BrokenRule.collision }
   Card { book, dance, tracks }
+}
+
+pub fn Card.grants(self, wish: Wish) -> Bool {
+  claim result == rules.grants(@book.value, @dance, wish)
+
+  match wish {
+    :include(name) => @dance.any(figure => figure.name == name)
+    :omit(name) => @dance.all(figure => figure.name != name)
+    :at(beat, name) => begins_on(@dance, name, beat)
+    :meet(a, b) => @acquaintances().get(a) is some(met) and met.has(b)
+    :no_repeats => has_different_figures(@dance)
+  }
+}
+
+fn begins_on(dance: [Frozen<Figure>], name: Str, beat: Int) -> Bool {
+  claim result == any n, figure in dance {
+    figure.name == name and rules.beats_of(dance[..n]) + 1 == beat
+  }
+
+  var danced = 0
+  for figure in dance {
+    if figure.name == name and danced + 1 == beat { return true }
+    danced += figure.beats
+  }
+
+  false
+}
+
+fn has_different_figures(dance: [Frozen<Figure>]) -> Bool {
+  claim result == every n in 0..dance.size {
+    every earlier in 0..n { dance[earlier].name != dance[n].name }
+  }
+
+  var names = Set<Text>()
+  for figure in dance {
+    if not names.add(figure.name) { return false }
+  }
+
+  true
 }
 
 // Returns the first of its formations that the dancers are in as figure n begins.

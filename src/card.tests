@@ -1,4 +1,5 @@
-import ./book { Part }
+import ./book { Beats, Part }
+import ./model { all_dances, random_wishing_book }
 import ./samples { book_of, dance_of, two_couples }
 
 fn replay(names: Str, text: Str = two_couples) -> Card {
@@ -60,4 +61,22 @@ test "nobody is sent to a spot that's taken" {
   var crowded = copy sample.value
   crowded.finish = barge.formations[0]
   expect Card.replay(Frozen.of(crowded), [Frozen.of(barge)]) fails :collision
+}
+
+test "a card says which wishes it grants" {
+  card = replay("Cross, Cross, Men change, Women change")
+  expect card.grants(each<Wish>(:include("Cross"), :omit("Set"), :at(5, "Cross"), :meet(3, 2)))
+  expect not card.grants(each<Wish>(:include("Set"), :omit("Cross"), :no_repeats, :meet(0, 3)))
+  expect not card.grants(:at(each<Beats>(4, 6, 9), "Cross"))
+  expect replay("Set, Step in, Change and fall back").grants(:no_repeats)
+}
+
+test "a card grants the wishes that the plain model says it does" (seed: Int) {
+  sample = Frozen.of(random_wishing_book(seed))
+  for dance in all_dances(sample.value).first_items(10) {
+    card = Card.replay(sample, dance.map(index => sample.figures[index]))
+    for own in sample.wishes {
+      expect card.grants(own.wish) == model.grants(sample.value, dance, own.wish)
+    }
+  }
 }

@@ -1,7 +1,7 @@
 // The plain version of the search, written from the rules with no vectors, and random books to
 // compare the two on.
 import random { Rng }
-import ./book { Beats, Book, Dancer, DancerId, Figure, Formation, IdleLimit, Part, Place }
+import ./book { Beats, Book, Dancer, DancerId, Figure, Formation, IdleLimit, Part, Place, Wish, Wished }
 import ./floor { Facing, Floor, Spot, Stance }
 
 // These are short enough for every sequence of figures to be tried.
@@ -199,4 +199,68 @@ fn endings(book: Book, scene: Scene, beat: Int) -> List<List<Size>> {
   }
 
   found
+}
+
+// Lists every wish that a dance grants, apart from `omit` and `no repeats`.
+fn things_done(book: Book, dance: [Size]) -> List<Wish> {
+  var done = List<Wish>(), scene = Scene.opening(book), beat = 1
+  for index in dance {
+    figure = book.figures[index]
+    done.append([:include(figure.name), :at(beat, figure.name)])
+    for spots in figure.meetings {
+      ids = spots.filter_map(spot => scene.stances.find_where(stance => stance.spot == spot))
+      for a in ids {
+        for b in ids {
+          if a != b { done.push(:meet(a, b)) }
+        }
+      }
+    }
+
+    scene = scene.after(figure.value, book.idle_limit) else panic("the dance fits")
+    beat += figure.beats
+  }
+
+  done
+}
+
+pub fn grants(book: Book, dance: [Size], wish: Wish) -> Bool {
+  match wish {
+    :omit(name) => not things_done(book, dance).has(:include(name))
+    :no_repeats => Set.of(dance).size == dance.size
+    else => things_done(book, dance).has(wish)
+  }
+}
+
+// Returns the dances that fit and grant these wishes, by trying every sequence.
+pub fn granting_dances(book: Book, wishes: [Wished]) -> List<List<Size>> {
+  all_dances(book).filter(dance => wishes.all(own => grants(book, dance, own.wish)))
+}
+
+fn random_wish(edit rng: Rng, book: Book) -> Wish {
+  name = book.figures[rng.below(book.figures.size)].name
+  (a, b) = (rng.below(book.dancers.size), rng.below(book.dancers.size))
+  match rng.below(6) {
+    0 => :omit(name)
+    1 => :at(1 + rng.below(book.phrases.sum()), name)
+    2 => :no_repeats
+    3 | 4 if a != b => :meet(a, b)
+    else => :include(name)
+  }
+}
+
+// Returns a random book with one to five wishes. Most are granted by one chosen dance, so that
+// there's often a dance that grants them all.
+pub fn random_wishing_book(seed: Int) -> Book {
+  var rng = random.new(seed), made = random_book(seed)
+  chosen = rng.choice(all_dances(made))
+  for line in 1..2 + rng.below(5) {
+    var wish = random_wish(edit rng, made)
+    if chosen is some(dance) and rng.chance(0.8) {
+      while not grants(made, dance, wish) { wish = random_wish(edit rng, made) }
+    }
+
+    made.wishes.push(Wished { wish, line })
+  }
+
+  made
 }

@@ -1,6 +1,6 @@
 // The rules that a dance has to keep, as plainly as they can be put. Only claims use these. A dance
 // is a list of figures, and `dance[..n]` is how far it has got after n of them.
-import ./book { Book, Figure, Formation }
+import ./book { Book, Figure, Formation, Wish, Wished }
 import ./floor { Spot, Stance }
 
 // Where a dancer who opened at `opening` stands once these figures have been danced.
@@ -87,11 +87,34 @@ pub spec fn keeps_dancers_apart(book: Book, dance: [Frozen<Figure>]) -> Bool {
   }
 }
 
-// This is a dance that the caller could be offered.
+// This is a dance that the caller could be offered, if she has no wishes.
 pub spec fn fits(book: Book, dance: [Frozen<Figure>]) -> Bool {
   (every figure in dance { book.figures.has(figure) })
     and starts_each_figure_as_allowed(book, dance)
     and fills_each_phrase(book, dance)
     and ends_in(book, dance, book.finish)
     and keeps_idle_limit(book, dance)
+}
+
+pub spec fn grants(book: Book, dance: [Frozen<Figure>], wish: Wish) -> Bool {
+  match wish {
+    :include(name) => any figure in dance { figure.name == name }
+    :omit(name) => every figure in dance { figure.name != name }
+    :at(beat, name) => any n, figure in dance {
+      figure.name == name and beats_of(dance[..n]) + 1 == beat
+    }
+    :meet(a, b) => any n in 0..dance.size { meet_in(book, dance, n, a, b) }
+    :no_repeats => every n in 0..dance.size {
+      every earlier in 0..n { dance[earlier].name != dance[n].name }
+    }
+  }
+}
+
+// The dance fits, and grants each of these wishes.
+pub spec fn satisfies(book: Book, dance: [Frozen<Figure>], wishes: [Wished]) -> Bool {
+  fits(book, dance) and every own in wishes { grants(book, dance, own.wish) }
+}
+
+pub spec fn can_satisfy(book: Book, wishes: [Wished]) -> Bool {
+  any dance: List<Frozen<Figure>> { satisfies(book, dance, wishes) }
 }
