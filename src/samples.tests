@@ -71,3 +71,9 @@ pub fn search_of(book: Book, room: u32 = search.default_room, seed: Int = 1) -> 
   plan = Plan.of(book)
   Search.run(plan, Wide.of(plan), room, seed)
 }
+
+// Returns the book's text with these wishes, which have semicolons between them. The first is on
+// line 2.
+pub fn with_wishes(text: Str, wishes: Str) -> Text {
+  "wishes\n  {wishes.replace(";", "\n ")}\n{text}"
+}
