@@ -4,7 +4,7 @@
 // costs time, as the forward half goes on to the finish and drops them.
 import ./coding { Placed }
 import ./position {
-  Lineup, Position, Row, ShapeId, have_same_dancers, lane_count, lineup_hash, lineup_of,
+  Lineup, Position, Row, ShapeId, dancer_bits, have_same_dancers, is_zero, lane_count, lineup_hash, lineup_of,
 }
 import ./table { Entry }
 
@@ -18,6 +18,16 @@ pub spec fn Goal.has(self, position: Position) -> Bool {
     and every k in 0..lane_count {
       position.lanes[k] & ~@lanes[k] == 0 and position.waits[k] <= @patience[k]
     }
+}
+
+pub inline fn Goal.admits(self, position: Position) -> Bool {
+  var faults: Row = [0; lane_count]
+  for k in 0..lane_count {
+    faults[k] = ((position.lanes[k] ^ @lanes[k]) & (position.lanes[k] | dancer_bits))
+      | position.waits[k].saturating_sub(@patience[k])
+  }
+
+  is_zero(faults) and @shape == position.shape
 }
 
 pub Goal is Placed {

@@ -252,6 +252,7 @@ fn random_wish(edit rng: Rng, book: Book) -> Wish {
 // there's often a dance that grants them all.
 pub fn random_wishing_book(seed: Int) -> Book {
   var rng = random.new(seed), made = random_book(seed)
+  while all_dances(made).size < 3 and rng.chance(0.9) { made = random_book(rng.below(1 << 32)) }
   chosen = rng.choice(all_dances(made))
   for line in 1..2 + rng.below(5) {
     var wish = random_wish(edit rng, made)

@@ -1,0 +1,66 @@
+import ./book { Book }
+import ./model { all_dances, granting_dances, random_wishing_book }
+import ./samples { book_of, three_couples, with_wishes }
+import ./search { default_room }
+
+fn hunt_of(sample: Book, room: u32 = default_room) -> Hunt {
+  Hunt.run(Agenda.of(sample, sample.wishes), room, 1)
+}
+
+test "it counts the granting dances that trying every sequence finds" (seed: Int) {
+  sample = random_wishing_book(seed)
+  expected = granting_dances(sample, sample.wishes).size
+  found = hunt_of(sample) catch _ {
+    expect expected == 0
+    return
+  }
+
+  expect found.dance_count() == expected and not found.is_cut_short
+}
+
+// Without this, the test above could pass on wishes that rule out every dance, or none.
+test "the random wishes often rule out some dances but not all" {
+  samples = List.filled_by(100, seed => random_wishing_book(seed))
+  expect samples.count(own => 0 < granting_dances(own, own.wishes).size < all_dances(own).size)
+    >= 20
+}
+
+test "with little room it stays within it, and a count that's too low says so" (
+  seed: Int,
+  room: u8,
+) {
+  sample = random_wishing_book(seed)
+  expected = granting_dances(sample, sample.wishes).size
+  found = hunt_of(sample, room) catch _ { return }
+  expect found.dance_count() == expected or (found.is_cut_short and found.dance_count() < expected)
+  expect found.layers.sum(layer => layer.size) <= room / positions_per_state + found.layers.size
+}
+
+test "the three-couple example is counted in full" {
+  wishes = each("no repeats", "meet 1M 3W; meet 2M 3M", "at 49 Poussette at the bottom")
+  sample = book_of(with_wishes(three_couples, wishes)).value
+  found = hunt_of(sample)
+  expect found.dance_count() == granting_dances(sample, sample.wishes).size
+  expect found.dance_count() > 0 and not found.is_cut_short
+}
+
+// Returns a book for one dancer, with this many figures of one beat.
+fn solo(figure_count: Int, beats: Int, wishes: Str) -> Book {
+  var text = "music {beats}\nopening\n  1W^\nfinish\n  1W\n"
+  for n in 0..figure_count { text.add("figure Step {n}\n  beats 1\n  A => A\n") }
+  book_of(with_wishes(text, wishes)).value
+}
+
+test "no figure is repeated, however many the book has" {
+  count = each(63, 64, 65, 200)
+  expect hunt_of(solo(count, 2, "no repeats")).dance_count() == count * (count - 1)
+}
+
+test "the orders of the same figures are counted together" {
+  expect hunt_of(solo(12, 12, "no repeats")).dance_count() == 479_001_600
+}
+
+test "a count is exact until it's too large, and then doesn't wrap" {
+  expect hunt_of(solo(2, 63, "include Step 0")).dance_count() == (u64(1) << 63) - 1
+  expect hunt_of(solo(2, 200, "include Step 0")).dance_count() == search.too_many
+}
