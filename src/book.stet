@@ -37,12 +37,7 @@ pub data Figure {
 }
 
 // Figures are given by name, and beats are numbered from 1.
-pub type Wish =
-  | include(Text)
-  | omit(Text)
-  | at(Beats, Text)
-  | meet(DancerId, DancerId)
-  | no_repeats
+pub type Wish = include(Text) | omit(Text) | at(Beats, Text) | meet(DancerId, DancerId) | no_repeats
 
 // A wish, and the line of the caller's file that first gives it.
 pub data Wished { wish: Wish, line: Int }

@@ -1,11 +1,14 @@
 // Searches, draws a pool of the dances that were found, and offers the liveliest of those.
 import parallel
 import random
+import ./agenda { Agenda }
 import ./book { Book, Figure }
 import ./card { Card }
 import ./coding { Coding, is_coding_for }
 import ./compact { Compact }
 import ./draw
+import ./hunt { Hunt }
+import ./hunt_draw
 import ./plan { Plan }
 import ./rules
 import ./search { Search }
@@ -29,29 +32,52 @@ pub fn compose(book: Frozen<Book>, request: Request) -> Offer {
     every card in result.cards { card.book == book }
   }
 
-  // If a dance fits, some were counted, or else the caller is told that the search was cut short.
-  claim every dance: List<Frozen<Figure>> {
-    if rules.fits(book.value, dance) { succeeds and (result.found > 0 or result.is_cut_short) }
+  // If a dance fits and grants the wishes, some were counted, or else the caller is told that the
+  // search was cut short.
+  claim if rules.can_satisfy(book.value, book.wishes) {
+    succeeds and (result.found > 0 or result.is_cut_short)
   }
 
   // She gets as many cards as she asked for, or all that were counted.
   claim if succeeds { result.cards.size == min(request.count, result.found) }
 
-  // Each card is a dance that fits, made of her own figures.
+  // Each card is a dance that fits, made of her own figures, and grants each of her wishes.
   claim if succeeds {
-    every card in result.cards { rules.fits(book.value, card.dance) }
+    every card in result.cards { rules.satisfies(book.value, card.dance, book.wishes) }
   }
 
-  plan = Plan.of(book.value)
-  Pool { dances: pool, found, is_cut_short } = match Compact.of(plan) {
-    some(compact) => Pool.draw(plan, compact, request)
-    none => Pool.draw(plan, Wide.of(plan), request)
+  Pool { dances: pool, found, is_cut_short } = if book.wishes.is_empty() {
+    Pool.of_any(book.value, request)
+  } else {
+    Pool.of_wished(book.value, request)
   }
 
   scores = parallel.map(pool, dance => dullness(card_of(book, dance)))
   order = List.filled_by(pool.size, i => i).sorted_by(i => scores[i])
   cards = order.first_items(request.count).map(i => card_of(book, pool[i]))
   Offer { cards, found, is_cut_short }
+}
+
+fn Pool.of_any(book: Book, request: Request) -> Pool {
+  proved require book.is_well_formed()
+
+  plan = Plan.of(book)
+  match Compact.of(plan) {
+    some(compact) => Pool.draw(plan, compact, request)
+    none => Pool.draw(plan, Wide.of(plan), request)
+  }
+}
+
+fn Pool.of_wished(book: Book, request: Request) -> Pool {
+  proved require book.is_well_formed()
+
+  var rng = random.new(request.seed)
+  found = Hunt.run(Agenda.of(book, book.wishes), request.room, request.seed)
+  Pool {
+    dances: hunt_draw.dances(found, max(request.count, pool_size), edit rng),
+    found: found.dance_count(),
+    is_cut_short: found.is_cut_short,
+  }
 }
 
 fn Pool.draw<C: Coding>(plan: Plan, take coding: C, request: Request) -> Pool {
@@ -69,11 +95,17 @@ fn Pool.draw<C: Coding>(plan: Plan, take coding: C, request: Request) -> Pool {
 }
 
 fn card_of(book: Frozen<Book>, dance: [Size]) -> Card {
-  claim result.book == book and rules.fits(book.value, result.dance)
+  claim result.book == book and rules.satisfies(book.value, result.dance, book.wishes)
 
-  Card.replay(book, dance.map(index => book.figures[index])) catch rule {
+  card = Card.replay(book, dance.map(index => book.figures[index])) catch rule {
     panic("the search found a dance that breaks a rule: {rule}")
   }
+
+  if not book.wishes.all(own => card.grants(own.wish)) {
+    panic("the search found a dance that doesn't grant a wish")
+  }
+
+  card
 }
 
 // A dance is better if it repeats fewer figures, then if more people meet, and then if there's less

@@ -1,5 +1,7 @@
 import tasks
-import ./model { all_dances, random_book, random_wide_book, slowed }
+import ./model {
+  all_dances, granting_dances, random_book, random_wide_book, random_wishing_book, slowed,
+}
 import ./printing
 import ./samples { book_of, dance_of, eight_couples, two_couples }
 
@@ -14,7 +16,7 @@ test "a dance is scored by its repeats, its meetings and its standing" {
 }
 
 fn expect_best_of_all(sample: Frozen<Book>, count: u8, seed: Int) {
-  fitting = all_dances(sample.value)
+  fitting = granting_dances(sample.value, sample.wishes)
   offer = compose(sample, Request { count, seed, room: search.default_room }) catch _ {
     expect fitting.is_empty()
     return
@@ -43,6 +45,10 @@ test "the offer has as many cards as were asked for or fit, the liveliest first"
 
 test "so it has in slower music, where waits go up by several beats" (seed: Int, times: u8) {
   expect_best_of_all(Frozen.of(slowed(random_book(seed), 2 + times % 50)), 3, seed)
+}
+
+test "so it has of the dances that grant her wishes" (seed: Int, count: u8) {
+  expect_best_of_all(Frozen.of(random_wishing_book(seed)), count, seed)
 }
 
 test "so it has for a book that needs the wide coding" (seed: Int, count: u8) {

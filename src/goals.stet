@@ -4,7 +4,8 @@
 // costs time, as the forward half goes on to the finish and drops them.
 import ./coding { Placed }
 import ./position {
-  Lineup, Position, Row, ShapeId, dancer_bits, have_same_dancers, is_zero, lane_count, lineup_hash, lineup_of,
+  Lineup, Position, Row, ShapeId, dancer_bits, have_same_dancers, is_zero, lane_count, lineup_hash,
+  lineup_of,
 }
 import ./table { Entry }
 

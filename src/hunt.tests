@@ -1,11 +1,7 @@
 import ./book { Book }
 import ./model { all_dances, granting_dances, random_wishing_book }
-import ./samples { book_of, three_couples, with_wishes }
-import ./search { default_room }
-
-fn hunt_of(sample: Book, room: u32 = default_room) -> Hunt {
-  Hunt.run(Agenda.of(sample, sample.wishes), room, 1)
-}
+import ./samples { book_of, hunt_of, three_couples, with_wishes }
+import ./search
 
 test "it counts the granting dances that trying every sequence finds" (seed: Int) {
   sample = random_wishing_book(seed)

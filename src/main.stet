@@ -52,9 +52,7 @@ fn print_offer(offer: Offer) {
   })
 }
 
-spec fn has_no_dance(book: Book) -> Bool {
-  every dance: List<Frozen<Figure>> { not rules.fits(book, dance) }
-}
+spec fn has_no_dance(book: Book) -> Bool { not rules.can_satisfy(book, book.wishes) }
 
 fn main() -> u8 {
   // The caller is only told that no dance fits if none does.
@@ -66,9 +64,11 @@ fn main() -> u8 {
     any reader.read(_) returned book { has_no_dance(book) }
   }
 
-  // Each card that's printed is a dance that fits the book that was read.
+  // Each card that's printed is a dance that fits the book that was read, and grants its wishes.
   claim before printing.card_text(card) {
-    any reader.read(_) returned book { card.book.value == book and rules.fits(book, card.dance) }
+    any reader.read(_) returned book {
+      card.book.value == book and rules.satisfies(book, card.dance, book.wishes)
+    }
   }
 
   // The search is asked for what she asked for.

@@ -1,6 +1,6 @@
 // These tests run the real main on a simulated machine.
 import server/scenarios { CommandResult, run_command, start_command, write_file }
-import ./samples { eight_couples, two_couples }
+import ./samples { eight_couples, three_couples, two_couples, with_wishes }
 
 fn with_tool(scene: fn()) {
   scenarios.run(main, autostart: false, files: [("two.dance", two_couples)], scene)
@@ -111,5 +111,53 @@ test "a reader that goes away ends the tool with 141" with scenarios {
     process = start_command("two.dance")
     process.close_output()
     expect process.wait_for_exit(1m) == 141
+  })
+}
+
+// Returns the count, and then the figures of each card.
+fn outline(run: CommandResult) -> List<Text> {
+  expect run.exit_code == 0 and run.stderr == ""
+  run.stdout.split_text("\n=== Dance").map(part => {
+    figures = part.lines().filter(line => line.starts_with("  Beats"))
+    if figures.is_empty() { return "{part.trim()}" }
+    figures.map(line => "{(line.cut(':').1 else "").cut('(').0.trim()}").join(", ")
+  })
+}
+
+fn wishing(wishes: Str, count: Int = 3) -> CommandResult {
+  run_command("- -n {count}", input: with_wishes(three_couples, wishes))
+}
+
+test "only the dances that grant every wish are counted and offered" with scenarios {
+  (round, corners) = ("Six hands round and back", "Turn corners and partner")
+  (poussette, back) = ("Poussette at the bottom", "Back to back with partner")
+  (hands, rights) = ("Half right hands across at the top", "Half rights and lefts at the bottom")
+  (cast, turn) = ("Ones cross and cast off", "Ones turn to face their corners")
+  with_tool(() => {
+    expect outline(wishing("include {corners}; omit {back}; at 1 {round}; no repeats")) == [
+      "Found 2 dances.",
+      "{round}, {hands}, {turn}, {corners}, Set and cross over, {rights}",
+      "{round}, {cast}, {turn}, {corners}, {poussette}",
+    ]
+
+    expect outline(wishing("meet 2W 1W; meet 3W 2W; at 33 {back}", 1))
+      == ["Found 23 dances.", "{round}, {poussette}, {back}, {hands}, {rights}, {hands}"]
+
+    twice = "include {round}  # said twice; include   Six  hands round and back"
+    expect outline(wishing("{twice}; omit Set and cross over; no repeats", 1))
+      == ["Found 3 dances.", "{cast}, {turn}, {corners}, {poussette}, {round}"]
+  })
+}
+
+test "an empty entry of wishes changes nothing" with scenarios {
+  with_tool(() => { expect wishing("") == run_command("-", input: three_couples) })
+}
+
+test "a mistake in a wish is refused, with its line" with scenarios {
+  with_tool(() => {
+    expect wishing("no repeats; include Hey for three")
+      == refusal("-:3: no figure is called `Hey for three`")
+    expect wishing("at 64 Set and cross over; at 65 Set and cross over")
+      == refusal("-:3: `at` takes a beat from 1 to 64, and then a figure's name")
   })
 }

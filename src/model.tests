@@ -1,7 +1,9 @@
 // The plain version of the search, written from the rules with no vectors, and random books to
 // compare the two on.
 import random { Rng }
-import ./book { Beats, Book, Dancer, DancerId, Figure, Formation, IdleLimit, Part, Place, Wish, Wished }
+import ./book {
+  Beats, Book, Dancer, DancerId, Figure, Formation, IdleLimit, Part, Place, Wish, Wished,
+}
 import ./floor { Facing, Floor, Spot, Stance }
 
 // These are short enough for every sequence of figures to be tried.

@@ -1,5 +1,7 @@
 // Books that several modules' tests share.
+import ./agenda { Agenda }
 import ./book { Book, Figure }
+import ./hunt { Hunt }
 import ./plan { Plan }
 import ./reader
 import ./search { Search }
@@ -76,4 +78,8 @@ pub fn search_of(book: Book, room: u32 = search.default_room, seed: Int = 1) -> 
 // line 2.
 pub fn with_wishes(text: Str, wishes: Str) -> Text {
   "wishes\n  {wishes.replace(";", "\n ")}\n{text}"
+}
+
+pub fn hunt_of(book: Book, room: u32 = search.default_room) -> Hunt {
+  Hunt.run(Agenda.of(book, book.wishes), room, 1)
 }
