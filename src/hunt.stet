@@ -1,21 +1,17 @@
 // Counts the dances that grant the wishes. Like the search without wishes, it has a layer for each
 // stop in the music, with the number of ways to reach each state there.
 //
-// The dances that are wished for may be very rare. So if room runs out it doesn't keep just any
-// states, but favors those that grant more wishes and have more ways to reach them.
+// It too works from both ends until they meet, and from there on keeps only the states that are in
+// their stop's prospects.
 import parallel
 import ./agenda { Agenda, Call, State, WishSet }
 import ./beam { Beam, Candidate, Merging }
+import ./prospects { Outlook, Prospect }
 import ./table { mix }
 
-// A state takes the room of this many of the positions that a search without wishes keeps.
+// A state or a prospect takes the room of this many of the positions that a search without wishes
+// keeps.
 const positions_per_state = 4
-
-// All cores share about this many pairs of a state and a figure, before their finds are merged.
-const batch_work = 1 << 17
-
-// Granting one more wish is worth as much as having this many times the ways.
-const wish_worth = 32.0
 
 pub data Ways { count: u64 }
 
@@ -29,7 +25,7 @@ pub type Hunt {
   // The last has only the states at the finish that owe no wish.
   pub readonly layers: List<List<(State, Ways)>>,
   pub readonly is_cut_short: Bool,  // If so, there may be more dances than were counted.
-  room: Int,                        // how many more states it may keep
+  room: Int,                        // how many more states and prospects it may keep
   seed: u64,
 }
 
@@ -43,11 +39,25 @@ pub fn Hunt.run(take agenda: Agenda, positions: u32, seed: Int) -> Hunt {
     seed: u64.wrap(seed),
   }
 
-  for left in reverse 1..hunt.agenda.stops.size { hunt.advance(hunt.share_of_room(left)) }
-  finish = hunt.agenda.finish
-  hunt.layers[hunt.layers.size - 1].retain(((state, _)) => {
-    state.owed == 0 and finish.admits(state.position)
-  })
+  // The layers that are kept within prospects need some room saved for them.
+  saved = room / 4
+  hunt.room -= saved
+
+  // The last of these is for the earliest stop that has any.
+  var later: List<List<Prospect>> = [prospects.at_finish(hunt.agenda)]
+  for gap in reverse 1..hunt.agenda.stops.size - 1 {
+    if hunt.work_forward() <= hunt.work_backward(later) {
+      hunt.advance(none, hunt.share_of_room(gap))
+    } else {
+      later.push(hunt.retreat(later, hunt.share_of_room(gap)))
+    }
+  }
+
+  hunt.room += saved
+  while later.pop() is some(next) {
+    hunt.advance(Outlook.of(next), hunt.share_of_room(later.size + 1))
+    hunt.room += next.size
+  }
 
   hunt
 }
@@ -63,15 +73,39 @@ pub fn Hunt.dance_count(self) -> u64 {
 // What a small layer doesn't use is left for the larger ones after it. Every layer gets some room.
 fn Hunt.share_of_room(self, layers_left: Size) -> Size { max(@room / layers_left, 1) }
 
-pub fn batch_size(calls: [Size]) -> Size { batch_work.ceil_div(calls.size + 1) }
+// Returns how many pairs of a state and a figure the next layer would come from.
+fn Hunt.work_forward(self) -> Int {
+  @agenda.stops[@layers.size].earlier.sum(link => {
+    @layers[link.stop].size * @agenda.calls_from(link.stop, link.beats).size
+  })
+}
 
-// Adds the next stop's layer.
-fn Hunt.advance(edit self, room: Size) {
+fn Hunt.work_backward(self, later: [List<Prospect>]) -> Int {
+  last = @agenda.stops.size - 1
+  stop = last - later.size
+  @agenda.stops[stop].later.sum(link => {
+    later[last - link.stop].size * @agenda.calls_from(stop, link.beats).size
+  })
+}
+
+// Returns the prospects for one stop further from the finish.
+fn Hunt.retreat(edit self, later: [List<Prospect>], room: Size) -> List<Prospect> {
+  (earlier, has_dropped) = prospects.before(@agenda, later, room, @seed)
+  @room -= earlier.size
+  @is_cut_short |= has_dropped
+  earlier
+}
+
+// Adds the next stop's layer. With an outlook, its states have to be in that.
+fn Hunt.advance(edit self, outlook: Outlook?, room: Size) {
   var found = Beam<State, Ways>.new(room)
   for link in @agenda.stops[@layers.size].earlier {
     calls = @agenda.calls_from(link.stop, link.beats)
-    for batch in @layers[link.stop].chunks(batch_size(calls)) {
-      by_state = parallel.map(batch, ((state, ways)) => @successors(state, ways, calls, found.bar))
+    for batch in @layers[link.stop].chunks(beam.batch_size(calls.size)) {
+      by_state = parallel.map(batch, ((state, ways)) => {
+        @successors(state, ways, calls, outlook, found.bar)
+      })
+
       for candidates in take by_state { found.add_all(candidates) }
     }
   }
@@ -87,6 +121,7 @@ simd fn Hunt.successors(
   state: State,
   ways: Ways,
   calls: [Size],
+  outlook: Outlook?,
   bar: F64?,
 ) -> List<Candidate<State, Ways>> {
   var found = List<Candidate<State, Ways>>(), luck = mix(state.position.hash(), @seed ^ state.owed)
@@ -96,16 +131,13 @@ simd fn Hunt.successors(
     if not state.allows(call) { continue }
     position = call.shuffle.apply(state.position)
     owed = state.owed & ~@agenda.granted_by(call, state.position.lanes)
-    merit = merit_of(ways, @agenda.opening.owed & ~owed, mix(luck, u64(index)))
+    granted = @agenda.opening.owed & ~owed
+    merit = beam.merit_of(ways.count, granted.count_ones(), mix(luck, u64(index)))
     if bar is some(least) and merit <= least { continue }
+    if outlook is some(own) and not own.admits(position, owed) { continue }
     key = State { position, owed, used: state.used_after(call) }
     found.push(Candidate { key, value: ways, merit })
   }
 
   found
-}
-
-// With `luck` at random, the chance of having more than some high merit goes up with the worth.
-inline fn merit_of(ways: Ways, granted: WishSet, luck: u64) -> F64 {
-  F64(ways.count) * wish_worth.powi(granted.count_ones()) / F64(luck | 1)
 }

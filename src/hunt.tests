@@ -1,6 +1,6 @@
 import ./book { Book }
 import ./model { all_dances, granting_dances, random_wishing_book }
-import ./samples { book_of, hunt_of, three_couples, with_wishes }
+import ./samples { book_of, eight_couples, hunt_of, three_couples, with_wishes }
 import ./search
 
 test "it counts the granting dances that trying every sequence finds" (seed: Int) {
@@ -59,4 +59,20 @@ test "the orders of the same figures are counted together" {
 test "a count is exact until it's too large, and then doesn't wrap" {
   expect hunt_of(solo(2, 63, "include Step 0")).dance_count() == (u64(1) << 63) - 1
   expect hunt_of(solo(2, 200, "include Step 0")).dance_count() == search.too_many
+}
+
+// A wish to include a figure splits the dances into those with it and those without.
+test "working from both ends counts the eight-couple example in full" {
+  text = eight_couples.replace("music 16 16 16 16", "music 16 16 16")
+  name = book_of(text).figures[0].name
+  found =
+    ["include", "omit"].map(kind => hunt_of(book_of(with_wishes(text, "{kind} {name}")).value))
+  expect found.sum(own => own.dance_count()) == 88_364
+  expect found.all(own => not own.is_cut_short and own.layers.sum(layer => layer.size) < 50_000)
+}
+
+// One lineup has hundreds of prospects here.
+test "prospects that are merged still let every dance through" {
+  wishes = List.filled_by(10, n => "include Step {n}").join(";")
+  expect hunt_of(solo(11, 10, wishes)).dance_count() == 3_628_800
 }

@@ -3,6 +3,7 @@
 import parallel
 import random { Rng }
 import ./agenda { Agenda, State }
+import ./beam
 import ./hunt { Hunt, Ways }
 import ./position { Lineup, lineup_of }
 import ./raffle { Lottery, Raffle }
@@ -67,7 +68,7 @@ fn draw_steps(
   for link in found.agenda.stops[stop].earlier {
     calls = found.agenda.calls_from(link.stop, link.beats)
     layer = found.layers[link.stop]
-    size = hunt.batch_size(calls)
+    size = beam.batch_size(calls.size)
     for start in 0..layer.size by size {
       by_state = parallel.map(layer[start..].first_items(size), ((state, _)) => {
         arrivals(found.agenda, state, calls, lineups, targets)
