@@ -33,6 +33,7 @@ pub data Agenda {
   opening: State,
   finish: Goal,
   stops: List<Stop>,
+  figure_count: Size,  // in the whole book
   calls: List<Call>,
   placings: List<Placing>,
   meetings: [[WishSet; lane_count]; lane_count],  // the wishes for each two dancers to meet
@@ -54,6 +55,7 @@ pub fn Agenda.of(book: Book, wishes: [Wished]) -> Agenda {
     },
     finish: made.finish,
     stops: schedule.stops(book.phrases, Set.of(made.shuffles.map(own => own.beats)).keys()),
+    figure_count: book.figures.size,
     calls,
     placings: wishes.filter_map(own => placing_for(own.wish, book)),
     meetings: meetings_in(wishes),

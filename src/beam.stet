@@ -5,9 +5,6 @@ import sorted
 // All cores share about this many pairs of an entry and a figure, before their finds are merged.
 const batch_work = 1 << 17
 
-// Granting one more wish is worth as much as having this many times the ways.
-const wish_worth = 32.0
-
 pub trait Merging { merge(edit self, other: Self) }
 
 pub data Candidate<K, V> { key: K, value: V, merit: F64 }
@@ -62,8 +59,8 @@ pub fn Beam.finish(take self) -> (List<(K, V)>, Bool) {
 // Returns how many entries to try this many figures on at once.
 pub fn batch_size(figure_count: Size) -> Size { batch_work.ceil_div(figure_count + 1) }
 
-// The dances that are wished for may be very rare, so an entry that grants more wishes, or has more
-// ways to reach it, is likelier to be kept. With `luck` at random, the odds go up with its worth.
-pub inline fn merit_of(ways: u64, wishes_granted: Int, luck: u64) -> F64 {
-  F64(ways) * wish_worth.powi(wishes_granted) / F64(luck | 1)
+// Takes the ways to reach a candidate, and a guess at its chance of being part of a dance. With
+// `luck` at random, how likely it is to be kept goes up with both.
+pub inline fn merit_of(ways: u64, chance: F64, luck: u64) -> F64 {
+  F64(ways) * chance / F64(luck | 1)
 }

@@ -3,15 +3,20 @@
 //
 // It too works from both ends until they meet, and from there on keeps only the states that are in
 // their stop's prospects.
+//
+// The dances that are wished for may be very rare. So if room runs out it doesn't keep just any
+// states, but favors those that look likely to lead to one.
 import parallel
 import ./agenda { Agenda, Call, State, WishSet }
 import ./beam { Beam, Candidate, Merging }
+import ./odds { Forecast }
 import ./prospects { Outlook, Prospect }
 import ./table { mix }
 
 // A state or a prospect takes the room of this many of the positions that a search without wishes
-// keeps.
+// keeps, and of one more for every few figures, each of which takes memory and time.
 const positions_per_state = 4
+const figures_per_position = 8
 
 pub data Ways { count: u64 }
 
@@ -27,12 +32,16 @@ pub type Hunt {
   pub readonly is_cut_short: Bool,  // If so, there may be more dances than were counted.
   room: Int,                        // how many more states and prospects it may keep
   seed: u64,
+  ahead: Forecast,
+  behind: Forecast,
 }
 
 pub fn Hunt.run(take agenda: Agenda, positions: u32, seed: Int) -> Hunt {
-  room = Int(positions) / (positions_per_state + agenda.opening.used.size / 4)
+  room = Int(positions) / (positions_per_state + agenda.figure_count / figures_per_position)
   var hunt = Hunt {
     layers: [[(agenda.opening, Ways { count: 1 })]],
+    ahead: Forecast.toward(:finish, agenda),
+    behind: Forecast.toward(:opening, agenda),
     agenda,
     is_cut_short: false,
     room,
@@ -90,7 +99,8 @@ fn Hunt.work_backward(self, later: [List<Prospect>]) -> Int {
 
 // Returns the prospects for one stop further from the finish.
 fn Hunt.retreat(edit self, later: [List<Prospect>], room: Size) -> List<Prospect> {
-  (earlier, has_dropped) = prospects.before(@agenda, later, room, @seed)
+  odds = @behind.at(@agenda.stops.size - 1 - later.size)
+  (earlier, has_dropped) = prospects.before(@agenda, later, odds, room, @seed)
   @room -= earlier.size
   @is_cut_short |= has_dropped
   earlier
@@ -126,15 +136,15 @@ simd fn Hunt.successors(
 ) -> List<Candidate<State, Ways>> {
   var found = List<Candidate<State, Ways>>(), luck = mix(state.position.hash(), @seed ^ state.owed)
   for word in state.used { luck = mix(luck, word) }
+  odds = @ahead.at(@agenda.stops.size - 1 - @layers.size)
   for index in calls {
     call = @agenda.calls[index]
     if not state.allows(call) { continue }
     position = call.shuffle.apply(state.position)
     owed = state.owed & ~@agenda.granted_by(call, state.position.lanes)
-    granted = @agenda.opening.owed & ~owed
-    merit = beam.merit_of(ways.count, granted.count_ones(), mix(luck, u64(index)))
-    if bar is some(least) and merit <= least { continue }
     if outlook is some(own) and not own.admits(position, owed) { continue }
+    merit = beam.merit_of(ways.count, odds.guess(position.lanes, owed), mix(luck, u64(index)))
+    if bar is some(least) and merit <= least { continue }
     key = State { position, owed, used: state.used_after(call) }
     found.push(Candidate { key, value: ways, merit })
   }

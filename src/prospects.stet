@@ -5,6 +5,7 @@ import parallel
 import ./agenda { Agenda, WishSet }
 import ./beam { Beam, Candidate, Merging }
 import ./goals { Goal }
+import ./odds { Odds }
 import ./position { Lineup, Position, ShapeId, lineup_of }
 import ./table { mix }
 
@@ -33,6 +34,7 @@ pub fn at_finish(agenda: Agenda) -> List<Prospect> {
 pub fn before(
   agenda: Agenda,
   later: [List<Prospect>],
+  odds: Odds,
   room: Size,
   seed: u64,
 ) -> (List<Prospect>, Bool) {
@@ -42,7 +44,8 @@ pub fn before(
   for link in agenda.stops[stop].later {
     calls = agenda.calls_from(stop, link.beats)
     for batch in later[last - link.stop].chunks(beam.batch_size(calls.size)) {
-      by_prospect = parallel.map(batch, own => predecessors(agenda, own, calls, found.bar, seed))
+      by_prospect =
+        parallel.map(batch, own => predecessors(agenda, own, calls, odds, found.bar, seed))
       for candidates in take by_prospect { found.add_all(candidates) }
     }
   }
@@ -55,6 +58,7 @@ simd fn predecessors(
   agenda: Agenda,
   after: Prospect,
   calls: [Size],
+  odds: Odds,
   bar: F64?,
   seed: u64,
 ) -> List<Candidate<ProspectKey, Prospect>> {
@@ -64,7 +68,7 @@ simd fn predecessors(
     call = agenda.calls[index]
     goal = call.shuffle.before(after.goal) else continue
     grants = after.grants | agenda.granted_by(call, goal.lanes)
-    merit = beam.merit_of(after.ways, grants.count_ones(), mix(luck, u64(index)))
+    merit = beam.merit_of(after.ways, odds.guess(goal.lanes, ~grants), mix(luck, u64(index)))
     if bar is some(least) and merit <= least { continue }
     found.push(Candidate {
       key: (lineup_of(goal.lanes), goal.shape, grants),

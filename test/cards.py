@@ -58,6 +58,19 @@ def is_in(floor, formation):
     )
 
 
+def grants(danced, met, wish):
+    """Takes each figure's first beat and name, and whom each dancer met."""
+    kind, rest = wish.split(" ", 1)
+    words, names = tuple(rest.split(" ", 1)), [name for _, name in danced]
+    return {
+        "include": rest in names,
+        "omit": rest not in names,
+        "at": words in danced,
+        "meet": words[-1] in met.get(words[0], ()),
+        "no": len(set(names)) == len(names),
+    }[kind]
+
+
 def check_card(book, card):
     *steps, table = card.strip().split("\n\n")
     phrase_ends = list(itertools.accumulate(map(int, items(book, "music")[0].split())))
@@ -66,6 +79,7 @@ def check_card(book, card):
     idle_beats = dict.fromkeys(waits, 0)
     met = {name: set() for name in waits}
     beat = phrase = 0
+    danced = []
     for step in steps:
         lines = [line.strip() for line in step.splitlines()]
         if beat == 0 or beat == phrase_ends[phrase - 1]:
@@ -77,6 +91,7 @@ def check_card(book, card):
         figure = book["figure " + name]
         beats = int(items(figure, "beats")[0])
         assert (int(first), int(last)) == (beat + 1, beat + beats), step
+        danced.append((first, name))
         beat += beats
         assert beat <= phrase_ends[phrase - 1], step
 
@@ -111,6 +126,9 @@ def check_card(book, card):
     assert beat == phrase_ends[-1] and is_in(floor, marks(book["finish"])), card
     for limit in items(book, "idle"):
         assert max(map(max, waits.values())) <= int(limit), card
+
+    for wish in book.get("wishes", []):
+        assert grants(danced, met, wish), (wish, card)
 
     rows = {row[0]: row[1:] for row in (re.split("  +", line) for line in table.splitlines()[1:])}
     assert rows.keys() == waits.keys(), table
@@ -149,13 +167,14 @@ def needle_in_a_haystack():
     return text
 
 
-three = (EXAMPLES / "three-couples.dance").read_text()
-eight = (EXAMPLES / "eight-couples.dance").read_text()
-assert check(three, 824) == "Found 824 dances.\n"
+if __name__ == "__main__":
+    three = (EXAMPLES / "three-couples.dance").read_text()
+    eight = (EXAMPLES / "eight-couples.dance").read_text()
+    assert check(three, 824) == "Found 824 dances.\n"
 
-# A version that searched from the opening alone, on one core, gave this count too.
-assert check(eight.replace("music 16", "music"), 100) == "Found 88,364 dances.\n"
-check(eight, 100)
-assert "ran out of room" not in check(needle_in_a_haystack(), 1)
-assert "ran out of room" in check(eight.replace("music", "music" + " 16" * 4), 100)
-check(eight.replace("music", "music" + " 16" * 4091), 1)
+    # A version that searched from the opening alone, on one core, gave this count too.
+    assert check(eight.replace("music 16", "music"), 100) == "Found 88,364 dances.\n"
+    check(eight, 100)
+    assert "ran out of room" not in check(needle_in_a_haystack(), 1)
+    assert "ran out of room" in check(eight.replace("music", "music" + " 16" * 4), 100)
+    check(eight.replace("music", "music" + " 16" * 4091), 1)

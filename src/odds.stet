@@ -1,0 +1,163 @@
+// Guesses how well placed a set is to reach one end of the dance, and to grant the wishes on its
+// way. It follows one or two dancers at a time through every run of figures that fills the music,
+// leaving aside formations, waits and repeats. The guesses only choose what's kept when room runs
+// out, so a bad one can't make an answer wrong.
+import arrays
+import parallel
+import ./agenda { Agenda, Call, WishSet }
+import ./position { Row, dancer_bits, lane_count }
+
+// Further than this many stops from the end, the guesses stay the same.
+const horizon = 32
+
+// Dancers travel together, so their chances of getting home count as this many separate ones.
+const separate_dancers = 4.0
+
+// No chance is taken to be lower, so that what looks hopeless can still be ranked.
+const least_chance = 1e-12
+
+pub type End = opening | finish
+
+type Grid = [[F64; lane_count]; lane_count]
+
+const zeros: Grid = [[0.0; lane_count]; lane_count]
+
+// A figure that takes the set toward the end. `lanes` has where each lane's dancer then is, and
+// `left` is how many stops from the end that is.
+type Leg { call: read Call, lanes: Row, left: Size }
+
+// A wish, and the dancers whom it depends on. One to include a figure follows just any dancer.
+type Aim { wishes: WishSet, a: Size, b: Size }
+
+// The chance of granting it, by the lanes of its two dancers.
+type Chances { aim: Aim, by_lanes: Grid }
+
+// The guesses for one stop. `homes` is by dancer, and then by lane.
+pub type Odds { homes: Grid, wishes: List<Chances> }
+
+pub type Forecast { by_distance: List<Odds> }
+
+pub fn Forecast.toward(end: End, agenda: Agenda) -> Forecast {
+  legs = List.filled_by(min(agenda.stops.size, horizon), left => legs_from(left, end, agenda))
+  homes = lanes_of(if end is :finish { agenda.finish.lanes } else { agenda.opening.position.lanes })
+  by_aim = parallel.map(aims_of(agenda), aim => chances_of(aim, end, legs, homes))
+  by_dancer = chances_of_homes(legs, homes)
+  Forecast {
+    by_distance: List.filled_by(legs.size, left => Odds {
+      homes: by_dancer[left],
+      wishes: by_aim.map(own => own[left]),
+    }),
+  }
+}
+
+// Takes how many stops there are from here to the end.
+pub fn Forecast.at(self, left: Size) -> read Odds { @by_distance[min(left, horizon - 1)] }
+
+// Only compare guesses for the same stop.
+pub inline fn Odds.guess(self, lanes: Row, owed: WishSet) -> F64 {
+  lane_of = lanes_of(lanes)
+  var chance = 1.0
+  for id in 0..lane_count { chance *= @homes[id][lane_of[id]] }
+  for own in @wishes {
+    if own.aim.wishes & owed != 0 {
+      chance *= own.by_lanes[lane_of[own.aim.a]][lane_of[own.aim.b]]
+    }
+  }
+
+  chance
+}
+
+// Returns each dancer's lane.
+inline fn lanes_of(lanes: Row) -> Row {
+  var found: Row = [0; lane_count]
+  for k in 0..lane_count { found[lanes[k] & dancer_bits] = u8(k) }
+  found
+}
+
+fn legs_from(left: Size, end: End, agenda: Agenda) -> List<Leg> {
+  stop = if end is :finish { agenda.stops.size - 1 - left } else { left }
+  var legs = List<Leg>()
+  for link in if end is :finish { agenda.stops[stop].later } else { agenda.stops[stop].earlier } {
+    for index in agenda.calls_from(min(stop, link.stop), link.beats) {
+      call = agenda.calls[index]
+      lanes = if end is :finish { call.shuffle.target } else { call.shuffle.source }
+      legs.push(Leg { call, lanes, left: left - (stop - link.stop).abs() })
+    }
+  }
+
+  legs
+}
+
+fn aims_of(agenda: Agenda) -> List<Aim> {
+  var aims = agenda.calls.map(call => Aim { wishes: call.grants, a: 0, b: 0 })
+  for b in 0..lane_count {
+    for a in 0..b { aims.push(Aim { wishes: agenda.meetings[a][b], a, b }) }
+  }
+
+  aims.filter(aim => aim.wishes != 0)
+}
+
+fn chances_of_homes(legs: [List<Leg>], homes: Row) -> List<Grid> {
+  var runs = List.filled(legs.size, zeros)
+  for id in 0..lane_count { runs[0][id][homes[id]] = 1.0 }
+  for left, own in legs {
+    for leg in own {
+      for id in 0..lane_count {
+        for k in 0..lane_count { runs[left][id][k] += runs[leg.left][id][leg.lanes[k]] }
+      }
+    }
+  }
+
+  runs.map(grid => {
+    arrays.map(grid, row => {
+      arrays.map(row, count => chance_of(count, row.sum()).pow(separate_dancers / F64(lane_count)))
+    })
+  })
+}
+
+// Of the runs that take the aim's dancers home, it works out how many grant it.
+fn chances_of(aim: Aim, end: End, legs: [List<Leg>], homes: Row) -> List<Chances> {
+  var runs = List.filled(legs.size, zeros), granting = List.filled(legs.size, zeros)
+  runs[0][homes[aim.a]][homes[aim.b]] = 1.0
+  for left, own in legs {
+    for leg in own {
+      grants = where_granted(aim, leg.call)
+      for i in 0..lane_count {
+        for j in 0..lane_count {
+          (p, q) = (leg.lanes[i], leg.lanes[j])
+          is_granted = if end is :finish { grants[i][j] } else { grants[p][q] }
+          count = runs[leg.left][p][q]
+          runs[left][i][j] += count
+          granting[left][i][j] += if is_granted { count } else { granting[leg.left][p][q] }
+        }
+      }
+    }
+  }
+
+  List.filled_by(legs.size, left => {
+    var by_lanes = zeros
+    for i in 0..lane_count {
+      for j in 0..lane_count {
+        by_lanes[i][j] = chance_of(granting[left][i][j], runs[left][i][j])
+      }
+    }
+
+    Chances { aim, by_lanes }
+  })
+}
+
+// Says whether the figure grants the aim, by the lanes that its dancers begin it in.
+fn where_granted(aim: Aim, call: Call) -> [[Bool; lane_count]; lane_count] {
+  var grants = [[call.grants & aim.wishes != 0; lane_count]; lane_count]
+  if aim.a == aim.b { return grants }
+  for (i, j) in call.pairs {
+    grants[i][j] = true
+    grants[j][i] = true
+  }
+
+  grants
+}
+
+fn chance_of(count: F64, total: F64) -> F64 {
+  if count == 0.0 { least_chance } else { max(count / total, least_chance) }
+}
