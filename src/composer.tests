@@ -27,7 +27,7 @@ fn expect_best_of_all(sample: Frozen<Book>, count: u8, seed: Int) {
   scores = offer.cards.map(card => dullness(card))
   expect scores.is_sorted()
   if fitting.size <= pool_size {
-    best = fitting.map(dance => dullness(card_of(sample, dance))).sorted()
+    best = fitting.map(dance => dullness(card_of(sample, sample.wishes, dance))).sorted()
     expect scores == best.first_items(count)
   }
 

@@ -5,7 +5,8 @@ import cli
 import cores
 import io
 import system
-import ./book { Book, Figure }
+import ./blame
+import ./book { Book, Wished }
 import ./composer { Offer, Request }
 import ./printing
 import ./reader
@@ -35,6 +36,10 @@ fn stop(exit: Exit, message: Str) -> u8 {
   io.report(exit.code, "setdance: {system.unquoted_line(message)}")
 }
 
+fn give_up(file: Str, wished: Wished) -> u8 {
+  stop(:no_dance, "{file}:{wished.line}: no dance fits this wish and those above it")
+}
+
 fn headline(offer: Offer) -> Text {
   if offer.found == search.too_many { return "Found more dances than can be counted." }
   "Found {"{offer.found}".with_commas()} {if offer.found == 1 { "dance" } else { "dances" }}."
@@ -62,6 +67,17 @@ fn main() -> u8 {
 
   claim if result == Exit.no_dance.code {
     any reader.read(_) returned book { has_no_dance(book) }
+  }
+
+  // A wish is only blamed if some dance grants all those above it, and none grants it as well.
+  claim before give_up(_, wished) {
+    any reader.read(_) returned book {
+      any index, own in book.wishes {
+        own == wished
+          and rules.can_satisfy(book, book.wishes[..index])
+          and not rules.can_satisfy(book, book.wishes[..index + 1])
+      }
+    }
   }
 
   // Each card that's printed is a dance that fits the book that was read, and grants its wishes.
@@ -94,13 +110,13 @@ fn main() -> u8 {
   }
 
   text = bytes.utf8() else return stop(:bad_input, "{options.file.text()}: this isn't UTF-8 text")
-  book = reader.read(text) catch mistake {
+  book = Frozen.of(reader.read(text) catch mistake {
     line = if mistake.line is some(number) { ":{number}" } else { "" }
     return stop(:bad_input, "{options.file.text()}{line}: {mistake.message}")
-  }
+  })
 
   request = Request { count: options.count, seed: options.seed, room: options.positions }
-  offer = composer.compose(Frozen.of(book), request) catch phrase {
+  offer = composer.compose(book, request) catch phrase {
     beats = phrase.beats.with_noun("beat", "beats")
     return stop(
       :no_dance,
@@ -108,14 +124,17 @@ fn main() -> u8 {
     )
   }
 
-  if offer.cards.is_empty() and offer.is_cut_short {
-    return stop(
-      :cut_short,
-      "the search ran out of room before it found a dance; try more --positions or another --seed",
-    )
+  if offer.cards.is_empty() {
+    return match blame.verdict(book, request, not offer.is_cut_short) {
+      :wish(index) => give_up(options.file.text(), book.wishes[index])
+      :no_dance => stop(:no_dance, "no dance fits")
+      :cut_short => stop(
+        :cut_short,
+        "the search ran out of room before it found a dance; try more --positions or another --seed",
+      )
+    }
   }
 
-  if offer.cards.is_empty() { return stop(:no_dance, "no dance fits") }
   print_offer(offer) catch e { return stop(:output_lost, "the output is incomplete: {e}") }
   0
 }

@@ -1,6 +1,6 @@
 // These tests run the real main on a simulated machine.
 import server/scenarios { CommandResult, run_command, start_command, write_file }
-import ./samples { eight_couples, three_couples, two_couples, with_wishes }
+import ./samples { book_of, eight_couples, three_couples, two_couples, with_wishes }
 
 fn with_tool(scene: fn()) {
   scenarios.run(main, autostart: false, files: [("two.dance", two_couples)], scene)
@@ -159,5 +159,42 @@ test "a mistake in a wish is refused, with its line" with scenarios {
       == refusal("-:3: no figure is called `Hey for three`")
     expect wishing("at 64 Set and cross over; at 65 Set and cross over")
       == refusal("-:3: `at` takes a beat from 1 to 64, and then a figure's name")
+  })
+}
+
+fn blaming(line: Int) -> CommandResult {
+  stderr = "setdance: -:{line}: no dance fits this wish and those above it\n"
+  CommandResult { exit_code: 1, stderr }
+}
+
+test "the first wish that leaves no dance is blamed, by its line" with scenarios {
+  (cross, round) = ("Set and cross over", "Six hands round and back")
+  with_tool(() => {
+    expect wishing("meet 2M 3W; meet 3M 2W; no repeats; omit Ones cast off one place") == blaming(4)
+    expect wishing("include {cross}; at 9 {round}; no repeats") == blaming(3)
+    expect wishing("at 64 {cross}") == blaming(2)
+    expect wishing("omit {cross}; omit {cross}; # Or?; include {cross}; include {cross}")
+      == blaming(5)
+  })
+}
+
+test "no wish is blamed if nothing fits even without them" with scenarios {
+  text = each(two_couples.replace(". 1W^", ". 1W<"), two_couples.replace("music 8 8", "music 8 6"))
+  with_tool(() => {
+    expect run_command("-", input: with_wishes(text, "include Set; omit Set"))
+      == run_command("-", input: text)
+  })
+}
+
+test "no wish is blamed if there isn't room to tell" with scenarios {
+  with_tool(() => {
+    write_file("eight", with_wishes(eight_couples, "no repeats"))
+    expect run_command("eight --positions 1").exit_code == 3
+
+    // This wish plainly leaves no dance, but none is found without it either.
+    name = book_of(eight_couples).figures[0].name
+    write_file("eight", with_wishes(eight_couples, "at 64 {name}"))
+    expect run_command("eight --positions 1")
+      == CommandResult { exit_code: 1, stderr: "setdance: no dance fits\n" }
   })
 }
