@@ -4,6 +4,7 @@ import random
 import ./agenda { Agenda }
 import ./book { Book, Wished, max_wishes }
 import ./card { Card }
+import ./clash
 import ./coding { Coding, is_coding_for }
 import ./compact { Compact }
 import ./draw
@@ -78,7 +79,7 @@ fn Pool.of(book: Book, wishes: [Wished], size: Size, request: Request) -> Pool {
 
   claim if succeeds { result.dances.size == min(size, result.found) }
 
-  if not wishes.is_empty() { return Pool.hunt(Agenda.of(book, wishes), size, request) }
+  if not wishes.is_empty() { return Pool.hunt(book, wishes, size, request) }
   plan = Plan.of(book)
   match Compact.of(plan) {
     some(compact) => Pool.draw(plan, compact, size, request)
@@ -86,7 +87,15 @@ fn Pool.of(book: Book, wishes: [Wished], size: Size, request: Request) -> Pool {
   }
 }
 
-fn Pool.hunt(take agenda: Agenda, size: Size, request: Request) -> Pool {
+fn Pool.hunt(book: Book, wishes: [Wished], size: Size, request: Request) -> Pool {
+  proved require book.is_well_formed() and wishes.size <= max_wishes
+
+  agenda = Agenda.of(book, wishes)
+  room = hunt.room_for(agenda, request.room)
+  if clash.overrun_music(book, wishes) or clash.leave_no_run(agenda, room / agenda.stops.size) {
+    return Pool { dances: [], found: 0, is_cut_short: false }
+  }
+
   var rng = random.new(request.seed)
   found = Hunt.run(agenda, request.room, request.seed)
   Pool {

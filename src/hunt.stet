@@ -36,8 +36,13 @@ pub type Hunt {
   behind: Forecast,
 }
 
+// Returns how many states and prospects take the room of this many positions.
+pub fn room_for(agenda: Agenda, positions: u32) -> Size {
+  Int(positions) / (positions_per_state + agenda.figure_count / figures_per_position)
+}
+
 pub fn Hunt.run(take agenda: Agenda, positions: u32, seed: Int) -> Hunt {
-  room = Int(positions) / (positions_per_state + agenda.figure_count / figures_per_position)
+  room = room_for(agenda, positions)
   var hunt = Hunt {
     layers: [[(agenda.opening, Ways { count: 1 })]],
     ahead: Forecast.toward(:finish, agenda),

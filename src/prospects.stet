@@ -9,7 +9,7 @@ import ./odds { Odds }
 import ./position { Lineup, Position, ShapeId, lineup_of }
 import ./table { mix }
 
-// A lookup tries at most this many prospects. Any more for the same lineup are merged.
+// A lookup tries at most this many prospects.
 const max_per_lineup = 64
 
 // The rest of a dance may lead from the goal to the finish, and grant these wishes on its way.
@@ -80,18 +80,29 @@ simd fn predecessors(
   found
 }
 
-// One stop's prospects, for looking up.
-pub type Outlook { by_lineup: Map<(Lineup, ShapeId), List<Prospect>> }
+// One stop's prospects, for looking up. A lineup that has more than `room` has the rest merged.
+pub type Outlook { by_lineup: Map<(Lineup, ShapeId), List<Prospect>>, room: Size }
+
+pub fn Outlook.new(room: Size) -> Outlook {
+  Outlook { by_lineup: Map(), room: room.clamp(1, max_per_lineup) }
+}
 
 pub fn Outlook.of(prospects: [Prospect]) -> Outlook {
-  var by_lineup = Map<(Lineup, ShapeId), List<Prospect>>()
-  for own in prospects {
-    edit alike = by_lineup.get_or_insert((lineup_of(own.goal.lanes), own.goal.shape), [])
-    if alike.size < max_per_lineup { alike.push(own) } else { alike[alike.size - 1].merge(own) }
-  }
-
-  Outlook { by_lineup }
+  var outlook = Outlook.new(max_per_lineup)
+  for own in prospects { outlook.add(own) }
+  outlook
 }
+
+pub fn Outlook.add(edit self, own: Prospect) {
+  edit alike = @by_lineup.get_or_insert((lineup_of(own.goal.lanes), own.goal.shape), [])
+  match alike.find_where(other => other.grants == own.grants) {
+    some(index) => alike[index].merge(own)
+    none if alike.size >= @room => alike[alike.size - 1].merge(own)
+    none => alike.push(own)
+  }
+}
+
+pub fn Outlook.prospects(self) -> List<Prospect> { @by_lineup.values().flatten() }
 
 pub inline fn Outlook.admits(self, position: Position, owed: WishSet) -> Bool {
   alike = @by_lineup.get((lineup_of(position.lanes), position.shape)) else return false

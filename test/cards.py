@@ -140,9 +140,9 @@ def check_card(book, card):
         assert sorted(names.split()) == (sorted(met[dancer]) or ["nobody"]), table
 
 
-def check(text, count):
+def check(text, count, *options):
     """Checks that the program offers this many different cards, and returns its opening lines."""
-    command = [os.environ["PROGRAM"], "-", "--count", str(count)]
+    command = [os.environ["PROGRAM"], "-", "--count", str(count), *options]
     output = subprocess.run(command, input=text, stdout=subprocess.PIPE, text=True, check=True)
     headline, *cards = re.split(r"\n=== Dance \d+ ===\n", output.stdout)
     assert len(cards) == len(set(cards)) == count, headline

@@ -1,11 +1,15 @@
 #!/usr/bin/env python3
 """Runs the built program on whole books with wishes, and dances each card that it prints."""
+import os
+import pathlib
 import re
+import subprocess
 
 from books import books
 from cards import check
 
 BOOKS = books()
+BOOKS["sixty"] = pathlib.Path(__file__).with_name("sixty-figures.dance").read_text()
 
 
 def with_wishes(book, wishes):
@@ -56,3 +60,39 @@ RARE = [
 for book, wishes in RARE:
     headline = check(with_wishes(book, wishes), 20)
     assert count_in(headline) >= 1000, (book, headline)
+
+
+def blamed(book, wishes):
+    """Returns the position of the wish that the program says to give up."""
+    command = [os.environ["PROGRAM"], "-", "--positions", "1000000"]
+    run = subprocess.run(command, input=with_wishes(book, wishes), capture_output=True, text=True)
+    message = re.fullmatch(r"setdance: -:(\d+): no dance fits this wish and those above it\n", run.stderr)
+    assert run.returncode == 1 and message, (wishes, run.stderr)
+    return int(message[1]) - 2
+
+
+# This book can't be searched in full, but its contradictions are still found.
+LARGE = "8-couples-100-figures-idle-16"
+CROSS = "Neighbors cross, all, in 4 from facing across"
+LONG = re.findall(r"figure (.*, all, in 16 from facing across)", BOOKS[LARGE])[0]
+assert blamed(LARGE, [f"include {CROSS}", "meet 1M 2W", f"omit {CROSS}", "no repeats"]) == 2
+assert blamed(LARGE, ["no repeats", f"at 25 {LONG}", "meet 1M 2W"]) == 1
+assert blamed(LARGE, [f"at 29 {CROSS}", f"at 33 {CROSS}", "no repeats"]) == 2
+
+# A dance that's placed figure by figure is counted in full, however little room there is.
+OWN = [
+    "at 1 Half star, ends",
+    "at 5 Cross over, ends",
+    "at 9 Change on the sides, ends",
+    "at 13 Circle one place, all",
+    "at 17 Hey for four, all",
+    "at 33 Circle three places, all",
+    "at 41 Tops gallop to the bottom",
+    "at 49 Back to back with neighbor, inside couples",
+    "at 57 Right hands across, ends",
+    "no repeats",
+]
+for room in ("1", "16000000"):
+    assert check(with_wishes("sixty", OWN), 1, "--positions", room) == "Found 1 dance.\n"
+
+assert blamed("sixty", OWN[:8] + ["at 57 Cast off, all"]) == 8

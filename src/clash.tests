@@ -1,0 +1,52 @@
+import ./model { granting_dances, random_wishing_book }
+import ./samples { book_of, three_couples, with_wishes }
+
+fn has_no_run(wishes: Str, room: Size = 64) -> Bool {
+  sample = book_of(with_wishes(three_couples, wishes))
+  leave_no_run(Agenda.of(sample.value, sample.wishes), room)
+}
+
+test "wishes that contradict each other leave no run, even with no room" {
+  (cross, round) = ("Set and cross over", "Six hands round and back")
+  wishes = each(
+    "include {cross}; omit {cross}",
+    "omit {cross}; at 25 {cross}",
+    "at 25 {round}",
+    "at 26 {cross}",
+    "at 64 {cross}",
+    "at 17 {round}; at 25 {cross}",
+    "at 25 {cross}; at 33 {cross}; no repeats",
+    "at 25 Ones turn to face their corners; at 33 {round}",
+    "include Turn corners and partner; omit Ones turn to face their corners",
+    "at 17 Poussette at the bottom; at 33 Poussette at the bottom",
+  )
+  expect has_no_run(wishes, each<Size>(0, 64))
+}
+
+test "so do figures that fit the music, but not its phrases" {
+  halves = "at 9 Set and cross over; at 25 Set and cross over; at 41 Set and cross over"
+  one = "{halves}; include Six hands round and back"
+  expect has_no_run("{one}; include Poussette at the bottom") and not has_no_run(one)
+}
+
+test "so does a wish to meet, if no figure that's left has a meeting" {
+  figures = book_of(three_couples).figures.filter(figure => not figure.meetings.is_empty())
+  text = figures.map(figure => "omit {figure.name}").join(";")
+  sample = book_of(with_wishes(three_couples.replace("idle 16", ""), "{text}; meet 1M 1W"))
+  expect leave_no_run(Agenda.of(sample.value, sample.wishes), 64)
+  expect not leave_no_run(Agenda.of(sample.value, sample.wishes[..figures.size]), 64)
+}
+
+test "wanted figures overrun the music only if they're longer, counting each once" {
+  wishes = "include Set and cross over; at 1 Set and cross over; at 9 Poussette at the bottom"
+  (beats, is_overrun) = each((23, true), (24, false))
+  sample = book_of(with_wishes(three_couples.replace("16 16 16 16", "{beats}"), wishes))
+  expect overrun_music(sample.value, sample.wishes) == is_overrun
+}
+
+test "wishes that a dance grants never clash" (seed: Int, room: u8) {
+  sample = random_wishing_book(seed)
+  if granting_dances(sample, sample.wishes).is_empty() { return }
+  expect not overrun_music(sample, sample.wishes)
+  expect not leave_no_run(Agenda.of(sample, sample.wishes), room % 4)
+}
