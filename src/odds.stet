@@ -11,7 +11,7 @@ import ./position { Row, dancer_bits, lane_count }
 const horizon = 32
 
 // Dancers travel together, so their chances of getting home count as this many separate ones.
-const separate_dancers = 4.0
+const separate_dancers = 10.0
 
 // No chance is taken to be lower, so that what looks hopeless can still be ranked.
 const least_chance = 1e-12
