@@ -43,6 +43,7 @@ BOOKS = {
     "50 moves each gather most of a layer": turning("8 8 8 8 8 15") + honors(50, 0.3),
     "a full layer is gathered partway through": turning("8 8 8 8 8 8 8 15 8") + honors(10, 0.3),
 }
+BOOKS["a wish for no repeats fills the room"] = turning("8 8 8 8 8 8 8") + "wishes\n  no repeats\n"
 
 peaks = []
 for name, text in BOOKS.items():

@@ -3,7 +3,7 @@ import ./model {
   all_dances, granting_dances, random_book, random_wide_book, random_wishing_book, slowed,
 }
 import ./printing
-import ./samples { book_of, dance_of, eight_couples, two_couples }
+import ./samples { book_of, dance_of, eight_couples, two_couples, with_wishes }
 
 fn score(figures: Str) -> (Int, Int, Int) {
   sample = book_of(two_couples.replace("idle 4", ""))
@@ -143,6 +143,13 @@ test "memory is limited by the search's room, however the positions lead to each
   text = gathering_book(each(false, true), each(false, true), each(false, true))
   offer = offer_within_memory(text, 1_000_000)
   expect offer.cards.size == 3 and not offer.is_cut_short
+}
+
+// Each of the 400 honors leads to a state of its own, or else they all lead to one.
+test "so it is with wishes" {
+  set_time_limit(120s)
+  text = with_wishes(gathering_book(false, true, true), each("no repeats", "include Turn A>"))
+  expect offer_within_memory(text, 200_000).cards.size == 3
 }
 
 // Any of these figures can follow any other, so each drawn position has thousands of routes in.
