@@ -1,8 +1,8 @@
 // All that the search for wishes needs from a book. `omit` and `at` only say which figures may
 // begin where. The other wishes depend on what has been danced, so the search keeps track of that.
-import ./book { Beats, Book, DancerId, Figure, Wish, Wished }
+import ./book { Beats, Book, Figure, Wish, Wished }
 import ./goals { Goal }
-import ./position { Position, Row, dancer_bits, lane_count }
+import ./position { Position, Row, dancer_bits, have_same_dancers, lane_count }
 import ./repertoire { Repertoire }
 import ./schedule { Stop }
 import ./shuffle { Shuffle }
@@ -10,7 +10,10 @@ import ./shuffle { Shuffle }
 // It has a bit for each wish, by its position in the list of them.
 pub type WishSet = u64
 
-type Lane = u8 where it < lane_count
+pub type Lane = u8 where it < lane_count
+
+// It has the wishes for each two dancers to meet.
+pub type Meetings = [[WishSet; lane_count]; lane_count]
 
 // A figure that isn't omitted.
 pub data Call {
@@ -36,7 +39,107 @@ pub data Agenda {
   figure_count: Size,  // in the whole book
   calls: List<Call>,
   placings: List<Placing>,
-  meetings: [[WishSet; lane_count]; lane_count],  // the wishes for each two dancers to meet
+  meetings: Meetings,
+}
+
+pub spec fn Agenda.is_well_formed(self) -> Bool {
+  @stops.size >= 2 and every call in @calls { call.shuffle.is_well_formed() }
+}
+
+// Returns the wishes for these pairs to meet.
+pub spec fn met_by(meetings: Meetings, pairs: [(Lane, Lane)], lanes: Row) -> WishSet {
+  (i, j) = pairs.last() else return 0
+  met_by(meetings, pairs[..pairs.size - 1], lanes)
+    | meetings[lanes[i] & dancer_bits][lanes[j] & dancer_bits]
+}
+
+pub proof fn same_dancers_meet(meetings: Meetings, pairs: [(Lane, Lane)], a: Row, b: Row) {
+  require have_same_dancers(a, b)
+  claim met_by(meetings, pairs, a) == met_by(meetings, pairs, b)
+}
+
+pub spec fn has_figure(used: [u64], figure: Int) -> Bool {
+  used.get(figure / 64) is some(word) and has_bit(word, figure % 64)
+}
+
+pub spec fn with_figure(used: [u64], figure: Size) -> [u64] {
+  word = used.get(figure / 64) else return used
+  used.with_item_at(figure / 64, word | (u64(1) << (figure % 64)))
+}
+
+// The figure can be danced from one state, and leaves the other.
+pub spec fn Agenda.leads(self, call: Call, before: State, after: State) -> Bool {
+  call.shuffle.leads(before.position, after.position)
+    and not has_figure(before.used, call.shuffle.figure)
+    and after.used == with_figure(before.used, call.shuffle.figure)
+    and after.owed
+      == before.owed & ~(call.grants | met_by(@meetings, call.pairs, before.position.lanes))
+}
+
+// One of the calls at these positions leads from one state to the other.
+pub spec fn Agenda.any_leads(self, calls: [Size], before: State, after: State) -> Bool {
+  any index in calls {
+    @calls.get(index) is some(call) and @leads(call, before, after)
+  }
+}
+
+// A figure of this length, which may begin at this stop, leads from one state to the other.
+pub spec fn Agenda.leads_from(self, stop: Int, beats: Int, before: State, after: State) -> Bool {
+  @stops.get(stop) is some(here) and any call in @calls {
+    call.shuffle.beats == beats and @allows(here.beat, call.shuffle) and @leads(call, before, after)
+  }
+}
+
+pub spec fn Agenda.has_step(self, start: Int, before: State, end: Int, after: State) -> Bool {
+  any beats: Beats {
+    schedule.are_linked(@stops, start, end, beats) and @leads_from(start, beats, before, after)
+  }
+}
+
+// Some steps lead from the opening to this state at this stop.
+pub spec fn Agenda.reaches(self, stop: Int, state: State) -> Bool {
+  decreases stop
+
+  if stop == 0 { return state == @opening }
+  any start in 0..stop {
+    any before: State {
+      @reaches(start, before) and @has_step(start, before, stop, state)
+    }
+  }
+}
+
+// Some steps lead from this state at this stop to the finish, and leave no wish owed.
+pub spec fn Agenda.completes(self, stop: Int, state: State) -> Bool {
+  decreases @stops.size - stop
+
+  if stop == @stops.size - 1 { return state.owed == 0 and @finish.has(state.position) }
+  any end in stop + 1..@stops.size {
+    any after: State {
+      @has_step(stop, state, end, after) and @completes(end, after)
+    }
+  }
+}
+
+pub spec fn Agenda.has_dance(self) -> Bool {
+  any end: State {
+    @reaches(@stops.size - 1, end) and @completes(@stops.size - 1, end)
+  }
+}
+
+// Nothing else overlaps a placed figure. If figures may not repeat, it's danced nowhere else.
+pub spec fn Agenda.allows(self, start: Int, made: Shuffle) -> Bool {
+  every placing in @placings {
+    if made.figure == placing.figure {
+      start == placing.start
+        or (is_clear_of(placing, start, made.beats) and @opening.used.is_empty())
+    } else {
+      is_clear_of(placing, start, made.beats)
+    }
+  }
+}
+
+spec fn is_clear_of(placing: Placing, start: Int, beats: Int) -> Bool {
+  start + beats <= placing.start or placing.end <= start
 }
 
 pub fn Agenda.of(book: Book, wishes: [Wished]) -> Agenda {
@@ -82,7 +185,7 @@ fn placing_for(wish: Wish, book: Book) -> Placing? {
   Placing { figure, start: beat - 1, end: beat - 1 + book.figures[figure].beats }
 }
 
-fn meetings_in(wishes: [Wished]) -> [[WishSet; lane_count]; lane_count] {
+fn meetings_in(wishes: [Wished]) -> Meetings {
   var meetings = [[WishSet(0); lane_count]; lane_count]
   for bit, own in wishes {
     :meet(a, b) = own.wish else continue
@@ -110,8 +213,20 @@ fn Call.of(made: Shuffle, figure: Figure, wishes: [Wished]) -> Call {
 
 // Returns the positions in `calls` of the figures of this length that may begin at this stop.
 pub fn Agenda.calls_from(self, stop: Size, beats: Beats) -> List<Size> {
+  claim every before: State {
+    every after: State {
+      if @leads_from(stop, beats, before, after) { @any_leads(result, before, after) }
+    }
+  }
+
   var allowed = List<Size>()
   for index, call in @calls {
+    invariant every i, earlier in @calls[..index] {
+      if earlier.shuffle.beats == beats and @allows(@stops[stop].beat, earlier.shuffle) {
+        allowed.has(i)
+      }
+    }
+
     if call.shuffle.beats == beats and @keeps_placings(@stops[stop].beat, call.shuffle) {
       allowed.push(index)
     }
@@ -120,8 +235,9 @@ pub fn Agenda.calls_from(self, stop: Size, beats: Beats) -> List<Size> {
   allowed
 }
 
-// Nothing else overlaps a placed figure. If figures may not repeat, it's danced nowhere else.
 fn Agenda.keeps_placings(self, start: Int, made: Shuffle) -> Bool {
+  claim result == @allows(start, made)
+
   @placings.all(placing => {
     is_clear = start + made.beats <= placing.start or placing.end <= start
     if made.figure != placing.figure { return is_clear }
@@ -131,8 +247,12 @@ fn Agenda.keeps_placings(self, start: Int, made: Shuffle) -> Bool {
 
 // Returns the wishes that a figure grants, if these dancers stand in its lanes as it begins.
 pub inline fn Agenda.granted_by(self, call: Call, lanes: Row) -> WishSet {
+  claim result == call.grants | met_by(@meetings, call.pairs, lanes)
+
   var granted = call.grants
-  for (i, j) in call.pairs {
+  for done, (i, j) in call.pairs {
+    invariant granted == call.grants | met_by(@meetings, call.pairs[..done], lanes)
+
     granted |= @meetings[lanes[i] & dancer_bits][lanes[j] & dancer_bits]
   }
 
@@ -140,6 +260,12 @@ pub inline fn Agenda.granted_by(self, call: Call, lanes: Row) -> WishSet {
 }
 
 pub inline fn State.allows(self, call: Call) -> Bool {
+  claim every after: Position {
+    if call.shuffle.leads(@position, after) and not has_figure(@used, call.shuffle.figure) {
+      result
+    }
+  }
+
   made = call.shuffle
   if @used.get(made.figure / 64) is some(word) and (word >> (made.figure % 64)) & 1 == 1 {
     return false
@@ -149,6 +275,8 @@ pub inline fn State.allows(self, call: Call) -> Bool {
 }
 
 pub inline fn State.used_after(self, call: Call) -> List<u64> {
+  claim result == with_figure(@used, call.shuffle.figure)
+
   var used = copy @used
   figure = call.shuffle.figure
   if edit used.get(figure / 64) is some(word) { word |= u64(1) << (figure % 64) }

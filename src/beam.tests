@@ -1,14 +1,19 @@
 data Total { sum: Int }
 
 Total is Merging {
+  Id = u8
+  Item = u8
+  spec fn is_for(self, _key: u8) -> Bool { true }
+  spec fn has(self, key: u8, item: u8) -> Bool { key == item }
+
   fn merge(edit self, other: Total) { @sum += other.sum }
 }
 
 // Each key is its own merit.
 fn sums_after(keys: [u8], room: Size) -> (List<(u8, Total)>, Bool) {
-  var beam = Beam<u8, Total>.new(room)
+  var beam = Beam<Total>.new(room)
   for key in keys {
-    beam.add_all([Candidate { key, value: Total { sum: 1 }, merit: F64(key) }])
+    beam.add_all([[Candidate { key, value: Total { sum: 1 }, merit: F64(key) }]])
   }
 
   beam.finish()

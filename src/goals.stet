@@ -22,6 +22,8 @@ pub spec fn Goal.has(self, position: Position) -> Bool {
 }
 
 pub inline fn Goal.admits(self, position: Position) -> Bool {
+  claim result == @has(position)
+
   var faults: Row = [0; lane_count]
   for k in 0..lane_count {
     faults[k] = ((position.lanes[k] ^ @lanes[k]) & (position.lanes[k] | dancer_bits))

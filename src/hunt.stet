@@ -6,11 +6,14 @@
 //
 // The dances that are wished for may be very rare. So if room runs out it doesn't keep just any
 // states, but favors those that look likely to lead to one.
+part proofs/hunt
+
 import parallel
-import ./agenda { Agenda, Call, State, WishSet }
+import ./agenda { Agenda, State }
 import ./beam { Beam, Candidate, Merging }
 import ./odds { Forecast }
-import ./prospects { Outlook, Prospect }
+import ./prospects { Outlook, Prospect, are_all_whole }
+import ./schedule { Link }
 import ./table { mix }
 
 // A state or a prospect takes the room of this many of the positions that a search without wishes
@@ -21,6 +24,11 @@ const figures_per_position = 8
 pub data Ways { count: u64 }
 
 pub Ways is Merging {
+  Id = State
+  Item = State
+  spec fn is_for(self, _key: State) -> Bool { @count > 0 }
+  spec fn has(self, key: State, state: State) -> Bool { key == state }
+
   fn merge(edit self, other: Ways) { @count = @count.saturating_add(other.count) }
 }
 
@@ -35,6 +43,7 @@ pub type Hunt {
   ahead: Forecast,
   behind: Forecast,
 }
+  claim every layer in @layers { are_counted(layer) }
 
 // Returns how many states and prospects take the room of this many positions.
 pub fn room_for(agenda: Agenda, positions: u32) -> Size {
@@ -42,6 +51,10 @@ pub fn room_for(agenda: Agenda, positions: u32) -> Size {
 }
 
 pub fn Hunt.run(take agenda: Agenda, positions: u32, seed: Int) -> Hunt {
+  proved require agenda.is_well_formed()
+  claim if agenda.has_dance() { result.is_cut_short or result.has_ending() }
+
+  spec given = agenda
   room = room_for(agenda, positions)
   var hunt = Hunt {
     layers: [[(agenda.opening, Ways { count: 1 })]],
@@ -60,6 +73,10 @@ pub fn Hunt.run(take agenda: Agenda, positions: u32, seed: Int) -> Hunt {
   // The last of these is for the earliest stop that has any.
   var later: List<List<Prospect>> = [prospects.at_finish(hunt.agenda)]
   for gap in reverse 1..hunt.agenda.stops.size - 1 {
+    invariant identical(hunt.agenda, given) and hunt.layers.size >= 1 and later.size >= 1
+    invariant hunt.layers.size + later.size + gap == given.stops.size + 1
+    invariant hunt.is_cut_short or (hunt.has_all_layers() and are_all_whole(later, given))
+
     if hunt.work_forward() <= hunt.work_backward(later) {
       hunt.advance(none, hunt.share_of_room(gap))
     } else {
@@ -69,6 +86,10 @@ pub fn Hunt.run(take agenda: Agenda, positions: u32, seed: Int) -> Hunt {
 
   hunt.room += saved
   while later.pop() is some(next) {
+    invariant identical(hunt.agenda, given) and hunt.layers.size >= 1
+    invariant hunt.layers.size + later.size == given.stops.size
+    invariant hunt.is_cut_short or (hunt.has_all_layers() and are_all_whole(later, given))
+
     hunt.advance(Outlook.of(next), hunt.share_of_room(later.size + 1))
     hunt.room += next.size
   }
@@ -76,9 +97,16 @@ pub fn Hunt.run(take agenda: Agenda, positions: u32, seed: Int) -> Hunt {
   hunt
 }
 
+// Some dance was counted.
+pub spec fn Hunt.has_ending(self) -> Bool {
+  @layers.last() is some(layer) and any (_, ways) in layer { ways.count > 0 }
+}
+
 pub fn Hunt.endings(self) -> [(State, Ways)] { @layers[@layers.size - 1] }
 
 pub fn Hunt.dance_count(self) -> u64 {
+  claim if @has_ending() { result > 0 }
+
   var total: u64 = 0
   for (_, ways) in @endings() { total = total.saturating_add(ways.count) }
   total
@@ -104,6 +132,12 @@ fn Hunt.work_backward(self, later: [List<Prospect>]) -> Int {
 
 // Returns the prospects for one stop further from the finish.
 fn Hunt.retreat(edit self, later: [List<Prospect>], room: Size) -> List<Prospect> {
+  proved require @agenda.is_well_formed() and 1 <= later.size < @agenda.stops.size
+  claim @goes_on_from(old self) and identical(@layers, old @layers)
+  claim if not @is_cut_short and are_all_whole(later, @agenda) {
+    prospects.are_whole(result, @agenda, @agenda.stops.size - 1 - later.size)
+  }
+
   odds = @behind.at(@agenda.stops.size - 1 - later.size)
   (earlier, has_dropped) = prospects.before(@agenda, later, odds, room, @seed)
   @room -= earlier.size
@@ -113,22 +147,60 @@ fn Hunt.retreat(edit self, later: [List<Prospect>], room: Size) -> List<Prospect
 
 // Adds the next stop's layer. With an outlook, its states have to be in that.
 fn Hunt.advance(edit self, outlook: Outlook?, room: Size) {
-  var found = Beam<State, Ways>.new(room)
-  for link in @agenda.stops[@layers.size].earlier {
-    calls = @agenda.calls_from(link.stop, link.beats)
-    for batch in @layers[link.stop].chunks(beam.batch_size(calls.size)) {
-      by_state = parallel.map(batch, ((state, ways)) => {
-        @successors(state, ways, calls, outlook, found.bar)
-      })
-
-      for candidates in take by_state { found.add_all(candidates) }
-    }
+  spec here = (old @layers).size
+  proved require 1 <= here < @agenda.stops.size
+  claim @goes_on_from(old self) and @layers.size == here + 1
+  claim if not @is_cut_short and (old self).has_all_layers() and is_whole(outlook, @agenda, here) {
+    @has_all_layers()
   }
 
+  var found = Beam<Ways>.new(room)
+  for done, link in @agenda.stops[@layers.size].earlier {
+    invariant every own in @agenda.stops[here].earlier[..done] {
+      @has_followed(own, outlook, found)
+    }
+
+    calls = @agenda.calls_from(link.stop, link.beats)
+    @add_successors(@layers[link.stop], calls, outlook, edit found)
+  }
+
+  proof covers_the_layer(self, outlook, found)
   (layer, has_dropped) = found.finish()
   @room -= layer.size
   @is_cut_short |= has_dropped
   @layers.push(layer)
+}
+
+fn Hunt.add_successors(
+  self,
+  layer: [(State, Ways)],
+  calls: [Size],
+  outlook: Outlook?,
+  edit found: Beam<Ways>,
+) {
+  proved require are_counted(layer)
+  claim found.extends(old found) and every (state, _) in layer {
+    every after: State {
+      if @agenda.any_leads(calls, state, after) and is_wanted(outlook, after) {
+        found.covers(after)
+      }
+    }
+  }
+
+  size = beam.batch_size(calls.size)
+  for start in 0..layer.size by size {
+    invariant found.extends(old found) and every i, entry in layer {
+      every after: State {
+        if i < start and @agenda.any_leads(calls, entry.0, after) and is_wanted(outlook, after) {
+          found.covers(after)
+        }
+      }
+    }
+
+    batch = layer[start..].first_items(size)
+    bar = found.bar
+    found.add_all(parallel.map(batch, own => @successors(own.0, own.1, calls, outlook, bar)))
+  }
 }
 
 simd fn Hunt.successors(
@@ -138,11 +210,26 @@ simd fn Hunt.successors(
   calls: [Size],
   outlook: Outlook?,
   bar: F64?,
-) -> List<Candidate<State, Ways>> {
-  var found = List<Candidate<State, Ways>>(), luck = mix(state.position.hash(), @seed ^ state.owed)
+) -> List<Candidate<Ways>> {
+  proved require ways.count > 0
+  claim beam.are_sound(result) and every after: State {
+    if bar is none and @agenda.any_leads(calls, state, after) and is_wanted(outlook, after) {
+      beam.any_has(result, after)
+    }
+  }
+
+  var found = List<Candidate<Ways>>(), luck = mix(state.position.hash(), @seed ^ state.owed)
   for word in state.used { luck = mix(luck, word) }
   odds = @ahead.at(@agenda.stops.size - 1 - @layers.size)
-  for index in calls {
+  for done, index in calls {
+    invariant beam.are_sound(found) and every after: State {
+      if bar is none
+          and @agenda.any_leads(calls[..done], state, after)
+          and is_wanted(outlook, after) {
+        beam.any_has(found, after)
+      }
+    }
+
     call = @agenda.calls[index]
     if not state.allows(call) { continue }
     position = call.shuffle.apply(state.position)
