@@ -1,9 +1,13 @@
 // All that the search for wishes needs from a book. `omit` and `at` only say which figures may
 // begin where. The other wishes depend on what has been danced, so the search keeps track of that.
-import ./book { Beats, Book, Figure, Wish, Wished }
+part proofs/agenda
+
+import ./book { Beats, Book, Figure, Wish, Wished, keep_apart, max_wishes }
 import ./goals { Goal }
+import ./plan { Plan, has_slots }
 import ./position { Position, Row, dancer_bits, have_same_dancers, lane_count }
-import ./repertoire { Repertoire }
+import ./repertoire { Repertoire, ends_with }
+import ./rules { beats_of }
 import ./schedule { Stop }
 import ./shuffle { Shuffle }
 
@@ -143,29 +147,44 @@ spec fn is_clear_of(placing: Placing, start: Int, beats: Int) -> Bool {
 }
 
 pub fn Agenda.of(book: Book, wishes: [Wished]) -> Agenda {
-  proved require book.is_well_formed() and wishes.size <= 64
+  proved require book.is_well_formed() and wishes.size <= max_wishes
+  claim if succeeds { result.is_well_formed() }
+  claim if rules.can_satisfy(book, wishes) { succeeds and result.has_dance() }
 
+  stops = Plan.of(book).stops
   made = Repertoire.of(book)
-  calls = made.shuffles
-    .filter(own => not is_omitted(book.figures[own.figure].value, wishes))
-    .map(own => Call.of(own, book.figures[own.figure].value, wishes))
   may_repeat = not wishes.any(own => own.wish is :no_repeats)
-  Agenda {
+  agenda = Agenda {
     opening: State {
       position: made.opening,
-      owed: set_of(wishes, wish => wish is :include(_) | :meet(_, _)),
+      owed: first_owed(wishes),
       used: List.filled(if may_repeat { 0 } else { book.figures.size.ceil_div(64) }, 0),
     },
     finish: made.finish,
-    stops: schedule.stops(book.phrases, Set.of(made.shuffles.map(own => own.beats)).keys()),
+    stops,
     figure_count: book.figures.size,
-    calls,
-    placings: wishes.filter_map(own => placing_for(own.wish, book)),
+    calls: calls_for(made.shuffles, book, wishes),
+    placings: placings_in(wishes, book),
     meetings: meetings_in(wishes),
   }
+
+  proof every_dance_has_steps(book, wishes, made, agenda)
+  agenda
+}
+
+fn first_owed(wishes: [Wished]) -> WishSet {
+  proved require wishes.size <= max_wishes
+  claim is_first_owed(result, wishes)
+
+  set_of(wishes, wish => wish is :include(_) | :meet(_, _))
 }
 
 fn set_of(wishes: [Wished], test: fn(Wish) -> Bool) -> WishSet {
+  proved require wishes.size <= max_wishes
+  claim every bit in 0..max_wishes {
+    has_bit(result, bit) == (bit < wishes.size and test(wishes[bit].wish))
+  }
+
   var set: WishSet = 0
   for bit, own in wishes {
     if test(own.wish) { set |= WishSet(1) << bit }
@@ -174,20 +193,47 @@ fn set_of(wishes: [Wished], test: fn(Wish) -> Bool) -> WishSet {
   set
 }
 
+fn calls_for(shuffles: [Shuffle], book: Book, wishes: [Wished]) -> List<Call> {
+  proved require wishes.size <= max_wishes
+  claim are_calls_for(result, shuffles, book, wishes)
+
+  var calls = List<Call>()
+  for done, made in shuffles {
+    invariant are_calls_for(calls, shuffles[..done], book, wishes)
+
+    figure = book.figures[made.figure].value
+    if not is_omitted(figure, wishes) { calls.push(Call.of(made, figure, wishes)) }
+  }
+
+  calls
+}
+
 fn is_omitted(figure: Figure, wishes: [Wished]) -> Bool {
   wishes.any(own => own.wish is :omit(name) and name == figure.name)
 }
 
-fn placing_for(wish: Wish, book: Book) -> Placing? {
-  :at(beat, name) = wish else return none
-  figure = book.figures.find_where(figure => figure.name == name)
-    else panic("a wish names one of the book's figures")
-  Placing { figure, start: beat - 1, end: beat - 1 + book.figures[figure].beats }
+fn placings_in(wishes: [Wished], book: Book) -> List<Placing> {
+  claim every placing in result { is_wished(placing, book, wishes) }
+
+  var placings = List<Placing>()
+  for own in wishes {
+    :at(beat, name) = own.wish else continue
+    figure = book.figures.find_where(figure => figure.name == name)
+      else panic("a wish names one of the book's figures")
+    placings.push(Placing { figure, start: beat - 1, end: beat - 1 + book.figures[figure].beats })
+  }
+
+  placings
 }
 
 fn meetings_in(wishes: [Wished]) -> Meetings {
+  proved require wishes.size <= max_wishes
+  claim are_meetings_for(result, wishes)
+
   var meetings = [[WishSet(0); lane_count]; lane_count]
   for bit, own in wishes {
+    invariant are_meetings_for(meetings, wishes[..bit])
+
     :meet(a, b) = own.wish else continue
     meetings[a][b] |= WishSet(1) << bit
     meetings[b][a] |= WishSet(1) << bit
@@ -197,11 +243,19 @@ fn meetings_in(wishes: [Wished]) -> Meetings {
 }
 
 fn Call.of(made: Shuffle, figure: Figure, wishes: [Wished]) -> Call {
-  places = figure.formations[0].places
+  proved require wishes.size <= max_wishes
+  claim result.shuffle == made and result.is_for(figure, wishes)
+
+  spots = figure.formations[0].places.map(place => place.spot)
   var pairs = List<(Lane, Lane)>()
-  for j, later in places {
-    for i, earlier in places[..j] {
-      if figure.meetings.any(spots => spots.has(earlier.spot) and spots.has(later.spot)) {
+  for j in 0..spots.size {
+    invariant every later in 0..j { has_pairs(pairs, figure, later, later) }
+
+    for i in 0..j {
+      invariant has_pairs(pairs, figure, i, j)
+        and every later in 0..j { has_pairs(pairs, figure, later, later) }
+
+      if figure.meetings.any(group => group.has(spots[i]) and group.has(spots[j])) {
         pairs.push((Lane(i), Lane(j)))
       }
     }

@@ -56,13 +56,24 @@ pub spec fn Plan.has_dance(self) -> Bool {
   any end: Position { @reaches(@stops.size - 1, end) and @finish.has(end) }
 }
 
+// Each of the dance's figures begins and ends on stops that are linked.
+pub spec fn has_slots(stops: [Stop], dance: [Frozen<Figure>]) -> Bool {
+  every n in 0..dance.size {
+    schedule.has_slot(stops, beats_of(dance[..n]), dance[n].beats)
+  }
+}
+
 pub fn Plan.of(book: Book) -> Plan {
   proved require book.is_well_formed()
-  claim if succeeds { result.is_well_formed() }
+  claim if succeeds {
+    result.is_well_formed() and schedule.run_up_to(result.stops, book.phrases.sum())
+  }
 
   // No dance is lost, or is said to have a phrase that can't be filled.
   claim every dance: List<Frozen<Figure>> {
-    if rules.fits(book, dance) { succeeds and result.has_dance() }
+    if rules.fits(book, dance) {
+      succeeds and result.has_dance() and has_slots(result.stops, dance)
+    }
   }
 
   made = Repertoire.of(book)
@@ -77,5 +88,6 @@ pub fn Plan.of(book: Book) -> Plan {
   }
 
   proof every_dance_has_steps(book, made, plan)
+  proof every_dance_has_slots(book, made, plan)
   plan
 }

@@ -17,13 +17,35 @@ type Shapes { ids: Map<List<Spot>, ShapeId> = Map() }
 
 pub data Repertoire { opening: Position, finish: Goal, shuffles: List<Shuffle> }
 
-// Shuffles as long as these figures lead from the opening to this position.
-pub spec fn Repertoire.reaches(self, dance: [Frozen<Figure>], position: Position) -> Bool {
-  figure = dance.last() else return position == @opening
+// These figures' shuffles lead from the opening to this position.
+pub spec fn Repertoire.reaches(
+  self,
+  book: Book,
+  dance: [Frozen<Figure>],
+  position: Position,
+) -> Bool {
+  if dance.is_empty() { return position == @opening }
   any before: Position {
-    @reaches(dance[..dance.size - 1], before)
-      and any made in @shuffles { made.beats == figure.beats and made.leads(before, position) }
+    @reaches(book, dance[..dance.size - 1], before) and any made in @shuffles {
+      ends_with(book, dance, made, before) and made.leads(before, position)
+    }
   }
+}
+
+// The shuffle is for the dance's last figure, and the position has who stands where as that begins.
+pub spec fn ends_with(
+  book: Book,
+  dance: [Frozen<Figure>],
+  made: Shuffle,
+  before: Position,
+) -> Bool {
+  figure = dance.last() else return false
+  book.figures.get(made.figure) == figure
+    and made.beats == figure.beats
+    and every k, spot in figure.spots() {
+      k < lane_count
+        and rules.stands_on(book, dance[..dance.size - 1], before.lanes[k] & dancer_bits, spot)
+    }
 }
 
 pub fn Repertoire.of(book: Book) -> Repertoire {
@@ -36,7 +58,7 @@ pub fn Repertoire.of(book: Book) -> Repertoire {
   // Each dance that fits can be danced with the shuffles.
   claim every dance: List<Frozen<Figure>> {
     if rules.fits(book, dance) {
-      any end: Position { result.reaches(dance, end) and result.finish.has(end) }
+      any end: Position { result.reaches(book, dance, end) and result.finish.has(end) }
     }
   }
 
@@ -48,7 +70,7 @@ pub fn Repertoire.of(book: Book) -> Repertoire {
     invariant shapes.extends(first_shapes)
 
     invariant every i in 0..index {
-      has_shuffle(shuffles, shapes, book.figures[i].value, book.idle_limit)
+      has_shuffle(shuffles, shapes, i, book.figures[i].value, book.idle_limit)
     }
 
     spec (earlier_shapes, earlier) = (shapes, shuffles)

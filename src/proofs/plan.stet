@@ -13,22 +13,23 @@ spec fn has_lengths(dance: [Frozen<Figure>], lengths: [Beats]) -> Bool {
 }
 
 proof fn lengths_are_known(
+  book: Book,
   made: Repertoire,
   families: Map<Beats, Family>,
   dance: [Frozen<Figure>],
   end: Position,
 ) {
-  require have_moves(families, made), made.reaches(dance, end)
+  require have_moves(families, made), made.reaches(book, dance, end)
   claim has_lengths(dance, families.keys())
   decreases dance.size
 
   if dance.size > 0 {
     prove every before: Position {
-      if made.reaches(dance[..dance.size - 1], before) {
+      if made.reaches(book, dance[..dance.size - 1], before) {
         has_lengths(dance[..dance.size - 1], families.keys())
       }
     } by {
-      lengths_are_known(made, families, dance[..dance.size - 1], before)
+      lengths_are_known(book, made, families, dance[..dance.size - 1], before)
     }
   }
 }
@@ -58,7 +59,7 @@ proof fn phrases_add_up(book: Book, made: Repertoire, families: Map<Beats, Famil
   require have_moves(families, made)
   require every dance: List<Frozen<Figure>> {
     if rules.fits(book, dance) {
-      any end: Position { made.reaches(dance, end) }
+      any end: Position { made.reaches(book, dance, end) }
     }
   }
 
@@ -68,9 +69,9 @@ proof fn phrases_add_up(book: Book, made: Repertoire, families: Map<Beats, Famil
     }
   } by {
     prove every end: Position {
-      if made.reaches(dance, end) { has_lengths(dance, families.keys()) }
+      if made.reaches(book, dance, end) { has_lengths(dance, families.keys()) }
     } by {
-      lengths_are_known(made, families, dance, end)
+      lengths_are_known(book, made, families, dance, end)
     }
 
     runs_add_up(dance, families.keys())
@@ -144,7 +145,7 @@ proof fn start_has_steps(
 ) {
   require is_schedule_for(plan, book), have_moves(plan.families, made), plan.opening == made.opening
   require rules.fills_each_phrase(book, dance), has_lengths(dance, plan.families.keys())
-  require 0 <= n <= dance.size, made.reaches(dance[..n], position)
+  require 0 <= n <= dance.size, made.reaches(book, dance[..n], position)
   claim reaches_beat(plan, beats_of(dance[..n]), position)
   decreases n
 
@@ -152,7 +153,7 @@ proof fn start_has_steps(
     figure_has_slot(book, plan, dance, n - 1)
     prove every before: Position {
       every own in made.shuffles {
-        if made.reaches(dance[..n - 1], before)
+        if made.reaches(book, dance[..n - 1], before)
             and own.beats == dance[n - 1].beats
             and own.leads(before, position) {
           reaches_beat(plan, beats_of(dance[..n]), position)
@@ -169,12 +170,28 @@ proof fn every_dance_has_steps(book: Book, made: Repertoire, plan: Plan) {
   require is_schedule_for(plan, book), have_moves(plan.families, made), plan.opening == made.opening
   claim every dance: List<Frozen<Figure>> {
     every end: Position {
-      if rules.fits(book, dance) and made.reaches(dance, end) {
+      if rules.fits(book, dance) and made.reaches(book, dance, end) {
         plan.reaches(plan.stops.size - 1, end)
       }
     }
   } by {
-    lengths_are_known(made, plan.families, dance, end)
+    lengths_are_known(book, made, plan.families, dance, end)
     start_has_steps(book, made, plan, dance, dance.size, end)
+  }
+}
+
+proof fn every_dance_has_slots(book: Book, made: Repertoire, plan: Plan) {
+  require is_schedule_for(plan, book), have_moves(plan.families, made)
+  claim every dance: List<Frozen<Figure>> {
+    every end: Position {
+      if rules.fits(book, dance) and made.reaches(book, dance, end) { has_slots(plan.stops, dance) }
+    }
+  } by {
+    lengths_are_known(book, made, plan.families, dance, end)
+    prove every n in 0..dance.size {
+      schedule.has_slot(plan.stops, beats_of(dance[..n]), dance[n].beats)
+    } by {
+      figure_has_slot(book, plan, dance, n)
+    }
   }
 }

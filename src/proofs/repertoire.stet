@@ -143,11 +143,13 @@ spec fn is_shuffle_for(
 spec fn has_shuffle(
   shuffles: [Shuffle],
   shapes: Shapes,
+  index: Int,
   figure: Figure,
   idle_limit: IdleLimit?,
 ) -> Bool {
-  is_too_long(figure, idle_limit)
-    or any made in shuffles { is_shuffle_for(made, shapes, figure, idle_limit) }
+  is_too_long(figure, idle_limit) or any made in shuffles {
+    made.figure == index and is_shuffle_for(made, shapes, figure, idle_limit)
+  }
 }
 
 proof fn shuffles_stay(
@@ -159,11 +161,11 @@ proof fn shuffles_stay(
   idle_limit: IdleLimit?,
 ) {
   require earlier.is_prefix_of(shuffles), shapes.extends(earlier_shapes)
-  require every figure in figures {
-    has_shuffle(earlier, earlier_shapes, figure.value, idle_limit)
+  require every i, figure in figures {
+    has_shuffle(earlier, earlier_shapes, i, figure.value, idle_limit)
   }
 
-  claim every figure in figures { has_shuffle(shuffles, shapes, figure.value, idle_limit) }
+  claim every i, figure in figures { has_shuffle(shuffles, shapes, i, figure.value, idle_limit) }
 }
 
 spec fn end_of(parts: [Part], spot: Spot) -> Spot {
@@ -337,7 +339,7 @@ proof fn shuffle_follows(
 spec fn is_shown(made: Repertoire, shapes: Shapes, book: Book, dance: [Frozen<Figure>]) -> Bool {
   any position: Position {
     any spots: List<Spot> {
-      made.reaches(dance, position)
+      made.reaches(book, dance, position)
         and shapes.ids.get(spots) == position.shape
         and shows(position, spots, book, dance)
     }
@@ -354,8 +356,8 @@ spec fn is_repertoire_for(made: Repertoire, shapes: Shapes, book: Book) -> Bool 
     })
     and shapes.ids.get(book.finish.spots()) == made.finish.shape
     and is_goal_for(made.finish, book.finish)
-    and every figure in book.figures {
-      has_shuffle(made.shuffles, shapes, figure.value, book.idle_limit)
+    and every i, figure in book.figures {
+      has_shuffle(made.shuffles, shapes, i, figure.value, book.idle_limit)
     }
 }
 
@@ -374,8 +376,12 @@ proof fn one_more_figure(
   spec earlier = dance[..dance.size - 1]
 
   require figure.is_for(book.dancers.size),
-    has_shuffle(made.shuffles, shapes, figure, book.idle_limit)
-  require made.reaches(earlier, from),
+    any i, own in book.figures {
+      own == dance[dance.size - 1]
+        and has_shuffle(made.shuffles, shapes, i, figure, book.idle_limit)
+    }
+
+  require made.reaches(book, earlier, from),
     shapes.ids.get(spots) == from.shape,
     shows(from, spots, book, earlier)
   require figure.formations.has(formation), rules.ends_in(book, earlier, formation)
@@ -389,7 +395,8 @@ proof fn one_more_figure(
   prove spots == figure.spots()
   prove every own in made.shuffles {
     every after: List<Spot> {
-      if is_shuffle_for(own, shapes, figure, book.idle_limit)
+      if book.figures.get(own.figure) == dance[dance.size - 1]
+          and is_shuffle_for(own, shapes, figure, book.idle_limit)
           and shapes.ids.get(after) == own.to_shape
           and has_lanes_for(own, figure, after, book.idle_limit) {
         is_shown(made, shapes, book, dance)
@@ -406,7 +413,7 @@ proof fn one_more_figure(
       gate_opens(own.gates[i], formation, from.lanes)
     }
 
-    prove own.leads(from, to)
+    prove own.leads(from, to) and ends_with(book, dance, own, from)
   }
 }
 
@@ -428,7 +435,7 @@ proof fn start_is_shown(
     prove every from: Position {
       every spots: List<Spot> {
         every formation in dance[n - 1].formations {
-          if made.reaches(dance[..n - 1], from)
+          if made.reaches(book, dance[..n - 1], from)
               and shapes.ids.get(spots) == from.shape
               and shows(from, spots, book, dance[..n - 1])
               and rules.ends_in(book, dance[..n - 1], formation) {
@@ -446,7 +453,7 @@ proof fn every_dance_is_reached(book: Book, made: Repertoire, shapes: Shapes) {
   require is_repertoire_for(made, shapes, book)
   claim every dance: List<Frozen<Figure>> {
     if rules.fits(book, dance) {
-      any end: Position { made.reaches(dance, end) and made.finish.has(end) }
+      any end: Position { made.reaches(book, dance, end) and made.finish.has(end) }
     }
   } by {
     start_is_shown(made, shapes, book, dance, dance.size)
