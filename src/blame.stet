@@ -16,6 +16,13 @@ pub type Verdict =
 // is known, these are -1 and one more than there are.
 data Bounds { granted: Int, refused: Int }
 
+spec fn Bounds.hold_for(self, book: Book) -> Bool {
+  -1 <= @granted <= book.wishes.size
+    and 0 <= @refused <= book.wishes.size + 1
+    and (@granted < 0 or can_satisfy(book, book.wishes[..@granted]))
+    and (@refused > book.wishes.size or not can_satisfy(book, book.wishes[..@refused]))
+}
+
 // `is_ruled_out` says that the search for all of the wishes wasn't cut short.
 pub fn verdict(book: Frozen<Book>, request: Request, is_ruled_out: Bool) -> Verdict {
   proved require book.is_well_formed()
@@ -51,7 +58,8 @@ pub fn verdict(book: Frozen<Book>, request: Request, is_ruled_out: Bool) -> Verd
 // Searches with the first `count` wishes, unless the answer is known. Returns whether that told it
 // anything.
 fn Bounds.narrow(edit self, book: Frozen<Book>, count: Int, request: Request) -> Bool {
-  proved require book.is_well_formed()
+  proved require book.is_well_formed() and @hold_for(book.value)
+  claim @hold_for(book.value) and @refused <= old @refused
 
   if not (@granted < count < @refused) { return false }
   match composer.find_one(book, book.wishes[..count], request) {

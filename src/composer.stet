@@ -89,6 +89,11 @@ fn Pool.of(book: Book, wishes: [Wished], size: Size, request: Request) -> Pool {
 
 fn Pool.hunt(book: Book, wishes: [Wished], size: Size, request: Request) -> Pool {
   proved require book.is_well_formed() and wishes.size <= max_wishes
+  claim if rules.can_satisfy(book, wishes) {
+    succeeds and (result.found > 0 or result.is_cut_short)
+  }
+
+  claim if succeeds { result.dances.size == min(size, result.found) }
 
   agenda = Agenda.of(book, wishes)
   room = hunt.room_for(agenda, request.room)

@@ -175,11 +175,18 @@ simd fn predecessors(
   found
 }
 
+// This is all that going back needs of a step. It leaves out repeats, and more may be owed after
+// it.
+pub spec fn may_lead(agenda: Agenda, call: Call, before: State, after: State) -> Bool {
+  granted = call.grants | met_by(agenda.meetings, call.pairs, before.position.lanes)
+  call.shuffle.leads(before.position, after.position) and before.owed & ~(granted | after.owed) == 0
+}
+
 // Returns the prospect from which the figure leads into this one, if there is one.
 pub inline fn Prospect.before(self, agenda: Agenda, call: Call) -> Prospect? {
   claim every state: State {
     every after: State {
-      if call.shuffle.is_well_formed() and agenda.leads(call, state, after) and @serves(after) {
+      if call.shuffle.is_well_formed() and may_lead(agenda, call, state, after) and @serves(after) {
         result is some(earlier) and earlier.serves(state)
       }
     }
