@@ -198,9 +198,7 @@ fn calls_for(shuffles: [Shuffle], book: Book, wishes: [Wished]) -> List<Call> {
   claim are_calls_for(result, shuffles, book, wishes)
 
   var calls = List<Call>()
-  for done, made in shuffles {
-    invariant are_calls_for(calls, shuffles[..done], book, wishes)
-
+  for made in shuffles {
     figure = book.figures[made.figure].value
     if not is_omitted(figure, wishes) { calls.push(Call.of(made, figure, wishes)) }
   }
@@ -249,8 +247,6 @@ fn Call.of(made: Shuffle, figure: Figure, wishes: [Wished]) -> Call {
   spots = figure.formations[0].places.map(place => place.spot)
   var pairs = List<(Lane, Lane)>()
   for j in 0..spots.size {
-    invariant every later in 0..j { has_pairs(pairs, figure, later, later) }
-
     for i in 0..j {
       invariant has_pairs(pairs, figure, i, j)
         and every later in 0..j { has_pairs(pairs, figure, later, later) }
@@ -304,9 +300,7 @@ pub inline fn Agenda.granted_by(self, call: Call, lanes: Row) -> WishSet {
   claim result == call.grants | met_by(@meetings, call.pairs, lanes)
 
   var granted = call.grants
-  for done, (i, j) in call.pairs {
-    invariant granted == call.grants | met_by(@meetings, call.pairs[..done], lanes)
-
+  for (i, j) in call.pairs {
     granted |= @meetings[lanes[i] & dancer_bits][lanes[j] & dancer_bits]
   }
 

@@ -70,13 +70,7 @@ pub fn Beam.add_all(edit self, take lists: List<List<Candidate<V>>>) {
     }
   }
 
-  for done, candidates in take lists {
-    invariant @extends(old self) and every earlier in (old lists)[..done] {
-      every item: V.Item {
-        if any_has(earlier, item) { @covers(item) }
-      }
-    }
-
+  for candidates in take lists {
     spec (before, given) = (self, candidates)
     for i, candidate in take candidates {
       invariant @extends(before) and every item: V.Item {

@@ -30,7 +30,6 @@ pub fn overrun_music(book: Book, wishes: [Wished]) -> Bool {
     if is_wanted(figure.value, wishes) { wanted_beats += figure.beats }
   }
 
-  proof dances_fill_the_music(book)
   wanted_beats > book.phrases.sum()
 }
 

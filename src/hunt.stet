@@ -73,7 +73,6 @@ pub fn Hunt.run(take agenda: Agenda, positions: u32, seed: Int) -> Hunt {
   // The last of these is for the earliest stop that has any.
   var later: List<List<Prospect>> = [prospects.at_finish(hunt.agenda)]
   for gap in reverse 1..hunt.agenda.stops.size - 1 {
-    invariant identical(hunt.agenda, given) and hunt.layers.size >= 1 and later.size >= 1
     invariant hunt.layers.size + later.size + gap == given.stops.size + 1
     invariant hunt.is_cut_short or (hunt.has_all_layers() and are_all_whole(later, given))
 
@@ -86,7 +85,6 @@ pub fn Hunt.run(take agenda: Agenda, positions: u32, seed: Int) -> Hunt {
 
   hunt.room += saved
   while later.pop() is some(next) {
-    invariant identical(hunt.agenda, given) and hunt.layers.size >= 1
     invariant hunt.layers.size + later.size == given.stops.size
     invariant hunt.is_cut_short or (hunt.has_all_layers() and are_all_whole(later, given))
 
@@ -155,11 +153,7 @@ fn Hunt.advance(edit self, outlook: Outlook?, room: Size) {
   }
 
   var found = Beam<Ways>.new(room)
-  for done, link in @agenda.stops[@layers.size].earlier {
-    invariant every own in @agenda.stops[here].earlier[..done] {
-      @has_followed(own, outlook, found)
-    }
-
+  for link in @agenda.stops[@layers.size].earlier {
     calls = @agenda.calls_from(link.stop, link.beats)
     @add_successors(@layers[link.stop], calls, outlook, edit found)
   }

@@ -91,9 +91,6 @@ proof fn dancers_stay_apart(book: Book, dance: [Frozen<Figure>], n: Int) {
   if n > 0 {
     dancers_stay_apart(book, dance, n - 1)
     prove dance[n - 1].is_for(book.dancers.size)
-    prove every dancer in book.dancers {
-      dance[n - 1].spots().has(rules.stance_after(dancer.opening, dance[..n - 1]).spot)
-    }
 
     one_figure_keeps_apart(book, dance[..n])
   }
@@ -143,16 +140,6 @@ proof fn meeting_has_lanes(
         and lanes_meet(dance[n].value, j, i)
     }
   }
-
-  prove every group in dance[n].meetings {
-    every spot in group { dance[n].spots().has(spot) }
-  }
-
-  prove every k, spot in dance[n].spots() {
-    every id in 0..book.dancers.size {
-      if rules.stands_on(book, dance[..n], id, spot) { before.lanes[k] & dancer_bits == id }
-    }
-  }
 }
 
 // Figure n of the dance grants this wish to include or to meet.
@@ -191,14 +178,6 @@ proof fn call_grants(
 
 // Placings
 
-proof fn figures_follow_on(dance: [Frozen<Figure>]) {
-  claim every n in 0..dance.size {
-    every earlier in 0..n {
-      beats_of(dance[..earlier]) + dance[earlier].beats <= beats_of(dance[..n])
-    }
-  }
-}
-
 spec fn has_no_repeats(dance: [Frozen<Figure>]) -> Bool {
   every n in 0..dance.size {
     every earlier in 0..n { dance[earlier].name != dance[n].name }
@@ -220,13 +199,6 @@ proof fn figure_is_allowed(
   require agenda.opening.used.is_empty() or has_no_repeats(dance)
   require book.figures.get(made.figure) == dance[n], made.beats == dance[n].beats
   claim agenda.allows(beats_of(dance[..n]), made)
-
-  figures_follow_on(dance)
-  prove every placing in agenda.placings {
-    any m, figure in dance {
-      figure == book.figures[placing.figure] and beats_of(dance[..m]) == placing.start
-    }
-  }
 }
 
 // The whole dance
@@ -289,17 +261,6 @@ proof fn one_more_step(
     agenda.leads(call, before, after)
   require reaches_beat(agenda, beat, before)
   claim reaches_beat(agenda, beat + call.shuffle.beats, after)
-
-  prove every i, stop in agenda.stops {
-    if stop.beat == beat { agenda.leads_from(i, call.shuffle.beats, before, after) }
-  }
-}
-
-proof fn one_more_used(used: [u64], figure: Size) {
-  claim with_figure(used, figure).size == used.size
-  claim every other: Size {
-    if has_figure(with_figure(used, figure), other) { other == figure or has_figure(used, other) }
-  }
 }
 
 proof fn one_more_figure(
@@ -322,9 +283,6 @@ proof fn one_more_figure(
     call.shuffle.leads(before.position, position)
   claim is_reached(agenda, book, wishes, dance, n + 1, position)
 
-  prove agenda.opening.used.is_empty() or has_no_repeats(dance)
-
-  one_more_used(before.used, call.shuffle.figure)
   after = State {
     position,
     owed: before.owed & ~(call.grants | met_by(agenda.meetings, call.pairs, before.position.lanes)),
@@ -332,11 +290,8 @@ proof fn one_more_figure(
   }
 
   figure_is_allowed(book, wishes, agenda, dance, n, call.shuffle)
-  prove agenda.leads(call, before, after)
   one_more_step(agenda, beats_of(dance[..n]), call, before, after, book.phrases.sum())
   call_grants(book, wishes, dance, n, agenda.meetings, call, before.position)
-  prove suits_the_rest(after, agenda, book, wishes, dance, n + 1)
-  prove reaches_beat(agenda, beats_of(dance[..n + 1]), after)
 }
 
 proof fn start_has_steps(
@@ -355,10 +310,7 @@ proof fn start_has_steps(
   claim is_reached(agenda, book, wishes, dance, n, position)
   decreases n
 
-  if n == 0 {
-    prove suits_the_rest(agenda.opening, agenda, book, wishes, dance, 0)
-    prove reaches_beat(agenda, 0, agenda.opening)
-  } else {
+  if n == 0 {} else {
     prove every from: Position {
       every own in made.shuffles {
         if made.reaches(book, dance[..n - 1], from)
@@ -369,9 +321,6 @@ proof fn start_has_steps(
       }
     } by {
       start_has_steps(book, wishes, made, agenda, dance, n - 1, from)
-      prove any call in agenda.calls {
-        call.shuffle == own and call.is_for(dance[n - 1].value, wishes)
-      }
 
       prove every before: State {
         every call in agenda.calls {
@@ -416,8 +365,6 @@ proof fn every_dance_has_steps(book: Book, wishes: [Wished], made: Repertoire, a
       }
     } by {
       has_no_bits(state.owed)
-      prove agenda.reaches(agenda.stops.size - 1, state)
-      prove agenda.completes(agenda.stops.size - 1, state)
     }
   }
 }

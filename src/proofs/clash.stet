@@ -30,7 +30,6 @@ proof fn one_more_figure(book: Book, wishes: [Wished], n: Int) {
     }
   } by {
     beats_are_added(dance, book.figures, n)
-    prove if is_named(figure.value, wishes) { dance.has(figure) }
   }
 }
 
@@ -43,12 +42,6 @@ spec fn is_named(figure: Figure, wishes: [Wished]) -> Bool {
 proof fn beats_are_within(dance: [Frozen<Figure>], figures: [Frozen<Figure>]) {
   about beats_among(dance, figures)
   claim 0 <= beats_among(dance, figures) <= beats_of(dance)
-}
-
-proof fn dances_fill_the_music(book: Book) {
-  claim every dance: List<Frozen<Figure>> {
-    if rules.fits(book, dance) { beats_among(dance, book.figures) <= book.phrases.sum() }
-  }
 }
 
 // Dancers who are all alike
@@ -134,7 +127,7 @@ proof fn steps_are_nameless(agenda: Agenda, call: Call, open: Call, any_meeting:
 
     prove open.shuffle.gives(nameless(state).position, nameless(after).position)
     prove open.shuffle.leads(nameless(state).position, nameless(after).position)
-    prove state.owed & ~(open.grants | after.owed) == 0 by { cases call.pairs.is_empty() }
+    prove state.owed & ~(open.grants | after.owed) == 0
   }
 }
 

@@ -59,15 +59,5 @@ proof fn covers_the_layer(hunt: Hunt, outlook: Outlook?, found: Beam<Ways>) {
         and agenda.completes(here, state) {
       found.covers(state)
     }
-  } by {
-    prove every start in 0..here {
-      every before: State {
-        if agenda.reaches(start, before) and agenda.has_step(start, before, here, state) {
-          found.covers(state)
-        }
-      }
-    } by {
-      prove agenda.completes(start, before)
-    }
   }
 }
