@@ -1,5 +1,5 @@
-import ./book { Book }
-import ./model { all_dances, granting_dances, random_wishing_book }
+import ./book { Book, Wish, Wished }
+import ./model { all_dances, count_dances, granting_dances, random_long_book, random_wishing_book }
 import ./samples { book_of, eight_couples, hunt_of, three_couples, with_wishes }
 import ./search
 
@@ -59,6 +59,19 @@ test "the orders of the same figures are counted together" {
 test "a count is exact until it's too large, and then doesn't wrap" {
   expect hunt_of(solo(2, 63, "include Step 0")).dance_count() == (u64(1) << 63) - 1
   expect hunt_of(solo(2, 200, "include Step 0")).dance_count() == search.too_many
+}
+
+test "in longer music, each dance either includes a figure or omits it" (seed: Int) {
+  set_time_limit(120s)
+  sample = random_long_book(seed)
+  name = sample.figures[0].name
+  var total: u64 = 0
+  for wish in [Wish.include(name), Wish.omit(name)] {
+    found = hunt_of(Book { ..sample, wishes: [Wished { wish, line: 1 }] }) catch _ { continue }
+    total += found.dance_count()
+  }
+
+  expect total == count_dances(sample)
 }
 
 // A wish to include a figure splits the dances into those with it and those without.

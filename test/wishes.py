@@ -20,8 +20,8 @@ def count_in(headline):
     return int(re.match(r"Found ([\d,]+)", headline)[1].replace(",", ""))
 
 
-# These leave few of the books' dances. Keeping states at random, or by how many wishes they grant,
-# finds hardly any for the last two.
+# These leave few of the books' dances, and thousands are found even with a quarter of the default
+# room. For the last two, it's not enough to favor the states that have granted the most wishes.
 RARE = [
     ("4-couples-100-figures-idle-16", [
         "include Lead down, and cast, top four, in 16 from facing across",
@@ -58,7 +58,7 @@ RARE = [
 ]
 
 for book, wishes in RARE:
-    headline = check(with_wishes(book, wishes), 20)
+    headline = check(with_wishes(book, wishes), 20, "--positions", "4000000")
     assert count_in(headline) >= 1000, (book, headline)
 
 
