@@ -37,7 +37,8 @@
 - With a whole book and half a dozen mixed wishes, cards come within ten seconds if thousands of
   dances grant them, however rare those are.
 - Wishes that contradict each other, or a figure that's placed over a phrase's end, aren't mistakes
-  in the file. They leave no dance, and so exit with 1.
+  in the file. They leave no dance, and so exit with 1. In a book that can't be searched in full,
+  wishes that are only impossible because of who stands where may exit with 3.
 - `meet 1M 3W` and `meet 3W 1M` are the same wish.
 - If there are more dances than can be counted, the draw is uneven: it picks long figures more often
   than a fair one would.
