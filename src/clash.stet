@@ -2,7 +2,6 @@
 // settles most contradictions even in a book that's too large to be searched in full.
 part proofs/clash
 
-import arrays
 import ./agenda { Agenda, Call, Lane, Meetings, State, WishSet, met_by }
 import ./book { Book, Figure, Wished }
 import ./goals { Goal }
@@ -158,5 +157,7 @@ fn for_anyone(call: Call, any_meeting: WishSet) -> Call {
 fn facings_of(lanes: Row) -> Row {
   claim every k in 0..lane_count { result[k] == lanes[k] & facing_bits }
 
-  arrays.map(lanes, lane => lane & facing_bits)
+  var facings = copy lanes
+  for edit lane in facings { lane &= facing_bits }
+  facings
 }

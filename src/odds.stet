@@ -2,7 +2,6 @@
 // way. It follows one or two dancers at a time through every run of figures that fills the music,
 // leaving aside formations, waits and repeats. The guesses only choose what's kept when room runs
 // out, so a bad one can't make an answer wrong.
-import arrays
 import parallel
 import ./agenda { Agenda, Call, WishSet }
 import ./position { Row, dancer_bits, lane_count }
@@ -108,11 +107,16 @@ fn chances_of_homes(legs: [List<Leg>], homes: Row) -> List<Grid> {
     }
   }
 
-  runs.map(grid => {
-    arrays.map(grid, row => {
-      arrays.map(row, count => chance_of(count, row.sum()).pow(separate_dancers / F64(lane_count)))
-    })
-  })
+  for edit grid in runs {
+    for edit row in grid {
+      total = row.sum()
+      for edit count in row {
+        count = chance_of(count, total).pow(separate_dancers / F64(lane_count))
+      }
+    }
+  }
+
+  runs
 }
 
 // Of the runs that take the aim's dancers home, it works out how many grant it.
