@@ -1,8 +1,9 @@
 # Notes
 
 ## Open questions about the spec
-- **Does a wish that's given twice count twice toward the 64?** It's taken to, so the 65th line of
-  `wishes` is a mistake whatever it says. The alternative is to count only different wishes.
+- **Should a swap be listed if calling it would break the idle limit or a wish?** It's taken not to
+  be, since the card with that swap is a dance that I'm offered, and so rules 4 and 7 hold for it.
+  The alternative is to list every figure with the same beats, start and end, perhaps with a warning.
 
 ## Rules that must always hold
 1. Every figure starts from a formation it allows.
@@ -15,6 +16,9 @@
 8. If a dance fits and grants my wishes, I'm offered one, or else I'm told that the search was cut
    short.
 9. A wish is only blamed if some dance grants all those above it, and none grants it as well.
+10. A swap takes the same beats as the figure that it stands in for, and leaves the set just as that
+    figure does. With any one swap called, the dance still keeps rules 1 to 5 and grants my wishes.
+11. With `--swaps` I get the same count and the same cards, in the same order, but for the `Or` lines.
 
 ## Other rules
 - The idle limit is on one unbroken wait, which may run over several figures and phrases.
@@ -40,6 +44,10 @@
   in the file. They leave no dance, and so exit with 1. In a book that can't be searched in full,
   wishes that are only impossible because of who stands where may exit with 3.
 - `meet 1M 3W` and `meet 3W 1M` are the same wish.
+- A wish that's given twice counts twice toward the 64, so the 65th line of `wishes` is a mistake
+  whatever it says.
+- Each swap is judged with the rest of the card as it stands. Two that are called in one dance may
+  together break the idle limit or a wish.
 - If there are more dances than can be counted, the draw is uneven: it picks long figures more often
   than a fair one would.
 - A formation that nobody could stand in, such as one that names 1M twice, isn't reported as a
