@@ -104,6 +104,14 @@ fn has_different_figures(dance: [Frozen<Figure>]) -> Bool {
   true
 }
 
+// Returns whether the dancers are in this formation after n figures.
+pub fn Card.is_in(self, n: Size, formation: Formation) -> Bool {
+  require n <= @dance.size
+  claim result == rules.ends_in(@book.value, @dance[..n], formation)
+
+  stand_in(@tracks, n, formation)
+}
+
 // Returns the first of its formations that the dancers are in as figure n begins.
 pub fn Card.formation_before(self, n: Size) -> read Formation {
   require n < @dance.size

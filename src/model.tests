@@ -267,3 +267,54 @@ pub fn random_wishing_book(seed: Int) -> Book {
 
   made
 }
+
+// Returns the book with a look-alike for two of its figures. Each moves people as its original
+// does, but those who stay on their spots may stand or dance, and it may start or meet otherwise.
+pub fn with_look_alikes(book: Book, seed: Int) -> Book {
+  var rng = random.new(seed), made = copy book
+  for number in 0..2 {
+    var figure = copy made.figures[rng.below(made.figures.size)].value
+    spots = figure.formations[0].places.map(place => place.spot)
+    figure.name = "Look-alike {number}"
+    figure.parts.retain(part => part.from != part.to or rng.chance(0.7))
+    for spot in spots {
+      if figure.parts.all(part => part.from != spot) and rng.chance(0.3) {
+        figure.parts.push(Part { from: spot, to: spot, turns_to: none })
+      }
+    }
+
+    movers = figure.parts.map(part => part.from)
+    figure.meetings = if movers.size >= 2 and rng.chance(0.5) {
+      [rng.sample(movers, 2)]
+    } else {
+      []
+    }
+
+    if rng.chance(0.3) { figure.formations = [random_formation(edit rng, spots)] }
+    made.figures.insert(rng.below(made.figures.size + 1), Frozen.of(figure))
+  }
+
+  made
+}
+
+fn scene_after(book: Book, dance: [Size]) -> Scene? {
+  var scene = Scene.opening(book)
+  for index in dance {
+    scene = try scene.after(book.figures[index].value, book.idle_limit)
+  }
+
+  scene
+}
+
+// Returns the swaps for figure n, by dancing the whole dance with each figure in its place.
+pub fn swaps_for(book: Book, dance: [Size], n: Size) -> List<Size> {
+  shown = scene_after(book, dance[..n + 1]) else panic("the dance fits")
+  List.filled_by(book.figures.size, index => Size(index)).filter(index => {
+    swapped = dance[..n] + [index] + dance[n + 1..]
+    index != dance[n]
+      and book.figures[index].beats == book.figures[dance[n]].beats
+      and scene_after(book, swapped[..n + 1]) is some(scene)
+      and scene.stances == shown.stances
+      and scene_after(book, swapped) is not none
+  })
+}

@@ -1,0 +1,48 @@
+// Finds the figures that the caller can call in place of one on a card, with the rest of the card
+// as it stands. Replaying the card for each would take too long with long music, so this looks only
+// at what a swap can change.
+import ./book { Figure }
+import ./card { Card, Track }
+import ./floor { Stance }
+
+// Returns the swaps for each of the card's figures, in the book's order.
+pub fn for_card(card: Card) -> List<List<Frozen<Figure>>> {
+  List.filled_by(card.dance.size, n => {
+    card.book.figures.filter(other => {
+      stands_in(card, n, other.value) and keeps_idle_limit(card, n, other.value)
+    })
+  })
+}
+
+// Returns whether this is another figure with the same beats, start and end as figure n.
+fn stands_in(card: Card, n: Size, other: Figure) -> Bool {
+  require n < card.dance.size
+
+  other.beats == card.dance[n].beats
+    and other.name != card.dance[n].name
+    and card.tracks.all(track => moved(track.stances[n], other) == track.stances[n + 1])
+    and other.formations.any(formation => card.is_in(n, formation))
+}
+
+fn moved(stance: Stance, figure: Figure) -> Stance {
+  part = figure.parts.first_where(part => part.from == stance.spot) else return stance
+  Stance { spot: part.to, facing: part.turns_to else stance.facing }
+}
+
+// Standing through figure n joins a dancer's waits before and after it into one.
+fn keeps_idle_limit(card: Card, n: Size, other: Figure) -> Bool {
+  require n < card.dance.size
+
+  limit = card.book.idle_limit else return true
+  card.tracks.all(track => {
+    other.parts.any(part => part.from == track.stances[n].spot)
+      or track.waits[n] + other.beats + wait_from(track, n + 1) <= limit
+  })
+}
+
+// Returns how long this dancer goes on standing after n figures.
+fn wait_from(track: Track, n: Size) -> Int {
+  var end: Int = n
+  while end + 1 < track.waits.size and track.waits[end + 1] > 0 { end += 1 }
+  track.waits[end] - track.waits[n]
+}
