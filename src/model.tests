@@ -316,5 +316,6 @@ pub fn swaps_for(book: Book, dance: [Size], n: Size) -> List<Size> {
       and scene_after(book, swapped[..n + 1]) is some(scene)
       and scene.stances == shown.stances
       and scene_after(book, swapped) is not none
+      and book.wishes.all(own => grants(book, swapped, own.wish))
   })
 }

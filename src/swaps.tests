@@ -1,6 +1,8 @@
 import ./book { Book }
-import ./model { all_dances, random_book, swaps_for, with_look_alikes }
-import ./samples { book_of, dance_of }
+import ./model {
+  all_dances, granting_dances, random_book, random_wishing_book, swaps_for, with_look_alikes,
+}
+import ./samples { book_of, dance_of, with_wishes }
 
 // In all of these, both dancers end as they began.
 const on_the_spot = """
@@ -75,6 +77,26 @@ test "a swap's wait is added to those before and after it, across phrases" {
   expect listed(on_the_spot + "music 8 4 8\nidle 16", dance)[n] == "Turn, Bow, Curtsy"
 }
 
+test "a swap is only listed if the dance still grants every wish with it" {
+  (wishes, dance, swaps) = each(
+    ("omit Bow", "Set, Turn", "Turn, Curtsy; Set, Curtsy"),
+    ("no repeats", "Set, Turn", "Bow, Curtsy; Bow, Curtsy"),
+    ("include Set", "Set, Turn", "; Set, Bow, Curtsy"),
+    ("include Set", "Set, Set", "Turn, Bow, Curtsy; Turn, Bow, Curtsy"),
+    ("at 5 Set", "Set, Set", "Turn, Bow, Curtsy; "),
+    ("meet 1W 1M", "Set, Turn", "Turn, Bow, Curtsy; "),
+    ("meet 1W 1M", "Turn, Turn", "Set, Bow, Curtsy; Set, Bow, Curtsy"),
+    ("omit Bow; no repeats; include Turn", "Set, Turn", "Curtsy; "),
+  )
+
+  expect listed(with_wishes(on_the_spot + "music 8", wishes), dance).join("; ") == swaps
+}
+
+test "a swap may itself be where a wished-for meeting happens" {
+  text = on_the_spot + "music 4\nfigure Swing\n  beats 4\n  A B => A B\n  meet B A"
+  expect listed(with_wishes(text, "meet 1M 1W"), "Turn") == ["Swing"]
+}
+
 fn expect_plain_swaps(sample: Book, dances: [List<Size>]) {
   for dance in dances.first_items(5) + dances.last_items(5) {
     found = for_card(Card.replay(Frozen.of(sample), dance.map(index => sample.figures[index])))
@@ -87,4 +109,9 @@ fn expect_plain_swaps(sample: Book, dances: [List<Size>]) {
 test "a random dance's swaps are those that the plain model finds" (seed: Int) {
   sample = with_look_alikes(random_book(seed), seed)
   expect_plain_swaps(sample, all_dances(sample))
+}
+
+test "with wishes too, a dance's swaps are those that the plain model finds" (seed: Int) {
+  sample = with_look_alikes(random_wishing_book(seed), seed)
+  expect_plain_swaps(sample, granting_dances(sample, sample.wishes))
 }
