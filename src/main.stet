@@ -1,4 +1,4 @@
-// setdance FILE [-n COUNT] [--seed N] [--positions N]
+// setdance FILE [-n COUNT] [--seed N] [--positions N] [--swaps]
 //
 // Reads the caller's file, and prints calling cards for dances that fit it.
 import cli
@@ -21,6 +21,7 @@ data Options {
   count: Positive = 3,                        // how many cards to print
   seed: Int = 1,                              // another seed draws other dances
   positions: Positive = search.default_room,  // the most that the search keeps in memory
+  swaps: Bool,                                // list what else can be called in each figure's place
 }
 
 Options is cli.Cli { file as "FILE", count as "-n --count" }
@@ -45,14 +46,14 @@ fn headline(offer: Offer) -> Text {
   "Found {"{offer.found}".with_commas()} {if offer.found == 1 { "dance" } else { "dances" }}."
 }
 
-fn print_offer(offer: Offer) {
+fn print_offer(offer: Offer, lists_swaps: Bool) {
   claim if succeeds { printing.card_text.calls.size == offer.cards.size }
 
   io.with_stdout(add => {
     add("{headline(offer)}\n")
     if offer.is_cut_short { add("The search ran out of room, so there may be others.\n") }
     for index, card in offer.cards {
-      add("\n=== Dance {index + 1} ===\n{printing.card_text(card)}")
+      add("\n=== Dance {index + 1} ===\n{printing.card_text(card, lists_swaps)}")
     }
   })
 }
@@ -81,7 +82,7 @@ fn main() -> u8 {
   }
 
   // Each card that's printed is a dance that fits the book that was read, and grants its wishes.
-  claim before printing.card_text(card) {
+  claim before printing.card_text(card, _) {
     any reader.read(_) returned book {
       card.book.value == book and rules.satisfies(book, card.dance, book.wishes)
     }
@@ -95,7 +96,7 @@ fn main() -> u8 {
   }
 
   // If there are cards, the whole offer is printed, or else she's told that output was lost.
-  claim before print_offer(printed) {
+  claim before print_offer(printed, _) {
     any composer.compose(_, _) returned offer { printed == offer }
   }
 
@@ -135,6 +136,9 @@ fn main() -> u8 {
     }
   }
 
-  print_offer(offer) catch e { return stop(:output_lost, "the output is incomplete: {e}") }
+  print_offer(offer, options.swaps) catch e {
+    return stop(:output_lost, "the output is incomplete: {e}")
+  }
+
   0
 }

@@ -198,3 +198,283 @@ test "no wish is blamed if there isn't room to tell" with scenarios {
       == CommandResult { exit_code: 1, stderr: "setdance: no dance fits\n" }
   })
 }
+
+const three_ways_down = """
+  music 8 8
+  idle 8
+  opening
+    1Mv 2Mv 3Mv
+    1W^ 2W^ 3W^
+  finish
+    2Mv 3Mv 1Mv
+    2W^ 3W^ 1W^
+  formation proper lines
+    Mv Mv Mv
+    W^ W^ W^
+  figure Poussette at the top
+    beats 8
+    from proper lines
+    A B -  =>  Bv Av -
+    C D -  =>  D^ C^ -
+    meet A C, B D
+  figure Cast off one place
+    beats 8
+    from proper lines
+    A B -  =>  Bv Av -
+    C D -  =>  D^ C^ -
+  figure Poussette at the bottom
+    beats 8
+    from proper lines
+    - A B  =>  - Bv Av
+    - C D  =>  - D^ C^
+    meet A C, B D
+  figure Change on the sides, at the top
+    beats 8
+    A B -  =>  Bv Av -
+    C D -  =>  D^ C^ -
+    meet A B, C D
+  """
+
+test "with --swaps, each figure's block ends with what can be called in its place" with scenarios {
+  with_tool(() => {
+    expect run_command("- -n 1 --swaps", input: three_ways_down).stdout == """
+      Found 3 dances.
+
+      === Dance 1 ===
+      Phrase 1
+        Beats 1-8: Change on the sides, at the top
+            1Mv 2Mv 3Mv  =>  2Mv 1Mv 3Mv
+            1W^ 2W^ 3W^  =>  2W^ 1W^ 3W^
+            Meet: 1M & 2M, 1W & 2W
+            Idle: 3M 3W
+            Or: Poussette at the top
+            Or: Cast off one place
+
+      Phrase 2
+        Beats 9-16: Poussette at the bottom (from proper lines)
+            2Mv 1Mv 3Mv  =>  2Mv 3Mv 1Mv
+            2W^ 1W^ 3W^  =>  2W^ 3W^ 1W^
+            Meet: 1M & 1W, 3M & 3W
+            Idle: 2M 2W
+
+      Dancer  Ends in     Longest wait  Idle in all  Meets
+      1M      3M's place             0            0  2M 1W
+      2M      1M's place             8            8  1M
+      3M      2M's place             8            8  3W
+      1W      3W's place             0            0  2W 1M
+      2W      1W's place             8            8  1W
+      3W      2W's place             8            8  3M
+
+      """
+
+    expect run_command("--help").stdout.contains("--swaps")
+  })
+}
+
+// Returns each figure of each card, followed by its swaps. All else has to be as without --swaps.
+fn swaps_in(text: Str, options: Str) -> List<Text> {
+  run = run_command("- {options} --swaps", input: text)
+  rest = run.stdout.split('\n').filter(line => not line.starts_with("      Or: ")).join("\n")
+  expect run_command("- {options}", input: text) == CommandResult { ..run, stdout: rest }
+
+  var figures = List<Text>()
+  for line in run.stdout.lines() {
+    if line.starts_with("  Beats") { figures.push((line.cut(':').1 else "").cut('(').0.trim()) }
+    if line.strip_prefix("      Or: ") is some(name) { figures[figures.size - 1].add(" / {name}") }
+  }
+
+  figures
+}
+
+test "swaps come in the order of the file, on every card" with scenarios {
+  with_tool(() => {
+    expect swaps_in(three_ways_down, "-n 3") == [
+      "Change on the sides, at the top / Poussette at the top / Cast off one place",
+      "Poussette at the bottom",
+      "Poussette at the top / Cast off one place / Change on the sides, at the top",
+      "Poussette at the bottom",
+      "Cast off one place / Poussette at the top / Change on the sides, at the top",
+      "Poussette at the bottom",
+    ]
+  })
+}
+
+test "figures that only look alike aren't swaps" with scenarios {
+  text = """
+    music 8 8
+    opening
+      1Mv 2Mv 3Mv
+      1W^ 2W^ 3W^
+    finish
+      2Mv 3Mv 1Mv
+      2W^ 3W^ 1W^
+    formation proper lines
+      Mv Mv Mv
+      W^ W^ W^
+    formation ones at the top
+      1v *v *v
+      1^ *^ *^
+    formation ones in the middle
+      *v 1v *v
+      *^ 1^ *^
+    figure Cast off one place
+      beats 8
+      from proper lines
+      A B -  =>  Bv Av -
+      C D -  =>  D^ C^ -
+    figure Poussette at the bottom
+      beats 8
+      from proper lines
+      - A B  =>  - Bv Av
+      - C D  =>  - D^ C^
+      meet A C, B D
+    figure Slow cast
+      beats 16
+      from proper lines
+      A B -  =>  Bv Av -
+      C D -  =>  D^ C^ -
+    figure Quick cast
+      beats 6
+      from proper lines
+      A B -  =>  Bv Av -
+      C D -  =>  D^ C^ -
+    figure Cast off and face down
+      beats 8
+      from proper lines
+      A B -  =>  Bv A> -
+      C D -  =>  D^ C^ -
+    figure Cross and cast off
+      beats 8
+      from proper lines
+      A B -  =>  Bv Cv -
+      C D -  =>  D^ A^ -
+      meet A C
+    figure Lead down from facing down
+      beats 8
+      A> B -  =>  Bv Av -
+      C> D -  =>  D^ C^ -
+    figure Ones cast up
+      beats 8
+      from ones in the middle
+      A B -  =>  Bv Av -
+      C D -  =>  D^ C^ -
+    figure Ones lead to the bottom
+      beats 8
+      from ones at the top, ones in the middle
+      - A B  =>  - Bv Av
+      - C D  =>  - D^ C^
+    """
+
+  with_tool(() => {
+    expect swaps_in(text, "-n 1")
+      == ["Cast off one place", "Poussette at the bottom / Ones lead to the bottom"]
+  })
+}
+
+test "whether a figure is a swap depends on how the dancers face just then" with scenarios {
+  text = """
+    music 4 4 4 4
+    opening
+      1M> 2M<
+      1W> 2W<
+    finish
+      2Mv 1Mv
+      2W^ 1W^
+    formation as we began
+      1> 2<
+      1> 2<
+    figure Set
+      beats 4
+      A B  =>  A B
+      C D  =>  C D
+    figure Turn single to face across
+      beats 4
+      A B  =>  Av Bv
+      C D  =>  C^ D^
+    figure Pass through and face across
+      beats 4
+      from as we began
+      A> B<  =>  Bv Av
+      C> D<  =>  D^ C^
+      meet A B, C D
+    figure Men bow
+      beats 4
+      A B  =>  A B
+      - -  =>  - -
+      meet A B
+    """
+
+  with_tool(() => {
+    expect swaps_in(text, "-n 3") == [
+      "Pass through and face across",
+      "Turn single to face across / Set / Men bow",
+      "Men bow / Set / Turn single to face across",
+      "Set / Turn single to face across / Men bow",
+      "Pass through and face across",
+      "Men bow / Set / Turn single to face across",
+      "Turn single to face across / Set / Men bow",
+      "Set / Turn single to face across / Men bow",
+      "Men bow / Set",
+      "Pass through and face across",
+      "Turn single to face across / Set / Men bow",
+      "Set / Turn single to face across / Men bow",
+    ]
+  })
+}
+
+test "a swap is only listed where its formation allows it" with scenarios {
+  more = """
+    figure Reels of three across
+      beats 16
+      from ones facing corners
+      A . C  =>  Av Gv Cv
+      G . H  =>  .  .  .
+      D . F  =>  D^ H^ F^
+      meet G A D, H C F
+    figure Turn partner by the right
+      beats 8
+      A B C  =>  A B C
+      . . .  =>  . . .
+      D E F  =>  D E F
+      meet A D, B E, C F
+    """
+
+  with_tool(() => {
+    expect swaps_in(three_couples + more, "-n 2") == [
+      "Half right hands across at the top",
+      "Ones turn to face their corners",
+      "Reels of three across / Turn corners and partner",
+      "Set and cross over",
+      "Half rights and lefts at the bottom",
+      "Six hands round and back",
+      "Six hands round and back",
+      "Ones cross and cast off",
+      "Half right hands across at the top",
+      "Set and cross over",
+      "Ones cast off one place",
+      "Turn partner by the right",
+      "Half rights and lefts at the bottom",
+    ]
+
+    expect swaps_in(three_couples, "-n 1") == [
+      "Half right hands across at the top",
+      "Ones turn to face their corners",
+      "Turn corners and partner",
+      "Set and cross over",
+      "Half rights and lefts at the bottom",
+      "Six hands round and back",
+    ]
+  })
+}
+
+test "--swaps changes no message or exit code" with scenarios {
+  (text, options) = each<(Text, Str)>(
+    (three_ways_down.replace("music 8 8", "music 8"), "-n 3"),
+    (with_wishes(three_couples, "at 64 Set and cross over"), "-n 3"),
+    (three_couples.replace("idle 16", "idle"), "-n 3"),
+    (three_couples, "-n 0"),
+    (eight_couples, "--positions 1"),
+  )
+
+  with_tool(() => { expect swaps_in(text, options).is_empty() })
+}

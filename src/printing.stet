@@ -1,17 +1,26 @@
 // Lays out a calling card as text.
 import unicode
-import ./book { DancerId }
+import ./book { DancerId, Figure }
 import ./card { Card }
+import ./swaps
 
 const indent = "      "
 
-pub fn card_text(card: Card) -> Text {
+pub fn card_text(card: Card, lists_swaps: Bool = false) -> Text {
+  others: List<List<Frozen<Figure>>> = if lists_swaps {
+    swaps.for_card(card)
+  } else {
+    List.filled(card.dance.size, [])
+  }
+
   var out = "", n = 0, beat = 0
   for index, phrase in card.book.phrases {
     out.add("Phrase {index + 1}\n")
     phrase_end = beat + phrase
     while beat < phrase_end {
-      out.add(figure_text(card, n, beat) + "\n")
+      out.add(figure_text(card, n, beat))
+      for other in others[n] { out.add("{indent}Or: {other.name}\n") }
+      out.add("\n")
       beat += card.dance[n].beats
       n += 1
     }
