@@ -88,7 +88,12 @@ fn main() -> u8 {
     }
   }
 
-  // The search is asked for what she asked for.
+  // Swaps are listed just if she asked for them.
+  claim before printing.card_text(_, lists_swaps) {
+    any cli.read<Options>(_) returned options { lists_swaps == options.swaps }
+  }
+
+  // The search is asked for what she asked for, which is the same with or without swaps.
   claim before composer.compose(_, request) {
     any cli.read<Options>(_) returned options {
       request == Request { count: options.count, seed: options.seed, room: options.positions }

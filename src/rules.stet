@@ -118,3 +118,23 @@ pub spec fn satisfies(book: Book, dance: [Frozen<Figure>], wishes: [Wished]) -> 
 pub spec fn can_satisfy(book: Book, wishes: [Wished]) -> Bool {
   any dance: List<Frozen<Figure>> { satisfies(book, dance, wishes) }
 }
+
+// The dance with `other` called in place of figure n, and the rest as it stands.
+pub spec fn swapped(dance: [Frozen<Figure>], n: Int, other: Frozen<Figure>) -> [Frozen<Figure>] {
+  if 0 <= n < dance.size { dance[..n] + [other] + dance[n + 1..] } else { dance }
+}
+
+// It takes the same beats as figure n, and leaves every dancer just as that does.
+pub spec fn ends_alike(book: Book, dance: [Frozen<Figure>], n: Int, other: Frozen<Figure>) -> Bool {
+  0 <= n < dance.size and other.beats == dance[n].beats and every dancer in book.dancers {
+    stance_after(dancer.opening, dance[..n] + [other])
+      == stance_after(dancer.opening, dance[..n + 1])
+  }
+}
+
+// With it, the dance still has to be one that the caller could be offered.
+pub spec fn is_swap(book: Book, dance: [Frozen<Figure>], n: Int, other: Frozen<Figure>) -> Bool {
+  ends_alike(book, dance, n, other)
+    and other.name != dance[n].name
+    and satisfies(book, swapped(dance, n, other), book.wishes)
+}
