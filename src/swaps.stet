@@ -53,12 +53,7 @@ fn for_figure(card: Card, n: Size, wishes: [Granted], names: Set<Text>) -> List<
   }
 
   var found = List<Frozen<Figure>>()
-  for i, other in card.book.figures {
-    invariant if is_offered(card) {
-      found == all_swaps(card, n, card.book.figures[..i])
-        and every own in found { is_harmless(card, n, own) }
-    }
-
+  for other in card.book.figures {
     if is_swap(card, n, other, wishes, names) { found.push(other) }
   }
 
@@ -137,9 +132,6 @@ fn Granted.of(card: Card, wish: Wish) -> Granted {
   var by = List<Size>(), danced = 0
   for n, figure in card.dance {
     invariant danced == beats_of(card.dance[..n])
-    invariant every m: Size {
-      by.has(m) == (m < n and is_enough(card.book.value, card.dance, m, wish))
-    }
 
     grants = match wish {
       :include(name) => figure.name == name

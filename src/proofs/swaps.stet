@@ -61,23 +61,7 @@ proof fn same_stance(
   claim stance_after(opening, swapped(dance, n, other)[..m]) == stance_after(opening, dance[..m])
   decreases m
 
-  spec new = swapped(dance, n, other)
-  if m <= n {
-    prove new[..m] == dance[..m]
-  } else if m == n + 1 {
-    prove new[..m] == dance[..n] + [other]
-  } else {
-    same_stance(opening, dance, n, other, m - 1)
-    prove new[..m][..m - 1] == new[..m - 1] and dance[..m][..m - 1] == dance[..m - 1]
-  }
-}
-
-proof fn same_beats(dance: [Frozen<Figure>], n: Int, other: Frozen<Figure>, m: Int) {
-  require 0 <= n < dance.size, other.beats == dance[n].beats, 0 <= m <= dance.size
-  claim beats_of(swapped(dance, n, other)[..m]) == beats_of(dance[..m])
-  decreases m
-
-  if m > 0 { same_beats(dance, n, other, m - 1) }
+  if m > n + 1 { same_stance(opening, dance, n, other, m - 1) }
 }
 
 // Between any two figures, the beat and the floor are as they were.
@@ -85,8 +69,6 @@ proof fn nothing_shifts(book: Book, dance: [Frozen<Figure>], n: Int, other: Froz
   require ends_alike(book, dance, n, other)
   claim every m in 0..dance.size + 1 {
     beats_of(swapped(dance, n, other)[..m]) == beats_of(dance[..m])
-  } by {
-    same_beats(dance, n, other, m)
   }
 
   claim every m in 0..dance.size + 1 {
@@ -94,8 +76,6 @@ proof fn nothing_shifts(book: Book, dance: [Frozen<Figure>], n: Int, other: Froz
       stance_after(book.dancers[id].opening, swapped(dance, n, other)[..m])
         == stance_after(book.dancers[id].opening, dance[..m])
     }
-  } by {
-    same_stance(book.dancers[id].opening, dance, n, other, m)
   }
 }
 
@@ -127,18 +107,6 @@ spec fn stands_until(opening: Stance, dance: [Frozen<Figure>], n: Int, end: Int)
     and (end == dance.size or wait_after(opening, dance[..end + 1]) == 0)
 }
 
-proof fn wait_steps(opening: Stance, dance: [Frozen<Figure>], m: Int) {
-  require 0 <= m < dance.size
-  claim wait_after(opening, dance[..m + 1])
-    == if is_idle_in(opening, dance[..m], dance[m]) {
-      wait_after(opening, dance[..m]) + dance[m].beats
-    } else {
-      0
-    }
-
-  prove dance[..m + 1][..m] == dance[..m]
-}
-
 // Only the wait that figure n is in, or that follows it, can differ.
 proof fn wait_with_swap(
   opening: Stance,
@@ -161,13 +129,9 @@ proof fn wait_with_swap(
 
   decreases m
 
-  if m <= n {
-    prove swapped(dance, n, other)[..m] == dance[..m]
-  } else if m > n + 1 {
+  if m > n + 1 {
     wait_with_swap(opening, dance, n, other, end, m - 1)
     same_stance(opening, dance, n, other, m - 1)
-    wait_steps(opening, dance, m - 1)
-    wait_steps(opening, swapped(dance, n, other), m - 1)
   }
 }
 
@@ -176,10 +140,7 @@ proof fn wait_grows(opening: Stance, dance: [Frozen<Figure>], n: Int, end: Int, 
   claim wait_after(opening, dance[..m]) <= wait_after(opening, dance[..end])
   decreases end - m
 
-  if m < end {
-    wait_grows(opening, dance, n, end, m + 1)
-    wait_steps(opening, dance, m)
-  }
+  if m < end { wait_grows(opening, dance, n, end, m + 1) }
 }
 
 proof fn swap_waits(
@@ -201,8 +162,6 @@ proof fn swap_waits(
         <= limit)
 
   spec new = swapped(dance, n, other)
-  prove new[..n] == dance[..n]
-  wait_steps(opening, new, n)
   wait_with_swap(opening, dance, n, other, end, end)
   prove every m in 0..dance.size + 1 {
     wait_after(opening, new[..m]) <= max(limit, wait_after(opening, new[..end]))
@@ -235,7 +194,6 @@ proof fn swap_grants(
   nothing_shifts(book, dance, n, other)
   spec new = swapped(dance, n, other)
   prove new.size == dance.size and new[n] == other and new[..n] == dance[..n]
-  prove every m in 0..dance.size { m == n or new[m] == dance[m] }
   prove every m in 0..dance.size {
     m == n or is_enough(book, new, m, wish) == is_enough(book, dance, m, wish)
   }
