@@ -108,3 +108,132 @@ README.md or NOTES.md names each of these, so they aren't bugs. I tried them, an
   and the largest 917 MB.
 - The uneven draw, when there are too many dances to count. Long figures took about 65% of the beats
   in place of 55%, which seems harmless.
+
+## 2027-01-09, a second review, of cf1add3
+
+The code is the same as in the review above, so its three bugs are still open. I found four more
+inputs that exit with 3 where NOTES.md promises an answer. They break the same two promises as those
+bugs, but in other ways, so try them after any fix. I saw no wrong card, exact count or exit 1, and
+no panic.
+
+### Bugs, worst first
+The options are the defaults, and the numbers go on from the review above. Bugs 4, 6 and 7 add the
+lines shown to test/sixty-figures.dance, whose own figures all have 4, 8 or 16 beats.
+
+**4. No cards for `include` with `no repeats`, though millions of dances grant them.**
+
+```
+figure Quick change
+  beats 2
+  A B C D E F G H => A B C E D F G H
+  J K L M N P Q R => J K L N M P Q R
+figure Long swing
+  beats 14
+  A B C D E F G H => A B C D E F G H
+  J K L M N P Q R => J K L M N P Q R
+wishes
+  include Quick change
+  no repeats
+```
+
+- Right answer: cards within ten seconds, which NOTES.md promises "if thousands of dances grant
+  them". At least 8,908,559 do. The program finds those in 4 s once `include Long swing` is added,
+  which changes nothing, since no other figure could fill Quick change's phrase. I danced 2,000 of
+  them to check.
+- What it did: exit 3 and no card, after 4 s, with each of seeds 1 to 5. With a Long swing of 10
+  beats, it does so with seeds 1, 2 and 5.
+
+**5. No cards for six mixed wishes in an ordinary whole book.** The book is
+`book(8, 100, 32, 2, 173)` of test/books.py, with `music 8 8 8 8 8 8 8 8`. It has the usual finish,
+figures of 4, 8 and 16 beats, and no formation that names a couple. Add:
+
+```
+wishes
+  no repeats
+  include Circle left one place, all but the bottom four, in 4 from facing across
+  at 1 Neighbors cross, inside couples, in 4 from facing across
+  omit Circle left one place, all but the top four, in 4 from proper lines
+  meet 7W 1W
+  meet 3M 1W
+```
+
+- Right answer: cards within ten seconds, by the same promise. At least 156,814 dances grant the
+  wishes, as `--positions 80000000` finds in 6 s. I danced 2,000 of those too.
+- What it did: exit 3 and no card, after 5 s, with the default seed and with seed 3. Seeds 2 and 4
+  find only 6 dances.
+
+**6. Two figures that need the same lead-in aren't found to clash with `no repeats`.**
+
+```
+figure Turn to your neighbor
+  beats 4
+  Av Bv Cv Dv Ev Fv Gv Hv => A> B< C> D< E> F< G> H<
+  J^ K^ L^ M^ N^ P^ Q^ R^ => J> K< L> M< N> P< Q> R<
+figure Swing your neighbor
+  beats 8
+  A> B< C> D< E> F< G> H< => Av Bv Cv Dv Ev Fv Gv Hv
+  J> K< L> M< N> P< Q> R< => J^ K^ L^ M^ N^ P^ Q^ R^
+figure Gypsy your neighbor
+  beats 8
+  A> B< C> D< E> F< G> H< => Av Bv Cv Dv Ev Fv Gv Hv
+  J> K< L> M< N> P< Q> R< => J^ K^ L^ M^ N^ P^ Q^ R^
+wishes
+  include Swing your neighbor
+  include Gypsy your neighbor
+  no repeats
+```
+
+- Right answer: exit 1, blaming `no repeats`. Only the first figure turns anyone to a neighbor, and
+  each of the others turns them back, so it would have to be danced twice. That holds whoever stands
+  where, so NOTES.md doesn't allow 3. The first two wishes alone give cards.
+- What it did: exit 3 after 4 s, with each of seeds 1 to 5, advising more `--positions`. Ten times as
+  many give the same after 45 s.
+
+**7. A figure that only fills a phrase if it's repeated isn't found to clash with `no repeats`.**
+
+```
+figure Balance
+  beats 2
+  A B C D E F G H => A B C D E F G H
+  J K L M N P Q R => J K L M N P Q R
+wishes
+  include Balance
+  no repeats
+```
+
+- Right answer: exit 1, blaming `no repeats`. Danced once, Balance leaves 14 beats of its phrase,
+  which figures of 4, 8 and 16 can't fill, whoever stands where. The `include` alone gives cards.
+- What it did: exit 3 after 4 s, with each of seeds 1 to 5, and after 55 s with ten times the
+  positions. With `at 1 Balance` in place of the `include`, it rightly exits with 1.
+
+### For the owner to decide
+NOTES.md names both of these, and the ticket for wishes accepts them, so they aren't bugs.
+- **Dancing a card twice through can break the idle limit, and the card doesn't warn.** The tenth
+  card of test/sixty-figures.dance with `-n 10` then leaves someone standing for 28 beats, and the
+  seventh for 20. The limit is 16.
+- **"Very long music" begins at about 200 beats for a whole book.** With no wishes and 13 phrases of
+  16, test/sixty-figures.dance exits with 3 for one seed in five. With 16 phrases, which is four
+  times through a tune, it does so for four in five, after well under a second.
+
+### What I tried
+- 595 random books of middling size, with 6 to 16 dancers, up to 130 figures, up to three shapes,
+  formations that name couples and roles, and sometimes wishes. Each ran at three sizes of room. A
+  plain count of my own could finish 395 of them, and 82 of those had dances and over 50,000
+  positions. Every exact count agreed, and none that was cut short was too high. I danced all of
+  their 236,000 cards.
+- 180 random whole books with six wishes each, and with other phrases, other idle limits and figures
+  of 1 to 16 beats. 30 exited with 3. With five times the room, four of those had over 150,000
+  dances, and one had 358 million. Bug 5 is one of the four.
+- 260 more runs of six wishes on the tests' own large books, as they are, with a looser idle limit,
+  or with added figures of 1 and 2 beats. All gave cards within about 7 s.
+- `include` with `no repeats`, for each figure of two of those books. Some exit with 3, but in the
+  five that I tried with ten times the room, at most 3 dances were found.
+- Dances placed figure by figure in seven whole books, and the same with one figure wrong. Each was
+  counted in full, or had a wish blamed, within a second. With up to 43 wishes and a clash at the
+  end, the answer took up to 13 s.
+- The three-couple example with all 15 meetings and every figure wished for, and up to 192 beats. It
+  was always counted in full.
+- Memory for books whose positions are kept whole, which was at most 859 MB. Wishes that fill the
+  room gave the same cards on one, two and four cores.
+- A named pipe that's written slowly, a folder, odd file names, UTF-16, tabs, non-breaking spaces,
+  old Mac line ends, and odd spellings of the options. Each was read rightly or refused with 2.
