@@ -24,6 +24,29 @@ test "a file that can't be used is refused, with the reason" with scenarios {
   })
 }
 
+test "a formation that nobody could stand in is refused, used or not" with scenarios {
+  (text, line, name) = each<(Text, Int, Str)>(
+    (three_couples.replace("1v *v *v", "1v 1v *v"), 22, "ones at the top"),
+    (
+      "{three_couples}\nformation ones below the men\n  Mv Mv Mv\n  . . .\n  1^ 1^ *^\n",
+      114,
+      "ones below the men",
+    ),
+  )
+
+  with_tool(() => {
+    expect run_command("-", input: text) == refusal("-:{line}: nobody could stand in `{name}`")
+  })
+}
+
+test "one that they could fill is fine, even if no dance reaches it" with scenarios {
+  crossed = "formation ones crossed over\n  1v Mv 3v\n  . . .\n  1M^ W^ 3W^\n"
+  with_tool(() => {
+    run = run_command("-", input: three_couples + crossed)
+    expect run.exit_code == 0 and run == run_command("-", input: three_couples)
+  })
+}
+
 // The men and the women each change once: in 12 orders with two sets, and in 6 with a cross and a
 // cross back. The last dance sets, steps in, and changes and falls back.
 test "it prints cards for the dances that fit" with scenarios {
