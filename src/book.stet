@@ -71,6 +71,18 @@ pub spec fn are_rising(spots: [Spot]) -> Bool {
 
 pub spec fn Formation.spots(self) -> [Spot] { @places.map(place => place.spot) }
 
+// Each place can be given a different dancer, whom it allows.
+pub spec fn Formation.can_be_filled(self) -> Bool {
+  any cast: List<DancerId> { cast.size == @places.size and is_cast_for(cast, @places) }
+}
+
+// These are different dancers for the first places, each of whom may stand there.
+pub spec fn is_cast_for(cast: [DancerId], places: [Place]) -> Bool {
+  cast.size <= places.size
+    and cast.all_distinct(id => id)
+    and every i, id in cast { places[i].dancers.has(id) }
+}
+
 // Each of that many dancers has one place, and nobody shares it.
 pub spec fn Formation.is_finish_for(self, size: Int) -> Bool {
   @places.size == size

@@ -152,6 +152,45 @@ test "mistakes in a formation" {
     == "15: there's already a formation called `proper lines`"
 }
 
+// Tries each way to give these spots a different one of the dancers, who are couples and roles.
+fn can_stand(spots: [Text], dancers: [(Text, Text)]) -> Bool {
+  spot = spots.first() else return true
+  dancers.any(((couple, role)) => {
+    (spot == "*" or spot == couple or spot == role or spot == couple + role)
+      and can_stand(spots[1..], dancers.filter(other => other != (couple, role)))
+  })
+}
+
+// Returns up to eight dancers, whose couples needn't have every role, and a word for each spot.
+fn random_spots(seed: Int) -> (List<(Text, Text)>, List<Text>) {
+  var rng = random.new(seed)
+  everyone = List.filled_by(12, n => ("{n / 3 + 1}", "{["M", "W", "X"][n % 3]}"))
+  dancers = rng.sample(everyone, 1 + rng.below(8))
+  spots = dancers.map(_ => {
+    (couple, role) = dancers[rng.below(dancers.size)]
+    copy ["*", couple, role, couple + role][rng.below(4)]
+  })
+
+  (dancers, spots)
+}
+
+test "a formation is refused just if no way to stand in it works" (seed: Int) {
+  (dancers, spots) = random_spots(seed)
+  names = dancers.map(((couple, role)) => "{couple}{role}^").join(" ")
+  text = "music 8\nopening\n  {names}\nfinish\n  {names}\nformation f\n  {spots.join(" ")}"
+  if can_stand(spots, dancers) {
+    expect read(text).dancers.size == dancers.size
+  } else {
+    expect read(text) fails Mistake { line: 6, message: "nobody could stand in `f`" }
+  }
+}
+
+// Without this, the test above could pass on formations that are all refused, or all fine.
+test "the random formations can often be filled, and often not" {
+  samples = List.filled_by(100, seed => random_spots(seed))
+  expect 25 <= samples.count(((dancers, spots)) => can_stand(spots, dancers)) <= 75
+}
+
 test "mistakes in a figure's lines" {
   expect mistake_after("beats 8", "") == "19: this figure needs a line such as `beats 8`"
   expect mistake_after("meet A B", "beats 4") == "24: `beats` is given twice"

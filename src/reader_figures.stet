@@ -37,6 +37,11 @@ fn Company.read_formations(self, entries: [Entry]) -> List<Formation> {
     every formation in result { formation.places.size == @dancers.size }
   }
 
+  // The dancers could stand in each one, whether or not a figure uses it.
+  claim if succeeds {
+    every formation in result { formation.can_be_filled() }
+  }
+
   named_entries(entries, :formation).map(entry => @read_formation(entry))
 }
 
