@@ -19,6 +19,8 @@
 10. A swap takes the same beats as the figure that it stands in for, and leaves the set just as that
     figure does. With any one swap called, the dance still keeps rules 1 to 5 and grants my wishes.
 11. With `--swaps` I get the same count and the same cards, in the same order, but for the `Or` lines.
+12. A formation is refused for who stands in it only if my dancers can't fill it, and then it always
+    is.
 
 ## Other rules
 - The idle limit is on one unbroken wait, which may run over several figures and phrases.
@@ -50,7 +52,5 @@
   together break the idle limit or a wish.
 - If there are more dances than can be counted, the draw is uneven: it picks long figures more often
   than a fair one would.
-- A formation that nobody could stand in, such as one that names 1M twice, isn't reported as a
-  mistake. No figure ever starts from it.
 - A `#` begins a comment anywhere on a line, so a name can't have one.
 - The first mistake that's found in a file is reported, with its line, and nothing is searched.

@@ -6,6 +6,7 @@ import ./book {
   Beats, Book, Dancer, DancerId, Figure, Formation, IdleLimit, Part, Place, Wish, Wished,
   are_rising,
 }
+import ./casting
 import ./drawing { Line, Mark, Mistake, spots_of }
 import ./floor { Facing, Floor, Spot, Stance, max_dancers }
 

@@ -311,12 +311,14 @@ fn entry_text(heading: Str, lines: [Text]) -> Text {
   "{heading}\n{lines.map(line => "  {line}\n").join("")}"
 }
 
-// A file can't name just any set of dancers, so this gives each place a set that it can.
+// A file can't name just any set of dancers, so this gives each place a set that it can. Each set
+// has a dancer of its own, so that the formation can be filled.
 fn write_formation(edit formation: Formation, floor: Floor, edit rng: Rng) -> Text {
   everyone = List.filled_by(formation.places.size, id => DancerId(id))
+  cast = rng.sample(everyone, everyone.size)
   var words = Map<Spot, Text>()
-  for edit place in formation.places {
-    one = rng.below(everyone.size)
+  for i, edit place in formation.places {
+    one = cast[i]
     (couple, role) = ("{one / 2 + 1}", ["M", "W"][one % 2])
     (name, dancers) = match rng.below(4) {
       0 => ("{couple}{role}", everyone.filter(id => id == one))

@@ -47,7 +47,7 @@ fn Company.read_formations(self, entries: [Entry]) -> List<Formation> {
 
 fn Company.read_formation(self, entry: Entry) -> Formation {
   claim if succeeds {
-    result.name == entry.value and result.places.size == @dancers.size
+    result.name == entry.value and result.places.size == @dancers.size and result.can_be_filled()
   }
 
   // Each place is for the dancers whom its mark names.
@@ -72,7 +72,17 @@ fn Company.read_formation(self, entry: Entry) -> Formation {
     Place { spot: mark.spot, dancers, facings: allowed_facings(mark) }
   })
 
-  Formation { name: entry.value, places }
+  formation = Formation { name: entry.value, places }
+  check_cast(entry.heading, formation)
+  formation
+}
+
+fn check_cast(heading: Line, formation: Formation) {
+  claim fails == not formation.can_be_filled()
+
+  if not casting.can_fill(formation) {
+    fail heading.mistake("nobody could stand in `{formation.name}`")
+  }
 }
 
 fn Company.dancers_matching(self, pattern: Str) -> List<DancerId> {
