@@ -1,0 +1,21 @@
+#!/usr/bin/env python3
+"""Wishes for a figure that only one other can fill a phrase with, and dances each card."""
+from sixty import expect_cards, expect_one_dance, with_short_figure
+
+WISHES = ["include Quick change", "no repeats"]
+
+expect_one_dance(with_short_figure(2, 14), WISHES + [
+    "at 1 Change on the sides, inside couples",
+    "at 5 Half star, all",
+    "at 9 Cross over, all",
+    "at 13 Change on the sides, all",
+    "at 17 Long swing",
+    "at 31 Quick change",
+    "at 33 Tops gallop to the bottom",
+    "at 41 Cross over, ends",
+    "at 45 Circle one place, bottom half",
+    "at 49 Half star, ends",
+    "at 53 Right hands across, inside couples",
+    "at 61 First corners cross, bottom half",
+])
+expect_cards(with_short_figure(2, 14), WISHES)

@@ -1,0 +1,31 @@
+"""Variations on the sixty-figure book, which is far too large to be searched in full."""
+import pathlib
+
+from cards import check
+
+BOOK = pathlib.Path(__file__).with_name("sixty-figures.dance").read_text()
+IN_PLACE = ("A B C D E F G H => A B C D E F G H", "J K L M N P Q R => J K L M N P Q R")
+
+
+def entry(heading, *lines):
+    return f"{heading}\n" + "".join(f"  {line}\n" for line in lines)
+
+
+def with_short_figure(short, long):
+    """The book's own figures have 4, 8 or 16 beats, so each of these two needs the other."""
+    change = ("A B C D E F G H => A B C E D F G H", "J K L M N P Q R => J K L N M P Q R")
+    return (
+        BOOK
+        + entry("figure Quick change", f"beats {short}", *change)
+        + entry("figure Long swing", f"beats {long}", *IN_PLACE)
+    )
+
+
+def expect_cards(book, wishes):
+    """Each of the first five seeds gives cards, with the default room."""
+    for seed in range(1, 6):
+        check(book + entry("wishes", *wishes), 3, "--seed", str(seed))
+
+
+def expect_one_dance(book, wishes):
+    assert check(book + entry("wishes", *wishes), 1) == "Found 1 dance.\n"
