@@ -1,6 +1,6 @@
 #!/usr/bin/env python3
 """Wishes for a figure that only one other can fill a phrase with, and dances each card."""
-from sixty import expect_cards, expect_one_dance, with_short_figure
+from sixty import expect_cards, expect_many, expect_one_dance, with_short_figure
 
 WISHES = ["include Quick change", "no repeats"]
 
@@ -19,3 +19,8 @@ expect_one_dance(with_short_figure(2, 14), WISHES + [
     "at 61 First corners cross, bottom half",
 ])
 expect_cards(with_short_figure(2, 14), WISHES)
+
+# So it is however the two share their beats, though some could fill those by repeating.
+for short in (1, 2, 3):
+    for total in (8, 12, 16):
+        expect_many(with_short_figure(short, total - short), WISHES)

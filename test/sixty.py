@@ -1,5 +1,6 @@
 """Variations on the sixty-figure book, which is far too large to be searched in full."""
 import pathlib
+import re
 
 from cards import check
 
@@ -29,3 +30,10 @@ def expect_cards(book, wishes):
 
 def expect_one_dance(book, wishes):
     assert check(book + entry("wishes", *wishes), 1) == "Found 1 dance.\n"
+
+
+def expect_many(book, wishes):
+    """Thousands of dances grant these, and a quarter of the default room finds a thousand."""
+    headline = check(book + entry("wishes", *wishes), 3, "--positions", "4000000")
+    found = int(re.match(r"Found ([\d,]+)", headline)[1].replace(",", ""))
+    assert found >= 1000, (book.removeprefix(BOOK), wishes, headline)
