@@ -307,6 +307,12 @@ pub inline fn Agenda.granted_by(self, call: Call, lanes: Row) -> WishSet {
   granted
 }
 
+pub inline fn State.has_used(self, figure: Size) -> Bool {
+  claim result == has_figure(@used, figure)
+
+  @used.get(figure / 64) is some(word) and (word >> (figure % 64)) & 1 == 1
+}
+
 pub inline fn State.allows(self, call: Call) -> Bool {
   claim every after: Position {
     if call.shuffle.leads(@position, after) and not has_figure(@used, call.shuffle.figure) {
@@ -315,10 +321,7 @@ pub inline fn State.allows(self, call: Call) -> Bool {
   }
 
   made = call.shuffle
-  if @used.get(made.figure / 64) is some(word) and (word >> (made.figure % 64)) & 1 == 1 {
-    return false
-  }
-
+  if @has_used(made.figure) { return false }
   made.suits(@position) and made.gates.any(gate => gate.admits(@position.lanes))
 }
 

@@ -58,8 +58,8 @@ pub fn Hunt.run(take agenda: Agenda, positions: u32, seed: Int) -> Hunt {
   room = room_for(agenda, positions)
   var hunt = Hunt {
     layers: [[(agenda.opening, Ways { count: 1 })]],
-    ahead: Forecast.toward(:finish, agenda),
-    behind: Forecast.toward(:opening, agenda),
+    ahead: Forecast.toward(:finish, agenda, room),
+    behind: Forecast.toward(:opening, agenda, room),
     agenda,
     is_cut_short: false,
     room,
@@ -215,6 +215,7 @@ simd fn Hunt.successors(
   var found = List<Candidate<Ways>>(), luck = mix(state.position.hash(), @seed ^ state.owed)
   for word in state.used { luck = mix(luck, word) }
   odds = @ahead.at(@agenda.stops.size - 1 - @layers.size)
+  danced = odds.keys.danced_in(state)
   for done, index in calls {
     invariant beam.are_sound(found) and every after: State {
       if bar is none
@@ -229,7 +230,9 @@ simd fn Hunt.successors(
     position = call.shuffle.apply(state.position)
     owed = state.owed & ~@agenda.granted_by(call, state.position.lanes)
     if outlook is some(own) and not own.admits(position, owed) { continue }
-    merit = beam.merit_of(ways.count, odds.guess(position.lanes, owed), mix(luck, u64(index)))
+    then = odds.keys.after(danced, call) else panic("the state allows no repeat")
+    chance = odds.guess(position.lanes, owed, then)
+    merit = beam.merit_of(ways.count, chance, mix(luck, u64(index)))
     if bar is some(least) and merit <= least { continue }
     key = State { position, owed, used: state.used_after(call) }
     found.push(Candidate { key, value: ways, merit })

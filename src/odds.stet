@@ -1,13 +1,17 @@
 // Guesses how well placed a set is to reach one end of the dance, and to grant the wishes on its
 // way. It follows one or two dancers at a time through every run of figures that fills the music,
-// leaving aside formations, waits and repeats. The guesses only choose what's kept when room runs
-// out, so a bad one can't make an answer wrong.
+// leaving aside formations, waits, and repeats of all but a few key figures. The guesses only
+// choose what's kept when room runs out, so a bad one can't make an answer wrong.
 import parallel
 import ./agenda { Agenda, Call, WishSet }
+import ./key_figures { KeySet, Keys, max_keys }
 import ./position { Row, dancer_bits, lane_count }
 
-// Further than this many stops from the end, the guesses stay the same.
-const horizon = 32
+// Further than this many stops from the end, the guesses stay the same. It covers any 64 beats.
+const horizon = 65
+
+// A forecast may hold this many numbers for each state that its hunt has room for.
+const numbers_per_state = 2
 
 // Dancers travel together, so their chances of getting home count as this many separate ones.
 const separate_dancers = 10.0
@@ -31,32 +35,52 @@ type Aim { wishes: WishSet, a: Size, b: Size }
 // The chance of granting it, by the lanes of its two dancers.
 type Chances { aim: Aim, by_lanes: Grid }
 
-// The guesses for one stop. `homes` is by dancer, and then by lane.
-pub type Odds { homes: Grid, wishes: List<Chances> }
+// The runs from one stop to the end, and those that take each dancer home, by lane. They're first
+// counted, and then turned into chances.
+type Homes { runs: F64, by_dancer: Grid }
+
+// The guesses for one stop. `homes` is by the key figures that have been danced, and `wishes` has
+// those that no key figure grants.
+pub type Odds { pub readonly keys: Keys, homes: List<Homes>, wishes: List<Chances> = [] }
 
 pub type Forecast { by_distance: List<Odds> }
 
-pub fn Forecast.toward(end: End, agenda: Agenda) -> Forecast {
+// Takes how many states the hunt has room for.
+pub fn Forecast.toward(end: End, agenda: Agenda, room: Size) -> Forecast {
   legs = List.filled_by(min(agenda.stops.size, horizon), left => legs_from(left, end, agenda))
   homes = lanes_of(if end is :finish { agenda.finish.lanes } else { agenda.opening.position.lanes })
-  by_aim = parallel.map(aims_of(agenda), aim => chances_of(aim, end, legs, homes))
-  by_dancer = chances_of_homes(legs, homes)
-  Forecast {
-    by_distance: List.filled_by(legs.size, left => Odds {
-      homes: by_dancer[left],
-      wishes: by_aim.map(own => own[left]),
-    }),
-  }
+  keys = wished_keys(agenda, keys_that_fit(legs.size * lane_count * lane_count, room))
+  var by_distance = odds_of_homes(legs, homes, keys)
+
+  aims = aims_of(agenda).filter(aim => aim.wishes & keys.owed_after(0) == 0)
+  by_aim = parallel.map(aims, aim => chances_of(aim, end, legs, homes))
+  for left, edit odds in by_distance { odds.wishes = by_aim.map(own => own[left]) }
+  Forecast { by_distance }
+}
+
+// Takes how many numbers a forecast holds if it has no key figures.
+fn keys_that_fit(numbers: Size, room: Size) -> Size {
+  var count: Size = 0
+  while count < max_keys and numbers << (count + 1) <= room * numbers_per_state { count += 1 }
+  count
+}
+
+// The figures that are wished for are key, as far as there's room.
+fn wished_keys(agenda: Agenda, limit: Size) -> Keys {
+  var keys = Keys.new(agenda.opening.used.is_empty())
+  for call in agenda.calls.filter(call => call.grants != 0).first_items(limit) { keys.add(call) }
+  keys
 }
 
 // Takes how many stops there are from here to the end.
 pub fn Forecast.at(self, left: Size) -> read Odds { @by_distance[min(left, horizon - 1)] }
 
 // Only compare guesses for the same stop.
-pub inline fn Odds.guess(self, lanes: Row, owed: WishSet) -> F64 {
+pub inline fn Odds.guess(self, lanes: Row, owed: WishSet, danced: KeySet) -> F64 {
   lane_of = lanes_of(lanes)
-  var chance = 1.0
-  for id in 0..lane_count { chance *= @homes[id][lane_of[id]] }
+  homes = @homes[danced]
+  var chance = homes.runs
+  for id in 0..lane_count { chance *= homes.by_dancer[id][lane_of[id]] }
   for own in @wishes {
     if own.aim.wishes & owed != 0 {
       chance *= own.by_lanes[lane_of[own.aim.a]][lane_of[own.aim.b]]
@@ -96,27 +120,53 @@ fn aims_of(agenda: Agenda) -> List<Aim> {
   aims.filter(aim => aim.wishes != 0)
 }
 
-fn chances_of_homes(legs: [List<Leg>], homes: Row) -> List<Grid> {
-  var runs = List.filled(legs.size, zeros)
-  for id in 0..lane_count { runs[0][id][homes[id]] = 1.0 }
+// It counts only the runs that have each key figure as often as the wishes allow.
+fn odds_of_homes(legs: [List<Leg>], homes: Row, keys: Keys) -> List<Odds> {
+  key_sets = List.filled_by(1 << keys.count(), danced => KeySet(danced))
+  var by_distance = List<Odds>()
   for left, own in legs {
-    for leg in own {
-      for id in 0..lane_count {
-        for k in 0..lane_count { runs[left][id][k] += runs[leg.left][id][leg.lanes[k]] }
+    counts = parallel.map(key_sets, danced => {
+      var sum = Homes { runs: 0.0, by_dancer: zeros }
+      if left == 0 and keys.owed_after(danced) == 0 {
+        sum.runs = 1.0
+        for id in 0..lane_count { sum.by_dancer[id][homes[id]] = 1.0 }
       }
-    }
+
+      for leg in own {
+        then = keys.after(danced, leg.call) else continue
+        sum.add(leg, by_distance[leg.left].homes[then])
+      }
+
+      sum
+    })
+
+    by_distance.push(Odds { keys, homes: counts })
   }
 
-  for edit grid in runs {
-    for edit row in grid {
-      total = row.sum()
-      for edit count in row {
-        count = chance_of(count, total).pow(separate_dancers / F64(lane_count))
-      }
-    }
+  for edit odds in by_distance {
+    all_runs = odds.homes.sum(own => own.runs)
+    for edit own in odds.homes { own.turn_into_chances(all_runs) }
   }
 
-  runs
+  by_distance
+}
+
+// Counts the runs that begin with this leg, and go on as one of the rest.
+fn Homes.add(edit self, leg: Leg, rest: Homes) {
+  @runs += rest.runs
+  for id in 0..lane_count {
+    for k in 0..lane_count { @by_dancer[id][k] += rest.by_dancer[id][leg.lanes[k]] }
+  }
+}
+
+fn Homes.turn_into_chances(edit self, all_runs: F64) {
+  runs = @runs
+  @runs = chance_of(runs, all_runs)
+  for edit row in @by_dancer {
+    for edit count in row {
+      count = chance_of(count, runs).pow(separate_dancers / F64(lane_count))
+    }
+  }
 }
 
 // Of the runs that take the aim's dancers home, it works out how many grant it.

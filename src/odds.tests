@@ -22,29 +22,58 @@ fn agenda_for(wish: Str, music: Str = "music 1 1") -> Agenda {
   Agenda.of(sample.value, sample.wishes)
 }
 
-// The dances are Top twice and Bottom twice.
+const plenty_of_room = 1_000_000
+
+// The dances are Top twice and Bottom twice. With no room, no figure is key.
 test "a wish's chance is its share of the runs that take its dancers home" {
   (wish, chance) = each(("include Top", 0.5), ("meet 1W 2W", 0.5), ("meet 1W 3W", least_chance))
   made = agenda_for(wish)
-  forecast = Forecast.toward(each(End.all), made)
+  forecast = Forecast.toward(each(End.all), made, 0)
   lanes = made.opening.position.lanes
-  expect forecast.at(2).guess(lanes, 1) == forecast.at(2).guess(lanes, 0) * chance
+  expect forecast.at(2).guess(lanes, 1, 0) == forecast.at(2).guess(lanes, 0, 0) * chance
 }
 
 test "a set that can't get home in time is far less likely" {
   made = agenda_for("no repeats")
-  forecast = Forecast.toward(each(End.all), made)
+  forecast = Forecast.toward(each(End.all), made, 0)
   near = made.calls[0].shuffle.apply(made.opening.position)
   far = made.calls[1].shuffle.apply(near)
-  expect forecast.at(1).guess(near.lanes, 0) > 100.0 * forecast.at(1).guess(far.lanes, 0)
+  expect forecast.at(1).guess(near.lanes, 0, 0) > 100.0 * forecast.at(1).guess(far.lanes, 0, 0)
 }
 
 test "long music takes no more guesses, and they don't overflow" {
   made = agenda_for("meet 1W 3W", "music 5000")
-  forecast = Forecast.toward(:finish, made)
+  forecast = Forecast.toward(:finish, made, plenty_of_room)
   expect forecast.by_distance.size == horizon
 
-  // The furthest guesses are for an odd number of swaps.
-  swapped = made.calls[0].shuffle.apply(made.opening.position)
-  expect 0.1 < forecast.at(5000).guess(swapped.lanes, 1) <= 1.0
+  // The furthest guesses are for an even number of swaps.
+  expect 0.1 < forecast.at(5000).guess(made.opening.position.lanes, 1, 0) <= 1.0
+}
+
+// Returns the agenda of one dancer, who has figures of 1, 2 and 3 beats for a phrase of 4.
+fn solo(wishes: Str) -> Agenda {
+  var text = "music 4\nopening\n  1W^\nfinish\n  1W\n"
+  for beats in 1..4 { text.add("figure Step {beats}\n  beats {beats}\n  A => A\n") }
+  sample = book_of(with_wishes(text, wishes))
+  Agenda.of(sample.value, sample.wishes)
+}
+
+// The last two beats are Step 2, or Step 1 twice.
+test "a key figure is counted on just as often as the wishes allow" {
+  (wishes, owing, granted) = each(
+    ("include Step 1", 1.0 / 3.0, 2.0 / 3.0),
+    ("include Step 1; no repeats", least_chance, 1.0),
+  )
+  made = solo(wishes)
+  odds = Forecast.toward(each(End.all), made, plenty_of_room).at(2)
+  lanes = made.opening.position.lanes
+  expect odds.guess(lanes, 0, 1) == granted and odds.guess(lanes, 1, 0) <= owing
+  expect odds.homes[0].runs == owing
+}
+
+test "a forecast has only the key figures that it has room for" (room: u16) {
+  made = solo("include Step 1; include Step 2; include Step 3")
+  forecast = Forecast.toward(:finish, made, room)
+  numbers = forecast.by_distance.sum(odds => odds.homes.size) * lane_count * lane_count
+  expect forecast.at(0).keys.count() == 0 or numbers <= Int(room) * numbers_per_state
 }

@@ -1,10 +1,11 @@
 // The backward half of a hunt. At each late stop it keeps prospects, which between them have every
-// state from which the finish can be reached with no wish owed. They know nothing of repeats, and
-// are merged as goals are, so they let in some states that lead nowhere.
+// state from which the finish can be reached with no wish owed. Repeats don't rule one out, and
+// they are merged as goals are, so they let in some states that lead nowhere.
 import parallel
 import ./agenda { Agenda, Call, State, WishSet, met_by, same_dancers_meet }
 import ./beam { Beam, Candidate, Merging }
 import ./goals { Goal }
+import ./key_figures { KeySet }
 import ./odds { Odds }
 import ./position { Lineup, Position, ShapeId, have_same_dancers, lineup_of }
 import ./table { mix }
@@ -12,8 +13,10 @@ import ./table { mix }
 // A lookup tries at most this many prospects.
 const max_per_lineup = 64
 
-// The rest of a dance may lead from the goal to the finish, and grant these wishes on its way.
-pub data Prospect { goal: Goal, grants: WishSet, ways: u64 }
+// The rest of a dance may lead from the goal to the finish, and grant these wishes on its way. The
+// last two only give it its merit: the ways that aren't known to repeat a key figure when they may
+// not, and the key figures that they all dance.
+pub data Prospect { goal: Goal, grants: WishSet, ways: u64, danced: KeySet = 0 }
 
 pub spec fn Prospect.serves(self, state: State) -> Bool {
   @goal.has(state.position) and state.owed & ~@grants == 0
@@ -45,6 +48,7 @@ inline fn Prospect.absorb(edit self, other: Prospect) {
   @goal.merge(other.goal)
   @grants |= other.grants
   @ways = @ways.saturating_add(other.ways)
+  @danced &= other.danced
 }
 
 // The prospects have every state from which the dance can be completed at this stop.
@@ -161,9 +165,14 @@ simd fn predecessors(
     }
 
     call = agenda.calls[index]
-    earlier = after.before(agenda, call) else continue
-    Prospect { goal, grants, .. } = earlier
-    merit = beam.merit_of(after.ways, odds.guess(goal.lanes, ~grants), mix(luck, u64(index)))
+    var earlier = after.before(agenda, call) else continue
+    match odds.keys.after(after.danced, call) {
+      some(danced) => earlier.danced = danced
+      none => earlier.ways = 0
+    }
+
+    Prospect { goal, grants, ways, danced } = earlier
+    merit = beam.merit_of(ways, odds.guess(goal.lanes, ~grants, danced), mix(luck, u64(index)))
     if bar is some(least) and merit <= least { continue }
     found.push(Candidate {
       key: (lineup_of(goal.lanes), goal.shape, grants),
@@ -202,7 +211,7 @@ pub inline fn Prospect.before(self, agenda: Agenda, call: Call) -> Prospect? {
     same_dancers_meet(agenda.meetings, call.pairs, goal.lanes, state.position.lanes)
   }
 
-  Prospect { goal, grants: @grants | agenda.granted_by(call, goal.lanes), ways: @ways }
+  Prospect { ..self, goal, grants: @grants | agenda.granted_by(call, goal.lanes) }
 }
 
 // One stop's prospects, for looking up. A lineup that has more than `room` has the rest merged.

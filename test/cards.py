@@ -86,12 +86,13 @@ def check_card(book, card):
             phrase += 1
             assert lines.pop(0) == f"Phrase {phrase}", step
 
-        heading = re.fullmatch(r"Beats (\d+)-(\d+): (.*?)(?: \(from (.*)\))?", lines[0])
-        first, last, name, formation = heading.groups()
+        heading = re.fullmatch(r"(Beats? [\d-]+): (.*?)(?: \(from (.*)\))?", lines[0])
+        span, name, formation = heading.groups()
         figure = book["figure " + name]
         beats = int(items(figure, "beats")[0])
-        assert (int(first), int(last)) == (beat + 1, beat + beats), step
-        danced.append((first, name))
+        first, last = beat + 1, beat + beats
+        assert span == (f"Beat {first}" if beats == 1 else f"Beats {first}-{last}"), step
+        danced.append((str(first), name))
         beat += beats
         assert beat <= phrase_ends[phrase - 1], step
 
