@@ -22,6 +22,19 @@ def with_short_figure(short, long):
     )
 
 
+def with_leaders(man, woman, place=0):
+    """Adds a figure that needs these two in this place, counted from the top."""
+    rows = [
+        " ".join((who if column == place else "*") + arrow for column in range(8))
+        for who, arrow in ((man, "v"), (woman, "^"))
+    ]
+    return (
+        BOOK
+        + entry("formation leaders in place", *rows)
+        + entry("figure Lead a circle", "beats 8", "from leaders in place", *IN_PLACE)
+    )
+
+
 def expect_cards(book, wishes):
     """Each of the first five seeds gives cards, with the default room."""
     for seed in range(1, 6):

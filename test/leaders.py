@@ -1,0 +1,25 @@
+#!/usr/bin/env python3
+"""Wishes for a figure that certain dancers have to lead, and dances each card."""
+from sixty import expect_cards, expect_one_dance, with_leaders
+
+FIVES = with_leaders("5", "5")
+WISHES = ["include Lead a circle", "no repeats"]
+
+expect_one_dance(FIVES, WISHES + [
+    "at 1 Change on the sides, top half",
+    "at 5 Cross over, all",
+    "at 9 Change on the sides, bottom half",
+    "at 13 Half star, all",
+    "at 17 Tops gallop to the bottom",
+    "at 25 Circle one place, all",
+    "at 29 First corners cross, all",
+    "at 33 Half star, inside couples",
+    "at 37 Change on the sides, ends",
+    "at 41 Lead a circle",
+    "at 49 Cross over, inside couples",
+    "at 53 Half star, ends",
+    "at 57 Change on the sides, inside couples",
+    "at 61 Change on the sides, all",
+])
+expect_cards(FIVES, WISHES)
+expect_cards(FIVES, WISHES[:1])
