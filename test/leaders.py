@@ -1,6 +1,6 @@
 #!/usr/bin/env python3
 """Wishes for a figure that certain dancers have to lead, and dances each card."""
-from sixty import expect_cards, expect_one_dance, with_leaders
+from sixty import expect_cards, expect_many, expect_one_dance, with_leaders
 
 FIVES = with_leaders("5", "5")
 WISHES = ["include Lead a circle", "no repeats"]
@@ -23,3 +23,11 @@ expect_one_dance(FIVES, WISHES + [
 ])
 expect_cards(FIVES, WISHES)
 expect_cards(FIVES, WISHES[:1])
+
+# So it is for any couple or dancer who's needed four places from home, whether the figure is wished
+# for anywhere or on one beat.
+for man, woman, place in [
+    ("5", "5", 0), ("5M", "5W", 0), ("5M", "*", 0), ("*", "6M", 1), ("7", "7", 2), ("8", "8", 3),
+]:
+    for wish in ("include Lead a circle", "at 25 Lead a circle"):
+        expect_many(with_leaders(man, woman, place), [wish, "no repeats"])
