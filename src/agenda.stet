@@ -40,6 +40,7 @@ pub data Agenda {
   opening: State,
   finish: Goal,
   stops: List<Stop>,
+  dancer_count: Size,
   figure_count: Size,  // in the whole book
   calls: List<Call>,
   placings: List<Placing>,
@@ -162,6 +163,7 @@ pub fn Agenda.of(book: Book, wishes: [Wished]) -> Agenda {
     },
     finish: made.finish,
     stops,
+    dancer_count: book.dancers.size,
     figure_count: book.figures.size,
     calls: calls_for(made.shuffles, book, wishes),
     placings: placings_in(wishes, book),

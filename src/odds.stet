@@ -1,11 +1,12 @@
 // Guesses how well placed a set is to reach one end of the dance, and to grant the wishes on its
 // way. It follows one or two dancers at a time through every run of figures that fills the music,
-// leaving aside formations, waits, and repeats of all but a few key figures. The guesses only
-// choose what's kept when room runs out, so a bad one can't make an answer wrong.
+// leaving aside facings, waits, and repeats of all but a few key figures. The guesses only choose
+// what's kept when room runs out, so a bad one can't make an answer wrong.
 import parallel
 import ./agenda { Agenda, Call, WishSet }
 import ./key_figures { KeySet, Keys, max_keys }
 import ./position { Row, dancer_bits, lane_count }
+import ./welcome { Welcome }
 
 // Further than this many stops from the end, the guesses stay the same. It covers any 64 beats.
 const horizon = 65
@@ -25,9 +26,9 @@ type Grid = [[F64; lane_count]; lane_count]
 
 const zeros: Grid = [[0.0; lane_count]; lane_count]
 
-// A figure that takes the set toward the end. `lanes` has where each lane's dancer then is, and
-// `left` is how many stops from the end that is.
-type Leg { call: read Call, lanes: Row, left: Size }
+// A figure that takes the set toward the end. `welcome` has who may set out from each lane, `lanes`
+// has where they then are, and `left` is how many stops from the end that is.
+type Leg { call: read Call, welcome: Welcome, lanes: Row, left: Size }
 
 // A wish, and the dancers whom it depends on. One to include a figure follows just any dancer.
 type Aim { wishes: WishSet, a: Size, b: Size }
@@ -65,10 +66,12 @@ fn keys_that_fit(numbers: Size, room: Size) -> Size {
   count
 }
 
-// The figures that are wished for are key, as far as there's room.
+// The figures that are wished for are key, as far as there's room. The choosiest come first.
 fn wished_keys(agenda: Agenda, limit: Size) -> Keys {
   var keys = Keys.new(agenda.opening.used.is_empty())
-  for call in agenda.calls.filter(call => call.grants != 0).first_items(limit) { keys.add(call) }
+  var wished = agenda.calls.filter(call => call.grants != 0)
+  wished.sort_by(call => welcome_for(call, :finish, agenda).sum(dancers => dancers.count_ones()))
+  for call in wished.first_items(limit) { keys.add(call) }
   keys
 }
 
@@ -104,11 +107,27 @@ fn legs_from(left: Size, end: End, agenda: Agenda) -> List<Leg> {
     for index in agenda.calls_from(min(stop, link.stop), link.beats) {
       call = agenda.calls[index]
       lanes = if end is :finish { call.shuffle.target } else { call.shuffle.source }
-      legs.push(Leg { call, lanes, left: left - (stop - link.stop).abs() })
+      legs.push(Leg {
+        call,
+        welcome: welcome_for(call, end, agenda),
+        lanes,
+        left: left - (stop - link.stop).abs(),
+      })
     }
   }
 
   legs
+}
+
+// Only a figure that has to be danced is taken to care who stands where. Otherwise a set in proper
+// lines would be credited with their figures once for each dancer, and so far too often.
+fn welcome_for(call: Call, end: End, agenda: Agenda) -> Welcome {
+  is_placed = agenda.placings.any(placing => placing.figure == call.shuffle.figure)
+  if call.grants == 0 and not is_placed { return welcome.anyone }
+  match end {
+    :finish => welcome.before(call.shuffle, agenda.dancer_count)
+    :opening => welcome.after(call.shuffle, agenda.dancer_count)
+  }
 }
 
 fn aims_of(agenda: Agenda) -> List<Aim> {
@@ -155,7 +174,9 @@ fn odds_of_homes(legs: [List<Leg>], homes: Row, keys: Keys) -> List<Odds> {
 fn Homes.add(edit self, leg: Leg, rest: Homes) {
   @runs += rest.runs
   for id in 0..lane_count {
-    for k in 0..lane_count { @by_dancer[id][k] += rest.by_dancer[id][leg.lanes[k]] }
+    for k in 0..lane_count {
+      if (leg.welcome[k] >> id) & 1 == 1 { @by_dancer[id][k] += rest.by_dancer[id][leg.lanes[k]] }
+    }
   }
 }
 

@@ -50,6 +50,20 @@ test "long music takes no more guesses, and they don't overflow" {
   expect 0.1 < forecast.at(5000).guess(made.opening.position.lanes, 1, 0) <= 1.0
 }
 
+// After Top and after Bottom the set is as near home, but only Top leaves 2W at the top.
+test "a set is far less likely if it can't give a wished-for figure its leader" {
+  lead = "formation twos\n  2 * *\nfigure Lead\n  beats 1\n  from twos\n  A B C => A B C"
+  text = "{line_of_three.replace("music 1 1", "music 3")}\n{lead}"
+  sample = book_of(with_wishes(text, each("include Lead", "at 2 Lead")))
+  made = Agenda.of(sample.value, sample.wishes)
+  odds = Forecast.toward(each(End.all), made, plenty_of_room).at(2)
+  guesses = made.calls.map(call => {
+    odds.guess(call.shuffle.apply(made.opening.position).lanes, made.opening.owed, 0)
+  })
+
+  expect guesses[0] > 100.0 * guesses[1]
+}
+
 // Returns the agenda of one dancer, who has figures of 1, 2 and 3 beats for a phrase of 4.
 fn solo(wishes: Str) -> Agenda {
   var text = "music 4\nopening\n  1W^\nfinish\n  1W\n"
