@@ -35,6 +35,13 @@ def with_leaders(man, woman, place=0):
     )
 
 
+def with_progression(places):
+    """Each couple ends this many places further up, and those at the top go to the bottom."""
+    order = [(column + places) % 8 + 1 for column in range(8)]
+    rows = [" ".join(f"{couple}{role}" for couple in order) for role in ("Mv", "W^")]
+    return re.sub(r"finish\n.*\n.*\n", entry("finish", *rows), BOOK)
+
+
 def expect_cards(book, wishes):
     """Each of the first five seeds gives cards, with the default room."""
     for seed in range(1, 6):
