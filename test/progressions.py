@@ -1,6 +1,6 @@
 #!/usr/bin/env python3
 """Wishes for no repeats with other progressions, and dances each card."""
-from sixty import expect_cards, expect_one_dance, with_progression
+from sixty import expect_cards, expect_many, expect_one_dance, with_progression
 
 expect_one_dance(with_progression(2), [
     "no repeats",
@@ -20,3 +20,8 @@ expect_one_dance(with_progression(2), [
     "at 57 Tops gallop to the bottom",
 ])
 expect_cards(with_progression(2), ["no repeats"])
+
+# So it is however far the couples progress, up or down, and with another wish.
+for places in range(8):
+    for wishes in (["no repeats"], ["no repeats", "meet 1M 4W"]):
+        expect_many(with_progression(places), wishes, room=16_000_000)

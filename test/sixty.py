@@ -52,8 +52,8 @@ def expect_one_dance(book, wishes):
     assert check(book + entry("wishes", *wishes), 1) == "Found 1 dance.\n"
 
 
-def expect_many(book, wishes):
-    """Thousands of dances grant these, and a quarter of the default room finds a thousand."""
-    headline = check(book + entry("wishes", *wishes), 3, "--positions", "4000000")
+def expect_many(book, wishes, room=4_000_000):
+    """Thousands of dances grant these, and a thousand are found. The default room is 16 million."""
+    headline = check(book + entry("wishes", *wishes), 3, "--positions", str(room))
     found = int(re.match(r"Found ([\d,]+)", headline)[1].replace(",", ""))
     assert found >= 1000, (book.removeprefix(BOOK), wishes, headline)
