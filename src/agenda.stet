@@ -2,7 +2,7 @@
 // begin where. The other wishes depend on what has been danced, so the search keeps track of that.
 part proofs/agenda
 
-import ./book { Beats, Book, Figure, Wish, Wished, keep_apart, max_wishes }
+import ./book { Beats, Book, DancerId, Figure, Wish, Wished, keep_apart, max_wishes }
 import ./goals { Goal }
 import ./plan { Plan, has_slots }
 import ./position { Position, Row, dancer_bits, have_same_dancers, lane_count }
@@ -15,6 +15,9 @@ import ./shuffle { Shuffle }
 pub type WishSet = u64
 
 pub type Lane = u8 where it < lane_count
+
+// Two dancers who are expected to travel together, or one who's left over, twice.
+pub type Couple = (DancerId, DancerId)
 
 // It has the wishes for each two dancers to meet.
 pub type Meetings = [[WishSet; lane_count]; lane_count]
@@ -41,6 +44,7 @@ pub data Agenda {
   finish: Goal,
   stops: List<Stop>,
   dancer_count: Size,
+  couples: List<Couple>,
   figure_count: Size,  // in the whole book
   calls: List<Call>,
   placings: List<Placing>,
@@ -164,6 +168,7 @@ pub fn Agenda.of(book: Book, wishes: [Wished]) -> Agenda {
     finish: made.finish,
     stops,
     dancer_count: book.dancers.size,
+    couples: couples_in(book),
     figure_count: book.figures.size,
     calls: calls_for(made.shuffles, book, wishes),
     placings: placings_in(wishes, book),
@@ -172,6 +177,12 @@ pub fn Agenda.of(book: Book, wishes: [Wished]) -> Agenda {
 
   proof every_dance_has_steps(book, wishes, made, agenda)
   agenda
+}
+
+// A name begins with its couple's number, so sorting brings partners together.
+fn couples_in(book: Book) -> List<Couple> {
+  ids = List.filled_by(book.dancers.size, id => DancerId(id))
+  ids.sorted_by(id => book.dancers[id].name[..]).chunks(2).map(two => (two[0], two[two.size - 1]))
 }
 
 fn first_owed(wishes: [Wished]) -> WishSet {

@@ -46,3 +46,9 @@ test "a figure that has been danced is only refused if there are to be no repeat
   later = State { ..made.opening, used: made.opening.used_after(made.calls[0]) }
   expect later.allows(made.calls[0]) == is_allowed and later.allows(made.calls[1])
 }
+
+test "partners make a couple, wherever they open" {
+  names = "10W^ 1M^ 2W^ 1W^ 10M^"
+  sample = book_of("music 1\nopening\n  {names}\nfinish\n  {names}")
+  expect couples_in(sample.value) == [(4, 0), (1, 3), (2, 2)]
+}

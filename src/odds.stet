@@ -1,9 +1,9 @@
 // Guesses how well placed a set is to reach one end of the dance, and to grant the wishes on its
-// way. It follows one or two dancers at a time through every run of figures that fills the music,
+// way. It follows two dancers at a time through every run of figures that fills the music,
 // leaving aside facings, waits, and repeats of all but a few key figures. The guesses only choose
 // what's kept when room runs out, so a bad one can't make an answer wrong.
 import parallel
-import ./agenda { Agenda, Call, WishSet }
+import ./agenda { Agenda, Call, Couple, WishSet }
 import ./key_figures { KeySet, Keys, max_keys }
 import ./position { Row, dancer_bits, lane_count }
 import ./welcome { Welcome }
@@ -14,8 +14,8 @@ const horizon = 65
 // A forecast may hold this many numbers for each state that its hunt has room for.
 const numbers_per_state = 2
 
-// Dancers travel together, so their chances of getting home count as this many separate ones.
-const separate_dancers = 10.0
+// Couples travel together, so eight of their chances of getting home count as five separate ones.
+const couple_weight = 5.0 / 8.0
 
 // No chance is taken to be lower, so that what looks hopeless can still be ranked.
 const least_chance = 1e-12
@@ -36,9 +36,9 @@ type Aim { wishes: WishSet, a: Size, b: Size }
 // The chance of granting it, by the lanes of its two dancers.
 type Chances { aim: Aim, by_lanes: Grid }
 
-// The runs from one stop to the end, and those that take each dancer home, by lane. They're first
-// counted, and then turned into chances.
-type Homes { runs: F64, by_dancer: Grid }
+// The runs from one stop to the end, and those that take each couple home, by its two lanes.
+// They're first counted, and then turned into chances.
+type Homes { runs: F64, by_couple: List<(Couple, Grid)> }
 
 // The guesses for one stop. `homes` is by the key figures that have been danced, and `wishes` has
 // those that no key figure grants.
@@ -50,8 +50,9 @@ pub type Forecast { by_distance: List<Odds> }
 pub fn Forecast.toward(end: End, agenda: Agenda, room: Size) -> Forecast {
   legs = List.filled_by(min(agenda.stops.size, horizon), left => legs_from(left, end, agenda))
   homes = lanes_of(if end is :finish { agenda.finish.lanes } else { agenda.opening.position.lanes })
-  keys = wished_keys(agenda, keys_that_fit(legs.size * lane_count * lane_count, room))
-  var by_distance = odds_of_homes(legs, homes, keys)
+  key_limit = keys_that_fit(legs.size * agenda.couples.size * lane_count * lane_count, room)
+  keys = wished_keys(agenda, key_limit)
+  var by_distance = odds_of_homes(legs, agenda.couples, homes, keys)
 
   aims = aims_of(agenda).filter(aim => aim.wishes & keys.owed_after(0) == 0)
   by_aim = parallel.map(aims, aim => chances_of(aim, end, legs, homes))
@@ -83,7 +84,7 @@ pub inline fn Odds.guess(self, lanes: Row, owed: WishSet, danced: KeySet) -> F64
   lane_of = lanes_of(lanes)
   homes = @homes[danced]
   var chance = homes.runs
-  for id in 0..lane_count { chance *= homes.by_dancer[id][lane_of[id]] }
+  for ((a, b), grid) in homes.by_couple { chance *= grid[lane_of[a]][lane_of[b]] }
   for own in @wishes {
     if own.aim.wishes & owed != 0 {
       chance *= own.by_lanes[lane_of[own.aim.a]][lane_of[own.aim.b]]
@@ -120,7 +121,7 @@ fn legs_from(left: Size, end: End, agenda: Agenda) -> List<Leg> {
 }
 
 // Only a figure that has to be danced is taken to care who stands where. Otherwise a set in proper
-// lines would be credited with their figures once for each dancer, and so far too often.
+// lines would be credited with their figures once for each couple, and so far too often.
 fn welcome_for(call: Call, end: End, agenda: Agenda) -> Welcome {
   is_placed = agenda.placings.any(placing => placing.figure == call.shuffle.figure)
   if call.grants == 0 and not is_placed { return welcome.anyone }
@@ -140,15 +141,15 @@ fn aims_of(agenda: Agenda) -> List<Aim> {
 }
 
 // It counts only the runs that have each key figure as often as the wishes allow.
-fn odds_of_homes(legs: [List<Leg>], homes: Row, keys: Keys) -> List<Odds> {
+fn odds_of_homes(legs: [List<Leg>], couples: [Couple], homes: Row, keys: Keys) -> List<Odds> {
   key_sets = List.filled_by(1 << keys.count(), danced => KeySet(danced))
   var by_distance = List<Odds>()
   for left, own in legs {
     counts = parallel.map(key_sets, danced => {
-      var sum = Homes { runs: 0.0, by_dancer: zeros }
+      var sum = Homes { runs: 0.0, by_couple: couples.map(couple => (couple, zeros)) }
       if left == 0 and keys.owed_after(danced) == 0 {
         sum.runs = 1.0
-        for id in 0..lane_count { sum.by_dancer[id][homes[id]] = 1.0 }
+        for edit ((a, b), grid) in sum.by_couple { grid[homes[a]][homes[b]] = 1.0 }
       }
 
       for leg in own {
@@ -173,9 +174,13 @@ fn odds_of_homes(legs: [List<Leg>], homes: Row, keys: Keys) -> List<Odds> {
 // Counts the runs that begin with this leg, and go on as one of the rest.
 fn Homes.add(edit self, leg: Leg, rest: Homes) {
   @runs += rest.runs
-  for id in 0..lane_count {
-    for k in 0..lane_count {
-      if (leg.welcome[k] >> id) & 1 == 1 { @by_dancer[id][k] += rest.by_dancer[id][leg.lanes[k]] }
+  for n, ((a, b), later) in rest.by_couple {
+    edit grid = @by_couple[n].1
+    for i in 0..lane_count {
+      if (leg.welcome[i] >> a) & 1 == 0 { continue }
+      for j in 0..lane_count {
+        if (leg.welcome[j] >> b) & 1 == 1 { grid[i][j] += later[leg.lanes[i]][leg.lanes[j]] }
+      }
     }
   }
 }
@@ -183,9 +188,9 @@ fn Homes.add(edit self, leg: Leg, rest: Homes) {
 fn Homes.turn_into_chances(edit self, all_runs: F64) {
   runs = @runs
   @runs = chance_of(runs, all_runs)
-  for edit row in @by_dancer {
-    for edit count in row {
-      count = chance_of(count, runs).pow(separate_dancers / F64(lane_count))
+  for edit (_, grid) in @by_couple {
+    for edit row in grid {
+      for edit count in row { count = chance_of(count, runs).pow(couple_weight) }
     }
   }
 }

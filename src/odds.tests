@@ -50,6 +50,21 @@ test "long music takes no more guesses, and they don't overflow" {
   expect 0.1 < forecast.at(5000).guess(made.opening.position.lanes, 1, 0) <= 1.0
 }
 
+// Either figure would take one of the ones home from the far end, but neither takes them both.
+test "a set is far less likely if a couple can't get home together" {
+  names = "1M^ 1W^ 2M^ 2W^"
+  var text = "music 1\nopening\n  {names}\nfinish\n  {names}\n"
+  for n, after in ["C B A D", "A D C B"] {
+    text.add("figure Change {n}\n  beats 1\n  A B C D => {after}\n")
+  }
+
+  made = Agenda.of(book_of(text).value, [])
+  odds = Forecast.toward(each(End.all), made, plenty_of_room).at(1)
+  near = made.calls[0].shuffle.apply(made.opening.position)
+  far = made.calls[1].shuffle.apply(near)
+  expect odds.guess(near.lanes, 0, 0) > 100.0 * odds.guess(far.lanes, 0, 0)
+}
+
 // After Top and after Bottom the set is as near home, but only Top leaves 2W at the top.
 test "a set is far less likely if it can't give a wished-for figure its leader" {
   lead = "formation twos\n  2 * *\nfigure Lead\n  beats 1\n  from twos\n  A B C => A B C"
