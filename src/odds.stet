@@ -3,9 +3,10 @@
 // leaving aside facings, waits, and repeats of all but a few key figures. The guesses only choose
 // what's kept when room runs out, so a bad one can't make an answer wrong.
 import parallel
+import random
 import ./agenda { Agenda, Call, Couple, WishSet }
 import ./key_figures { KeySet, Keys, max_keys }
-import ./position { Row, dancer_bits, lane_count }
+import ./position { Row, dancer_bits, lane_count, shuffled }
 import ./welcome { Welcome }
 
 // Further than this many stops from the end, the guesses stay the same. It covers any 64 beats.
@@ -17,6 +18,9 @@ const numbers_per_state = 2
 // Couples travel together, so eight of their chances of getting home count as five separate ones.
 const couple_weight = 5.0 / 8.0
 
+// This many runs are drawn, to see which figure the guesses count on repeating.
+const trial_runs = 100
+
 // No chance is taken to be lower, so that what looks hopeless can still be ranked.
 const least_chance = 1e-12
 
@@ -26,9 +30,14 @@ type Grid = [[F64; lane_count]; lane_count]
 
 const zeros: Grid = [[0.0; lane_count]; lane_count]
 
-// A figure that takes the set toward the end. `welcome` has who may set out from each lane, `lanes`
-// has where they then are, and `left` is how many stops from the end that is.
-type Leg { call: read Call, welcome: Welcome, lanes: Row, left: Size }
+// A figure that takes the set toward the end.
+type Leg {
+  call: read Call,
+  index: Size,       // its position in the agenda's calls
+  welcome: Welcome,  // who may set out from each lane
+  lanes: Row,        // where each lane's dancer then is
+  left: Size,        // how many stops from the end that is
+}
 
 // A wish, and the dancers whom it depends on. One to include a figure follows just any dancer.
 type Aim { wishes: WishSet, a: Size, b: Size }
@@ -49,10 +58,16 @@ pub type Forecast { by_distance: List<Odds> }
 // Takes how many states the hunt has room for.
 pub fn Forecast.toward(end: End, agenda: Agenda, room: Size) -> Forecast {
   legs = List.filled_by(min(agenda.stops.size, horizon), left => legs_from(left, end, agenda))
-  homes = lanes_of(if end is :finish { agenda.finish.lanes } else { agenda.opening.position.lanes })
+  (first, last) = (agenda.opening.position.lanes, agenda.finish.lanes)
+  (start, homes) = if end is :finish { (first, lanes_of(last)) } else { (last, lanes_of(first)) }
   key_limit = keys_that_fit(legs.size * agenda.couples.size * lane_count * lane_count, room)
-  keys = wished_keys(agenda, key_limit)
+  var keys = wished_keys(agenda, key_limit)
   var by_distance = odds_of_homes(legs, agenda.couples, homes, keys)
+  while not keys.may_repeat and keys.count() < key_limit {
+    index = most_repeated(legs, by_distance, start) else break
+    keys.add(agenda.calls[index])
+    by_distance = odds_of_homes(legs, agenda.couples, homes, keys)
+  }
 
   aims = aims_of(agenda).filter(aim => aim.wishes & keys.owed_after(0) == 0)
   by_aim = parallel.map(aims, aim => chances_of(aim, end, legs, homes))
@@ -67,13 +82,37 @@ fn keys_that_fit(numbers: Size, room: Size) -> Size {
   count
 }
 
-// The figures that are wished for are key, as far as there's room. The choosiest come first.
+// The figures that are wished for are key, as far as there's room. The choosiest come first. With
+// no repeats, a third of the room is left for others.
 fn wished_keys(agenda: Agenda, limit: Size) -> Keys {
   var keys = Keys.new(agenda.opening.used.is_empty())
   var wished = agenda.calls.filter(call => call.grants != 0)
   wished.sort_by(call => welcome_for(call, :finish, agenda).sum(dancers => dancers.count_ones()))
-  for call in wished.first_items(limit) { keys.add(call) }
+  spare = if keys.may_repeat { 0 } else { limit / 3 }
+  for call in wished.first_items(limit - spare) { keys.add(call) }
   keys
+}
+
+// Draws runs from these lanes at the furthest stop, each as often as the guesses favor it. Returns
+// the call that they repeat most, if any.
+fn most_repeated(legs: [List<Leg>], by_distance: [Odds], start: Row) -> Size? {
+  var rng = random.new(1), repeats = Map<Size, Int>()
+  for _ in 0..trial_runs {
+    var left = legs.size - 1, lanes = copy start, danced: KeySet = 0, seen = Set<Size>()
+    while left > 0 {
+      steps = legs[left].filter_map(leg => {
+        then = try by_distance[left].keys.after(danced, leg.call)
+        (leg, shuffled(lanes, lanes_of(leg.lanes)), then)
+      })
+
+      weights = steps.map(((leg, after, then)) => by_distance[leg.left].guess(after, 0, then))
+      (leg, after, then) = steps[rng.weighted(weights) else break]
+      if not seen.add(leg.index) { repeats.increment(leg.index) }
+      (left, lanes, danced) = (leg.left, after, then)
+    }
+  }
+
+  repeats.entry_list().max_by(entry => entry.value)?.key
 }
 
 // Takes how many stops there are from here to the end.
@@ -110,6 +149,7 @@ fn legs_from(left: Size, end: End, agenda: Agenda) -> List<Leg> {
       lanes = if end is :finish { call.shuffle.target } else { call.shuffle.source }
       legs.push(Leg {
         call,
+        index,
         welcome: welcome_for(call, end, agenda),
         lanes,
         left: left - (stop - link.stop).abs(),

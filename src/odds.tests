@@ -100,9 +100,24 @@ test "a key figure is counted on just as often as the wishes allow" {
   expect odds.homes[0].runs == owing
 }
 
+// The finish is two places along. Circle twice would get there, and so would the two others.
+test "with no repeats, a figure that the guesses would count on twice becomes key" {
+  var text = "music 2\nopening\n  1W^ 2W^ 3W^\nfinish\n  3W 1W 2W\n"
+  for (name, after) in [("Circle", "B C A"), ("Top", "B A C"), ("Bottom", "A C B")] {
+    text.add("figure {name}\n  beats 1\n  A B C => {after}\n")
+  }
+
+  (wish, key_count) = each(("no repeats", 1), ("", 0))
+  sample = book_of(with_wishes(text, wish))
+  made = Agenda.of(sample.value, sample.wishes)
+  keys = Forecast.toward(each(End.all), made, plenty_of_room).at(0).keys
+  expect keys.count() == key_count and keys.after(0, made.calls[0]) == KeySet(key_count)
+}
+
 test "a forecast has only the key figures that it has room for" (room: u16) {
   made = solo("include Step 1; include Step 2; include Step 3")
   forecast = Forecast.toward(:finish, made, room)
-  numbers = forecast.by_distance.sum(odds => odds.homes.size) * lane_count * lane_count
+  grids = forecast.by_distance.sum(odds => odds.homes.sum(own => own.by_couple.size))
+  numbers = grids * lane_count * lane_count
   expect forecast.at(0).keys.count() == 0 or numbers <= Int(room) * numbers_per_state
 }

@@ -56,4 +56,4 @@ def expect_many(book, wishes, room=4_000_000):
     """Thousands of dances grant these, and a thousand are found. The default room is 16 million."""
     headline = check(book + entry("wishes", *wishes), 3, "--positions", str(room))
     found = int(re.match(r"Found ([\d,]+)", headline)[1].replace(",", ""))
-    assert found >= 1000, (book.removeprefix(BOOK), wishes, headline)
+    assert found >= 1000, (set(book.splitlines()) - set(BOOK.splitlines()), wishes, headline)
