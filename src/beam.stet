@@ -130,7 +130,8 @@ pub fn Beam.finish(take self) -> (List<(V.Id, V)>, Bool) {
 pub fn batch_size(figure_count: Size) -> Size { batch_work.ceil_div(figure_count + 1) }
 
 // Takes the ways to reach a candidate, and a guess at its chance of being part of a dance. With
-// `luck` at random, how likely it is to be kept goes up with both.
+// `luck` at random, how likely it is to be kept goes up with both. The root lets them count for
+// more than luck does.
 pub inline fn merit_of(ways: u64, chance: F64, luck: u64) -> F64 {
-  F64(ways) * chance / F64(luck | 1)
+  F64(ways) * chance / F64(luck | 1).sqrt()
 }

@@ -5,10 +5,11 @@ import pathlib
 import re
 import subprocess
 
-from books import books
+from books import book as random_book, books
 from cards import check
 
 BOOKS = books()
+BOOKS["short phrases"] = random_book(8, 100, 32, 2, 173).replace("16 16 16 16", "8 8 8 8 8 8 8 8")
 BOOKS["sixty"] = pathlib.Path(__file__).with_name("sixty-figures.dance").read_text()
 
 
@@ -60,6 +61,16 @@ RARE = [
 for book, wishes in RARE:
     headline = check(with_wishes(book, wishes), 20, "--positions", "4000000")
     assert count_in(headline) >= 1000, (book, headline)
+
+# These need the default room.
+assert 1000 <= count_in(check(with_wishes("short phrases", [
+    "no repeats",
+    "include Circle left one place, all but the bottom four, in 4 from facing across",
+    "at 1 Neighbors cross, inside couples, in 4 from facing across",
+    "omit Circle left one place, all but the top four, in 4 from proper lines",
+    "meet 7W 1W",
+    "meet 3M 1W",
+]), 20))
 
 
 def blamed(book, wishes):
