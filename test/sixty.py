@@ -42,9 +42,9 @@ def with_progression(places):
     return re.sub(r"finish\n.*\n.*\n", entry("finish", *rows), BOOK)
 
 
-def expect_cards(book, wishes):
-    """Each of the first five seeds gives cards, with the default room."""
-    for seed in range(1, 6):
+def expect_cards(book, wishes, seeds=(1, 2, 3, 4, 5)):
+    """Each of these seeds gives cards, with the default room."""
+    for seed in seeds:
         check(book + entry("wishes", *wishes), 3, "--seed", str(seed))
 
 

@@ -1,0 +1,48 @@
+#!/usr/bin/env python3
+"""Wishes for figures that would need another to be danced twice, along with no repeats."""
+import os
+import subprocess
+
+from sixty import BOOK, entry, expect_cards, expect_one_dance
+
+ACROSS = ("Av Bv Cv Dv Ev Fv Gv Hv", "J^ K^ L^ M^ N^ P^ Q^ R^")
+NEIGHBORS = ("A> B< C> D< E> F< G> H<", "J> K< L> M< N> P< Q> R<")
+
+
+def figure(name, beats, before, after):
+    rows = (f"{old} => {new}" for old, new in zip(before, after))
+    return entry(f"figure {name}", f"beats {beats}", *rows)
+
+
+def expect_last_wish_blamed(book, wishes, *options):
+    text = book + entry("wishes", *wishes)
+    command = [os.environ["PROGRAM"], "-", *options]
+    run = subprocess.run(command, input=text, capture_output=True, text=True)
+    message = f"setdance: -:{len(text.splitlines())}: no dance fits this wish and those above it\n"
+    assert (run.returncode, run.stdout, run.stderr) == (1, "", message), (wishes, run.stderr)
+
+
+ONE_LEAD_IN = (
+    BOOK
+    + figure("Turn to your neighbor", 4, ACROSS, NEIGHBORS)
+    + figure("Swing your neighbor", 8, NEIGHBORS, ACROSS)
+    + figure("Gypsy your neighbor", 8, NEIGHBORS, ACROSS)
+)
+TWO_LEAD_INS = ONE_LEAD_IN + figure("Set and face your neighbor", 4, ACROSS, NEIGHBORS)
+WISHES = ["include Swing your neighbor", "include Gypsy your neighbor", "no repeats"]
+
+expect_last_wish_blamed(ONE_LEAD_IN, WISHES)
+expect_cards(TWO_LEAD_INS, WISHES, seeds=[1])
+expect_one_dance(TWO_LEAD_INS, WISHES + [
+    "at 1 First corners cross, all",
+    "at 5 Circle one place, all",
+    "at 9 Tops gallop to the bottom",
+    "at 17 Half star, all",
+    "at 21 Set and face your neighbor",
+    "at 25 Gypsy your neighbor",
+    "at 33 Change on the sides, all",
+    "at 37 Turn to your neighbor",
+    "at 41 Swing your neighbor",
+    "at 49 Back to back with neighbor, all",
+    "at 57 Right hands across, inside couples",
+])
