@@ -46,3 +46,22 @@ expect_one_dance(TWO_LEAD_INS, WISHES + [
     "at 49 Back to back with neighbor, all",
     "at 57 Right hands across, inside couples",
 ])
+
+# So it is whatever the figure is needed for, whichever wish comes last, and among other wishes.
+ONE_WAY_OUT = (
+    BOOK
+    + figure("Swing your neighbor", 8, ACROSS, NEIGHBORS)
+    + figure("Gypsy your neighbor", 8, ACROSS, NEIGHBORS)
+    + figure("Turn back", 4, NEIGHBORS, ACROSS)
+)
+ONE_WAY_TO_FILL_A_PHRASE = (
+    BOOK
+    + figure("Swing your neighbor", 14, ACROSS, ACROSS)
+    + figure("Gypsy your neighbor", 14, ACROSS, ACROSS)
+    + figure("Balance", 2, ACROSS, ACROSS)
+)
+OTHERS = ["include Half star, all", "meet 1M 2W", "omit Cast off, all"]
+
+for book in (ONE_LEAD_IN, ONE_WAY_OUT, ONE_WAY_TO_FILL_A_PHRASE):
+    for wishes in (WISHES, WISHES[::-1], OTHERS + ["at 17 Swing your neighbor"] + WISHES[1:]):
+        expect_last_wish_blamed(book, wishes, "--positions", "2000000")
