@@ -1,11 +1,11 @@
 // Finds wishes that can't all be granted, whoever stands where. That takes very little room, so it
 // settles most contradictions even in a book that's too large to be searched in full.
-part proofs/clash
+part clash_repeats, proofs/clash, proofs/clash_repeats
 
-import ./agenda { Agenda, Call, Lane, Meetings, State, WishSet, met_by }
+import ./agenda { Agenda, Call, Lane, Meetings, State, WishSet, has_figure, met_by, with_figure }
 import ./book { Book, Figure, Wished }
 import ./goals { Goal }
-import ./position { Position, Row, facing_bits, lane_count }
+import ./position { Position, Row, ShapeId, facing_bits, lane_count }
 import ./prospects { Outlook, Prospect, any_serves, may_lead }
 import ./rules { beats_of }
 import ./shuffle { Gate, Shuffle }

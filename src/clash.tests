@@ -49,4 +49,32 @@ test "wishes that a dance grants never clash" (seed: Int, room: u8) {
   if granting_dances(sample, sample.wishes).is_empty() { return }
   expect not overrun_music(sample, sample.wishes)
   expect not leave_no_run(Agenda.of(sample, sample.wishes), room % 4)
+  expect not force_a_repeat(Agenda.of(sample, sample.wishes), plenty_of_room)
+}
+
+const plenty_of_room = 1_000_000
+
+// The dancer has to step aside before each bow, and the bow brings her back.
+fn bowing(wishes: Str, lead_ins: Int) -> Agenda {
+  var text = "music 6\nopening\n  1W^ .\nfinish\n  1W .\n"
+  for n in 0..6 { text.add("figure Clap {n}\n  beats 1\n  A . => A .\n") }
+  for n in 0..3 { text.add("figure Bow {n}\n  beats 1\n  . A => A .\n") }
+  for n in 0..lead_ins { text.add("figure Step aside {n}\n  beats 1\n  A . => . A\n") }
+  sample = book_of(with_wishes(text, wishes))
+  Agenda.of(sample.value, sample.wishes)
+}
+
+test "two figures force a repeat only if they have one lead-in, and there's room to tell" {
+  wishes = "include Bow 0; include Bow 1"
+  expect force_a_repeat(bowing("{wishes}; no repeats", 1), plenty_of_room)
+  expect not force_a_repeat(bowing("{wishes}; no repeats", 2), plenty_of_room)
+  expect not force_a_repeat(bowing(wishes, 1), plenty_of_room)
+  expect not force_a_repeat(bowing("{wishes}; no repeats", 1), 0)
+}
+
+test "no repeat is forced if some dance does without" (seed: Int) {
+  var sample = random_wishing_book(seed)
+  sample.wishes = sample.wishes.first_items(1) + [Wished { wish: :no_repeats, line: 2 }]
+  if granting_dances(sample, sample.wishes).is_empty() { return }
+  expect not force_a_repeat(Agenda.of(sample, sample.wishes), plenty_of_room)
 }

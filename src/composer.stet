@@ -97,7 +97,9 @@ fn Pool.hunt(book: Book, wishes: [Wished], size: Size, request: Request) -> Pool
 
   agenda = Agenda.of(book, wishes)
   room = hunt.room_for(agenda, request.room)
-  if clash.overrun_music(book, wishes) or clash.leave_no_run(agenda, room / agenda.stops.size) {
+  if clash.overrun_music(book, wishes)
+      or clash.leave_no_run(agenda, room / agenda.stops.size)
+      or clash.force_a_repeat(agenda, room) {
     return Pool { dances: [], found: 0, is_cut_short: false }
   }
 
