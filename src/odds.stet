@@ -9,8 +9,12 @@ import ./key_figures { KeySet, Keys, max_keys }
 import ./position { Row, dancer_bits, lane_count, shuffled }
 import ./welcome { Welcome }
 
-// Further than this many stops from the end, the guesses stay the same. It covers any 64 beats.
-const horizon = 65
+// Music with up to this many stops, as any 64 beats have, gets a guess for each of them.
+const max_foreseen = 65
+
+// In longer music, the guesses stay the same further than this many stops from the end. That keeps
+// the set within reach of home, which those from much further away wouldn't.
+const horizon = 32
 
 // A forecast may hold this many numbers for each state that its hunt has room for.
 const numbers_per_state = 2
@@ -57,7 +61,8 @@ pub type Forecast { by_distance: List<Odds> }
 
 // Takes how many states the hunt has room for.
 pub fn Forecast.toward(end: End, agenda: Agenda, room: Size) -> Forecast {
-  legs = List.filled_by(min(agenda.stops.size, horizon), left => legs_from(left, end, agenda))
+  foreseen = if agenda.stops.size <= max_foreseen { agenda.stops.size } else { horizon }
+  legs = List.filled_by(foreseen, left => legs_from(left, end, agenda))
   (first, last) = (agenda.opening.position.lanes, agenda.finish.lanes)
   (start, homes) = if end is :finish { (first, lanes_of(last)) } else { (last, lanes_of(first)) }
   key_limit = keys_that_fit(legs.size * agenda.couples.size * lane_count * lane_count, room)
@@ -116,7 +121,7 @@ fn most_repeated(legs: [List<Leg>], by_distance: [Odds], start: Row) -> Size? {
 }
 
 // Takes how many stops there are from here to the end.
-pub fn Forecast.at(self, left: Size) -> read Odds { @by_distance[min(left, horizon - 1)] }
+pub fn Forecast.at(self, left: Size) -> read Odds { @by_distance[min(left, @by_distance.size - 1)] }
 
 // Only compare guesses for the same stop.
 pub inline fn Odds.guess(self, lanes: Row, owed: WishSet, danced: KeySet) -> F64 {

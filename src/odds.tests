@@ -46,8 +46,9 @@ test "long music takes no more guesses, and they don't overflow" {
   forecast = Forecast.toward(:finish, made, plenty_of_room)
   expect forecast.by_distance.size == horizon
 
-  // The furthest guesses are for an even number of swaps.
-  expect 0.1 < forecast.at(5000).guess(made.opening.position.lanes, 1, 0) <= 1.0
+  // The furthest guesses are for an odd number of swaps.
+  swapped = made.calls[0].shuffle.apply(made.opening.position)
+  expect 0.1 < forecast.at(5000).guess(swapped.lanes, 1, 0) <= 1.0
 }
 
 // Either figure would take one of the ones home from the far end, but neither takes them both.

@@ -6,7 +6,7 @@ import re
 import subprocess
 
 from books import book as random_book, books
-from cards import check
+from cards import EXAMPLES, check
 
 BOOKS = books()
 BOOKS["short phrases"] = random_book(8, 100, 32, 2, 173).replace("16 16 16 16", "8 8 8 8 8 8 8 8")
@@ -71,6 +71,11 @@ assert 1000 <= count_in(check(with_wishes("short phrases", [
     "meet 7W 1W",
     "meet 3M 1W",
 ]), 20))
+
+# Very long music leaves each stop little room, so the set mustn't stray far from home.
+BOOKS["long"] = (EXAMPLES / "eight-couples.dance").read_text().replace("music", "music" + " 16" * 1000)
+for seed in "123":
+    check(with_wishes("long", ["meet 1M 2M"]), 1, "--seed", seed, "--positions", "4000000")
 
 
 def blamed(book, wishes):
