@@ -1,9 +1,7 @@
 # Notes
 
 ## Open questions about the spec
-- **Should a swap be listed if calling it would break the idle limit or a wish?** It's taken not to
-  be, since the card with that swap is a dance that I'm offered, and so rules 4 and 7 hold for it.
-  The alternative is to list every figure with the same beats, start and end, perhaps with a warning.
+None.
 
 ## Rules that must always hold
 1. Every figure starts from a formation it allows.
@@ -40,14 +38,22 @@
   Very long music may run out before any dance is found.
 - With wishes, books like the three-couple example are always counted in full, and so is a dance
   that's placed figure by figure, in any book.
-- With a whole book and half a dozen mixed wishes, cards come within ten seconds if thousands of
-  dances grant them, however rare those are.
+- In a book that's too large to search in full, a rare dance or a contradiction may be missed, even
+  if thousands of dances grant my wishes. It then exits with 3, and README.md says what to try next.
+- In the sixty-figure book, with the default room and each of the seeds 1 to 5, these give cards
+  within ten seconds: a figure that the fives lead, with or without `no repeats`; a double
+  progression with `no repeats`; and a figure of 2 beats with `no repeats`, where one of 14 fills
+  its phrase.
 - Wishes that contradict each other, or a figure that's placed over a phrase's end, aren't mistakes
-  in the file. They leave no dance, and so exit with 1. In a book that can't be searched in full,
-  wishes that are only impossible because of who stands where may exit with 3.
+  in the file. They leave no dance, and so exit with 1, unless the book is too large to tell.
+- Two wished-for figures that need the same lead-in are found to clash with `no repeats`, even in a
+  whole book, if there's only that one lead-in whoever stands where. Three that share two lead-ins
+  may exit with 3.
+- With wishes, a seed need only give the same cards within one version of the program.
 - `meet 1M 3W` and `meet 3W 1M` are the same wish.
 - A wish that's given twice counts twice toward the 64, so the 65th line of `wishes` is a mistake
   whatever it says.
+- A swap that would break the idle limit or a wish isn't listed.
 - Each swap is judged with the rest of the card as it stands. Two that are called in one dance may
   together break the idle limit or a wish.
 - If there are more dances than can be counted, the draw is uneven: it picks long figures more often

@@ -1,8 +1,9 @@
 #!/usr/bin/env python3
-"""Times the built program on whole books with random wishes: python3 slow/wish_speed.py PROGRAM
+"""Times the built program on whole books with wishes: python3 slow/wish_speed.py PROGRAM
 
-Half a dozen mixed wishes should give cards within ten seconds. The gate doesn't run this, since the
-result depends on the machine.
+Half a dozen random wishes should be answered within ten seconds, and those that NOTES.md promises
+cards for should get them in that time. The gate doesn't run this, since the result depends on the
+machine.
 """
 import pathlib
 import random
@@ -13,6 +14,7 @@ import time
 
 sys.path.append(str(pathlib.Path(__file__).resolve().parent.parent / "test"))
 from books import books
+from sixty import entry, with_leaders, with_progression, with_short_figure
 
 
 def random_wishes(rng, text):
@@ -24,13 +26,26 @@ def random_wishes(rng, text):
     return wishes + ["meet " + " ".join(rng.sample(dancers, 2)) for _ in range(2)]
 
 
+def timed(name, text, wishes, *options):
+    """Returns the exit code."""
+    start = time.monotonic()
+    command = [sys.argv[1], "-", *options]
+    run = subprocess.run(command, input=entry("wishes", *wishes) + text, capture_output=True, text=True)
+    seconds = time.monotonic() - start
+    print(f"{seconds:4.1f} s  {name}: {(run.stdout or run.stderr).splitlines()[0]}")
+    assert seconds < 10
+    return run.returncode
+
+
 for name, text in books().items():
     for seed in range(3):
-        wishes = "".join(f"  {wish}\n" for wish in random_wishes(random.Random(seed), text))
-        start = time.monotonic()
-        run = subprocess.run(
-            [sys.argv[1], "-"], input=f"wishes\n{wishes}{text}", capture_output=True, text=True
-        )
-        seconds = time.monotonic() - start
-        print(f"{seconds:4.1f} s  {name}: {(run.stdout or run.stderr).splitlines()[0]}")
-        assert run.returncode in (0, 1, 3) and seconds < 10
+        assert timed(name, text, random_wishes(random.Random(seed), text)) in (0, 1, 3)
+
+for name, text, wishes in [
+    ("the fives lead", with_leaders("5", "5"), ["include Lead a circle"]),
+    ("the fives lead, no repeats", with_leaders("5", "5"), ["include Lead a circle", "no repeats"]),
+    ("a double progression", with_progression(2), ["no repeats"]),
+    ("a figure of 2 beats", with_short_figure(2, 14), ["include Quick change", "no repeats"]),
+]:
+    for seed in "12345":
+        assert timed(name, text, wishes, "--seed", seed) == 0
