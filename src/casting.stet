@@ -8,6 +8,7 @@ pub fn can_fill(formation: Formation) -> Bool {
   places = formation.places
   var cast = List<DancerId>()
   for done, place in places {
+    // The places so far stay filled, though who fills them may change.
     invariant cast.size == done and is_cast_for(cast, places)
 
     var asked = List<DancerId>()

@@ -39,7 +39,8 @@ fn Company.read_formations(self, entries: [Entry]) -> List<Formation> {
 
   // The dancers could stand in each one, whether or not a figure uses it.
   claim if succeeds {
-    every formation in result { formation.can_be_filled() }
+    result.size == entries.filter(entry => entry.keyword == :formation).size
+      and every formation in result { formation.can_be_filled() }
   }
 
   named_entries(entries, :formation).map(entry => @read_formation(entry))
