@@ -93,6 +93,14 @@ test "it says so when no dance fits" with scenarios {
   })
 }
 
+test "a phrase that can't be filled is named, though those around it can be" with scenarios {
+  reason = "no usable figures add up to the 6 beats of phrase 3"
+  with_tool(() => {
+    expect run_command("-", input: three_couples.replace("16 16 16 16", "16 16 6 16"))
+      == CommandResult { exit_code: 1, stderr: "setdance: no dance fits: {reason}\n" }
+  })
+}
+
 test "a search that ran out of room doesn't say that no dance fits" with scenarios {
   with_tool(() => {
     write_file("eight", eight_couples)
@@ -500,4 +508,265 @@ test "--swaps changes no message or exit code" with scenarios {
   )
 
   with_tool(() => { expect swaps_in(text, options).is_empty() })
+}
+
+test "a card names a dancer's spot if it began empty, and adds up a wait that goes on"
+    with scenarios {
+  text = """
+    music 1 4
+    opening
+      1M>  1W<  .
+      10M> 10W< .
+    finish
+      1W  1M .
+      10M .  10W
+    formation improper
+      W M .
+      W M .
+    formation tens below
+      *  *  .
+      10 10 .
+    formation proper
+      M W .
+      M W .
+    figure Ones pass by
+      beats 1
+      from improper, tens below, proper
+      A B .  =>  B A .
+      - - .  =>  - - .
+      meet A B
+    figure Tenth woman falls back
+      beats 4
+      - - .  =>  - - .
+      - A .  =>  - . A^
+    """
+
+  stdout = """
+    Found 1 dance.
+
+    === Dance 1 ===
+    Phrase 1
+      Beat 1: Ones pass by (from tens below)
+          1M>  1W<   .    =>  1W<  1M>   .
+          10M> 10W<  .    =>  10M> 10W<  .
+          Meet: 1M & 1W
+          Idle: 10M 10W
+
+    Phrase 2
+      Beats 2-5: Tenth woman falls back
+          1W<  1M>   .    =>  1W<  1M>   .
+          10M> 10W<  .    =>  10M>  .   10W^
+          Idle: 1M 1W
+          Idle: 10M, making 5 beats on end
+
+    Dancer  Ends in        Longest wait  Idle in all  Meets
+    1M      1W's place                4            4  1W
+    1W      1M's place                4            4  1M
+    10M     own place                 5            5  nobody
+    10W     row 2, spot 3             1            1  nobody
+
+    """
+
+  with_tool(() => {
+    expect run_command("- -n 3", input: text) == CommandResult { stdout }
+  })
+}
+
+test "a placed figure has no swaps, and nor is one listed that would make a wait too long"
+    with scenarios {
+  text = """
+    music 4 4
+    idle 7
+    opening
+      1M> 1W<
+    finish
+      1M 1W
+    figure Set
+      beats 4
+      A B => A B
+    figure Turn
+      beats 4
+      A B => A B
+      meet A B
+    figure Bow
+      beats 4
+      A - => A -
+    figure Curtsy
+      beats 4
+      - B => - B
+    wishes
+      at 1 Bow
+    """
+
+  stdout = """
+    Found 3 dances.
+
+    === Dance 1 ===
+    Phrase 1
+      Beats 1-4: Bow
+          1M> 1W<  =>  1M> 1W<
+          Idle: 1W
+
+    Phrase 2
+      Beats 5-8: Turn
+          1M> 1W<  =>  1M> 1W<
+          Meet: 1M & 1W
+          Or: Set
+          Or: Curtsy
+
+    Dancer  Ends in    Longest wait  Idle in all  Meets
+    1M      own place             0            0  1W
+    1W      own place             4            4  1M
+
+    """
+
+  with_tool(() => {
+    expect run_command("- -n 1 --swaps", input: text) == CommandResult { stdout }
+  })
+}
+
+test "no swap is listed that's omitted, would be a repeat or would lose a meeting" with scenarios {
+  text = """
+    music 4 8
+    opening
+      1M> 1W<
+    finish
+      1M 1W
+    figure Set
+      beats 4
+      A B => A B
+    figure Turn
+      beats 4
+      A B => A B
+      meet A B
+    figure His solo
+      beats 8
+      A - => A -
+    figure Long step
+      beats 8
+      A B => A B
+    figure Gypsy
+      beats 4
+      A B => A B
+      meet A B
+    figure Promenade
+      beats 8
+      A B => A B
+    wishes
+      meet 1W 1M
+      omit Gypsy
+      omit Promenade
+      no repeats
+    """
+
+  stdout = """
+    Found 2 dances.
+
+    === Dance 1 ===
+    Phrase 1
+      Beats 1-4: Turn
+          1M> 1W<  =>  1M> 1W<
+          Meet: 1M & 1W
+
+    Phrase 2
+      Beats 5-12: Long step
+          1M> 1W<  =>  1M> 1W<
+          Or: His solo
+
+    Dancer  Ends in    Longest wait  Idle in all  Meets
+    1M      own place             0            0  1W
+    1W      own place             0            0  1M
+
+    === Dance 2 ===
+    Phrase 1
+      Beats 1-4: Turn
+          1M> 1W<  =>  1M> 1W<
+          Meet: 1M & 1W
+
+    Phrase 2
+      Beats 5-12: His solo
+          1M> 1W<  =>  1M> 1W<
+          Idle: 1W
+          Or: Long step
+
+    Dancer  Ends in    Longest wait  Idle in all  Meets
+    1M      own place             0            0  1W
+    1W      own place             8            8  1M
+
+    """
+
+  with_tool(() => {
+    expect run_command("- -n 2 --swaps", input: text) == CommandResult { stdout }
+  })
+}
+
+test "a wait is counted across long phrases, in a book that needs the wide coding" with scenarios {
+  text = """
+    music 15 16 15
+    idle 30
+    opening
+      1M> 1W<
+    finish
+      1W 1M
+    figure Left-hand solo
+      beats 15
+      A - => A -
+    figure Long solo on the left
+      beats 16
+      A - => A -
+    figure Swing and change
+      beats 15
+      A> B< => Bv Av
+      meet A B
+    figure Slow change
+      beats 16
+      A B => B> A<
+    """
+
+  stdout = """
+    Found 2 dances.
+
+    === Dance 1 ===
+    Phrase 1
+      Beats 1-15: Swing and change
+          1M> 1W<  =>  1Wv 1Mv
+          Meet: 1M & 1W
+
+    Phrase 2
+      Beats 16-31: Slow change
+          1Wv 1Mv  =>  1M> 1W<
+
+    Phrase 3
+      Beats 32-46: Swing and change
+          1M> 1W<  =>  1Wv 1Mv
+          Meet: 1M & 1W
+
+    Dancer  Ends in     Longest wait  Idle in all  Meets
+    1M      1W's place             0            0  1W
+    1W      1M's place             0            0  1M
+
+    === Dance 2 ===
+    Phrase 1
+      Beats 1-15: Left-hand solo
+          1M> 1W<  =>  1M> 1W<
+          Idle: 1W
+
+    Phrase 2
+      Beats 16-31: Slow change
+          1M> 1W<  =>  1W> 1M<
+
+    Phrase 3
+      Beats 32-46: Left-hand solo
+          1W> 1M<  =>  1W> 1M<
+          Idle: 1M
+
+    Dancer  Ends in     Longest wait  Idle in all  Meets
+    1M      1W's place            15           15  nobody
+    1W      1M's place            15           15  nobody
+
+    """
+
+  with_tool(() => {
+    expect run_command("- -n 2", input: text) == CommandResult { stdout }
+  })
 }
