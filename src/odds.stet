@@ -5,16 +5,9 @@
 import parallel
 import random
 import ./agenda { Agenda, Call, Couple, WishSet }
+import ./course { Course, End, Leg, lanes_of, welcome_for }
 import ./key_figures { KeySet, Keys, max_keys }
-import ./position { Row, dancer_bits, lane_count, shuffled }
-import ./welcome { Welcome }
-
-// Music with up to this many stops, as any 64 beats have, gets a guess for each of them.
-const max_foreseen = 65
-
-// In longer music, the guesses stay the same further than this many stops from the end. That keeps
-// the set within reach of home, which those from much further away wouldn't.
-const horizon = 32
+import ./position { Row, lane_count, shuffled }
 
 // A forecast may hold this many numbers for each state that its hunt has room for.
 const numbers_per_state = 2
@@ -28,20 +21,9 @@ const trial_runs = 100
 // No chance is taken to be lower, so that what looks hopeless can still be ranked.
 const least_chance = 1e-12
 
-pub type End = opening | finish
-
 type Grid = [[F64; lane_count]; lane_count]
 
 const zeros: Grid = [[0.0; lane_count]; lane_count]
-
-// A figure that takes the set toward the end.
-type Leg {
-  call: read Call,
-  index: Size,       // its position in the agenda's calls
-  welcome: Welcome,  // who may set out from each lane
-  lanes: Row,        // where each lane's dancer then is
-  left: Size,        // how many stops from the end that is
-}
 
 // A wish, and the dancers whom it depends on. One to include a figure follows just any dancer.
 type Aim { wishes: WishSet, a: Size, b: Size }
@@ -61,21 +43,19 @@ pub type Forecast { by_distance: List<Odds> }
 
 // Takes how many states the hunt has room for.
 pub fn Forecast.toward(end: End, agenda: Agenda, room: Size) -> Forecast {
-  foreseen = if agenda.stops.size <= max_foreseen { agenda.stops.size } else { horizon }
-  legs = List.filled_by(foreseen, left => legs_from(left, end, agenda))
-  (first, last) = (agenda.opening.position.lanes, agenda.finish.lanes)
-  (start, homes) = if end is :finish { (first, lanes_of(last)) } else { (last, lanes_of(first)) }
-  key_limit = keys_that_fit(legs.size * agenda.couples.size * lane_count * lane_count, room)
+  course = Course.toward(end, agenda)
+  numbers = course.legs.size * agenda.couples.size * lane_count * lane_count
+  key_limit = keys_that_fit(numbers, room)
   var keys = wished_keys(agenda, key_limit)
-  var by_distance = odds_of_homes(legs, agenda.couples, homes, keys)
+  var by_distance = odds_of_homes(course, agenda.couples, keys)
   while not keys.may_repeat and keys.count() < key_limit {
-    index = most_repeated(legs, by_distance, start) else break
+    index = most_repeated(course, by_distance) else break
     keys.add(agenda.calls[index])
-    by_distance = odds_of_homes(legs, agenda.couples, homes, keys)
+    by_distance = odds_of_homes(course, agenda.couples, keys)
   }
 
   aims = aims_of(agenda).filter(aim => aim.wishes & keys.owed_after(0) == 0)
-  by_aim = parallel.map(aims, aim => chances_of(aim, end, legs, homes))
+  by_aim = parallel.map(aims, aim => chances_of(aim, course))
   for left, edit odds in by_distance { odds.wishes = by_aim.map(own => own[left]) }
   Forecast { by_distance }
 }
@@ -98,14 +78,17 @@ fn wished_keys(agenda: Agenda, limit: Size) -> Keys {
   keys
 }
 
-// Draws runs from these lanes at the furthest stop, each as often as the guesses favor it. Returns
+// Draws runs from the start of the course, each as often as the guesses favor it. Returns
 // the call that they repeat most, if any.
-fn most_repeated(legs: [List<Leg>], by_distance: [Odds], start: Row) -> Size? {
+fn most_repeated(course: Course, by_distance: [Odds]) -> Size? {
   var rng = random.new(1), repeats = Map<Size, Int>()
   for _ in 0..trial_runs {
-    var left = legs.size - 1, lanes = copy start, danced: KeySet = 0, seen = Set<Size>()
+    var left = course.legs.size - 1
+    var lanes = copy course.start
+    var danced: KeySet = 0
+    var seen = Set<Size>()
     while left > 0 {
-      steps = legs[left].filter_map(leg => {
+      steps = course.legs[left].filter_map(leg => {
         then = try by_distance[left].keys.after(danced, leg.call)
         (leg, shuffled(lanes, lanes_of(leg.lanes)), then)
       })
@@ -120,7 +103,8 @@ fn most_repeated(legs: [List<Leg>], by_distance: [Odds], start: Row) -> Size? {
   repeats.entry_list().max_by(entry => entry.value)?.key
 }
 
-// Takes how many stops there are from here to the end.
+// Takes how many stops there are from here to the end. Beyond the horizon, the guesses stay the
+// same.
 pub fn Forecast.at(self, left: Size) -> read Odds { @by_distance[min(left, @by_distance.size - 1)] }
 
 // Only compare guesses for the same stop.
@@ -138,44 +122,6 @@ pub inline fn Odds.guess(self, lanes: Row, owed: WishSet, danced: KeySet) -> F64
   chance
 }
 
-// Returns each dancer's lane.
-inline fn lanes_of(lanes: Row) -> Row {
-  var found: Row = [0; lane_count]
-  for k in 0..lane_count { found[lanes[k] & dancer_bits] = u8(k) }
-  found
-}
-
-fn legs_from(left: Size, end: End, agenda: Agenda) -> List<Leg> {
-  stop = if end is :finish { agenda.stops.size - 1 - left } else { left }
-  var legs = List<Leg>()
-  for link in if end is :finish { agenda.stops[stop].later } else { agenda.stops[stop].earlier } {
-    for index in agenda.calls_from(min(stop, link.stop), link.beats) {
-      call = agenda.calls[index]
-      lanes = if end is :finish { call.shuffle.target } else { call.shuffle.source }
-      legs.push(Leg {
-        call,
-        index,
-        welcome: welcome_for(call, end, agenda),
-        lanes,
-        left: left - (stop - link.stop).abs(),
-      })
-    }
-  }
-
-  legs
-}
-
-// Only a figure that has to be danced is taken to care who stands where. Otherwise a set in proper
-// lines would be credited with their figures once for each couple, and so far too often.
-fn welcome_for(call: Call, end: End, agenda: Agenda) -> Welcome {
-  is_placed = agenda.placings.any(placing => placing.figure == call.shuffle.figure)
-  if call.grants == 0 and not is_placed { return welcome.anyone }
-  match end {
-    :finish => welcome.before(call.shuffle, agenda.dancer_count)
-    :opening => welcome.after(call.shuffle, agenda.dancer_count)
-  }
-}
-
 fn aims_of(agenda: Agenda) -> List<Aim> {
   var aims = agenda.calls.map(call => Aim { wishes: call.grants, a: 0, b: 0 })
   for b in 0..lane_count {
@@ -186,15 +132,17 @@ fn aims_of(agenda: Agenda) -> List<Aim> {
 }
 
 // It counts only the runs that have each key figure as often as the wishes allow.
-fn odds_of_homes(legs: [List<Leg>], couples: [Couple], homes: Row, keys: Keys) -> List<Odds> {
+fn odds_of_homes(course: Course, couples: [Couple], keys: Keys) -> List<Odds> {
   key_sets = List.filled_by(1 << keys.count(), danced => KeySet(danced))
   var by_distance = List<Odds>()
-  for left, own in legs {
+  for left, own in course.legs {
     counts = parallel.map(key_sets, danced => {
       var sum = Homes { runs: 0.0, by_couple: couples.map(couple => (couple, zeros)) }
       if left == 0 and keys.owed_after(danced) == 0 {
         sum.runs = 1.0
-        for edit ((a, b), grid) in sum.by_couple { grid[homes[a]][homes[b]] = 1.0 }
+        for edit ((a, b), grid) in sum.by_couple {
+          grid[course.home_lanes[a]][course.home_lanes[b]] = 1.0
+        }
       }
 
       for leg in own {
@@ -241,9 +189,10 @@ fn Homes.turn_into_chances(edit self, all_runs: F64) {
 }
 
 // Of the runs that take the aim's dancers home, it works out how many grant it.
-fn chances_of(aim: Aim, end: End, legs: [List<Leg>], homes: Row) -> List<Chances> {
+fn chances_of(aim: Aim, course: Course) -> List<Chances> {
+  Course { end, home_lanes, legs, .. } = course
   var runs = List.filled(legs.size, zeros), granting = List.filled(legs.size, zeros)
-  runs[0][homes[aim.a]][homes[aim.b]] = 1.0
+  runs[0][home_lanes[aim.a]][home_lanes[aim.b]] = 1.0
   for left, own in legs {
     for leg in own {
       grants = where_granted(aim, leg.call)

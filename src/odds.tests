@@ -1,3 +1,4 @@
+import ./course { horizon }
 import ./samples { book_of, with_wishes }
 
 // Each figure swaps two neighbors, who meet. Everybody has to end where they began.
