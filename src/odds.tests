@@ -1,4 +1,5 @@
 import ./course { horizon }
+import ./grid { least_chance }
 import ./samples { book_of, with_wishes }
 
 // Each figure swaps two neighbors, who meet. Everybody has to end where they began.
@@ -99,7 +100,7 @@ test "a key figure is counted on just as often as the wishes allow" {
   odds = Forecast.toward(each(End.all), made, plenty_of_room).at(2)
   lanes = made.opening.position.lanes
   expect odds.guess(lanes, 0, 1) == granted and odds.guess(lanes, 1, 0) <= owing
-  expect odds.homes[0].runs == owing
+  expect odds.homing.by_danced[0].share == owing
 }
 
 // The finish is two places along. Circle twice would get there, and so would the two others.
@@ -119,7 +120,7 @@ test "with no repeats, a figure that the guesses would count on twice becomes ke
 test "a forecast has only the key figures that it has room for" (room: u16) {
   made = solo("include Step 1; include Step 2; include Step 3")
   forecast = Forecast.toward(:finish, made, room)
-  grids = forecast.by_distance.sum(odds => odds.homes.sum(own => own.by_couple.size))
+  grids = forecast.by_distance.sum(odds => odds.homing.by_danced.sum(own => own.by_couple.size))
   numbers = grids * lane_count * lane_count
   expect forecast.at(0).keys.count() == 0 or numbers <= Int(room) * numbers_per_state
 }
