@@ -3,19 +3,12 @@
 // leaving aside facings, waits, and repeats of all but a few key figures. The guesses only choose
 // what's kept when room runs out, so a bad one can't make an answer wrong.
 import parallel
-import random
 import ./agenda { Agenda, Call, WishSet }
-import ./course { Course, End, lanes_of, welcome_for }
+import ./course { Course, End, lanes_of }
 import ./grid { Grid, chance_of, zeros }
 import ./homing { Homing }
-import ./key_figures { KeySet, Keys, max_keys }
-import ./position { Row, lane_count, shuffled }
-
-// A forecast may hold this many numbers for each state that its hunt has room for.
-const numbers_per_state = 2
-
-// This many runs are drawn, to see which figure the guesses count on repeating.
-const trial_runs = 100
+import ./key_figures { KeySet, Keys }
+import ./position { Row, lane_count }
 
 // A wish, and the dancers whom it depends on. One to include a figure follows just any dancer.
 type Aim { wishes: WishSet, a: Size, b: Size }
@@ -31,16 +24,7 @@ pub type Forecast { by_distance: List<Odds> }
 // Takes how many states the hunt has room for.
 pub fn Forecast.toward(end: End, agenda: Agenda, room: Size) -> Forecast {
   course = Course.toward(end, agenda)
-  numbers = course.legs.size * agenda.couples.size * lane_count * lane_count
-  key_limit = keys_that_fit(numbers, room)
-  var keys = wished_keys(agenda, key_limit)
-  var homings = homing.along(course, agenda.couples, keys)
-  while not keys.may_repeat and keys.count() < key_limit {
-    index = most_repeated(course, keys, homings) else break
-    keys.add(agenda.calls[index])
-    homings = homing.along(course, agenda.couples, keys)
-  }
-
+  (keys, homings) = key_figures.choose(agenda, course, room)
   aims = aims_of(agenda).filter(aim => aim.wishes & keys.owed_after(0) == 0)
   by_aim = parallel.map(aims, aim => chances_of(aim, course))
   var by_distance = List<Odds>()
@@ -49,49 +33,6 @@ pub fn Forecast.toward(end: End, agenda: Agenda, room: Size) -> Forecast {
   }
 
   Forecast { by_distance }
-}
-
-// Takes how many numbers a forecast holds if it has no key figures.
-fn keys_that_fit(numbers: Size, room: Size) -> Size {
-  var count: Size = 0
-  while count < max_keys and numbers << (count + 1) <= room * numbers_per_state { count += 1 }
-  count
-}
-
-// The figures that are wished for are key, as far as there's room. The choosiest come first. With
-// no repeats, a third of the room is left for others.
-fn wished_keys(agenda: Agenda, limit: Size) -> Keys {
-  var keys = Keys.new(agenda.opening.used.is_empty())
-  var wished = agenda.calls.filter(call => call.grants != 0)
-  wished.sort_by(call => welcome_for(call, :finish, agenda).sum(dancers => dancers.count_ones()))
-  spare = if keys.may_repeat { 0 } else { limit / 3 }
-  for call in wished.first_items(limit - spare) { keys.add(call) }
-  keys
-}
-
-// Draws runs from the start of the course, each as often as the guesses favor it. Returns
-// the call that they repeat most, if any.
-fn most_repeated(course: Course, keys: Keys, homings: [Homing]) -> Size? {
-  var rng = random.new(1), repeats = Map<Size, Int>()
-  for _ in 0..trial_runs {
-    var left = course.legs.size - 1
-    var lanes = copy course.start
-    var danced: KeySet = 0
-    var seen = Set<Size>()
-    while left > 0 {
-      steps = course.legs[left].filter_map(leg => {
-        then = try keys.after(danced, leg.call)
-        (leg, shuffled(lanes, lanes_of(leg.lanes)), then)
-      })
-
-      weights = steps.map(((leg, after, then)) => homings[leg.left].chance(lanes_of(after), then))
-      (leg, after, then) = steps[rng.weighted(weights) else break]
-      if not seen.add(leg.index) { repeats.increment(leg.index) }
-      (left, lanes, danced) = (leg.left, after, then)
-    }
-  }
-
-  repeats.entry_list().max_by(entry => entry.value)?.key
 }
 
 // Takes how many stops there are from here to the end. Beyond the horizon, the guesses stay the

@@ -1,5 +1,6 @@
 import ./course { horizon }
 import ./grid { least_chance }
+import ./key_figures { numbers_per_state }
 import ./samples { book_of, with_wishes }
 
 // Each figure swaps two neighbors, who meet. Everybody has to end where they began.
