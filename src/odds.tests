@@ -1,6 +1,7 @@
 import ./course { horizon }
 import ./grid { least_chance }
 import ./key_figures { numbers_per_state }
+import ./position { lane_count }
 import ./samples { book_of, with_wishes }
 
 // Each figure swaps two neighbors, who meet. Everybody has to end where they began.
@@ -47,7 +48,7 @@ test "a set that can't get home in time is far less likely" {
 test "long music takes no more guesses, and they don't overflow" {
   made = agenda_for("meet 1W 3W", "music 5000")
   forecast = Forecast.toward(:finish, made, plenty_of_room)
-  expect forecast.by_distance.size == horizon
+  expect forecast.homings.size == horizon
 
   // The furthest guesses are for an odd number of swaps.
   swapped = made.calls[0].shuffle.apply(made.opening.position)
@@ -121,7 +122,7 @@ test "with no repeats, a figure that the guesses would count on twice becomes ke
 test "a forecast has only the key figures that it has room for" (room: u16) {
   made = solo("include Step 1; include Step 2; include Step 3")
   forecast = Forecast.toward(:finish, made, room)
-  grids = forecast.by_distance.sum(odds => odds.homing.by_danced.sum(own => own.by_couple.size))
+  grids = forecast.homings.sum(stop => stop.by_danced.sum(own => own.by_couple.size))
   numbers = grids * lane_count * lane_count
   expect forecast.at(0).keys.count() == 0 or numbers <= Int(room) * numbers_per_state
 }
