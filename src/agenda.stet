@@ -49,6 +49,7 @@ pub data Agenda {
   calls: List<Call>,
   placings: List<Placing>,
   meetings: Meetings,
+  may_repeat: Bool,  // false if she wished for no repeats
 }
 
 pub spec fn Agenda.is_well_formed(self) -> Bool {
@@ -139,8 +140,7 @@ pub spec fn Agenda.has_dance(self) -> Bool {
 pub spec fn Agenda.allows(self, start: Int, made: Shuffle) -> Bool {
   every placing in @placings {
     if made.figure == placing.figure {
-      start == placing.start
-        or (is_clear_of(placing, start, made.beats) and @opening.used.is_empty())
+      start == placing.start or (is_clear_of(placing, start, made.beats) and @may_repeat)
     } else {
       is_clear_of(placing, start, made.beats)
     }
@@ -173,6 +173,7 @@ pub fn Agenda.of(book: Book, wishes: [Wished]) -> Agenda {
     calls: calls_for(made.shuffles, book, wishes),
     placings: placings_in(wishes, book),
     meetings: meetings_in(wishes),
+    may_repeat,
   }
 
   proof every_dance_has_steps(book, wishes, made, agenda)
@@ -304,7 +305,7 @@ fn Agenda.keeps_placings(self, start: Int, made: Shuffle) -> Bool {
   @placings.all(placing => {
     is_clear = start + made.beats <= placing.start or placing.end <= start
     if made.figure != placing.figure { return is_clear }
-    start == placing.start or (is_clear and @opening.used.is_empty())
+    start == placing.start or (is_clear and @may_repeat)
   })
 }
 

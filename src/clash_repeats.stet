@@ -18,7 +18,7 @@ pub fn force_a_repeat(agenda: Agenda, room: Size) -> Bool {
   proved require agenda.is_well_formed()
   claim if result { not agenda.has_dance() }
 
-  if agenda.opening.used.is_empty() { return false }
+  if agenda.may_repeat { return false }
   any_meeting = wishes_in(agenda.meetings)
   var first = Poses {}, left: Int = room / states_per_pose
   first.add(pose_of(agenda.opening, any_meeting), agenda.opening.used)

@@ -50,7 +50,7 @@ fn keys_that_fit(agenda: Agenda, course: Course, room: Size) -> Size {
 // some room is spared for `most_repeated`. A third spares one key out of three to five, and none if
 // there's only room for one or two.
 fn wished_keys(agenda: Agenda, limit: Size) -> Keys {
-  var keys = Keys { all: [], may_repeat: agenda.opening.used.is_empty() }
+  var keys = Keys { all: [], may_repeat: agenda.may_repeat }
   var wished = agenda.calls.filter(call => call.grants != 0)
   wished.sort_by(call => welcome_for(call, :finish, agenda).sum(dancers => dancers.count_ones()))
   spare = if keys.may_repeat { 0 } else { limit / 3 }

@@ -63,7 +63,8 @@ spec fn is_agenda_for(agenda: Agenda, book: Book, wishes: [Wished], made: Repert
     and agenda.finish == made.finish
     and is_first_owed(agenda.opening.owed, wishes)
     and (every word in agenda.opening.used { word == 0 })
-    and (agenda.opening.used.is_empty() or any own in wishes { own.wish is :no_repeats })
+    and (agenda.opening.used.is_empty() or not agenda.may_repeat)
+    and (agenda.may_repeat or any own in wishes { own.wish is :no_repeats })
     and schedule.run_up_to(agenda.stops, book.phrases.sum())
     and are_calls_for(agenda.calls, made.shuffles, book, wishes)
     and (every placing in agenda.placings { is_wished(placing, book, wishes) })
@@ -196,7 +197,7 @@ proof fn figure_is_allowed(
   require every figure in dance { book.figures.has(figure) }
   require every own in wishes { rules.grants(book, dance, own.wish) }
   require every placing in agenda.placings { is_wished(placing, book, wishes) }
-  require agenda.opening.used.is_empty() or has_no_repeats(dance)
+  require agenda.may_repeat or has_no_repeats(dance)
   require book.figures.get(made.figure) == dance[n], made.beats == dance[n].beats
   claim agenda.allows(beats_of(dance[..n]), made)
 }
