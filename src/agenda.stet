@@ -10,6 +10,7 @@ import ./repertoire { Repertoire, ends_with }
 import ./rules { beats_of }
 import ./schedule { Stop }
 import ./shuffle { Shuffle }
+import ./used_figures { UsedFigures, has_figure, with_figure }
 
 // It has a bit for each wish, by its position in the list of them.
 pub type WishSet = u64
@@ -35,8 +36,8 @@ pub data Placing { figure: Size, start: Int, end: Int }
 // How things stand between two figures.
 pub data State {
   position: Position,
-  owed: WishSet,    // the wishes to include and to meet that aren't granted yet
-  used: List<u64>,  // a bit for each figure that has been danced, or empty if they may repeat
+  owed: WishSet,  // the wishes to include and to meet that aren't granted yet
+  used: UsedFigures,
 }
 
 pub data Agenda {
@@ -66,15 +67,6 @@ pub spec fn met_by(meetings: Meetings, pairs: [(Lane, Lane)], lanes: Row) -> Wis
 pub proof fn same_dancers_meet(meetings: Meetings, pairs: [(Lane, Lane)], a: Row, b: Row) {
   require have_same_dancers(a, b)
   claim met_by(meetings, pairs, a) == met_by(meetings, pairs, b)
-}
-
-pub spec fn has_figure(used: [u64], figure: Int) -> Bool {
-  used.get(figure / 64) is some(word) and has_bit(word, figure % 64)
-}
-
-pub spec fn with_figure(used: [u64], figure: Size) -> [u64] {
-  word = used.get(figure / 64) else return used
-  used.with_item_at(figure / 64, word | (u64(1) << (figure % 64)))
 }
 
 // The figure can be danced from one state, and leaves the other.
@@ -163,7 +155,11 @@ pub fn Agenda.of(book: Book, wishes: [Wished]) -> Agenda {
     opening: State {
       position: made.opening,
       owed: first_owed(wishes),
-      used: List.filled(if may_repeat { 0 } else { book.figures.size.ceil_div(64) }, 0),
+      used: if may_repeat {
+        UsedFigures.untracked()
+      } else {
+        UsedFigures.tracking(book.figures.size)
+      },
     },
     finish: made.finish,
     stops,
@@ -321,12 +317,6 @@ pub inline fn Agenda.granted_by(self, call: Call, lanes: Row) -> WishSet {
   granted
 }
 
-pub inline fn State.has_used(self, figure: Size) -> Bool {
-  claim result == has_figure(@used, figure)
-
-  @used.get(figure / 64) is some(word) and (word >> (figure % 64)) & 1 == 1
-}
-
 pub inline fn State.allows(self, call: Call) -> Bool {
   claim every after: Position {
     if call.shuffle.leads(@position, after) and not has_figure(@used, call.shuffle.figure) {
@@ -335,15 +325,6 @@ pub inline fn State.allows(self, call: Call) -> Bool {
   }
 
   made = call.shuffle
-  if @has_used(made.figure) { return false }
+  if @used.has(made.figure) { return false }
   made.suits(@position) and made.gates.any(gate => gate.admits(@position.lanes))
-}
-
-pub inline fn State.used_after(self, call: Call) -> List<u64> {
-  claim result == with_figure(@used, call.shuffle.figure)
-
-  var used = copy @used
-  figure = call.shuffle.figure
-  if edit used.get(figure / 64) is some(word) { word |= u64(1) << (figure % 64) }
-  used
 }

@@ -43,7 +43,7 @@ test "a figure grants the wishes to include it, and those of the dancers who mee
 test "a figure that has been danced is only refused if there are to be no repeats" {
   (wish, is_allowed) = each(("no repeats", false), ("include Set", true))
   made = agenda_for(wish)
-  later = State { ..made.opening, used: made.opening.used_after(made.calls[0]) }
+  later = State { ..made.opening, used: made.opening.used.after(made.calls[0].shuffle.figure) }
   expect later.allows(made.calls[0]) == is_allowed and later.allows(made.calls[1])
 }
 

@@ -2,13 +2,14 @@
 // settles most contradictions even in a book that's too large to be searched in full.
 part clash_repeats, proofs/clash, proofs/clash_repeats
 
-import ./agenda { Agenda, Call, Lane, Meetings, State, WishSet, has_figure, met_by, with_figure }
+import ./agenda { Agenda, Call, Lane, Meetings, State, WishSet, met_by }
 import ./book { Book, Figure, Wished }
 import ./goals { Goal }
 import ./position { Position, Row, ShapeId, facing_bits, lane_count }
 import ./prospects { Outlook, Prospect, any_serves, may_lead }
 import ./rules { beats_of }
 import ./shuffle { Gate, Shuffle }
+import ./used_figures { UsedFigures, has_figure, is_among, stays_among, with_figure }
 
 const nobody: Row = [0; lane_count]
 

@@ -9,8 +9,8 @@ const states_per_pose = 16
 // A state without its dancers, its waits, its wishes to meet or the figures that it has used.
 data Pose { facings: Row, shape: ShapeId, owed: WishSet }
 
-// One stop's poses, each with a bit for each figure that can't be avoided on the way to it.
-type Poses { spent: Map<Pose, List<u64>> = Map() }
+// One stop's poses, each with the figures that can't be avoided on the way to it.
+type Poses { used: Map<Pose, UsedFigures> = Map() }
 
 // With no repeats, every run of figures that grants the wishes would have one. It gives up if the
 // poses need more than the room of this many states.
@@ -27,12 +27,12 @@ pub fn force_a_repeat(agenda: Agenda, room: Size) -> Bool {
     invariant by_stop.size == stop and are_all_reached(by_stop, agenda, any_meeting)
 
     poses = poses_after(agenda, by_stop, any_meeting, left) else return false
-    left -= poses.spent.size
+    left -= poses.used.size
     by_stop.push(poses)
   }
 
   proof dances_end_in_a_finish(agenda, by_stop[by_stop.size - 1], any_meeting)
-  not by_stop[by_stop.size - 1].spent.any((pose, _) => pose.is_finish(agenda.finish))
+  not by_stop[by_stop.size - 1].used.any((pose, _) => pose.is_finish(agenda.finish))
 }
 
 fn pose_of(state: State, any_meeting: WishSet) -> Pose {
@@ -85,7 +85,7 @@ fn poses_after(agenda: Agenda, by_stop: [Poses], any_meeting: WishSet, room: Int
       spec (was, call) = (poses, agenda.calls[index])
       poses.follow(earlier, agenda.calls[index])
       proof follows_each_state(agenda, call, earlier, was, poses, any_meeting)
-      if poses.spent.size > room { return none }
+      if poses.used.size > room { return none }
     }
   }
 
@@ -94,15 +94,15 @@ fn poses_after(agenda: Agenda, by_stop: [Poses], any_meeting: WishSet, room: Int
 
 // Adds each pose that the figure leads to from those.
 fn Poses.follow(edit self, earlier: Poses, call: Call) {
-  claim @keeps(old self) and every pose, spent in earlier.spent { @has_step(pose, spent, call) }
+  claim @keeps(old self) and every pose, used in earlier.used { @has_step(pose, used, call) }
 
-  for pose, spent in earlier.spent {
+  figure = call.shuffle.figure
+  for pose, used in earlier.used {
     invariant @keeps(old self)
-      and every own, used in earlier.spent { _rest.has(own) or @has_step(own, used, call) }
+      and every own, own_used in earlier.used { _rest.has(own) or @has_step(own, own_used, call) }
 
-    state = State { position: pose.position(), owed: pose.owed, used: spent }
-    if state.has_used(call.shuffle.figure) or not call.shuffle.suits(state.position) { continue }
-    @add(pose.after(call), state.used_after(call))
+    if used.has(figure) or not call.shuffle.suits(pose.position()) { continue }
+    @add(pose.after(call), used.after(figure))
   }
 }
 
@@ -111,15 +111,8 @@ fn Pose.after(self, call: Call) -> Pose {
   Pose { facings: position.lanes, shape: position.shape, owed: @owed & ~call.grants }
 }
 
-fn Poses.add(edit self, pose: Pose, used: [u64]) {
+fn Poses.add(edit self, pose: Pose, used: UsedFigures) {
   claim @keeps(old self) and @covers(pose, used)
 
-  keep_only(edit @spent.get_or_insert_by(pose, () => copy used), used)
-}
-
-fn keep_only(edit spent: List<u64>, used: [u64]) {
-  require spent.size == used.size
-  claim is_among(spent, old spent) and is_among(spent, used)
-
-  for i, word in used { spent[i] &= word }
+  @used.get_or_insert_by(pose, () => copy used).keep_only(used)
 }

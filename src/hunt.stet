@@ -212,8 +212,8 @@ simd fn Hunt.successors(
     }
   }
 
-  var found = List<Candidate<Ways>>(), luck = mix(state.position.hash(), @seed ^ state.owed)
-  for word in state.used { luck = mix(luck, word) }
+  var found = List<Candidate<Ways>>()
+  luck = state.used.mixed_into(mix(state.position.hash(), @seed ^ state.owed))
   odds = @ahead.at(@agenda.stops.size - 1 - @layers.size)
   danced = odds.keys.danced_in(state)
   for done, index in calls {
@@ -234,7 +234,7 @@ simd fn Hunt.successors(
     chance = odds.guess(position.lanes, owed, then)
     merit = beam.merit_of(ways.count, chance, mix(luck, u64(index)))
     if bar is some(least) and merit <= least { continue }
-    key = State { position, owed, used: state.used_after(call) }
+    key = State { position, owed, used: state.used.after(call.shuffle.figure) }
     found.push(Candidate { key, value: ways, merit })
   }
 

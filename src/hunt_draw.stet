@@ -105,9 +105,8 @@ simd fn arrivals(
     position = call.shuffle.apply(state.position)
     if not lineups.has(lineup_of(position.lanes)) or not state.allows(call) { continue }
     owed = state.owed & ~agenda.granted_by(call, state.position.lanes)
-    if targets.position(State { position, owed, used: state.used_after(call) }) is some(target) {
-      found.push((call.shuffle.figure, target))
-    }
+    after = State { position, owed, used: state.used.after(call.shuffle.figure) }
+    if targets.position(after) is some(target) { found.push((call.shuffle.figure, target)) }
   }
 
   found

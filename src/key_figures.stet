@@ -102,7 +102,7 @@ pub fn Keys.owed_after(self, danced: KeySet) -> WishSet {
 pub inline fn Keys.danced_in(self, state: State) -> KeySet {
   var danced: KeySet = 0
   for bit, key in @all {
-    if state.has_used(key.figure) or key.grants & ~state.owed != 0 { danced |= KeySet(1) << bit }
+    if state.used.has(key.figure) or key.grants & ~state.owed != 0 { danced |= KeySet(1) << bit }
   }
 
   danced

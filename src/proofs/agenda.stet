@@ -62,8 +62,8 @@ spec fn is_agenda_for(agenda: Agenda, book: Book, wishes: [Wished], made: Repert
     and agenda.opening.position == made.opening
     and agenda.finish == made.finish
     and is_first_owed(agenda.opening.owed, wishes)
-    and (every word in agenda.opening.used { word == 0 })
-    and (agenda.opening.used.is_empty() or not agenda.may_repeat)
+    and (every word in agenda.opening.used.words { word == 0 })
+    and (agenda.opening.used.words.is_empty() or not agenda.may_repeat)
     and (agenda.may_repeat or any own in wishes { own.wish is :no_repeats })
     and schedule.run_up_to(agenda.stops, book.phrases.sum())
     and are_calls_for(agenda.calls, made.shuffles, book, wishes)
@@ -214,7 +214,7 @@ spec fn suits_the_rest(
   dance: [Frozen<Figure>],
   n: Int,
 ) -> Bool {
-  state.used.size == agenda.opening.used.size
+  state.used.words.size == agenda.opening.used.words.size
     and (every bit in 0..max_wishes {
       if has_bit(state.owed, bit) {
         bit < wishes.size

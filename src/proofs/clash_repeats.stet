@@ -1,24 +1,13 @@
 // Why the poses have every state that can be reached, with no figure that it hasn't used.
 part of clash
 
-spec fn is_among(spent: [u64], used: [u64]) -> Bool {
-  opaque
-
-  spent.size == used.size and every i in 0..spent.size { spent[i] & ~used[i] == 0 }
-}
-
-proof fn among_is_transitive(a: [u64], b: [u64], c: [u64]) {
-  about is_among(a, b), is_among(b, c)
-  claim if is_among(a, b) and is_among(b, c) { is_among(a, c) }
-}
-
-spec fn Poses.covers(self, pose: Pose, used: [u64]) -> Bool {
-  @spent.get(pose) is some(spent) and is_among(spent, used)
+spec fn Poses.covers(self, pose: Pose, used: UsedFigures) -> Bool {
+  @used.get(pose) is some(kept) and is_among(kept, used)
 }
 
 spec fn Poses.keeps(self, earlier: Poses) -> Bool {
   every pose: Pose {
-    every used: List<u64> {
+    every used: UsedFigures {
       if earlier.covers(pose, used) { @covers(pose, used) }
     }
   }
@@ -34,10 +23,10 @@ spec fn Poses.extends(self, earlier: Poses, any_meeting: WishSet) -> Bool {
   }
 }
 
-spec fn Poses.has_step(self, pose: Pose, spent: [u64], call: Call) -> Bool {
-  has_figure(spent, call.shuffle.figure)
+spec fn Poses.has_step(self, pose: Pose, used: UsedFigures, call: Call) -> Bool {
+  has_figure(used, call.shuffle.figure)
     or not call.shuffle.takes_pose(pose.position())
-    or @covers(pose.after(call), with_figure(spent, call.shuffle.figure))
+    or @covers(pose.after(call), with_figure(used, call.shuffle.figure))
 }
 
 spec fn Poses.has_all_at(self, stop: Int, agenda: Agenda, any_meeting: WishSet) -> Bool {
@@ -74,7 +63,7 @@ proof fn follows_each_state(
   any_meeting: WishSet,
 ) {
   require call.shuffle.is_well_formed(), are_within(agenda.meetings, any_meeting)
-  require poses.keeps(was), every pose, spent in earlier.spent { poses.has_step(pose, spent, call) }
+  require poses.keeps(was), every pose, used in earlier.used { poses.has_step(pose, used, call) }
   claim poses.extends(was, any_meeting)
   claim every before: State {
     every after: State {
@@ -97,26 +86,20 @@ proof fn follows_one_state(
   any_meeting: WishSet,
 ) {
   require call.shuffle.is_well_formed(), are_within(agenda.meetings, any_meeting)
-  require every pose, spent in earlier.spent { poses.has_step(pose, spent, call) }
+  require every pose, used in earlier.used { poses.has_step(pose, used, call) }
   require earlier.has(before, any_meeting), agenda.leads(call, before, after)
   claim poses.has(after, any_meeting)
 
   steps_keep_to_poses(agenda, call, before, after, any_meeting)
-  if earlier.spent.get(pose_of(before, any_meeting)) is some(spent) {
-    stays_among(spent, before.used, call.shuffle.figure)
+  if earlier.used.get(pose_of(before, any_meeting)) is some(used) {
+    stays_among(used, before.used, call.shuffle.figure)
   }
-}
-
-proof fn stays_among(spent: [u64], used: [u64], figure: Size) {
-  require is_among(spent, used), not has_figure(used, figure)
-  claim not has_figure(spent, figure)
-  claim is_among(with_figure(spent, figure), with_figure(used, figure))
 }
 
 proof fn dances_end_in_a_finish(agenda: Agenda, poses: Poses, any_meeting: WishSet) {
   require agenda.stops.size >= 1, poses.has_all_at(agenda.stops.size - 1, agenda, any_meeting)
   claim if agenda.has_dance() {
-    any pose, _ in poses.spent { pose.is_finish(agenda.finish) }
+    any pose, _ in poses.used { pose.is_finish(agenda.finish) }
   }
 
   prove every end: State {
