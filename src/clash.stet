@@ -9,6 +9,7 @@ import ./position { Position, Row, ShapeId, facing_bits, lane_count }
 import ./prospects { Outlook, Prospect, any_serves, may_lead }
 import ./rules { beats_of }
 import ./shuffle { Gate, Shuffle }
+import ./tally { Tally }
 import ./used_figures { UsedFigures, has_figure, is_among, stays_among, with_figure }
 
 const nobody: Row = [0; lane_count]
@@ -70,7 +71,7 @@ fn at_finish(agenda: Agenda, room: Size) -> Outlook {
   }
 
   var outlook = Outlook.new(room)
-  outlook.add(Prospect { goal, grants: 0, ways: 1 })
+  outlook.add(Prospect { goal, grants: 0, tally: Tally.at_finish() })
   outlook
 }
 

@@ -5,18 +5,16 @@ import parallel
 import ./agenda { Agenda, Call, State, WishSet, met_by, same_dancers_meet }
 import ./beam { Beam, Candidate, Merging }
 import ./goals { Goal }
-import ./key_figures { KeySet }
 import ./odds { Odds }
 import ./position { Lineup, Position, ShapeId, have_same_dancers, lineup_of }
 import ./table { mix }
+import ./tally { Tally }
 
 // A lookup tries at most this many prospects.
 const max_per_lineup = 64
 
-// The rest of a dance may lead from the goal to the finish, and grant these wishes on its way. The
-// last two only give it its merit: the ways that aren't known to repeat a key figure when they may
-// not, and the key figures that they all dance.
-pub data Prospect { goal: Goal, grants: WishSet, ways: u64, danced: KeySet = 0 }
+// The rest of a dance may lead from the goal to the finish, and grant these wishes on its way.
+pub data Prospect { goal: Goal, grants: WishSet, tally: Tally }
 
 pub spec fn Prospect.serves(self, state: State) -> Bool {
   @goal.has(state.position) and state.owed & ~@grants == 0
@@ -47,8 +45,7 @@ inline fn Prospect.absorb(edit self, other: Prospect) {
 
   @goal.merge(other.goal)
   @grants |= other.grants
-  @ways = @ways.saturating_add(other.ways)
-  @danced &= other.danced
+  @tally.merge(other.tally)
 }
 
 // The prospects have every state from which the dance can be completed at this stop.
@@ -73,7 +70,7 @@ spec fn leads_into(agenda: Agenda, calls: [Size], state: State, served: [Prospec
 pub fn at_finish(agenda: Agenda) -> List<Prospect> {
   claim are_whole(result, agenda, agenda.stops.size - 1)
 
-  [Prospect { goal: agenda.finish, grants: 0, ways: 1 }]
+  [Prospect { goal: agenda.finish, grants: 0, tally: Tally.at_finish() }]
 }
 
 // Takes the prospects of some stops, from the finish back. Returns those of the stop before them,
@@ -166,13 +163,10 @@ simd fn predecessors(
 
     call = agenda.calls[index]
     var earlier = after.before(agenda, call) else continue
-    match odds.keys.after(after.danced, call) {
-      some(danced) => earlier.danced = danced
-      none => earlier.ways = 0
-    }
-
-    Prospect { goal, grants, ways, danced } = earlier
-    merit = beam.merit_of(ways, odds.guess(goal.lanes, ~grants, danced), mix(luck, u64(index)))
+    earlier.tally = after.tally.before(call, odds.keys)
+    Prospect { goal, grants, tally } = earlier
+    chance = odds.guess(goal.lanes, ~grants, tally.danced)
+    merit = beam.merit_of(tally.fresh_ways, chance, mix(luck, u64(index)))
     if bar is some(least) and merit <= least { continue }
     found.push(Candidate {
       key: (lineup_of(goal.lanes), goal.shape, grants),
