@@ -14,8 +14,18 @@ import ./used_figures { UsedFigures, has_figure, is_among, stays_among, with_fig
 
 const nobody: Row = [0; lane_count]
 
+// Returns true if some check shows that no dance grants the wishes, which are the agenda's. The
+// checks run one at a time, and each may take the room of this many states.
+pub fn rules_out(book: Book, wishes: [Wished], agenda: Agenda, room: Size) -> Bool {
+  proved require book.is_well_formed() and agenda.is_well_formed()
+  proved require if rules.can_satisfy(book, wishes) { agenda.has_dance() }
+  claim if result { not rules.can_satisfy(book, wishes) }
+
+  overrun_music(book, wishes) or leave_no_run(agenda, room) or force_a_repeat(agenda, room)
+}
+
 // The figures that have to be danced are together longer than the music.
-pub fn overrun_music(book: Book, wishes: [Wished]) -> Bool {
+fn overrun_music(book: Book, wishes: [Wished]) -> Bool {
   proved require book.is_well_formed()
   claim if result { not rules.can_satisfy(book, wishes) }
 
@@ -39,20 +49,21 @@ fn is_wanted(figure: Figure, wishes: [Wished]) -> Bool {
 }
 
 // No run of figures leads to the finish and grants the wishes, even if all dancers are taken to be
-// alike. It keeps `room` prospects for each shape at each stop, and merges any more.
-pub fn leave_no_run(agenda: Agenda, room: Size) -> Bool {
+// alike. Each stop gets a share of the room for each shape, and merges any more prospects.
+fn leave_no_run(agenda: Agenda, room: Size) -> Bool {
   proved require agenda.is_well_formed()
   claim if result { not agenda.has_dance() }
 
   any_meeting = wishes_in(agenda.meetings)
   last = agenda.stops.size - 1
-  var outlooks = List.filled(last + 1, Outlook.new(room))
-  outlooks[last] = at_finish(agenda, room)
+  share = room / agenda.stops.size
+  var outlooks = List.filled(last + 1, Outlook.new(share))
+  outlooks[last] = at_finish(agenda, share)
   for stop in reverse 0..last {
     invariant outlooks.size == last + 1
       and every later in stop..last + 1 { is_whole(outlooks[later], agenda, later) }
 
-    outlooks[stop] = outlook_before(agenda, stop, outlooks, any_meeting, room)
+    outlooks[stop] = outlook_before(agenda, stop, outlooks, any_meeting, share)
   }
 
   proof dances_start_at_the_opening(agenda)

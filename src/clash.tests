@@ -1,9 +1,13 @@
 import ./model { granting_dances, random_wishing_book }
 import ./samples { book_of, three_couples, with_wishes }
 
-fn has_no_run(wishes: Str, room: Size = 64) -> Bool {
+fn has_no_run_in(agenda: Agenda, room_per_stop: Size = 64) -> Bool {
+  leave_no_run(agenda, room_per_stop * agenda.stops.size)
+}
+
+fn has_no_run(wishes: Str, room_per_stop: Size = 64) -> Bool {
   sample = book_of(with_wishes(three_couples, wishes))
-  leave_no_run(Agenda.of(sample.value, sample.wishes), room)
+  has_no_run_in(Agenda.of(sample.value, sample.wishes), room_per_stop)
 }
 
 test "wishes that contradict each other leave no run, even with no room" {
@@ -33,8 +37,8 @@ test "so does a wish to meet, if no figure that's left has a meeting" {
   figures = book_of(three_couples).figures.filter(figure => not figure.meetings.is_empty())
   text = figures.map(figure => "omit {figure.name}").join(";")
   sample = book_of(with_wishes(three_couples.replace("idle 16", ""), "{text}; meet 1M 1W"))
-  expect leave_no_run(Agenda.of(sample.value, sample.wishes), 64)
-  expect not leave_no_run(Agenda.of(sample.value, sample.wishes[..figures.size]), 64)
+  expect has_no_run_in(Agenda.of(sample.value, sample.wishes))
+  expect not has_no_run_in(Agenda.of(sample.value, sample.wishes[..figures.size]))
 }
 
 test "wanted figures overrun the music only if they're longer, counting each once" {
@@ -48,7 +52,7 @@ test "wishes that a dance grants never clash" (seed: Int, room: u8) {
   sample = random_wishing_book(seed)
   if granting_dances(sample, sample.wishes).is_empty() { return }
   expect not overrun_music(sample, sample.wishes)
-  expect not leave_no_run(Agenda.of(sample, sample.wishes), room % 4)
+  expect not has_no_run_in(Agenda.of(sample, sample.wishes), room % 4)
   expect not force_a_repeat(Agenda.of(sample, sample.wishes), plenty_of_room)
 }
 

@@ -14,7 +14,7 @@ type Poses { used: Map<Pose, UsedFigures> = Map() }
 
 // With no repeats, every run of figures that grants the wishes would have one. It gives up if the
 // poses need more than the room of this many states.
-pub fn force_a_repeat(agenda: Agenda, room: Size) -> Bool {
+fn force_a_repeat(agenda: Agenda, room: Size) -> Bool {
   proved require agenda.is_well_formed()
   claim if result { not agenda.has_dance() }
 

@@ -97,14 +97,12 @@ fn Pool.hunt(book: Book, wishes: [Wished], size: Size, request: Request) -> Pool
 
   agenda = Agenda.of(book, wishes)
   room = hunt.room_for(agenda, request.room)
-  if clash.overrun_music(book, wishes)
-      or clash.leave_no_run(agenda, room / agenda.stops.size)
-      or clash.force_a_repeat(agenda, room) {
+  if clash.rules_out(book, wishes, agenda, room) {
     return Pool { dances: [], found: 0, is_cut_short: false }
   }
 
   var rng = random.new(request.seed)
-  found = Hunt.run(agenda, request.room, request.seed)
+  found = Hunt.run(agenda, room, request.seed)
   Pool {
     dances: hunt_draw.dances(found, size, edit rng),
     found: found.dance_count(),

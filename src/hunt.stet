@@ -50,12 +50,12 @@ pub fn room_for(agenda: Agenda, positions: u32) -> Size {
   Int(positions) / (positions_per_state + agenda.figure_count / figures_per_position)
 }
 
-pub fn Hunt.run(take agenda: Agenda, positions: u32, seed: Int) -> Hunt {
+// Takes how many states and prospects it may keep.
+pub fn Hunt.run(take agenda: Agenda, room: Size, seed: Int) -> Hunt {
   proved require agenda.is_well_formed()
   claim if agenda.has_dance() { result.is_cut_short or result.has_ending() }
 
   spec given = agenda
-  room = room_for(agenda, positions)
   var hunt = Hunt {
     layers: [[(agenda.opening, Ways { count: 1 })]],
     ahead: Forecast.toward(:finish, agenda, room),

@@ -81,5 +81,6 @@ pub fn with_wishes(text: Str, wishes: Str) -> Text {
 }
 
 pub fn hunt_of(book: Book, room: u32 = search.default_room) -> Hunt {
-  Hunt.run(Agenda.of(book, book.wishes), room, 1)
+  made = Agenda.of(book, book.wishes)
+  Hunt.run(made, hunt.room_for(made, room), 1)
 }
