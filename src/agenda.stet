@@ -4,12 +4,12 @@ part proofs/agenda
 
 import ./book { Beats, Book, DancerId, Figure, Wish, Wished, keep_apart, max_wishes }
 import ./goals { Goal }
-import ./plan { Plan, has_slots }
 import ./position { Position, Row, dancer_bits, have_same_dancers, lane_count }
 import ./repertoire { Repertoire, ends_with }
 import ./rules { beats_of }
 import ./schedule { Stop }
 import ./shuffle { Shuffle }
+import ./slots { has_slots }
 import ./used_figures { UsedFigures, has_figure, with_figure }
 
 // It has a bit for each wish, by its position in the list of them.
@@ -148,8 +148,8 @@ pub fn Agenda.of(book: Book, wishes: [Wished]) -> Agenda {
   claim if succeeds { result.is_well_formed() }
   claim if rules.can_satisfy(book, wishes) { succeeds and result.has_dance() }
 
-  stops = Plan.of(book).stops
   made = Repertoire.of(book)
+  stops = slots.stops_for(book, made)
   may_repeat = not wishes.any(own => own.wish is :no_repeats)
   agenda = Agenda {
     opening: State {

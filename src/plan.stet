@@ -7,8 +7,9 @@ import ./moves { Family, Group, Move }
 import ./position { Position }
 import ./repertoire { Repertoire }
 import ./rules { beats_of }
-import ./schedule { Stop, add_up_to }
+import ./schedule { Stop }
 import ./shuffle { Shuffle }
+import ./slots { has_slots }
 
 pub data Plan {
   opening: Position,
@@ -56,13 +57,6 @@ pub spec fn Plan.has_dance(self) -> Bool {
   any end: Position { @reaches(@stops.size - 1, end) and @finish.has(end) }
 }
 
-// Each of the dance's figures begins and ends on stops that are linked.
-pub spec fn has_slots(stops: [Stop], dance: [Frozen<Figure>]) -> Bool {
-  every n in 0..dance.size {
-    schedule.has_slot(stops, beats_of(dance[..n]), dance[n].beats)
-  }
-}
-
 pub fn Plan.of(book: Book) -> Plan {
   proved require book.is_well_formed()
   claim if succeeds {
@@ -77,17 +71,14 @@ pub fn Plan.of(book: Book) -> Plan {
   }
 
   made = Repertoire.of(book)
-  families = moves.families(made.shuffles)
-  proof phrases_add_up(book, made, families)
   plan = Plan {
     opening: made.opening,
     finish: made.finish,
-    stops: schedule.stops(book.phrases, families.keys()),
-    families,
+    stops: slots.stops_for(book, made),
+    families: moves.families(made.shuffles),
     idle_limit: book.idle_limit,
   }
 
   proof every_dance_has_steps(book, made, plan)
-  proof every_dance_has_slots(book, made, plan)
   plan
 }
