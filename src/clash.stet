@@ -12,7 +12,7 @@ import ./shuffle { Gate, Shuffle }
 import ./tally { Tally }
 import ./used_figures { UsedFigures, has_figure, is_among, stays_among, with_figure }
 
-const nobody: Row = [0; lane_count]
+const no_bans: Row = [0; lane_count]
 
 // Returns true if some check shows that no dance grants the wishes, which are the agenda's. The
 // checks run one at a time, and each may take the room of this many states.
@@ -38,13 +38,13 @@ fn overrun_music(book: Book, wishes: [Wished]) -> Bool {
     }
 
     proof one_more_figure(book, wishes, done)
-    if is_wanted(figure.value, wishes) { wanted_beats += figure.beats }
+    if must_be_danced(figure.value, wishes) { wanted_beats += figure.beats }
   }
 
   wanted_beats > book.phrases.sum()
 }
 
-fn is_wanted(figure: Figure, wishes: [Wished]) -> Bool {
+fn must_be_danced(figure: Figure, wishes: [Wished]) -> Bool {
   wishes.any(own => own.wish is :include(name) | :at(_, name) and name == figure.name)
 }
 
@@ -159,7 +159,8 @@ fn step_back(
 fn for_anyone(call: Call, any_meeting: WishSet) -> Call {
   claim is_for_anyone(result, call, any_meeting)
 
-  gates = call.shuffle.gates.map(gate => Gate { ..gate, low_dancers: nobody, high_dancers: nobody })
+  gates =
+    call.shuffle.gates.map(gate => Gate { ..gate, low_dancers: no_bans, high_dancers: no_bans })
   Call {
     shuffle: Shuffle { ..call.shuffle, gates },
     grants: call.grants | if call.pairs.is_empty() { 0 } else { any_meeting },

@@ -51,7 +51,7 @@ pub type Guide<C: Coding> {
   }
 
 // A lookup of this position would find a goal that has it.
-pub spec fn is_wanted<C: Coding>(coding: C, goals: Shards<C.Goal>, position: Position) -> Bool {
+pub spec fn is_in_goals<C: Coding>(coding: C, goals: Shards<C.Goal>, position: Position) -> Bool {
   has_goal(coding, goals.entries_for(goal_hash(position)), position)
 }
 
@@ -60,7 +60,7 @@ pub spec fn Guide.is_ready_for(self, coding: C, group: Group) -> Bool {
   routes = @routes.get(group.id) else return true
   every step: Step {
     every bit, move in group.moves {
-      if step.is_by(move) and is_wanted(coding, @goals, step.after) {
+      if step.is_by(move) and is_in_goals(coding, @goals, step.after) {
         has_route(routes, lineup_of(step.before.lanes), bit)
       }
     }
@@ -82,7 +82,7 @@ pub spec fn Guide.is_selected(
           and @is_ready_for(coding, group)
           and has_node(coding, nodes, step.before)
           and step.is_by(move)
-          and is_wanted(coding, @goals, step.after) {
+          and is_in_goals(coding, @goals, step.after) {
         selection.has(coding, step.before, bit)
       }
     }

@@ -175,7 +175,7 @@ fn Hunt.add_successors(
   proved require are_counted(layer)
   claim found.extends(old found) and every (state, _) in layer {
     every after: State {
-      if @agenda.any_leads(calls, state, after) and is_wanted(outlook, after) {
+      if @agenda.any_leads(calls, state, after) and is_in_outlook(outlook, after) {
         found.covers(after)
       }
     }
@@ -185,7 +185,9 @@ fn Hunt.add_successors(
   for start in 0..layer.size by size {
     invariant found.extends(old found) and every i, entry in layer {
       every after: State {
-        if i < start and @agenda.any_leads(calls, entry.0, after) and is_wanted(outlook, after) {
+        if i < start
+            and @agenda.any_leads(calls, entry.0, after)
+            and is_in_outlook(outlook, after) {
           found.covers(after)
         }
       }
@@ -207,7 +209,7 @@ simd fn Hunt.successors(
 ) -> List<Candidate<Ways>> {
   proved require ways.count > 0
   claim beam.are_sound(result) and every after: State {
-    if bar is none and @agenda.any_leads(calls, state, after) and is_wanted(outlook, after) {
+    if bar is none and @agenda.any_leads(calls, state, after) and is_in_outlook(outlook, after) {
       beam.any_has(result, after)
     }
   }
@@ -220,7 +222,7 @@ simd fn Hunt.successors(
     invariant beam.are_sound(found) and every after: State {
       if bar is none
           and @agenda.any_leads(calls[..done], state, after)
-          and is_wanted(outlook, after) {
+          and is_in_outlook(outlook, after) {
         beam.any_has(found, after)
       }
     }

@@ -11,7 +11,7 @@ part proofs/search
 
 import random { Rng }
 import ./coding { Coding, Counted, Step, is_coding_for, is_lawful, knows }
-import ./guide { Checklist, Guide, is_wanted }
+import ./guide { Checklist, Guide, is_in_goals }
 import ./moves { Family, Group, Move }
 import ./plan { Plan }
 import ./position { Position }
@@ -292,7 +292,7 @@ fn Search.retreat(
   claim @is_cut_short or every block in blocks {
     every position: Position {
       if leads_into(@plan, @coding, goal_sets, block, position) {
-        is_wanted(@coding, result, position)
+        is_in_goals(@coding, result, position)
       }
     }
   }

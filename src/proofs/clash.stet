@@ -71,7 +71,7 @@ spec fn is_for_anyone(open: Call, call: Call, any_meeting: WishSet) -> Bool {
   open.shuffle == Shuffle { ..call.shuffle, gates: open.shuffle.gates }
     and open.shuffle.gates.size == call.shuffle.gates.size
     and (every i, gate in call.shuffle.gates {
-      open.shuffle.gates[i] == Gate { ..gate, low_dancers: nobody, high_dancers: nobody }
+      open.shuffle.gates[i] == Gate { ..gate, low_dancers: no_bans, high_dancers: no_bans }
     })
     and open.grants == call.grants | if call.pairs.is_empty() { 0 } else { any_meeting }
 }

@@ -39,7 +39,7 @@ spec fn Guide.is_step(self, coding: C, group: Group, starts: [Start<C.Node>], ne
     and starts_at(coding, start, need.step.before)
     and group.moves.get(need.bit) is some(move)
     and need.step.is_by(move)
-    and is_wanted(coding, @goals, need.step.after)
+    and is_in_goals(coding, @goals, need.step.after)
 }
 
 spec fn Guide.needs(
@@ -263,7 +263,7 @@ proof fn routes_select<C: Coding>(
           and guide.is_ready_for(coding, group)
           and has_node(coding, nodes, step.before)
           and step.is_by(move)
-          and is_wanted(coding, guide.goals, step.after) {
+          and is_in_goals(coding, guide.goals, step.after) {
         selection.has(coding, step.before, bit)
       }
     }
@@ -301,7 +301,7 @@ proof fn settling_selects<C: Coding>(
         if is_lawful(coding)
             and knows(coding, group)
             and step.is_by(move)
-            and is_wanted(coding, guide.goals, step.after)
+            and is_in_goals(coding, guide.goals, step.after)
             and starts_at(coding, start, step.before)
             and has_bit32(whole.moves.get(i) else 0, bit) {
           has_bit32(selection.moves.get(i) else 0, bit)
@@ -421,7 +421,7 @@ proof fn routes_are_found<C: Coding>(finder: Routing<C>, runs: [Run], found: Sha
       if is_lawful(coding)
           and knows(coding, group)
           and step.is_by(move)
-          and is_wanted(coding, goals, step.after) {
+          and is_in_goals(coding, goals, step.after) {
         has_route(found, lineup_of(step.before.lanes), bit)
       }
     }
@@ -440,7 +440,7 @@ proof fn goal_has_run<C: Coding>(
   position: Position,
 ) {
   require every shard, own in goals.tables { are_covered(runs, shard, own.entries.size) }
-  require is_wanted(coding, goals, position)
+  require is_in_goals(coding, goals, position)
   claim any run in runs { has_goal(coding, goals_in(goals, run), position) }
 
   prove any own in goals.tables { has_goal(coding, own.entries, position) }

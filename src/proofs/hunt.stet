@@ -23,23 +23,24 @@ spec fn Hunt.has_all_layers(self) -> Bool {
   }
 }
 
-spec fn is_wanted(outlook: Outlook?, state: State) -> Bool {
+// With no outlook, any state will do.
+spec fn is_in_outlook(outlook: Outlook?, state: State) -> Bool {
   if outlook is some(own) { own.serves(state) } else { true }
 }
 
 spec fn is_whole(outlook: Outlook?, agenda: Agenda, stop: Int) -> Bool {
   every state: State {
-    if agenda.completes(stop, state) { is_wanted(outlook, state) }
+    if agenda.completes(stop, state) { is_in_outlook(outlook, state) }
   }
 }
 
-// The beam has each wanted state that this link leads to.
+// The beam has each state of the outlook that this link leads to.
 spec fn Hunt.has_followed(self, link: Link, outlook: Outlook?, found: Beam<Ways>) -> Bool {
   @layers.get(link.stop) is some(layer) and every before: State {
     every after: State {
       if has_state(layer, before)
           and @agenda.leads_from(link.stop, link.beats, before, after)
-          and is_wanted(outlook, after) {
+          and is_in_outlook(outlook, after) {
         found.covers(after)
       }
     }

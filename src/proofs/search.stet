@@ -35,7 +35,7 @@ spec fn is_successor<C: Coding>(
   is_lawful(coding)
     and knows(coding, group)
     and (if guide is some(own) {
-      own.is_ready_for(coding, group) and is_wanted(coding, own.goals, position)
+      own.is_ready_for(coding, group) and is_in_goals(coding, own.goals, position)
     })
     and any step: Step {
       step.after == position
@@ -128,7 +128,7 @@ proof fn goals_are_kept<C: Coding>(finder: Retreat<C>, blocks: [Block], kept: Sh
   require kept.has_overflowed() or shards.are_gathered(finder, blocks, kept)
   claim kept.has_overflowed() or every block in blocks {
     every position: Position {
-      if finder.is_due(block, position) { is_wanted(finder.coding, kept, position) }
+      if finder.is_due(block, position) { is_in_goals(finder.coding, kept, position) }
     }
   }
 }
@@ -205,7 +205,7 @@ spec fn Search.has_all_layers(self) -> Bool {
 
 spec fn has_all_goals<C: Coding>(plan: Plan, coding: C, goals: Shards<C.Goal>, stop: Int) -> Bool {
   every position: Position {
-    if completes(plan, stop, position) { is_wanted(coding, goals, position) }
+    if completes(plan, stop, position) { is_in_goals(coding, goals, position) }
   }
 }
 
@@ -257,7 +257,7 @@ proof fn step_has_block<C: Coding>(
   require search.has_position(start, step.before),
     plan.has_step(start, step.before, search.layers.size, step.after)
   require if guide is some(own) {
-    is_wanted(coding, own.goals, step.after)
+    is_in_goals(coding, own.goals, step.after)
       and every group in plan.groups() { own.is_ready_for(coding, group) }
   }
 
@@ -344,7 +344,7 @@ proof fn goal_has_block<C: Coding>(
 
   spec goals = goal_sets[plan.stops.size - 1 - link.stop]
 
-  require is_wanted(coding, goals, position),
+  require is_in_goals(coding, goals, position),
     every shard, own in goals.tables {
       are_covered(blocks, link, shard, own.entries.size, own.entries.size)
     }
@@ -430,7 +430,7 @@ proof fn one_more_goal_set<C: Coding>(
   require search.is_cut_short or every block in blocks {
     every position: Position {
       if leads_into(plan, coding, earlier_sets, block, position) {
-        is_wanted(coding, goal_sets[count], position)
+        is_in_goals(coding, goal_sets[count], position)
       }
     }
   }
@@ -443,7 +443,7 @@ proof fn one_more_goal_set<C: Coding>(
       every before: Position {
         every after: Position {
           if plan.has_step(here, before, end, after) and completes(plan, end, after) {
-            is_wanted(coding, goal_sets[count], before)
+            is_in_goals(coding, goal_sets[count], before)
           }
         }
       }
