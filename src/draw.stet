@@ -1,6 +1,5 @@
-// Draws different dances at random from all those that a search counted. The search doesn't keep
-// how it reached each position, as that would take most of its memory. So the drawn dances walk
-// back from the finish together, and each stop's layer is sifted for the ways in.
+// Draws different dances at random from all those that a search counted. As they walk back from the
+// finish, each stop's layer is sifted for the ways in. A trail's place is its node.
 //
 // Every figure may lead from every position of a layer into one position, so the ways in can far
 // outnumber the search's room. They're never all held at once.
@@ -9,11 +8,12 @@ import random { Rng }
 import ./coding { Coding, Counted }
 import ./moves { Family, Move, MoveSet }
 import ./position { Lineup, Position }
-import ./raffle { Lottery, Raffle, Winner }
+import ./raffle { Lottery, Raffle }
 import ./search { Block, Search }
 import ./sieve { Sieve }
 import ./steps { Selection, Start }
 import ./table { Table }
+import ./trails { Origin, Trail }
 
 // A job sifts about this many nodes, or this many blocks if that's fewer.
 const job_size = 16_384
@@ -31,10 +31,6 @@ const max_routes = 1 << 21
 
 // The targets are dealt into this many piles, so that all cores can sort out their steps.
 const pile_count = 16
-
-// Some of the dances being drawn, which have the same figures from this position on. There are
-// never more of them than ways to reach it.
-type Trail<N> { node: N, first: Size, count: Size }
 
 // A figure that leads to a wanted position, from the node at this place in an earlier stop's layer.
 type Step { target: u32, figure: u32, stop: u16, shard: u16, index: u32 }
@@ -56,33 +52,14 @@ pub fn dances<C: Coding>(
   claim result.size == min(wanted, found.dance_count())
 
   count = Size(min(found.dance_count(), u64(wanted)))
-  last = found.plan.stops.size - 1
-  var drawn = List.filled(count, List<Size>())
-  var trails = List.filled(last + 1, List<Trail<C.Node>>())
-
-  var first: Size = 0
-  for ending in draw_endings(found, count, portion_size, edit rng).result() {
-    trails[last].push(Trail { node: ending.choice, first, count: ending.share })
-    first += ending.share
-  }
-
-  for stop in reverse 1..last + 1 {
-    here = replace(edit trails[stop], [])
-    if here.is_empty() { continue }
-
-    for i, own in draw_steps(found, stop, here, portion_size, edit rng) {
-      first = here[i].first
-      for winner in own.result() {
-        Winner { choice: step, share } = winner
-        for edit dance in drawn[first..first + share] { dance.push(step.figure) }
-        trails[step.stop].push(Trail { node: start_of(found, step), first, count: share })
-        first += share
-      }
-    }
-  }
-
-  for edit dance in drawn { dance.reverse() }
-  drawn
+  endings = draw_endings(found, count, portion_size, edit rng)
+  trails.walk_back<C.Node, Step>(
+    count,
+    found.plan.stops.size - 1,
+    endings.result(),
+    (stop, here) => draw_steps(found, stop, here, portion_size, edit rng),
+    step => Origin { figure: step.figure, stop: step.stop, place: start_of(found, step) },
+  )
 }
 
 fn start_of<C: Coding>(found: Search<C>, step: Step) -> C.Node {
@@ -117,17 +94,17 @@ fn draw_endings<C: Coding>(
 fn draw_steps<C: Coding>(
   found: Search<C>,
   stop: Size,
-  trails: [Trail<C.Node>],
+  here: [Trail<C.Node>],
   portion_size: Size,
   edit rng: Rng,
 ) -> List<Raffle<Step>> {
-  var targets = Table<C.Node>.new(u32(trails.size))
-  targets.add_all(trails.map(trail => trail.node))
-  var drawn = trails.map(trail => Raffle<Step>.new(trail.count))
+  var targets = Table<C.Node>.new(u32(here.size))
+  targets.add_all(here.map(trail => trail.place))
+  var drawn = here.map(trail => Raffle<Step>.new(trail.count))
   each_portion(found, stop, targets, portion_size, portion => {
     piles = ways_into(found, portion, targets.entries.size)
-    for i, trail in trails {
-      target = targets.find(trail.node) else panic("each trail's position was added")
+    for i, trail in here {
+      target = targets.find(trail.place) else panic("each trail's position was added")
       ways_in = piles[target % pile_count][target / pile_count]
       drawn[i].enter(ways_in.steps, ways_in.lottery, edit rng)
     }

@@ -67,6 +67,8 @@ test "with little room it draws only dances that fit, and says if it may have mi
   expect found.is_cut_short or drawn.size == expected.size
 }
 
+data PlainTrail { node: Position, first: Size, count: Size }
+
 // The plain version of the draw tries every figure from every position again, to find the ways in.
 fn plain_dances(found: PlainSearch, wanted: Size, edit rng: Rng) -> List<List<Size>> {
   last = found.stops.size - 1
@@ -76,10 +78,10 @@ fn plain_dances(found: PlainSearch, wanted: Size, edit rng: Rng) -> List<List<Si
 
   count = Size(min(total, u64(wanted)))
   var drawn = List.filled(count, List<Size>())
-  var trails = List.filled(last + 1, List<Trail<Position>>())
+  var trails = List.filled(last + 1, List<PlainTrail>())
   var first: Size = 0
   for index, share in Lottery.of(endings.map(ending => F64(ending.1))).shares(count, edit rng) {
-    trails[last].push(Trail { node: endings[index].0, first, count: share })
+    trails[last].push(PlainTrail { node: endings[index].0, first, count: share })
     first += share
   }
 
@@ -100,7 +102,7 @@ fn plain_dances(found: PlainSearch, wanted: Size, edit rng: Rng) -> List<List<Si
       for index, share in Lottery.of(steps.map(step => F64(step.3))).shares(trail.count, edit rng) {
         (earlier, position, figure, _) = steps[index]
         for edit dance in drawn[first..first + share] { dance.insert(0, figure) }
-        trails[earlier].push(Trail { node: position, first, count: share })
+        trails[earlier].push(PlainTrail { node: position, first, count: share })
         first += share
       }
     }
