@@ -7,13 +7,13 @@ keep other dances. Run this after a change that's meant to leave every answer as
 import pathlib
 import random
 import re
-import subprocess
 import sys
 import time
 
 sys.path.append(str(pathlib.Path(__file__).resolve().parent.parent / "test"))
 from books import books
 from cards import EXAMPLES
+from program import run
 from sixty import BOOK, entry, with_leaders, with_progression, with_short_figure
 
 ROOMS_AND_SEEDS = [(1, 1), (30_000, 2), (300_000, 3), (1_000_000, 4), (3_000_000, 5)]
@@ -50,19 +50,14 @@ def cases():
         yield name, text, wishes, ROOMS_AND_SEEDS + [(DEFAULT_ROOM, 1), (DEFAULT_ROOM, 2)]
 
 
-def answer(program, text, room, seed):
-    command = [program, "-", "--count", "20", "--positions", str(room), "--seed", str(seed)]
-    run = subprocess.run(command, input=text.encode(), capture_output=True)
-    return run.returncode, run.stdout, run.stderr
-
-
 seconds, exits = [0, 0], []
 for name, text, wishes, settings in cases():
     for room, seed in settings:
+        options = ("--count", 20, "--positions", room, "--seed", seed)
         answers = []
         for n, program in enumerate(sys.argv[1:]):
             start = time.monotonic()
-            answers.append(answer(program, text + entry("wishes", *wishes), room, seed))
+            answers.append(run(text + entry("wishes", *wishes), *options, program=program))
             seconds[n] += time.monotonic() - start
         assert answers[0] == answers[1], (name, wishes, room, seed)
         exits.append(answers[0][0])

@@ -8,12 +8,12 @@ machine.
 import pathlib
 import random
 import re
-import subprocess
 import sys
 import time
 
 sys.path.append(str(pathlib.Path(__file__).resolve().parent.parent / "test"))
 from books import books
+from program import run
 from sixty import entry, with_leaders, with_progression, with_short_figure
 
 
@@ -29,12 +29,11 @@ def random_wishes(rng, text):
 def timed(name, text, wishes, *options):
     """Returns the exit code."""
     start = time.monotonic()
-    command = [sys.argv[1], "-", *options]
-    run = subprocess.run(command, input=entry("wishes", *wishes) + text, capture_output=True, text=True)
+    code, output, errors = run(entry("wishes", *wishes) + text, *options, program=sys.argv[1])
     seconds = time.monotonic() - start
-    print(f"{seconds:4.1f} s  {name}: {(run.stdout or run.stderr).splitlines()[0]}")
+    print(f"{seconds:4.1f} s  {name}: {(output or errors).splitlines()[0]}")
     assert seconds < 10
-    return run.returncode
+    return code
 
 
 for name, text in books().items():

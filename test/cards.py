@@ -5,11 +5,11 @@ This reads the caller's file and the printed text for itself, so it also covers 
 parts of the reader that aren't proved. The last cases are the largest set, room and music.
 """
 import itertools
-import os
 import pathlib
 import random
 import re
-import subprocess
+
+from program import output_of, split_cards
 
 EXAMPLES = pathlib.Path(__file__).resolve().parent.parent / "examples"
 
@@ -143,9 +143,7 @@ def check_card(book, card):
 
 def check(text, count, *options):
     """Checks that the program offers this many different cards, and returns its opening lines."""
-    command = [os.environ["PROGRAM"], "-", "--count", str(count), *options]
-    output = subprocess.run(command, input=text, stdout=subprocess.PIPE, text=True, check=True)
-    headline, *cards = re.split(r"\n=== Dance \d+ ===\n", output.stdout)
+    headline, cards = split_cards(output_of(text, "--count", count, *options))
     assert len(cards) == len(set(cards)) == count, headline
     for card in cards:
         check_card(entries(text), card)

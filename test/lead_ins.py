@@ -1,8 +1,6 @@
 #!/usr/bin/env python3
 """Wishes for figures that would need another to be danced twice, along with no repeats."""
-import os
-import subprocess
-
+from program import run
 from sixty import BOOK, entry, expect_cards, expect_one_dance
 
 ACROSS = ("Av Bv Cv Dv Ev Fv Gv Hv", "J^ K^ L^ M^ N^ P^ Q^ R^")
@@ -16,10 +14,8 @@ def figure(name, beats, before, after):
 
 def expect_last_wish_blamed(book, wishes, *options):
     text = book + entry("wishes", *wishes)
-    command = [os.environ["PROGRAM"], "-", *options]
-    run = subprocess.run(command, input=text, capture_output=True, text=True)
     message = f"setdance: -:{len(text.splitlines())}: no dance fits this wish and those above it\n"
-    assert (run.returncode, run.stdout, run.stderr) == (1, "", message), (wishes, run.stderr)
+    assert run(text, *options) == (1, "", message), wishes
 
 
 ONE_LEAD_IN = (

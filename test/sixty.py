@@ -3,6 +3,7 @@ import pathlib
 import re
 
 from cards import check
+from program import count_in
 
 BOOK = pathlib.Path(__file__).with_name("sixty-figures.dance").read_text()
 IN_PLACE = ("A B C D E F G H => A B C D E F G H", "J K L M N P Q R => J K L M N P Q R")
@@ -55,5 +56,5 @@ def expect_one_dance(book, wishes):
 def expect_many(book, wishes, room=4_000_000):
     """Thousands of dances grant these, and a thousand are found. The default room is 16 million."""
     headline = check(book + entry("wishes", *wishes), 3, "--positions", str(room))
-    found = int(re.match(r"Found ([\d,]+)", headline)[1].replace(",", ""))
+    found = count_in(headline)
     assert found >= 1000, (set(book.splitlines()) - set(BOOK.splitlines()), wishes, headline)

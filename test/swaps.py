@@ -4,21 +4,16 @@
 The last case is the longest card that there can be.
 """
 import itertools
-import os
 import re
-import subprocess
 
 from books import books
 from cards import both_sides, entries, grants, is_in, items, marks
-
-
-def run(text, *options):
-    return subprocess.check_output([os.environ["PROGRAM"], "-", *options], input=text, text=True)
+from program import output_of, split_cards
 
 
 def outline(output):
     """Returns the opening lines, and each card's figures, each with the names of its swaps."""
-    headline, *cards = re.split(r"\n=== Dance \d+ ===\n", output)
+    headline, cards = split_cards(output)
     return headline, [
         [
             (re.search(r": (.*?)(?: \(from .*\))?\n", step)[1], re.findall("Or: (.*)", step))
@@ -68,8 +63,8 @@ def check(text, *options):
     """Checks that ten cards list all of their swaps and no others, and returns the opening lines."""
     book = entries(text)
     figures = [heading.split(" ", 1)[1] for heading in book if heading.startswith("figure ")]
-    output = run(text, "--count", "10", "--swaps", *options)
-    assert re.sub(r"(      Or: .*\n)+\n", "\n", output) == run(text, "--count", "10", *options)
+    output = output_of(text, "--count", "10", "--swaps", *options)
+    assert re.sub(r"(      Or: .*\n)+\n", "\n", output) == output_of(text, "--count", "10", *options)
     headline, cards = outline(output)
     assert any(swaps for card in cards for _, swaps in card), headline
     for card in cards:
@@ -103,7 +98,7 @@ NAMES = ["Set", "Clap", "Stamp"]
 longest = "music 65535\nidle 255\nopening\n  1M> 1W<\nfinish\n  1M 1W\nwishes\n  meet 1M 1W\n"
 longest += "".join(f"  at {1000 * k + 1} Set\n" for k in range(63))
 longest += "".join(f"figure {name}\n  beats 1\n  A B => A B\n  meet A B\n" for name in NAMES)
-_, [card] = outline(run(longest, "--count", "1", "--swaps"))
+_, [card] = outline(output_of(longest, "--count", "1", "--swaps"))
 assert len(card) == 65535
 for n, (name, swaps) in enumerate(card):
     is_placed = n % 1000 == 0 and n < 63000

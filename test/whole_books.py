@@ -5,10 +5,9 @@ The same seed has to give the same cards. Each digest is of all that the program
 book before it was tuned.
 """
 import hashlib
-import os
-import subprocess
 
 from books import books
+from program import output_of
 
 DIGESTS = {
     "4-couples-30-figures-idle-8": "c6b0af19f70d8111",
@@ -32,6 +31,5 @@ DIGESTS = {
 }
 
 for name, text in books().items():
-    command = [os.environ["PROGRAM"], "-", "--count", "10"]
-    output = subprocess.run(command, input=text.encode(), stdout=subprocess.PIPE, check=True).stdout
-    assert hashlib.sha256(output).hexdigest()[:16] == DIGESTS[name], (name, output[:100])
+    output = output_of(text, "--count", 10)
+    assert hashlib.sha256(output.encode()).hexdigest()[:16] == DIGESTS[name], (name, output[:100])

@@ -1,12 +1,11 @@
 #!/usr/bin/env python3
 """Runs the built program on whole books with wishes, and dances each card that it prints."""
-import os
 import pathlib
 import re
-import subprocess
 
 from books import book as random_book, books
 from cards import EXAMPLES, check
+from program import count_in, run
 
 BOOKS = books()
 BOOKS["short phrases"] = random_book(8, 100, 32, 2, 173).replace("16 16 16 16", "8 8 8 8 8 8 8 8")
@@ -15,10 +14,6 @@ BOOKS["sixty"] = pathlib.Path(__file__).with_name("sixty-figures.dance").read_te
 
 def with_wishes(book, wishes):
     return "wishes\n" + "".join(f"  {wish}\n" for wish in wishes) + BOOKS[book]
-
-
-def count_in(headline):
-    return int(re.match(r"Found ([\d,]+)", headline)[1].replace(",", ""))
 
 
 # These leave few of the books' dances, and thousands are found even with a quarter of the default
@@ -80,10 +75,9 @@ for seed in "123":
 
 def blamed(book, wishes):
     """Returns the position of the wish that the program says to give up."""
-    command = [os.environ["PROGRAM"], "-", "--positions", "1000000"]
-    run = subprocess.run(command, input=with_wishes(book, wishes), capture_output=True, text=True)
-    message = re.fullmatch(r"setdance: -:(\d+): no dance fits this wish and those above it\n", run.stderr)
-    assert run.returncode == 1 and message, (wishes, run.stderr)
+    code, _, errors = run(with_wishes(book, wishes), "--positions", 1_000_000)
+    message = re.fullmatch(r"setdance: -:(\d+): no dance fits this wish and those above it\n", errors)
+    assert code == 1 and message, (wishes, errors)
     return int(message[1]) - 2
 
 
