@@ -14,7 +14,8 @@ sys.path.append(str(pathlib.Path(__file__).resolve().parent.parent / "test"))
 from books import books
 from cards import EXAMPLES
 from program import run
-from sixty import BOOK, entry, with_leaders, with_progression, with_short_figure
+from sixty import BOOK, with_leaders, with_progression, with_short_figure
+from writing import with_wishes
 
 ROOMS_AND_SEEDS = [(1, 1), (30_000, 2), (300_000, 3), (1_000_000, 4), (3_000_000, 5)]
 DEFAULT_ROOM = 16_000_000
@@ -57,7 +58,7 @@ for name, text, wishes, settings in cases():
         answers = []
         for n, program in enumerate(sys.argv[1:]):
             start = time.monotonic()
-            answers.append(run(text + entry("wishes", *wishes), *options, program=program))
+            answers.append(run(with_wishes(text, wishes), *options, program=program))
             seconds[n] += time.monotonic() - start
         assert answers[0] == answers[1], (name, wishes, room, seed)
         exits.append(answers[0][0])

@@ -14,7 +14,8 @@ import time
 sys.path.append(str(pathlib.Path(__file__).resolve().parent.parent / "test"))
 from books import books
 from program import run
-from sixty import entry, with_leaders, with_progression, with_short_figure
+from sixty import with_leaders, with_progression, with_short_figure
+from writing import with_wishes
 
 
 def random_wishes(rng, text):
@@ -29,7 +30,7 @@ def random_wishes(rng, text):
 def timed(name, text, wishes, *options):
     """Returns the exit code."""
     start = time.monotonic()
-    code, output, errors = run(entry("wishes", *wishes) + text, *options, program=sys.argv[1])
+    code, output, errors = run(with_wishes(text, wishes), *options, program=sys.argv[1])
     seconds = time.monotonic() - start
     print(f"{seconds:4.1f} s  {name}: {(output or errors).splitlines()[0]}")
     assert seconds < 10

@@ -3,6 +3,8 @@ import pathlib
 import random
 import sys
 
+from writing import entry
+
 LABELS = ("ABCDEFGH", "JKLMNPQR")
 
 # A group of four is numbered 0 1 over 2 3. Each figure has its possible lengths, who ends on each
@@ -48,11 +50,12 @@ def groups_of(couples):
     return parts
 
 
-def entry(title, beats, start, before, after, met):
+def drawn_figure(title, beats, start, before, after, met):
+    """Returns the figure's full name, and the lines of its entry."""
     lines = [f"beats {beats}", f"from {start}"]
     lines += [f"{' '.join(old)}  =>  {' '.join(new)}" for old, new in zip(before, after)]
     lines += [f"meet {', '.join(met)}"] * bool(met)
-    return f"{title}, in {beats} from {start}", "".join(f"  {line}\n" for line in lines)
+    return f"{title}, in {beats} from {start}", lines
 
 
 def in_fours(couples, name, part, beats, start, turns=False):
@@ -71,7 +74,7 @@ def in_fours(couples, name, part, beats, start, turns=False):
             after[row][column] = labels[spot if source is None else source] + arrow
         met += [" ".join(labels[spot] for spot in group) for group in meetings]
 
-    return entry(f"{name}, {part}{', and turn' * turns}", beats, start, before, after, met)
+    return drawn_figure(f"{name}, {part}{', and turn' * turns}", beats, start, before, after, met)
 
 
 def long_cast(couples, first, last, beats, start):
@@ -83,7 +86,8 @@ def long_cast(couples, first, last, beats, start):
         before.append(above + list(row[first:last + 1]) + below)
         after.append(above + [label + arrow for label in moved] + below)
     met = [f"{LABELS[0][first]} {LABELS[1][first]}"]
-    return entry(f"Cast from place {first + 1} to {last + 1}", beats, start, before, after, met)
+    title = f"Cast from place {first + 1} to {last + 1}"
+    return drawn_figure(title, beats, start, before, after, met)
 
 
 def figure(rng, couples, formations):
@@ -130,7 +134,7 @@ def book(couples, figure_count, idle, formation_count, seed):
         f"music 16 16 16 16\nidle {idle}\n\n"
         f"opening\n{proper(numbers)}finish\n{proper(numbers[1:] + [1])}"
         + "".join(f"formation {name}\n{formations[name]}" for name in names)
-        + "".join(f"figure {title}\n{body}\n" for title, body in figures.items())
+        + "".join(entry(f"figure {title}", *body) + "\n" for title, body in figures.items())
     )
 
 

@@ -1,7 +1,8 @@
 #!/usr/bin/env python3
 """Wishes for figures that would need another to be danced twice, along with no repeats."""
 from program import run
-from sixty import BOOK, entry, expect_cards, expect_one_dance
+from sixty import BOOK, expect_cards, expect_one_dance
+from writing import entry, with_wishes
 
 ACROSS = ("Av Bv Cv Dv Ev Fv Gv Hv", "J^ K^ L^ M^ N^ P^ Q^ R^")
 NEIGHBORS = ("A> B< C> D< E> F< G> H<", "J> K< L> M< N> P< Q> R<")
@@ -13,7 +14,7 @@ def figure(name, beats, before, after):
 
 
 def expect_last_wish_blamed(book, wishes, *options):
-    text = book + entry("wishes", *wishes)
+    text = with_wishes(book, wishes)
     message = f"setdance: -:{len(text.splitlines())}: no dance fits this wish and those above it\n"
     assert run(text, *options) == (1, "", message), wishes
 

@@ -4,13 +4,10 @@ import re
 
 from cards import check
 from program import count_in
+from writing import entry, with_wishes
 
 BOOK = pathlib.Path(__file__).with_name("sixty-figures.dance").read_text()
 IN_PLACE = ("A B C D E F G H => A B C D E F G H", "J K L M N P Q R => J K L M N P Q R")
-
-
-def entry(heading, *lines):
-    return f"{heading}\n" + "".join(f"  {line}\n" for line in lines)
 
 
 def with_short_figure(short, long):
@@ -46,15 +43,15 @@ def with_progression(places):
 def expect_cards(book, wishes, seeds=(1, 2, 3, 4, 5)):
     """Each of these seeds gives cards, with the default room."""
     for seed in seeds:
-        check(book + entry("wishes", *wishes), 3, "--seed", str(seed))
+        check(with_wishes(book, wishes), 3, "--seed", str(seed))
 
 
 def expect_one_dance(book, wishes):
-    assert check(book + entry("wishes", *wishes), 1) == "Found 1 dance.\n"
+    assert check(with_wishes(book, wishes), 1) == "Found 1 dance.\n"
 
 
 def expect_many(book, wishes, room=4_000_000):
     """Thousands of dances grant these, and a thousand are found. The default room is 16 million."""
-    headline = check(book + entry("wishes", *wishes), 3, "--positions", str(room))
+    headline = check(with_wishes(book, wishes), 3, "--positions", str(room))
     found = count_in(headline)
     assert found >= 1000, (set(book.splitlines()) - set(BOOK.splitlines()), wishes, headline)

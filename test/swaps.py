@@ -9,6 +9,7 @@ import re
 from books import books
 from cards import both_sides, entries, grants, is_in, items, marks
 from program import output_of, split_cards
+from writing import entry, with_wishes
 
 
 def outline(output):
@@ -85,19 +86,20 @@ def check(text, *options):
 BOOKS = books()
 assert "ran out of room" in check(BOOKS["8-couples-100-figures-idle-8"], "--positions", "1000000")
 check(BOOKS["4-couples-100-figures-idle-16"])
-check(
-    "wishes\n  no repeats\n  meet 2W 3W\n  meet 2M 1W\n"
-    "  include Second corners cross, all, in 4 from proper lines\n"
-    "  at 29 Neighbors cross, all, in 4 from facing across\n" + BOOKS["4-couples-100-figures-idle-16"],
-    "--positions",
-    "1000000",
-)
+WISHES = [
+    "no repeats",
+    "meet 2W 3W",
+    "meet 2M 1W",
+    "include Second corners cross, all, in 4 from proper lines",
+    "at 29 Neighbors cross, all, in 4 from facing across",
+]
+check(with_wishes(BOOKS["4-couples-100-figures-idle-16"], WISHES), "--positions", "1000000")
 
 # This has 65,535 figures, and 63 of them are placed. Any of the others can be swapped.
 NAMES = ["Set", "Clap", "Stamp"]
-longest = "music 65535\nidle 255\nopening\n  1M> 1W<\nfinish\n  1M 1W\nwishes\n  meet 1M 1W\n"
-longest += "".join(f"  at {1000 * k + 1} Set\n" for k in range(63))
-longest += "".join(f"figure {name}\n  beats 1\n  A B => A B\n  meet A B\n" for name in NAMES)
+longest = "music 65535\nidle 255\nopening\n  1M> 1W<\nfinish\n  1M 1W\n"
+longest += "".join(entry(f"figure {name}", "beats 1", "A B => A B", "meet A B") for name in NAMES)
+longest = with_wishes(longest, ["meet 1M 1W"] + [f"at {1000 * k + 1} Set" for k in range(63)])
 _, [card] = outline(output_of(longest, "--count", "1", "--swaps"))
 assert len(card) == 65535
 for n, (name, swaps) in enumerate(card):

@@ -6,14 +6,11 @@ import re
 from books import book as random_book, books
 from cards import EXAMPLES, check
 from program import count_in, run
+from writing import line_of_wish, with_wishes
 
 BOOKS = books()
 BOOKS["short phrases"] = random_book(8, 100, 32, 2, 173).replace("16 16 16 16", "8 8 8 8 8 8 8 8")
 BOOKS["sixty"] = pathlib.Path(__file__).with_name("sixty-figures.dance").read_text()
-
-
-def with_wishes(book, wishes):
-    return "wishes\n" + "".join(f"  {wish}\n" for wish in wishes) + BOOKS[book]
 
 
 # These leave few of the books' dances, and thousands are found even with a quarter of the default
@@ -54,11 +51,11 @@ RARE = [
 ]
 
 for book, wishes in RARE:
-    headline = check(with_wishes(book, wishes), 20, "--positions", "4000000")
+    headline = check(with_wishes(BOOKS[book], wishes), 20, "--positions", "4000000")
     assert count_in(headline) >= 1000, (book, headline)
 
 # These need the default room.
-assert 1000 <= count_in(check(with_wishes("short phrases", [
+assert 1000 <= count_in(check(with_wishes(BOOKS["short phrases"], [
     "no repeats",
     "include Circle left one place, all but the bottom four, in 4 from facing across",
     "at 1 Neighbors cross, inside couples, in 4 from facing across",
@@ -70,15 +67,15 @@ assert 1000 <= count_in(check(with_wishes("short phrases", [
 # Very long music leaves each stop little room, so the set mustn't stray far from home.
 BOOKS["long"] = (EXAMPLES / "eight-couples.dance").read_text().replace("music", "music" + " 16" * 1000)
 for seed in "123":
-    check(with_wishes("long", ["meet 1M 2M"]), 1, "--seed", seed, "--positions", "4000000")
+    check(with_wishes(BOOKS["long"], ["meet 1M 2M"]), 1, "--seed", seed, "--positions", "4000000")
 
 
 def blamed(book, wishes):
     """Returns the position of the wish that the program says to give up."""
-    code, _, errors = run(with_wishes(book, wishes), "--positions", 1_000_000)
+    code, _, errors = run(with_wishes(BOOKS[book], wishes), "--positions", 1_000_000)
     message = re.fullmatch(r"setdance: -:(\d+): no dance fits this wish and those above it\n", errors)
     assert code == 1 and message, (wishes, errors)
-    return int(message[1]) - 2
+    return int(message[1]) - line_of_wish(BOOKS[book], 0)
 
 
 # This book can't be searched in full, but its contradictions are still found.
@@ -103,6 +100,6 @@ OWN = [
     "no repeats",
 ]
 for room in ("1", "16000000"):
-    assert check(with_wishes("sixty", OWN), 1, "--positions", room) == "Found 1 dance.\n"
+    assert check(with_wishes(BOOKS["sixty"], OWN), 1, "--positions", room) == "Found 1 dance.\n"
 
 assert blamed("sixty", OWN[:8] + ["at 57 Cast off, all"]) == 8
