@@ -11,8 +11,7 @@ import sys
 import time
 
 sys.path.append(str(pathlib.Path(__file__).resolve().parent.parent / "test"))
-from books import books
-from cards import EXAMPLES
+from books import books, example
 from program import run
 from sixty import BOOK, with_leaders, with_progression, with_short_figure
 from writing import with_wishes
@@ -40,7 +39,7 @@ def cases():
         for includes in (0, 2, 5):
             yield name, text, some_wishes(rng, text, includes) + ["no repeats"], ROOMS_AND_SEEDS
 
-    long = (EXAMPLES / "eight-couples.dance").read_text().replace("music", "music" + " 16" * 40)
+    long = example("eight-couples").replace("music", "music" + " 16" * 40)
     for name, text, wishes in [
         ("the fives lead", with_leaders("5", "5"), ["include Lead a circle"]),
         ("the fives lead", with_leaders("5", "5"), ["include Lead a circle", "no repeats"]),

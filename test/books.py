@@ -138,6 +138,10 @@ def book(couples, figure_count, idle, formation_count, seed):
     )
 
 
+def example(name):
+    return (pathlib.Path(__file__).resolve().parent.parent / f"examples/{name}.dance").read_text()
+
+
 def books():
     """Maps a name to each book's text."""
     return {

@@ -1,8 +1,8 @@
 #!/usr/bin/env python3
 """Wishes for figures that would need another to be danced twice, along with no repeats."""
-from program import run
-from sixty import BOOK, expect_cards, expect_one_dance
-from writing import entry, with_wishes
+from expect import expect_blamed, expect_cards_by_seed, expect_one_dance
+from sixty import BOOK
+from writing import entry
 
 ACROSS = ("Av Bv Cv Dv Ev Fv Gv Hv", "J^ K^ L^ M^ N^ P^ Q^ R^")
 NEIGHBORS = ("A> B< C> D< E> F< G> H<", "J> K< L> M< N> P< Q> R<")
@@ -11,12 +11,6 @@ NEIGHBORS = ("A> B< C> D< E> F< G> H<", "J> K< L> M< N> P< Q> R<")
 def figure(name, beats, before, after):
     rows = (f"{old} => {new}" for old, new in zip(before, after))
     return entry(f"figure {name}", f"beats {beats}", *rows)
-
-
-def expect_last_wish_blamed(book, wishes, *options):
-    text = with_wishes(book, wishes)
-    message = f"setdance: -:{len(text.splitlines())}: no dance fits this wish and those above it\n"
-    assert run(text, *options) == (1, "", message), wishes
 
 
 ONE_LEAD_IN = (
@@ -28,8 +22,8 @@ ONE_LEAD_IN = (
 TWO_LEAD_INS = ONE_LEAD_IN + figure("Set and face your neighbor", 4, ACROSS, NEIGHBORS)
 WISHES = ["include Swing your neighbor", "include Gypsy your neighbor", "no repeats"]
 
-expect_last_wish_blamed(ONE_LEAD_IN, WISHES)
-expect_cards(TWO_LEAD_INS, WISHES, seeds=[1])
+expect_blamed(ONE_LEAD_IN, WISHES, 2)
+expect_cards_by_seed(TWO_LEAD_INS, WISHES, seeds=[1])
 expect_one_dance(TWO_LEAD_INS, WISHES + [
     "at 1 First corners cross, all",
     "at 5 Circle one place, all",
@@ -61,4 +55,4 @@ OTHERS = ["include Half star, all", "meet 1M 2W", "omit Cast off, all"]
 
 for book in (ONE_LEAD_IN, ONE_WAY_OUT, ONE_WAY_TO_FILL_A_PHRASE):
     for wishes in (WISHES, WISHES[::-1], OTHERS + ["at 17 Swing your neighbor"] + WISHES[1:]):
-        expect_last_wish_blamed(book, wishes, "--positions", "2000000")
+        expect_blamed(book, wishes, len(wishes) - 1, "--positions", "2000000")

@@ -1,6 +1,7 @@
 #!/usr/bin/env python3
 """Wishes for a figure that certain dancers have to lead, and dances each card."""
-from sixty import expect_cards, expect_many, expect_one_dance, with_leaders
+from expect import expect_cards_by_seed, expect_many, expect_one_dance
+from sixty import with_leaders
 
 FIVES = with_leaders("5", "5")
 WISHES = ["include Lead a circle", "no repeats"]
@@ -21,8 +22,8 @@ expect_one_dance(FIVES, WISHES + [
     "at 57 Change on the sides, inside couples",
     "at 61 Change on the sides, all",
 ])
-expect_cards(FIVES, WISHES)
-expect_cards(FIVES, WISHES[:1])
+expect_cards_by_seed(FIVES, WISHES)
+expect_cards_by_seed(FIVES, WISHES[:1])
 
 # So it is for any couple or dancer who's needed four places from home, whether the figure is wished
 # for anywhere or on one beat.

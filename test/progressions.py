@@ -1,6 +1,7 @@
 #!/usr/bin/env python3
 """Wishes for no repeats with other progressions, and dances each card."""
-from sixty import expect_cards, expect_many, expect_one_dance, with_progression
+from expect import expect_cards_by_seed, expect_many, expect_one_dance
+from sixty import with_progression
 
 expect_one_dance(with_progression(2), [
     "no repeats",
@@ -19,7 +20,7 @@ expect_one_dance(with_progression(2), [
     "at 53 Change on the sides, top half",
     "at 57 Tops gallop to the bottom",
 ])
-expect_cards(with_progression(2), ["no repeats"])
+expect_cards_by_seed(with_progression(2), ["no repeats"])
 
 # So it is however far the couples progress, up or down, and with another wish.
 for places in range(8):

@@ -1,6 +1,7 @@
 #!/usr/bin/env python3
 """Wishes for a figure that only one other can fill a phrase with, and dances each card."""
-from sixty import expect_cards, expect_many, expect_one_dance, with_short_figure
+from expect import expect_cards_by_seed, expect_many, expect_one_dance
+from sixty import with_short_figure
 
 WISHES = ["include Quick change", "no repeats"]
 
@@ -18,7 +19,7 @@ expect_one_dance(with_short_figure(2, 14), WISHES + [
     "at 53 Right hands across, inside couples",
     "at 61 First corners cross, bottom half",
 ])
-expect_cards(with_short_figure(2, 14), WISHES)
+expect_cards_by_seed(with_short_figure(2, 14), WISHES)
 
 # So it is however the two share their beats, though some could fill those by repeating.
 for short in (1, 2, 3):

@@ -2,9 +2,7 @@
 import pathlib
 import re
 
-from cards import check
-from program import count_in
-from writing import entry, with_wishes
+from writing import entry
 
 BOOK = pathlib.Path(__file__).with_name("sixty-figures.dance").read_text()
 IN_PLACE = ("A B C D E F G H => A B C D E F G H", "J K L M N P Q R => J K L M N P Q R")
@@ -38,20 +36,3 @@ def with_progression(places):
     order = [(column + places) % 8 + 1 for column in range(8)]
     rows = [" ".join(f"{couple}{role}" for couple in order) for role in ("Mv", "W^")]
     return re.sub(r"finish\n.*\n.*\n", entry("finish", *rows), BOOK)
-
-
-def expect_cards(book, wishes, seeds=(1, 2, 3, 4, 5)):
-    """Each of these seeds gives cards, with the default room."""
-    for seed in seeds:
-        check(with_wishes(book, wishes), 3, "--seed", str(seed))
-
-
-def expect_one_dance(book, wishes):
-    assert check(with_wishes(book, wishes), 1) == "Found 1 dance.\n"
-
-
-def expect_many(book, wishes, room=4_000_000):
-    """Thousands of dances grant these, and a thousand are found. The default room is 16 million."""
-    headline = check(with_wishes(book, wishes), 3, "--positions", str(room))
-    found = count_in(headline)
-    assert found >= 1000, (set(book.splitlines()) - set(BOOK.splitlines()), wishes, headline)

@@ -7,7 +7,7 @@ import itertools
 import re
 
 from books import books
-from cards import both_sides, entries, grants, is_in, items, marks
+from dancing import both_sides, entries, grants, is_in, items, marks
 from program import output_of, split_cards
 from writing import entry, with_wishes
 

@@ -3,10 +3,9 @@
 import pathlib
 import re
 
-from books import book as random_book, books
-from cards import EXAMPLES, check
-from program import count_in, run
-from writing import line_of_wish, with_wishes
+from books import book as random_book, books, example
+from expect import expect_blamed, expect_cards, expect_many, expect_one_dance
+from writing import with_wishes
 
 BOOKS = books()
 BOOKS["short phrases"] = random_book(8, 100, 32, 2, 173).replace("16 16 16 16", "8 8 8 8 8 8 8 8")
@@ -51,40 +50,31 @@ RARE = [
 ]
 
 for book, wishes in RARE:
-    headline = check(with_wishes(BOOKS[book], wishes), 20, "--positions", "4000000")
-    assert count_in(headline) >= 1000, (book, headline)
+    expect_many(BOOKS[book], wishes, count=20)
 
 # These need the default room.
-assert 1000 <= count_in(check(with_wishes(BOOKS["short phrases"], [
+expect_many(BOOKS["short phrases"], [
     "no repeats",
     "include Circle left one place, all but the bottom four, in 4 from facing across",
     "at 1 Neighbors cross, inside couples, in 4 from facing across",
     "omit Circle left one place, all but the top four, in 4 from proper lines",
     "meet 7W 1W",
     "meet 3M 1W",
-]), 20))
+], room=16_000_000, count=20)
 
 # Very long music leaves each stop little room, so the set mustn't stray far from home.
-BOOKS["long"] = (EXAMPLES / "eight-couples.dance").read_text().replace("music", "music" + " 16" * 1000)
+BOOKS["long"] = example("eight-couples").replace("music", "music" + " 16" * 1000)
 for seed in "123":
-    check(with_wishes(BOOKS["long"], ["meet 1M 2M"]), 1, "--seed", seed, "--positions", "4000000")
-
-
-def blamed(book, wishes):
-    """Returns the position of the wish that the program says to give up."""
-    code, _, errors = run(with_wishes(BOOKS[book], wishes), "--positions", 1_000_000)
-    message = re.fullmatch(r"setdance: -:(\d+): no dance fits this wish and those above it\n", errors)
-    assert code == 1 and message, (wishes, errors)
-    return int(message[1]) - line_of_wish(BOOKS[book], 0)
+    expect_cards(with_wishes(BOOKS["long"], ["meet 1M 2M"]), 1, "--seed", seed, "--positions", "4000000")
 
 
 # This book can't be searched in full, but its contradictions are still found.
 LARGE = "8-couples-100-figures-idle-16"
 CROSS = "Neighbors cross, all, in 4 from facing across"
 LONG = re.findall(r"figure (.*, all, in 16 from facing across)", BOOKS[LARGE])[0]
-assert blamed(LARGE, [f"include {CROSS}", "meet 1M 2W", f"omit {CROSS}", "no repeats"]) == 2
-assert blamed(LARGE, ["no repeats", f"at 25 {LONG}", "meet 1M 2W"]) == 1
-assert blamed(LARGE, [f"at 29 {CROSS}", f"at 33 {CROSS}", "no repeats"]) == 2
+expect_blamed(BOOKS[LARGE], [f"include {CROSS}", "meet 1M 2W", f"omit {CROSS}", "no repeats"], 2, "--positions", 1_000_000)
+expect_blamed(BOOKS[LARGE], ["no repeats", f"at 25 {LONG}", "meet 1M 2W"], 1, "--positions", 1_000_000)
+expect_blamed(BOOKS[LARGE], [f"at 29 {CROSS}", f"at 33 {CROSS}", "no repeats"], 2, "--positions", 1_000_000)
 
 # A dance that's placed figure by figure is counted in full, however little room there is.
 OWN = [
@@ -100,6 +90,6 @@ OWN = [
     "no repeats",
 ]
 for room in ("1", "16000000"):
-    assert check(with_wishes(BOOKS["sixty"], OWN), 1, "--positions", room) == "Found 1 dance.\n"
+    expect_one_dance(BOOKS["sixty"], OWN, "--positions", room)
 
-assert blamed("sixty", OWN[:8] + ["at 57 Cast off, all"]) == 8
+expect_blamed(BOOKS["sixty"], OWN[:8] + ["at 57 Cast off, all"], 8, "--positions", 1_000_000)
