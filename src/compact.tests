@@ -1,5 +1,5 @@
 import ./model { random_book }
-import ./samples { book_of, eight_couples, three_couples }
+import ./samples { book_of, eight_couples, rest_and_clap, solo, solo_figure, three_couples }
 import ./search { Search }
 
 fn compact_for(text: Str) -> Compact? { Compact.of(Plan.of(book_of(text).value)) }
@@ -17,20 +17,16 @@ test "it suits the examples and the random books" (seed: Int) {
 }
 
 test "a wait can be 15 ticks, and a book that allows more isn't compact" {
-  figures = "figure Rest\n  beats 3\n  - => -\nfigure Clap\n  beats 2\n  A => A"
-  solo = "opening\n  1W^\nfinish\n  1W\n{figures}\n"
-
-  // There are as many ways to fill 48 beats as this, and one of them is 16 rests.
-  expect count_for(solo + "music 48") == 299_426
-  expect count_for(solo + "music 48\nidle {each(45, 47)}") == 299_425
-  expect compact_for(solo + "music 48\nidle 48") is none
+  text = solo(48, rest_and_clap)
+  expect count_for(text) == 299_426
+  expect count_for(text + "idle {each(45, 47)}") == 299_425
+  expect compact_for(text + "idle 48") is none
 }
 
 test "a count is exact until it's too large, and then doesn't wrap" {
-  figures = "figure Clap\n  beats 1\n  A => A\nfigure Stamp\n  beats 1\n  A {each("=> A", "=> A^")}"
-  solo = "opening\n  1W^\nfinish\n  1W\n{figures}\nmusic "
-  expect count_for(solo + "63") == u64(1) << 63
-  expect count_for(solo + each("64", "200")) == search.too_many
+  figures = solo_figure("Clap") + solo_figure("Stamp", 1, each("A => A", "A => A^"))
+  expect count_for(solo(63, figures)) == u64(1) << 63
+  expect count_for(solo(each(64, 200), figures)) == search.too_many
 }
 
 test "a book with too many shapes isn't compact" {

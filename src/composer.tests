@@ -3,7 +3,9 @@ import ./model {
   all_dances, granting_dances, random_book, random_wide_book, random_wishing_book, slowed,
 }
 import ./printing
-import ./samples { book_of, dance_of, eight_couples, two_couples, with_wishes }
+import ./samples {
+  book_of, clap_and_stamp, dance_of, eight_couples, solo, two_couples, with_wishes,
+}
 
 fn score(figures: Str) -> (Int, Int, Int) {
   sample = book_of(two_couples.replace("idle 4", ""))
@@ -68,8 +70,7 @@ test "the random wide books aren't compact, and many of them have several dances
 
 // Two one-beat figures fill 11 beats in 2,048 ways.
 test "there are as many different cards as were asked for, even if that's more than the pool" {
-  figures = "figure Clap\n  beats 1\n  A => A\nfigure Stamp\n  beats 1\n  A => A"
-  sample = book_of("music 11\nopening\n  1W^\nfinish\n  1W\n{figures}")
+  sample = book_of(solo(11, clap_and_stamp))
   count = each(1000, 1001, 2048, 2049)
   cards = compose(sample, Request { count, seed: 1, room: search.default_room }).cards
   expect cards.size == min(count, 2048)

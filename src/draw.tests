@@ -4,7 +4,9 @@ import ./compact { Compact }
 import ./plan { Plan }
 import ./wide { Wide }
 import ./plain { PlainSearch }
-import ./samples { book_of, eight_couples, search_of, three_couples, two_couples }
+import ./samples {
+  book_of, clap_and_stamp, eight_couples, search_of, solo, three_couples, two_couples,
+}
 
 test "it draws different dances that fit, and all of them if it's asked for enough" (
   seed: Int,
@@ -45,8 +47,7 @@ test "each dance is about as likely as any other" {
 }
 
 test "dances still vary at both ends when there are too many to count" {
-  figures = "figure Clap\n  beats 1\n  A => A\nfigure Stamp\n  beats 1\n  A => A"
-  found = search_of(book_of("music 200\nopening\n  1W^\nfinish\n  1W\n{figures}").value)
+  found = search_of(book_of(solo(200, clap_and_stamp)).value)
   var rng = random.new(1)
   drawn = dances(found, 100, edit rng)
   beat = each(0, 199)

@@ -1,6 +1,6 @@
 import ./book { Book, Wish, Wished }
 import ./model { all_dances, count_dances, granting_dances, random_long_book, random_wishing_book }
-import ./samples { book_of, eight_couples, hunt_of, three_couples, with_wishes }
+import ./samples { book_of, eight_couples, hunt_of, solo, solo_figure, three_couples, with_wishes }
 import ./search
 
 test "it counts the granting dances that trying every sequence finds" (seed: Int) {
@@ -40,25 +40,24 @@ test "the three-couple example is counted in full" {
   expect found.dance_count() > 0 and not found.is_cut_short
 }
 
-// Returns a book for one dancer, with this many figures of one beat.
-fn solo(figure_count: Int, beats: Int, wishes: Str) -> Book {
-  var text = "music {beats}\nopening\n  1W^\nfinish\n  1W\n"
-  for n in 0..figure_count { text.add("figure Step {n}\n  beats 1\n  A => A\n") }
-  book_of(with_wishes(text, wishes)).value
+// Counts the dances of one dancer, who has this many figures of one beat.
+fn count_steps(figure_count: Int, beats: Int, wishes: Str) -> u64 {
+  figures = List.filled_by(figure_count, n => solo_figure("Step {n}")).join("")
+  hunt_of(book_of(with_wishes(solo(beats, figures), wishes)).value).dance_count()
 }
 
 test "no figure is repeated, however many the book has" {
   count = each(63, 64, 65, 200)
-  expect hunt_of(solo(count, 2, "no repeats")).dance_count() == count * (count - 1)
+  expect count_steps(count, 2, "no repeats") == count * (count - 1)
 }
 
 test "the orders of the same figures are counted together" {
-  expect hunt_of(solo(12, 12, "no repeats")).dance_count() == 479_001_600
+  expect count_steps(12, 12, "no repeats") == 479_001_600
 }
 
 test "a count is exact until it's too large, and then doesn't wrap" {
-  expect hunt_of(solo(2, 63, "include Step 0")).dance_count() == (u64(1) << 63) - 1
-  expect hunt_of(solo(2, 200, "include Step 0")).dance_count() == search.too_many
+  expect count_steps(2, 63, "include Step 0") == (u64(1) << 63) - 1
+  expect count_steps(2, 200, "include Step 0") == search.too_many
 }
 
 test "in longer music, each dance either includes a figure or omits it" (seed: Int) {
@@ -87,5 +86,5 @@ test "working from both ends counts the eight-couple example in full" {
 // One lineup has hundreds of prospects here.
 test "prospects that are merged still let every dance through" {
   wishes = List.filled_by(10, n => "include Step {n}").join(";")
-  expect hunt_of(solo(11, 10, wishes)).dance_count() == 3_628_800
+  expect count_steps(11, 10, wishes) == 3_628_800
 }

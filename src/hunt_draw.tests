@@ -1,5 +1,5 @@
 import ./model { granting_dances, random_wishing_book }
-import ./samples { book_of, hunt_of, two_couples, with_wishes }
+import ./samples { book_of, clap_and_stamp, hunt_of, solo, two_couples, with_wishes }
 import ./search
 
 test "it draws different dances that grant the wishes, and all that were counted if it's asked" (
@@ -30,8 +30,7 @@ test "each granting dance is about as likely as any other" {
 }
 
 test "dances still vary at both ends when there are too many to count" {
-  figures = "figure Clap\n  beats 1\n  A => A\nfigure Stamp\n  beats 1\n  A => A"
-  text = with_wishes("music 200\nopening\n  1W^\nfinish\n  1W\n{figures}", "include Clap")
+  text = with_wishes(solo(200, clap_and_stamp), "include Clap")
   var rng = random.new(1)
   drawn = dances(hunt_of(book_of(text).value), 100, edit rng)
   beat = each(0, 199)

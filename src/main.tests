@@ -1,6 +1,8 @@
 // These tests run the real main on a simulated machine.
 import server/scenarios { CommandResult, run_command, start_command, write_file }
-import ./samples { book_of, eight_couples, three_couples, two_couples, with_wishes }
+import ./samples {
+  book_of, eight_couples, rest_and_clap, solo, three_couples, two_couples, with_wishes,
+}
 
 fn with_tool(scene: fn()) {
   scenarios.run(main, autostart: false, files: [("two.dance", two_couples)], scene)
@@ -62,16 +64,14 @@ test "it prints cards for the dances that fit" with scenarios {
 }
 
 test "the count is given for one dance, for a wide book, and for too many to count" with scenarios {
-  figures = "figure Rest\n  beats 3\n  - => -\nfigure Clap\n  beats 2\n  A => A"
-  solo = "opening\n  1W^\nfinish\n  1W\n{figures}\n"
-  (music, found) = each(
-    ("music 2", "1 dance"),
-    ("music 48\nidle 48", "299,426 dances"),
-    ("music 200", "more dances than can be counted"),
+  (text, found) = each<(Text, Str)>(
+    (solo(2, rest_and_clap), "1 dance"),
+    (solo(48, rest_and_clap) + "idle 48", "299,426 dances"),
+    (solo(200, rest_and_clap), "more dances than can be counted"),
   )
 
   with_tool(() => {
-    expect run_command("-", input: solo + music).stdout.starts_with("Found {found}.\n\n=== Dance 1")
+    expect run_command("-", input: text).stdout.starts_with("Found {found}.\n\n=== Dance 1")
   })
 }
 

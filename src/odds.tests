@@ -2,7 +2,7 @@ import ./course { horizon }
 import ./grid { least_chance }
 import ./key_figures { numbers_per_state }
 import ./position { lane_count }
-import ./samples { book_of, with_wishes }
+import ./samples { book_of, solo, solo_figure, with_wishes }
 
 // Each figure swaps two neighbors, who meet. Everybody has to end where they began.
 const line_of_three = """
@@ -85,9 +85,8 @@ test "a set is far less likely if it can't give a wished-for figure its leader" 
 }
 
 // Returns the agenda of one dancer, who has figures of 1, 2 and 3 beats for a phrase of 4.
-fn solo(wishes: Str) -> Agenda {
-  var text = "music 4\nopening\n  1W^\nfinish\n  1W\n"
-  for beats in 1..4 { text.add("figure Step {beats}\n  beats {beats}\n  A => A\n") }
+fn three_steps(wishes: Str) -> Agenda {
+  text = solo(4, [1, 2, 3].map(beats => solo_figure("Step {beats}", beats)).join(""))
   sample = book_of(with_wishes(text, wishes))
   Agenda.of(sample.value, sample.wishes)
 }
@@ -98,7 +97,7 @@ test "a key figure is counted on just as often as the wishes allow" {
     ("include Step 1", 1.0 / 3.0, 2.0 / 3.0),
     ("include Step 1; no repeats", least_chance, 1.0),
   )
-  made = solo(wishes)
+  made = three_steps(wishes)
   odds = Forecast.toward(each(End.all), made, plenty_of_room).at(2)
   lanes = made.opening.position.lanes
   expect odds.guess(lanes, 0, 1) == granted and odds.guess(lanes, 1, 0) <= owing
@@ -120,7 +119,7 @@ test "with no repeats, a figure that the guesses would count on twice becomes ke
 }
 
 test "a forecast has only the key figures that it has room for" (room: u16) {
-  made = solo("include Step 1; include Step 2; include Step 3")
+  made = three_steps("include Step 1; include Step 2; include Step 3")
   forecast = Forecast.toward(:finish, made, room)
   grids = forecast.homings.sum(stop => stop.by_danced.sum(own => own.by_couple.size))
   numbers = grids * lane_count * lane_count

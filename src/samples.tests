@@ -58,6 +58,21 @@ pub const two_couples = """
     meet A B C D
   """
 
+// Returns the book of one dancer, who may end facing any way, with one phrase and these figures.
+pub fn solo(beats: Int, figures: Str) -> Text {
+  "music {beats}\nopening\n  1W^\nfinish\n  1W\n{figures}"
+}
+
+pub fn solo_figure(name: Str, beats: Int = 1, drawing: Str = "A => A") -> Text {
+  "figure {name}\n  beats {beats}\n  {drawing}\n"
+}
+
+// These fill n beats in 2 ** n ways.
+pub const clap_and_stamp: Text = solo_figure("Clap") + solo_figure("Stamp")
+
+// These fill 48 beats in 299,426 ways, of which one is 16 rests.
+pub const rest_and_clap: Text = solo_figure("Rest", 3, "- => -") + solo_figure("Clap", 2)
+
 pub fn book_of(text: Str) -> Frozen<Book> {
   Frozen.of(reader.read(text) catch e { panic("line {e.line else 0}: {e.message}") })
 }

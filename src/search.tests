@@ -1,7 +1,9 @@
 import ./book { Book }
 import ./compact { Compact }
 import ./model { all_dances, count_dances, random_book, random_long_book }
-import ./samples { book_of, eight_couples, search_of, three_couples, two_couples }
+import ./samples {
+  book_of, clap_and_stamp, eight_couples, search_of, solo, solo_figure, three_couples, two_couples,
+}
 
 fn positions_in<C: Coding>(found: Search<C>) -> Int {
   found.layers.sum(layer => layer.sum(nodes => nodes.size))
@@ -41,10 +43,9 @@ test "many of the long random books have thousands of dances" {
 
 // Half of the dances end facing up, and half facing down.
 test "a count doesn't wrap when the endings are added up" {
-  figures = "figure Up\n  beats 1\n  A => A^\nfigure Down\n  beats 1\n  A => Av"
-  solo = "opening\n  1W^\nfinish\n  1W\n{figures}\nmusic "
-  expect count_for(book_of(solo + "63").value) == u64(1) << 63
-  expect count_for(book_of(solo + "64").value) == too_many
+  figures = solo_figure("Up", 1, "A => A^") + solo_figure("Down", 1, "A => Av")
+  expect count_for(book_of(solo(63, figures)).value) == u64(1) << 63
+  expect count_for(book_of(solo(64, figures)).value) == too_many
 }
 
 test "a phrase that can't be filled is named" {
@@ -54,10 +55,8 @@ test "a phrase that can't be filled is named" {
 }
 
 test "a count is exact until it's too large, and then doesn't wrap" {
-  figures = "figure Clap\n  beats 1\n  A => A\nfigure Stamp\n  beats 1\n  A => A"
-  solo = "opening\n  1W^\nfinish\n  1W\n{figures}\nmusic "
-  expect count_for(book_of(solo + "63").value) == u64(1) << 63
-  expect count_for(book_of(solo + each("64", "200")).value) == too_many
+  expect count_for(book_of(solo(63, clap_and_stamp)).value) == u64(1) << 63
+  expect count_for(book_of(solo(each(64, 200), clap_and_stamp)).value) == too_many
 }
 
 test "the examples have as many dances as trying every sequence finds" {
