@@ -1,14 +1,9 @@
-import ./samples { book_of, two_couples, with_wishes }
-
-fn agenda_for(wishes: Str) -> Agenda {
-  sample = book_of(with_wishes(two_couples, wishes))
-  Agenda.of(sample.value, sample.wishes)
-}
+import ./samples { agenda_of, book_of, two_couples }
 
 // Returns the figures of 4 beats that may begin at each stop but the last. Set is 0, and Cross
 // is 1.
 fn short_figures(wishes: Str) -> List<List<Size>> {
-  made = agenda_for(wishes)
+  made = agenda_of(two_couples, wishes)
   List.filled_by(4, stop => made.calls_from(stop, 4).map(index => made.calls[index].shuffle.figure))
 }
 
@@ -31,7 +26,7 @@ test "with no repeats, a placed figure may begin nowhere else" {
 }
 
 test "a figure grants the wishes to include it, and those of the dancers who meet in it" {
-  made = agenda_for("meet 1W 1M; omit Set; include Cross; meet 1M 2M; meet 1M 2W")
+  made = agenda_of(two_couples, "meet 1W 1M; omit Set; include Cross; meet 1M 2M; meet 1M 2W")
   expect made.opening.owed == 0b11101
   [cross, men_change, ..] = made.calls else panic("the sample has more figures")
   opening = made.opening.position
@@ -42,7 +37,7 @@ test "a figure grants the wishes to include it, and those of the dancers who mee
 
 test "a figure that has been danced is only refused if there are to be no repeats" {
   (wish, is_allowed) = each(("no repeats", false), ("include Set", true))
-  made = agenda_for(wish)
+  made = agenda_of(two_couples, wish)
   later = State { ..made.opening, used: made.opening.used.after(made.calls[0].shuffle.figure) }
   expect later.allows(made.calls[0]) == is_allowed and later.allows(made.calls[1])
 }

@@ -2,7 +2,7 @@ import ./course { horizon }
 import ./grid { least_chance }
 import ./key_figures { numbers_per_state }
 import ./position { lane_count }
-import ./samples { book_of, solo, solo_figure, with_wishes }
+import ./samples { agenda_of, solo, solo_figure }
 
 // Each figure swaps two neighbors, who meet. Everybody has to end where they began.
 const line_of_three = """
@@ -21,24 +21,19 @@ const line_of_three = """
     meet A B
   """
 
-fn agenda_for(wish: Str, music: Str = "music 1 1") -> Agenda {
-  sample = book_of(with_wishes(line_of_three.replace("music 1 1", music), wish))
-  Agenda.of(sample.value, sample.wishes)
-}
-
 const plenty_of_room = 1_000_000
 
 // The dances are Top twice and Bottom twice. With no room, no figure is key.
 test "a wish's chance is its share of the runs that take its dancers home" {
   (wish, chance) = each(("include Top", 0.5), ("meet 1W 2W", 0.5), ("meet 1W 3W", least_chance))
-  made = agenda_for(wish)
+  made = agenda_of(line_of_three, wish)
   forecast = Forecast.toward(each(End.all), made, 0)
   lanes = made.opening.position.lanes
   expect forecast.at(2).guess(lanes, 1, 0) == forecast.at(2).guess(lanes, 0, 0) * chance
 }
 
 test "a set that can't get home in time is far less likely" {
-  made = agenda_for("no repeats")
+  made = agenda_of(line_of_three, "no repeats")
   forecast = Forecast.toward(each(End.all), made, 0)
   near = made.calls[0].shuffle.apply(made.opening.position)
   far = made.calls[1].shuffle.apply(near)
@@ -46,7 +41,7 @@ test "a set that can't get home in time is far less likely" {
 }
 
 test "long music takes no more guesses, and they don't overflow" {
-  made = agenda_for("meet 1W 3W", "music 5000")
+  made = agenda_of(line_of_three.replace("music 1 1", "music 5000"), "meet 1W 3W")
   forecast = Forecast.toward(:finish, made, plenty_of_room)
   expect forecast.homings.size == horizon
 
@@ -63,7 +58,7 @@ test "a set is far less likely if a couple can't get home together" {
     text.add("figure Change {n}\n  beats 1\n  A B C D => {after}\n")
   }
 
-  made = Agenda.of(book_of(text).value, [])
+  made = agenda_of(text)
   odds = Forecast.toward(each(End.all), made, plenty_of_room).at(1)
   near = made.calls[0].shuffle.apply(made.opening.position)
   far = made.calls[1].shuffle.apply(near)
@@ -74,8 +69,7 @@ test "a set is far less likely if a couple can't get home together" {
 test "a set is far less likely if it can't give a wished-for figure its leader" {
   lead = "formation twos\n  2 * *\nfigure Lead\n  beats 1\n  from twos\n  A B C => A B C"
   text = "{line_of_three.replace("music 1 1", "music 3")}\n{lead}"
-  sample = book_of(with_wishes(text, each("include Lead", "at 2 Lead")))
-  made = Agenda.of(sample.value, sample.wishes)
+  made = agenda_of(text, each("include Lead", "at 2 Lead"))
   odds = Forecast.toward(each(End.all), made, plenty_of_room).at(2)
   guesses = made.calls.map(call => {
     odds.guess(call.shuffle.apply(made.opening.position).lanes, made.opening.owed, 0)
@@ -84,12 +78,8 @@ test "a set is far less likely if it can't give a wished-for figure its leader" 
   expect guesses[0] > 100.0 * guesses[1]
 }
 
-// Returns the agenda of one dancer, who has figures of 1, 2 and 3 beats for a phrase of 4.
-fn three_steps(wishes: Str) -> Agenda {
-  text = solo(4, [1, 2, 3].map(beats => solo_figure("Step {beats}", beats)).join(""))
-  sample = book_of(with_wishes(text, wishes))
-  Agenda.of(sample.value, sample.wishes)
-}
+// One dancer has figures of 1, 2 and 3 beats, for a phrase of 4.
+const three_steps: Text = solo(4, [1, 2, 3].map(n => solo_figure("Step {n}", n)).join(""))
 
 // The last two beats are Step 2, or Step 1 twice.
 test "a key figure is counted on just as often as the wishes allow" {
@@ -97,7 +87,7 @@ test "a key figure is counted on just as often as the wishes allow" {
     ("include Step 1", 1.0 / 3.0, 2.0 / 3.0),
     ("include Step 1; no repeats", least_chance, 1.0),
   )
-  made = three_steps(wishes)
+  made = agenda_of(three_steps, wishes)
   odds = Forecast.toward(each(End.all), made, plenty_of_room).at(2)
   lanes = made.opening.position.lanes
   expect odds.guess(lanes, 0, 1) == granted and odds.guess(lanes, 1, 0) <= owing
@@ -112,14 +102,13 @@ test "with no repeats, a figure that the guesses would count on twice becomes ke
   }
 
   (wish, key_count) = each(("no repeats", 1), ("", 0))
-  sample = book_of(with_wishes(text, wish))
-  made = Agenda.of(sample.value, sample.wishes)
+  made = agenda_of(text, wish)
   keys = Forecast.toward(each(End.all), made, plenty_of_room).at(0).keys
   expect keys.count() == key_count and keys.after(0, made.calls[0]) == KeySet(key_count)
 }
 
 test "a forecast has only the key figures that it has room for" (room: u16) {
-  made = three_steps("include Step 1; include Step 2; include Step 3")
+  made = agenda_of(three_steps, "include Step 1; include Step 2; include Step 3")
   forecast = Forecast.toward(:finish, made, room)
   grids = forecast.homings.sum(stop => stop.by_danced.sum(own => own.by_couple.size))
   numbers = grids * lane_count * lane_count

@@ -95,6 +95,12 @@ pub fn with_wishes(text: Str, wishes: Str) -> Text {
   "wishes\n  {wishes.replace(";", "\n ")}\n{text}"
 }
 
+// Takes wishes as `with_wishes` does.
+pub fn agenda_of(text: Str, wishes: Str = "") -> Agenda {
+  sample = book_of(with_wishes(text, wishes))
+  Agenda.of(sample.value, sample.wishes)
+}
+
 pub fn hunt_of(book: Book, room: u32 = search.default_room) -> Hunt {
   made = Agenda.of(book, book.wishes)
   Hunt.run(made, hunt.room_for(made, room), 1)

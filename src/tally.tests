@@ -1,11 +1,9 @@
-import ./agenda { Agenda }
 import ./course { Course }
-import ./samples { book_of, two_couples, with_wishes }
+import ./samples { agenda_of, two_couples }
 
 test "ways that dance a key figure twice are only fresh if figures may repeat" {
   (wishes, fresh_ways) = each(("include Set", 2), ("include Set; no repeats", 0))
-  sample = book_of(with_wishes(two_couples, wishes))
-  made = Agenda.of(sample.value, sample.wishes)
+  made = agenda_of(two_couples, wishes)
   (keys, _) = key_figures.choose(made, Course.toward(:opening, made), 1_000_000)
   set = made.calls[0]
   var once = Tally.at_finish().before(set, keys)
