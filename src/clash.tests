@@ -22,14 +22,14 @@ test "wishes that contradict each other leave no run, even with no room" {
   expect has_no_run(agenda_of(three_couples, wishes), each<Size>(0, 64))
 }
 
-test "so do figures that fit the music, but not its phrases" {
+test "figures that fit the music, but not its phrases, leave no run" {
   halves = "at 9 Set and cross over; at 25 Set and cross over; at 41 Set and cross over"
   one = "{halves}; include Six hands round and back"
   expect has_no_run(agenda_of(three_couples, "{one}; include Poussette at the bottom"))
     and not has_no_run(agenda_of(three_couples, one))
 }
 
-test "so does a wish to meet, if no figure that's left has a meeting" {
+test "a wish to meet leaves no run, if no figure that's left has a meeting" {
   figures = book_of(three_couples).figures.filter(figure => not figure.meetings.is_empty())
   omissions = figures.map(figure => "omit {figure.name}").join(";")
   text = three_couples.replace("idle 16", "")

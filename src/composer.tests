@@ -45,15 +45,21 @@ test "the offer has as many cards as were asked for or fit, the liveliest first"
   expect_best_of_all(Frozen.of(random_book(seed)), count, seed)
 }
 
-test "so it has in slower music, where waits go up by several beats" (seed: Int, times: u8) {
+test "the offer has the liveliest cards in slower music, where waits go up by several beats" (
+  seed: Int,
+  times: u8,
+) {
   expect_best_of_all(Frozen.of(slowed(random_book(seed), 2 + times % 50)), 3, seed)
 }
 
-test "so it has of the dances that grant her wishes" (seed: Int, count: u8) {
+test "the offer has the liveliest of the dances that grant her wishes" (seed: Int, count: u8) {
   expect_best_of_all(Frozen.of(random_wishing_book(seed)), count, seed)
 }
 
-test "so it has for a book that needs the wide coding" (seed: Int, count: u8) {
+test "the offer has the liveliest cards for a book that needs the wide coding" (
+  seed: Int,
+  count: u8,
+) {
   expect_best_of_all(Frozen.of(random_wide_book(seed)), count, seed)
 }
 
@@ -147,7 +153,7 @@ test "memory is limited by the search's room, however the positions lead to each
 }
 
 // Each of the 400 honors leads to a state of its own, or else they all lead to one.
-test "so it is with wishes" {
+test "with wishes, memory is limited by the search's room" {
   set_time_limit(120s)
   text = with_wishes(gathering_book(false, true, true), each("no repeats", "include Turn A>"))
   expect offer_within_memory(text, 200_000).cards.size == 3

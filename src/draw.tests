@@ -23,7 +23,11 @@ test "it draws different dances that fit, and all of them if it's asked for enou
   expect expected.has_all(Set.of(drawn))
 }
 
-test "so it does if it can only hold a few ways in at once" (seed: Int, room: u8?, size: u8) {
+test "it draws each counted dance once, even if it can only hold a few ways in at a time" (
+  seed: Int,
+  room: u8?,
+  size: u8,
+) {
   sample = random_book(seed)
   found = search_of(sample, room else search.default_room, seed) catch _ { return }
   expected = Set.of(all_dances(sample))
@@ -140,13 +144,13 @@ test "the examples give the plain version's layers and dances" {
   expect_same_as_plain(book_of(each(three_couples, eight_couples)).value, each(u32(300), 5000), 1)
 }
 
-test "so do layers that are large enough to have several shards" {
+test "searches that need several shards give the plain version's layers and dances" {
   set_time_limit(120s)
   expect_same_as_plain(book_of(eight_couples).value, each(u32(150_000), search.default_room), 2)
 }
 
 // Each length has over 32 moves, and many of them stand for several figures.
-test "so does a book with many figures" (seed: Int) {
+test "a book with many figures gives the plain version's layers and dances" (seed: Int) {
   var sample = random_book(seed), rng = random.new(seed)
   shapes = sample.figures.map(figure => figure.formations[0].places.map(place => place.spot))
   different = List.filled_by(80, n => Frozen.of(Figure {

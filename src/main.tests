@@ -41,7 +41,7 @@ test "a formation that nobody could stand in is refused, used or not" with scena
   })
 }
 
-test "one that they could fill is fine, even if no dance reaches it" with scenarios {
+test "a formation that the dancers could fill is fine, even if no dance reaches it" with scenarios {
   crossed = "formation ones crossed over\n  1v Mv 3v\n  . . .\n  1M^ W^ 3W^\n"
   with_tool(() => {
     run = run_command("-", input: three_couples + crossed)
@@ -145,13 +145,18 @@ test "a reader that goes away ends the tool with 141" with scenarios {
   })
 }
 
+// Returns the figure's name, if the line is the heading of one.
+fn figure_in(line: Str) -> Text? {
+  heading = try line.strip_prefix("  Beats")
+  "{(try heading.cut(':').1).cut('(').0.trim()}"
+}
+
 // Returns the count, and then the figures of each card.
 fn outline(run: CommandResult) -> List<Text> {
   expect run.exit_code == 0 and run.stderr == ""
   run.stdout.split_text("\n=== Dance").map(part => {
-    figures = part.lines().filter(line => line.starts_with("  Beats"))
-    if figures.is_empty() { return "{part.trim()}" }
-    figures.map(line => "{(line.cut(':').1 else "").cut('(').0.trim()}").join(", ")
+    figures = part.lines().filter_map(line => figure_in(line))
+    if figures.is_empty() { "{part.trim()}" } else { figures.join(", ") }
   })
 }
 
@@ -310,7 +315,7 @@ fn swaps_in(text: Str, options: Str) -> List<Text> {
 
   var figures = List<Text>()
   for line in run.stdout.lines() {
-    if line.starts_with("  Beats") { figures.push((line.cut(':').1 else "").cut('(').0.trim()) }
+    if figure_in(line) is some(name) { figures.push(name) }
     if line.strip_prefix("      Or: ") is some(name) { figures[figures.size - 1].add(" / {name}") }
   }
 

@@ -18,10 +18,10 @@ test "dancers who are needed for some lanes aren't welcome in the others" {
   expect welcomed(["2 * * *"]).0 == [0b1100, 0b1111, 0b1111, 0b1111]
 }
 
-test "each of a figure's formations may welcome them" {
+test "each of a figure's formations may welcome a dancer" {
   expect welcomed(["1M * * *", "* 1M * *"]).0 == [0b1111, 0b1111, 0b1110, 0b1110]
 }
 
-test "they end where the figure takes them" {
+test "dancers are welcome to end where the figure takes them" {
   expect welcomed(["1M * * *"]).1 == [0b1110, 0b0001, 0b1110, 0b1110]
 }
