@@ -1,13 +1,18 @@
 #!/usr/bin/env python3
 """Measures the built program's peak memory: python3 slow/memory.py PROGRAM
 
-README.md says that the default room takes up to 1 GB. Each of these books is the worst that's known
-for one part of the program. The gate doesn't run this, since the result depends on the machine.
+README.md says that the default room has taken about 900 MB with ordinary music, and 1.4 GB with the
+longest. Each of these books is the worst that's known for one part of the program. The gate doesn't
+run this, since the result depends on the machine.
 """
 import os
+import pathlib
 import random
 import subprocess
 import sys
+
+sys.path.append(str(pathlib.Path(__file__).resolve().parent.parent / "test"))
+from writing import with_wishes
 
 LABELS = list("ABCDEFGHJKLMNPQR")
 NAMES = [f"{couple}{role}" for role in "MW" for couple in range(1, 9)]
@@ -37,22 +42,34 @@ def honors(count, fussiness):
     return text
 
 
-BOOKS = {
-    "the finish takes millions of positions": turning("8 8 8 8 8 8 8"),
-    "one move gathers a layer, 50 times over": turning("8 8 8 8 8 15") + honors(50, 0),
-    "50 moves each gather most of a layer": turning("8 8 8 8 8 15") + honors(50, 0.3),
-    "a full layer is gathered partway through": turning("8 8 8 8 8 8 8 15 8") + honors(10, 0.3),
-}
-BOOKS["a wish for no repeats fills the room"] = turning("8 8 8 8 8 8 8") + "wishes\n  no repeats\n"
+def longest_music():
+    """Either of two dancers may stand on any beat. The draw holds 1,000 dances of 65,535 figures."""
+    text = "music 65535\nidle 255\nopening\n  1M> 1W<\nfinish\n  1M 1W\n"
+    for n, drawing in enumerate(["AB", "A-", "-B", "--"]):
+        text += figure(f"Step {n}", 1, drawing, drawing)
+    return text
 
-peaks = []
-for name, text in BOOKS.items():
+
+def peak_megabytes(text):
+    """This starts the program itself, as only wait4 gives one child's peak."""
     child = subprocess.Popen([sys.argv[1], "-"], stdin=subprocess.PIPE, stdout=subprocess.DEVNULL)
     child.stdin.write(text.encode())
     child.stdin.close()
     _, status, usage = os.wait4(child.pid, 0)
-    assert status == 0, name
-    peaks.append(usage.ru_maxrss // 1024)
-    print(f"{peaks[-1]:6} MB  {name}")
+    assert status == 0, status
+    return usage.ru_maxrss // 1024
 
-assert max(peaks) <= 1024
+
+ORDINARY = {
+    "the finish takes millions of positions": turning("8 8 8 8 8 8 8"),
+    "one move gathers a layer, 50 times over": turning("8 8 8 8 8 15") + honors(50, 0),
+    "50 moves each gather most of a layer": turning("8 8 8 8 8 15") + honors(50, 0.3),
+    "a full layer is gathered partway through": turning("8 8 8 8 8 8 8 15 8") + honors(10, 0.3),
+    "a wish for no repeats fills the room": with_wishes(turning("8 8 8 8 8 8 8"), ["no repeats"]),
+}
+
+for books, most in [(ORDINARY, 1024), ({"the longest music": longest_music()}, 1536)]:
+    for name, text in books.items():
+        peak = peak_megabytes(text)
+        print(f"{peak:6} MB  {name}")
+        assert peak <= most, name
